@@ -1,0 +1,103 @@
+// Exact fractions. Their numbers have no limit, since each generation multiplies the denominator.
+import big { Nat }
+import json { Json }
+
+pub data Fraction { numerator: Nat, denominator: Nat } where not denominator.is_zero()
+pub Fraction is Json
+
+pub fn nat(count: Size) -> Nat {
+  claim result.value() == count
+
+  Nat.from_u64(u64(count))
+}
+
+pub fn Fraction.new(numerator: Size, denominator: Size) -> Fraction {
+  require denominator > 0
+
+  Fraction.reduced(nat(numerator), nat(denominator))
+}
+
+// Returns the fraction in its lowest terms.
+pub fn Fraction.reduced(numerator: Nat, denominator: Nat) -> Fraction {
+  require not denominator.is_zero()
+
+  common = numerator.gcd(denominator)
+  Fraction { numerator: divide(numerator, common), denominator: divide(denominator, common) }
+}
+
+fn divide(number: Nat, divisor: Nat) -> Nat {
+  (number.div_rem(divisor) else panic("a denominator is never zero")).quotient
+}
+
+pub fn Fraction.is_zero(self) -> Bool { @numerator.is_zero() }
+pub fn Fraction.is_one(self) -> Bool { @numerator == @denominator }
+
+// Returns -1, 0 or 1, as this is less than, equal to or more than the other.
+pub fn Fraction.compare(self, other: Fraction) -> Int {
+  @numerator.mul(other.denominator).compare(other.numerator.mul(@denominator))
+}
+
+pub fn Fraction.times(self, other: Fraction) -> Fraction {
+  Fraction.reduced(@numerator.mul(other.numerator), @denominator.mul(other.denominator))
+}
+
+// Returns how far apart the two are, whichever is larger.
+pub fn Fraction.distance(self, other: Fraction) -> Fraction {
+  (mine, theirs) = (@numerator.mul(other.denominator), other.numerator.mul(@denominator))
+  gap = mine.checked_sub(theirs) else theirs.checked_sub(mine) else panic("one is the larger")
+  Fraction.reduced(gap, @denominator.mul(other.denominator))
+}
+
+// This is only for drawing.
+pub fn Fraction.to_float(self) -> F64 {
+  @numerator.to_integer().divide_to_float(@denominator.to_integer())
+    else panic("a share is at most one")
+}
+
+pub fn Fraction.text(self) -> Text {
+  if @denominator == nat(1) { "{@numerator}" } else { "{@numerator}/{@denominator}" }
+}
+
+// Rounds to one decimal place. A share that's only close to nothing, a half or the whole is never
+// shown as exactly that, since those are the differences that matter.
+pub fn Fraction.percent(self) -> Text {
+  doubled = divide(@numerator.mul(nat(2000)), @denominator)
+  tenths = divide(doubled.add(nat(1)), nat(2))
+  rounded = "{divide(tenths, nat(10))}"
+  digit = (tenths.div_rem(nat(10)) else panic("ten isn't zero")).remainder
+  if not digit.is_zero() { return "{rounded}.{digit}%" }
+  if rounded is not "0" | "50" | "100" { return "{rounded}%" }
+
+  match @compare(Fraction.reduced(tenths, nat(1000))) {
+    0 => "{rounded}%"
+    1 => "just over {rounded}%"
+    else => "just under {rounded}%"
+  }
+}
+
+// Reads a portion as people write it, such as 1/8, 12.5%, 0.125, "half" or "all". It has to be more
+// than nothing, and no more than the whole.
+pub fn parse_portion(text: Str) -> Fraction? {
+  portion = try parse_number(text.trim().lower_ascii())
+  if portion.is_zero() or portion.compare(Fraction(1, 1)) > 0 { return none }
+  portion
+}
+
+fn parse_number(text: Str) -> Fraction? {
+  if text == "all" { return Fraction(1, 1) }
+  if text == "half" { return Fraction(1, 2) }
+  if text.strip_suffix("%") is some(percent) {
+    return (try parse_decimal(percent.trim())).times(Fraction(1, 100))
+  }
+
+  (top, some(bottom)) = text.cut('/') else return parse_decimal(text)
+  denominator = try Nat.parse_decimal(bottom.trim())
+  if denominator.is_zero() { return none }
+  Fraction.reduced(try Nat.parse_decimal(top.trim()), denominator)
+}
+
+fn parse_decimal(text: Str) -> Fraction? {
+  (units, after_point) = text.cut('.')
+  places = after_point else ""
+  Fraction.reduced(try Nat.parse_decimal("{units}{places}"), nat(10).pow(places.size))
+}
