@@ -1,0 +1,122 @@
+// One whole, such as the ranch or an estate, divided among the people in a family.
+import big { Nat }
+import ./fraction { Fraction, nat }
+
+// The whole is cut into `whole` equal parts, and person i has `parts[i]` of them. Nothing is ever
+// rounded: to divide more finely, every part is cut again.
+pub type Shares { pub readonly parts: List<Nat>, pub readonly whole: Nat }
+  // The shares total exactly one whole.
+  claim @parts.sum(part => part.value()) == @whole.value()
+  claim @whole.value() > 0
+
+pub spec fn Shares.part(self, person: Int) -> Int {
+  claim result >= 0
+
+  if 0 <= person < @parts.size { @parts[person].value() } else { 0 }
+}
+
+// One of `count` people has it all.
+pub fn Shares.sole(count: Size, owner: Size) -> Shares {
+  require owner < count
+  claim result.parts.size == count and result.whole.value() == 1
+  claim every person in 0..count {
+    result.part(person) == if person == owner { 1 } else { 0 }
+  }
+
+  var parts = List.filled(count, nat(0))
+  parts[owner] = nat(1)
+  Shares { parts, whole: nat(1) }
+}
+
+// Returns the same shares, with each part cut into `pieces`.
+pub fn Shares.refined(self, pieces: Nat) -> Shares {
+  require not pieces.is_zero()
+  claim result.parts.size == @parts.size and result.whole.value() == @whole.value() * pieces.value()
+  claim every person in 0..@parts.size { result.part(person) == @part(person) * pieces.value() }
+
+  Shares { parts: combine(@parts, pieces, @parts, nat(0)), whole: @whole.mul(pieces) }
+}
+
+// Puts two wholes together as one, in which the other makes up `size` of this one's parts.
+pub fn Shares.joined(self, other: Shares, size: Nat) -> Shares {
+  require other.parts.size == @parts.size
+  claim result.parts.size == @parts.size
+  claim every person in 0..@parts.size {
+    result.part(person) == @part(person) * other.whole.value() + other.part(person) * size.value()
+  }
+
+  Shares {
+    parts: combine(@parts, other.whole, other.parts, size),
+    whole: @whole.add(size).mul(other.whole),
+  }
+}
+
+// Takes `amount` parts from the giver, and divides them as `takers` says. This is the only way that
+// a share changes hands. It returns none if the giver doesn't have that many.
+pub fn Shares.handed_on(self, giver: Size, amount: Nat, takers: Shares) -> Shares? {
+  require giver < @parts.size and takers.parts.size == @parts.size
+  claim (result is none) == (amount.value() > @part(giver))
+  claim if result is some(next) { is_handover(self, next, giver, amount.value(), takers) }
+
+  var kept = copy @parts
+  kept[giver] = try @parts[giver].checked_sub(amount)
+  Shares {
+    parts: combine(kept, takers.whole, takers.parts, amount),
+    whole: @whole.mul(takers.whole),
+  }
+}
+
+// The giver loses the amount, each taker gains their share of it, and nothing else changes.
+pub spec fn is_handover(was: Shares, now: Shares, giver: Int, amount: Int, takers: Shares) -> Bool {
+  now.parts.size == was.parts.size
+    and now.whole.value() == was.whole.value() * takers.whole.value()
+    and every person in 0..was.parts.size {
+      now.part(person)
+        == (was.part(person) - if person == giver { amount } else { 0 }) * takers.whole.value()
+          + takers.part(person) * amount
+    }
+}
+
+fn combine(first: [Nat], first_times: Nat, second: [Nat], second_times: Nat) -> List<Nat> {
+  require first.size == second.size
+  claim result.size == first.size
+  claim every i in 0..first.size {
+    result[i].value()
+      == first[i].value() * first_times.value() + second[i].value() * second_times.value()
+  }
+
+  claim total(result) == total(first) * first_times.value() + total(second) * second_times.value()
+
+  var sums = List<Nat>()
+  for i, part in first {
+    invariant total(sums)
+      == total(first[..i]) * first_times.value() + total(second[..i]) * second_times.value()
+
+    sums.push(part.mul(first_times).add(second[i].mul(second_times)))
+  }
+
+  sums
+}
+
+spec fn total(parts: [Nat]) -> Int { parts.sum(part => part.value()) }
+
+pub fn Shares.has_any(self, person: Size) -> Bool { not @parts[person].is_zero() }
+
+pub fn Shares.of(self, person: Size) -> Fraction { Fraction.reduced(@parts[person], @whole) }
+
+pub fn Shares.parts_of(self, people: [Size]) -> Nat {
+  claim result.value() == people.sum(person => @part(person))
+
+  var sum = nat(0)
+  for i, person in people {
+    invariant sum.value() == people[..i].sum(counted => @part(counted))
+
+    sum = sum.add(@parts[person])
+  }
+
+  sum
+}
+
+pub fn Shares.together(self, people: [Size]) -> Fraction {
+  Fraction.reduced(@parts_of(people), @whole)
+}
