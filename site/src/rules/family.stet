@@ -1,0 +1,111 @@
+// Who is in the family, how they're related, and who was alive when.
+import json { Json }
+import time { Date }
+
+// A person's position in the family's list.
+pub type Id = Size
+
+pub table Method | label: Str {
+  by_branch      | "By branch"
+  by_generation  | "Equally within a generation"
+}
+
+// `left_to` names someone who takes the estate in place of the person's own descendants.
+pub data Death { date: Date, method: Method, left_to: Id? = none }
+
+pub type Tie = unrelated | child_of(Id) | spouse_of(Id)
+
+pub data Person { name: Text, tie: Tie = :unrelated, born: Date? = none, death: Death? = none }
+
+// The first person is the ranch's first owner.
+pub const first_owner: Id = 0
+
+pub data Family { people: List<Person> } where is_well_formed(people), "isn't a family outline"
+pub Family is Json
+
+// Everyone comes after the person that they're listed under, so nobody is their own ancestor.
+fn is_well_formed(people: [Person]) -> Bool {
+  people.size > 0 and every id, person in people {
+    (person.listed_under() is not some(above) or above < id)
+      and (person.death?.left_to is not some(heir) or heir < people.size)
+  }
+}
+
+pub fn Person.listed_under(self) -> Id? {
+  match @tie {
+    :unrelated => none
+    :child_of(other) | :spouse_of(other) => other
+  }
+}
+
+// Someone with no date of birth is taken to have been born in time for everything.
+pub fn Person.is_born_by(self, day: Date) -> Bool { @born is not some(born) or born <= day }
+
+pub fn Person.has_died_by(self, day: Date) -> Bool { @death is some(death) and death.date <= day }
+
+// This is about the end of the day, so two people who die on one day don't inherit from each other.
+pub fn Person.is_living(self, day: Date) -> Bool { @is_born_by(day) and not @has_died_by(day) }
+
+pub fn Family.size(self) -> Size { @people.size }
+pub fn Family.name(self, person: Id) -> Text { @people[person].name }
+pub fn Family.find(self, name: Str) -> Id? { @people.find_where(person => person.name == name) }
+pub fn Family.everyone(self) -> List<Id> { List.filled_by(@people.size, id => id) }
+
+pub fn Family.children(self, parent: Id) -> List<Id> {
+  @everyone().filter(id => @people[id].tie == :child_of(parent))
+}
+
+// Returns the children who were living on that day, or had died leaving a descendant who was.
+pub fn Family.surviving_lines(self, parent: Id, day: Date) -> List<Id> {
+  claim every child in result {
+    parent < child < @people.size and @is_child(child, parent) and @has_surviving_line(child, day)
+  }
+
+  claim every child in 0..@people.size {
+    if @is_child(child, parent) and @has_surviving_line(child, day) { result.has(child) }
+  }
+
+  claim every later in 0..result.size {
+    every earlier in 0..later { result[earlier] < result[later] }
+  }
+
+  var lines = List<Id>()
+  for id, person in @people {
+    if person.tie == :child_of(parent) and @line_survives(id, day) { lines.push(id) }
+  }
+
+  lines
+}
+
+pub fn Family.line_survives(self, head: Id, day: Date) -> Bool {
+  require head < @people.size
+  claim result == @has_surviving_line(head, day)
+
+  person = @people[head]
+  person.is_living(day) or (person.has_died_by(day) and not @surviving_lines(head, day).is_empty())
+}
+
+pub spec fn Family.is_child(self, child: Int, parent: Int) -> Bool {
+  0 <= child < @people.size and @people[child].tie is :child_of(named) and named == parent
+}
+
+// A person's line is themselves and all their descendants.
+pub spec fn Family.is_in_line(self, person: Int, head: Int) -> Bool {
+  claim if result { head <= person }
+  decreases max(person, 0)
+
+  if person == head { return true }
+  0 <= person < @people.size
+    and @people[person].tie is :child_of(parent)
+    and @is_in_line(parent, head)
+}
+
+pub spec fn Family.has_surviving_line(self, head: Int, day: Date) -> Bool {
+  require 0 <= head < @people.size
+  decreases @people.size - head
+
+  @people[head].is_living(day)
+    or (@people[head].has_died_by(day) and any child in head + 1..@people.size {
+      @is_child(child, head) and @has_surviving_line(child, day)
+    })
+}
