@@ -1,6 +1,7 @@
 // Who is in the family, how they're related, and who was alive when.
 import json { Json }
 import time { Date }
+import ./shares { Shares }
 
 // A person's position in the family's list.
 pub type Id = Size
@@ -108,4 +109,16 @@ pub spec fn Family.has_surviving_line(self, head: Int, day: Date) -> Bool {
     or (@people[head].has_died_by(day) and any child in head + 1..@people.size {
       @is_child(child, head) and @has_surviving_line(child, day)
     })
+}
+
+// Only people in the head's line who were living at the end of that day have any of these shares.
+pub spec fn Family.goes_to_living_line(self, shares: Shares, head: Int, day: Date) -> Bool {
+  every person in 0..@people.size {
+    if shares.part(person) > 0 { @people[person].is_living(day) and @is_in_line(person, head) }
+  }
+}
+
+pub proof fn Family.line_is_within_parents(self, person: Int, child: Int, parent: Int) {
+  require @is_child(child, parent)
+  claim if @is_in_line(person, child) { @is_in_line(person, parent) }
 }

@@ -1,5 +1,6 @@
 import time { Date }
 import ./family { Death, Id, Method, Person, Tie }
+import ./shares { Shares }
 
 pub fn day(year: Int) -> Date { Date.of(year, 6, 1) else panic("that year is out of range") }
 
@@ -17,4 +18,8 @@ pub fn person(
     born: born.map(year => day(year)),
     death: died.map(year => Death { date: day(year), method, left_to }),
   }
+}
+
+pub fn listed(shares: Shares) -> List<Text> {
+  List.filled_by(shares.parts.size, id => shares.of(id).text())
 }

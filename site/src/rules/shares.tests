@@ -1,6 +1,4 @@
-fn listed(shares: Shares) -> List<Text> {
-  List.filled_by(shares.parts.size, person => shares.of(person).text())
-}
+import ./helpers { listed }
 
 test "joining two wholes gives each the size that's asked for" {
   pair = Shares.sole(3, 0).joined(Shares.sole(3, 1), nat(1))

@@ -1,0 +1,120 @@
+// The lemmas which show that division by branch treats siblings' lines alike.
+part of by_branch
+
+spec fn has_equal_branches_below(family: Family, shares: Shares, head: Int, day: Date) -> Bool {
+  every parent in 0..family.size() {
+    if parent != head and family.is_in_line(parent, head) {
+      treats_children_alike(family, shares, parent, day)
+    }
+  }
+}
+
+proof fn nothing_passes_the_living(family: Family, shares: Shares, head: Int, day: Date) {
+  require every person in 0..family.size() { person == head or shares.part(person) == 0 }
+  claim has_equal_branches(family, shares, head, day)
+
+  prove every other in head + 1..family.size() { line_total(family, shares, other) == 0 }
+}
+
+// What goes to one child's line counts in full for that child, and not at all for their siblings.
+proof fn totals_of_one_line(family: Family, shares: Shares, head: Int, child: Int, day: Date) {
+  require family.is_child(child, head) and shares.parts.size == family.size()
+  require family.goes_to_living_line(shares, child, day)
+  require has_equal_branches(family, shares, child, day)
+  claim family.goes_to_living_line(shares, head, day)
+  claim has_equal_branches_below(family, shares, head, day)
+  claim every other in 0..family.size() {
+    if family.is_child(other, head) {
+      line_total(family, shares, other) == if other == child { shares.whole.value() } else { 0 }
+    }
+  }
+
+  prove every person in 0..family.size() {
+    if family.is_in_line(person, child) { family.is_in_line(person, head) }
+  } by {
+    family.line_is_within_parents(person, child, head)
+  }
+
+  prove line_total(family, shares, child) == shares.whole.value()
+  prove every other in head + 1..family.size() {
+    if not family.is_in_line(other, child) { line_total(family, shares, other) == 0 }
+  } by {
+    other_line_has_nothing(family, shares, head, child, other, day)
+  }
+}
+
+proof fn other_line_has_nothing(
+  family: Family,
+  shares: Shares,
+  head: Int,
+  child: Int,
+  other: Int,
+  day: Date,
+) {
+  require family.is_child(child, head) and other > head and not family.is_in_line(other, child)
+  require family.goes_to_living_line(shares, child, day)
+  claim line_total(family, shares, other) == 0
+
+  prove every person in 0..family.size() {
+    not (family.is_in_line(person, child) and family.is_in_line(person, other))
+  } by {
+    lines_that_meet_are_nested(family, person, child, other)
+  }
+}
+
+proof fn lines_that_meet_are_nested(family: Family, person: Int, a: Int, b: Int) {
+  claim if family.is_in_line(person, a) and family.is_in_line(person, b) {
+    family.is_in_line(a, b) or family.is_in_line(b, a)
+  }
+}
+
+proof fn totals_add(family: Family, a: Shares, a_times: Int, b: Shares, b_times: Int, sum: Shares) {
+  require every person in 0..family.size() {
+    sum.part(person) == a.part(person) * a_times + b.part(person) * b_times
+  }
+
+  claim every head in 0..family.size() {
+    line_total(family, sum, head)
+      == line_total(family, a, head) * a_times + line_total(family, b, head) * b_times
+  } by {
+    first_totals_add(family, a, a_times, b, b_times, sum, head, family.size())
+  }
+}
+
+spec fn first_total(family: Family, shares: Shares, head: Int, count: Int) -> Int {
+  range_list(0, count)
+    .sum(person => if family.is_in_line(person, head) { shares.part(person) } else { 0 })
+}
+
+proof fn first_totals_add(
+  family: Family,
+  a: Shares,
+  a_times: Int,
+  b: Shares,
+  b_times: Int,
+  sum: Shares,
+  head: Int,
+  count: Int,
+) {
+  require count >= 0
+  require every person in 0..count {
+    sum.part(person) == a.part(person) * a_times + b.part(person) * b_times
+  }
+
+  claim first_total(family, sum, head, count)
+    == first_total(family, a, head, count) * a_times + first_total(family, b, head, count) * b_times
+
+  if count > 0 {
+    first_totals_add(family, a, a_times, b, b_times, sum, head, count - 1)
+    total_grows(family, a, head, count)
+    total_grows(family, b, head, count)
+    total_grows(family, sum, head, count)
+  }
+}
+
+proof fn total_grows(family: Family, shares: Shares, head: Int, count: Int) {
+  require count > 0
+  claim first_total(family, shares, head, count)
+    == first_total(family, shares, head, count - 1)
+      + if family.is_in_line(count - 1, head) { shares.part(count - 1) } else { 0 }
+}
