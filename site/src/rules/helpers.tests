@@ -1,5 +1,5 @@
 import time { Date }
-import ./family { Death, Id, Method, Person, Tie }
+import ./family { Death, Family, Id, Method, Person, Tie }
 import ./shares { Shares }
 
 pub fn day(year: Int) -> Date { Date.of(year, 6, 1) else panic("that year is out of range") }
@@ -22,4 +22,21 @@ pub fn person(
 
 pub fn listed(shares: Shares) -> List<Text> {
   List.filled_by(shares.parts.size, id => shares.of(id).text())
+}
+
+pub const uneven = Family {
+  people: [
+    person("Ana", died: 2000),
+    person("Living child", parent: 0),
+    person("Living child's child", parent: 1),
+    person("Childless", parent: 0, died: 1990),
+    person("Parent of one", parent: 0, died: 1990),
+    person("Only child", parent: 4),
+    person("Parent of two", parent: 0, died: 1990),
+    person("First of two", parent: 6),
+    person("Second of two", parent: 6, died: 1995),
+    person("Great-grandchild", parent: 8),
+    person("Another", parent: 8),
+    person("Born later", parent: 7, born: 2001),
+  ],
 }

@@ -28,6 +28,26 @@ pub fn Shares.sole(count: Size, owner: Size) -> Shares {
   Shares { parts, whole: nat(1) }
 }
 
+// Each of these people has one part.
+pub fn Shares.equal(count: Size, people: [Size]) -> Shares {
+  require not people.is_empty() and people[0] < count
+  claim result.parts.size == count
+  claim every person in 0..count {
+    result.part(person) == if people.has(person) { 1 } else { 0 }
+  }
+
+  var parts = List<Nat>(), whole = nat(0)
+  for person in 0..count {
+    invariant person <= people[0] or whole.value() > 0
+
+    part = nat(if people.has(person) { 1 } else { 0 })
+    whole = whole.add(part)
+    parts.push(part)
+  }
+
+  Shares { parts, whole }
+}
+
 // Returns the same shares, with each part cut into `pieces`.
 pub fn Shares.refined(self, pieces: Nat) -> Shares {
   require not pieces.is_zero()
