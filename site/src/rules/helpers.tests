@@ -1,5 +1,7 @@
 import time { Date }
 import ./family { Death, Family, Id, Method, Person, Tie }
+import ./fraction { parse_portion }
+import ./ranch { Basis, Transfer }
 import ./shares { Shares }
 
 pub fn day(year: Int) -> Date { Date.of(year, 6, 1) else panic("that year is out of range") }
@@ -39,4 +41,14 @@ pub const uneven = Family {
     person("Another", parent: 8),
     person("Born later", parent: 7, born: 2001),
   ],
+}
+
+pub fn gift(year: Int, from: Id, to: Id, portion: Str, basis: Basis = :ranch) -> Transfer {
+  Transfer {
+    date: day(year),
+    from,
+    to,
+    portion: parse_portion(portion) else panic("that isn't a portion"),
+    basis,
+  }
 }
