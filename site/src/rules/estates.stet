@@ -1,0 +1,42 @@
+// What a death does to the shares.
+import ./by_branch
+import ./by_generation
+import ./family { Death, Family, Id }
+import ./shares { Shares, is_handover }
+
+// Returns how the estate is divided, or none if there's nobody to take it.
+pub fn heirs(family: Family, deceased: Id, death: Death) -> Shares? {
+  require line_head(deceased, death) < family.size()
+  claim (result is none) == not family.has_surviving_line(line_head(deceased, death), death.date)
+  claim if result is some(division) { is_division(family, deceased, death, division) }
+
+  head = line_head(deceased, death)
+  if not family.line_survives(head, death.date) { return none }
+
+  match death.method {
+    :by_branch => by_branch.divide(family, head, death.date)
+    :by_generation => by_generation.divide(family, head, death.date)
+  }
+}
+
+// An estate goes to one person's line. That's the deceased's own, unless it was left to someone.
+pub fn line_head(deceased: Id, death: Death) -> Id { death.left_to else deceased }
+
+pub spec fn is_division(family: Family, deceased: Id, death: Death, division: Shares) -> Bool {
+  head = line_head(deceased, death)
+  division.parts.size == family.size()
+    and family.goes_to_living_line(division, head, death.date)
+    and match death.method {
+      :by_branch => by_branch.has_equal_branches(family, division, head, death.date)
+      :by_generation => by_generation.has_equal_generations(family, division)
+    }
+}
+
+// All that the deceased held goes to the heirs.
+pub fn distribute(before: Shares, deceased: Id, division: Shares) -> Shares {
+  require deceased < before.parts.size and division.parts.size == before.parts.size
+  claim is_handover(before, result, deceased, before.part(deceased), division)
+
+  before.handed_on(deceased, before.parts[deceased], division)
+    else panic("it's just what they held")
+}

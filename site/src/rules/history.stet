@@ -1,0 +1,172 @@
+// Follows the shares from the first owner through every gift, sale and death, in order.
+import time { Date }
+import ./estates
+import ./family { Id, first_owner }
+import ./ranch { Ranch }
+import ./shares { Shares, is_handover }
+import ./transfers { Refusal }
+
+// A transfer is known by its position in the ranch's list.
+pub type Event = transfer(Size) | death(Id)
+
+pub data Dated { date: Date, event: Event }
+
+pub type Outcome =
+  | carried_out
+  | refused(Refusal)
+  | divided(Shares)
+  // The share stays under the dead person's name, and the page shows it as unresolved.
+  | no_heir
+  | nothing_held
+
+pub data Step { date: Date, event: Event, outcome: Outcome, before: Shares, after: Shares }
+
+pub fn opening_shares(ranch: Ranch) -> Shares { Shares.sole(ranch.family.size(), first_owner) }
+
+pub fn replay(ranch: Ranch) -> List<Step> {
+  // Each step keeps the rules, and starts where the last one ended.
+  claim every step in result { keeps_rules(ranch, step) and does_no_harm(ranch, step) }
+  claim every i in 1..result.size { result[i].before == result[i - 1].after }
+  claim if result.first() is some(first) {
+    first.before.part(first_owner) == first.before.whole.value()
+  }
+
+  // There's one step for each event, in order of date.
+  claim result.map(step => Dated { date: step.date, event: step.event }) == schedule(ranch)
+  claim every i in 1..result.size { result[i - 1].date <= result[i].date }
+
+  var steps = List<Step>(), shares = opening_shares(ranch)
+  for dated in schedule(ranch) {
+    invariant (steps.first()?.before else shares).part(first_owner)
+      == (steps.first()?.before else shares).whole.value()
+
+    step = take_step(ranch, dated, shares)
+    shares = copy step.after
+    steps.push(step)
+  }
+
+  steps
+}
+
+// Returns the shares at the end of that day.
+pub fn shares_on(ranch: Ranch, steps: [Step], day: Date) -> Shares {
+  steps.last_where(step => step.date <= day)?.after else opening_shares(ranch)
+}
+
+// Within a day, the gifts and sales come first, in the order that they were entered.
+fn schedule(ranch: Ranch) -> List<Dated> {
+  claim every dated in result { is_entered(ranch, dated.date, dated.event) }
+  claim every index, transfer in ranch.transfers {
+    result.count_of(Dated { date: transfer.date, event: :transfer(index) }) == 1
+  }
+
+  claim every id, person in ranch.family.people {
+    if person.death is some(death) {
+      result.count_of(Dated { date: death.date, event: :death(id) }) == 1
+    }
+  }
+
+  claim every i in 1..result.size { result[i - 1].date <= result[i].date }
+
+  var events = List<Dated>()
+  for index, transfer in ranch.transfers {
+    events.push(Dated { date: transfer.date, event: :transfer(index) })
+  }
+
+  for id, person in ranch.family.people {
+    invariant every dated in events { dated.event is not :death(listed) or listed < id }
+    invariant every listed in 0..id {
+      if ranch.family.people[listed].death is some(death) {
+        events.count_of(Dated { date: death.date, event: :death(listed) }) == 1
+      }
+    }
+
+    if person.death is some(death) { events.push(Dated { date: death.date, event: :death(id) }) }
+  }
+
+  events.sort_by(dated => dated.date)
+  events
+}
+
+fn take_step(ranch: Ranch, dated: Dated, before: Shares) -> Step {
+  require before.parts.size == ranch.family.size()
+  proved require is_entered(ranch, dated.date, dated.event)
+  claim result.date == dated.date and result.event == dated.event and result.before == before
+  claim result.after.parts.size == before.parts.size
+  claim keeps_rules(ranch, result) and does_no_harm(ranch, result)
+
+  (outcome, after) = match dated.event {
+    :transfer(index) => settle_transfer(ranch, index, before)
+    :death(deceased) => settle_estate(ranch, deceased, before)
+  }
+
+  Step { date: dated.date, event: dated.event, outcome, before, after }
+}
+
+fn settle_transfer(ranch: Ranch, index: Size, before: Shares) -> (Outcome, Shares) {
+  after = transfers.carry_out(ranch.family, before, ranch.transfers[index]) catch refusal {
+    return (:refused(refusal), before)
+  }
+
+  (:carried_out, after)
+}
+
+fn settle_estate(ranch: Ranch, deceased: Id, before: Shares) -> (Outcome, Shares) {
+  if not before.has_any(deceased) { return (:nothing_held, before) }
+
+  death = ranch.family.people[deceased].death else panic("only a death is scheduled")
+  division = estates.heirs(ranch.family, deceased, death) else return (:no_heir, before)
+  (:divided(division), estates.distribute(before, deceased, division))
+}
+
+spec fn is_entered(ranch: Ranch, date: Date, event: Event) -> Bool {
+  match event {
+    :transfer(index) => ranch.transfers.get(index) is some(transfer) and transfer.date == date
+    :death(id) => ranch.family.people.get(id)?.death is some(death) and death.date == date
+  }
+}
+
+// A transfer is carried out just when it's allowed, and an estate is divided just when it has an
+// heir. Otherwise nothing changes.
+pub spec fn keeps_rules(ranch: Ranch, step: Step) -> Bool {
+  (before, after, people) = (step.before, step.after, ranch.family)
+  match step.event {
+    :transfer(index) => {
+      transfer = ranch.transfers.get(index) else return false
+      if transfers.is_allowed(people, before, transfer) {
+        step.outcome is :carried_out and transfers.is_carried_out(before, after, transfer)
+      } else {
+        step.outcome is :refused(_) and after == before
+      }
+    }
+    :death(id) => {
+      death = people.people.get(id)?.death else return false
+      if before.part(id) == 0 { return step.outcome is :nothing_held and after == before }
+      if not people.has_surviving_line(estates.line_head(id, death), death.date) {
+        return step.outcome is :no_heir and after == before
+      }
+
+      step.outcome is :divided(division)
+        and estates.is_division(people, id, death, division)
+        and is_handover(before, after, id, before.part(id), division)
+    }
+  }
+}
+
+// This is worded from each person's side. Nobody's share grows after the day that they died, and
+// nobody inherits on that day. It only shrinks by their own gift, sale or death.
+pub spec fn does_no_harm(ranch: Ranch, step: Step) -> Bool {
+  every id, person in ranch.family.people {
+    was = step.before.part(id) * step.after.whole.value()
+    now = step.after.part(id) * step.before.whole.value()
+    (if now > was and person.death is some(death) {
+      if step.event is :death(_) { step.date < death.date } else { step.date <= death.date }
+    })
+      and if now < was {
+        match step.event {
+          :transfer(index) => ranch.transfers.get(index)?.from == id
+          :death(deceased) => deceased == id
+        }
+      }
+  }
+}
