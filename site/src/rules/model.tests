@@ -1,0 +1,106 @@
+// A slow, plain version of the rules, which hands fractions down from person to person. It shares
+// no code with the real ones but the fractions, so keep it that way.
+import ./family { Death, Id, Person }
+import ./fraction { Fraction }
+import ./helpers { day, listed }
+import ./history
+import ./random_ranch { random_ranch }
+import ./ranch { Ranch, Transfer }
+
+fn plus(a: Fraction, b: Fraction) -> Fraction {
+  top = a.numerator.mul(b.denominator).add(b.numerator.mul(a.denominator))
+  Fraction.reduced(top, a.denominator.mul(b.denominator))
+}
+
+fn is_born(person: Person, year: Int) -> Bool { (person.born?.year else 0) <= year }
+fn is_dead(person: Person, year: Int) -> Bool { (person.death?.date.year else 9999) <= year }
+
+fn survives(people: [Person], id: Id, year: Int) -> Bool {
+  if is_dead(people[id], year) {
+    lines(people, id, year).size > 0
+  } else {
+    is_born(people[id], year)
+  }
+}
+
+fn lines(people: [Person], parent: Id, year: Int) -> List<Id> {
+  List
+    .filled_by(people.size, id => Size(id))
+    .filter(id => people[id].tie == :child_of(parent) and survives(people, id, year))
+}
+
+fn hand_down(
+  people: [Person],
+  edit held: List<Fraction>,
+  among: [Id],
+  pot: Fraction,
+  death: Death,
+) {
+  year = death.date.year
+  portion = pot.times(Fraction(1, among.size))
+  var pool = Fraction(0, 1), next = List<Id>()
+  for id in among {
+    if not is_dead(people[id], year) {
+      held[id] = plus(held[id], portion)
+    } else if death.method == :by_branch {
+      hand_down(people, edit held, lines(people, id, year), portion, death)
+    } else {
+      pool = plus(pool, portion)
+      next.append(lines(people, id, year))
+    }
+  }
+
+  if not next.is_empty() { hand_down(people, edit held, next, pool, death) }
+}
+
+fn give(people: [Person], edit held: List<Fraction>, transfer: Transfer) {
+  year = transfer.date.year
+  for id in [transfer.from, transfer.to] {
+    if not is_born(people[id], year) or is_dead(people[id], year - 1) { return }
+  }
+
+  base = if transfer.basis == :ranch { Fraction(1, 1) } else { copy held[transfer.from] }
+  amount = transfer.portion.times(base)
+  if amount.compare(held[transfer.from]) > 0 { return }
+  held[transfer.from] = held[transfer.from].distance(amount)
+  held[transfer.to] = plus(held[transfer.to], amount)
+}
+
+fn live_through(entered: Ranch, edit held: List<Fraction>, year: Int) {
+  people = entered.family.people
+  for transfer in entered.transfers {
+    if transfer.date.year == year { give(people, edit held, transfer) }
+  }
+
+  // The real rules go the other way, so this also shows that the order doesn't matter.
+  for id, person in reverse people {
+    death = person.death else continue
+    head = death.left_to else id
+    if death.date.year != year or not survives(people, head, year) { continue }
+    estate = replace(edit held[id], Fraction(0, 1))
+    hand_down(people, edit held, [head], estate, death)
+  }
+}
+
+fn expect_agreement(entered: Ranch) {
+  steps = history.replay(entered)
+  var held = List.filled(entered.family.size(), Fraction(0, 1))
+  held[0] = Fraction(1, 1)
+  for year in 0..11 {
+    live_through(entered, edit held, year)
+    expect listed(history.shares_on(entered, steps, day(year))) == held.map(share => share.text())
+  }
+}
+
+test "every year's holdings match the plain version" (seed: u64) {
+  expect_agreement(random_ranch(seed))
+}
+
+test "the dead hold nothing, unless their estate had no heir" (seed: u64) {
+  entered = random_ranch(seed)
+  steps = history.replay(entered)
+  last = history.shares_on(entered, steps, day(9999))
+  for step in steps {
+    if step.event is :death(id) { expect last.has_any(id) == (step.outcome == :no_heir) }
+  }
+}
