@@ -21,7 +21,9 @@ pub data Person { name: Text, tie: Tie = :unrelated, born: Date? = none, death: 
 // The first person is the ranch's first owner.
 pub const first_owner: Id = 0
 
-pub data Family { people: List<Person> } where is_well_formed(people), "isn't a family outline"
+pub data Family { people: List<Person> }
+  where is_well_formed(people) and has_distinct_names(people), "isn't a family outline"
+
 pub Family is Json
 
 // Everyone comes after the person that they're listed under, so nobody is their own ancestor.
@@ -29,6 +31,13 @@ fn is_well_formed(people: [Person]) -> Bool {
   people.size > 0 and every id, person in people {
     (person.listed_under() is not some(above) or above < id)
       and (person.death?.left_to is not some(heir) or heir < people.size)
+  }
+}
+
+// The page tells people apart by name, since positions change when someone is removed or moved.
+fn has_distinct_names(people: [Person]) -> Bool {
+  every later in 0..people.size {
+    every earlier in 0..later { people[earlier].name != people[later].name }
   }
 }
 

@@ -1,0 +1,14 @@
+// The ranch, the day that the page is showing, and what follows from them.
+import locale
+import ./rules/example
+import ./rules/history
+import ./rules/outline
+
+pub var ranch = example.silveira_ranch()
+pub var today = locale.local_date(Clock.now()) else panic("the clock is out of range")
+
+pub live family = @ranch.family
+pub live day = @today
+pub live steps = history.replay(@ranch)
+pub live shares = history.shares_on(@ranch, @steps, @day)
+pub live groups = outline.groups(@family)
