@@ -122,6 +122,10 @@ spec fn total(parts: [Nat]) -> Int { parts.sum(part => part.value()) }
 
 pub fn Shares.has_any(self, person: Size) -> Bool { not @parts[person].is_zero() }
 
+pub fn Shares.holders(self) -> List<Size> {
+  List.filled_by(@parts.size, person => Size(person)).filter(person => @has_any(person))
+}
+
 pub fn Shares.of(self, person: Size) -> Fraction { Fraction.reduced(@parts[person], @whole) }
 
 pub fn Shares.parts_of(self, people: [Size]) -> Nat {
