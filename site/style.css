@@ -8,6 +8,7 @@
   --paper: light-dark(#f8f3e9, #191612);
   --sheet: light-dark(#fffdf8, #221e19);
   --rule: light-dark(#e5dbc8, #3a342b);
+  --loss: light-dark(#a4452c, #f0a088);
 }
 
 html, body { background: var(--paper) }
@@ -47,4 +48,10 @@ h3 { font-size: 1.1rem }
   font-weight: 600;
   font-variant-numeric: lining-nums tabular-nums;
   overflow-wrap: anywhere;
+}
+
+.side-by-side { display: grid; grid-template-columns: repeat(2, minmax(0, 1fr)); gap: 1.25rem; align-items: start }
+
+@media (width < 56rem) {
+  .side-by-side { grid-template-columns: minmax(0, 1fr) }
 }

@@ -1,9 +1,9 @@
 import ./state
-import ./views/family_outline { FamilyOutline }
+import ./views/family_tab { FamilyTab }
 
 view Page() {
   <main class="ranch">
     <h1>{state.ranch.name}</h1>
-    <section class="card"><FamilyOutline/></section>
+    <FamilyTab/>
   </main>
 }

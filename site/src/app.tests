@@ -1,12 +1,32 @@
-import test_tabs { css, open_tab }
-import ./views/reading { outline_shares }
+import test_tabs { css }
+import ./views/reading { choose, open_page, outline_shares }
 
 with test_tabs
 
 test "the outline shows the example's shares, as they were worked out by hand" {
-  tab = open_tab("/")
+  tab = open_page()
   expect outline_shares(tab)
     == "Carol 2/15, Sam 4/45, Nina 4/45, Owen 4/45, Elena 1/5, Mark 1/15, Diane 1/30, Maya 1/30, "
       + "Ava 1/30, Leo 1/30, Frank 7/60, Valley Hullers 1/12"
   expect tab.texts(css(".member:has(.unresolved) .name")) == ["Frank"]
+}
+
+test "choosing someone explains their holding" {
+  tab = open_page()
+  choose(tab, "Diane")
+  expect tab.texts(css(".holding > *")) == ["1/30", "3.3% of the ranch"]
+  expect tab.texts(css(".account strong")) == ["Inheritance from Amélia", "Gift to Maya"]
+  expect tab.texts(css(".account .change")) == ["+1/15", "−1/30"]
+  expect tab.texts(css(".working .share")) == ["4/5", "1/4", "1/3", "1/15", "1/2"]
+  expect tab.is_visible("That made 1/30.")
+
+  choose(tab, "Frank")
+  expect tab.texts(css(".holding > *")) == ["7/60", "unresolved"]
+  expect tab.is_visible("Frank left no living descendants.")
+
+  choose(tab, "Richard")
+  expect tab.is_visible("Holds no share")
+  expect tab.is_visible(
+    "Richard had already died, so 8/45 of the ranch went straight to Sam and Nina."
+  )
 }

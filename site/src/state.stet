@@ -12,3 +12,12 @@ pub live day = @today
 pub live steps = history.replay(@ranch)
 pub live shares = history.shares_on(@ranch, @steps, @day)
 pub live groups = outline.groups(@family)
+
+var selected_name = ""
+
+// Until someone is chosen, the first holder in the outline is explained.
+pub live selected = @family.find(@selected_name)
+  else outline.in_order(@family).first_where(id => @shares.has_any(id))
+  else panic("the shares total one whole")
+
+pub fn select(name: Str) { @selected_name = name }

@@ -12,7 +12,14 @@ pub view FamilyOutline() {
   // The bars are drawn to the scale of the largest holding.
   live largest = state.family.everyone().map(id => state.shares.of(id).to_float()).max() else 1.0
 
-  <tree_view.Tree items={@items} label="The family" class="outline" selects_branches>
+  <tree_view.Tree
+    items={@items}
+    label="The family"
+    class="outline"
+    selects_branches
+    selected={state.family.name(state.selected)}
+    on.select={state.select(value)}
+  >
     view text(row) {
       if state.family.find(row.id) is some(id) { <Member id={id} largest={@largest}/> }
     }

@@ -1,5 +1,5 @@
 // Helpers that read the page back.
-import test_tabs { BrowserTab, css }
+import test_tabs { BrowserTab, css, open_blank_tab }
 
 // Returns each share in the outline, after its holder's name.
 pub fn outline_shares(tab: BrowserTab) -> Text {
@@ -7,3 +7,13 @@ pub fn outline_shares(tab: BrowserTab) -> Text {
   shares = tab.texts(css(".member .share"))
   List.filled_by(names.size, i => "{names[i]} {shares[i]}").join(", ")
 }
+
+// The outline only draws the rows near the screen, so the window is tall enough for all of them.
+pub fn open_page() -> BrowserTab {
+  tab = open_blank_tab()
+  tab.resize(1280, 1800)
+  tab.visit("/")
+  tab
+}
+
+pub fn choose(tab: BrowserTab, name: Str) { tab.click(css(".member .name", text: name)) }

@@ -1,0 +1,46 @@
+// The selected person: what they hold, and why.
+import ../rules/family { Family, Id }
+import ../state
+import ./account_view { Account }
+import ./parts { Share }
+
+pub view PersonPanel(id: Id) {
+  person = state.family.people.get(id) else return
+  share = state.shares.of(id)
+
+  <article class="card person {parts.tone_of(id)}" aria-label="The selected person">
+    <header>
+      <hgroup>
+        <h2>{person.name}</h2>
+        <p>
+          {[relation(state.family, id), parts.years(person)]
+            .filter(it => not it.is_empty())
+            .join(" · ")}
+        </p>
+      </hgroup>
+      <p class="holding">
+        if share.is_zero() {
+          <small>"Holds no share"</small>
+        } else {
+          <Share of={share}/>
+          <small>
+            if person.has_died_by(state.day) {
+              "unresolved"
+            } else {
+              "{share.percent()} of the ranch"
+            }
+          </small>
+        }
+      </p>
+    </header>
+    <Account person={id}/>
+  </article>
+}
+
+fn relation(people: Family, id: Id) -> Text {
+  match people.people[id].tie {
+    :child_of(parent) => "Child of {people.name(parent)}"
+    :spouse_of(partner) => "Spouse of {people.name(partner)}"
+    :unrelated => if id == family.first_owner { "First owner" } else { "Outside the family" }
+  }
+}
