@@ -55,3 +55,6 @@ h3 { font-size: 1.1rem }
 @media (width < 56rem) {
   .side-by-side { grid-template-columns: minmax(0, 1fr) }
 }
+
+/* The page explains someone before anyone has been chosen, and their row shows it. */
+.outline [role=treeitem]:has(.explained) { background: color-mix(in oklab, var(--primary) 14%, transparent) }

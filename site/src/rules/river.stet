@@ -7,6 +7,10 @@ import ./outline
 import ./ranch { Ranch }
 import ./shares { Shares }
 
+// The whole ranch is this tall, and the rest is left for the gaps between bands.
+pub const ranch_height = 0.8
+const widest_gap = 0.04
+
 // One person's share in one column. It's `is_new` if the column's event changed it.
 pub data Band {
   person: Id,
@@ -77,14 +81,15 @@ fn caption(ranch: Ranch, step: Step) -> Text {
 }
 
 fn stack(shares: Shares, order: [Id]) -> List<Band> {
-  var bands = List<Band>(), top = 0.0
-  for person in order {
-    if not shares.has_any(person) { continue }
-
+  holders = order.filter(person => shares.has_any(person))
+  gaps = F64(holders.size - 1)
+  gap = min(widest_gap, (1.0 - ranch_height) / max(gaps, 1.0))
+  var bands = List<Band>(), top = (1.0 - ranch_height - gap * gaps) / 2.0
+  for person in holders {
     share = shares.of(person)
-    height = share.to_float()
+    height = share.to_float() * ranch_height
     bands.push(Band { person, share, top, height, is_unresolved: false, is_new: true })
-    top += height
+    top += height + gap
   }
 
   bands

@@ -14,13 +14,17 @@ test "there's a column for each event that moved a share or left one unresolved"
   expect showing(laid_out, day(1900)) == (0, 0) and showing(laid_out, day(2000)) == (4, 4)
 }
 
-test "bands fill each column, and ribbons fill each band at both ends" (seed: u64) {
+test "bands are to scale and apart, and ribbons fill each one at both ends" (seed: u64) {
   entered = random_ranch(seed)
   laid_out = columns(entered, history.replay(entered))
   for i in 1..laid_out.size {
     column = laid_out[i]
-    expect_filled(0.0, 1.0, column.bands.map(band => (band.top, band.height)))
+    var bottom = -1e-9
     for band in column.bands {
+      expect band.top > bottom and band.top + band.height < 1.0 + 1e-9
+      expect is_close(band.height, band.share.to_float() * ranch_height)
+      bottom = band.top + band.height
+
       arriving = column.ribbons.filter(ribbon => ribbon.to == band.person)
       expect_filled(band.top, band.height, arriving.map(ribbon => (ribbon.end, ribbon.height)))
     }

@@ -17,7 +17,7 @@ pub view FamilyOutline() {
     label="The family"
     class="outline"
     selects_branches
-    selected={state.family.name(state.selected)}
+    selected={state.selected_name}
     on.select={state.select(value)}
   >
     view text(row) {
@@ -40,7 +40,11 @@ view Member(id: Id, largest: F64) {
   share = state.shares.of(id)
   has_died = person.has_died_by(state.day)
 
-  <span class="member {parts.tone_of(id)}" class.absent={not person.is_living(state.day)}>
+  <span
+    class="member {parts.tone_of(id)}"
+    class.explained={id == state.selected}
+    class.absent={not person.is_living(state.day)}
+  >
     <span class="who">
       if person.tie is :spouse_of(_) {
         <Icon name={icons.heart}/><span class="sr-only">"Spouse: "</span>
