@@ -58,3 +58,7 @@ h3 { font-size: 1.1rem }
 
 /* The page explains someone before anyone has been chosen, and their row shows it. */
 .outline [role=treeitem]:has(.explained) { background: color-mix(in oklab, var(--primary) 14%, transparent) }
+
+.heading { display: flex; flex-wrap: wrap; justify-content: space-between; align-items: start; gap: 0.75rem; margin: 0 }
+.heading hgroup { flex: 1 1 16rem }
+.field-pair { display: grid; grid-template-columns: repeat(auto-fit, minmax(10rem, 1fr)); gap: 1rem; align-items: start }

@@ -1,13 +1,36 @@
+import widgets/shortcuts
 import widgets/tooltips
 import ./state
 import ./views/family_tab { FamilyTab }
+import ./views/forms { OpenForm }
 import ./views/overview { Overview }
+import ./views/top_bar { TopBar }
+
+type Command = undo | redo
+
+const commands = [
+  shortcuts.Command { id: Command.undo, label: "Undo", keys: "mod+z" },
+  shortcuts.Command { id: Command.redo, label: "Redo", keys: "mod+shift+z" },
+]
 
 view Page() {
-  <main class="ranch">
-    <h1>{state.ranch.name}</h1>
+  var listener = shortcuts.Listener()
+
+  <main
+    class="ranch"
+    on.keydown={if @listener.press(event, commands) is some(command) { run(command) }}
+  >
+    <TopBar/>
     <Overview/>
     <FamilyTab/>
+    <OpenForm/>
     <tooltips.Tooltips/>
   </main>
+}
+
+fn run(command: Command) {
+  match command {
+    :undo => state.go_back()
+    :redo => state.go_forward()
+  }
 }

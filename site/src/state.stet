@@ -1,21 +1,35 @@
 // The ranch, the day that the page is showing, and what follows from them.
 import locale
+import storage
 import time { Date }
+import extra/undo
 import ./rules/example
+import ./rules/family { Id, Tie }
 import ./rules/history
 import ./rules/outline
+import ./rules/ranch { Ranch }
 
-pub var ranch = example.silveira_ranch()
+// A form names people and transfers by position, so it's closed whenever the ranch changes.
+pub type Form = new_person(Tie) | person(Id)
+
+pub const example_ranch = example.silveira_ranch()
+
+live saved = storage.slot("ranch", example_ranch, on.outside_change: follow_other_tab())
+var versions = undo.History<Ranch>.new()
+
 pub var today = locale.local_date(Clock.now()) else panic("the clock is out of range")
 var chosen_day: Date? = none
+pub var selected_name = ""
+pub var form: Form? = none
 
+pub live ranch = @saved.value
 pub live family = @ranch.family
 pub live day = @chosen_day else @today
 pub live steps = history.replay(@ranch)
 pub live shares = history.shares_on(@ranch, @steps, @day)
 pub live groups = outline.groups(@family)
-
-pub var selected_name = ""
+pub live can_undo = @versions.can_undo()
+pub live can_redo = @versions.can_redo()
 
 // Until someone is chosen, the first holder in the outline is explained.
 pub live selected = @family.find(@selected_name)
@@ -26,3 +40,36 @@ pub fn select(name: Str) { @selected_name = name }
 
 // None stands for today.
 pub fn show_day(chosen: Date?) { @chosen_day = chosen }
+
+pub fn open_form(opened: Form) { @form = opened }
+pub fn close_form() { @form = none }
+
+// Every change goes through here, so each one is saved and can be undone.
+pub fn commit(next: Ranch) {
+  close_form()
+  if next == @ranch { return }
+
+  @versions.record(@ranch)
+  @saved.set(next)
+}
+
+pub fn go_back() {
+  var restored = copy @ranch
+  if @versions.undo(edit restored) { restore(restored) }
+}
+
+pub fn go_forward() {
+  var restored = copy @ranch
+  if @versions.redo(edit restored) { restore(restored) }
+}
+
+fn restore(version: Ranch) {
+  close_form()
+  @saved.set(version)
+}
+
+// An Undo here would erase what the other tab did.
+fn follow_other_tab() {
+  @versions.clear()
+  close_form()
+}

@@ -4,3 +4,4 @@ h2 { font-size: 1.7rem; overflow-wrap: anywhere }
 .holding { display: grid; margin: 0; text-align: end }
 .holding small { color: var(--muted-foreground) }
 .holding :global(.share) { font-family: var(--font-heading); font-size: 2rem; line-height: 1.1 }
+.actions { --gap: 0.4rem; padding-top: 0.9rem; border-top: 1px solid var(--rule) }

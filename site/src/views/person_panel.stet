@@ -1,4 +1,5 @@
 // The selected person: what they hold, and why.
+import icons { Icon }
 import ../rules/family { Family, Id }
 import ../state
 import ./account_view { Account }
@@ -34,7 +35,22 @@ pub view PersonPanel(id: Id) {
       </p>
     </header>
     <Account person={id}/>
+    <Actions id={id}/>
   </article>
+}
+
+view Actions(id: Id) {
+  <div class="row actions">
+    <button class="small" on.click={state.open_form(:new_person(:child_of(id)))}>
+      <Icon name={icons.plus}/>"Add a child"
+    </button>
+    <button class="small" on.click={state.open_form(:new_person(:spouse_of(id)))}>
+      <Icon name={icons.heart}/>"Add a spouse"
+    </button>
+    <button class="small" on.click={state.open_form(:person(id))}>
+      <Icon name={icons.pencil}/>"Edit"
+    </button>
+  </div>
 }
 
 fn relation(people: Family, id: Id) -> Text {

@@ -1,0 +1,13 @@
+// Draws whichever form is open.
+import ../rules/family { Person }
+import ../state
+import ./person_form { PersonForm }
+
+pub view OpenForm() {
+  form = state.form else return
+
+  match form {
+    :new_person(tie) => <PersonForm id={none} initial={Person { name: "", tie }}/>
+    :person(id) => <PersonForm id={id} initial={state.family.people[id]}/>
+  }
+}
