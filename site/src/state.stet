@@ -10,7 +10,7 @@ import ./rules/outline
 import ./rules/ranch { Ranch }
 
 // A form names people and transfers by position, so it's closed whenever the ranch changes.
-pub type Form = new_person(Tie) | person(Id)
+pub type Form = new_person(Tie) | person(Id) | death(Id)
 
 pub const example_ranch = example.silveira_ranch()
 
@@ -40,6 +40,13 @@ pub fn select(name: Str) { @selected_name = name }
 
 // None stands for today.
 pub fn show_day(chosen: Date?) { @chosen_day = chosen }
+
+// Moves on from the day that's showing if that's too early to see an event on this one.
+pub fn reach(date: Date) {
+  if date > @day {
+    show_day(if date > @today { date } else { none })
+  }
+}
 
 pub fn open_form(opened: Form) { @form = opened }
 pub fn close_form() { @form = none }

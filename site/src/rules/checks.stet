@@ -1,5 +1,6 @@
 // What's wrong with something that the family is about to enter, in words for its form.
 import unicode
+import ./chronicle
 import ./edits
 import ./family { Family, Id, Person }
 import ./history
@@ -36,14 +37,8 @@ fn birth_order_problem(parent: Person, child: Person) -> Text? {
 
 // Tries the transfer in its place in the history. `position` is none for a new one.
 pub fn transfer_problem(ranch: Ranch, position: Size?, transfer: Transfer) -> Text? {
-  step = trial(ranch, position, transfer)
+  event = history.Event.transfer(position else ranch.transfers.size)
+  step = chronicle.step_of(edits.put_transfer(ranch, position, transfer), event)
   :refused(why) = step.outcome else return none
   wording.refusal(ranch.family, step.before, transfer, why)
-}
-
-pub fn trial(ranch: Ranch, position: Size?, transfer: Transfer) -> history.Step {
-  index = position else ranch.transfers.size
-  history.replay(edits.put_transfer(ranch, position, transfer))
-      .first_where(step => step.event == :transfer(index))
-    else panic("every event has a step")
 }

@@ -6,9 +6,9 @@ import ./shares { Shares }
 // A person's position in the family's list.
 pub type Id = Size
 
-pub table Method | label: Str {
-  by_branch      | "By branch"
-  by_generation  | "Equally within a generation"
+pub table Method | label: Str                    | meaning: Str {
+  by_branch      | "By branch"                   | "Each child’s line takes an equal portion, however many people are in it."
+  by_generation  | "Equally within a generation" | "The portions of those who have died are pooled, so cousins who inherit take the same."
 }
 
 // `left_to` names someone who takes the estate in place of the person's own descendants.

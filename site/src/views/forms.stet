@@ -1,6 +1,7 @@
 // Draws whichever form is open.
 import ../rules/family { Person }
 import ../state
+import ./death_form { DeathForm }
 import ./person_form { PersonForm }
 
 pub view OpenForm() {
@@ -9,5 +10,6 @@ pub view OpenForm() {
   match form {
     :new_person(tie) => <PersonForm id={none} initial={Person { name: "", tie }}/>
     :person(id) => <PersonForm id={id} initial={state.family.people[id]}/>
+    :death(id) => <DeathForm id={id} person={state.family.people[id]}/>
   }
 }

@@ -35,17 +35,20 @@ pub view PersonPanel(id: Id) {
       </p>
     </header>
     <Account person={id}/>
-    <Actions id={id}/>
+    <Actions id={id} has_death={person.death is not none}/>
   </article>
 }
 
-view Actions(id: Id) {
+view Actions(id: Id, has_death: Bool) {
   <div class="row actions">
     <button class="small" on.click={state.open_form(:new_person(:child_of(id)))}>
       <Icon name={icons.plus}/>"Add a child"
     </button>
     <button class="small" on.click={state.open_form(:new_person(:spouse_of(id)))}>
       <Icon name={icons.heart}/>"Add a spouse"
+    </button>
+    <button class="small" on.click={state.open_form(:death(id))}>
+      <Icon name={icons.flower_2}/>if has_death { "Change the estate" } else { "Record a death" }
     </button>
     <button class="small" on.click={state.open_form(:person(id))}>
       <Icon name={icons.pencil}/>"Edit"

@@ -1,0 +1,82 @@
+// The form that records a death, and how the estate is divided.
+import time { Date }
+import ../rules/checks
+import ../rules/chronicle
+import ../rules/edits
+import ../rules/family { Death, Id, Method, Person }
+import ../state
+import ./form_dialog { DateField, FormDialog, PersonField }
+import ./report_view { EventReport }
+
+pub view DeathForm(id: Id, person: Person) {
+  var date: Date? = person.death?.date
+  var method = person.death?.method else Method.by_branch
+  var left_to = if person.death is some(death) { death.left_to } else { usual_heir(person) }
+
+  live death = @date.map(day => Death { date: day, method: @method, left_to: @left_to })
+  live problem: Text? = if @death is none {
+    "Give the date of death."
+  } else {
+    checks.person_problem(state.family, id, Person { ..person, death: @death })
+  }
+
+  live next = edits.set_death(state.ranch, id, @death)
+
+  fn save() {
+    state.reach(@date else return)
+    state.commit(@next)
+  }
+
+  <FormDialog title="{person.name}’s death" problem={@problem} on.save={save()}>
+    <div class="field-pair">
+      <DateField label="Date of death" date={edit @date}/>
+      <PersonField
+        label="The estate goes to"
+        chosen={edit @left_to}
+        nobody="Their descendants"
+        except={[id]}
+      />
+    </div>
+    <small class="muted">
+      "If you name someone who had already died, it passes through them to their descendants. So to "
+      "reach brothers and sisters, name a parent who had died. To leave just a part to someone, "
+      "record a gift on the same day."
+    </small>
+    <fieldset class="methods">
+      <legend>"Among descendants, it divides"</legend>
+      for choice in Method.all {
+        <label>
+          <input
+            type="radio"
+            name="method"
+            aria-label={choice.label}
+            checked={@method == choice}
+            on.change={@method = choice}
+          />
+          <span><strong>{choice.label}</strong><small>{choice.meaning}</small></span>
+        </label>
+      }
+    </fieldset>
+    if @problem is none {
+      <div class="preview" role="status">
+        <EventReport report={chronicle.report(@next, chronicle.step_of(@next, :death(id)))}/>
+      </div>
+    }
+    view extra_buttons() {
+      if person.death is not none {
+        <button
+          type="button"
+          class="ghost danger"
+          on.click={state.commit(edits.set_death(state.ranch, id, none))}
+        >
+          "Delete"
+        </button>
+      }
+    }
+  </FormDialog>
+}
+
+// The family's children are listed under the partner, so a spouse's estate is offered to that line.
+fn usual_heir(person: Person) -> Id? {
+  if person.tie is :spouse_of(partner) { partner } else { none }
+}

@@ -1,0 +1,27 @@
+// What an event did, and who gained by it.
+import ../rules/chronicle { Report }
+import ../state
+import ./parts { Share }
+
+pub view EventReport(report: Report) {
+  <div class="report">
+    <p>
+      <strong>{report.headline}</strong>
+      match report.status {
+        :settled => {}
+        :unresolved => <span class="badge warning">"unresolved"</span>
+        :not_counted => <span class="badge danger">"not counted"</span>
+      }
+    </p>
+    if not report.detail.is_empty() { <p class="muted">{report.detail}</p> }
+    if not report.gains.is_empty() {
+      <ul class="gains">
+        for gain in report.gains key gain.person {
+          <li class="tag {parts.tone_of(gain.person)}">
+            "{state.family.name(gain.person)} +"<Share of={gain.share}/>
+          </li>
+        }
+      </ul>
+    }
+  </div>
+}
