@@ -61,6 +61,6 @@ h3 { font-size: 1.1rem }
 
 .heading { display: flex; flex-wrap: wrap; justify-content: space-between; align-items: start; gap: 0.75rem; margin: 0 }
 .heading hgroup { flex: 1 1 16rem }
-.field-pair { display: grid; grid-template-columns: repeat(auto-fit, minmax(10rem, 1fr)); gap: 1rem; align-items: start }
+.field-pair { display: grid; grid-template-columns: repeat(auto-fit, minmax(max(10rem, 40%), 1fr)); gap: 1rem; align-items: start }
 .preview { padding: 0.75rem 0.9rem; border-radius: 8px; background: var(--paper) }
 .tag { margin: 0; padding: 0.1rem 0.55rem; border-radius: 1rem; background: color-mix(in oklab, var(--tone) 35%, transparent) }

@@ -10,7 +10,7 @@ import ./rules/outline
 import ./rules/ranch { Ranch }
 
 // A form names people and transfers by position, so it's closed whenever the ranch changes.
-pub type Form = new_person(Tie) | person(Id) | death(Id)
+pub type Form = new_person(Tie) | person(Id) | death(Id) | new_transfer(from: Id?) | transfer(Size)
 
 pub const example_ranch = example.silveira_ranch()
 

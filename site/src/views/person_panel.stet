@@ -47,6 +47,9 @@ view Actions(id: Id, has_death: Bool) {
     <button class="small" on.click={state.open_form(:new_person(:spouse_of(id)))}>
       <Icon name={icons.heart}/>"Add a spouse"
     </button>
+    <button class="small" on.click={state.open_form(:new_transfer(id))}>
+      <Icon name={icons.gift}/>"Gift or sale"
+    </button>
     <button class="small" on.click={state.open_form(:death(id))}>
       <Icon name={icons.flower_2}/>if has_death { "Change the estate" } else { "Record a death" }
     </button>

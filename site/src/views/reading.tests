@@ -17,3 +17,11 @@ pub fn open_page() -> BrowserTab {
 }
 
 pub fn choose(tab: BrowserTab, name: Str) { tab.click(css(".member .name", text: name)) }
+
+pub fn begin_gift(tab: BrowserTab, from: Str, to: Str, date: Str, amount: Str) {
+  choose(tab, from)
+  tab.click("Gift or sale")
+  tab.type("Date", date)
+  tab.type("To", to)
+  tab.type("Amount", amount)
+}
