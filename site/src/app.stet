@@ -1,9 +1,8 @@
 import widgets/shortcuts
 import widgets/tooltips
 import ./state
-import ./views/family_tab { FamilyTab }
 import ./views/forms { OpenForm }
-import ./views/overview { Overview }
+import ./views/sections { Sections }
 import ./views/top_bar { TopBar }
 
 type Command = undo | redo
@@ -21,8 +20,7 @@ view Page() {
     on.keydown={if @listener.press(event, commands) is some(command) { run(command) }}
   >
     <TopBar/>
-    <Overview/>
-    <FamilyTab/>
+    <Sections/>
     <OpenForm/>
     <tooltips.Tooltips/>
   </main>

@@ -12,6 +12,11 @@ import ./rules/ranch { Ranch }
 // A form names people and transfers by position, so it's closed whenever the ranch changes.
 pub type Form = new_person(Tie) | person(Id) | death(Id) | new_transfer(from: Id?) | transfer(Size)
 
+pub table Section | label: Str {
+  family          | "Family"
+  history         | "History"
+}
+
 pub const example_ranch = example.silveira_ranch()
 
 live saved = storage.slot("ranch", example_ranch, on.outside_change: follow_other_tab())
@@ -20,6 +25,7 @@ var versions = undo.History<Ranch>.new()
 pub var today = locale.local_date(Clock.now()) else panic("the clock is out of range")
 var chosen_day: Date? = none
 pub var selected_name = ""
+pub var section = Section.family
 pub var form: Form? = none
 
 pub live ranch = @saved.value
@@ -37,6 +43,8 @@ pub live selected = @family.find(@selected_name)
   else panic("the shares total one whole")
 
 pub fn select(name: Str) { @selected_name = name }
+
+pub fn show_section(chosen: Section) { @section = chosen }
 
 // None stands for today.
 pub fn show_day(chosen: Date?) { @chosen_day = chosen }

@@ -1,0 +1,47 @@
+// The tabs, and the day that all of them show.
+import time { Date }
+import widgets/tabs
+import ../state { Section }
+import ./family_tab { FamilyTab }
+import ./history_tab { HistoryTab, UncountedWarning }
+import ./overview { Overview }
+
+pub view Sections() {
+  <div class="section-bar screen-only">
+    <tabs.Tabs
+      id="sections"
+      aria-label="Sections"
+      items={Section.all}
+      selected={state.section}
+      on.select={state.show_section(value)}
+    >
+      view label(section) { {section.label} }
+    </tabs.Tabs>
+    <DayPicker/>
+  </div>
+  <UncountedWarning/>
+  <tabs.Panel id="sections" class="section">
+    match state.section {
+      :family => {
+        <Overview/>
+        <FamilyTab/>
+      }
+      :history => <HistoryTab/>
+    }
+  </tabs.Panel>
+}
+
+view DayPicker() {
+  live shown: Date? = state.day
+
+  <div class="day-picker">
+    <span class="muted">"As of"</span>
+    <input
+      type="date"
+      aria-label="Day to show"
+      value={@shown}
+      on.change={if value is not none { state.show_day(value) }}
+    />
+    <button disabled={state.day == state.today} on.click={state.show_day(none)}>"Today"</button>
+  </div>
+}
