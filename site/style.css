@@ -26,7 +26,7 @@ h3 { font-size: 1.1rem }
   padding: 1rem clamp(0.75rem, 3vw, 2rem) 4rem;
 }
 
-.card { background: var(--sheet); border-color: var(--rule); min-width: 0 }
+.card { min-width: 0; padding: clamp(0.85rem, 2vw, 1.4rem); border: 1px solid var(--rule); background: var(--sheet) }
 
 /* Each branch has a color, and a share with no heir is hatched. */
 .tone-elders { --tone: #b99468 }
@@ -64,3 +64,4 @@ h3 { font-size: 1.1rem }
 .field-pair { display: grid; grid-template-columns: repeat(auto-fit, minmax(max(10rem, 40%), 1fr)); gap: 1rem; align-items: start }
 .preview { padding: 0.75rem 0.9rem; border-radius: 8px; background: var(--paper) }
 .tag { margin: 0; padding: 0.1rem 0.55rem; border-radius: 1rem; background: color-mix(in oklab, var(--tone) 35%, transparent) }
+.holdings, .holdings :is(tr, th, td) { --row-background: var(--sheet); background: var(--sheet) }

@@ -3,6 +3,7 @@ import locale
 import storage
 import time { Date }
 import extra/undo
+import ./rules/compare { Reading }
 import ./rules/example
 import ./rules/family { Id, Tie }
 import ./rules/history
@@ -15,6 +16,7 @@ pub type Form = new_person(Tie) | person(Id) | death(Id) | new_transfer(from: Id
 pub table Section | label: Str {
   family          | "Family"
   history         | "History"
+  compare         | "Compare"
 }
 
 pub const example_ranch = example.silveira_ranch()
@@ -34,6 +36,8 @@ pub live day = @chosen_day else @today
 pub live steps = history.replay(@ranch)
 pub live shares = history.shares_on(@ranch, @steps, @day)
 pub live groups = outline.groups(@family)
+pub live scenarios = Reading.all.map(reading => compare.scenario(@ranch, reading, @day))
+pub live forks = compare.forks(@family, @steps, @day)
 pub live can_undo = @versions.can_undo()
 pub live can_redo = @versions.can_redo()
 

@@ -2,6 +2,7 @@
 import time { Date }
 import widgets/tabs
 import ../state { Section }
+import ./compare_tab { CompareTab }
 import ./family_tab { FamilyTab }
 import ./history_tab { HistoryTab, UncountedWarning }
 import ./overview { Overview }
@@ -27,6 +28,7 @@ pub view Sections() {
         <FamilyTab/>
       }
       :history => <HistoryTab/>
+      :compare => <CompareTab/>
     }
   </tabs.Panel>
 }

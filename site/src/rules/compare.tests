@@ -1,0 +1,30 @@
+import ./example
+import ./helpers { day, gift }
+import ./random_ranch { random_ranch }
+
+const silveira = example.silveira_ranch()
+const elena = 9
+
+test "the example's forks are Amélia's estate and Joe's, once they've happened" {
+  steps = history.replay(silveira)
+  found = forks(silveira.family, steps, day(2030))
+  expect found.map(fork => silveira.family.name(fork.deceased)) == ["Amélia", "Joe"]
+  expect found[0].stakes.map(it => "{it.by_branch.text()} {it.by_generation.text()}")
+    == ["1/5 1/10", "1/15 1/10", "1/15 1/10", "1/15 1/10"]
+  expect forks(silveira.family, steps, day(2014)).size == 1
+}
+
+test "a gift that only one method allows isn't counted under the other" {
+  generous = Ranch { ..silveira, transfers: silveira.transfers + [gift(2000, elena, 6, "3/20")] }
+  expect Reading.all.map(it => scenario(generous, it, day(2030)).uncounted.size) == [0, 0, 1]
+  expect Reading.all.map(it => scenario(generous, it, day(2030)).shares.of(elena).text())
+    == ["1/20", "1/20", "1/10"]
+}
+
+test "with no forks, every reading gives the same shares" (seed: u64) {
+  entered = random_ranch(seed)
+  if not forks(entered.family, history.replay(entered), day(99)).is_empty() { return }
+
+  held = Reading.all.map(it => helpers.listed(scenario(entered, it, day(99)).shares))
+  expect held[0] == held[1] and held[1] == held[2]
+}

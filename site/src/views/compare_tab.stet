@@ -1,0 +1,93 @@
+// Sets the two methods side by side, for the whole ranch and for each estate where they differ.
+import ../rules/chronicle
+import ../rules/compare { Fork, Scenario }
+import ../rules/edits
+import ../rules/family { Death, Method }
+import ../rules/outline
+import ../state
+import ./holdings_table { HoldingsTable }
+import ./parts { Share }
+import ./strip { Strip }
+
+pub view CompareTab() {
+  <section class="card stack">
+    <hgroup>
+      <h2>"The same family, divided three ways"</h2>
+      <p>
+        "Each bar is the whole ranch, and the ticks mark a half. The gifts and sales are the same in each."
+      </p>
+    </hgroup>
+    for scenario in state.scenarios key scenario.reading { <ScenarioBar scenario={scenario}/> }
+  </section>
+  <div class="side-by-side">
+    <section class="card stack">
+      <hgroup>
+        <h2>"Who gains, and who loses"</h2>
+        <p>"An arrow marks a share that differs from the one as entered."</p>
+      </hgroup>
+      <HoldingsTable/>
+    </section>
+    <section class="card stack">
+      <hgroup>
+        <h2>"Where the method matters"</h2>
+        <p>
+          "The two only differ where cousins inherit through parents who died earlier, leaving uneven families."
+        </p>
+      </hgroup>
+      if state.forks.is_empty() {
+        <p class="empty">"Up to this date, both methods divide every estate in the same way."</p>
+      }
+      for fork in state.forks key fork.deceased { <ForkChoice fork={fork}/> }
+    </section>
+  </div>
+}
+
+view ScenarioBar(scenario: Scenario) {
+  <div class="scenario">
+    <strong>{scenario.reading.label}</strong>
+    <Strip shares={scenario.shares} order={outline.in_order(state.family)}/>
+    for i, step in scenario.uncounted key i {
+      report = chronicle.report(state.ranch, step)
+      <small class="danger">"Not counted: {report.headline}. {report.detail}"</small>
+    }
+  </div>
+}
+
+view ForkChoice(fork: Fork) {
+  name = state.family.name(fork.deceased)
+
+  <div class="fork" role="group" aria-label="{name}’s estate">
+    <h3>
+      "{name}’s estate " <small>"{fork.death.date.year}, {fork.held.text()} of the ranch"</small>
+    </h3>
+    for method in Method.all {
+      <button
+        class="plain option"
+        aria-pressed={fork.death.method == method}
+        on.click={state.commit(edits.set_death(state.ranch, fork.deceased, Death {
+          ..fork.death,
+          method,
+        }))}
+      >
+        <strong>{method.label}</strong>
+        for stake in fork.stakes key stake.heir {
+          <span class="stake {parts.tone_of(stake.heir)}">
+            <span>{state.family.name(stake.heir)}</span>
+            <span
+              class="fill"
+              style.width="{100.0 * stake.under(method).to_float() / largest_stake(fork)}%"
+            ></span>
+            <Share of={stake.under(method)}/>
+          </span>
+        }
+        <small>
+          if fork.death.method == method { "✓ Chosen" } else { "Choose this instead" }
+        </small>
+      </button>
+    }
+  </div>
+}
+
+fn largest_stake(fork: Fork) -> F64 {
+  fork.stakes.map(it => max(it.by_branch.to_float(), it.by_generation.to_float())).max() else 1.0
+}

@@ -1,0 +1,48 @@
+import test_tabs { BrowserTab, css }
+import ./reading { begin_gift, open_page, outline_shares }
+
+with test_tabs
+
+fn column(tab: BrowserTab, position: Int) -> Text {
+  tab.texts(css(".holdings tbody tr > :nth-child({position}) .share")).join(" ")
+}
+
+test "the table has each reading, as they were worked out by hand" {
+  tab = open_page()
+  tab.click("Compare")
+  expect tab.texts(css(".holdings .holder")).join(", ")
+    == "Carol, Sam, Nina, Owen, Elena, Mark, Diane, Maya, Ava, Leo, Unresolved, from Frank, Valley Hullers"
+  expect column(tab, 2) == "2/15 4/45 4/45 4/45 1/5 1/15 1/30 1/30 1/30 1/30 7/60 1/12"
+  expect column(tab, 3) == "2/15 1/15 1/15 2/15 1/5 1/15 1/30 1/30 1/30 1/30 7/60 1/12"
+  expect column(tab, 4) == "2/15 4/45 4/45 4/45 1/10 1/10 1/20 1/20 1/20 1/20 7/60 1/12"
+  expect tab.texts(css(".less .share")) == ["1/15", "1/15", "1/10"]
+  expect tab.texts(css(".scenario:last-child .slice b")).join(" ") == column(tab, 4)
+}
+
+test "the table sorts by the size of a share, and not by how it's written" {
+  tab = open_page()
+  tab.click("Compare")
+  tab.click(css("th button", text: "As entered"))
+  expect column(tab, 2) == "1/30 1/30 1/30 1/30 1/15 1/12 4/45 4/45 4/45 7/60 2/15 1/5"
+}
+
+test "choosing the other method for an estate changes the ranch" {
+  tab = open_page()
+  tab.click("Compare")
+  expect tab.texts(css(".option[aria-pressed=true] .share")).join(" ")
+    == "1/5 1/15 1/15 1/15 4/45 4/45 4/45"
+  tab.click(css("[aria-label='Amélia’s estate'] [aria-pressed=false]"))
+  expect column(tab, 2) == column(tab, 4)
+  tab.click("Family")
+  expect outline_shares(tab).contains("Elena 1/10, Mark 1/10")
+}
+
+test "a gift that one method makes impossible is named under its bar" {
+  tab = open_page()
+  begin_gift(tab, "Elena", "Carol", "2000-01-01", "3/20")
+  tab.click("Save")
+  tab.click("Compare")
+  expect tab.texts(css(".scenario > small")) == [
+    "Not counted: Elena gave 3/20 of the ranch to Carol. Elena held only 1/10 of the ranch on that date.",
+  ]
+}

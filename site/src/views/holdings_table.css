@@ -1,0 +1,10 @@
+.holder { display: inline-flex; align-items: center; gap: 0.5rem; white-space: normal }
+.figure { display: inline-flex; align-items: baseline; gap: 0.35rem }
+.figure small { min-width: 2.8rem; color: var(--muted-foreground) }
+.arrow { font-size: 0.65rem }
+.more { color: var(--primary-text) }
+.less { color: var(--loss) }
+
+@media (width < 36rem) {
+  .figure small { display: none }
+}
