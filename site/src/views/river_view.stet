@@ -76,6 +76,7 @@ view RiverBand(band: Band, is_labeled: Bool, on.choose) {
 
   <div
     class="band fill {parts.tone_of(band.person)}"
+    role="presentation"
     class.unresolved={band.is_unresolved}
     class.tall={band.height >= two_lines_height}
     style.top="{100.0 * band.top}%"
