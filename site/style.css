@@ -65,3 +65,4 @@ h3 { font-size: 1.1rem }
 .preview { padding: 0.75rem 0.9rem; border-radius: 8px; background: var(--paper) }
 .tag { margin: 0; padding: 0.1rem 0.55rem; border-radius: 1rem; background: color-mix(in oklab, var(--tone) 35%, transparent) }
 .holdings, .holdings :is(tr, th, td) { --row-background: var(--sheet); background: var(--sheet) }
+.summary { margin: 0; font-family: var(--font-heading); font-size: 1.25rem; overflow-wrap: anywhere }

@@ -17,6 +17,7 @@ pub table Section | label: Str {
   family          | "Family"
   history         | "History"
   compare         | "Compare"
+  majority        | "Majority"
 }
 
 pub const example_ranch = example.silveira_ranch()

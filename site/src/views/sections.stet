@@ -5,6 +5,7 @@ import ../state { Section }
 import ./compare_tab { CompareTab }
 import ./family_tab { FamilyTab }
 import ./history_tab { HistoryTab, UncountedWarning }
+import ./majority_tab { MajorityTab }
 import ./overview { Overview }
 
 pub view Sections() {
@@ -29,6 +30,7 @@ pub view Sections() {
       }
       :history => <HistoryTab/>
       :compare => <CompareTab/>
+      :majority => <MajorityTab/>
     }
   </tabs.Panel>
 }
