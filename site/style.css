@@ -66,3 +66,10 @@ h3 { font-size: 1.1rem }
 .tag { margin: 0; padding: 0.1rem 0.55rem; border-radius: 1rem; background: color-mix(in oklab, var(--tone) 35%, transparent) }
 .holdings, .holdings :is(tr, th, td) { --row-background: var(--sheet); background: var(--sheet) }
 .summary { margin: 0; font-family: var(--font-heading); font-size: 1.25rem; overflow-wrap: anywhere }
+
+@media print {
+  html, body { background: none }
+  .ranch { display: block; padding: 0 }
+  .screen-only { display: none }
+  .fill, .dot, .tag { print-color-adjust: exact }
+}

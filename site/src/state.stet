@@ -18,6 +18,7 @@ pub table Section | label: Str {
   history         | "History"
   compare         | "Compare"
   majority        | "Majority"
+  brief           | "For the lawyer"
 }
 
 pub const example_ranch = example.silveira_ranch()

@@ -123,7 +123,7 @@ fn passed_through_entry(
 
   amount = step.before.of(deceased).times(division.together(heirs))
   detail =
-    "{family.name(person)} had already died, so {amount.text()} of the ranch went straight to "
+    "{family.name(person)} had already died, so {wording.part_of_ranch(amount)} went straight to "
       + "{wording.names(family, heirs)}."
   entry(step, person, "Passed through, from {family.name(deceased)}", detail: detail)
 }

@@ -1,5 +1,6 @@
 // Puts people and events into words.
 import ./family { Death, Family, Id }
+import ./fraction { Fraction }
 import ./ranch { Transfer }
 import ./shares { Shares }
 import ./transfers { Refusal }
@@ -10,6 +11,10 @@ pub fn series(items: [Text]) -> Text {
 }
 
 pub fn names(family: Family, people: [Id]) -> Text { series(people.map(id => family.name(id))) }
+
+pub fn part_of_ranch(share: Fraction) -> Text {
+  if share.is_one() { "the whole ranch" } else { "{share.text()} of the ranch" }
+}
 
 // Says why a gift or a sale can't have happened, given the shares just before it.
 pub fn refusal(family: Family, before: Shares, transfer: Transfer, why: Refusal) -> Text {

@@ -6,9 +6,13 @@ import ./river_view { River }
 
 pub view Overview() {
   <section class="card stack overview" aria-label="Overview">
-    <p class="summary" role="status">{summary()}</p>
+    <Summary/>
     <River/>
   </section>
+}
+
+pub view Summary() {
+  <p class="summary" role="status">{summary()}</p>
 }
 
 fn summary() -> Text {

@@ -2,6 +2,7 @@
 import time { Date }
 import widgets/tabs
 import ../state { Section }
+import ./brief_tab { BriefTab }
 import ./compare_tab { CompareTab }
 import ./family_tab { FamilyTab }
 import ./history_tab { HistoryTab, UncountedWarning }
@@ -31,6 +32,7 @@ pub view Sections() {
       :history => <HistoryTab/>
       :compare => <CompareTab/>
       :majority => <MajorityTab/>
+      :brief => <BriefTab/>
     }
   </tabs.Panel>
 }

@@ -1,0 +1,105 @@
+// The places where the page's arithmetic may not settle things, as questions to ask a lawyer.
+import time { Date }
+import ./chronicle
+import ./compare { Fork }
+import ./estates
+import ./family { Death, Family, Id }
+import ./history { Step }
+import ./ranch { Ranch }
+import ./routes
+import ./wording
+
+// A child who's born this soon after a death may have been conceived before it.
+const longest_pregnancy_days = 300
+
+pub data Question { ask: Text, because: Text }
+
+pub fn questions(ranch: Ranch, steps: [Step], day: Date) -> List<Question> {
+  steps.filter(step => step.date <= day).flat_map(step => about_step(ranch, step))
+    + compare.forks(ranch.family, steps, day).map(fork => about_method(ranch.family, fork))
+}
+
+fn about_step(ranch: Ranch, step: Step) -> List<Question> {
+  if step.outcome is :refused(_) {
+    report = chronicle.report(ranch, step)
+    ask = "What really changed hands in {step.date.year}?"
+    return [
+      Question {
+        ask,
+        because: "It’s recorded that {report.headline}, but that isn’t counted. {report.detail}",
+      },
+    ]
+  }
+
+  :death(deceased) = step.event else return []
+  if step.outcome is :nothing_held { return [] }
+
+  death = ranch.family.people[deceased].death else return []
+  [
+    about_no_heir(ranch.family, step, deceased, death),
+    about_spouse(ranch.family, step, deceased),
+    about_same_day(ranch.family, deceased, death),
+    about_unborn(ranch.family, deceased, death),
+  ].filter_map(question => question)
+}
+
+fn about_no_heir(family: Family, step: Step, deceased: Id, death: Death) -> Question? {
+  if step.outcome is not :no_heir { return none }
+
+  Question {
+    ask: "Who takes {family.name(deceased)}’s share?",
+    because: "{wording.no_heir(family, deceased, death)} So {wording.part_of_ranch(step.before.of(deceased))} has been unresolved since {step.date.year}.",
+  }
+}
+
+fn about_spouse(family: Family, step: Step, deceased: Id) -> Question? {
+  passed_over = family.everyone().filter(
+    id => (family.people[id].tie == :spouse_of(deceased)
+        or family.people[deceased].tie == :spouse_of(id))
+      and family.people[id].is_living(step.date)
+      and step.after.of(id) == step.before.of(id)
+  )
+  if passed_over.is_empty() { return none }
+
+  Question {
+    ask: "Did {wording.names(family, passed_over)} have a claim on {family.name(deceased)}’s estate?",
+    because: "A surviving spouse often does, but takes nothing from it here.",
+  }
+}
+
+fn about_same_day(family: Family, deceased: Id, death: Death) -> Question? {
+  others =
+    in_heirs_line(family, deceased, death).filter(id => family.people[id].death?.date == death.date)
+  if others.is_empty() { return none }
+
+  Question {
+    ask: "Did {wording.names(family, others)} survive {family.name(deceased)}?",
+    because: "They died on the same day, which isn’t counted as surviving here.",
+  }
+}
+
+fn about_unborn(family: Family, deceased: Id, death: Death) -> Question? {
+  children = in_heirs_line(family, deceased, death).filter(
+    id => family.people[id].born is some(born)
+      and 0 < born.day_number() - death.date.day_number() <= longest_pregnancy_days
+  )
+  if children.is_empty() { return none }
+
+  Question {
+    ask: "Should {wording.names(family, children)} share in {family.name(deceased)}’s estate?",
+    because: "A child born within {longest_pregnancy_days} days of a death may inherit, but doesn’t here.",
+  }
+}
+
+fn in_heirs_line(family: Family, deceased: Id, death: Death) -> List<Id> {
+  head = estates.line_head(deceased, death)
+  family.everyone().filter(id => id != deceased and routes.descent(family, head, id) is not none)
+}
+
+fn about_method(family: Family, fork: Fork) -> Question {
+  Question {
+    ask: "Does {family.name(fork.deceased)}’s estate divide by branch, or equally within a generation?",
+    because: "It’s entered as {fork.death.method.label.lower_ascii()}. The answer changes what went to "
+      + "{wording.names(family, fork.stakes.map(stake => stake.heir))}.",
+  }
+}

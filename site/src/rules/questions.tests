@@ -1,0 +1,39 @@
+import ./family { Person }
+import ./helpers { day, gift, person }
+import ./ranch { Transfer }
+
+fn asked(people: List<Person>, transfers: List<Transfer> = [], year: Int = 2030) -> List<Text> {
+  entered = Ranch { name: "Test", family: Family { people }, transfers }
+  questions(entered, history.replay(entered), day(year)).map(question => question.ask)
+}
+
+test "a plain estate raises no questions, and nor does one that's still to come" {
+  expect asked([person("Ana", died: 2000), person("Ben", parent: 0)]).is_empty()
+  expect asked([person("Ana", died: 2000)]) == ["Who takes Ana’s share?"]
+  expect asked([person("Ana", died: 2000)], year: 1999).is_empty()
+}
+
+test "a surviving spouse is asked about only if they took nothing" {
+  spouse = Person { name: "Cy", tie: :spouse_of(0) }
+  expect asked([person("Ana", died: 2000), person("Ben", parent: 0), spouse])
+    == ["Did Cy have a claim on Ana’s estate?"]
+  expect asked([person("Ana", died: 2000, left_to: 1), spouse]).is_empty()
+}
+
+test "a death on the same day, and a birth soon after, are asked about" {
+  people = [
+    person("Ana", died: 2000),
+    person("Ben", parent: 0, died: 2000),
+    person("Cy", parent: 0),
+    Person { name: "Di", tie: :child_of(1), born: day(2000).plus_days(300) },
+    Person { name: "Ed", tie: :child_of(2), born: day(2000).plus_days(301) },
+    person("Stranger", died: 2000),
+  ]
+
+  expect asked(people) == ["Did Ben survive Ana?", "Should Di share in Ana’s estate?"]
+}
+
+test "a gift that isn't counted is asked about" {
+  expect asked([person("Ana"), person("Ben")], [gift(1990, 1, 0, "1/2")])
+    == ["What really changed hands in 1990?"]
+}

@@ -1,0 +1,121 @@
+// One document to print and take to the lawyer.
+import icons { Icon }
+import locale
+import ../rules/chronicle
+import ../rules/family { Id }
+import ../rules/holdings
+import ../rules/outline
+import ../rules/questions
+import ../state
+import ./account_view { Account }
+import ./coalitions { Coalitions }
+import ./holdings_table { HoldingsTable }
+import ./overview { Summary }
+import ./parts { Share }
+import ./report_view { EventReport }
+
+pub view BriefTab() {
+  <article class="card brief">
+    <header class="heading">
+      <hgroup>
+        <h2>"Notes for the lawyer"</h2>
+        <p>
+          "As of {locale.date(state.day, :long)}. This is arithmetic on what the family entered, and not legal advice."
+        </p>
+      </hgroup>
+      <button class="primary screen-only" on.click={Window.print()}>
+        <Icon name={icons.printer}/>"Print"
+      </button>
+    </header>
+    <Summary/>
+    <section><h3>"Questions to ask"</h3><Questions/></section>
+    <section><h3>"The shares"</h3><HoldingsTable/></section>
+    <section>
+      <Coalitions
+        label="Branches that together hold a majority"
+        blocs={holdings.branch_blocs(state.family, state.shares, state.day)}
+        limit={12}
+      />
+    </section>
+    <section><h3>"The family"</h3><Relatives people={outline.top_level(state.family)}/></section>
+    <section><h3>"What happened"</h3><Events/></section>
+    <section><h3>"How each owner came by their share"</h3><Accounts/></section>
+    <section><h3>"What these figures assume"</h3><Assumptions/></section>
+  </article>
+}
+
+view Questions() {
+  live asked = questions.questions(state.ranch, state.steps, state.day)
+
+  if @asked.is_empty() {
+    <p class="muted">"Nothing that’s been entered raises a particular question."</p>
+  }
+  <ol class="questions">
+    for i, question in @asked key i {
+      <li><strong>{question.ask}</strong><p>{question.because}</p></li>
+    }
+  </ol>
+}
+
+view Relatives(people: [Id]) {
+  <ul class="relatives">
+    for id in people {
+      person = state.family.people[id]
+      under = outline.directly_under(state.family, id)
+
+      <li>
+        <span>
+          "{person.name} "
+          <small class="muted">
+            if person.tie is :spouse_of(_) { "spouse " } {parts.years(person)}
+          </small>
+        </span>
+        if not under.is_empty() { <Relatives people={under}/> }
+      </li>
+    }
+  </ul>
+}
+
+view Events() {
+  live steps = state.steps.filter(step => step.date <= state.day)
+
+  if @steps.is_empty() {
+    <p class="muted">"Nothing had changed hands by this date."</p>
+  }
+  for i, step in @steps key i {
+    <div class="event">
+      <span class="muted">{locale.date(step.date)}</span>
+      <EventReport report={chronicle.report(state.ranch, step)}/>
+    </div>
+  }
+}
+
+view Accounts() {
+  <div class="accounts">
+    for id in holdings.owners(state.family, state.shares, state.day) {
+      <div class="owner">
+        <h4><span>{state.family.name(id)}</span><Share of={state.shares.of(id)}/></h4>
+        <Account person={id}/>
+      </div>
+    }
+  </div>
+}
+
+view Assumptions() {
+  <ul>
+    <li>
+      "By branch is per stirpes: an estate is cut first among the children’s surviving lines, even if no child is living."
+    </li>
+    <li>"Equally within a generation is per capita at each generation."</li>
+    <li>"An heir has to be born by the day of the death, and to outlive that day."</li>
+    <li>
+      "An estate goes to the person’s descendants unless someone else is named. Spouses, parents and siblings take nothing otherwise."
+    </li>
+    <li>
+      "An earlier gift isn’t charged against an inheritance. Debts, taxes, trusts and community property are left out."
+    </li>
+    <li>
+      "A majority is more than half of the whole ranch, and an unresolved share sides with nobody."
+    </li>
+  </ul>
+}

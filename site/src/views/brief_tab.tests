@@ -1,0 +1,36 @@
+import test_tabs { css }
+import ./reading { open_page }
+
+with test_tabs
+
+test "the notes have the open questions, the events and each owner's account" {
+  tab = open_page()
+  tab.click("For the lawyer")
+  expect tab.texts(css(".questions strong")) == [
+    "Who takes Frank’s share?",
+    "Does Amélia’s estate divide by branch, or equally within a generation?",
+    "Does Joe’s estate divide by branch, or equally within a generation?",
+  ]
+  expect tab.is_visible(
+    "Frank left no living descendants. So 7/60 of the ranch has been unresolved since 2009."
+  )
+  expect tab.texts(css("section > .relatives > li > ul > li > span")) == [
+    "Amélia spouse 1903–1981",
+    "Joe 1925–2014",
+    "Rosa 1927–1979",
+    "Tony 1930–1977",
+    "Frank 1933–2009",
+  ]
+  expect tab.count(css(".event")) == 12
+  expect tab.texts(css(".owner h4 .share")).join(" ")
+    == "2/15 4/45 4/45 4/45 1/5 1/15 1/30 1/30 1/30 1/30 1/12"
+}
+
+test "the notes stop at the day that's showing" {
+  tab = open_page()
+  tab.click("Feb 19, 1974: Manuel died")
+  tab.click("For the lawyer")
+  expect tab.is_visible("Nothing that’s been entered raises a particular question.")
+  expect tab.count(css(".event")) == 2
+  expect tab.texts(css(".owner h4 > *")) == ["Amélia", "4/5", "Joe", "1/5"]
+}
