@@ -70,6 +70,6 @@ h3 { font-size: 1.1rem }
 @media print {
   html, body { background: none }
   .ranch { display: block; padding: 0 }
-  .screen-only { display: none }
+  .screen-only { display: none !important }
   .fill, .dot, .tag { print-color-adjust: exact }
 }

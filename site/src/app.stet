@@ -1,7 +1,10 @@
+import widgets/dialog
 import widgets/shortcuts
+import widgets/toasts
 import widgets/tooltips
 import ./state
 import ./views/forms { OpenForm }
+import ./views/ranch_menu { Welcome }
 import ./views/sections { Sections }
 import ./views/top_bar { TopBar }
 
@@ -20,8 +23,11 @@ view Page() {
     on.keydown={if @listener.press(event, commands) is some(command) { run(command) }}
   >
     <TopBar/>
+    <Welcome/>
     <Sections/>
     <OpenForm/>
+    <dialog.ConfirmDialog/>
+    <toasts.ToastList/>
     <tooltips.Tooltips/>
   </main>
 }

@@ -11,7 +11,14 @@ import ./rules/outline
 import ./rules/ranch { Ranch }
 
 // A form names people and transfers by position, so it's closed whenever the ranch changes.
-pub type Form = new_person(Tie) | person(Id) | death(Id) | new_transfer(from: Id?) | transfer(Size)
+pub type Form =
+  | new_person(Tie)
+  | person(Id)
+  | death(Id)
+  | new_transfer(from: Id?)
+  | transfer(Size)
+  | new_ranch
+  | rename
 
 pub table Section | label: Str {
   family          | "Family"
@@ -33,6 +40,8 @@ pub var section = Section.family
 pub var form: Form? = none
 
 pub live ranch = @saved.value
+pub live is_example = @ranch == example_ranch
+pub live is_unreadable = @saved.is_unreadable
 pub live family = @ranch.family
 pub live day = @chosen_day else @today
 pub live steps = history.replay(@ranch)
@@ -72,6 +81,11 @@ pub fn commit(next: Ranch) {
 
   @versions.record(@ranch)
   @saved.set(next)
+}
+
+pub fn replace_ranch(next: Ranch) {
+  commit(next)
+  (@chosen_day, @selected_name, @section) = (none, "", :family)
 }
 
 pub fn go_back() {

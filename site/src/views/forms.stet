@@ -4,6 +4,7 @@ import ../rules/transfer_draft { TransferDraft }
 import ../state
 import ./death_form { DeathForm }
 import ./person_form { PersonForm }
+import ./ranch_forms { NewRanchForm, RenameForm }
 import ./transfer_form { TransferForm }
 
 pub view OpenForm() {
@@ -18,5 +19,7 @@ pub view OpenForm() {
       position={index}
       initial={TransferDraft.of(state.ranch.transfers[index])}
     />
+    :new_ranch => <NewRanchForm/>
+    :rename => <RenameForm/>
   }
 }

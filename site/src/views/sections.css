@@ -9,7 +9,3 @@
   .section-bar :global([role=tablist]) { justify-content: space-between; gap: 0 }
   .section-bar :global([role=tab]) { font-size: 0.875rem }
 }
-
-@media print {
-  .section-bar { display: none }
-}

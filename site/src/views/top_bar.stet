@@ -1,6 +1,7 @@
 // The page's name, and the controls that act on the whole ranch.
 import icons { Icon }
 import ../state
+import ./ranch_menu { RanchMenu }
 
 pub view TopBar() {
   <header class="top-bar">
@@ -28,6 +29,7 @@ pub view TopBar() {
       >
         <Icon name={icons.redo_2}/>
       </button>
+      <RanchMenu/>
     </div>
   </header>
 }

@@ -1,0 +1,83 @@
+// Starts, opens and downloads whole ranches.
+import browser
+import icons { Icon }
+import json
+import uploads
+import widgets/dialog
+import widgets/menus
+import widgets/toasts
+import ../rules/ranch { Ranch }
+import ../state
+import ./ranch_forms { replacement_warning }
+
+pub view RanchMenu() {
+  <uploads.FileButton
+    class="ghost"
+    accept=".json"
+    multiple={false}
+    on.files={for file in value { open_file(file) }}
+  >
+    <Icon name={icons.folder_open}/>"Open"
+  </uploads.FileButton>
+  <button class="ghost" on.click={download()}><Icon name={icons.download}/>"Download"</button>
+  <menus.Menu class="ghost icon" aria-label="More">
+    view label() { <Icon name={icons.ellipsis}/> }
+    <menus.MenuItem on.click={state.open_form(:rename)}>"Rename the ranch"</menus.MenuItem>
+    <menus.MenuItem on.click={state.open_form(:new_ranch)}>"Start a new ranch"</menus.MenuItem>
+    <menus.MenuItem disabled={state.is_example} on.click={load_example()}>
+      "Load the example"
+    </menus.MenuItem>
+  </menus.Menu>
+}
+
+fn download() {
+  Files.download(File([json.pretty(json.encode(state.ranch))], "{state.ranch.name}.json"))
+}
+
+action open_file(file: File) {
+  queue if running
+
+  text = await Files.read_text(file) else ""
+  if json.try_decode<Ranch>(text) is some(opened) {
+    await offer(opened)
+  } else {
+    toasts.show(
+      "That isn’t a ranch from this page, or it’s damaged. Nothing was changed.",
+      kind: :error,
+    )
+  }
+}
+
+action load_example() {
+  skip if running
+
+  await offer(state.example_ranch)
+}
+
+// There's nothing to lose if the example is showing.
+fn offer(next: Ranch) {
+  if state.is_example
+      or await dialog.confirm(
+        "Open {next.name}?",
+        detail: replacement_warning(),
+        accept: "Replace",
+      ) {
+    state.replace_ranch(next)
+  }
+}
+
+pub view Welcome() {
+  if state.is_unreadable {
+    <p class="alert danger" role="alert">
+      "The ranch that was saved in this browser can’t be read, so this is the example. If you downloaded a copy, open that."
+    </p>
+  } else if state.is_example {
+    <div class="welcome screen-only">
+      <p>
+        <strong>"Who owns what, three generations on? "</strong>
+        "This family is invented. Explore it and change it, or enter your own. Nothing leaves this browser."
+      </p>
+      <button class="primary" on.click={state.open_form(:new_ranch)}>"Start your own"</button>
+    </div>
+  }
+}

@@ -1,0 +1,81 @@
+import test_tabs { BrowserTab, css }
+import ./reading { choose, open_page, outline_shares }
+
+with test_tabs
+
+fn start_own(tab: BrowserTab) {
+  tab.click("Start your own")
+  tab.type("Name of the ranch", "Dry Creek")
+  tab.click("Save")
+  expect tab.is_visible("Say who owned it first.")
+  tab.type("First owner", "Ida")
+  tab.click("Save")
+}
+
+fn open_copy(tab: BrowserTab, contents: [u8]) {
+  tab.add_file("copy.json", "application/json", contents)
+  tab.type(css("input[type=file]"), "copy.json")
+}
+
+test "a family can be entered from nothing" {
+  tab = open_page()
+  start_own(tab)
+  expect outline_shares(tab) == "Ida 1" and not tab.is_visible("Start your own")
+  for section in ["History", "Compare", "Majority", "For the lawyer", "Family"] {
+    tab.click(section)
+  }
+
+  for child in ["Al", "Bo", "Cy"] {
+    choose(tab, "Ida")
+    tab.click("Add a child")
+    tab.type("Name", child)
+    tab.press("enter")
+  }
+
+  choose(tab, "Ida")
+  tab.click("Record a death")
+  tab.type("Date of death", "1999-12-31")
+  tab.click("Save")
+  expect outline_shares(tab) == "Al 1/3, Bo 1/3, Cy 1/3"
+}
+
+test "a downloaded copy opens again, once replacing the ranch is agreed to" {
+  tab = open_page()
+  at_first = outline_shares(tab)
+  tab.click("Download")
+  start_own(tab)
+  open_copy(tab, tab.downloads()[0].body)
+  tab.click("Cancel")
+  expect outline_shares(tab) == "Ida 1"
+  open_copy(tab, tab.downloads()[0].body)
+  tab.click("Replace")
+  expect outline_shares(tab) == at_first
+  tab.click("Undo")
+  expect outline_shares(tab) == "Ida 1"
+}
+
+test "a file that names someone who isn't there changes nothing" {
+  tab = open_page()
+  open_copy(tab, `{"name": "X", "family": {"people": [{"name": "A", "tie": {"child_of": 4}}]}}`)
+  expect tab.is_visible("That isn’t a ranch from this page, or it’s damaged. Nothing was changed.")
+  expect tab.is_disabled("Undo")
+}
+
+test "the ranch can be renamed, and the example loaded again" {
+  tab = open_page()
+  tab.click("More")
+  tab.click("Rename the ranch")
+  tab.type("Name of the ranch", "Home Place")
+  tab.click("Save")
+  expect tab.texts(css("h1")) == ["Home Place"]
+  tab.click("More")
+  tab.click("Load the example")
+  tab.click("Replace")
+  expect tab.texts(css("h1")) == ["Silveira Almond Ranch"]
+}
+
+test "a saved ranch that can't be read is reported" {
+  tab = open_page()
+  tab.store(:local, "ranch", "nonsense")
+  expect tab.has_text(css(".alert.danger"), "can’t be read")
+}
