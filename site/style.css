@@ -54,10 +54,15 @@ h3 { font-size: 1.1rem }
 
 @media (width < 56rem) {
   .side-by-side { grid-template-columns: minmax(0, 1fr) }
+
+  /* This keeps the explanation in sight, just below the outline. */
+  .outline { max-height: 50dvh }
 }
 
+.outline { max-height: max(38rem, 80dvh) }
+
 /* The page explains someone before anyone has been chosen, and their row shows it. */
-.outline [role=treeitem]:has(.explained) { background: color-mix(in oklab, var(--primary) 14%, transparent) }
+.outline [role=treeitem]:has(.explained) { background: color-mix(in oklab, var(--primary-text) 16%, transparent) }
 
 .heading { display: flex; flex-wrap: wrap; justify-content: space-between; align-items: start; gap: 0.75rem; margin: 0 }
 .heading hgroup { flex: 1 1 16rem }
@@ -66,6 +71,13 @@ h3 { font-size: 1.1rem }
 .tag { margin: 0; padding: 0.1rem 0.55rem; border-radius: 1rem; background: color-mix(in oklab, var(--tone) 35%, transparent) }
 .holdings, .holdings :is(tr, th, td) { --row-background: var(--sheet); background: var(--sheet) }
 .summary { margin: 0; font-family: var(--font-heading); font-size: 1.25rem; overflow-wrap: anywhere }
+
+@media (width < 36rem) {
+  .holdings :is(th, td) { min-width: 0; padding-inline: 0.2rem }
+  .holdings th, .holdings th * { font-size: 0.75rem; line-height: 1.2; white-space: normal }
+  .holdings th button { margin: 0; padding-inline: 0 }
+  .holdings th svg { display: none }
+}
 
 @media print {
   html, body { background: none }

@@ -30,3 +30,22 @@ test "choosing someone explains their holding" {
     "Richard had already died, so 8/45 of the ranch went straight to Sam and Nina."
   )
 }
+
+test "every section fits a phone, and the river starts at its latest end" {
+  tab = open_page()
+  tab.resize(360, 740)
+  latest = tab.bounding_box(css(".column.shown"))
+  expect latest.x > 0.0 and latest.x + latest.width < 360.0
+  for section in ["History", "Compare", "Majority", "For the lawyer", "Family"] {
+    tab.click(section)
+    expect not tab.overflows_horizontally(css("html"))
+  }
+
+  tab.click("Compare")
+  expect not tab.overflows_horizontally(css(".holdings"))
+}
+
+test "no run of clicks and typing makes the page panic" {
+  set_time_limit(3m)
+  open_page().run_random_steps(100)
+}

@@ -37,7 +37,7 @@ test "a death needs a date that's after the birth, and one in the future moves t
   tab.type("Date of death", "2090-01-01")
   tab.click("Save")
   expect tab.texts(css(".summary"))
-    == ["On January 1, 2090, 10 owners hold 41/60 of the ranch, and 19/60 is unresolved."]
+    == ["As of January 1, 2090, 10 owners hold 41/60 of the ranch, and 19/60 is unresolved."]
   tab.click("Today")
   expect tab.texts(css(".holding > *")) == ["1/5", "20% of the ranch"]
 }

@@ -18,7 +18,7 @@ pub view Summary() {
 fn summary() -> Text {
   owners = holdings.owners(state.family, state.shares, state.day)
   unresolved = holdings.unresolved(state.family, state.shares, state.day)
-  when = if state.day == state.today { "Today" } else { "On {locale.date(state.day, :long)}" }
+  when = if state.day == state.today { "Today" } else { "As of {locale.date(state.day, :long)}" }
   if owners.is_empty() { return "{when}, the whole ranch is unresolved." }
 
   who = owners.size.with_noun("owner holds", "owners hold")

@@ -23,7 +23,7 @@ test "a band's height is in proportion to its share" {
 test "a column of the river takes the whole page to its day" {
   tab = open_page()
   tab.click("Nov 6, 1981: Amélia died")
-  expect tab.texts(css(".summary")) == ["On November 6, 1981, 6 owners hold the whole ranch."]
+  expect tab.texts(css(".summary")) == ["As of November 6, 1981, 6 owners hold the whole ranch."]
   expect outline_shares(tab) == "Joe 2/5, Elena 1/5, Mark 1/15, Diane 1/15, Paul 1/15, Frank 1/5"
   expect tab.texts(css(".account .change")) == ["+1/5", "+1/5"]
 

@@ -1,6 +1,7 @@
 .person { position: sticky; top: 1rem; display: grid; gap: 0.9rem; border-top: 4px solid var(--tone) }
-header { display: flex; justify-content: space-between; align-items: start; gap: 1rem; margin: 0 }
-h2 { font-size: 1.7rem; overflow-wrap: anywhere }
+.title { display: flex; align-items: center; gap: 0.5rem }
+header { display: flex; flex-flow: row nowrap; justify-content: space-between; align-items: start; gap: 1rem; margin: 0 }
+h2 { margin: 0; font-size: 1.7rem; overflow-wrap: anywhere }
 .holding { display: grid; margin: 0; text-align: end }
 .holding small { color: var(--muted-foreground) }
 .holding :global(.share) { font-family: var(--font-heading); font-size: 2rem; line-height: 1.1 }

@@ -12,7 +12,12 @@ pub view PersonPanel(id: Id) {
   <article class="card person {parts.tone_of(id)}" aria-label="The selected person">
     <header>
       <hgroup>
-        <h2>{person.name}</h2>
+        <div class="title">
+          <h2>{person.name}</h2>
+          <button class="ghost small" on.click={state.open_form(:person(id))}>
+            <Icon name={icons.pencil}/>"Edit"
+          </button>
+        </div>
         <p>
           {[relation(state.family, id), parts.years(person)]
             .filter(it => not it.is_empty())
@@ -52,9 +57,6 @@ view Actions(id: Id, has_death: Bool) {
     </button>
     <button class="small" on.click={state.open_form(:death(id))}>
       <Icon name={icons.flower_2}/>if has_death { "Change the estate" } else { "Record a death" }
-    </button>
-    <button class="small" on.click={state.open_form(:person(id))}>
-      <Icon name={icons.pencil}/>"Edit"
     </button>
   </div>
 }

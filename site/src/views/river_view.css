@@ -1,12 +1,14 @@
-.river { --height: 24rem; display: flex; align-items: start; padding: 4px 0.75rem; overflow-x: auto }
+/* Reversing the row makes a long river start scrolled to its latest end. */
+.scroller { display: flex; flex-direction: row-reverse; overflow-x: auto }
+.river { --height: 24rem; display: flex; flex: 1 0 auto; align-items: start; padding: 4px 0.75rem }
 
 .ribbons { flex: 1 0 1.75rem; width: 1.75rem; margin-inline: -0.5px; height: var(--height) }
 path { fill: var(--tone) }
 path.moves { opacity: 0.6 }
 path.unresolved { fill: #ecdab4 }
 
-.column { flex: 0.3 0 4.3rem; min-width: 0 }
-.column.shown { flex: 0.3 0 7.5rem }
+.column { flex: 0.3 0 auto; width: 4.3rem }
+.column.shown { width: 7.5rem }
 .later:not(.column), .later .bands { opacity: 0.3 }
 .bands { position: relative; height: var(--height) }
 .shown .bands { z-index: 1; border-radius: 4px; outline: 1.5px solid var(--muted-foreground); outline-offset: 2px }

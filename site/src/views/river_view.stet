@@ -13,15 +13,25 @@ pub view River() {
   live columns = river.columns(state.ranch, state.steps)
   live showing = river.showing(@columns, state.day)
 
-  <div class="river" role="group" aria-label="The shares over time">
-    for i, column in @columns key i {
-      <RiverColumn
-        column={column}
-        is_shown={@showing.0 <= i <= @showing.1}
-        is_later={i > @showing.1}
-        on.choose={state.show_day(column.date else day_before(@columns))}
-      />
-    }
+  if @columns.size == 1 {
+    <p class="empty">
+      "Add the family below, and then record each gift, sale and death. The shares will flow here, "
+      "from one generation to the next."
+    </p>
+    return
+  }
+
+  <div class="scroller">
+    <div class="river" role="group" aria-label="The shares over time">
+      for i, column in @columns key i {
+        <RiverColumn
+          column={column}
+          is_shown={@showing.0 <= i <= @showing.1}
+          is_later={i > @showing.1}
+          on.choose={state.show_day(column.date else day_before(@columns))}
+        />
+      }
+    </div>
   </div>
 }
 

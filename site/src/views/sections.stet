@@ -1,5 +1,4 @@
 // The tabs, and the day that all of them show.
-import time { Date }
 import widgets/tabs
 import ../state { Section }
 import ./brief_tab { BriefTab }
@@ -38,15 +37,13 @@ pub view Sections() {
 }
 
 view DayPicker() {
-  live shown: Date? = state.day
-
   <div class="day-picker">
     <span class="muted">"As of"</span>
     <input
       type="date"
       aria-label="Day to show"
-      value={@shown}
-      on.change={if value is not none { state.show_day(value) }}
+      value={state.day}
+      on.change={state.show_day(value)}
     />
     <button disabled={state.day == state.today} on.click={state.show_day(none)}>"Today"</button>
   </div>
