@@ -1,5 +1,5 @@
 import test_tabs { css }
-import ./reading { choose, open_page, outline_shares }
+import ./reading { begin_gift, choose, open_page, outline_shares }
 
 with test_tabs
 
@@ -48,4 +48,18 @@ test "deleting a death gives the share back" {
   tab.click("Change the estate")
   tab.click("Delete")
   expect outline_shares(tab).contains("Maya 1/30, Paul 1/15, Frank 7/60")
+}
+
+test "a spouse's estate is offered to their partner's line" {
+  tab = open_page()
+  choose(tab, "Elena")
+  tab.click("Add a spouse")
+  tab.type("Name", "Hal")
+  tab.click("Save")
+  begin_gift(tab, "Elena", "Hal", "2000-01-01", "1/20")
+  tab.click("Save")
+  choose(tab, "Hal")
+  tab.click("Record a death")
+  tab.type("Date of death", "2010-01-01")
+  expect tab.texts(css(".preview li")) == ["Elena +1/20"]
 }

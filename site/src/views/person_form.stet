@@ -70,6 +70,12 @@ pub view PersonForm(id: Id?, initial: Person) {
         }
       </div>
     }
+    if @tie is some(:child_of(parent)) and state.family.people[parent].tie is :spouse_of(partner) {
+      <small class="stepchild warning">
+        "This makes them a stepchild of {state.family.name(partner)}. List the couple’s own "
+        "children under {state.family.name(partner)}."
+      </small>
+    }
     <DateField
       label="Born"
       date={edit @born}

@@ -76,3 +76,14 @@ test "a change in another tab closes the form here, and can't be undone from her
   expect tab.count(css("dialog")) == 0 and tab.is_disabled("Undo")
   expect not tab.texts(css(".member .name")).has("Zoe")
 }
+
+test "a child listed under a spouse is a stepchild, and the form says so" {
+  tab = open_page()
+  at_first = outline_shares(tab)
+  choose(tab, "Amélia")
+  tab.click("Add a child")
+  expect tab.has_text(css(".stepchild"), "a stepchild of Manuel")
+  tab.type("Name", "Rui")
+  tab.click("Save")
+  expect outline_shares(tab) == at_first
+}
