@@ -80,6 +80,7 @@ h3 { font-size: 1.1rem }
 }
 
 @media print {
+  :root { --sheet: white }
   html, body { background: none }
   .ranch { display: block; padding: 0 }
   .screen-only { display: none !important }

@@ -15,5 +15,5 @@ li, .event, .owner { break-inside: avoid }
 h4 { display: flex; justify-content: space-between; margin: 0 0 0.3rem; font-size: 1rem }
 
 @media print {
-  .brief { max-width: none; padding: 0; border: 0; background: none }
+  .brief { max-width: none; padding: 1.5rem 0 0; border: 0; background: none }
 }

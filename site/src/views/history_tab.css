@@ -1,3 +1,4 @@
+.history { width: 100%; max-width: 54rem; margin-inline: auto }
 .events { margin: 0; padding: 0; list-style: none }
 
 .events > li {

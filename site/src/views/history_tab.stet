@@ -8,7 +8,7 @@ import ./report_view { EventReport }
 pub view HistoryTab() {
   live reports = state.steps.map(step => chronicle.report(state.ranch, step))
 
-  <section class="card stack">
+  <section class="card stack history">
     <header class="heading">
       <hgroup>
         <h2>"Gifts, sales and deaths"</h2>
