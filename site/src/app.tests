@@ -49,3 +49,8 @@ test "no run of clicks and typing makes the page panic" {
   set_time_limit(3m)
   open_page().run_random_steps(100)
 }
+
+test "the outline's bars are in proportion to the shares" {
+  tab = open_page()
+  expect reading.is_wider_by(tab, ".member.tone-1 .fill", 12.0 / 7.0, ".member .unresolved")
+}

@@ -46,3 +46,27 @@ test "a gift that one method makes impossible is named under its bar" {
     "Not counted: Elena gave 3/20 of the ranch to Carol. Elena held only 1/10 of the ranch on that date.",
   ]
 }
+
+test "each bar is drawn to the shares of its own reading" {
+  // Elena's branch has the second color. She has 1/5 by branch, and 1/10 by generation.
+  tab = open_page()
+  tab.click("Compare")
+  expect reading.is_wider_by(
+    tab,
+    ".scenario:last-child .strip",
+    10.0,
+    ".scenario:last-child .tone-1",
+  )
+  expect reading.is_wider_by(
+    tab,
+    ".scenario:nth-child(3) .strip",
+    5.0,
+    ".scenario:nth-child(3) .tone-1",
+  )
+  expect reading.is_wider_by(
+    tab,
+    "[aria-pressed=true] .tone-1 .fill",
+    2.0,
+    "[aria-pressed=false] .tone-1 .fill",
+  )
+}

@@ -42,3 +42,10 @@ test "a share becomes unresolved on the day of the death, and not before" {
   tab.press("enter")
   expect tab.count(css(".member .unresolved")) == 1
 }
+
+test "the ribbon of the first gift runs from the foot of Manuel's band to Joe's" {
+  // The ranch is 0.8 tall and centered, so its last fifth runs from 0.74 to 0.9. Then a gap opens.
+  tab = open_page()
+  expect tab.attribute(css(".ribbons:first-of-type .moves"), "d")
+    == "M0 0.7400C.5 0.7400 .5 0.7600 1 0.7600V0.9200C.5 0.9200 .5 0.9000 0 0.9000Z"
+}

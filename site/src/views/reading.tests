@@ -25,3 +25,8 @@ pub fn begin_gift(tab: BrowserTab, from: Str, to: Str, date: Str, amount: Str) {
   tab.type("To", to)
   tab.type("Amount", amount)
 }
+
+// Returns true if the first element is that many times as wide as the second.
+pub fn is_wider_by(tab: BrowserTab, first: Str, times: F64, second: Str) -> Bool {
+  (tab.bounding_box(css(first)).width - times * tab.bounding_box(css(second)).width).abs() < 0.5
+}
