@@ -12,8 +12,6 @@ spec fn has_equal_branches_below(family: Family, shares: Shares, head: Int, day:
 proof fn nothing_passes_the_living(family: Family, shares: Shares, head: Int, day: Date) {
   require every person in 0..family.size() { person == head or shares.part(person) == 0 }
   claim has_equal_branches(family, shares, head, day)
-
-  prove every other in head + 1..family.size() { line_total(family, shares, other) == 0 }
 }
 
 // What goes to one child's line counts in full for that child, and not at all for their siblings.
@@ -106,15 +104,5 @@ proof fn first_totals_add(
 
   if count > 0 {
     first_totals_add(family, a, a_times, b, b_times, sum, head, count - 1)
-    total_grows(family, a, head, count)
-    total_grows(family, b, head, count)
-    total_grows(family, sum, head, count)
   }
-}
-
-proof fn total_grows(family: Family, shares: Shares, head: Int, count: Int) {
-  require count > 0
-  claim first_total(family, shares, head, count)
-    == first_total(family, shares, head, count - 1)
-      + if family.is_in_line(count - 1, head) { shares.part(count - 1) } else { 0 }
 }

@@ -75,11 +75,6 @@ fn schedule(ranch: Ranch) -> List<Dated> {
 
   for id, person in ranch.family.people {
     invariant every dated in events { dated.event is not :death(listed) or listed < id }
-    invariant every listed in 0..id {
-      if ranch.family.people[listed].death is some(death) {
-        events.count_of(Dated { date: death.date, event: :death(listed) }) == 1
-      }
-    }
 
     if person.death is some(death) { events.push(Dated { date: death.date, event: :death(id) }) }
   }

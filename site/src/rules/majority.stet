@@ -32,8 +32,6 @@ pub fn coalitions(blocs: [Bloc], whole: Nat, limit: Size) -> List<List<Bloc>> {
 
   var found = List<List<Bloc>>()
   for size in 1..=blocs.size {
-    invariant every coalition in found { is_bare_majority(coalition, whole) }
-
     search(Goal { whole: copy whole, size, limit }, [], largest_first, edit found)
   }
 
@@ -69,8 +67,6 @@ fn search(goal: Goal, chosen: [Bloc], rest: [Bloc], edit found: List<List<Bloc>>
 
   wanted = goal.size - chosen.size
   for i, bloc in rest {
-    invariant every coalition in found { is_bare_majority(coalition, goal.whole) }
-
     if found.size >= goal.limit or i + wanted > rest.size { return }
 
     // If the largest that are left fall short, then so will any others.

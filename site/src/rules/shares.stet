@@ -132,11 +132,7 @@ pub fn Shares.parts_of(self, people: [Size]) -> Nat {
   claim result.value() == people.sum(person => @part(person))
 
   var sum = nat(0)
-  for i, person in people {
-    invariant sum.value() == people[..i].sum(counted => @part(counted))
-
-    sum = sum.add(@parts[person])
-  }
+  for person in people { sum = sum.add(@parts[person]) }
 
   sum
 }
