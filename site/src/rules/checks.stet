@@ -1,4 +1,5 @@
-// What's wrong with something that the family is about to enter, in words for its form.
+// What's wrong with something that the family is about to enter or open, in words for them.
+import time { Date }
 import unicode
 import ./chronicle
 import ./edits
@@ -7,17 +8,64 @@ import ./history
 import ./ranch { Ranch, Transfer }
 import ./wording
 
+// This catches a year that's typed with only two digits.
+pub const earliest_year = 1000
+
+// A file is held to what the forms ask. It may have a gift or a sale that can't have happened,
+// since a later edit can leave one of those in any ranch.
+pub fn ranch_problem(ranch: Ranch) -> Text? {
+  claim (result is none) == is_sensible(ranch)
+
+  if is_unnamed(ranch.name) { return "Give the ranch a name." }
+  for id, person in ranch.family.people {
+    if person_problem(ranch.family, id, person) is some(problem) { return problem }
+  }
+
+  early = try first_early_date(ranch)
+  "{early} is too early, since a year has to have four digits."
+}
+
+pub spec fn is_sensible(ranch: Ranch) -> Bool {
+  people = ranch.family.people
+  not unicode.trim(ranch.name).is_empty()
+    and (every transfer in ranch.transfers { transfer.date.year >= earliest_year })
+    and every id, person in people {
+      fits_in(ranch.family, id, person)
+        and (if person.born is some(born) { born.year >= earliest_year })
+        and (if person.death is some(death) { death.date.year >= earliest_year })
+    }
+}
+
+fn first_early_date(ranch: Ranch) -> Date? {
+  for person in ranch.family.people {
+    if person.born is some(born) and born.year < earliest_year { return born }
+    if person.death is some(death) and death.date.year < earliest_year { return death.date }
+  }
+
+  ranch.transfers.first_where(transfer => transfer.date.year < earliest_year)?.date
+}
+
 // `id` is none for someone new.
 pub fn person_problem(family: Family, id: Id?, person: Person) -> Text? {
-  if person.name.is_empty() { return "Give a name." }
+  claim (result is none) == fits_in(family, id, person)
+
+  if is_unnamed(person.name) { return "Give a name." }
+
+  name_key = unicode.name_key(person.name)
   for other_id, other in family.people {
-    if other_id != id and unicode.name_key(other.name) == unicode.name_key(person.name) {
+    if other_id != id and unicode.name_key(other.name) == name_key {
       return "There’s already someone called {other.name}. Add an initial, or “Jr.”, to tell them apart."
     }
   }
 
-  if person.death is some(death) and not person.is_born_by(death.date) {
-    return "{person.name} can’t have died before being born."
+  if person.death is some(death) {
+    if not person.is_born_by(death.date) {
+      return "{person.name} can’t have died before being born."
+    }
+
+    if id is not none and death.left_to == id {
+      return "{person.name}’s estate can’t be left to {person.name}."
+    }
   }
 
   if person.tie is :child_of(parent)
@@ -25,10 +73,29 @@ pub fn person_problem(family: Family, id: Id?, person: Person) -> Text? {
     return problem
   }
 
-  family.children(try id)
-    .filter_map(child => birth_order_problem(person, family.people[child]))
-    .first()
+  for child in family.children(try id) {
+    if birth_order_problem(person, family.people[child]) is some(problem) { return problem }
+  }
+
+  none
 }
+
+// They have a name of their own, didn't die before being born or leave their estate to themselves,
+// and were born after their parent and before their children.
+pub spec fn fits_in(family: Family, id: Id?, person: Person) -> Bool {
+  not unicode.trim(person.name).is_empty()
+    and (if person.death is some(death) and person.born is some(born) { born <= death.date })
+    and (if person.death?.left_to is some(heir) { id != heir })
+    and every other_id, other in family.people {
+      (id == other_id or unicode.name_key(other.name) != unicode.name_key(person.name))
+        and if person.born is some(born) and other.born is some(other_born) {
+          (if person.tie == :child_of(other_id) { other_born < born })
+            and (if other.tie is :child_of(parent) and id == parent { born < other_born })
+        }
+    }
+}
+
+fn is_unnamed(name: Str) -> Bool { unicode.trim(name).is_empty() }
 
 fn birth_order_problem(parent: Person, child: Person) -> Text? {
   if (try child.born) > (try parent.born) { return none }

@@ -1,5 +1,8 @@
+import json
 import ./example
+import ./family { Death }
 import ./helpers { day, gift, person }
+import ./outline
 
 const silveira = example.silveira_ranch()
 const joe = 2
@@ -36,4 +39,88 @@ test "a transfer is judged by what was held on its own date" {
 
 test "a transfer that's being changed doesn't count against itself" {
   expect transfer_problem(silveira, 1, gift(2000, frank, carol, "1/5")) is none
+}
+
+fn problem_with(people: List<Person>, transfers: List<Transfer> = [], name: Str = "X") -> Text? {
+  ranch_problem(Ranch { name, family: Family { people }, transfers })
+}
+
+test "a file is refused for whatever a form would refuse" {
+  expect problem_with([person("Al")], name: " ") == "Give the ranch a name."
+  expect problem_with([person("Al"), person("\u{a0}")]) == "Give a name."
+  expect problem_with([person("Al"), person("AL ")]) is some(why) and why.contains("already")
+  expect problem_with([person("Al", born: 2000, died: 1999)])
+    == "Al can’t have died before being born."
+  expect problem_with([person("Al", born: 1950), person("Bo", parent: 0, born: 1950)])
+    == "Bo has to be born after their parent, Al."
+  expect problem_with([person("Al", died: 2000, left_to: 0)]) == "Al’s estate can’t be left to Al."
+
+  too_early = "0074-06-01 is too early, since a year has to have four digits."
+  expect problem_with([person("Al", born: 74)]) == too_early
+  expect problem_with([person("Al", died: 74)]) == too_early
+  expect problem_with([person("Al"), person("Bo")], [gift(74, 0, 1, "1/2")]) == too_early
+}
+
+test "a file may have a life of one day, or a gift that's no longer possible" {
+  expect ranch_problem(silveira) is none
+  expect problem_with([person("Al", born: 1000, died: 1000)]) is none
+  expect problem_with([person("Al", died: 1990), person("Bo")], [gift(2000, 0, 1, "1/2")]) is none
+}
+
+type Few = Int where 0 <= it <= 5
+
+type Edit =
+  | add(name: Few, parent: Few, born: Few?)
+  | change(id: Few, name: Few, parent: Few, born: Few?)
+  | die(id: Few, year: Few, left_to: Few?)
+  | remove(id: Few)
+
+// Returns the ranch after an edit, or none if its form wouldn't allow it.
+fn through_form(entered: Ranch, edit_made: Edit) -> Ranch? {
+  (people, count) = (entered.family, entered.family.size())
+  match edit_made {
+    :add(name, parent, born) => {
+      added = person("P{name}", parent: parent % count, born: born.map(it => 1900 + it))
+      if person_problem(people, none, added) is not none { return none }
+      edits.add_person(entered, added)
+    }
+    :change(pick, name, parent, born) => {
+      id = pick % count
+      if id == 0 or outline.household(people, id).has(parent % count) { return none }
+      changed = Person {
+        ..person("P{name}", parent: parent % count, born: born.map(it => 1900 + it)),
+        death: people.people[id].death,
+      }
+
+      if person_problem(people, id, changed) is not none { return none }
+      edits.change_person(entered, id, changed)
+    }
+    :die(pick, year, left_to) => {
+      id = pick % count
+      death = Death {
+        date: day(1900 + year),
+        method: :by_branch,
+        left_to: left_to.map(it => Size(it % count)),
+      }
+
+      if person_problem(people, id, Person { ..people.people[id], death }) is not none {
+        return none
+      }
+
+      edits.set_death(entered, id, death)
+    }
+    :remove(pick) => {
+      if edits.why_needed(entered, pick % count) is not none { return none }
+      edits.remove_person(entered, pick % count)
+    }
+  }
+}
+
+test "whatever the forms allow can be downloaded and opened again" (made: List<Edit>) {
+  var entered = edits.start("X", "First")
+  for edit_made in made {
+    entered = through_form(entered, edit_made) else continue
+    expect json.try_decode<Ranch>(json.encode(entered)) == entered
+    expect ranch_problem(entered) is none
+  }
 }

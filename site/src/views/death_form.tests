@@ -32,6 +32,7 @@ test "a death needs a date that's after the birth, and one in the future moves t
   tab.click("Record a death")
   tab.click("Save")
   expect tab.is_visible("Give the date of death.")
+  expect tab.attribute("Date of death", "min") == "1000-01-01"
   tab.type("Date of death", "1950-01-01")
   expect tab.is_visible("Elena can’t have died before being born.")
   tab.type("Date of death", "2090-01-01")

@@ -1,6 +1,7 @@
 // The frame and the fields that the forms share.
 import time { Date }
 import widgets/dialog
+import ../rules/checks
 import ../rules/family { Id }
 import ../rules/outline
 import ../state
@@ -24,11 +25,16 @@ pub view FormDialog(title: Str, problem: Text?, on.save, children: view(), extra
   </dialog.AlertDialog>
 }
 
-// The earliest date catches a year that's typed with only two digits.
 pub view DateField(label: Str, edit date: Date?, hint: Str = "") {
   <label>
     {label}
-    <input type="date" aria-label={label} min="1000-01-01" max="9999-12-31" value={edit @date}/>
+    <input
+      type="date"
+      aria-label={label}
+      min="{checks.earliest_year}-01-01"
+      max="9999-12-31"
+      value={edit @date}
+    />
     if not hint.is_empty() { <small>{hint}</small> }
   </label>
 }

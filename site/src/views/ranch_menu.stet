@@ -6,6 +6,7 @@ import uploads
 import widgets/dialog
 import widgets/menus
 import widgets/toasts
+import ../rules/checks
 import ../rules/ranch { Ranch }
 import ../state
 import ./ranch_forms { replacement_warning }
@@ -38,15 +39,16 @@ action open_file(file: File) {
   queue if running
 
   text = await Files.read_text(file) else ""
-  if json.try_decode<Ranch>(text) is some(opened) {
-    await offer(opened)
-  } else {
-    toasts.show(
-      "That isn’t a ranch from this page, or it’s damaged. Nothing was changed.",
-      kind: :error,
-    )
+  opened = json.try_decode<Ranch>(text)
+    else return refuse("That isn’t a ranch from this page, or it’s damaged.")
+  if checks.ranch_problem(opened) is some(problem) {
+    return refuse("That file has a mistake in it. {problem}")
   }
+
+  await offer(opened)
 }
+
+fn refuse(why: Str) { toasts.show("{why} Nothing was changed.", kind: :error) }
 
 action load_example() {
   skip if running
@@ -56,6 +58,8 @@ action load_example() {
 
 // There's nothing to lose if the example is showing.
 fn offer(next: Ranch) {
+  proved require next == state.example_ranch or checks.is_sensible(next)
+
   if state.is_example
       or await dialog.confirm(
         "Open {next.name}?",

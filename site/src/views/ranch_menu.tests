@@ -61,6 +61,32 @@ test "a file that names someone who isn't there changes nothing" {
   expect tab.is_disabled("Undo")
 }
 
+test "a file that the forms would refuse changes nothing, and the page says why" {
+  tab = open_page()
+  for (person, why) in [
+    (`{"name": ""}`, "Give a name."),
+    (
+      `{"name": "B", "born": "1990-01-01", "death": {"date": "1980-01-01", "method": "by_branch"}}`,
+      "B can’t have died before being born.",
+    ),
+    (
+      `{"name": "B", "born": "1940-01-01", "tie": {"child_of": 0}}`,
+      "B has to be born after their parent, A.",
+    ),
+    (
+      `{"name": "B", "death": {"date": "1980-01-01", "method": "by_branch", "left_to": 1}}`,
+      "B’s estate can’t be left to B.",
+    ),
+  ] {
+    open_copy(
+      tab,
+      `{"name": "X", "family": {"people": [{"name": "A", "born": "1950-01-01"}, ` + person + "]}}",
+    )
+    expect tab.is_visible("That file has a mistake in it. {why} Nothing was changed.")
+    expect tab.is_disabled("Undo") and tab.texts(css("h1")) == ["Silveira Almond Ranch"]
+  }
+}
+
 test "the ranch can be renamed, and the example loaded again" {
   tab = open_page()
   tab.click("More")
