@@ -1,5 +1,5 @@
 // Exact fractions. Their numbers have no limit, since each generation multiplies the denominator.
-import big { Nat }
+import big { Nat, max_decimal_digits }
 import json { Json }
 
 pub data Fraction { numerator: Nat, denominator: Nat } where not denominator.is_zero()
@@ -80,6 +80,9 @@ pub fn Fraction.percent(self) -> Text {
 pub fn parse_portion(text: Str) -> Fraction? {
   portion = try parse_number(text.trim().lower_ascii())
   if portion.is_zero() or portion.compare(Fraction(1, 1)) > 0 { return none }
+
+  // A longer number could be saved, but then the whole ranch couldn't be read back.
+  if portion.denominator.decimal().size > max_decimal_digits { return none }
   portion
 }
 

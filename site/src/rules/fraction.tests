@@ -1,3 +1,5 @@
+import json
+
 fn parsed(text: Str) -> Text { parse_portion(text)?.text() else "refused" }
 
 test "a portion can be written in several ways" {
@@ -19,6 +21,13 @@ test "a portion is more than nothing, and no more than the whole" {
 test "a portion reads back as it's written" (top: u16, extra: u16) {
   portion = Fraction(Int(top) + 1, Int(top) + 1 + extra)
   expect parse_portion(portion.text()) == portion
+}
+
+test "an amount is refused if it's too long to read back once it's saved" {
+  longest = parse_portion(".{"0".repeat(4998)}1") else panic("it has 5,000 digits")
+  expect json.try_decode<Fraction>(json.encode(longest)) == longest
+  expect parse_portion(".{"0".repeat(4999)}1") is none
+  expect parse_portion(".{"0".repeat(4998)}1%") is none
 }
 
 test "fractions stay exact far beyond 64 bits" {
