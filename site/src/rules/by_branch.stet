@@ -12,11 +12,13 @@ pub fn divide(family: Family, head: Id, day: Date) -> Shares {
   proved require family.has_surviving_line(head, day)
   claim result.parts.size == family.size()
   claim family.goes_to_living_line(result, head, day)
+  claim family.goes_to_heirs(result, head, day)
   claim has_equal_branches(family, result, head, day)
 
   if family.people[head].is_living(day) {
     heir = Shares.sole(family.size(), head)
     proof nothing_passes_the_living(family, heir, head, day)
+    proof family.living_head_is_only_heir(head, day)
     return heir
   }
 
@@ -27,6 +29,7 @@ pub fn divide(family: Family, head: Id, day: Date) -> Shares {
   for i in 1..lines.size {
     invariant shares.parts.size == family.size() and parts_per_line.value() > 0
     invariant family.goes_to_living_line(shares, head, day)
+    invariant goes_to_heirs_of(family, shares, lines[..i], day)
     invariant has_equal_branches_below(family, shares, head, day)
     invariant every child in 0..family.size() {
       if family.is_child(child, head) {
@@ -39,10 +42,12 @@ pub fn divide(family: Family, head: Id, day: Date) -> Shares {
     wider = shares.joined(line, parts_per_line)
     proof totals_of_one_line(family, line, head, lines[i], day)
     proof totals_add(family, shares, line.whole.value(), line, parts_per_line.value(), wider)
+    proof heirs_add(family, shares, line, parts_per_line.value(), wider, lines, i, day)
     shares = wider
     parts_per_line = parts_per_line.mul(line.whole)
   }
 
+  proof family.heirs_are_childrens_heirs(head, day)
   shares
 }
 

@@ -1,5 +1,35 @@
-// The lemmas which show that division by branch treats siblings' lines alike.
+// The lemmas which show that division by branch reaches every heir, and treats siblings' lines
+// alike.
 part of by_branch
+
+spec fn goes_to_heirs_of(family: Family, shares: Shares, heads: [Id], day: Date) -> Bool {
+  every person in 0..family.size() {
+    (shares.part(person) > 0) == any head in heads { family.is_heir(person, head, day) }
+  }
+}
+
+proof fn heirs_add(
+  family: Family,
+  a: Shares,
+  b: Shares,
+  b_times: Int,
+  sum: Shares,
+  heads: [Id],
+  i: Int,
+  day: Date,
+) {
+  require 0 <= i < heads.size and b_times > 0
+  require goes_to_heirs_of(family, a, heads[..i], day) and family.goes_to_heirs(b, heads[i], day)
+  require every person in 0..family.size() {
+    sum.part(person) == a.part(person) * b.whole.value() + b.part(person) * b_times
+  }
+
+  claim goes_to_heirs_of(family, sum, heads[..i + 1], day)
+
+  prove every person in 0..family.size() {
+    (sum.part(person) > 0) == (a.part(person) > 0 or b.part(person) > 0)
+  }
+}
 
 spec fn has_equal_branches_below(family: Family, shares: Shares, head: Int, day: Date) -> Bool {
   every parent in 0..family.size() {

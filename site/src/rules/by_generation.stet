@@ -4,6 +4,8 @@ import ./family { Family, Id }
 import ./fraction { nat }
 import ./shares { Shares }
 
+part by_generation_proofs
+
 // If `head` is living, they take it all. Otherwise there's one portion for each of their children
 // whose line survives. The living take theirs, and the rest are pooled for the next generation.
 pub fn divide(family: Family, head: Id, day: Date) -> Shares {
@@ -11,8 +13,10 @@ pub fn divide(family: Family, head: Id, day: Date) -> Shares {
   proved require family.has_surviving_line(head, day)
   claim result.parts.size == family.size()
   claim family.goes_to_living_line(result, head, day)
+  claim family.goes_to_heirs(result, head, day)
   claim has_equal_generations(family, result)
 
+  proof head_is_first_generation(family, head, day)
   divide_among(family, [head], head, day)
 }
 
@@ -29,19 +33,25 @@ pub spec fn has_equal_generations(family: Family, shares: Shares) -> Bool {
 
 fn divide_among(family: Family, generation: [Id], head: Id, day: Date) -> Shares {
   require not generation.is_empty()
+  proved require head < family.size()
   proved require is_generation(family, generation, depth(family, generation[0]), head, day)
   claim result.parts.size == family.size()
   claim family.goes_to_living_line(result, head, day)
   claim has_equal_generations(family, result)
-  claim every heir in 0..family.size() {
-    if result.part(heir) > 0 { depth(family, heir) >= depth(family, generation[0]) }
-  }
+  claim goes_to_heirs_from(family, result, depth(family, generation[0]), head, day)
 
+  spec level = depth(family, generation[0])
+  proof head_is_first_generation(family, head, day)
   living = generation.filter(id => family.people[id].is_living(day))
   dead = generation.filter(id => not family.people[id].is_living(day))
-  if dead.is_empty() { return Shares.equal(family.size(), living) }
+  if dead.is_empty() {
+    proof last_generation(family, level, head, day)
+    return Shares.equal(family.size(), living)
+  }
 
-  pooled = divide_among(family, next_generation(family, dead, day), head, day)
+  next = next_generation(family, dead, day)
+  proof children_are_next_generation(family, generation, dead, next, level, head, day)
+  pooled = divide_among(family, next, head, day)
   if living.is_empty() { return pooled }
 
   Shares.equal(family.size(), living).joined(pooled, nat(dead.size))
@@ -49,22 +59,24 @@ fn divide_among(family: Family, generation: [Id], head: Id, day: Date) -> Shares
 
 // Returns these people's children whose lines survive.
 pub fn next_generation(family: Family, parents: [Id], day: Date) -> List<Id> {
-  claim every child in result {
-    child < family.size()
-      and family.has_surviving_line(child, day)
-      and any parent in parents { family.is_child(child, parent) }
-  }
+  claim are_surviving_children(family, result, parents, day)
 
   parents.flat_map(parent => family.surviving_lines(parent, day))
 }
 
-spec fn is_generation(family: Family, people: [Id], level: Int, head: Id, day: Date) -> Bool {
-  every person in people {
-    person < family.size()
-      and family.has_surviving_line(person, day)
-      and family.is_in_line(person, head)
-      and depth(family, person) == level
+spec fn are_surviving_children(family: Family, children: [Id], parents: [Id], day: Date) -> Bool {
+  (every child in children { child < family.size() }) and every child in 0..family.size() {
+    children.has(child)
+      == (family.has_surviving_line(child, day)
+        and any parent in parents { family.is_child(child, parent) })
   }
+}
+
+// The estate gets as far as them, and they or someone below them is living to take it.
+pub spec fn has_portion(family: Family, person: Int, head: Int, day: Date) -> Bool {
+  0 <= person < family.size()
+    and family.is_reached(person, head, day)
+    and family.has_surviving_line(person, day)
 }
 
 pub spec fn depth(family: Family, person: Int) -> Int {

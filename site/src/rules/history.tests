@@ -1,4 +1,4 @@
-import ./family { Family, Person }
+import ./family { Family, Method, Person }
 import ./helpers { day, gift, listed, person }
 import ./ranch { Transfer }
 
@@ -52,4 +52,17 @@ test "an estate left to a parent who has died goes to the siblings' lines" {
   ]
 
   expect held_in(2000, ranch_of(people)) == ["0", "0", "5/6", "0", "1/6"]
+}
+
+test "an estate left to someone who's living stops with them, by either method" {
+  for method in Method.all {
+    people = [
+      person("Ana", died: 2000, method: method, left_to: 2),
+      person("Ana's child", parent: 0),
+      person("Friend"),
+      person("Friend's child", parent: 2),
+    ]
+
+    expect held_in(2000, ranch_of(people)) == ["0", "0", "1", "0"]
+  }
 }
