@@ -1,5 +1,6 @@
 // Division equally within a generation, which lawyers call per capita at each generation.
 import time { Date }
+import ./counting { lists_once }
 import ./family { Family, Id }
 import ./fraction { nat }
 import ./shares { Shares }
@@ -15,6 +16,7 @@ pub fn divide(family: Family, head: Id, day: Date) -> Shares {
   claim family.goes_to_living_line(result, head, day)
   claim family.goes_to_heirs(result, head, day)
   claim has_equal_generations(family, result)
+  claim gives_one_portion_each(family, result, head, day)
 
   proof head_is_first_generation(family, head, day)
   divide_among(family, [head], head, day)
@@ -31,6 +33,27 @@ pub spec fn has_equal_generations(family: Family, shares: Shares) -> Bool {
   }
 }
 
+// What the earlier generations leave is cut into equal portions, and each heir takes just one.
+pub spec fn gives_one_portion_each(family: Family, shares: Shares, head: Int, day: Date) -> Bool {
+  every heir in 0..family.size() {
+    level = depth(family, heir)
+    if shares.part(heir) > 0 {
+      shares.part(heir) * portions(family, level, head, day) == pool(family, shares, level)
+    }
+  }
+}
+
+pub spec fn portions(family: Family, level: Int, head: Int, day: Date) -> Int {
+  range_list(0, family.size())
+    .count(person => has_portion(family, person, head, day) and depth(family, person) == level)
+}
+
+// This is all that goes to that generation and the later ones.
+pub spec fn pool(family: Family, shares: Shares, level: Int) -> Int {
+  range_list(0, family.size())
+    .sum(person => if depth(family, person) >= level { shares.part(person) } else { 0 })
+}
+
 fn divide_among(family: Family, generation: [Id], head: Id, day: Date) -> Shares {
   require not generation.is_empty()
   proved require head < family.size()
@@ -38,15 +61,21 @@ fn divide_among(family: Family, generation: [Id], head: Id, day: Date) -> Shares
   claim result.parts.size == family.size()
   claim family.goes_to_living_line(result, head, day)
   claim has_equal_generations(family, result)
+  claim gives_one_portion_each(family, result, head, day)
   claim goes_to_heirs_from(family, result, depth(family, generation[0]), head, day)
 
   spec level = depth(family, generation[0])
   proof head_is_first_generation(family, head, day)
   living = generation.filter(id => family.people[id].is_living(day))
   dead = generation.filter(id => not family.people[id].is_living(day))
+  proof generation_has_all_portions(family, generation, level, head, day)
+  prove lists_once(living, family.size()) and lists_once(dead, family.size())
+  prove living.size + dead.size == generation.size
   if dead.is_empty() {
+    last = Shares.equal(family.size(), living)
     proof last_generation(family, level, head, day)
-    return Shares.equal(family.size(), living)
+    proof first_pool_is_whole(family, last, level, head, day)
+    return last
   }
 
   next = next_generation(family, dead, day)
@@ -54,12 +83,15 @@ fn divide_among(family: Family, generation: [Id], head: Id, day: Date) -> Shares
   pooled = divide_among(family, next, head, day)
   if living.is_empty() { return pooled }
 
-  Shares.equal(family.size(), living).joined(pooled, nat(dead.size))
+  shares = Shares.equal(family.size(), living).joined(pooled, nat(dead.size))
+  proof living_take_their_portions(family, pooled, shares, dead.size, level, head, day)
+  shares
 }
 
 // Returns these people's children whose lines survive.
 pub fn next_generation(family: Family, parents: [Id], day: Date) -> List<Id> {
   claim are_surviving_children(family, result, parents, day)
+  claim if lists_once(parents, family.size()) { lists_once(result, family.size()) }
 
   parents.flat_map(parent => family.surviving_lines(parent, day))
 }
@@ -80,8 +112,11 @@ pub spec fn has_portion(family: Family, person: Int, head: Int, day: Date) -> Bo
 }
 
 pub spec fn depth(family: Family, person: Int) -> Int {
-  require 0 <= person < family.size()
-  decreases person
+  decreases max(person, 0)
 
-  if family.people[person].tie is :child_of(parent) { depth(family, parent) + 1 } else { 0 }
+  if 0 <= person < family.size() and family.people[person].tie is :child_of(parent) {
+    depth(family, parent) + 1
+  } else {
+    0
+  }
 }

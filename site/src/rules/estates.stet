@@ -44,6 +44,7 @@ pub spec fn is_division(family: Family, deceased: Id, death: Death, division: Sh
     and match death.method {
       :by_branch => by_branch.has_equal_branches(family, division, head, death.date)
       :by_generation => by_generation.has_equal_generations(family, division)
+        and by_generation.gives_one_portion_each(family, division, head, death.date)
     }
 }
 

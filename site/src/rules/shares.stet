@@ -1,5 +1,6 @@
 // One whole, such as the ranch or an estate, divided among the people in a family.
 import big { Nat }
+import ./counting { lists_once }
 import ./fraction { Fraction, nat }
 
 // The whole is cut into `whole` equal parts, and person i has `parts[i]` of them. Nothing is ever
@@ -36,8 +37,13 @@ pub fn Shares.equal(count: Size, people: [Size]) -> Shares {
     result.part(person) == if people.has(person) { 1 } else { 0 }
   }
 
+  claim if lists_once(people, count) { result.whole.value() == people.size } by {
+    counting.size_is_member_count(people, count)
+  }
+
   var parts = List<Nat>(), whole = nat(0)
   for person in 0..count {
+    invariant whole.value() == range_list(0, person).count(other => people.has(other))
     invariant person <= people[0] or whole.value() > 0
 
     part = nat(if people.has(person) { 1 } else { 0 })

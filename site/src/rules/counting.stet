@@ -1,0 +1,35 @@
+// Lemmas about lists of people, which proofs use to show that nobody is counted twice.
+
+// Each is one of `count` people, and none is listed twice.
+pub spec fn lists_once(people: [Size], count: Size) -> Bool {
+  (every person in people { person < count }) and every later in 0..people.size {
+    every earlier in 0..later { people[earlier] != people[later] }
+  }
+}
+
+// Adding up over such a list is the same as adding up over everyone who's in it.
+pub proof fn sum_over_members(people: [Size], count: Size, term: fn(Int) -> Int) {
+  require lists_once(people, count)
+  claim people.sum(person => term(person))
+    == range_list(0, count).sum(person => if people.has(person) { term(person) } else { 0 })
+  decreases people.size
+
+  if people.last() is some(last) {
+    rest = people[..people.size - 1]
+    sum_over_members(rest, count, term)
+    prove not rest.has(last)
+    sum_differs_at(
+      range_list(0, count),
+      last,
+      person => if people.has(person) { term(person) } else { 0 },
+      person => if rest.has(person) { term(person) } else { 0 },
+    )
+  }
+}
+
+pub proof fn size_is_member_count(people: [Size], count: Size) {
+  require lists_once(people, count)
+  claim people.size == range_list(0, count).count(person => people.has(person))
+
+  sum_over_members(people, count, _ => 1)
+}
