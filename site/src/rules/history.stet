@@ -34,6 +34,7 @@ pub fn replay(ranch: Ranch) -> List<Step> {
   // There's one step for each event, in order of date.
   claim result.map(step => Dated { date: step.date, event: step.event }) == schedule(ranch)
   claim every i in 1..result.size { result[i - 1].date <= result[i].date }
+  claim is_in_order(result.map(step => Dated { date: step.date, event: step.event }))
 
   var steps = List<Step>(), shares = opening_shares(ranch)
   for dated in schedule(ranch) {
@@ -53,7 +54,6 @@ pub fn shares_on(ranch: Ranch, steps: [Step], day: Date) -> Shares {
   steps.last_where(step => step.date <= day)?.after else opening_shares(ranch)
 }
 
-// Within a day, the gifts and sales come first, in the order that they were entered.
 fn schedule(ranch: Ranch) -> List<Dated> {
   claim every dated in result { is_entered(ranch, dated.date, dated.event) }
   claim every index, transfer in ranch.transfers {
@@ -67,20 +67,51 @@ fn schedule(ranch: Ranch) -> List<Dated> {
   }
 
   claim every i in 1..result.size { result[i - 1].date <= result[i].date }
+  claim is_in_order(result)
 
   var events = List<Dated>()
   for index, transfer in ranch.transfers {
+    invariant every dated in events { dated.event is :transfer(listed) and listed < index }
+    invariant is_in_order_of_entry(events)
+
     events.push(Dated { date: transfer.date, event: :transfer(index) })
   }
 
   for id, person in ranch.family.people {
     invariant every dated in events { dated.event is not :death(listed) or listed < id }
+    invariant is_in_order_of_entry(events)
 
     if person.death is some(death) { events.push(Dated { date: death.date, event: :death(id) }) }
   }
 
   events.sort_by(dated => dated.date)
   events
+}
+
+pub spec fn is_in_order(events: [Dated]) -> Bool {
+  every later in 0..events.size {
+    every earlier in 0..later {
+      (first, second) = (events[earlier], events[later])
+      first.date < second.date
+        or (first.date == second.date and goes_first(first.event, second.event))
+    }
+  }
+}
+
+// Within a day, the gifts and sales come first, in the order that they were entered.
+spec fn goes_first(first: Event, second: Event) -> Bool {
+  match (first, second) {
+    (:transfer(a), :transfer(b)) => a < b
+    (:transfer(_), :death(_)) => true
+    (:death(_), :transfer(_)) => false
+    (:death(a), :death(b)) => a < b
+  }
+}
+
+spec fn is_in_order_of_entry(events: [Dated]) -> Bool {
+  every later in 0..events.size {
+    every earlier in 0..later { goes_first(events[earlier].event, events[later].event) }
+  }
 }
 
 fn take_step(ranch: Ranch, dated: Dated, before: Shares) -> Step {

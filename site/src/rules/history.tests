@@ -24,6 +24,13 @@ test "a gift on the day of a death comes out of the estate first" {
   expect held_in(2000, ranch_of(people, [gift(2000, 0, 2, "1/4")])) == ["0", "3/4", "1/4"]
 }
 
+test "one day's gifts count in the order that they were entered" {
+  people = [person("Ana"), person("Ben"), person("Cy")]
+  (given, passed_on) = (gift(2000, 0, 1, "1/2"), gift(2000, 1, 2, "1/4"))
+  expect held_in(2000, ranch_of(people, [given, passed_on])) == ["1/2", "1/4", "1/4"]
+  expect held_in(2000, ranch_of(people, [passed_on, given])) == ["1/2", "1/2", "0"]
+}
+
 test "someone who dies on the same day doesn't inherit, whoever is listed first" {
   people = [
     person("Ana", died: 2000),
