@@ -54,7 +54,11 @@ pub fn Person.is_born_by(self, day: Date) -> Bool { @born is not some(born) or b
 pub fn Person.has_died_by(self, day: Date) -> Bool { @death is some(death) and death.date <= day }
 
 // This is about the end of the day, so two people who die on one day don't inherit from each other.
-pub fn Person.is_living(self, day: Date) -> Bool { @is_born_by(day) and not @has_died_by(day) }
+pub fn Person.is_living(self, day: Date) -> Bool {
+  claim result == ((@born else day) <= day and if @death is some(death) { day < death.date })
+
+  @is_born_by(day) and not @has_died_by(day)
+}
 
 pub fn Family.size(self) -> Size { @people.size }
 pub fn Family.name(self, person: Id) -> Text { @people[person].name }

@@ -6,6 +6,8 @@ import ./ranch { Ranch }
 import ./shares { Shares, is_handover }
 import ./transfers { Refusal }
 
+part history_proofs
+
 // A transfer is known by its position in the ranch's list.
 pub type Event = transfer(Size) | death(Id)
 
@@ -34,7 +36,7 @@ pub fn replay(ranch: Ranch) -> List<Step> {
   // There's one step for each event, in order of date.
   claim result.map(step => Dated { date: step.date, event: step.event }) == schedule(ranch)
   claim every i in 1..result.size { result[i - 1].date <= result[i].date }
-  claim is_in_order(result.map(step => Dated { date: step.date, event: step.event }))
+  claim is_history(ranch, result)
 
   var steps = List<Step>(), shares = opening_shares(ranch)
   for dated in schedule(ranch) {
@@ -49,9 +51,83 @@ pub fn replay(ranch: Ranch) -> List<Step> {
   steps
 }
 
+// This is what the rest of the rules rely on, when they're given the steps.
+pub spec fn is_history(ranch: Ranch, steps: [Step]) -> Bool {
+  is_in_order(steps.map(step => Dated { date: step.date, event: step.event }))
+    and (every step in steps {
+      is_entered(ranch, step.date, step.event)
+        and step.before.parts.size == ranch.family.size()
+        and step.after.parts.size == ranch.family.size()
+        and keeps_rules(ranch, step)
+        and does_no_harm(ranch, step)
+    })
+    and (every i in 1..steps.size { steps[i].before == steps[i - 1].after })
+    and (if steps.first() is some(first) { is_first_owners(first.before) })
+    and (every index, _ in ranch.transfers {
+      any step in steps { step.event == :transfer(index) }
+    })
+    and every id, person in ranch.family.people {
+      if person.death is not none {
+        any step in steps { step.event == :death(id) }
+      }
+    }
+}
+
+spec fn is_first_owners(shares: Shares) -> Bool { shares.part(first_owner) == shares.whole.value() }
+
 // Returns the shares at the end of that day.
 pub fn shares_on(ranch: Ranch, steps: [Step], day: Date) -> Shares {
+  claim if is_history(ranch, steps) { is_end_of_day(ranch, steps, day, result) }
+
   steps.last_where(step => step.date <= day)?.after else opening_shares(ranch)
+}
+
+// These shares count every event up to the end of that day, and no later one.
+pub spec fn is_end_of_day(ranch: Ranch, steps: [Step], day: Date, shares: Shares) -> Bool {
+  shares.parts.size == ranch.family.size() and any done in 0..=steps.size {
+    (every i, step in steps { (step.date <= day) == (i < done) })
+      and if done == 0 { is_first_owners(shares) } else { shares == steps[done - 1].after }
+  }
+}
+
+// On any day, someone who has died holds a share only if their estate had no heir. Then they hold
+// just what they did when they died.
+pub proof fn the_dead_hold_what_had_no_heir(
+  ranch: Ranch,
+  steps: [Step],
+  day: Date,
+  shares: Shares,
+) {
+  require is_history(ranch, steps) and is_end_of_day(ranch, steps, day, shares)
+  claim every step in steps {
+    if step.date <= day and step.event is :death(id) {
+      if step.outcome is :no_heir {
+        is_same_share(step.before, shares, id) and shares.part(id) > 0
+      } else {
+        shares.part(id) == 0
+      }
+    }
+  }
+
+  claim every id, person in ranch.family.people {
+    if person.death is some(death) and death.date <= day and shares.part(id) > 0 {
+      not ranch.family.has_surviving_line(estates.line_head(id, death), death.date)
+    }
+  }
+
+  prove every at, step in steps {
+    if step.date <= day and step.event is :death(id) { is_as_left(step, shares, id) }
+  } by {
+    if steps[at].event is :death(id) {
+      prove every last in at..steps.size { is_as_left(steps[at], steps[last].after, id) } by {
+        stays_as_left(ranch, steps, at, last, id)
+      }
+    }
+  }
+}
+
+pub spec fn is_same_share(was: Shares, now: Shares, person: Int) -> Bool {
+  was.part(person) * now.whole.value() == now.part(person) * was.whole.value()
 }
 
 fn schedule(ranch: Ranch) -> List<Dated> {
@@ -179,18 +255,21 @@ pub spec fn keeps_rules(ranch: Ranch, step: Step) -> Bool {
   }
 }
 
-// This is worded from each person's side. Nobody's share grows after the day that they died, and
-// nobody inherits on that day. It only shrinks by their own gift, sale or death.
+// This is worded from each person's side. Nobody's share grows before they were born or after the
+// day that they died, and nobody inherits on that day. It only shrinks by their own death, or by
+// their own gift or sale before that.
 pub spec fn does_no_harm(ranch: Ranch, step: Step) -> Bool {
   every id, person in ranch.family.people {
     was = step.before.part(id) * step.after.whole.value()
     now = step.after.part(id) * step.before.whole.value()
-    (if now > was and person.death is some(death) {
-      if step.event is :death(_) { step.date < death.date } else { step.date <= death.date }
-    })
+    (if now > was and person.born is some(born) { born <= step.date })
+      and (if now > was and person.death is some(death) {
+        if step.event is :death(_) { step.date < death.date } else { step.date <= death.date }
+      })
       and if now < was {
         match step.event {
           :transfer(index) => ranch.transfers.get(index)?.from == id
+            and if person.death is some(death) { step.date <= death.date }
           :death(deceased) => deceased == id
         }
       }

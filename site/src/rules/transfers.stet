@@ -24,7 +24,7 @@ pub fn carry_out(family: Family, before: Shares, transfer: Transfer) -> Shares f
 
 // A day's gifts and sales come before its deaths, so someone can still sign on their last day.
 pub fn can_sign(person: Person, day: Date) -> Bool {
-  claim if result and person.death is some(death) { day <= death.date }
+  claim result == ((person.born else day) <= day <= (person.death?.date else day))
 
   person.is_born_by(day) and (person.death is not some(death) or day <= death.date)
 }

@@ -1,0 +1,46 @@
+// The lemmas which show that nothing changes a person's share after their death.
+part of history
+
+spec fn is_as_left(death: Step, shares: Shares, deceased: Id) -> Bool {
+  if death.outcome is :no_heir {
+    is_same_share(death.before, shares, deceased) and shares.part(deceased) > 0
+  } else {
+    shares.part(deceased) == 0
+  }
+}
+
+proof fn stays_as_left(ranch: Ranch, steps: [Step], at: Int, last: Int, deceased: Id) {
+  require is_history(ranch, steps) and 0 <= at <= last < steps.size
+  require steps[at].event == :death(deceased)
+  claim is_as_left(steps[at], steps[last].after, deceased)
+  decreases last
+
+  if last == at {
+    death_leaves_nothing_that_has_an_heir(ranch, steps[at], deceased)
+  } else {
+    stays_as_left(ranch, steps, at, last - 1, deceased)
+    events = steps.map(step => Dated { date: step.date, event: step.event })
+    prove events[at].date < events[last].date
+      or (events[at].date == events[last].date and goes_first(events[at].event, events[last].event))
+    later_step_leaves_the_dead_alone(ranch, steps[last], deceased, steps[at].date)
+    same_share_carries_on(steps[at], steps[last].before, steps[last].after, deceased)
+  }
+}
+
+proof fn death_leaves_nothing_that_has_an_heir(ranch: Ranch, step: Step, deceased: Id) {
+  require step.event == :death(deceased) and keeps_rules(ranch, step)
+  require step.before.parts.size == ranch.family.size()
+  claim is_as_left(step, step.after, deceased)
+}
+
+proof fn later_step_leaves_the_dead_alone(ranch: Ranch, step: Step, deceased: Id, died: Date) {
+  require is_entered(ranch, died, :death(deceased)) and is_entered(ranch, step.date, step.event)
+  require does_no_harm(ranch, step)
+  require died < step.date or (died == step.date and goes_first(:death(deceased), step.event))
+  claim is_same_share(step.before, step.after, deceased)
+}
+
+proof fn same_share_carries_on(death: Step, was: Shares, now: Shares, deceased: Id) {
+  require is_as_left(death, was, deceased) and is_same_share(was, now, deceased)
+  claim is_as_left(death, now, deceased)
+}
