@@ -7,6 +7,12 @@ pub spec fn lists_once(people: [Size], count: Size) -> Bool {
   }
 }
 
+pub proof fn joined_lists_once(a: [Size], b: [Size], count: Size) {
+  require lists_once(a, count) and lists_once(b, count)
+  require every person in a { not b.has(person) }
+  claim lists_once(a + b, count)
+}
+
 // Adding up over such a list is the same as adding up over everyone who's in it.
 pub proof fn sum_over_members(people: [Size], count: Size, term: fn(Int) -> Int) {
   require lists_once(people, count)

@@ -1,17 +1,28 @@
 // The order in which the family is shown, and the branches that it falls into.
+import ./counting { lists_once }
 import ./family { Family, Id, first_owner }
+
+part outline_proofs
 
 // Returns everyone, each followed by those who are listed under them.
 pub fn in_order(family: Family) -> List<Id> {
-  top_level(family).flat_map(id => household(family, id))
+  claim lists_once(result, family.size())
+  claim every person in 0..family.size() { result.has(person) }
+
+  proof everyone_has_one_top(family)
+  households(family, top_level(family))
 }
 
 pub fn top_level(family: Family) -> List<Id> {
+  claim lists_those_under(family, result, none)
+
   family.everyone().filter(id => family.people[id].tie == :unrelated)
 }
 
 // Spouses come first, and then children from the eldest. Those with no date of birth come last.
 pub fn directly_under(family: Family, head: Id) -> List<Id> {
+  claim lists_those_under(family, result, head)
+
   spouses(family, head) + by_age(family, family.children(head))
 }
 
@@ -20,14 +31,71 @@ pub fn spouses(family: Family, head: Id) -> List<Id> {
 }
 
 fn by_age(family: Family, people: [Id]) -> List<Id> {
+  claim is_permutation(result, people)
+
   people.sorted_by(id => family.people[id].born?.day_number() else Int.max_value())
 }
 
 // Returns the head and everyone under them, including those who married in.
 pub fn household(family: Family, head: Id) -> List<Id> {
-  var members: List<Id> = [head]
-  for id in directly_under(family, head) { members.append(household(family, id)) }
+  require head < family.size()
+  claim lists_once(result, family.size())
+  claim every person in 0..family.size() {
+    result.has(person) == is_in_household(family, person, head)
+  }
+
+  proof households_nest(family, head)
+  below = households(family, directly_under(family, head))
+  proof counting.joined_lists_once([head], below, family.size())
+  [head].list() + below
+}
+
+fn households(family: Family, heads: [Id]) -> List<Id> {
+  proved require lists_once(heads, family.size()) and are_separate(family, heads)
+  claim lists_once(result, family.size())
+  claim every person in 0..family.size() {
+    result.has(person) == any head in heads { is_in_household(family, person, head) }
+  }
+
+  var members = List<Id>()
+  for i, head in heads {
+    invariant lists_once(members, family.size())
+    invariant every person in 0..family.size() {
+      members.has(person) == any done in 0..i { is_in_household(family, person, heads[done]) }
+    }
+
+    next = household(family, head)
+    proof counting.joined_lists_once(members, next, family.size())
+    members.append(next)
+  }
+
   members
+}
+
+spec fn are_separate(family: Family, heads: [Id]) -> Bool {
+  every person in 0..family.size() {
+    every a in heads {
+      every b in heads {
+        if is_in_household(family, person, a) and is_in_household(family, person, b) { a == b }
+      }
+    }
+  }
+}
+
+pub spec fn is_in_household(family: Family, person: Int, head: Int) -> Bool {
+  claim if result { head <= person }
+  decreases max(person, 0)
+
+  if person == head { return true }
+  0 <= person < family.size()
+    and family.people[person].listed_under() is some(above)
+    and is_in_household(family, above, head)
+}
+
+spec fn lists_those_under(family: Family, people: [Id], head: Id?) -> Bool {
+  lists_once(people, family.size()) and every person in 0..family.size() {
+    people.has(person) == (family.people[person].listed_under() == head)
+  }
 }
 
 pub type Standing = elders | branch(Size) | outside
