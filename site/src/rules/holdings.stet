@@ -75,15 +75,69 @@ pub proof fn just_what_had_no_heir_is_unresolved(
 }
 
 pub fn owner_blocs(family: Family, shares: Shares, day: Date) -> List<Bloc> {
+  require shares.parts.size == family.size()
+  claim are_living_blocs(family, shares, day, result)
+
   owners(family, shares, day)
     .map(id => Bloc { label: family.name(id), people: [id], parts: shares.parts[id] })
 }
 
 // A bloc has all of its branch who are living, so that it can be weighed in another reading too.
 pub fn branch_blocs(family: Family, shares: Shares, day: Date) -> List<Bloc> {
-  outline.groups(family).filter_map(group => {
+  require shares.parts.size == family.size()
+  claim are_living_blocs(family, shares, day, result)
+
+  groups = outline.groups(family)
+  var blocs = List<Bloc>()
+  for i, group in groups {
+    invariant are_separate_and_living(family, shares, day, blocs)
+    invariant every bloc in blocs {
+      every id in bloc.people {
+        any done in 0..i { groups[done].members.has(id) }
+      }
+    }
+
+    invariant every done in 0..i {
+      every id in groups[done].members {
+        if shares.part(id) > 0 and not family.people[id].has_died_by(day) {
+          any bloc in blocs { bloc.people.has(id) }
+        }
+      }
+    }
+
     people = group.members.filter(id => not family.people[id].has_died_by(day))
     parts = shares.parts_of(people)
-    if parts.is_zero() { none } else { Bloc { label: group.label, people, parts } }
+    prove lists_once(people, family.size())
+    prove every id in people { shares.part(id) <= parts.value() }
+    prove every bloc in blocs {
+      every id in bloc.people { not people.has(id) }
+    }
+
+    if not parts.is_zero() { blocs.push(Bloc { label: group.label, people, parts }) }
+  }
+
+  blocs
+}
+
+// Every living owner is in a bloc.
+pub spec fn are_living_blocs(family: Family, shares: Shares, day: Date, blocs: [Bloc]) -> Bool {
+  are_separate_and_living(family, shares, day, blocs) and every id, person in family.people {
+    if shares.part(id) > 0 and not person.has_died_by(day) {
+      any bloc in blocs { bloc.people.has(id) }
+    }
+  }
+}
+
+// Each bloc weighs what its people hold. Nobody is counted twice, or at all once they've died.
+spec fn are_separate_and_living(family: Family, shares: Shares, day: Date, blocs: [Bloc]) -> Bool {
+  (every bloc in blocs {
+    bloc.parts.value() == bloc.people.sum(id => shares.part(id))
+      and lists_once(bloc.people, family.size())
+      and every id in bloc.people { not family.people[id].has_died_by(day) }
   })
+    and every later in 0..blocs.size {
+      every earlier in 0..later {
+        every id in blocs[earlier].people { not blocs[later].people.has(id) }
+      }
+    }
 }

@@ -25,7 +25,9 @@ pub data Bloc { label: Text, people: List<Id>, parts: Nat }
 // Returns up to `limit` of the ways for blocs to make a majority with none to spare. Those that
 // take the fewest blocs come first.
 pub fn coalitions(blocs: [Bloc], whole: Nat, limit: Size) -> List<List<Bloc>> {
-  claim every coalition in result { is_bare_majority(coalition, whole) }
+  claim every coalition in result {
+    is_bare_majority(coalition, whole) and is_drawn_from(coalition, blocs)
+  }
 
   var largest_first = blocs.list()
   largest_first.sort_with((a, b) => a.parts.compare(b.parts) > 0)
@@ -43,6 +45,11 @@ pub spec fn is_bare_majority(coalition: [Bloc], whole: Nat) -> Bool {
   2 * weight(coalition) > whole.value() and every bloc in coalition {
     2 * (weight(coalition) - bloc.parts.value()) <= whole.value()
   }
+}
+
+// No bloc is made up, or counted twice.
+pub spec fn is_drawn_from(coalition: [Bloc], blocs: [Bloc]) -> Bool {
+  every bloc in coalition { coalition.count_of(bloc) <= blocs.count_of(bloc) }
 }
 
 spec fn weight(blocs: [Bloc]) -> Int { blocs.sum(bloc => bloc.parts.value()) }
@@ -64,6 +71,9 @@ fn search(goal: Goal, chosen: [Bloc], rest: [Bloc], edit found: List<List<Bloc>>
 
   proved require every coalition in found { is_bare_majority(coalition, goal.whole) }
   claim every coalition in found { is_bare_majority(coalition, goal.whole) }
+  claim every coalition in found {
+    (old found).has(coalition) or is_drawn_from(coalition, chosen + rest)
+  }
 
   wanted = goal.size - chosen.size
   for i, bloc in rest {

@@ -14,7 +14,7 @@ pub fn in_order(family: Family) -> List<Id> {
 }
 
 pub fn top_level(family: Family) -> List<Id> {
-  claim lists_those_under(family, result, none)
+  claim lists_those_under(family, result, none) and result.first() == first_owner
 
   family.everyone().filter(id => family.people[id].tie == :unrelated)
 }
@@ -105,18 +105,49 @@ pub data Group { label: Text, standing: Standing, members: List<Id> }
 // Puts everyone in one group. There's one for each branch where the family first forks, one for the
 // elders above that, and one for each household outside the family.
 pub fn groups(family: Family) -> List<Group> {
+  claim has_everyone_once(family, result)
+
+  proof everyone_has_one_top(family)
   branches = List.filled_by(branch_heads(family).size, position => branch(family, position))
   elders = household(family, first_owner).filter(id => not branches.any(it => it.members.has(id)))
   outside = top_level(family)[1..].map(head => gather(family, :outside, household(family, head)))
-  [gather(family, :elders, elders)].list() + branches + outside
+  spec heads = branch_heads(family)
+  spec tops = top_level(family)
+  prove are_households(family, branches, heads)
+  prove are_households(family, outside, tops[1..])
+  first = gather(family, :elders, elders)
+  proof groups_have_everyone_once(family, first, branches, heads, outside, tops)
+  [first].list() + branches + outside
+}
+
+pub spec fn has_everyone_once(family: Family, all: [Group]) -> Bool {
+  are_apart(family, all) and every person in 0..family.size() {
+    any group in all { group.members.has(person) }
+  }
+}
+
+spec fn are_apart(family: Family, all: [Group]) -> Bool {
+  (every group in all { lists_once(group.members, family.size()) }) and every later in 0..all.size {
+    every earlier in 0..later {
+      every person in all[earlier].members { not all[later].members.has(person) }
+    }
+  }
 }
 
 fn branch_heads(family: Family) -> List<Id> {
+  claim are_branch_heads(family, result)
+
   var children = family.children(first_owner)
+  spec var parent = first_owner
   while children.size == 1 and not family.children(children[0]).is_empty() {
+    invariant lists_once(children, family.size()) and is_in_household(family, parent, first_owner)
+    invariant every child in children { family.people[child].listed_under() == parent }
+
+    spec parent = children[0]
     children = family.children(children[0])
   }
 
+  proof households_are_separate(family, parent)
   by_age(family, children)
 }
 

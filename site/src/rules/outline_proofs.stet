@@ -92,3 +92,81 @@ proof fn households_that_meet_are_nested(family: Family, person: Int, a: Int, b:
     is_in_household(family, a, b) or is_in_household(family, b, a)
   }
 }
+
+proof fn household_is_within(family: Family, person: Int, head: Int, above: Int) {
+  claim if is_in_household(family, person, head) and is_in_household(family, head, above) {
+    is_in_household(family, person, above)
+  }
+}
+
+spec fn are_branch_heads(family: Family, heads: [Id]) -> Bool {
+  lists_once(heads, family.size())
+    and are_separate(family, heads)
+    and every head in heads { is_in_household(family, head, first_owner) }
+}
+
+spec fn are_households(family: Family, all: [Group], heads: [Id]) -> Bool {
+  all.size == heads.size and every i, group in all {
+    lists_once(group.members, family.size()) and every person in 0..family.size() {
+      group.members.has(person) == is_in_household(family, person, heads[i])
+    }
+  }
+}
+
+proof fn separate_households_are_apart(family: Family, all: [Group], heads: [Id]) {
+  require are_households(family, all, heads)
+    and lists_once(heads, family.size())
+    and are_separate(family, heads)
+  claim are_apart(family, all)
+}
+
+proof fn joined_groups_are_apart(family: Family, a: [Group], b: [Group]) {
+  require are_apart(family, a) and are_apart(family, b)
+  require every first in a {
+    every second in b {
+      every person in first.members { not second.members.has(person) }
+    }
+  }
+
+  claim are_apart(family, a + b)
+}
+
+proof fn groups_have_everyone_once(
+  family: Family,
+  elders: Group,
+  branches: [Group],
+  heads: [Id],
+  outside: [Group],
+  tops: [Id],
+) {
+  require lists_those_under(family, tops, none) and tops.first() == first_owner
+  require are_branch_heads(family, heads) and are_households(family, branches, heads)
+  require are_households(family, outside, tops[1..]) and lists_once(elders.members, family.size())
+  require every person in 0..family.size() {
+    elders.members.has(person)
+      == (is_in_household(family, person, first_owner)
+        and not any group in branches { group.members.has(person) })
+  }
+
+  claim has_everyone_once(family, [elders] + branches + outside)
+
+  everyone_has_one_top(family)
+  separate_households_are_apart(family, branches, heads)
+  separate_households_are_apart(family, outside, tops[1..])
+  prove every i, group in branches {
+    every person in group.members { is_in_household(family, person, first_owner) }
+  } by {
+    household_is_within(family, person, heads[i], first_owner)
+  }
+
+  prove every group in outside {
+    every person in group.members { not is_in_household(family, person, first_owner) }
+  }
+
+  joined_groups_are_apart(family, [elders], branches)
+  joined_groups_are_apart(family, [elders] + branches, outside)
+  prove every person in 0..family.size() {
+    is_in_household(family, person, first_owner)
+      or any group in outside { group.members.has(person) }
+  }
+}
