@@ -70,9 +70,11 @@ fn describe_death(family: Family, step: Step, deceased: Id) -> (Text, Text) {
 
 fn gains(family: Family, step: Step) -> List<Gain> {
   outline.in_order(family).filter_map(person => {
-    if not step.after.has_any(person) { return none }
-    (was, now) = (step.before.of(person), step.after.of(person))
-    if now.compare(was) > 0 { some(Gain { person, share: now.distance(was) }) } else { none }
+    if not step.after.has_any(person) or step.after.compare(step.before, person) <= 0 {
+      return none
+    }
+
+    Gain { person, share: step.after.of(person).distance(step.before.of(person)) }
   })
 }
 

@@ -2,6 +2,8 @@
 import big { Nat, max_decimal_digits }
 import json { Json }
 
+part fraction_proofs
+
 pub data Fraction { numerator: Nat, denominator: Nat } where not denominator.is_zero()
 pub Fraction is Json
 
@@ -13,16 +15,51 @@ pub fn nat(count: Size) -> Nat {
 
 pub fn Fraction.new(numerator: Size, denominator: Size) -> Fraction {
   require denominator > 0
+  claim result.is_lowest_form_of(numerator, denominator)
 
   Fraction.reduced(nat(numerator), nat(denominator))
 }
 
-// Returns the fraction in its lowest terms.
 pub fn Fraction.reduced(numerator: Nat, denominator: Nat) -> Fraction {
   require not denominator.is_zero()
+  claim result.is_lowest_form_of(numerator.value(), denominator.value())
 
-  common = numerator.gcd(denominator)
-  Fraction { numerator: divide(numerator, common), denominator: divide(denominator, common) }
+  common = greatest_common_divisor(numerator, denominator)
+  lowest = Fraction {
+    numerator: divide(numerator, common),
+    denominator: divide(denominator, common),
+  }
+
+  proof dividing_reduces(numerator.value(), denominator.value(), common.value(), lowest)
+  lowest
+}
+
+// It's exactly top/bottom, and its own two numbers have no factor in common.
+pub spec fn Fraction.is_lowest_form_of(self, top: Int, bottom: Int) -> Bool {
+  @numerator.value() * bottom == top * @denominator.value()
+    and every factor in 2..=@denominator.value() {
+      not (divides(factor, @numerator.value()) and divides(factor, @denominator.value()))
+    }
+}
+
+spec fn divides(factor: Int, number: Int) -> Bool { factor > 0 and number % factor == 0 }
+
+// This is Euclid's method. `Nat.gcd` has no claims, and every figure on the page depends on this.
+fn greatest_common_divisor(first: Nat, second: Nat) -> Nat {
+  require not second.is_zero()
+  claim is_greatest_common_divisor(result.value(), first.value(), second.value())
+
+  var larger = copy second, smaller = copy first
+  while larger.div_rem(smaller) is some(division) {
+    invariant larger.value() > 0 or smaller.value() > 0
+    invariant have_same_divisors(larger.value(), smaller.value(), first.value(), second.value())
+
+    proof remainder_keeps_divisors(larger.value(), smaller.value(), first.value(), second.value())
+    larger = replace(edit smaller, division.remainder)
+  }
+
+  proof last_divisor_is_greatest(larger.value(), first.value(), second.value())
+  larger
 }
 
 fn divide(number: Nat, divisor: Nat) -> Nat {
@@ -34,18 +71,35 @@ pub fn Fraction.is_one(self) -> Bool { @numerator == @denominator }
 
 // Returns -1, 0 or 1, as this is less than, equal to or more than the other.
 pub fn Fraction.compare(self, other: Fraction) -> Int {
+  claim result == max(-1, min(@excess(other), 1))
+
   @numerator.mul(other.denominator).compare(other.numerator.mul(@denominator))
 }
 
 pub fn Fraction.times(self, other: Fraction) -> Fraction {
+  claim result.is_lowest_form_of(
+    @numerator.value() * other.numerator.value(),
+    @denominator.value() * other.denominator.value(),
+  )
+
   Fraction.reduced(@numerator.mul(other.numerator), @denominator.mul(other.denominator))
 }
 
 // Returns how far apart the two are, whichever is larger.
 pub fn Fraction.distance(self, other: Fraction) -> Fraction {
+  claim result.is_lowest_form_of(
+    max(@excess(other), other.excess(self)),
+    @denominator.value() * other.denominator.value(),
+  )
+
   (mine, theirs) = (@numerator.mul(other.denominator), other.numerator.mul(@denominator))
   gap = mine.checked_sub(theirs) else theirs.checked_sub(mine) else panic("one is the larger")
   Fraction.reduced(gap, @denominator.mul(other.denominator))
+}
+
+// This is the numerator of self minus other, over the product of their denominators.
+pub spec fn Fraction.excess(self, other: Fraction) -> Int {
+  @numerator.value() * other.denominator.value() - other.numerator.value() * @denominator.value()
 }
 
 // This is only for drawing.
@@ -55,6 +109,10 @@ pub fn Fraction.to_float(self) -> F64 {
 }
 
 pub fn Fraction.text(self) -> Text {
+  claim result
+    == decimal(@numerator.value())
+      + if @denominator.value() == 1 { "" } else { "/" + decimal(@denominator.value()) }
+
   if @denominator == nat(1) { "{@numerator}" } else { "{@numerator}/{@denominator}" }
 }
 
@@ -78,6 +136,8 @@ pub fn Fraction.percent(self) -> Text {
 // Reads a portion as people write it, such as 1/8, 12.5%, 0.125, "half" or "all". It has to be more
 // than nothing, and no more than the whole.
 pub fn parse_portion(text: Str) -> Fraction? {
+  claim if result is some(it) { 0 < it.numerator.value() <= it.denominator.value() }
+
   portion = try parse_number(text.trim().lower_ascii())
   if portion.is_zero() or portion.compare(Fraction(1, 1)) > 0 { return none }
 

@@ -30,6 +30,12 @@ test "an amount is refused if it's too long to read back once it's saved" {
   expect parse_portion(".{"0".repeat(4998)}1%") is none
 }
 
+test "the common divisor is the library's" (a: Nat, b: Nat, shared: Nat) {
+  (first, second) = (a.mul(shared), b.mul(shared))
+  if second.is_zero() { return }
+  expect greatest_common_divisor(first, second) == first.gcd(second)
+}
+
 test "fractions stay exact far beyond 64 bits" {
   var share = Fraction(1, 1)
   for _ in 0..50 { share = share.times(Fraction(1, 3)) }

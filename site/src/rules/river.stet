@@ -44,7 +44,7 @@ pub fn columns(ranch: Ranch, steps: [Step]) -> List<Column> {
     var bands = stack(step.after, order)
     for edit band in bands {
       band.is_unresolved = unresolved.has(band.person)
-      band.is_new = band.person == giver or band.share != step.before.of(band.person)
+      band.is_new = band.person == giver or step.after.compare(step.before, band.person) != 0
     }
 
     laid_out.push(Column {

@@ -11,6 +11,8 @@ test "there's a column for each event that moved a share or left one unresolved"
     == "One owner, Manuel gave, Manuel died, Amélia died, Frank sold, Frank died, Joe died, Paul died, Diane gave"
   expect laid_out.map(column => column.bands.count(band => band.is_unresolved))
     == [0, 0, 0, 0, 0, 1, 1, 1, 1]
+  expect laid_out.map(column => column.bands.count(band => band.is_new))
+    == [1, 2, 1, 6, 2, 1, 4, 2, 2]
   expect showing(laid_out, day(1900)) == (0, 0) and showing(laid_out, day(2000)) == (4, 4)
 }
 

@@ -132,7 +132,20 @@ pub fn Shares.holders(self) -> List<Size> {
   List.filled_by(@parts.size, person => Size(person)).filter(person => @has_any(person))
 }
 
-pub fn Shares.of(self, person: Size) -> Fraction { Fraction.reduced(@parts[person], @whole) }
+pub fn Shares.of(self, person: Size) -> Fraction {
+  claim result.is_lowest_form_of(@part(person), @whole.value())
+
+  Fraction.reduced(@parts[person], @whole)
+}
+
+// Returns -1, 0 or 1, as the person has less, the same or more here. It's quicker than reducing
+// both.
+pub fn Shares.compare(self, other: Shares, person: Size) -> Int {
+  spec excess = @part(person) * other.whole.value() - other.part(person) * @whole.value()
+  claim result == max(-1, min(excess, 1))
+
+  @parts[person].mul(other.whole).compare(other.parts[person].mul(@whole))
+}
 
 pub fn Shares.parts_of(self, people: [Size]) -> Nat {
   claim result.value() == people.sum(person => @part(person))
@@ -144,5 +157,7 @@ pub fn Shares.parts_of(self, people: [Size]) -> Nat {
 }
 
 pub fn Shares.together(self, people: [Size]) -> Fraction {
+  claim result.is_lowest_form_of(people.sum(person => @part(person)), @whole.value())
+
   Fraction.reduced(@parts_of(people), @whole)
 }
