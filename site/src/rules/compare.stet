@@ -19,17 +19,47 @@ pub table Reading   | label: Str {
 pub data Scenario { reading: Reading, shares: Shares, uncounted: List<Step> }
 
 pub fn scenario(ranch: Ranch, reading: Reading, day: Date) -> Scenario {
-  steps = history.replay(match reading {
+  // Each reading is a whole history of its own, so it keeps every rule that the entered one does.
+  spec all = history.replay(read_as(ranch, reading))
+  claim result.reading == reading
+  claim result.shares == history.shares_on(read_as(ranch, reading), all, day)
+  claim result.uncounted == all.filter(step => step.date <= day and step.outcome is :refused(_))
+
+  reread = read_as(ranch, reading)
+  steps = history.replay(reread)
+  Scenario {
+    reading,
+    shares: history.shares_on(reread, steps, day),
+    uncounted: steps.filter(step => step.date <= day and step.outcome is :refused(_)),
+  }
+}
+
+fn read_as(ranch: Ranch, reading: Reading) -> Ranch {
+  claim if reading == :as_entered { result == ranch }
+  claim if reading == :all_by_branch { differs_only_in_method(ranch, result, :by_branch) }
+  claim if reading == :all_by_generation { differs_only_in_method(ranch, result, :by_generation) }
+
+  match reading {
     :as_entered => ranch
     :all_by_branch => with_method(ranch, :by_branch)
     :all_by_generation => with_method(ranch, :by_generation)
-  })
-
-  Scenario {
-    reading,
-    shares: history.shares_on(ranch, steps, day),
-    uncounted: steps.filter(step => step.date <= day and step.outcome is :refused(_)),
   }
+}
+
+// Every estate divides by that method. The people, dates, named heirs, gifts and sales are the
+// same.
+spec fn differs_only_in_method(entered: Ranch, reread: Ranch, method: Method) -> Bool {
+  reread.transfers == entered.transfers
+    and reread.family.size() == entered.family.size()
+    and every id, was in entered.family.people {
+      now = reread.family.people[id]
+      Person { ..now, death: was.death } == was and match (was.death, now.death) {
+        (some(given), some(taken)) =>
+          taken.method == method and Death { ..taken, method: given.method } == given
+        (none, none) => true
+        else => false
+      }
+    }
 }
 
 fn with_method(ranch: Ranch, method: Method) -> Ranch {
@@ -63,13 +93,28 @@ fn fork_at(family: Family, step: Step) -> Fork? {
   held = step.before.of(deceased)
   branches = try estates.heirs(family, deceased, Death { ..death, method: :by_branch })
   generations = try estates.heirs(family, deceased, Death { ..death, method: :by_generation })
-  stakes = outline.in_order(family)
-    .filter(heir => branches.of(heir) != generations.of(heir))
-    .map(heir => Stake {
+  stakes = stakes_in(family, held, branches, generations)
+  if stakes.is_empty() { none } else { Fork { deceased, death, held, stakes } }
+}
+
+fn stakes_in(family: Family, held: Fraction, branches: Shares, generations: Shares) -> List<Stake> {
+  require branches.parts.size == family.size() and generations.parts.size == family.size()
+  claim every heir in 0..family.size() {
+    (any stake in result { stake.heir == heir })
+      == not history.is_same_share(branches, generations, heir)
+  }
+
+  heirs = outline.in_order(family).filter(heir => branches.compare(generations, heir) != 0)
+  var stakes = List<Stake>()
+  for i, heir in heirs {
+    invariant stakes.size == i and every done in 0..i { stakes[done].heir == heirs[done] }
+
+    stakes.push(Stake {
       heir,
       by_branch: held.times(branches.of(heir)),
       by_generation: held.times(generations.of(heir)),
     })
+  }
 
-  if stakes.is_empty() { none } else { Fork { deceased, death, held, stakes } }
+  stakes
 }

@@ -1,3 +1,5 @@
+import ./chronicle
+import ./edits
 import ./example
 import ./helpers { day, gift }
 import ./random_ranch { random_ranch }
@@ -27,4 +29,18 @@ test "with no forks, every reading gives the same shares" (seed: u64) {
 
   held = Reading.all.map(it => helpers.listed(scenario(entered, it, day(99)).shares))
   expect held[0] == held[1] and held[1] == held[2]
+}
+
+test "a fork's stakes are what choosing each method would hand down" (seed: u64) {
+  entered = random_ranch(seed)
+  for fork in forks(entered.family, history.replay(entered), day(99)) {
+    for method in Method.all {
+      chosen = edits.set_death(entered, fork.deceased, Death { ..fork.death, method })
+      step = chronicle.step_of(chosen, :death(fork.deceased))
+      expect step.before.of(fork.deceased) == fork.held
+      for stake in fork.stakes {
+        expect step.after.of(stake.heir).distance(step.before.of(stake.heir)) == stake.under(method)
+      }
+    }
+  }
 }
