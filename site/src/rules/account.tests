@@ -31,6 +31,12 @@ test "someone who died earlier has an entry for what passed through them" {
     == ["Tony had already died, so 1/5 of the ranch went straight to Mark, Diane and Paul."]
 }
 
+test "a sale is a loss to the seller, and a gain to the buyer" {
+  (sold, bought) = (account_of("Frank")[1], account_of("Valley Hullers")[0])
+  expect sold.title == "Sale to Valley Hullers" and not sold.is_gain()
+  expect bought.title == "Purchase from Frank" and bought.is_gain()
+}
+
 test "every account adds up to the holding, and each working multiplies to its change" (seed: u64) {
   entered = random_ranch(seed)
   steps = history.replay(entered)

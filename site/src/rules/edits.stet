@@ -32,6 +32,13 @@ pub fn set_death(ranch: Ranch, id: Id, death: Death?) -> Ranch {
 
 // Says why this person can't be removed, if anything depends on them.
 pub fn why_needed(ranch: Ranch, id: Id) -> Text? {
+  claim (result is not none)
+    == (id == first_owner
+      or (any person in ranch.family.people {
+        person.listed_under() == id or person.death?.left_to == id
+      })
+      or any transfer in ranch.transfers { transfer.from == id or transfer.to == id })
+
   name = ranch.family.name(id)
   if id == first_owner { return "{name} is the first owner, so can’t be removed." }
   if not outline.directly_under(ranch.family, id).is_empty() {

@@ -1,4 +1,6 @@
 import ./example
+import ./helpers { day, gift }
+import ./history
 import ./random_ranch { random_ranch }
 
 // Describes everything by name, so that it doesn't depend on anyone's position.
@@ -7,14 +9,29 @@ fn facts(of: Ranch) -> List<Text> {
   links = people.people.map(person => {
     above = person.listed_under().map(id => people.name(id)) else ""
     heir = person.death?.left_to.map(id => people.name(id)) else ""
-    "{person.name} under {above}, left to {heir}."
+    tie = if person.tie is :spouse_of(_) { "as a spouse" } else { "" }
+    born = person.born.map(date => "{date}") else ""
+    died = person.death.map(it => "{it.date} {it.method.name}") else ""
+    "{person.name} under {above}, {tie} born {born}, died {died}, left to {heir}."
   })
 
-  (links + of.transfers.map(it => "{people.name(it.from)} to {people.name(it.to)}")).sorted()
+  // A transfer's position settles its place within a day.
+  moves = List.filled_by(of.transfers.size, position => {
+    it = of.transfers[position]
+    "{position}: {people.name(it.from)} {it.kind.verb} {it.portion.text()} of the {it.basis.name} "
+      + "to {people.name(it.to)} on {it.date}"
+  })
+
+  (links + moves).sorted()
 }
 
 fn facts_without(of: Ranch, name: Str) -> List<Text> {
   facts(of).filter(fact => not fact.starts_with("{name} under"))
+}
+
+fn final_shares(of: Ranch) -> List<Text> {
+  last = history.shares_on(of, history.replay(of), day(99))
+  last.holders().map(id => "{of.family.name(id)} {last.of(id).text()}").sorted()
 }
 
 test "removing someone changes nothing about anyone else" (seed: u64) {
@@ -36,6 +53,17 @@ test "moving someone changes nothing but who they're under" (seed: u64, pick: u8
     expect facts_without(moved, person.name) == facts_without(entered, person.name)
     expect facts(moved)
       .any(it => it.starts_with("{person.name} under {entered.family.name(parent)},"))
+
+    // Moving them back undoes it, though people's positions may now differ.
+    new_id = moved.family.find(person.name) else panic("they're still there")
+    :child_of(former) = person.tie else continue
+    former_id = moved.family.find(entered.family.name(former)) else panic("they're still there")
+    back = change_person(moved, new_id, Person {
+      ..moved.family.people[new_id],
+      tie: :child_of(former_id),
+    })
+
+    expect facts(back) == facts(entered) and final_shares(back) == final_shares(entered)
   }
 }
 
@@ -47,4 +75,12 @@ test "someone that anything depends on can't be removed" {
     == "To remove Rosa, first move or remove the people listed under them."
   expect why_needed(silveira, 19) == "To remove Valley Hullers, first delete their gifts and sales."
   expect why_needed(silveira, 6) is none
+}
+
+test "changing or deleting a transfer leaves the others in their order" {
+  silveira = example.silveira_ranch()
+  (entered, added) = (silveira.transfers, gift(1990, 2, 6, "1/9"))
+  expect put_transfer(silveira, none, added).transfers == entered + [added]
+  expect put_transfer(silveira, 1, added).transfers == [entered[0], added, entered[2]]
+  expect remove_transfer(silveira, 0).transfers == [entered[1], entered[2]]
 }
