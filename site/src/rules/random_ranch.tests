@@ -1,13 +1,18 @@
 // Builds a ranch from generated values. The years are few, so that events often fall on one day.
 import random
-import ./family { Family, Method, Person }
+import ./compare
+import ./family { Family, Id, Method, Person }
 import ./fraction { Fraction }
 import ./helpers { day, person }
+import ./history
 import ./ranch { Basis, Ranch, Transfer }
 
 pub fn random_ranch(seed: u64) -> Ranch {
   var rng = random.new(seed)
   count = 2 + rng.below(13)
+
+  // The methods only differ below parents who died early, which chance alone hardly ever gives.
+  has_early_deaths = rng.below(2) == 0
   var people: List<Person> = [
     person("P0", died: 1 + rng.below(8), method: Method.all[rng.below(2)]),
   ]
@@ -24,6 +29,8 @@ pub fn random_ranch(seed: u64) -> Ranch {
     people.push(next)
   }
 
+  if has_early_deaths { add_uneven_lines(edit people, edit rng) }
+
   var transfers = List<Transfer>()
   for _ in 0..rng.below(7) {
     from = rng.below(min(count, 4))
@@ -37,4 +44,33 @@ pub fn random_ranch(seed: u64) -> Ranch {
   }
 
   Ranch { name: "Random", family: Family { people }, transfers }
+}
+
+// Gives the first owner more descendants, over several generations, whose parents often died early.
+fn add_uneven_lines(edit people: List<Person>, edit rng: random.Rng) {
+  var parents: List<Id> = [0]
+  for _ in 0..6 + rng.below(10) {
+    id = people.size
+    is_parent = parents.size < 3 or rng.below(3) == 0
+    people.push(
+      person(
+        "P{id}",
+        parent: if parents.size < 3 { 0 } else { parents[rng.below(parents.size)] },
+        died: if is_parent { some(rng.below(3)) } else { none },
+      )
+    )
+    if is_parent { parents.push(id) }
+  }
+}
+
+test "the random ranches often have an estate where the method matters" {
+  var with_forks = 0
+  for seed in 0..100 {
+    entered = random_ranch(u64(seed))
+    if not compare.forks(entered.family, history.replay(entered), day(99)).is_empty() {
+      with_forks += 1
+    }
+  }
+
+  expect with_forks >= 20
 }
