@@ -19,6 +19,20 @@ test "the table has each reading, as they were worked out by hand" {
   expect tab.texts(css(".scenario:last-child .slice b")).join(" ") == column(tab, 4)
 }
 
+test "every reading goes back to the day that's showing" {
+  // Amélia's 4/5 is cut in four, and by generation Rosa's and Tony's 2/5 is pooled for four
+  // cousins.
+  tab = open_page()
+  tab.type("Day to show", "2000-01-01")
+  tab.press("enter")
+  tab.click("Compare")
+  expect tab.texts(css(".holdings .holder")).join(", ")
+    == "Joe, Elena, Mark, Diane, Paul, Frank, Valley Hullers"
+  expect column(tab, 2) == "2/5 1/5 1/15 1/15 1/15 7/60 1/12" and column(tab, 3) == column(tab, 2)
+  expect column(tab, 4) == "2/5 1/10 1/10 1/10 1/10 7/60 1/12"
+  expect tab.count(css(".fork")) == 1
+}
+
 test "the table sorts by the size of a share, and not by how it's written" {
   tab = open_page()
   tab.click("Compare")
