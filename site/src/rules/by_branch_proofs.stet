@@ -25,10 +25,6 @@ proof fn heirs_add(
   }
 
   claim goes_to_heirs_of(family, sum, heads[..i + 1], day)
-
-  prove every person in 0..family.size() {
-    (sum.part(person) > 0) == (a.part(person) > 0 or b.part(person) > 0)
-  }
 }
 
 spec fn has_equal_branches_below(family: Family, shares: Shares, head: Int, day: Date) -> Bool {

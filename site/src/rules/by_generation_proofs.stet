@@ -145,8 +145,6 @@ proof fn living_take_their_portions(
   claim goes_to_heirs_from(family, shares, level, head, day)
   claim gives_one_portion_each(family, shares, head, day)
 
-  prove goes_to_heirs_from(family, shares, level, head, day)
-
   first_pool_is_whole(family, shares, level, head, day)
   prove every heir in 0..family.size() {
     later = depth(family, heir)

@@ -23,7 +23,6 @@ pub proof fn sum_over_members(people: [Size], count: Size, term: fn(Int) -> Int)
   if people.last() is some(last) {
     rest = people[..people.size - 1]
     sum_over_members(rest, count, term)
-    prove not rest.has(last)
     sum_differs_at(
       range_list(0, count),
       last,

@@ -62,8 +62,5 @@ proof fn living_head_takes_all(family: Family, division: Shares, head: Id, day: 
   require family.goes_to_heirs(division, head, day)
   claim if family.people[head].is_living(day) { division.part(head) == division.whole.value() }
 
-  if family.people[head].is_living(day) {
-    family.living_head_is_only_heir(head, day)
-    prove every person in 0..family.size() { person == head or division.part(person) == 0 }
-  }
+  if family.people[head].is_living(day) { family.living_head_is_only_heir(head, day) }
 }

@@ -51,14 +51,13 @@ fn greatest_common_divisor(first: Nat, second: Nat) -> Nat {
 
   var larger = copy second, smaller = copy first
   while larger.div_rem(smaller) is some(division) {
-    invariant larger.value() > 0 or smaller.value() > 0
+    // Taking a remainder never changes which numbers divide both.
     invariant have_same_divisors(larger.value(), smaller.value(), first.value(), second.value())
 
     proof remainder_keeps_divisors(larger.value(), smaller.value(), first.value(), second.value())
     larger = replace(edit smaller, division.remainder)
   }
 
-  proof last_divisor_is_greatest(larger.value(), first.value(), second.value())
   larger
 }
 

@@ -48,20 +48,11 @@ proof fn remainder_keeps_divisors(a: Int, b: Int, c: Int, d: Int) {
   }
 }
 
-proof fn last_divisor_is_greatest(common: Int, a: Int, b: Int) {
-  require common > 0 and have_same_divisors(common, 0, a, b)
-  claim is_greatest_common_divisor(common, a, b)
-
-  spec itself = Factor { size: common }
-  prove divides(itself.size, common) and divides(itself.size, 0)
-}
-
 proof fn dividing_reduces(top: Int, bottom: Int, common: Int, lowest: Fraction) {
   require top >= 0 and bottom > 0 and is_greatest_common_divisor(common, top, bottom)
   require lowest.numerator.value() == top / common and lowest.denominator.value() == bottom / common
   claim lowest.is_lowest_form_of(top, bottom)
 
-  prove top == lowest.numerator.value() * common and bottom == lowest.denominator.value() * common
   prove every factor in 2..=lowest.denominator.value() {
     not (divides(factor, lowest.numerator.value()) and divides(factor, lowest.denominator.value()))
   } by {
@@ -79,7 +70,5 @@ proof fn no_factor_is_left(a: Int, b: Int, common: Int, factor: Int) {
   if divides(factor, a) and divides(factor, b) {
     spec greater = Factor { size: factor * common }
     prove a * common == greater.size * (a / factor) and b * common == greater.size * (b / factor)
-    multiple_is_divided(greater.size, a / factor)
-    multiple_is_divided(greater.size, b / factor)
   }
 }

@@ -148,13 +148,11 @@ fn schedule(ranch: Ranch) -> List<Dated> {
   var events = List<Dated>()
   for index, transfer in ranch.transfers {
     invariant every dated in events { dated.event is :transfer(listed) and listed < index }
-    invariant is_in_order_of_entry(events)
 
     events.push(Dated { date: transfer.date, event: :transfer(index) })
   }
 
   for id, person in ranch.family.people {
-    invariant every dated in events { dated.event is not :death(listed) or listed < id }
     invariant is_in_order_of_entry(events)
 
     if person.death is some(death) { events.push(Dated { date: death.date, event: :death(id) }) }

@@ -19,9 +19,6 @@ proof fn stays_as_left(ranch: Ranch, steps: [Step], at: Int, last: Int, deceased
     death_leaves_nothing_that_has_an_heir(ranch, steps[at], deceased)
   } else {
     stays_as_left(ranch, steps, at, last - 1, deceased)
-    events = steps.map(step => Dated { date: step.date, event: step.event })
-    prove events[at].date < events[last].date
-      or (events[at].date == events[last].date and goes_first(events[at].event, events[last].event))
     later_step_leaves_the_dead_alone(ranch, steps[last], deceased, steps[at].date)
     same_share_carries_on(steps[at], steps[last].before, steps[last].after, deceased)
   }

@@ -66,12 +66,6 @@ pub proof fn just_what_had_no_heir_is_unresolved(
   prove every step in steps {
     if step.event is :death(id) { ranch.family.people.get(id)?.death?.date == step.date }
   }
-
-  prove every id, person in ranch.family.people {
-    if person.death is some(death) {
-      any step in steps { step.event == :death(id) and step.date == death.date }
-    }
-  }
 }
 
 pub fn owner_blocs(family: Family, shares: Shares, day: Date) -> List<Bloc> {
@@ -90,7 +84,6 @@ pub fn branch_blocs(family: Family, shares: Shares, day: Date) -> List<Bloc> {
   groups = outline.groups(family)
   var blocs = List<Bloc>()
   for i, group in groups {
-    invariant are_separate_and_living(family, shares, day, blocs)
     invariant every bloc in blocs {
       every id in bloc.people {
         any done in 0..i { groups[done].members.has(id) }
@@ -108,10 +101,6 @@ pub fn branch_blocs(family: Family, shares: Shares, day: Date) -> List<Bloc> {
     people = group.members.filter(id => not family.people[id].has_died_by(day))
     parts = shares.parts_of(people)
     prove lists_once(people, family.size())
-    prove every id in people { shares.part(id) <= parts.value() }
-    prove every bloc in blocs {
-      every id in bloc.people { not people.has(id) }
-    }
 
     if not parts.is_zero() { blocs.push(Bloc { label: group.label, people, parts }) }
   }

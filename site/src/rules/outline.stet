@@ -59,7 +59,6 @@ fn households(family: Family, heads: [Id]) -> List<Id> {
 
   var members = List<Id>()
   for i, head in heads {
-    invariant lists_once(members, family.size())
     invariant every person in 0..family.size() {
       members.has(person) == any done in 0..i { is_in_household(family, person, heads[done]) }
     }
@@ -107,7 +106,6 @@ pub data Group { label: Text, standing: Standing, members: List<Id> }
 pub fn groups(family: Family) -> List<Group> {
   claim has_everyone_once(family, result)
 
-  proof everyone_has_one_top(family)
   branches = List.filled_by(branch_heads(family).size, position => branch(family, position))
   elders = household(family, first_owner).filter(id => not branches.any(it => it.members.has(id)))
   outside = top_level(family)[1..].map(head => gather(family, :outside, household(family, head)))

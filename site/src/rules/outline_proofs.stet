@@ -73,24 +73,6 @@ spec fn have_separate_households(family: Family, head: Id?) -> Bool {
 
 proof fn households_are_separate(family: Family, head: Id?) {
   claim have_separate_households(family, head)
-
-  prove every person in 0..family.size() {
-    every a in 0..family.size() {
-      every b in 0..family.size() {
-        if is_in_household(family, person, a) and is_in_household(family, person, b) {
-          is_in_household(family, a, b) or is_in_household(family, b, a)
-        }
-      }
-    }
-  } by {
-    households_that_meet_are_nested(family, person, a, b)
-  }
-}
-
-proof fn households_that_meet_are_nested(family: Family, person: Int, a: Int, b: Int) {
-  claim if is_in_household(family, person, a) and is_in_household(family, person, b) {
-    is_in_household(family, a, b) or is_in_household(family, b, a)
-  }
 }
 
 proof fn household_is_within(family: Family, person: Int, head: Int, above: Int) {
