@@ -29,36 +29,48 @@ The brief leaves these open, and the law differs from place to place. This is wh
 
 ## The rules that it keeps
 
-These are proved, for every family and every history:
+These are proved, for every family, every history and every day:
 
-- **The shares always total exactly one ranch.** An estate is divided whenever its line has someone living to take it. Otherwise it stays where it was.
+- **The shares always total exactly one ranch.** So do the living owners' and the unresolved ones together, with each holder listed once.
+- **A share is unresolved just when its holder has died and their estate had no heir.** It stays exactly what they held when they died. Everyone else who has died holds nothing.
 - **Nobody gives away more than they held at the time.** A gift or a sale is carried out just when both people were alive and the giver held enough. It moves exactly that amount, and changes nobody else's share.
-- **Nobody inherits after dying,** or on the day that they die. Nobody's share shrinks except by their own gift, sale or death.
+- **Nobody inherits after dying,** on the day that they die, or before being born. Nobody's share shrinks except by their own gift, sale or death.
+- **An estate stops at the first living person on each way down its line,** by either method. Each of them gets something, and nobody else does. So an estate that's left to someone living is all theirs.
 - **By branch, siblings' surviving lines receive equal portions** of an estate, in every generation of the line that it goes to.
-- **Within a generation, heirs of the same generation receive the same.** How much each generation gets is only tested.
-- **Every event counts once, in order of date,** starting from the first owner's whole ranch.
-- **A group is called a majority just when its shares come to more than half,** and each listed way to a majority needs every one of its parts.
+- **Within a generation, each heir takes one equal portion** of what the earlier generations left. There's a portion for each heir of that generation, and for each of its dead whose line survives.
+- **Every event counts once, in order of date,** starting from the first owner's whole ranch. Within a day, gifts and sales count in the order that they were entered, and then deaths. A day's shares count every event up to its end, and no later one.
+- **A share's fraction is exact, and in its lowest terms.** So is a group's total, and the product or difference of two fractions. A fraction is written as its own two numbers.
+- **Compare's two other readings change only the method of each estate,** and keep all of these rules.
+- **A group is called a majority just when its shares come to more than half.** Each listed way to a majority needs every one of its parts, and counts nobody twice and nobody who has died.
+- **Open never takes a file with a mistake that the forms would refuse.** Those are a missing or repeated name, a death before the birth, a child who isn't born after their parent, an estate left to the person who died, and a year before 1000. The check refuses nothing else.
+- **Someone can be removed just when nothing refers to them,** unless they're the first owner.
 
-The proofs are about calls that return, and rely on Stet's big integers. These are only tested:
+The proofs are about calls that return, and rely on the claims of Stet's big integers. They stop at the functions in site/src/rules/, apart from the one about Open. These are only tested:
 
-- Picking out one day's shares, the order of events within a day, and showing a dead person's share as unresolved. The whole calculation is compared with a separate, plain version on random families.
-- Reducing a share to its lowest terms for display, and reading a typed amount.
-- The explanations, the comparison of the methods, the questions for the lawyer, and moving or removing people.
-- Who is put in each branch or group, that the dead are left out of majorities, and that no way to a majority is missed. The page lists the first twelve ways by branch and five by person, and says if there are more.
-- All that the page draws, its forms and its saving. The page tests read the figures back, and compare them with answers that were worked out by hand.
+- That the page gives those functions the right ranch, day and group, and all that it draws, its forms and its saving. The page tests read the figures back, and compare them with answers that were worked out by hand.
+- Percentages, the picture of the shares over time, and reading a typed amount. It's proved only that an amount is more than nothing and no more than the whole.
+- The explanations, the reason that's given for a refusal, and the questions for the lawyer.
+- Which estates Compare picks out, and its amounts for each heir.
+- That moving or removing someone changes nothing else, and that whatever the forms allow can be downloaded and opened again.
+- Where the branches begin, and that no way to a majority is missed. The page lists the first twelve ways by branch and five by person, and says if there are more.
+
+The whole calculation is also compared with a separate, plain version on random families.
+
+These are checked at run time, whenever a ranch is read from a file or the browser: everyone comes after the person that they're listed under, everyone who's referred to is there, and each gift or sale is between two people, for a portion of one whole.
 
 ## Other things that you'd notice
 
 - A gift or a sale that can't have happened isn't saved. If a later edit makes a saved one impossible, it's kept and marked as not counted. It isn't partly carried out. The same goes for one that only one of the methods allows.
 - There's one first owner, and each child is listed under one parent. A couple's children go under the family member, and a spouse's estate is offered to that line. A child listed under a spouse is a stepchild.
 - To leave just a part of an estate to someone, record a gift on the day of the death.
-- Deaths, gifts and sales need a full date. Someone with no date of birth counts as born in time for everything.
+- Deaths, gifts and sales need a full date. Someone with no date of birth counts as born in time for everything, though an estate can't reach them through a parent who isn't born yet.
 - No two people can have the same name, and nobody can be removed while anything refers to them.
+- Open says what's wrong with a file that it refuses. A gift or a sale that's no longer possible doesn't stop it. A ranch that's already saved in the browser isn't held to the forms' rules, so that it can be mended there.
 - The branches are the first owner's children's. Below an only child, they begin where the family forks.
 
 ## The code
 
-site/src/rules/ has the rules, with no page in them. Start with history.stet, which states what every step has to keep. site/src/state.stet has what's saved and what follows from it, and site/src/views/ draws that.
+site/src/rules/ has the rules, with no page in them. Start with history.stet, which states what every step has to keep. A file whose name ends in _proofs has only lemmas. site/src/state.stet has what's saved and what follows from it, and site/src/views/ draws that.
 
 The page uses Stet's look, tree view, data table, tabs, dialogs, menus, toasts, tooltips, shortcuts, file button, icons and undo. It leaves these parts:
 
