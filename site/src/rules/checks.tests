@@ -124,3 +124,26 @@ test "whatever the forms allow can be downloaded and opened again" (made: List<E
     expect ranch_problem(entered) is none
   }
 }
+
+test "dates are compared across a parent who has none" {
+  line = Family { people: [person("Al", born: 1950), person("Bo", parent: 0)] }
+  too_early = "Cy has to be born after their ancestor, Al."
+  expect person_problem(line, none, person("Cy", parent: 1, born: 1940)) == too_early
+  expect person_problem(line, none, person("Cy", parent: 1, born: 1951)) is none
+  expect problem_with(line.people + [person("Cy", parent: 1, born: 1950)]) == too_early
+
+  // The mistake is found from above too, and when the one who has no date is moved.
+  apart = Family {
+    people: [person("Al", born: 1950), person("Bo"), person("Cy", parent: 1, born: 1940)],
+  }
+
+  expect person_problem(apart, 1, person("Bo", parent: 0)) == too_early
+  joined = Family { people: line.people + [person("Cy", parent: 1, born: 1990)] }
+  expect person_problem(joined, 0, person("Al", born: 1995)) == too_early
+}
+
+test "nobody dies before their parent is born, even with no date of birth" {
+  expect problem_with([person("Al", born: 1950), person("Bo", parent: 0, died: 1940)])
+    == "Bo can’t have died before their parent, Al, was born."
+  expect problem_with([person("Al", born: 1950), person("Bo", parent: 0, died: 1951)]) is none
+}
