@@ -15,6 +15,7 @@ pub const earliest_year = 1000
 // since a later edit can leave one of those in any ranch.
 pub fn ranch_problem(ranch: Ranch) -> Text? {
   claim (result is none) == is_sensible(ranch)
+  claim if result is none { has_generations_in_order(ranch.family) }
 
   if is_unnamed(ranch.name) { return "Give the ranch a name." }
   for id, person in ranch.family.people {
@@ -34,6 +35,18 @@ pub spec fn is_sensible(ranch: Ranch) -> Bool {
         and (if person.born is some(born) { born.year >= earliest_year })
         and (if person.death is some(death) { death.date.year >= earliest_year })
     }
+}
+
+// Nobody is born, or dies, until after all of their ancestors were born.
+spec fn has_generations_in_order(family: Family) -> Bool {
+  every elder_id, elder in family.people {
+    every id, person in family.people {
+      if id != elder_id and family.is_in_line(id, elder_id) and elder.born is some(elder_born) {
+        (if person.born is some(born) { elder_born < born })
+          and if person.death is some(death) { elder_born < death.date }
+      }
+    }
+  }
 }
 
 fn first_early_date(ranch: Ranch) -> Date? {
