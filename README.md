@@ -42,7 +42,7 @@ These are proved, for every family, every history and every day:
 - **A share's fraction is exact, and in its lowest terms.** So is a group's total, and the product or difference of two fractions. A fraction is written as its own two numbers.
 - **Compare's two other readings change only the method of each estate,** and keep all of these rules.
 - **A group is called a majority just when its shares come to more than half.** Each listed way to a majority needs every one of its parts, and counts nobody twice and nobody who has died.
-- **Open never takes a file with a mistake that the forms would refuse.** Those are a missing or repeated name, a death before the birth, a child who isn't born after their parent, an estate left to the person who died, and a year before 1000. The check refuses nothing else.
+- **Open never takes a file with a mistake that the forms would refuse.** Those are a missing or repeated name, a death before the birth, someone who's born or dies before their parent or any other ancestor was born, or on that day, an estate left to the person who died, and a year before 1000. The check refuses nothing else.
 - **Someone can be removed just when nothing refers to them,** unless they're the first owner.
 
 The proofs are about calls that return, and rely on the claims of Stet's big integers. They stop at the functions in site/src/rules/, apart from the one about Open. These are only tested:

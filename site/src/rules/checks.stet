@@ -3,7 +3,7 @@ import time { Date }
 import unicode
 import ./chronicle
 import ./edits
-import ./family { Family, Id, Person }
+import ./family { Family, Id, Person, Tie }
 import ./history
 import ./ranch { Ranch, Transfer }
 import ./wording
@@ -81,38 +81,90 @@ pub fn person_problem(family: Family, id: Id?, person: Person) -> Text? {
     }
   }
 
-  if person.tie is :child_of(parent)
-      and birth_order_problem(family.people[parent], person) is some(problem) {
-    return problem
-  }
-
-  for child in family.children(try id) {
-    if birth_order_problem(person, family.people[child]) is some(problem) { return problem }
-  }
-
-  none
+  line_problem(family, id, person)
 }
 
 // They have a name of their own, didn't die before being born or leave their estate to themselves,
-// and were born after their parent and before their children.
+// and come between their ancestors and their descendants.
 pub spec fn fits_in(family: Family, id: Id?, person: Person) -> Bool {
   not unicode.trim(person.name).is_empty()
     and (if person.death is some(death) and person.born is some(born) { born <= death.date })
     and (if person.death?.left_to is some(heir) { id != heir })
+    and fits_in_line(family, id, person)
     and every other_id, other in family.people {
-      (id == other_id or unicode.name_key(other.name) != unicode.name_key(person.name))
-        and if person.born is some(born) and other.born is some(other_born) {
-          (if person.tie == :child_of(other_id) { other_born < born })
-            and (if other.tie is :child_of(parent) and id == parent { born < other_born })
-        }
+      id == other_id or unicode.name_key(other.name) != unicode.name_key(person.name)
     }
 }
 
 fn is_unnamed(name: Str) -> Bool { unicode.trim(name).is_empty() }
 
-fn birth_order_problem(parent: Person, child: Person) -> Text? {
-  if (try child.born) > (try parent.born) { return none }
-  "{child.name} has to be born after their parent, {parent.name}."
+// Dates may be missing, so it isn't enough to compare each generation with the next. Moving someone
+// who has none also puts their descendants under new ancestors.
+fn line_problem(family: Family, id: Id?, person: Person) -> Text? {
+  claim (result is none) == fits_in_line(family, id, person)
+
+  if ancestor_problem(family, person.tie, person) is some(problem) { return problem }
+
+  head = try id
+  for below, descendant in family.people {
+    if below == head or not family.line_has(head, below) { continue }
+
+    is_parent = descendant.tie == :child_of(head)
+    if order_problem(person, descendant, is_parent) is some(problem) { return problem }
+    if ancestor_problem(family, person.tie, descendant) is some(problem) { return problem }
+  }
+
+  none
+}
+
+spec fn fits_in_line(family: Family, id: Id?, person: Person) -> Bool {
+  follows_ancestors(family, person.tie, person) and every below, descendant in family.people {
+    if id is some(head) and below != head and family.is_in_line(below, head) {
+      follows(descendant, person) and follows_ancestors(family, person.tie, descendant)
+    }
+  }
+}
+
+// Compares them with the parent that the tie names, and then with that parent's ancestors.
+fn ancestor_problem(family: Family, tie: Tie, person: Person) -> Text? {
+  claim (result is none) == follows_ancestors(family, tie, person)
+
+  :child_of(parent) = tie else return none
+  for above, ancestor in reverse family.people {
+    if not family.line_has(above, parent) { continue }
+
+    is_parent = person.tie == :child_of(above)
+    if order_problem(ancestor, person, is_parent) is some(problem) { return problem }
+  }
+
+  none
+}
+
+spec fn follows_ancestors(family: Family, tie: Tie, person: Person) -> Bool {
+  every above, ancestor in family.people {
+    if tie is :child_of(parent) and family.is_in_line(parent, above) { follows(person, ancestor) }
+  }
+}
+
+// They were born, and died, after the elder was born, as far as the dates are given.
+spec fn follows(person: Person, elder: Person) -> Bool {
+  if elder.born is some(elder_born) {
+    (if person.born is some(born) { elder_born < born })
+      and if person.death is some(death) { elder_born < death.date }
+  }
+}
+
+fn order_problem(elder: Person, person: Person, is_parent: Bool) -> Text? {
+  claim (result is none) == follows(person, elder)
+
+  elder_born = try elder.born
+  whom = "their {if is_parent { "parent" } else { "ancestor" }}, {elder.name}"
+  if person.born is some(born) and born <= elder_born {
+    return "{person.name} has to be born after {whom}."
+  }
+
+  if not person.has_died_by(elder_born) { return none }
+  "{person.name} can’t have died before {whom}, was born."
 }
 
 // Tries the transfer in its place in the history. `position` is none for a new one.

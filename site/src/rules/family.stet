@@ -69,6 +69,14 @@ pub fn Family.children(self, parent: Id) -> List<Id> {
   @everyone().filter(id => @people[id].tie == :child_of(parent))
 }
 
+pub fn Family.line_has(self, head: Id, person: Id) -> Bool {
+  require person < @people.size
+  claim result == @is_in_line(person, head)
+
+  if person <= head { return person == head }
+  @people[person].tie is :child_of(parent) and @line_has(head, parent)
+}
+
 // Returns the children who were living on that day, or had died leaving a descendant who was.
 pub fn Family.surviving_lines(self, parent: Id, day: Date) -> List<Id> {
   claim every child in result {
