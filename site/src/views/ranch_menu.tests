@@ -1,3 +1,4 @@
+import json
 import test_tabs { BrowserTab, css }
 import ./reading { choose, open_page, outline_shares }
 
@@ -104,4 +105,28 @@ test "a saved ranch that can't be read is reported" {
   tab = open_page()
   tab.store(:local, "ranch", "nonsense")
   expect tab.has_text(css(".alert.danger"), "can’t be read")
+}
+
+// The example, as a page that didn't yet refuse this mistake could have saved it.
+fn open_with_mistake(right: Str, wrong: Str) -> BrowserTab {
+  tab = open_page()
+  tab.store(:local, "ranch", json.encode(state.example_ranch).replace(right, wrong))
+  tab
+}
+
+test "a mistake in the saved ranch is pointed out until it's mended, and before it's replaced" {
+  tab = open_with_mistake("1950-07-21", "1920-07-21")
+  expect tab.texts(css(".mistake")) == [
+    "This ranch has a mistake in it. Carol has to be born after their parent, Joe. Until that’s mended, a downloaded copy won’t open.",
+  ]
+  tab.click("More")
+  tab.click("Load the example")
+  expect tab.has_text(css("dialog"), "To keep it, first mend its mistake and download a copy.")
+  tab.click("Cancel")
+
+  choose(tab, "Carol")
+  tab.click("Edit")
+  tab.type("Born", "1950-07-22")
+  tab.click("Save")
+  expect tab.count(css(".mistake")) == 0
 }
