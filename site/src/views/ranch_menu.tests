@@ -130,3 +130,22 @@ test "a mistake in the saved ranch is pointed out until it's mended, and before 
   tab.click("Save")
   expect tab.count(css(".mistake")) == 0
 }
+
+test "whatever is saved, the page warns just when its download won't open" {
+  (right, wrong) = each(
+    ("Silveira Almond Ranch", " "),
+    ("Carol", "NINA"),
+    ("1954-05-29", "1900-05-29"),
+    ("2009-01-27", "1930-01-27"),
+    (`"left_to":1`, `"left_to":0`),
+    ("1968-12-20", "0068-12-20"),
+    // These two do open. The second only leaves a sale that isn't counted.
+    ("Carol", "Caroline"),
+    ("1994-04-18", "2020-04-18"),
+  )
+  tab = open_with_mistake(right, wrong)
+  was_warned = tab.count(css(".mistake")) > 0
+  tab.click("Download")
+  open_copy(tab, tab.downloads()[0].body)
+  expect was_warned == not tab.is_visible("Replace")
+}
