@@ -3,6 +3,7 @@ import locale
 import storage
 import time { Date }
 import extra/undo
+import ./rules/checks
 import ./rules/compare { Reading }
 import ./rules/example
 import ./rules/family { Id, Tie }
@@ -51,6 +52,9 @@ pub live scenarios = Reading.all.map(reading => compare.scenario(@ranch, reading
 pub live forks = compare.forks(@family, @steps, @day)
 pub live can_undo = @versions.can_undo()
 pub live can_redo = @versions.can_redo()
+
+// A saved ranch may be older than one of the checks, and then Open would refuse its download.
+pub live mistake = checks.ranch_problem(@ranch)
 
 // Until someone is chosen, the first holder in the outline is explained.
 pub live selected = @family.find(@selected_name)

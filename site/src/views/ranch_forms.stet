@@ -32,7 +32,13 @@ pub view NewRanchForm() {
 }
 
 pub fn replacement_warning() -> Text {
-  "This replaces {state.ranch.name} in this browser. To keep it, download a copy first."
+  advice = if state.mistake is none {
+    "download a copy first"
+  } else {
+    "first mend its mistake and download a copy"
+  }
+
+  "This replaces {state.ranch.name} in this browser. To keep it, {advice}."
 }
 
 pub view RenameForm() {

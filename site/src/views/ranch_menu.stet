@@ -75,6 +75,10 @@ pub view Welcome() {
     <p class="alert danger" role="alert">
       "The ranch that was saved in this browser can’t be read, so this is the example. If you downloaded a copy, open that."
     </p>
+  } else if state.mistake is some(problem) {
+    <p class="alert warning mistake" role="status">
+      "This ranch has a mistake in it. {problem} Until that’s mended, a downloaded copy won’t open."
+    </p>
   } else if state.is_example {
     <div class="welcome screen-only">
       <p>
