@@ -1,5 +1,5 @@
 import test_tabs { css }
-import ./reading { open_page }
+import ./reading { begin_gift, open_page }
 
 with test_tabs
 
@@ -33,4 +33,15 @@ test "the notes stop at the day that's showing" {
   expect tab.is_visible("Nothing that’s been entered raises a particular question.")
   expect tab.count(css(".event")) == 2
   expect tab.texts(css(".owner h4 > *")) == ["Amélia", "4/5", "Joe", "1/5"]
+}
+
+test "the notes say when a column of shares leaves out a gift" {
+  // By generation Elena inherits only 1/10, so that column can't count this.
+  tab = open_page()
+  begin_gift(tab, "Elena", "Carol", "2000-01-01", "3/20")
+  tab.click("Save")
+  tab.click("For the lawyer")
+  expect tab.texts(css(".left-out")) == [
+    "All by generation doesn’t count this: Elena gave 3/20 of the ranch to Carol. Elena held only 1/10 of the ranch on that date.",
+  ]
 }
