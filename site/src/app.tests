@@ -1,5 +1,6 @@
 import test_tabs { css }
-import ./views/reading { choose, open_page, outline_shares }
+import ./state { Section }
+import ./views/reading { begin_gift, choose, open_page, outline_shares }
 
 with test_tabs
 
@@ -29,6 +30,21 @@ test "choosing someone explains their holding" {
   expect tab.is_visible(
     "Richard had already died, so 8/45 of the ranch went straight to Sam and Nina."
   )
+}
+
+test "a section that shows another reading also says which gift that reading leaves out" {
+  tab = open_page()
+  begin_gift(tab, "Elena", "Carol", "2000-01-01", "3/20")
+  tab.click("Save")
+  var with_readings = List<Text>(), with_warnings = List<Text>()
+  for section in Section.all {
+    tab.click(section.label)
+    shown = tab.screen().lower_ascii()
+    if shown.contains("all by generation") { with_readings.push(section.label) }
+    if shown.contains("elena held only 1/10") { with_warnings.push(section.label) }
+  }
+
+  expect with_warnings == with_readings and with_readings.has("Compare")
 }
 
 test "every section fits a phone, and the river starts at its latest end" {
