@@ -60,7 +60,7 @@ These are checked at run time, whenever a ranch is read from a file or the brows
 
 ## Other things that you'd notice
 
-- A gift or a sale that can't have happened isn't saved. If a later edit makes a saved one impossible, it's kept and marked as not counted. It isn't partly carried out. The same goes for one that only one of the methods allows.
+- A gift or a sale that can't have happened isn't saved. If a later edit makes a saved one impossible, it's kept and marked as not counted. It isn't partly carried out. The same goes for one that only one of the methods allows, wherever the other method's figures are shown.
 - There's one first owner, and each child is listed under one parent. A couple's children go under the family member, and a spouse's estate is offered to that line. A child listed under a spouse is a stepchild.
 - To leave just a part of an estate to someone, record a gift on the day of the death.
 - Deaths, gifts and sales need a full date. Someone with no date of birth counts as born in time for everything, though an estate can't reach them through a parent who isn't born yet.

@@ -10,6 +10,7 @@ import ../state
 import ./account_view { Account }
 import ./coalitions { Coalitions }
 import ./holdings_table { HoldingsTable }
+import ./left_out { LeftOut }
 import ./overview { Summary }
 import ./parts { Share }
 import ./report_view { EventReport }
@@ -29,7 +30,7 @@ pub view BriefTab() {
     </header>
     <Summary/>
     <section><h3>"Questions to ask"</h3><Questions/></section>
-    <section><h3>"The shares"</h3><HoldingsTable/></section>
+    <section><h3>"The shares"</h3><HoldingsTable/><LeftOut/></section>
     <section>
       <Coalitions
         label="Branches that together hold a majority"

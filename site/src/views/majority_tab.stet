@@ -7,6 +7,7 @@ import ../rules/majority { Verdict }
 import ../rules/outline { Group }
 import ../state
 import ./coalitions { Coalitions }
+import ./left_out { LeftOut }
 import ./parts { Share }
 import ./strip { Strip }
 
@@ -41,6 +42,7 @@ pub view MajorityTab() {
       for scenario in state.scenarios key scenario.reading { <ReadingVerdict scenario={scenario}/> }
     </div>
   </section>
+  <LeftOut/>
   <div class="side-by-side">
     <section class="card stack">
       <header class="heading">
