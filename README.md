@@ -10,7 +10,7 @@ It opens with an invented family. Change that, or press **Start your own**.
 - **Majority** shows which branches or people together hold more than half, and weighs any group that you tick.
 - **For the lawyer** gathers it all to print, with questions to ask.
 
-**As of** takes every tab to another day, which may be in the future. The ranch is kept only in your browser. **Download** makes a copy that a relative can **Open**, and Undo lasts until the page is reloaded or another tab changes the ranch.
+**As of** takes every tab to another day, which may be in the future. The ranch is kept only in your browser, where it outlasts a crash. **Download** makes a copy that a relative can **Open**, and Undo lasts until the page is reloaded or another tab changes the ranch.
 
 It's written in Stet, whose pages are experimental. It has only been tried in Chromium.
 

@@ -31,7 +31,13 @@ pub table Section | label: Str {
 
 pub const example_ranch = example.silveira_ranch()
 
-live saved = storage.slot("ranch", example_ranch, on.outside_change: follow_other_tab())
+// Unlike the usual area, this one outlasts a crash of the browser.
+live saved =
+  storage.slot("ranch", example_ranch, area: :unsent, on.outside_change: follow_other_tab())
+
+// Earlier versions of the page saved here. It's only read, and only until the first change.
+live older = storage.slot("ranch", example_ranch, on.outside_change: follow_other_tab())
+live has_saved = @saved.found is not none or @saved.is_unreadable
 var versions = undo.History<Ranch>.new()
 
 pub var today = locale.local_date(Clock.now()) else panic("the clock is out of range")
@@ -40,9 +46,9 @@ pub var selected_name = ""
 pub var section = Section.family
 pub var form: Form? = none
 
-pub live ranch = @saved.value
+pub live ranch = if @has_saved { @saved.value } else { @older.value }
 pub live is_example = @ranch == example_ranch
-pub live is_unreadable = @saved.is_unreadable
+pub live is_unreadable = if @has_saved { @saved.is_unreadable } else { @older.is_unreadable }
 pub live family = @ranch.family
 pub live day = @chosen_day else @today
 pub live steps = history.replay(@ranch)

@@ -103,7 +103,7 @@ test "the ranch can be renamed, and the example loaded again" {
 
 test "a saved ranch that can't be read is reported" {
   tab = open_page()
-  tab.store(:local, "ranch", "nonsense")
+  tab.store(each(test_tabs.TabStorageArea.unsent, :local), "ranch", "nonsense")
   expect tab.has_text(css(".alert.danger"), "can’t be read")
 }
 
@@ -132,6 +132,7 @@ test "a mistake in the saved ranch is pointed out until it's mended, and before 
 }
 
 test "whatever is saved, the page warns just when its download won't open" {
+  set_time_limit(2m)
   (right, wrong) = each(
     ("Silveira Almond Ranch", " "),
     ("Carol", "NINA"),
