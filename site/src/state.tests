@@ -35,3 +35,32 @@ test "a ranch that an earlier version of the page saved is carried on from" {
   tab.reload()
   expect tab.texts(css("h1")) == ["Silveira Almond Ranch"]
 }
+
+// A tab that's frozen, or has been left and gone back to, misses another tab's saves.
+test "a tab that missed another's save doesn't erase it, and says that its own change wasn't made" {
+  tab = open_page()
+  add_someone(tab, "Zoe")
+  tab.store(:unsent, "ranch", dry_creek, is_heard: false)
+  add_someone(tab, "Yan")
+  expect names(tab) == ["Ida"] and tab.is_disabled("Undo")
+  expect tab.is_visible(
+    "Another tab had changed the ranch, so your change wasn’t made. This is the latest."
+  )
+
+  add_someone(tab, "Yan")
+  tab.reload()
+  expect names(tab) == ["Ida", "Yan"]
+}
+
+test "changes that can't be saved stay on the page, and are saved with the next that can be" {
+  tab = open_page()
+  add_someone(tab, "Zoe")
+  tab.set_storage_full(true)
+  add_someone(tab, "Yan")
+  add_someone(tab, "Xia")
+  expect tab.is_visible("Your changes couldn't be saved on this device.")
+  tab.set_storage_full(false)
+  add_someone(tab, "Wes")
+  tab.reload()
+  expect ["Zoe", "Yan", "Xia", "Wes"].all(name => names(tab).has(name))
+}
