@@ -64,3 +64,34 @@ test "changes that can't be saved stay on the page, and are saved with the next 
   tab.reload()
   expect ["Zoe", "Yan", "Xia", "Wes"].all(name => names(tab).has(name))
 }
+
+type Writer = form | undo | redo | method | replacement
+
+test "no way of changing the ranch writes over a save that the tab hasn't seen" {
+  set_time_limit(2m)
+  writer = each(Writer.all)
+  tab = open_page()
+  add_someone(tab, "Zoe")
+  add_someone(tab, "Yan")
+  tab.click("Undo")
+
+  tab.store(:unsent, "ranch", dry_creek, is_heard: false)
+  match writer {
+    :form => add_someone(tab, "Xia")
+    :undo => tab.click("Undo")
+    :redo => tab.click("Redo")
+    :method => {
+      tab.click("Compare")
+      tab.click(css("[aria-label='Joe’s estate'] [aria-pressed=false]"))
+    }
+    :replacement => {
+      tab.click("More")
+      tab.click("Load the example")
+      tab.click("Replace")
+    }
+  }
+
+  expect tab.stored(:unsent, "ranch") == dry_creek
+  expect tab.texts(css("h1")) == ["Dry Creek"]
+  expect tab.is_disabled("Undo") and tab.is_disabled("Redo")
+}
