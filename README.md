@@ -64,6 +64,7 @@ These are checked at run time, whenever a ranch is read from a file or the brows
 - There's one first owner, and each child is listed under one parent. A couple's children go under the family member, and a spouse's estate is offered to that line. A child listed under a spouse is a stepchild.
 - To leave just a part of an estate to someone, record a gift on the day of the death.
 - Deaths, gifts and sales need a full date. Someone with no date of birth counts as born in time for everything, though an estate can't reach them through a parent who isn't born yet.
+- A change in another tab closes any form that's open. A tab that missed such a change shows it in place of making its own, and says so.
 - No two people can have the same name, and nobody can be removed while anything refers to them.
 - Open says what's wrong with a file that it refuses. A gift or a sale that's no longer possible doesn't stop it. A ranch that's already saved in the browser loads even with such a mistake, so that it can be mended there. Until then the page names the mistake, and warns that a download won't open.
 - The branches are the first owner's children's. Below an only child, they begin where the family forks.

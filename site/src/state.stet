@@ -3,6 +3,7 @@ import locale
 import storage
 import time { Date }
 import extra/undo
+import widgets/toasts
 import ./rules/checks
 import ./rules/compare { Reading }
 import ./rules/example
@@ -90,7 +91,7 @@ pub fn commit(next: Ranch) {
   if next == @ranch { return }
 
   @versions.record(@ranch)
-  @saved.set(next)
+  save(next)
 }
 
 pub fn replace_ranch(next: Ranch) {
@@ -110,7 +111,21 @@ pub fn go_forward() {
 
 fn restore(version: Ranch) {
   close_form()
-  @saved.set(version)
+  save(version)
+}
+
+// A tab that was frozen may have missed another's saves, so this looks before it writes.
+fn save(next: Ranch) {
+  shown = copy @ranch
+  @saved.read_again()
+  if @ranch == shown { return @saved.set(next) }
+
+  follow_other_tab()
+  toasts.show(
+    "Another tab had changed the ranch, so your change wasn’t made. This is the latest.",
+    kind: :warning,
+    duration: 0s,
+  )
 }
 
 // An Undo here would erase what the other tab did.
