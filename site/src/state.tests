@@ -1,5 +1,5 @@
-import test_tabs { BrowserTab, css, open_blank_tab }
-import ./views/reading { open_page }
+import test_tabs { BrowserTab, css, open_blank_tab, wait }
+import ./views/reading { begin_gift, open_page }
 
 with test_tabs
 
@@ -94,4 +94,19 @@ test "no way of changing the ranch writes over a save that the tab hasn't seen" 
   expect tab.stored(:unsent, "ranch") == dry_creek
   expect tab.texts(css("h1")) == ["Dry Creek"]
   expect tab.is_disabled("Undo") and tab.is_disabled("Redo")
+}
+
+test "a page that's left open moves on to the next day" {
+  // A test's clock starts at 09:00 on March 1, 2027.
+  tab = open_page()
+  begin_gift(tab, "Elena", "Carol", "2027-03-02", "1/5")
+  tab.click("Save")
+  tab.click("Today")
+  wait(14h)
+  expect tab.texts(css(".summary"))
+    == ["Today, 11 owners hold 53/60 of the ranch, and 7/60 is unresolved."]
+  wait(2h)
+  expect tab.value("Day to show") == "2027-03-02"
+  expect tab.texts(css(".summary"))
+    == ["Today, 10 owners hold 53/60 of the ranch, and 7/60 is unresolved."]
 }
