@@ -41,7 +41,7 @@ live older = storage.slot("ranch", example_ranch, on.outside_change: follow_othe
 live has_saved = @saved.found is not none or @saved.is_unreadable
 var versions = undo.History<Ranch>.new()
 
-pub var today = locale.local_date(Clock.now()) else panic("the clock is out of range")
+pub var today = current_date()
 var chosen_day: Date? = none
 pub var selected_name = ""
 pub var section = Section.family
@@ -67,6 +67,18 @@ pub live mistake = checks.ranch_problem(@ranch)
 pub live selected = @family.find(@selected_name)
   else outline.in_order(@family).first_where(id => @shares.has_any(id))
   else panic("the shares total one whole")
+
+fn current_date() -> Date {
+  locale.local_date(Clock.now()) else panic("the clock is out of range")
+}
+
+// A sleeping computer stops its timers, so this can't just wait for midnight.
+task follow_clock {
+  loop {
+    await sleep(1m)
+    @today = current_date()
+  }
+}
 
 pub fn select(name: Str) { @selected_name = name }
 
