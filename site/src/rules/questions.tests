@@ -37,3 +37,14 @@ test "a gift that isn't counted is asked about" {
   expect asked([person("Ana"), person("Ben")], [gift(1990, 1, 0, "1/2")])
     == ["What really changed hands in 1990?"]
 }
+
+test "nobody is asked about if a living person above them takes the portion anyway" {
+  people = [
+    person("Ana", died: 2000),
+    person("Ben", parent: 0),
+    person("Cy", parent: 1, died: 2000),
+    Person { name: "Di", tie: :child_of(1), born: day(2000).plus_days(60) },
+  ]
+
+  expect asked(people).is_empty()
+}
