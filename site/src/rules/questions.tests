@@ -1,5 +1,6 @@
 import ./family { Person }
 import ./helpers { day, gift, person }
+import ./random_ranch { random_ranch }
 import ./ranch { Transfer }
 
 fn asked(people: List<Person>, transfers: List<Transfer> = [], year: Int = 2030) -> List<Text> {
@@ -47,4 +48,32 @@ test "nobody is asked about if a living person above them takes the portion anyw
   ]
 
   expect asked(people).is_empty()
+}
+
+fn with_life(people: Family, id: Id, born: Date?, died: Date?) -> Family {
+  var changed = copy people.people
+  changed[id].born = born
+  changed[id].death = died.map(date => Death { date, method: :by_branch })
+  Family { people: changed }
+}
+
+fn mentions(question: Question?, name: Str) -> Bool {
+  question is some(it) and it.ask.replace(",", "").contains(" {name} ")
+}
+
+test "a close date is asked about just if that person would otherwise have inherited" (seed: u64) {
+  people = random_ranch(seed).family
+  for deceased, dead in people.people {
+    death = dead.death else continue
+    for id, other in people.people {
+      if id == deceased { continue }
+
+      living = with_life(people, id, none, none)
+      would_inherit = estates.heirs(living, deceased, death) is some(it) and it.has_any(id)
+      born_after = with_life(people, id, death.date.plus_days(1), none)
+      died_too = with_life(people, id, none, death.date)
+      expect mentions(about_unborn(born_after, deceased, death), other.name) == would_inherit
+      expect mentions(about_same_day(died_too, deceased, death), other.name) == would_inherit
+    }
+  }
 }
