@@ -69,7 +69,7 @@ fn about_spouse(family: Family, step: Step, deceased: Id) -> Question? {
 
 fn about_same_day(family: Family, deceased: Id, death: Death) -> Question? {
   others =
-    in_heirs_line(family, deceased, death).filter(id => family.people[id].death?.date == death.date)
+    within_reach(family, deceased, death).filter(id => family.people[id].death?.date == death.date)
   if others.is_empty() { return none }
 
   Question {
@@ -79,7 +79,7 @@ fn about_same_day(family: Family, deceased: Id, death: Death) -> Question? {
 }
 
 fn about_unborn(family: Family, deceased: Id, death: Death) -> Question? {
-  children = in_heirs_line(family, deceased, death).filter(
+  children = within_reach(family, deceased, death).filter(
     id => family.people[id].born is some(born)
       and 0 < born.day_number() - death.date.day_number() <= longest_pregnancy_days
   )
@@ -91,9 +91,14 @@ fn about_unborn(family: Family, deceased: Id, death: Death) -> Question? {
   }
 }
 
-fn in_heirs_line(family: Family, deceased: Id, death: Death) -> List<Id> {
+// Returns those who would be heirs if they were living, since everyone above them has died.
+fn within_reach(family: Family, deceased: Id, death: Death) -> List<Id> {
   head = estates.line_head(deceased, death)
-  family.everyone().filter(id => id != deceased and routes.descent(family, head, id) is not none)
+  family.everyone().filter(
+    id => id != deceased
+      and routes.descent(family, head, id) is some(path)
+      and path[..path.size - 1].all(above => family.people[above].has_died_by(death.date))
+  )
 }
 
 fn about_method(family: Family, fork: Fork) -> Question {
