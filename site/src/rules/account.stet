@@ -76,7 +76,7 @@ fn estate_entry(family: Family, step: Step, deceased: Id, person: Id) -> Entry? 
   if person == deceased { return own_death_entry(family, step, person) }
 
   :divided(division) = step.outcome else return none
-  death = try family.people[deceased].death
+  death = family.people[deceased].death else panic("only a death has a step")
   if not division.has_any(person) {
     return passed_through_entry(family, step, deceased, death, division, person)
   }
@@ -93,7 +93,7 @@ fn estate_entry(family: Family, step: Step, deceased: Id, person: Id) -> Entry? 
 }
 
 fn own_death_entry(family: Family, step: Step, person: Id) -> Entry? {
-  death = try family.people[person].death
+  death = family.people[person].death else panic("only a death has a step")
   match step.outcome {
     :divided(division) => entry(
       step,

@@ -89,10 +89,12 @@ fn fork_at(family: Family, step: Step) -> Fork? {
   :death(deceased) = step.event else return none
   if step.outcome is not :divided(_) { return none }
 
-  death = try family.people[deceased].death
+  death = family.people[deceased].death else panic("only a death has a step")
   held = step.before.of(deceased)
-  branches = try estates.heirs(family, deceased, Death { ..death, method: :by_branch })
-  generations = try estates.heirs(family, deceased, Death { ..death, method: :by_generation })
+  branches = estates.heirs(family, deceased, Death { ..death, method: :by_branch })
+    else panic("both methods have the same heirs")
+  generations = estates.heirs(family, deceased, Death { ..death, method: :by_generation })
+    else panic("both methods have the same heirs")
   stakes = stakes_in(family, held, branches, generations)
   if stakes.is_empty() { none } else { Fork { deceased, death, held, stakes } }
 }

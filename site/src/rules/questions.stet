@@ -34,7 +34,7 @@ fn about_step(ranch: Ranch, step: Step) -> List<Question> {
   :death(deceased) = step.event else return []
   if step.outcome is :nothing_held { return [] }
 
-  death = ranch.family.people[deceased].death else return []
+  death = ranch.family.people[deceased].death else panic("only a death has a step")
   [
     about_no_heir(ranch.family, step, deceased, death),
     about_spouse(ranch.family, step, deceased),
