@@ -41,7 +41,7 @@ These are proved, for every family, every history and every day:
 - **Every event counts once, in order of date,** starting from the first owner's whole ranch. Within a day, gifts and sales count in the order that they were entered, and then deaths. A day's shares count every event up to its end, and no later one.
 - **A share's fraction is exact, and in its lowest terms.** So is a group's total, and the product or difference of two fractions. A fraction is written as its own two numbers.
 - **Compare's two other readings change only the method of each estate,** and keep all of these rules.
-- **A group is called a majority just when its shares come to more than half.** Each listed way to a majority needs every one of its parts, and counts nobody twice and nobody who has died.
+- **A group is called a majority just when its shares come to more than half.** Each listed way to a majority needs every one of its parts, and counts nobody twice and nobody who has died. The search finds at least one whenever all the parts together hold more than half.
 - **Open never takes a file with a mistake that the forms would refuse.** Those are a missing or repeated name, a death before the birth, someone who's born or dies before their parent or any other ancestor was born, or on that day, an estate left to the person who died, and a year before 1000. The check refuses nothing else.
 - **Someone can be removed just when nothing refers to them,** unless they're the first owner.
 
@@ -52,7 +52,7 @@ The proofs are about calls that return, and rely on the claims of Stet's big int
 - The explanations, the reason that's given for a refusal, and the questions for the lawyer.
 - Which estates Compare picks out, and its amounts for each heir.
 - That moving or removing someone changes nothing else, and that whatever the forms allow can be downloaded and opened again.
-- Where the branches begin, and that no way to a majority is missed. The page lists the first twelve ways by branch and five by person, and says if there are more.
+- Where the branches begin, and that no further way to a majority is missed. The page lists the first twelve ways by branch and five by person, and says if there are more.
 
 The whole calculation is also compared with a separate, plain version on random families.
 

@@ -29,11 +29,18 @@ pub fn coalitions(blocs: [Bloc], whole: Nat, limit: Size) -> List<List<Bloc>> {
     is_bare_majority(coalition, whole) and is_drawn_from(coalition, blocs)
   }
 
+  // The page takes an empty list to mean that nobody can make a majority.
+  claim if limit > 0 and 2 * weight(blocs) > whole.value() { not result.is_empty() }
+
   var largest_first = blocs.list()
   largest_first.sort_with((a, b) => a.parts.compare(b.parts) > 0)
 
   var found = List<List<Bloc>>()
   for size in 1..=blocs.size {
+    invariant if limit > 0 and found.is_empty() {
+      2 * weight(largest_first[..size - 1]) <= whole.value()
+    }
+
     search(Goal { whole: copy whole, size, limit }, [], largest_first, edit found)
   }
 
@@ -75,8 +82,14 @@ fn search(goal: Goal, chosen: [Bloc], rest: [Bloc], edit found: List<List<Bloc>>
     (old found).has(coalition) or is_drawn_from(coalition, chosen + rest)
   }
 
+  claim found.size >= (old found).size
+  claim if goal.limit > 0 and just_tips(goal, chosen, rest) { not found.is_empty() }
+
   wanted = goal.size - chosen.size
   for i, bloc in rest {
+    invariant found.size >= (old found).size
+    invariant if i > 0 and just_tips(goal, chosen, rest) { not found.is_empty() }
+
     if found.size >= goal.limit or i + wanted > rest.size { return }
 
     // If the largest that are left fall short, then so will any others.
@@ -89,6 +102,14 @@ fn search(goal: Goal, chosen: [Bloc], rest: [Bloc], edit found: List<List<Bloc>>
       search(goal, group, rest[i + 1..], edit found)
     }
   }
+}
+
+// The largest that are left make a majority of the goal's size, and don't without the last of them.
+spec fn just_tips(goal: Goal, chosen: [Bloc], rest: [Bloc]) -> Bool {
+  wanted = goal.size - chosen.size
+  0 < wanted <= rest.size
+    and 2 * (weight(chosen) + weight(rest[..wanted])) > goal.whole.value()
+    and 2 * (weight(chosen) + weight(rest[..wanted - 1])) <= goal.whole.value()
 }
 
 fn is_over_half(blocs: [Bloc], whole: Nat) -> Bool {
