@@ -1,0 +1,51 @@
+import ./account
+import ./checks
+import ./chronicle
+import ./helpers { day, listed }
+import ./history
+import ./questions
+import ./river
+
+// A download with every part of the format. Families keep these, so it has to go on opening.
+const download = """
+  \{"name": "Dry Creek", "family": \{"people": [
+    \{"name": "Ida", "tie": "unrelated", "born": "1900-01-31",
+     "death": \{"date": "1970-05-01", "method": "by_branch", "left_to": 1}},
+    \{"name": "José", "tie": \{"spouse_of": 0},
+     "death": \{"date": "1980-05-01", "method": "by_generation", "left_to": 0}},
+    \{"name": "Al", "tie": \{"child_of": 0}, "born": "1930-02-28"},
+    \{"name": "Bo", "tie": \{"child_of": 0}, "death": \{"date": "1975-05-01", "method": "by_branch"}},
+    \{"name": "Cy", "tie": \{"child_of": 3}},
+    \{"name": "Buyer", "tie": "unrelated"}
+  ]}, "transfers": [
+    \{"date": "1960-05-01", "kind": "gift", "from": 0, "to": 2,
+     "portion": \{"numerator": "1", "denominator": "5"}, "basis": "ranch", "note": ""},
+    \{"date": "1990-05-01", "kind": "sale", "from": 4, "to": 5,
+     "portion": \{"numerator": "3", "denominator": "4"}, "basis": "holding", "note": "A well"}
+  ]}
+  """
+
+test "a download opens, with the shares that were worked out by hand" {
+  opened = json.try_decode<Ranch>(download) else panic("it can't be read")
+  expect checks.ranch_problem(opened) is none
+  expect listed(history.shares_on(opened, history.replay(opened), day(2000)))
+    == ["0", "0", "3/5", "0", "1/10", "3/10"]
+}
+
+type Digit = u8 where it <= 9
+
+test "a download with wrong digits is refused, or can be checked and explained" (
+  slips: [(u16, Digit); 3],
+) {
+  var bytes = download.bytes.list()
+  digits = List.filled_by(bytes.size, at => at).filter(at => bytes[at].is_digit())
+  for (pick, digit) in slips { bytes[digits[pick % digits.size]] = '0' + digit }
+
+  opened = json.try_decode<Ranch>(bytes.utf8_lossy()) else return
+  _ = checks.ranch_problem(opened)
+  steps = history.replay(opened)
+  _ = questions.questions(opened, steps, day(9999))
+  _ = river.columns(opened, steps)
+  for step in steps { _ = chronicle.report(opened, step) }
+  for id in opened.family.everyone() { _ = account.entries(opened, steps, id) }
+}
