@@ -26,6 +26,10 @@ The brief leaves these open, and the law differs from place to place. This is wh
 - **Which versions of the two methods?** By branch is strict per stirpes, cut first among the children even if none is living. Equally within a generation is per capita at each generation.
 - **What about one day's events?** Gifts and sales come first, in the order that they were entered, and then deaths. An heir has to be born by that day, and to outlive it.
 - **What's a majority?** More than half of the whole ranch. An unresolved share sides with nobody.
+- **What's "their share on that date", for a second gift that day?** It's what the first gift left. So half to one child and half to another gives them 1/2 and 1/4, and the giver keeps 1/4. It could instead be what they held that morning.
+- **When was someone with no date of birth born?** In time for everything. So they can take a gift, or an estate that's left to them by name, even before their own parent was born. That could be refused instead.
+- **May a child be born long after their parent died?** Yes, and they take nothing from that estate. The lawyer's notes ask about it only within 300 days, so a mistyped year goes unremarked. The page could warn of it.
+- **Should Open take a file with a mistake, so that it can be mended?** It doesn't, so a copy that was downloaded before a check was added may have to be mended in a text editor.
 
 ## The rules that it keeps
 
@@ -34,7 +38,7 @@ These are proved, for every family, every history and every day:
 - **The shares always total exactly one ranch.** So do the living owners' and the unresolved ones together, with each holder listed once.
 - **A share is unresolved just when its holder has died and their estate had no heir.** It stays exactly what they held when they died. Everyone else who has died holds nothing.
 - **Nobody gives away more than they held at the time.** A gift or a sale is carried out just when both people were alive and the giver held enough. It moves exactly that amount, and changes nobody else's share.
-- **Nobody inherits after dying,** on the day that they die, or before being born. Nobody's share shrinks except by their own gift, sale or death.
+- **Nobody inherits after dying,** on the day that they die, or before their date of birth, if they have one. Nobody's share shrinks except by their own gift, sale or death.
 - **An estate stops at the first living person on each way down its line,** by either method. Each of them gets something, and nobody else does. So an estate that's left to someone living is all theirs.
 - **By branch, siblings' surviving lines receive equal portions** of an estate, in every generation of the line that it goes to.
 - **Within a generation, each heir takes one equal portion** of what the earlier generations left. There's a portion for each heir of that generation, and for each of its dead whose line survives.
@@ -67,6 +71,7 @@ These are checked at run time, whenever a ranch is read from a file or the brows
 - A change in another tab closes any form that's open. A tab that missed such a change shows it in place of making its own, and says so.
 - No two people can have the same name, and nobody can be removed while anything refers to them.
 - Open says what's wrong with a file that it refuses. A gift or a sale that's no longer possible doesn't stop it. A ranch that's already saved in the browser loads even with such a mistake, so that it can be mended there. Until then the page names the mistake, and warns that a download won't open.
+- If the saved ranch can't be read at all, the page says so and shows the example. It has no way to hand over the unreadable text.
 - The branches are the first owner's children's. Below an only child, they begin where the family forks.
 
 ## The code
