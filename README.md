@@ -51,7 +51,7 @@ These are proved, for every family, every history and every day:
 
 The proofs are about calls that return, and rely on the claims of Stet's big integers. They stop at the functions in site/src/rules/, apart from the one about Open. These are only tested:
 
-- That the page gives those functions the right ranch, day and group, and all that it draws, its forms and its saving. The page tests read the figures back, and compare them with answers that were worked out by hand.
+- That the page gives those functions the right ranch, day and group, and all that it draws, its forms and its saving. The page tests read the figures back, and compare them with answers that were worked out by hand. No test can crash the browser, so that was tried by hand.
 - Percentages, the picture of the shares over time, and reading a typed amount. It's proved only that an amount is more than nothing and no more than the whole.
 - The explanations, the reason that's given for a refusal, and the questions for the lawyer.
 - Which estates Compare picks out, and its amounts for each heir.

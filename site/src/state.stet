@@ -39,6 +39,7 @@ live saved =
 // Earlier versions of the page saved here. It's only read, and only until the first change.
 live older = storage.slot("ranch", example_ranch, on.outside_change: follow_other_tab())
 live has_saved = @saved.found is not none or @saved.is_unreadable
+
 var versions = undo.History<Ranch>.new()
 
 pub var today = current_date()
