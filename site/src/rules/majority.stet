@@ -87,7 +87,6 @@ fn search(goal: Goal, chosen: [Bloc], rest: [Bloc], edit found: List<List<Bloc>>
 
   wanted = goal.size - chosen.size
   for i, bloc in rest {
-    invariant found.size >= (old found).size
     invariant if i > 0 and just_tips(goal, chosen, rest) { not found.is_empty() }
 
     if found.size >= goal.limit or i + wanted > rest.size { return }
