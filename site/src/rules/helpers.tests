@@ -22,6 +22,23 @@ pub fn person(
   }
 }
 
+pub fn on(date: Str) -> Date { Date.parse(date) else panic("that isn't a date") }
+
+// This is like `person`, for a test that needs the exact days.
+pub fn dated(
+  name: Str,
+  born: Str,
+  parent: Id? = none,
+  died: Str? = none,
+  left_to: Id? = none,
+) -> Person {
+  Person {
+    ..person(name, parent: parent),
+    born: on(born),
+    death: died.map(date => Death { date: on(date), method: :by_branch, left_to }),
+  }
+}
+
 pub fn listed(shares: Shares) -> List<Text> {
   List.filled_by(shares.parts.size, id => shares.of(id).text())
 }

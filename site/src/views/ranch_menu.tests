@@ -1,6 +1,6 @@
 import json
 import test_tabs { BrowserTab, css }
-import ./reading { choose, open_page, outline_shares }
+import ./reading { choose, open_copy, open_page, outline_shares }
 
 with test_tabs
 
@@ -11,11 +11,6 @@ fn start_own(tab: BrowserTab) {
   expect tab.is_visible("Say who owned it first.")
   tab.type("First owner", "Ida")
   tab.click("Save")
-}
-
-fn open_copy(tab: BrowserTab, contents: [u8]) {
-  tab.add_file("copy.json", "application/json", contents)
-  tab.type(css("input[type=file]"), "copy.json")
 }
 
 test "a family can be entered from nothing" {

@@ -1,5 +1,8 @@
 // Helpers that read the page back.
+import json
 import test_tabs { BrowserTab, css, open_blank_tab }
+import ../rules/family { Family, Person }
+import ../rules/ranch { Ranch, Transfer }
 
 // Returns each share in the outline, after its holder's name.
 pub fn outline_shares(tab: BrowserTab) -> Text {
@@ -14,6 +17,27 @@ pub fn open_page() -> BrowserTab {
   tab.resize(1280, 1800)
   tab.visit("/")
   tab
+}
+
+pub fn open_copy(tab: BrowserTab, contents: [u8]) {
+  tab.add_file("copy.json", "application/json", contents)
+  tab.type(css("input[type=file]"), "copy.json")
+}
+
+// Opens the page, and then a file that has this family.
+pub fn open_family(people: List<Person>, transfers: List<Transfer> = []) -> BrowserTab {
+  tab = open_page()
+  open_copy(tab, json.encode(Ranch { name: "Dry Creek", family: Family { people }, transfers }))
+  expect tab.texts(css("h1")) == ["Dry Creek"]
+  tab
+}
+
+// Returns each question for the lawyer and then its reason, and goes back to the Family tab.
+pub fn read_questions(tab: BrowserTab) -> List<Text> {
+  tab.click("For the lawyer")
+  asked = tab.texts(css(".questions li > *"))
+  tab.click("Family")
+  asked
 }
 
 pub fn choose(tab: BrowserTab, name: Str) { tab.click(css(".member .name", text: name)) }

@@ -1,0 +1,40 @@
+// How the page points out a child who was born long after their parent died.
+import test_tabs { BrowserTab }
+import ../rules/helpers { dated }
+import ./reading { choose, open_family, outline_shares, read_questions }
+
+with test_tabs
+
+const ida = dated("Ida", "1920-01-01", died: "1990-01-01")
+const al = dated("Al", "1950-01-01", parent: 0)
+
+fn begin_bo(born: Str) -> BrowserTab {
+  tab = open_family([ida, al])
+  choose(tab, "Ida")
+  tab.click("Add a child")
+  tab.type("Name", "Bo")
+  tab.type("Born", born)
+  tab
+}
+
+test "a mistyped year is saved, and asked about on every day until it's mended" {
+  doubt: List<Text> = [
+    "Are the dates right for Bo and Ida?",
+    "Bo was born on March 1, 2052, more than 300 days after their parent, Ida, died on January 1, 1990.",
+  ]
+
+  tab = begin_bo("2052-03-01")
+  tab.click("Save")
+  expect outline_shares(tab) == "Al 1"
+  expect read_questions(tab) == doubt
+  tab.type("Day to show", "1980-01-01")
+  expect outline_shares(tab) == "Ida 1"
+  expect read_questions(tab) == doubt
+
+  tab.click("Today")
+  tab.click("Edit")
+  tab.type("Born", "1952-03-01")
+  tab.click("Save")
+  expect outline_shares(tab) == "Al 1/2, Bo 1/2"
+  expect read_questions(tab).is_empty()
+}
