@@ -15,8 +15,28 @@ const longest_pregnancy_days = 300
 pub data Question { ask: Text, because: Text }
 
 pub fn questions(ranch: Ranch, steps: [Step], day: Date) -> List<Question> {
+  claim if history.is_history(ranch, steps) {
+    every step in steps {
+      every id in 0..ranch.family.size() {
+        if step.date <= day and is_left_out_by_birth(ranch.family, step, id) { result.size > 0 }
+      }
+    }
+  }
+
   steps.filter(step => step.date <= day).flat_map(step => about_step(ranch, step))
     + compare.forks(ranch.family, steps, day).map(fork => about_method(ranch.family, fork))
+}
+
+// There's a share to inherit, and only their own date of birth keeps them from being an heir.
+spec fn is_left_out_by_birth(family: Family, step: Step, id: Int) -> Bool {
+  :death(deceased) = step.event else return false
+  death = family.people.get(deceased)?.death else return false
+  person = family.people.get(id) else return false
+  step.before.part(deceased) > 0
+    and family.is_reached(id, estates.line_head(deceased, death), death.date)
+    and not person.has_died_by(death.date)
+    and person.born is some(born)
+    and death.date < born
 }
 
 fn about_step(ranch: Ranch, step: Step) -> List<Question> {

@@ -77,3 +77,26 @@ test "a close date is asked about just if that person would otherwise have inher
     }
   }
 }
+
+test "an heir whose birth is moved to after the death is named in a question" (seed: u64) {
+  entered = random_ranch(seed)
+  for step in history.replay(entered) {
+    (:death(deceased), :divided(division)) = (step.event, step.outcome) else continue
+    for heir in division.holders() {
+      for days_late in [1, 300, 301, 22000] {
+        people = with_life(entered.family, heir, step.date.plus_days(days_late), none)
+        slipped = Ranch { ..entered, family: people }
+        steps = history.replay(slipped)
+
+        // The deceased may have had their share from the heir, and then there's no estate now.
+        if steps.any(it => it.event == :death(deceased) and it.outcome is :nothing_held) {
+          continue
+        }
+
+        name = " {people.name(heir)} "
+        expect questions(slipped, steps, step.date)
+          .any(it => "{it.ask} {it.because}".replace(",", "").contains(name))
+      }
+    }
+  }
+}
