@@ -5,12 +5,10 @@ import ./compare { Fork }
 import ./estates
 import ./family { Death, Family, Id }
 import ./history { Step }
+import ./late_births { longest_pregnancy_days }
 import ./ranch { Ranch }
 import ./routes
 import ./wording
-
-// A child who's born this soon after a death may have been conceived before it.
-const longest_pregnancy_days = 300
 
 pub data Question { ask: Text, because: Text }
 
@@ -23,7 +21,8 @@ pub fn questions(ranch: Ranch, steps: [Step], day: Date) -> List<Question> {
     }
   }
 
-  steps.filter(step => step.date <= day).flat_map(step => about_step(ranch, step))
+  about_late_births(ranch.family)
+    + steps.filter(step => step.date <= day).flat_map(step => about_step(ranch, step))
     + compare.forks(ranch.family, steps, day).map(fork => about_method(ranch.family, fork))
 }
 
@@ -37,6 +36,13 @@ spec fn is_left_out_by_birth(family: Family, step: Step, id: Int) -> Bool {
     and not person.has_died_by(death.date)
     and person.born is some(born)
     and death.date < born
+}
+
+// A mistyped year is a mistake on every day, so these don't depend on the one that's shown.
+fn about_late_births(family: Family) -> List<Question> {
+  family.people
+    .filter_map(person => late_births.of(family, person))
+    .map(late => Question { ask: late.ask(), because: late.because() })
 }
 
 fn about_step(ranch: Ranch, step: Step) -> List<Question> {

@@ -50,6 +50,23 @@ test "nobody is asked about if a living person above them takes the portion anyw
   expect asked(people).is_empty()
 }
 
+test "each child who's born long after their parent died is asked about once, and nobody else is" {
+  people = [
+    person("Ana", died: 2000),
+    person("Ben", parent: 0, died: 2001),
+    person("Cy", parent: 1, born: 2010),
+    person("Di", parent: 1, born: 2011),
+    person("Ed", parent: 1),
+    person("Flo", parent: 4, born: 2020),
+    Person { name: "Gus", tie: :spouse_of(1), born: day(2020) },
+  ]
+
+  for year in [1990, 2030] {
+    expect asked(people, year: year)
+      == ["Are the dates right for Cy and Ben?", "Are the dates right for Di and Ben?"]
+  }
+}
+
 fn with_life(people: Family, id: Id, born: Date?, died: Date?) -> Family {
   var changed = copy people.people
   changed[id].born = born

@@ -1,4 +1,6 @@
 // Puts people and events into words.
+import time { Date }
+import zone
 import ./family { Death, Family, Id }
 import ./fraction { Fraction }
 import ./ranch { Transfer }
@@ -11,6 +13,8 @@ pub fn series(items: [Text]) -> Text {
 }
 
 pub fn names(family: Family, people: [Id]) -> Text { series(people.map(id => family.name(id))) }
+
+pub fn date(day: Date) -> Text { zone.format("%B %-d, %Y", day.start_of_day()) }
 
 pub fn part_of_ranch(share: Fraction) -> Text {
   if share.is_one() { "the whole ranch" } else { "{share.text()} of the ranch" }

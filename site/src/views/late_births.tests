@@ -38,3 +38,33 @@ test "a mistyped year is saved, and asked about on every day until it's mended" 
   expect outline_shares(tab) == "Al 1/2, Bo 1/2"
   expect read_questions(tab).is_empty()
 }
+
+test "a birth on day 300 may inherit, and one on day 301 is doubtful" {
+  (born, ask) = each(
+    ("1990-10-28", "Should Bo share in Ida’s estate?"),
+    ("1990-10-29", "Are the dates right for Bo and Ida?"),
+  )
+  tab = begin_bo(born)
+  tab.click("Save")
+  expect outline_shares(tab) == "Al 1"
+  asked = read_questions(tab)
+  expect asked.size == 2 and asked[0] == ask
+}
+
+test "a death that's long before a child's birth is asked about, though no share was held" {
+  tab = open_family([
+    ida,
+    al,
+    dated("Bo", "1952-03-01", parent: 0),
+    dated("Dee", "1980-02-01", parent: 2),
+  ])
+  choose(tab, "Bo")
+  tab.click("Record a death")
+  tab.type("Date of death", "1975-05-01")
+  tab.click("Save")
+  expect outline_shares(tab) == "Al 1/2, Dee 1/2"
+  expect read_questions(tab) == [
+    "Are the dates right for Dee and Bo?",
+    "Dee was born on February 1, 1980, more than 300 days after their parent, Bo, died on May 1, 1975.",
+  ]
+}

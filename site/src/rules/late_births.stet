@@ -1,0 +1,39 @@
+// Finds a child who was born so long after their parent died that one of the dates is probably
+// mistyped. It's rare but possible, so it's only pointed out, and changes no share.
+import time { Date }
+import ./family { Family, Person }
+import ./wording
+
+// A child who's born this soon after a death may have been conceived before it.
+pub const longest_pregnancy_days = 300
+
+pub data LateBirth { child: Text, born: Date, parent: Text, died: Date }
+
+pub fn LateBirth.ask(self) -> Text { "Are the dates right for {@child} and {@parent}?" }
+
+pub fn LateBirth.because(self) -> Text {
+  "{@child} was born on {wording.date(@born)}, more than {longest_pregnancy_days} days after "
+    + "their parent, {@parent}, died on {wording.date(@died)}."
+}
+
+// Compares them with the parent that they're listed under.
+pub fn of(family: Family, child: Person) -> LateBirth? {
+  claim (result is not none)
+    == (child.tie is :child_of(parent) and is_late(child, family.people[parent]))
+
+  :child_of(parent) = child.tie else return none
+  between(child, family.people[parent])
+}
+
+fn between(child: Person, parent: Person) -> LateBirth? {
+  (born, died) = (try child.born, try parent.death?.date)
+  if born.day_number() - died.day_number() <= longest_pregnancy_days { return none }
+
+  LateBirth { child: child.name, born, parent: parent.name, died }
+}
+
+spec fn is_late(child: Person, parent: Person) -> Bool {
+  child.born is some(born)
+    and parent.death is some(death)
+    and born.day_number() > death.date.day_number() + 300
+}
