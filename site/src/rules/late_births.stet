@@ -1,7 +1,7 @@
 // Finds a child who was born so long after their parent died that one of the dates is probably
 // mistyped. It's rare but possible, so it's only pointed out, and changes no share.
 import time { Date }
-import ./family { Family, Person }
+import ./family { Family, Id, Person }
 import ./wording
 
 // A child who's born this soon after a death may have been conceived before it.
@@ -23,6 +23,16 @@ pub fn of(family: Family, child: Person) -> LateBirth? {
 
   :child_of(parent) = child.tie else return none
   between(child, family.people[parent])
+}
+
+// Returns their own and their children's, as they'd be once a form had saved them. `id` is none for
+// someone new.
+pub fn around(family: Family, id: Id?, person: Person) -> List<LateBirth> {
+  var found = List<LateBirth>()
+  if of(family, person) is some(late) { found.push(late) }
+
+  parent = id else return found
+  found + family.children(parent).filter_map(child => between(family.people[child], person))
 }
 
 fn between(child: Person, parent: Person) -> LateBirth? {

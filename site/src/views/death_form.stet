@@ -4,8 +4,10 @@ import ../rules/checks
 import ../rules/chronicle
 import ../rules/edits
 import ../rules/family { Death, Id, Method, Person }
+import ../rules/late_births
 import ../state
 import ./form_dialog { DateField, FormDialog, PersonField }
+import ./late_birth_warning { LateBirthWarnings }
 import ./report_view { EventReport }
 
 pub view DeathForm(id: Id, person: Person) {
@@ -14,10 +16,11 @@ pub view DeathForm(id: Id, person: Person) {
   var left_to = if person.death is some(death) { death.left_to } else { usual_heir(person) }
 
   live death = @date.map(day => Death { date: day, method: @method, left_to: @left_to })
+  live deceased = Person { ..person, death: @death }
   live problem: Text? = if @death is none {
     "Give the date of death."
   } else {
-    checks.person_problem(state.family, id, Person { ..person, death: @death })
+    checks.person_problem(state.family, id, @deceased)
   }
 
   live next = edits.set_death(state.ranch, id, @death)
@@ -37,6 +40,9 @@ pub view DeathForm(id: Id, person: Person) {
         except={[id]}
       />
     </div>
+    if @problem is none {
+      <LateBirthWarnings births={late_births.around(state.family, id, @deceased)}/>
+    }
     <small class="muted">
       "If you name someone who had already died, it passes through them to their descendants. So to "
       "reach brothers and sisters, name a parent who had died. To leave just a part to someone, "

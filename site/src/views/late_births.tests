@@ -1,5 +1,5 @@
 // How the page points out a child who was born long after their parent died.
-import test_tabs { BrowserTab }
+import test_tabs { BrowserTab, css }
 import ../rules/helpers { dated }
 import ./reading { choose, open_family, outline_shares, read_questions }
 
@@ -17,13 +17,16 @@ fn begin_bo(born: Str) -> BrowserTab {
   tab
 }
 
-test "a mistyped year is saved, and asked about on every day until it's mended" {
+fn form_warnings(tab: BrowserTab) -> List<Text> { tab.texts(css("dialog .late-birth")) }
+
+test "a mistyped year is warned of, saved, and asked about on every day until it's mended" {
   doubt: List<Text> = [
     "Are the dates right for Bo and Ida?",
     "Bo was born on March 1, 2052, more than 300 days after their parent, Ida, died on January 1, 1990.",
   ]
 
   tab = begin_bo("2052-03-01")
+  expect form_warnings(tab) == ["{doubt[1]} {doubt[0]}"]
   tab.click("Save")
   expect outline_shares(tab) == "Al 1"
   expect read_questions(tab) == doubt
@@ -33,18 +36,21 @@ test "a mistyped year is saved, and asked about on every day until it's mended" 
 
   tab.click("Today")
   tab.click("Edit")
+  expect form_warnings(tab).size == 1
   tab.type("Born", "1952-03-01")
+  expect form_warnings(tab).is_empty()
   tab.click("Save")
   expect outline_shares(tab) == "Al 1/2, Bo 1/2"
   expect read_questions(tab).is_empty()
 }
 
 test "a birth on day 300 may inherit, and one on day 301 is doubtful" {
-  (born, ask) = each(
-    ("1990-10-28", "Should Bo share in Ida’s estate?"),
-    ("1990-10-29", "Are the dates right for Bo and Ida?"),
+  (born, warnings, ask) = each(
+    ("1990-10-28", 0, "Should Bo share in Ida’s estate?"),
+    ("1990-10-29", 1, "Are the dates right for Bo and Ida?"),
   )
   tab = begin_bo(born)
+  expect form_warnings(tab).size == warnings
   tab.click("Save")
   expect outline_shares(tab) == "Al 1"
   asked = read_questions(tab)
@@ -61,10 +67,38 @@ test "a death that's long before a child's birth is asked about, though no share
   choose(tab, "Bo")
   tab.click("Record a death")
   tab.type("Date of death", "1975-05-01")
+  expect form_warnings(tab) is [warning] and warning.starts_with("Dee was born on February 1, 1980")
   tab.click("Save")
   expect outline_shares(tab) == "Al 1/2, Dee 1/2"
   expect read_questions(tab) == [
     "Are the dates right for Dee and Bo?",
     "Dee was born on February 1, 1980, more than 300 days after their parent, Bo, died on May 1, 1975.",
   ]
+}
+
+test "both forms warn about the person and their children, and a move is judged by the new parent" {
+  tab = open_family([
+    ida,
+    dated("Bo", "1995-03-01", parent: 0, died: "2015-05-01"),
+    dated("Dee", "2020-02-01", parent: 1),
+    al,
+  ])
+  choose(tab, "Bo")
+  tab.click("Change the estate")
+  both = form_warnings(tab)
+  expect both is [own, child] and own.ends_with("Bo and Ida?") and child.ends_with("Dee and Bo?")
+  tab.type("Date of death", "2020-01-01")
+  expect form_warnings(tab) == [both[0]]
+  tab.click("Cancel")
+
+  tab.click("Edit")
+  expect form_warnings(tab) == both
+  tab.type("Of", "Al")
+  expect form_warnings(tab) == [both[1]]
+  tab.click("Save")
+  tab.click("Edit")
+  tab.type("Of", "Ida")
+  expect form_warnings(tab) == both
+  tab.type("They are", "A spouse")
+  expect form_warnings(tab) == [both[1]]
 }

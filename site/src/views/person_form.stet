@@ -3,9 +3,11 @@ import unicode
 import ../rules/checks
 import ../rules/edits
 import ../rules/family { Id, Person, Tie, first_owner }
+import ../rules/late_births
 import ../rules/outline
 import ../state
 import ./form_dialog { DateField, FormDialog, PersonField }
+import ./late_birth_warning { LateBirthWarnings }
 
 table Relation | label: Str {
   child        | "A child"
@@ -81,6 +83,9 @@ pub view PersonForm(id: Id?, initial: Person) {
       date={edit @born}
       hint="If you leave this blank, they count as born in time for every estate."
     />
+    if @problem is none {
+      <LateBirthWarnings births={late_births.around(state.family, id, @person)}/>
+    }
     if @refusal is some(why) { <p class="alert warning" role="alert">{why}</p> }
     view extra_buttons() {
       if id is some(existing) and existing != first_owner {
