@@ -28,7 +28,6 @@ The brief leaves these open, and the law differs from place to place. This is wh
 - **What's a majority?** More than half of the whole ranch. An unresolved share sides with nobody.
 - **What's "their share on that date", for a second gift that day?** It's what the first gift left. So half to one child and half to another gives them 1/2 and 1/4, and the giver keeps 1/4. It could instead be what they held that morning.
 - **When was someone with no date of birth born?** In time for everything. So they can take a gift, or an estate that's left to them by name, even before their own parent was born. That could be refused instead.
-- **May a child be born long after their parent died?** Yes, and they take nothing from that estate. The lawyer's notes ask about it only within 300 days, so a mistyped year goes unremarked. The page could warn of it.
 - **Should Open take a file with a mistake, so that it can be mended?** It doesn't, so a copy that was downloaded before a check was added may have to be mended in a text editor.
 
 ## The rules that it keeps
@@ -68,6 +67,7 @@ These are checked at run time, whenever a ranch is read from a file or the brows
 - There's one first owner, and each child is listed under one parent. A couple's children go under the family member, and a spouse's estate is offered to that line. A child listed under a spouse is a stepchild.
 - To leave just a part of an estate to someone, record a gift on the day of the death.
 - Deaths, gifts and sales need a full date. Someone with no date of birth counts as born in time for everything, though an estate can't reach them through a parent who isn't born yet.
+- A child who's born after a death takes nothing from that estate. Within 300 days, the notes for the lawyer ask whether they should. A birth more than 300 days after the death of the parent that they're listed under is doubtful, though it can be saved and opened. The forms warn of it, for the person and for their children. The child's explanation and the notes ask whether the dates are right, whatever day is shown.
 - A change in another tab closes any form that's open. A tab that missed such a change shows it in place of making its own, and says so.
 - No two people can have the same name, and nobody can be removed while anything refers to them.
 - Open says what's wrong with a file that it refuses. A gift or a sale that's no longer possible doesn't stop it. A ranch that's already saved in the browser loads even with such a mistake, so that it can be mended there. Until then the page names the mistake, and warns that a download won't open.

@@ -18,6 +18,7 @@ fn begin_bo(born: Str) -> BrowserTab {
 }
 
 fn form_warnings(tab: BrowserTab) -> List<Text> { tab.texts(css("dialog .late-birth")) }
+fn panel_warnings(tab: BrowserTab) -> List<Text> { tab.texts(css(".person .late-birth")) }
 
 test "a mistyped year is warned of, saved, and asked about on every day until it's mended" {
   doubt: List<Text> = [
@@ -30,9 +31,11 @@ test "a mistyped year is warned of, saved, and asked about on every day until it
   tab.click("Save")
   expect outline_shares(tab) == "Al 1"
   expect read_questions(tab) == doubt
+  expect panel_warnings(tab) == ["{doubt[1]} {doubt[0]}"]
   tab.type("Day to show", "1980-01-01")
   expect outline_shares(tab) == "Ida 1"
   expect read_questions(tab) == doubt
+  expect panel_warnings(tab) == ["{doubt[1]} {doubt[0]}"]
 
   tab.click("Today")
   tab.click("Edit")
@@ -41,7 +44,7 @@ test "a mistyped year is warned of, saved, and asked about on every day until it
   expect form_warnings(tab).is_empty()
   tab.click("Save")
   expect outline_shares(tab) == "Al 1/2, Bo 1/2"
-  expect read_questions(tab).is_empty()
+  expect read_questions(tab).is_empty() and panel_warnings(tab).is_empty()
 }
 
 test "a birth on day 300 may inherit, and one on day 301 is doubtful" {
@@ -74,6 +77,14 @@ test "a death that's long before a child's birth is asked about, though no share
     "Are the dates right for Dee and Bo?",
     "Dee was born on February 1, 1980, more than 300 days after their parent, Bo, died on May 1, 1975.",
   ]
+
+  // It's in the child's explanation, and not the parent's. The notes explain her share too, but
+  // don't say it a second time there.
+  expect panel_warnings(tab).is_empty()
+  choose(tab, "Dee")
+  expect panel_warnings(tab).size == 1
+  tab.click("For the lawyer")
+  expect tab.screen().split_text("more than 300 days").list().size == 2
 }
 
 test "both forms warn about the person and their children, and a move is judged by the new parent" {

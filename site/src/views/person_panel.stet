@@ -1,8 +1,10 @@
 // The selected person: what they hold, and why.
 import icons { Icon }
 import ../rules/family { Family, Id }
+import ../rules/late_births
 import ../state
 import ./account_view { Account }
+import ./late_birth_warning { LateBirthWarning }
 import ./parts { Share }
 
 pub view PersonPanel(id: Id) {
@@ -39,6 +41,7 @@ pub view PersonPanel(id: Id) {
         }
       </p>
     </header>
+    if late_births.of(state.family, person) is some(late) { <LateBirthWarning late={late}/> }
     <Account person={id}/>
     <Actions id={id} has_death={person.death is not none}/>
   </article>
