@@ -122,6 +122,17 @@ pub spec fn Family.is_in_line(self, person: Int, head: Int) -> Bool {
     and @is_in_line(parent, head)
 }
 
+pub spec fn Family.is_ancestor(self, elder: Int, person: Int) -> Bool {
+  elder != person and @is_in_line(person, elder)
+}
+
+// That's as far as their dates are given.
+pub spec fn Family.has_ancestors_born_before(self, person: Int, day: Date) -> Bool {
+  every id, elder in @people {
+    if @is_ancestor(id, person) and elder.born is some(born) { born < day }
+  }
+}
+
 pub spec fn Family.has_surviving_line(self, head: Int, day: Date) -> Bool {
   require 0 <= head < @people.size
   decreases @people.size - head

@@ -255,12 +255,17 @@ pub spec fn keeps_rules(ranch: Ranch, step: Step) -> Bool {
 
 // This is worded from each person's side. Nobody's share grows before they were born or after the
 // day that they died, and nobody inherits on that day. It only shrinks by their own death, or by
-// their own gift or sale before that.
+// their own gift or sale before that. Someone with no date of birth gives, receives and inherits
+// nothing until after all of their ancestors were born.
 pub spec fn does_no_harm(ranch: Ranch, step: Step) -> Bool {
   every id, person in ranch.family.people {
     was = step.before.part(id) * step.after.whole.value()
     now = step.after.part(id) * step.before.whole.value()
+    takes_part = now > was or (now < was and step.event is :transfer(_))
     (if now > was and person.born is some(born) { born <= step.date })
+      and (if takes_part and person.born is none {
+        ranch.family.has_ancestors_born_before(id, step.date)
+      })
       and (if now > was and person.death is some(death) {
         if step.event is :death(_) { step.date < death.date } else { step.date <= death.date }
       })

@@ -12,14 +12,26 @@ fn plus(a: Fraction, b: Fraction) -> Fraction {
   Fraction.reduced(top, a.denominator.mul(b.denominator))
 }
 
-fn is_born(person: Person, year: Int) -> Bool { (person.born?.year else 0) <= year }
+// Someone with no date isn't born up to and including the latest date among their ancestors.
+fn is_born(people: [Person], id: Id, year: Int) -> Bool {
+  if people[id].born is some(born) { return born.year <= year }
+
+  var at = id
+  while people[at].tie is :child_of(parent) {
+    if people[parent].born is some(born) and year <= born.year { return false }
+    at = parent
+  }
+
+  true
+}
+
 fn is_dead(person: Person, year: Int) -> Bool { (person.death?.date.year else 9999) <= year }
 
 fn survives(people: [Person], id: Id, year: Int) -> Bool {
   if is_dead(people[id], year) {
     lines(people, id, year).size > 0
   } else {
-    is_born(people[id], year)
+    is_born(people, id, year)
   }
 }
 
@@ -56,7 +68,7 @@ fn hand_down(
 fn give(people: [Person], edit held: List<Fraction>, transfer: Transfer) {
   year = transfer.date.year
   for id in [transfer.from, transfer.to] {
-    if not is_born(people[id], year) or is_dead(people[id], year - 1) { return }
+    if not is_born(people, id, year) or is_dead(people[id], year - 1) { return }
   }
 
   base = if transfer.basis == :ranch { Fraction(1, 1) } else { copy held[transfer.from] }
