@@ -15,7 +15,7 @@ pub fn divide(family: Family, head: Id, day: Date) -> Shares {
   claim family.goes_to_heirs(result, head, day)
   claim has_equal_branches(family, result, head, day)
 
-  if family.people[head].is_living(day) {
+  if family.is_living(head, day) {
     heir = Shares.sole(family.size(), head)
     proof nothing_passes_the_living(family, heir, head, day)
     proof family.living_head_is_only_heir(head, day)

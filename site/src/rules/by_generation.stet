@@ -66,8 +66,8 @@ fn divide_among(family: Family, generation: [Id], head: Id, day: Date) -> Shares
 
   spec level = depth(family, generation[0])
   proof head_is_first_generation(family, head, day)
-  living = generation.filter(id => family.people[id].is_living(day))
-  dead = generation.filter(id => not family.people[id].is_living(day))
+  living = generation.filter(id => family.is_living(id, day))
+  dead = generation.filter(id => not family.is_living(id, day))
   proof generation_has_all_portions(family, generation, level, head, day)
   prove lists_once(living, family.size()) and lists_once(dead, family.size())
   prove living.size + dead.size == generation.size

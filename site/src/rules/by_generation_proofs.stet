@@ -52,7 +52,7 @@ proof fn children_are_next_generation(
   require head < family.size() and is_generation(family, generation, level, head, day)
   require not dead.is_empty() and every person in dead { person < family.size() }
   require every person in 0..family.size() {
-    dead.has(person) == (generation.has(person) and not family.people[person].is_living(day))
+    dead.has(person) == (generation.has(person) and not family.is_living(person, day))
   }
 
   require are_surviving_children(family, next, dead, day) and lists_once(next, family.size())
@@ -73,7 +73,7 @@ proof fn last_generation(family: Family, level: Int, head: Id, day: Date) {
   require head < family.size() and level >= depth(family, head)
   require every person in 0..family.size() {
     if has_portion(family, person, head, day) and depth(family, person) == level {
-      family.people[person].is_living(day)
+      family.is_living(person, day)
     }
   }
 
@@ -88,7 +88,7 @@ proof fn none_is_deeper(family: Family, person: Int, level: Int, head: Id, day: 
   require 0 <= person < family.size() and head < family.size() and level >= depth(family, head)
   require every other in 0..family.size() {
     if has_portion(family, other, head, day) and depth(family, other) == level {
-      family.people[other].is_living(day)
+      family.is_living(other, day)
     }
   }
 

@@ -72,7 +72,7 @@ pub fn person_problem(family: Family, id: Id?, person: Person) -> Text? {
   }
 
   if person.death is some(death) {
-    if not person.is_born_by(death.date) {
+    if person.born is some(born) and death.date < born {
       return "{person.name} can’t have died before being born."
     }
 

@@ -147,3 +147,28 @@ test "nobody dies before their parent is born, even with no date of birth" {
     == "Bo can’t have died before their parent, Al, was born."
   expect problem_with([person("Al", born: 1950), person("Bo", parent: 0, died: 1951)]) is none
 }
+
+test "someone with no date of birth waits for the last born of their ancestors, who is named" {
+  // Only a ranch that's already saved can have Al born before his mother.
+  line = Ranch {
+    name: "X",
+    family: Family {
+      people: [
+        person("Owner"),
+        person("Ida", born: 1970),
+        person("Al", parent: 1, born: 1960),
+        person("Cy", parent: 2),
+        Person { name: "Eve", tie: :spouse_of(2) },
+        person("Stepchild", parent: 4),
+      ],
+    },
+  }
+
+  unborn = "Cy wasn’t born yet on that date. "
+    + "Cy has no date of birth, and their ancestor, Ida, was born on June 1, 1970."
+  expect transfer_problem(line, none, gift(1965, 0, 3, "1/4")) == unborn
+  expect transfer_problem(line, none, gift(1970, 3, 0, "1/4")) == unborn
+  expect transfer_problem(line, none, gift(1971, 0, 3, "1/4")) is none
+  expect transfer_problem(line, none, gift(1965, 0, 2, "1/4")) is none
+  expect transfer_problem(line, none, gift(1900, 0, 5, "1/4")) is none
+}

@@ -63,7 +63,7 @@ fn describe_death(family: Family, step: Step, deceased: Id) -> (Text, Text) {
 
   method = death.method.label.lower_ascii()
   heir = death.left_to else return (headline, "To {name}’s descendants, {method}.")
-  if family.people[heir].is_living(death.date) { return (headline, "Left to {family.name(heir)}.") }
+  if family.is_living(heir, death.date) { return (headline, "Left to {family.name(heir)}.") }
 
   (headline, "To the descendants of {family.name(heir)}, who had already died, {method}.")
 }

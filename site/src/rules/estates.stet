@@ -13,7 +13,7 @@ pub fn heirs(family: Family, deceased: Id, death: Death) -> Shares? {
 
   // An estate that's left to someone who's living is all theirs, and none of it is their
   // children's.
-  claim if death.left_to is some(heir) and family.people[heir].is_living(death.date) {
+  claim if death.left_to is some(heir) and family.is_living(heir, death.date) {
     result is some(division) and division.part(heir) == division.whole.value()
   }
 
@@ -34,6 +34,12 @@ pub fn line_head(deceased: Id, death: Death) -> Id {
   claim if death.left_to is none { result == deceased } else { death.left_to == result }
 
   death.left_to else deceased
+}
+
+// Returns those who would be heirs if they were living, since everyone above them has died.
+pub fn within_reach(family: Family, deceased: Id, death: Death) -> List<Id> {
+  head = line_head(deceased, death)
+  family.everyone().filter(id => id != deceased and family.reaches(head, id, death.date))
 }
 
 pub spec fn is_division(family: Family, deceased: Id, death: Death, division: Shares) -> Bool {
@@ -60,7 +66,7 @@ pub fn distribute(before: Shares, deceased: Id, division: Shares) -> Shares {
 proof fn living_head_takes_all(family: Family, division: Shares, head: Id, day: Date) {
   require head < family.size() and division.parts.size == family.size()
   require family.goes_to_heirs(division, head, day)
-  claim if family.people[head].is_living(day) { division.part(head) == division.whole.value() }
+  claim if family.is_living(head, day) { division.part(head) == division.whole.value() }
 
-  if family.people[head].is_living(day) { family.living_head_is_only_heir(head, day) }
+  if family.is_living(head, day) { family.living_head_is_only_heir(head, day) }
 }

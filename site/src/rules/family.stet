@@ -48,17 +48,7 @@ pub fn Person.listed_under(self) -> Id? {
   }
 }
 
-// Someone with no date of birth is taken to have been born in time for everything.
-pub fn Person.is_born_by(self, day: Date) -> Bool { @born is not some(born) or born <= day }
-
 pub fn Person.has_died_by(self, day: Date) -> Bool { @death is some(death) and death.date <= day }
-
-// This is about the end of the day, so two people who die on one day don't inherit from each other.
-pub fn Person.is_living(self, day: Date) -> Bool {
-  claim result == ((@born else day) <= day and if @death is some(death) { day < death.date })
-
-  @is_born_by(day) and not @has_died_by(day)
-}
 
 pub fn Family.size(self) -> Size { @people.size }
 pub fn Family.name(self, person: Id) -> Text { @people[person].name }
@@ -75,6 +65,59 @@ pub fn Family.line_has(self, head: Id, person: Id) -> Bool {
 
   if person <= head { return person == head }
   @people[person].tie is :child_of(parent) and @line_has(head, parent)
+}
+
+pub fn Family.reaches(self, head: Id, person: Id, day: Date) -> Bool {
+  require person < @people.size
+  claim result == @is_reached(person, head, day)
+
+  if person <= head { return person == head }
+  @people[person].tie is :child_of(parent)
+    and @people[parent].has_died_by(day)
+    and @reaches(head, parent, day)
+}
+
+pub data Birth { person: Id, date: Date }
+
+// Returns the latest date of birth among their ancestors. That needn't be the nearest one's, since
+// a saved ranch may have its dates out of order.
+pub fn Family.latest_birth_above(self, person: Id) -> Birth? {
+  require person < @people.size
+  claim if result is some(latest) {
+    @is_ancestor(latest.person, person) and @people[latest.person].born == latest.date
+  }
+
+  claim every id, elder in @people {
+    if @is_ancestor(id, person) and elder.born is some(born) {
+      result is some(latest) and born <= latest.date
+    }
+  }
+
+  :child_of(parent) = @people[person].tie else return none
+  above = @latest_birth_above(parent)
+  date = @people[parent].born else return above
+  if above is some(birth) and birth.date > date { above } else { Birth { person: parent, date } }
+}
+
+// Someone with no date of birth counts as born from the day after the last of their ancestors was.
+pub fn Family.is_born_by(self, person: Id, day: Date) -> Bool {
+  require person < @people.size
+  claim result == match @people[person].born {
+    some(born) => born <= day
+    none => @has_ancestors_born_before(person, day)
+  }
+
+  if @people[person].born is some(born) { return born <= day }
+  @latest_birth_above(person) is not some(latest) or latest.date < day
+}
+
+// This is about the end of the day, so two people who die on one day don't inherit from each other.
+pub fn Family.is_living(self, person: Id, day: Date) -> Bool {
+  require person < @people.size
+  claim result
+    == (@is_born_by(person, day) and if @people[person].death is some(death) { day < death.date })
+
+  @is_born_by(person, day) and not @people[person].has_died_by(day)
 }
 
 // Returns the children who were living on that day, or had died leaving a descendant who was.
@@ -103,8 +146,8 @@ pub fn Family.line_survives(self, head: Id, day: Date) -> Bool {
   require head < @people.size
   claim result == @has_surviving_line(head, day)
 
-  person = @people[head]
-  person.is_living(day) or (person.has_died_by(day) and not @surviving_lines(head, day).is_empty())
+  @is_living(head, day)
+    or (@people[head].has_died_by(day) and not @surviving_lines(head, day).is_empty())
 }
 
 pub spec fn Family.is_child(self, child: Int, parent: Int) -> Bool {
@@ -137,7 +180,7 @@ pub spec fn Family.has_surviving_line(self, head: Int, day: Date) -> Bool {
   require 0 <= head < @people.size
   decreases @people.size - head
 
-  @people[head].is_living(day)
+  @is_living(head, day)
     or (@people[head].has_died_by(day) and any child in head + 1..@people.size {
       @is_child(child, head) and @has_surviving_line(child, day)
     })
@@ -146,7 +189,7 @@ pub spec fn Family.has_surviving_line(self, head: Int, day: Date) -> Bool {
 // Only people in the head's line who were living at the end of that day have any of these shares.
 pub spec fn Family.goes_to_living_line(self, shares: Shares, head: Int, day: Date) -> Bool {
   every person in 0..@people.size {
-    if shares.part(person) > 0 { @people[person].is_living(day) and @is_in_line(person, head) }
+    if shares.part(person) > 0 { @is_living(person, day) and @is_in_line(person, head) }
   }
 }
 
@@ -165,7 +208,7 @@ pub spec fn Family.is_reached(self, person: Int, head: Int, day: Date) -> Bool {
 
 // An estate stops at the first living person on each way down from the head.
 pub spec fn Family.is_heir(self, person: Int, head: Int, day: Date) -> Bool {
-  0 <= person < @people.size and @people[person].is_living(day) and @is_reached(person, head, day)
+  0 <= person < @people.size and @is_living(person, day) and @is_reached(person, head, day)
 }
 
 // Every heir has some of these shares, and nobody else has any.
@@ -236,7 +279,7 @@ proof fn Family.line_survives_above(self, person: Int, head: Int, day: Date) {
 }
 
 pub proof fn Family.living_head_is_only_heir(self, head: Int, day: Date) {
-  require 0 <= head < @people.size and @people[head].is_living(day)
+  require 0 <= head < @people.size and @is_living(head, day)
   claim every person in 0..@people.size { @is_heir(person, head, day) == (person == head) } by {
     if person != head { @reached_through_a_child(person, head, day) }
   }

@@ -7,7 +7,6 @@ import ./family { Death, Family, Id }
 import ./history { Step }
 import ./late_births { longest_pregnancy_days }
 import ./ranch { Ranch }
-import ./routes
 import ./wording
 
 pub data Question { ask: Text, because: Text }
@@ -82,7 +81,7 @@ fn about_spouse(family: Family, step: Step, deceased: Id) -> Question? {
   passed_over = family.everyone().filter(
     id => (family.people[id].tie == :spouse_of(deceased)
         or family.people[deceased].tie == :spouse_of(id))
-      and family.people[id].is_living(step.date)
+      and family.is_living(id, step.date)
       and step.after.of(id) == step.before.of(id)
   )
   if passed_over.is_empty() { return none }
@@ -94,8 +93,8 @@ fn about_spouse(family: Family, step: Step, deceased: Id) -> Question? {
 }
 
 fn about_same_day(family: Family, deceased: Id, death: Death) -> Question? {
-  others =
-    within_reach(family, deceased, death).filter(id => family.people[id].death?.date == death.date)
+  others = estates.within_reach(family, deceased, death)
+    .filter(id => family.people[id].death?.date == death.date)
   if others.is_empty() { return none }
 
   Question {
@@ -105,7 +104,7 @@ fn about_same_day(family: Family, deceased: Id, death: Death) -> Question? {
 }
 
 fn about_unborn(family: Family, deceased: Id, death: Death) -> Question? {
-  children = within_reach(family, deceased, death).filter(
+  children = estates.within_reach(family, deceased, death).filter(
     id => family.people[id].born is some(born)
       and 0 < born.day_number() - death.date.day_number() <= longest_pregnancy_days
   )
@@ -115,16 +114,6 @@ fn about_unborn(family: Family, deceased: Id, death: Death) -> Question? {
     ask: "Should {wording.names(family, children)} share in {family.name(deceased)}’s estate?",
     because: "A child born within {longest_pregnancy_days} days of a death may inherit, but doesn’t here.",
   }
-}
-
-// Returns those who would be heirs if they were living, since everyone above them has died.
-fn within_reach(family: Family, deceased: Id, death: Death) -> List<Id> {
-  head = estates.line_head(deceased, death)
-  family.everyone().filter(
-    id => id != deceased
-      and routes.descent(family, head, id) is some(path)
-      and path[..path.size - 1].all(above => family.people[above].has_died_by(death.date))
-  )
 }
 
 fn about_method(family: Family, fork: Fork) -> Question {

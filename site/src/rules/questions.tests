@@ -85,7 +85,7 @@ test "a close date is asked about just if that person would otherwise have inher
     for id, other in people.people {
       if id == deceased { continue }
 
-      living = with_life(people, id, none, none)
+      living = with_life(people, id, death.date, none)
       would_inherit = estates.heirs(living, deceased, death) is some(it) and it.has_any(id)
       born_after = with_life(people, id, death.date.plus_days(1), none)
       died_too = with_life(people, id, none, death.date)

@@ -61,7 +61,7 @@ fn down_generations(family: Family, path: [Id], day: Date) -> List<Factor> {
   var chain = List<Factor>(), generation = family.surviving_lines(path[0], day)
   var among = "among {family.name(path[0])}’s children"
   for _ in 2..path.size {
-    dead = generation.filter(id => not family.people[id].is_living(day))
+    dead = generation.filter(id => not family.is_living(id, day))
     chain.push(Factor {
       fraction: Fraction(dead.size, generation.size),
       reason: "There {portions(generation.size)} {among}. {wording.names(family, dead)} had already "

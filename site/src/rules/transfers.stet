@@ -1,6 +1,6 @@
 // What a gift or a sale does to the shares.
 import time { Date }
-import ./family { Family, Person }
+import ./family { Family, Id }
 import ./ranch { Transfer }
 import ./shares { Shares }
 
@@ -12,8 +12,8 @@ pub fn carry_out(family: Family, before: Shares, transfer: Transfer) -> Shares f
   claim succeeds == is_allowed(family, before, transfer)
   claim if succeeds { is_carried_out(before, result, transfer) }
 
-  if not can_sign(family.people[transfer.from], transfer.date) { fail :giver_not_alive }
-  if not can_sign(family.people[transfer.to], transfer.date) { fail :receiver_not_alive }
+  if not can_sign(family, transfer.from, transfer.date) { fail :giver_not_alive }
+  if not can_sign(family, transfer.to, transfer.date) { fail :receiver_not_alive }
   if not before.has_any(transfer.from) { fail :not_held }
 
   base = if transfer.basis == :ranch { before.whole } else { before.parts[transfer.from] }
@@ -23,18 +23,19 @@ pub fn carry_out(family: Family, before: Shares, transfer: Transfer) -> Shares f
 }
 
 // A day's gifts and sales come before its deaths, so someone can still sign on their last day.
-pub fn can_sign(person: Person, day: Date) -> Bool {
-  claim result == ((person.born else day) <= day <= (person.death?.date else day))
+pub fn can_sign(family: Family, id: Id, day: Date) -> Bool {
+  require id < family.size()
+  claim result == (family.is_born_by(id, day) and day <= (family.people[id].death?.date else day))
 
-  person.is_born_by(day) and (person.death is not some(death) or day <= death.date)
+  family.is_born_by(id, day) and (family.people[id].death is not some(death) or day <= death.date)
 }
 
 // Both people are alive, and the giver holds at least the amount.
 pub spec fn is_allowed(family: Family, before: Shares, transfer: Transfer) -> Bool {
   require transfer.from < family.size() and transfer.to < family.size()
 
-  can_sign(family.people[transfer.from], transfer.date)
-    and can_sign(family.people[transfer.to], transfer.date)
+  can_sign(family, transfer.from, transfer.date)
+    and can_sign(family, transfer.to, transfer.date)
     and before.part(transfer.from) > 0
     and amount(before, transfer) <= before.part(transfer.from) * pieces(transfer)
 }

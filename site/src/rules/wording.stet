@@ -1,6 +1,7 @@
 // Puts people and events into words.
 import time { Date }
 import zone
+import ./estates
 import ./family { Death, Family, Id }
 import ./fraction { Fraction }
 import ./ranch { Transfer }
@@ -32,15 +33,37 @@ pub fn refusal(family: Family, before: Shares, transfer: Transfer, why: Refusal)
 }
 
 fn absence(family: Family, id: Id, transfer: Transfer) -> Text {
-  person = family.people[id]
-  if person.is_born_by(transfer.date) {
-    "{person.name} had already died by that date."
-  } else {
-    "{person.name} wasn’t born yet on that date."
-  }
+  name = family.name(id)
+  if family.is_born_by(id, transfer.date) { return "{name} had already died by that date." }
+
+  with_ancestors("{name} wasn’t born yet on that date.", family, [id])
 }
 
 pub fn no_heir(family: Family, deceased: Id, death: Death) -> Text {
-  heir = death.left_to else return "{family.name(deceased)} left no living descendants."
-  "It was left to {family.name(heir)}, but nobody in that line was living."
+  reason = match death.left_to {
+    some(heir) => "It was left to {family.name(heir)}, but nobody in that line was living."
+    none => "{family.name(deceased)} left no living descendants."
+  }
+
+  unborn = estates.within_reach(family, deceased, death)
+    .filter(id => not family.is_born_by(id, death.date))
+  with_ancestors(reason, family, unborn)
+}
+
+// Someone who has no date of birth has none to check, so this adds the one that makes them unborn.
+fn with_ancestors(reason: Str, family: Family, unborn: [Id]) -> Text {
+  var text: Text = reason
+  for id in unborn {
+    person = family.people[id]
+    if person.born is not none { continue }
+
+    latest = family.latest_birth_above(id) else panic("only an ancestor's date makes them unborn")
+    whom = if person.tie == :child_of(latest.person) { "parent" } else { "ancestor" }
+    text.add(
+      " {person.name} has no date of birth, and their {whom}, {family.name(latest.person)}, "
+    )
+    text.add("was born on {date(latest.date)}.")
+  }
+
+  text
 }

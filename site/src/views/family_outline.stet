@@ -43,7 +43,7 @@ view Member(id: Id, largest: F64) {
   <span
     class="member {parts.tone_of(id)}"
     class.explained={id == state.selected}
-    class.absent={not person.is_living(state.day)}
+    class.absent={not state.family.is_living(id, state.day)}
   >
     <span class="who">
       if person.tie is :spouse_of(_) {

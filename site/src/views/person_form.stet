@@ -81,7 +81,7 @@ pub view PersonForm(id: Id?, initial: Person) {
     <DateField
       label="Born"
       date={edit @born}
-      hint="If you leave this blank, they count as born in time for every estate."
+      hint="If you leave this blank, they count as born from the day after the latest date of birth among their ancestors. If none has one, they’re in time for everything."
     />
     if @problem is none {
       <LateBirthWarnings births={late_births.around(state.family, id, @person)}/>

@@ -65,3 +65,13 @@ test "an estate that's left to someone before their grandparent was born is unre
   tab.click("Save")
   expect outline_shares(tab) == "Cy 1"
 }
+
+test "the outline dims someone until they count as born, and the form's hint says when that is" {
+  tab = open_family(people)
+  tab.type("Day to show", "1960-01-01")
+  expect tab.texts(css(".member.absent .name")) == ["Cy"]
+  tab.type("Day to show", "1960-01-02")
+  expect tab.count(css(".member.absent")) == 0
+  tab.click("Add someone")
+  expect tab.has_text(css("dialog"), "the day after the latest date of birth among their ancestors")
+}
