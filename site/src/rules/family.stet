@@ -70,6 +70,7 @@ pub fn Family.line_has(self, head: Id, person: Id) -> Bool {
 pub fn Family.reaches(self, head: Id, person: Id, day: Date) -> Bool {
   require person < @people.size
   claim result == @is_reached(person, head, day)
+  decreases person
 
   if person <= head { return person == head }
   @people[person].tie is :child_of(parent)
@@ -92,6 +93,8 @@ pub fn Family.latest_birth_above(self, person: Id) -> Birth? {
       result is some(latest) and born <= latest.date
     }
   }
+
+  decreases person
 
   :child_of(parent) = @people[person].tie else return none
   above = @latest_birth_above(parent)

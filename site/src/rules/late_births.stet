@@ -18,8 +18,7 @@ pub fn LateBirth.because(self) -> Text {
 
 // Compares them with the parent that they're listed under.
 pub fn of(family: Family, child: Person) -> LateBirth? {
-  claim (result is not none)
-    == (child.tie is :child_of(parent) and is_late(child, family.people[parent]))
+  claim (result is not none) == is_doubtful(family, child)
 
   :child_of(parent) = child.tie else return none
   between(child, family.people[parent])
@@ -42,8 +41,9 @@ fn between(child: Person, parent: Person) -> LateBirth? {
   LateBirth { child: child.name, born, parent: parent.name, died }
 }
 
-spec fn is_late(child: Person, parent: Person) -> Bool {
-  child.born is some(born)
-    and parent.death is some(death)
+pub spec fn is_doubtful(family: Family, child: Person) -> Bool {
+  child.tie is :child_of(parent)
+    and child.born is some(born)
+    and family.people.get(parent)?.death is some(death)
     and born.day_number() > death.date.day_number() + 300
 }

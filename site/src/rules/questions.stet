@@ -39,12 +39,20 @@ spec fn is_left_out_by_birth(family: Family, step: Step, id: Int) -> Bool {
 
 // A mistyped year is a mistake on every day, so these don't depend on the one that's shown.
 fn about_late_births(family: Family) -> List<Question> {
+  claim result.size == family.people.count(person => late_births.is_doubtful(family, person))
+
   family.people
     .filter_map(person => late_births.of(family, person))
     .map(late => Question { ask: late.ask(), because: late.because() })
 }
 
 fn about_step(ranch: Ranch, step: Step) -> List<Question> {
+  claim every id, person in ranch.family.people {
+    if history.keeps_rules(ranch, step) and is_left_out_by_birth(ranch.family, step, id) {
+      result.size > 0 or late_births.is_doubtful(ranch.family, person)
+    }
+  }
+
   if step.outcome is :refused(_) {
     report = chronicle.report(ranch, step)
     ask = "What really changed hands in {step.date.year}?"
@@ -104,6 +112,15 @@ fn about_same_day(family: Family, deceased: Id, death: Death) -> Question? {
 }
 
 fn about_unborn(family: Family, deceased: Id, death: Death) -> Question? {
+  claim every id, person in family.people {
+    if id != deceased
+        and family.is_reached(id, estates.line_head(deceased, death), death.date)
+        and person.born is some(born)
+        and 0 < born.day_number() - death.date.day_number() <= 300 {
+      result is not none
+    }
+  }
+
   children = estates.within_reach(family, deceased, death).filter(
     id => family.people[id].born is some(born)
       and 0 < born.day_number() - death.date.day_number() <= longest_pregnancy_days
