@@ -18,17 +18,18 @@ It's written in Stet, whose pages are experimental. It has only been tried in Ch
     stet prove --thorough && stet test --thorough --scripts
     stet release        # writes the site to site/dist
 
-## Open questions
+## How it works out the shares
 
-The brief leaves these open, and the law differs from place to place. This is what the page does.
+The law differs from place to place. These are the page's rules.
 
-- **Who is an heir?** Only descendants, unless the estate is left to someone by name. If that person had already died, it passes through them to their descendants. A childless person's share doesn't go to their siblings by itself. It stays unresolved until you name someone, such as their late parent.
-- **Which versions of the two methods?** By branch is strict per stirpes, cut first among the children even if none is living. Equally within a generation is per capita at each generation.
-- **What about one day's events?** Gifts and sales come first, in the order that they were entered, and then deaths. An heir has to be born by that day, and to outlive it.
-- **What's a majority?** More than half of the whole ranch. An unresolved share sides with nobody.
-- **What's "their share on that date", for a second gift that day?** It's what the first gift left. So half to one child and half to another gives them 1/2 and 1/4, and the giver keeps 1/4. It could instead be what they held that morning.
-- **When was someone with no date of birth born?** In time for everything. So they can take a gift, or an estate that's left to them by name, even before their own parent was born. That could be refused instead.
-- **Should Open take a file with a mistake, so that it can be mended?** It doesn't, so a copy that was downloaded before a check was added may have to be mended in a text editor.
+- **Only descendants inherit, unless someone is named.** If that person had already died, the estate passes through them to their descendants. A childless person's share doesn't go to their siblings by itself. It stays unresolved until you name someone, such as their late parent.
+- **The methods are strict per stirpes, and per capita at each generation.** By branch is the first, so an estate is cut first among the children even if none is living. Equally within a generation is the second.
+- **A day's gifts and sales come before its deaths,** in the order that they were entered. An heir has to be born by that day, and to outlive it.
+- **A second gift on one day, of "their share on that date", is of what the first one left.** So half to one child and half to another gives them 1/2 and 1/4, and the giver keeps 1/4.
+- **A majority is more than half of the whole ranch.** An unresolved share sides with nobody.
+- **Someone with no date of birth counts as born from the day after the latest date of birth among their ancestors.** If no ancestor has one, they're born in time for everything. A partner isn't an ancestor, and nor is a step-parent. When this stops a gift or a sale, or leaves an estate unresolved, the reason names that ancestor.
+- **A birth more than 300 days after the parent's death is doubtful.** That's the parent whom the child is listed under. It can be saved and opened, and the figures follow the dates as entered. The forms for a person and for a death warn of it, for that person and for their children. The child's explanation and the notes for the lawyer ask whether the dates are right, whatever day is shown. If someone misses an estate by 300 days or less, the notes ask whether they should share in it.
+- **Open refuses a file with a mistake that the forms would refuse.** So a copy that was downloaded before a check was added may have to be mended in a text editor.
 
 ## The rules that it keeps
 
@@ -38,6 +39,9 @@ These are proved, for every family, every history and every day:
 - **A share is unresolved just when its holder has died and their estate had no heir.** It stays exactly what they held when they died. Everyone else who has died holds nothing.
 - **Nobody gives away more than they held at the time.** A gift or a sale is carried out just when both people were alive and the giver held enough. It moves exactly that amount, and changes nobody else's share.
 - **Nobody inherits after dying,** on the day that they die, or before their date of birth, if they have one. Nobody's share shrinks except by their own gift, sale or death.
+- **Nobody without a date of birth gives, receives or inherits a share on or before the day that one of their ancestors was born.**
+- **The notes for the lawyer have a question whenever only someone's own date of birth leaves them out of an estate,** in the history as entered and up to the day that's shown. That a question names them is only tested.
+- **A birth is doubtful just when it's more than 300 days after the parent's death.**
 - **An estate stops at the first living person on each way down its line,** by either method. Each of them gets something, and nobody else does. So an estate that's left to someone living is all theirs.
 - **By branch, siblings' surviving lines receive equal portions** of an estate, in every generation of the line that it goes to.
 - **Within a generation, each heir takes one equal portion** of what the earlier generations left. There's a portion for each heir of that generation, and for each of its dead whose line survives.
@@ -52,7 +56,7 @@ The proofs are about calls that return, and rely on the claims of Stet's big int
 
 - That the page gives those functions the right ranch, day and group, and all that it draws, its forms and its saving. The page tests read the figures back, and compare them with answers that were worked out by hand. No test can crash the browser, so that was tried by hand.
 - Percentages, the picture of the shares over time, and reading a typed amount. It's proved only that an amount is more than nothing and no more than the whole.
-- The explanations, the reason that's given for a refusal, and the questions for the lawyer.
+- The explanations, the reason that's given for a refusal, which doubtful births a form warns of, and the rest of what the notes ask the lawyer.
 - Which estates Compare picks out, and its amounts for each heir.
 - That moving or removing someone changes nothing else, and that whatever the forms allow can be downloaded and opened again.
 - Where the branches begin, and that no further way to a majority is missed. The page lists the first twelve ways by branch and five by person, and says if there are more.
@@ -66,8 +70,7 @@ These are checked at run time, whenever a ranch is read from a file or the brows
 - A gift or a sale that can't have happened isn't saved. If a later edit makes a saved one impossible, it's kept and marked as not counted. It isn't partly carried out. The same goes for one that only one of the methods allows, wherever the other method's figures are shown.
 - There's one first owner, and each child is listed under one parent. A couple's children go under the family member, and a spouse's estate is offered to that line. A child listed under a spouse is a stepchild.
 - To leave just a part of an estate to someone, record a gift on the day of the death.
-- Deaths, gifts and sales need a full date. Someone with no date of birth counts as born in time for everything, though an estate can't reach them through a parent who isn't born yet.
-- A child who's born after a death takes nothing from that estate. Within 300 days, the notes for the lawyer ask whether they should. A birth more than 300 days after the death of the parent that they're listed under is doubtful, though it can be saved and opened. The forms warn of it, for the person and for their children. The child's explanation and the notes ask whether the dates are right, whatever day is shown.
+- Deaths, gifts and sales need a full date. An estate can't reach anyone through a parent who isn't born yet.
 - A change in another tab closes any form that's open. A tab that missed such a change shows it in place of making its own, and says so.
 - No two people can have the same name, and nobody can be removed while anything refers to them.
 - Open says what's wrong with a file that it refuses. A gift or a sale that's no longer possible doesn't stop it. A ranch that's already saved in the browser loads even with such a mistake, so that it can be mended there. Until then the page names the mistake, and warns that a download won't open.
