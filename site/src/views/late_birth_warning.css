@@ -1,0 +1,1 @@
+.late-birth { margin: 0; overflow-wrap: anywhere }
