@@ -59,10 +59,8 @@ fn with_ancestors(reason: Str, family: Family, unborn: [Id]) -> Text {
 
     latest = family.latest_birth_above(id) else panic("only an ancestor's date makes them unborn")
     whom = if person.tie == :child_of(latest.person) { "parent" } else { "ancestor" }
-    text.add(
-      " {person.name} has no date of birth, and their {whom}, {family.name(latest.person)}, "
-    )
-    text.add("was born on {date(latest.date)}.")
+    text += " {person.name} has no date of birth, and their {whom}, "
+      + "{family.name(latest.person)}, was born on {date(latest.date)}."
   }
 
   text
