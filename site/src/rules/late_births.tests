@@ -17,6 +17,9 @@ test "a form warns of just the late births that saving would give that person or
     expected = saved.people
       .filter_map(other => of(saved, other))
       .filter(late => late.child == "Moved" or late.parent == "Moved")
-    expect around(entered.family, id, changed) == expected
+
+    // A move can put their children in another order.
+    expect around(entered.family, id, changed).sorted_by(late => late.child)
+      == expected.sorted_by(late => late.child)
   }
 }
