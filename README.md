@@ -40,14 +40,14 @@ These are proved, for every family, every history and every day:
 - **Nobody gives away more than they held at the time.** A gift or a sale is carried out just when both people were alive and the giver held enough. It moves exactly that amount, and changes nobody else's share.
 - **Nobody inherits after dying,** on the day that they die, or before their date of birth, if they have one. Nobody's share shrinks except by their own gift, sale or death.
 - **Nobody without a date of birth gives, receives or inherits a share on or before the day that one of their ancestors was born.**
-- **The notes for the lawyer have a question whenever only someone's own date of birth leaves them out of an estate,** in the history as entered and up to the day that's shown. That a question names them is only tested.
+- **The notes for the lawyer have a question whenever someone is left out of an estate just because of their own date of birth,** in the history as entered and up to the day that's shown. That a question names them is only tested.
 - **A birth is doubtful just when it's more than 300 days after the parent's death.**
 - **An estate stops at the first living person on each way down its line,** by either method. Each of them gets something, and nobody else does. So an estate that's left to someone living is all theirs.
 - **By branch, siblings' surviving lines receive equal portions** of an estate, in every generation of the line that it goes to.
 - **Within a generation, each heir takes one equal portion** of what the earlier generations left. There's a portion for each heir of that generation, and for each of its dead whose line survives.
 - **Every event counts once, in order of date,** starting from the first owner's whole ranch. Within a day, gifts and sales count in the order that they were entered, and then deaths. A day's shares count every event up to its end, and no later one.
 - **A share's fraction is exact, and in its lowest terms.** So is a group's total, and the product or difference of two fractions. A fraction is written as its own two numbers.
-- **Compare's two other readings change only the method of each estate,** and keep all of these rules.
+- **Compare's two other readings change only the method of each estate,** and keep all of these rules about shares.
 - **A group is called a majority just when its shares come to more than half.** Each listed way to a majority needs every one of its parts, and counts nobody twice and nobody who has died. The search finds at least one whenever all the parts together hold more than half.
 - **Open never takes a file with a mistake that the forms would refuse.** Those are a missing or repeated name, a death before the birth, someone who's born or dies before their parent or any other ancestor was born, or on that day, an estate left to the person who died, and a year before 1000. The check refuses nothing else.
 - **Someone can be removed just when nothing refers to them,** unless they're the first owner.
