@@ -19,6 +19,8 @@ pub fn ranch_problem(ranch: Ranch) -> Text? {
 
   if is_unnamed(ranch.name) { return "Give the ranch a name." }
   for id, person in ranch.family.people {
+    invariant every done in 0..id { fits_in(ranch.family, done, ranch.family.people[done]) }
+
     if person_problem(ranch.family, id, person) is some(problem) { return problem }
   }
 
