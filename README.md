@@ -22,8 +22,11 @@ It's written in Stet, whose pages are experimental. It has only been tried in Ch
 
 The law differs from place to place. These are the page's rules.
 
-- **Only descendants inherit, unless someone is named.** If that person had already died, the estate passes through them to their descendants. A childless person's share doesn't go to their siblings by itself. It stays unresolved until you name someone, such as their late parent.
-- **The methods are strict per stirpes, and per capita at each generation.** By branch is the first, so an estate is cut first among the children even if none is living. Equally within a generation is the second.
+- **A will may have any number of bequests, each a portion of the same estate.** That's what the deceased held after that day's gifts and sales, so their order doesn't matter. There can't be one to the deceased, or two to one person, and they can't total more than the whole estate.
+- **Someone who's living at the end of that day takes their bequest.** If they had died, it passes through them to their descendants by the estate's method, unless it's "only if they survive". A bequest that nobody takes lapses and joins the rest, and so does one to someone who isn't born yet.
+- **The rest goes to the descendants, unless someone is named.** With no bequests, that's the whole estate. If the named person had already died, it passes through them to their descendants. A bequest isn't charged against anyone's part of the rest.
+- **If the rest has no heir, only the rest is unresolved.** A childless person's share doesn't go to their siblings by itself. It stays unresolved until you name someone, such as their late parent.
+- **The methods are strict per stirpes, and per capita at each generation.** By branch is the first, so an estate is cut first among the children even if none is living. Equally within a generation is the second. An estate's method applies to each bequest and to the rest, one at a time. Compare picks out an estate when the method changes anyone's total from it.
 - **A day's gifts and sales come before its deaths,** in the order that they were entered. An heir has to be born by that day, and to outlive it.
 - **A second gift on one day, of "their share on that date", is of what the first one left.** So half to one child and half to another gives them 1/2 and 1/4, and the giver keeps 1/4.
 - **A majority is more than half of the whole ranch.** An unresolved share sides with nobody.
@@ -69,7 +72,9 @@ These are checked at run time, whenever a ranch is read from a file or the brows
 
 - A gift or a sale that can't have happened isn't saved. If a later edit makes a saved one impossible, it's kept and marked as not counted. It isn't partly carried out. The same goes for one that only one of the methods allows, wherever the other method's figures are shown.
 - There's one first owner, and each child is listed under one parent. A couple's children go under the family member, and a spouse's estate is offered to that line. A child listed under a spouse is a stepchild.
-- To leave just a part of an estate to someone, record a gift on the day of the death.
+- An amount can be typed as 1/8, 0.125, 12.5%, half or all, or as a mixed percentage such as 33 1/3%, which is exactly 1/3.
+- The notes ask about each lapsed bequest, unless the deceased held nothing. They ask about a death on the same day, or a birth within 300 days, for anyone who would otherwise have taken from a bequest or from the rest. If there's no rest, that leaves just the bequests.
+- If a ranch that's saved in the browser has a will whose bequests total more than the estate, none of them counts until that's mended. They all lapse, and aren't scaled down. No form can save such a will.
 - Deaths, gifts and sales need a full date. An estate can't reach anyone through a parent who isn't born yet.
 - A change in another tab closes any form that's open. A tab that missed such a change shows it in place of making its own, and says so.
 - No two people can have the same name, and nobody can be removed while anything refers to them.
