@@ -84,6 +84,16 @@ pub fn Fraction.times(self, other: Fraction) -> Fraction {
   Fraction.reduced(@numerator.mul(other.numerator), @denominator.mul(other.denominator))
 }
 
+pub fn Fraction.plus(self, other: Fraction) -> Fraction {
+  claim result.is_lowest_form_of(
+    @numerator.value() * other.denominator.value() + other.numerator.value() * @denominator.value(),
+    @denominator.value() * other.denominator.value(),
+  )
+
+  top = @numerator.mul(other.denominator).add(other.numerator.mul(@denominator))
+  Fraction.reduced(top, @denominator.mul(other.denominator))
+}
+
 // Returns how far apart the two are, whichever is larger.
 pub fn Fraction.distance(self, other: Fraction) -> Fraction {
   claim result.is_lowest_form_of(
@@ -132,8 +142,8 @@ pub fn Fraction.percent(self) -> Text {
   }
 }
 
-// Reads a portion as people write it, such as 1/8, 12.5%, 0.125, "half" or "all". It has to be more
-// than nothing, and no more than the whole.
+// Reads a portion as people write it, such as 1/8, 12.5%, 33 1/3%, 0.125, "half" or "all". It has
+// to be more than nothing, and no more than the whole.
 pub fn parse_portion(text: Str) -> Fraction? {
   claim if result is some(it) { 0 < it.numerator.value() <= it.denominator.value() }
 
@@ -149,10 +159,22 @@ fn parse_number(text: Str) -> Fraction? {
   if text == "all" { return Fraction(1, 1) }
   if text == "half" { return Fraction(1, 2) }
   if text.strip_suffix("%") is some(percent) {
-    return (try parse_decimal(percent.trim())).times(Fraction(1, 100))
+    return (try parse_percentage(percent.trim())).times(Fraction(1, 100))
   }
 
-  (top, some(bottom)) = text.cut('/') else return parse_decimal(text)
+  if text.has('/') { parse_ratio(text) } else { parse_decimal(text) }
+}
+
+// A mixed one is a whole number, a space and a fraction that's less than one.
+fn parse_percentage(text: Str) -> Fraction? {
+  (units, some(after_space)) = text.cut(' ') else return parse_decimal(text)
+  extra = try parse_ratio(after_space)
+  if extra.compare(Fraction(1, 1)) >= 0 { return none }
+  Fraction.reduced(try Nat.parse_decimal(units), nat(1)).plus(extra)
+}
+
+fn parse_ratio(text: Str) -> Fraction? {
+  (top, some(bottom)) = text.cut('/') else return none
   denominator = try Nat.parse_decimal(bottom.trim())
   if denominator.is_zero() { return none }
   Fraction.reduced(try Nat.parse_decimal(top.trim()), denominator)

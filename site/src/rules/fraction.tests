@@ -18,6 +18,18 @@ test "a portion is more than nothing, and no more than the whole" {
   }
 }
 
+test "a mixed percentage is read exactly" {
+  for text in ["33 1/3%", " 33  1 / 3 % ", "33 2/6%"] { expect parsed(text) == "1/3" }
+
+  expect parsed("66 2/3%") == "2/3" and parsed("12 1/2%") == "1/8" and parsed("0 1/2%") == "1/200"
+  for text in [
+    "331/3%", "1/3%", "33 1/3", "33 1%", "33 4/3%", "33 3/3%", "33 1/0%", "33.5 1/3%", "33 -1/3%",
+    "3 3 1/3%", "100 1/3%", "0 0/3%",
+  ] {
+    expect parsed(text) == "refused"
+  }
+}
+
 test "a portion reads back as it's written" (top: u16, extra: u16) {
   portion = Fraction(Int(top) + 1, Int(top) + 1 + extra)
   expect parse_portion(portion.text()) == portion
@@ -45,6 +57,7 @@ test "fractions stay exact far beyond 64 bits" {
 }
 
 expect Fraction(0, 7).text() == "0"
+expect Fraction(1, 6).plus(Fraction(1, 3)) == Fraction(1, 2)
 expect Fraction(1, 6).distance(Fraction(1, 4)) == Fraction(1, 12)
 expect Fraction(1, 4).distance(Fraction(1, 6)) == Fraction(1, 12)
 
