@@ -1,9 +1,10 @@
 // What's wrong with something that the family is about to enter or open, in words for them.
 import time { Date }
 import unicode
+import ./bequests
 import ./chronicle
 import ./edits
-import ./family { Family, Id, Person, Tie }
+import ./family { Bequest, Family, Id, Person, Tie }
 import ./history
 import ./ranch { Ranch, Transfer }
 import ./wording
@@ -81,21 +82,45 @@ pub fn person_problem(family: Family, id: Id?, person: Person) -> Text? {
     if id is not none and death.left_to == id {
       return "{person.name}’s estate can’t be left to {person.name}."
     }
+
+    if will_problem(family, id, person.name, death.bequests) is some(problem) { return problem }
   }
 
   line_problem(family, id, person)
 }
 
 // They have a name of their own, didn't die before being born or leave their estate to themselves,
-// and come between their ancestors and their descendants.
+// have a will that can be carried out, and come between their ancestors and their descendants.
 pub spec fn fits_in(family: Family, id: Id?, person: Person) -> Bool {
   not unicode.trim(person.name).is_empty()
     and (if person.death is some(death) and person.born is some(born) { born <= death.date })
     and (if person.death?.left_to is some(heir) { id != heir })
+    and (if person.death is some(death) { is_sensible_will(id, death.bequests) })
     and fits_in_line(family, id, person)
     and every other_id, other in family.people {
       id == other_id or unicode.name_key(other.name) != unicode.name_key(person.name)
     }
+}
+
+fn will_problem(family: Family, id: Id?, name: Str, will: [Bequest]) -> Text? {
+  claim (result is none) == is_sensible_will(id, will)
+
+  for i, bequest in will {
+    if id == bequest.to { return "{name} can’t leave a bequest to {name}." }
+    if will[..i].any(earlier => earlier.to == bequest.to) {
+      return "{name} can’t leave two bequests to {family.name(bequest.to)}."
+    }
+  }
+
+  if not bequests.are_too_much(will) { return none }
+  "{name}’s bequests total {bequests.total(will).text()}, which is more than the whole estate."
+}
+
+// None is to the deceased, no two are to one person, and they total no more than the whole estate.
+spec fn is_sensible_will(id: Id?, will: [Bequest]) -> Bool {
+  bequests.total_numerator(will) <= bequests.total_denominator(will) and every i, bequest in will {
+    id != bequest.to and every earlier in 0..i { will[earlier].to != bequest.to }
+  }
 }
 
 fn is_unnamed(name: Str) -> Bool { unicode.trim(name).is_empty() }

@@ -1,7 +1,7 @@
 import json
 import ./example
 import ./family { Death }
-import ./helpers { day, gift, person }
+import ./helpers { bequest, day, gift, person }
 import ./outline
 
 const silveira = example.silveira_ranch()
@@ -67,12 +67,27 @@ test "a file may have a life of one day, or a gift that's no longer possible" {
   expect problem_with([person("Al", died: 1990), person("Bo")], [gift(2000, 0, 1, "1/2")]) is none
 }
 
+fn problem_with_will(will: [Bequest]) -> Text? {
+  problem_with([person("Ida", died: 2000, bequests: will), person("Jo"), person("Kit")])
+}
+
+test "a will is refused for a bequest to the deceased, two to one person, or too much in all" {
+  expect problem_with_will([bequest(1, "1/3"), bequest(2, "2/3")]) is none
+  expect problem_with_will([bequest(1, "1/3"), bequest(0, "1/3")])
+    == "Ida can’t leave a bequest to Ida."
+  expect problem_with_will([bequest(1, "1/9"), bequest(2, "1/9"), bequest(1, "1/5")])
+    == "Ida can’t leave two bequests to Jo."
+  expect problem_with_will([bequest(1, "1/2"), bequest(2, "2/3", only_if_survives: true)])
+    == "Ida’s bequests total 7/6, which is more than the whole estate."
+}
+
 type Few = Int where 0 <= it <= 5
 
 type Edit =
   | add(name: Few, parent: Few, born: Few?)
   | change(id: Few, name: Few, parent: Few, born: Few?)
   | die(id: Few, year: Few, left_to: Few?)
+  | bequeath(id: Few, to: Few, size: Few)
   | remove(id: Few)
 
 // Returns the ranch after an edit, or none if its form wouldn't allow it.
@@ -103,6 +118,16 @@ fn through_form(entered: Ranch, edit_made: Edit) -> Ranch? {
         left_to: left_to.map(it => Size(it % count)),
       }
 
+      if person_problem(people, id, Person { ..people.people[id], death }) is not none {
+        return none
+      }
+
+      edits.set_death(entered, id, death)
+    }
+    :bequeath(pick, to, size) => {
+      id = pick % count
+      var death = people.people[id].death else Death { date: day(1910), method: :by_branch }
+      death.bequests.push(bequest(to % count, "1/{size + 1}"))
       if person_problem(people, id, Person { ..people.people[id], death }) is not none {
         return none
       }

@@ -1,6 +1,6 @@
 // The changes that the family can make. Each returns a new ranch, so that the old one can be undone
 // to.
-import ./family { Death, Family, Id, Person, Tie, first_owner }
+import ./family { Bequest, Death, Family, Id, Person, Tie, first_owner }
 import ./outline
 import ./ranch { Ranch, Transfer }
 
@@ -35,7 +35,7 @@ pub fn why_needed(ranch: Ranch, id: Id) -> Text? {
   claim (result is not none)
     == (id == first_owner
       or (any person in ranch.family.people {
-        person.listed_under() == id or person.death?.left_to == id
+        person.listed_under() == id or person.death?.left_to == id or person.has_bequest_to(id)
       })
       or any transfer in ranch.transfers { transfer.from == id or transfer.to == id })
 
@@ -47,6 +47,10 @@ pub fn why_needed(ranch: Ranch, id: Id) -> Text? {
 
   if ranch.transfers.any(transfer => transfer.from == id or transfer.to == id) {
     return "To remove {name}, first delete their gifts and sales."
+  }
+
+  if ranch.family.people.first_where(person => person.has_bequest_to(id)) is some(giver) {
+    return "To remove {name}, first take {giver.name}’s bequest to them out of the will."
   }
 
   leaver = try ranch.family.people.first_where(person => person.death?.left_to == id)
@@ -92,8 +96,12 @@ fn renumbered_person(person: Person, order: [Id]) -> Person {
     :spouse_of(partner) => :spouse_of(new_id(partner, order))
   }
 
-  death =
-    person.death.map(it => Death { ..it, left_to: it.left_to.map(heir => new_id(heir, order)) })
+  death = person.death.map(it => Death {
+    ..it,
+    left_to: it.left_to.map(heir => new_id(heir, order)),
+    bequests: it.bequests.map(bequest => Bequest { ..bequest, to: new_id(bequest.to, order) }),
+  })
+
   Person { ..person, tie, death }
 }
 

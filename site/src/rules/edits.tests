@@ -12,7 +12,10 @@ fn facts(of: Ranch) -> List<Text> {
     tie = if person.tie is :spouse_of(_) { "as a spouse" } else { "" }
     born = person.born.map(date => "{date}") else ""
     died = person.death.map(it => "{it.date} {it.method.name}") else ""
-    "{person.name} under {above}, {tie} born {born}, died {died}, left to {heir}."
+    will = (person.death?.bequests else []).map(
+      it => "{it.portion.text()} to {people.name(it.to)} {it.only_if_survives}"
+    )
+    "{person.name} under {above}, {tie} born {born}, died {died}, left {will.join(", ")} and the rest to {heir}."
   })
 
   // A transfer's position settles its place within a day.
@@ -35,7 +38,7 @@ fn final_shares(of: Ranch) -> List<Text> {
 }
 
 test "removing someone changes nothing about anyone else" (seed: u64) {
-  entered = random_ranch(seed)
+  entered = random_ranch(seed, has_wills: each(false, true))
   for id, person in entered.family.people {
     if why_needed(entered, id) is not none { continue }
     expect facts(remove_person(entered, id)) == facts_without(entered, person.name)
@@ -43,7 +46,7 @@ test "removing someone changes nothing about anyone else" (seed: u64) {
 }
 
 test "moving someone changes nothing but who they're under" (seed: u64, pick: u8) {
-  entered = random_ranch(seed)
+  entered = random_ranch(seed, has_wills: each(false, true))
   id = 1 + Int(pick) % (entered.family.size() - 1)
   person = entered.family.people[id]
   for parent in entered.family.everyone() {
@@ -75,6 +78,19 @@ test "someone that anything depends on can't be removed" {
     == "To remove Rosa, first move or remove the people listed under them."
   expect why_needed(silveira, 19) == "To remove Valley Hullers, first delete their gifts and sales."
   expect why_needed(silveira, 6) is none
+}
+
+test "someone who's named in a bequest can't be removed, even if it lapsed" {
+  people = [
+    helpers.person("Ida", died: 2000, bequests: [helpers.bequest(2, "1/3")]),
+    helpers.person("Jo"),
+    helpers.person("Kit", died: 1990),
+  ]
+
+  entered = Ranch { name: "Test", family: Family { people } }
+  expect why_needed(entered, 1) is none
+  expect why_needed(entered, 2)
+    == "To remove Kit, first take Ida’s bequest to them out of the will."
 }
 
 test "changing or deleting a transfer leaves the others in their order" {

@@ -1,6 +1,7 @@
 // Who is in the family, how they're related, and who was alive when.
 import json { Json }
 import time { Date }
+import ./fraction { Fraction }
 import ./shares { Shares }
 
 // A person's position in the family's list.
@@ -11,8 +12,13 @@ pub table Method | label: Str                    | meaning: Str {
   by_generation  | "Equally within a generation" | "The portions of those who have died are pooled, so cousins who inherit take the same."
 }
 
-// `left_to` names someone who takes the estate in place of the person's own descendants.
-pub data Death { date: Date, method: Method, left_to: Id? = none }
+// `portion` is of the whole estate, whatever the other bequests are.
+pub data Bequest { to: Id, portion: Fraction, only_if_survives: Bool = false }
+  where not portion.is_zero()
+
+// What the bequests leave is the rest. `left_to` names someone who takes that in place of the
+// person's own descendants.
+pub data Death { date: Date, method: Method, left_to: Id? = none, bequests: List<Bequest> = [] }
 
 pub type Tie = unrelated | child_of(Id) | spouse_of(Id)
 
@@ -31,6 +37,7 @@ fn is_well_formed(people: [Person]) -> Bool {
   people.size > 0 and every id, person in people {
     (person.listed_under() is not some(above) or above < id)
       and (person.death?.left_to is not some(heir) or heir < people.size)
+      and (person.death is not some(death) or death.bequests.all(it => it.to < people.size))
   }
 }
 
@@ -49,6 +56,12 @@ pub fn Person.listed_under(self) -> Id? {
 }
 
 pub fn Person.has_died_by(self, day: Date) -> Bool { @death is some(death) and death.date <= day }
+
+pub fn Person.has_bequest_to(self, id: Id) -> Bool {
+  claim result == (@death is some(death) and any bequest in death.bequests { bequest.to == id })
+
+  @death is some(death) and death.bequests.any(bequest => bequest.to == id)
+}
 
 pub fn Family.size(self) -> Size { @people.size }
 pub fn Family.name(self, person: Id) -> Text { @people[person].name }

@@ -1,5 +1,5 @@
 import time { Date }
-import ./family { Death, Family, Id, Method, Person, Tie }
+import ./family { Bequest, Death, Family, Id, Method, Person, Tie }
 import ./fraction { parse_portion }
 import ./ranch { Basis, Transfer }
 import ./shares { Shares }
@@ -13,12 +13,13 @@ pub fn person(
   died: Int? = none,
   method: Method = :by_branch,
   left_to: Id? = none,
+  bequests: [Bequest] = [],
 ) -> Person {
   Person {
     name,
     tie: if parent is some(id) { Tie.child_of(id) } else { Tie.unrelated },
     born: born.map(year => day(year)),
-    death: died.map(year => Death { date: day(year), method, left_to }),
+    death: died.map(year => Death { date: day(year), method, left_to, bequests }),
   }
 }
 
@@ -67,5 +68,13 @@ pub fn gift(year: Int, from: Id, to: Id, portion: Str, basis: Basis = :ranch) ->
     to,
     portion: parse_portion(portion) else panic("that isn't a portion"),
     basis,
+  }
+}
+
+pub fn bequest(to: Id, portion: Str, only_if_survives: Bool = false) -> Bequest {
+  Bequest {
+    to,
+    portion: parse_portion(portion) else panic("that isn't a portion"),
+    only_if_survives,
   }
 }

@@ -1,13 +1,13 @@
 // Builds a ranch from generated values. The years are few, so that events often fall on one day.
 import random
 import ./compare
-import ./family { Family, Id, Method, Person }
+import ./family { Bequest, Family, Id, Method, Person }
 import ./fraction { Fraction }
 import ./helpers { day, person }
 import ./history
 import ./ranch { Basis, Ranch, Transfer }
 
-pub fn random_ranch(seed: u64) -> Ranch {
+pub fn random_ranch(seed: u64, has_wills: Bool = false) -> Ranch {
   var rng = random.new(seed)
   count = 2 + rng.below(13)
 
@@ -43,6 +43,8 @@ pub fn random_ranch(seed: u64) -> Ranch {
     })
   }
 
+  if has_wills { add_wills(edit people, edit rng) }
+
   Ranch { name: "Random", family: Family { people }, transfers }
 }
 
@@ -60,6 +62,24 @@ fn add_uneven_lines(edit people: List<Person>, edit rng: random.Rng) {
       )
     )
     if is_parent { parents.push(id) }
+  }
+}
+
+// The portions often total just one. A few wills have a mistake that a saved ranch could have.
+fn add_wills(edit people: List<Person>, edit rng: random.Rng) {
+  count = people.size
+  for edit one in people {
+    if edit one.death is some(death) {
+      for _ in 0..rng.below(4) {
+        death.bequests.push(Bequest {
+          to: rng.below(count),
+          portion: [
+            Fraction(1, 2), Fraction(1, 3), Fraction(1, 6), Fraction(2, 7), Fraction(1, 2),
+          ][rng.below(5)],
+          only_if_survives: rng.below(3) == 0,
+        })
+      }
+    }
   }
 }
 
