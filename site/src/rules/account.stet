@@ -75,7 +75,10 @@ fn holding(family: Family, step: Step, holder: Id) -> Factor {
 fn estate_entry(family: Family, step: Step, deceased: Id, person: Id) -> Entry? {
   if person == deceased { return own_death_entry(family, step, person) }
 
-  :divided(division) = step.outcome else return none
+  :divided(settled) = step.outcome else return none
+  if step.leaves_unresolved() { return none }
+
+  division = settled.total
   death = family.people[deceased].death else panic("only a death has a step")
   if not division.has_any(person) {
     return passed_through_entry(family, step, deceased, death, division, person)
@@ -95,14 +98,14 @@ fn estate_entry(family: Family, step: Step, deceased: Id, person: Id) -> Entry? 
 fn own_death_entry(family: Family, step: Step, person: Id) -> Entry? {
   death = family.people[person].death else panic("only a death has a step")
   match step.outcome {
-    :divided(division) => entry(
+    :divided(_) if step.leaves_unresolved() =>
+      entry(step, person, "Died with no heir", detail: wording.no_heir(family, person, death))
+    :divided(settled) => entry(
       step,
       person,
-      "Estate passed to {wording.names(family, division.holders())}",
-      detail: how(death, division),
+      "Estate passed to {wording.names(family, settled.total.holders())}",
+      detail: how(death, settled.total),
     )
-    :no_heir =>
-      entry(step, person, "Died with no heir", detail: wording.no_heir(family, person, death))
     else => none
   }
 }

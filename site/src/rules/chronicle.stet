@@ -29,7 +29,7 @@ pub fn report(ranch: Ranch, step: Step) -> Report {
 
   status: Status = match step.outcome {
     :refused(_) => :not_counted
-    :no_heir => :unresolved
+    :divided(_) if step.leaves_unresolved() => :unresolved
     else => :settled
   }
 
@@ -59,7 +59,7 @@ fn describe_death(family: Family, step: Step, deceased: Id) -> (Text, Text) {
 
   held = step.before.of(deceased)
   headline = "{name} died, holding {if held.is_one() { "the whole ranch" } else { held.text() }}"
-  if step.outcome is :no_heir { return (headline, wording.no_heir(family, deceased, death)) }
+  if step.leaves_unresolved() { return (headline, wording.no_heir(family, deceased, death)) }
 
   method = death.method.label.lower_ascii()
   heir = death.left_to else return (headline, "To {name}’s descendants, {method}.")

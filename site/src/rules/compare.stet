@@ -46,8 +46,8 @@ fn read_as(ranch: Ranch, reading: Reading) -> Ranch {
   }
 }
 
-// Every estate divides by that method. The people, dates, named heirs, gifts and sales are the
-// same.
+// Every estate divides by that method. The people, dates, named heirs, bequests, gifts and sales
+// are the same.
 spec fn differs_only_in_method(entered: Ranch, reread: Ranch, method: Method) -> Bool {
   reread.transfers == entered.transfers
     and reread.family.size() == entered.family.size()
@@ -71,7 +71,7 @@ fn with_method(ranch: Ranch, method: Method) -> Ranch {
   Ranch { ..ranch, family: Family { people } }
 }
 
-// What one heir takes from an estate by each method, as fractions of the whole ranch.
+// All that one heir takes from an estate by each method, as fractions of the whole ranch.
 pub data Stake { heir: Id, by_branch: Fraction, by_generation: Fraction }
 
 pub fn Stake.under(self, method: Method) -> Fraction {
@@ -91,10 +91,8 @@ fn fork_at(family: Family, step: Step) -> Fork? {
 
   death = family.people[deceased].death else panic("only a death has a step")
   held = step.before.of(deceased)
-  branches = estates.heirs(family, deceased, Death { ..death, method: :by_branch })
-    else panic("both methods have the same heirs")
-  generations = estates.heirs(family, deceased, Death { ..death, method: :by_generation })
-    else panic("both methods have the same heirs")
+  branches = estates.settle(family, deceased, Death { ..death, method: :by_branch }).total
+  generations = estates.settle(family, deceased, Death { ..death, method: :by_generation }).total
   stakes = stakes_in(family, held, branches, generations)
   if stakes.is_empty() { none } else { Fork { deceased, death, held, stakes } }
 }

@@ -24,7 +24,7 @@ test "a gift that only one method allows isn't counted under the other" {
 }
 
 test "with no forks, every reading gives the same shares" (seed: u64) {
-  entered = random_ranch(seed)
+  entered = random_ranch(seed, has_wills: each(false, true))
   if not forks(entered.family, history.replay(entered), day(99)).is_empty() { return }
 
   held = Reading.all.map(it => helpers.listed(scenario(entered, it, day(99)).shares))
@@ -32,7 +32,7 @@ test "with no forks, every reading gives the same shares" (seed: u64) {
 }
 
 test "a fork's stakes are what choosing each method would hand down" (seed: u64) {
-  entered = random_ranch(seed)
+  entered = random_ranch(seed, has_wills: each(false, true))
   for fork in forks(entered.family, history.replay(entered), day(99)) {
     for method in Method.all {
       chosen = edits.set_death(entered, fork.deceased, Death { ..fork.death, method })

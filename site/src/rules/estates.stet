@@ -1,23 +1,46 @@
 // What a death does to the shares.
 import time { Date }
+import ./bequests
 import ./by_branch
 import ./by_generation
-import ./family { Death, Family, Id }
-import ./shares { Shares, is_handover }
+import ./family { Bequest, Death, Family, Id }
+import ./shares { Lot, Shares, is_apportioned, is_handover }
 
-// Returns how the estate is divided, or none if there's nobody to take it.
-pub fn heirs(family: Family, deceased: Id, death: Death) -> Shares? {
+// There's a lot for each bequest that's taken, and `total` is all that each person takes of the
+// estate. If the rest has no heir, its taker is the deceased, and the page shows it as unresolved.
+pub data Settlement { bequeathed: List<Lot>, lapsed: List<Bequest>, rest: Lot, total: Shares }
+
+pub fn settle(family: Family, deceased: Id, death: Death) -> Settlement {
+  require deceased < family.size() and family.people[deceased].has_died_by(death.date)
   require line_head(deceased, death) < family.size()
-  claim (result is none) == not family.has_surviving_line(line_head(deceased, death), death.date)
-  claim if result is some(division) { is_division(family, deceased, death, division) }
+  require every bequest in death.bequests { bequest.to < family.size() }
+  claim is_settlement(family, deceased, death, result)
 
-  // An estate that's left to someone who's living is all theirs, and none of it is their
-  // children's.
-  claim if death.left_to is some(heir) and family.is_living(heir, death.date) {
-    result is some(division) and division.part(heir) == division.whole.value()
-  }
+  (taken, lapsed) = bequests.sort_out(family, death)
+  bequeathed = taken.map(bequest => Lot {
+    head: bequest.to,
+    portion: bequest.portion,
+    takers: heirs(family, bequest.to, death) else panic("it would have lapsed"),
+  })
 
   head = line_head(deceased, death)
+  takers = heirs(family, head, death) else Shares.sole(family.size(), deceased)
+  (total, portion) = Shares.apportioned(bequeathed, takers)
+  Settlement { bequeathed, lapsed, rest: Lot { head, portion, takers }, total }
+}
+
+// Returns how a lot that's left to the head's line is divided, or none if there's nobody to take
+// it.
+pub fn heirs(family: Family, head: Id, death: Death) -> Shares? {
+  require head < family.size()
+  claim (result is none) == not family.has_surviving_line(head, death.date)
+  claim if result is some(division) { is_division(family, head, death, division) }
+
+  // What's left to someone who's living is all theirs, and none of it is their children's.
+  claim if family.is_living(head, death.date) {
+    result is some(division) and division.part(head) == division.whole.value()
+  }
+
   if not family.line_survives(head, death.date) { return none }
 
   division = match death.method {
@@ -29,7 +52,7 @@ pub fn heirs(family: Family, deceased: Id, death: Death) -> Shares? {
   division
 }
 
-// An estate goes to one person's line. That's the deceased's own, unless it was left to someone.
+// The rest goes to one person's line. That's the deceased's own, unless it was left to someone.
 pub fn line_head(deceased: Id, death: Death) -> Id {
   claim if death.left_to is none { result == deceased } else { death.left_to == result }
 
@@ -42,8 +65,26 @@ pub fn within_reach(family: Family, deceased: Id, death: Death) -> List<Id> {
   family.everyone().filter(id => id != deceased and family.reaches(head, id, death.date))
 }
 
-pub spec fn is_division(family: Family, deceased: Id, death: Death, division: Shares) -> Bool {
-  head = line_head(deceased, death)
+pub spec fn is_settlement(family: Family, deceased: Id, death: Death, settled: Settlement) -> Bool {
+  taken = death.bequests.filter(bequest => bequests.is_taken(family, death, bequest))
+  (rest, total) = (settled.rest, settled.total)
+  settled.lapsed == death.bequests.filter(bequest => not bequests.is_taken(family, death, bequest))
+    and settled.bequeathed.size == taken.size
+    and (every i, lot in settled.bequeathed {
+      lot.head == taken[i].to
+        and lot.portion == taken[i].portion
+        and is_division(family, lot.head, death, lot.takers)
+    })
+    and rest.head == line_head(deceased, death)
+    and (if family.has_surviving_line(rest.head, death.date) {
+      is_division(family, rest.head, death, rest.takers)
+    } else {
+      rest.takers.part(deceased) == rest.takers.whole.value()
+    })
+    and is_apportioned(total, settled.bequeathed, rest.portion, rest.takers)
+}
+
+pub spec fn is_division(family: Family, head: Id, death: Death, division: Shares) -> Bool {
   division.parts.size == family.size()
     and family.goes_to_living_line(division, head, death.date)
     and family.goes_to_heirs(division, head, death.date)
@@ -54,7 +95,7 @@ pub spec fn is_division(family: Family, deceased: Id, death: Death, division: Sh
     }
 }
 
-// All that the deceased held goes to the heirs.
+// All that the deceased held is divided.
 pub fn distribute(before: Shares, deceased: Id, division: Shares) -> Shares {
   require deceased < before.parts.size and division.parts.size == before.parts.size
   claim is_handover(before, result, deceased, before.part(deceased), division)

@@ -28,7 +28,8 @@ pub data Person { name: Text, tie: Tie = :unrelated, born: Date? = none, death: 
 pub const first_owner: Id = 0
 
 pub data Family { people: List<Person> }
-  where is_well_formed(people) and has_distinct_names(people), "isn't a family outline"
+  where is_well_formed(people) and has_distinct_names(people) and has_everyone_in_wills(people),
+    "isn't a family outline"
 
 pub Family is Json
 
@@ -37,7 +38,6 @@ fn is_well_formed(people: [Person]) -> Bool {
   people.size > 0 and every id, person in people {
     (person.listed_under() is not some(above) or above < id)
       and (person.death?.left_to is not some(heir) or heir < people.size)
-      and (person.death is not some(death) or death.bequests.all(it => it.to < people.size))
   }
 }
 
@@ -46,6 +46,12 @@ fn has_distinct_names(people: [Person]) -> Bool {
   every later in 0..people.size {
     every earlier in 0..later { people[earlier].name != people[later].name }
   }
+}
+
+fn has_everyone_in_wills(people: [Person]) -> Bool {
+  people.all(
+    person => person.death is not some(death) or death.bequests.all(it => it.to < people.size)
+  )
 }
 
 pub fn Person.listed_under(self) -> Id? {

@@ -61,7 +61,7 @@ fn greatest_common_divisor(first: Nat, second: Nat) -> Nat {
   larger
 }
 
-fn divide(number: Nat, divisor: Nat) -> Nat {
+pub fn divide(number: Nat, divisor: Nat) -> Nat {
   (number.div_rem(divisor) else panic("a denominator is never zero")).quotient
 }
 

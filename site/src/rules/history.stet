@@ -1,6 +1,6 @@
 // Follows the shares from the first owner through every gift, sale and death, in order.
 import time { Date }
-import ./estates
+import ./estates { Settlement }
 import ./family { Id, first_owner }
 import ./ranch { Ranch }
 import ./shares { Shares, is_handover }
@@ -13,15 +13,14 @@ pub type Event = transfer(Size) | death(Id)
 
 pub data Dated { date: Date, event: Event }
 
-pub type Outcome =
-  | carried_out
-  | refused(Refusal)
-  | divided(Shares)
-  // The share stays under the dead person's name, and the page shows it as unresolved.
-  | no_heir
-  | nothing_held
+pub type Outcome = carried_out | refused(Refusal) | divided(Settlement) | nothing_held
 
 pub data Step { date: Date, event: Event, outcome: Outcome, before: Shares, after: Shares }
+
+// A rest that has no heir stays under the dead person's name.
+pub fn Step.leaves_unresolved(self) -> Bool {
+  @event is :death(deceased) and @outcome is :divided(settled) and settled.total.has_any(deceased)
+}
 
 pub fn opening_shares(ranch: Ranch) -> Shares { Shares.sole(ranch.family.size(), first_owner) }
 
@@ -101,8 +100,8 @@ pub proof fn the_dead_hold_what_had_no_heir(
   require is_history(ranch, steps) and is_end_of_day(ranch, steps, day, shares)
   claim every step in steps {
     if step.date <= day and step.event is :death(id) {
-      if step.outcome is :no_heir {
-        is_same_share(step.before, shares, id) and shares.part(id) > 0
+      if step.leaves_unresolved() {
+        is_same_share(step.after, shares, id) and shares.part(id) > 0
       } else {
         shares.part(id) == 0
       }
@@ -215,8 +214,8 @@ fn settle_estate(ranch: Ranch, deceased: Id, before: Shares) -> (Outcome, Shares
   if not before.has_any(deceased) { return (:nothing_held, before) }
 
   death = ranch.family.people[deceased].death else panic("only a death is scheduled")
-  division = estates.heirs(ranch.family, deceased, death) else return (:no_heir, before)
-  (:divided(division), estates.distribute(before, deceased, division))
+  settled = estates.settle(ranch.family, deceased, death)
+  (:divided(settled), estates.distribute(before, deceased, settled.total))
 }
 
 spec fn is_entered(ranch: Ranch, date: Date, event: Event) -> Bool {
@@ -226,8 +225,8 @@ spec fn is_entered(ranch: Ranch, date: Date, event: Event) -> Bool {
   }
 }
 
-// A transfer is carried out just when it's allowed, and an estate is divided just when it has an
-// heir. Otherwise nothing changes.
+// A transfer is carried out just when it's allowed, and an estate is divided just when there's
+// something in it. Otherwise nothing changes.
 pub spec fn keeps_rules(ranch: Ranch, step: Step) -> Bool {
   (before, after, people) = (step.before, step.after, ranch.family)
   match step.event {
@@ -242,13 +241,10 @@ pub spec fn keeps_rules(ranch: Ranch, step: Step) -> Bool {
     :death(id) => {
       death = people.people.get(id)?.death else return false
       if before.part(id) == 0 { return step.outcome is :nothing_held and after == before }
-      if not people.has_surviving_line(estates.line_head(id, death), death.date) {
-        return step.outcome is :no_heir and after == before
-      }
 
-      step.outcome is :divided(division)
-        and estates.is_division(people, id, death, division)
-        and is_handover(before, after, id, before.part(id), division)
+      step.outcome is :divided(settled)
+        and estates.is_settlement(people, id, death, settled)
+        and is_handover(before, after, id, before.part(id), settled.total)
     }
   }
 }

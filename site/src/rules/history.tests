@@ -1,5 +1,7 @@
+import random
 import ./family { Family, Method, Person }
-import ./helpers { day, gift, listed, person }
+import ./helpers { bequest, day, gift, listed, person }
+import ./random_ranch
 import ./ranch { Transfer }
 
 fn ranch_of(people: List<Person>, entered: List<Transfer> = []) -> Ranch {
@@ -45,7 +47,7 @@ test "someone who dies on the same day doesn't inherit, whoever is listed first"
 
 test "a share with no heir stays unresolved, even once there's a child" {
   people = [person("Ana", died: 2000), person("Born later", parent: 0, born: 2001)]
-  expect replay(ranch_of(people)).map(step => step.outcome) == [:no_heir]
+  expect replay(ranch_of(people)).map(step => step.leaves_unresolved()) == [true]
   expect held_in(2010, ranch_of(people)) == ["1", "0"]
 }
 
@@ -72,4 +74,65 @@ test "an estate left to someone who's living stops with them, by either method" 
 
     expect held_in(2000, ranch_of(people)) == ["0", "0", "1", "0"]
   }
+}
+
+test "every bequest is a portion of what the day's gifts left, and isn't charged against the rest" {
+  will = [bequest(1, "1/3"), bequest(3, "1/3")]
+  for entered in [will.list(), will.reversed()] {
+    people = [
+      person("Ida", died: 2000, bequests: entered),
+      person("Walt"),
+      person("Al", parent: 0),
+      person("Bo", parent: 0),
+    ]
+
+    expect held_in(2000, ranch_of(people)) == ["0", "1/3", "1/6", "1/2"]
+    expect held_in(2000, ranch_of(people, [gift(2000, 0, 2, "1/4")])) == ["0", "1/4", "3/8", "3/8"]
+  }
+}
+
+test "a bequest passes through someone who has died, unless they had to survive" {
+  (died, only_if_survives, held) =
+    each((2001, true, "0 2/3 1/3 0"), (2000, true, "0 1 0 0"), (2000, false, "0 2/3 0 1/3"))
+  people = [
+    person("Ida", died: 2000, bequests: [bequest(2, "1/3", only_if_survives: only_if_survives)]),
+    person("Al", parent: 0),
+    person("Jo", died: died),
+    person("Jo's child", parent: 2),
+  ]
+
+  expect held_in(2000, ranch_of(people)).join(" ") == held
+}
+
+test "only a rest that has no heir is unresolved, and a lapsed bequest joins it" {
+  (portion, born, held) =
+    each(("1/4", 1950, "1/4 1/2 1/4"), ("1/2", 1950, "0 1/2 1/2"), ("1/2", 2001, "1/2 1/2 0"))
+  people = [
+    person("Ida", died: 2000, bequests: [bequest(1, "1/2"), bequest(2, portion)]),
+    person("Jo"),
+    person("Kit", born: born),
+  ]
+
+  expect held_in(2010, ranch_of(people)).join(" ") == held
+}
+
+test "if a saved will's bequests total more than the estate, none of them counts" {
+  people = [
+    person("Ida", died: 2000, bequests: [bequest(1, "1/2"), bequest(2, "2/3")]),
+    person("Jo"),
+    person("Kit"),
+    person("Al", parent: 0),
+  ]
+
+  expect held_in(2000, ranch_of(people)) == ["0", "0", "0", "1"]
+}
+
+test "the order of a will's bequests changes nobody's share" (seed: u64) {
+  entered = random_ranch.random_ranch(seed, has_wills: true)
+  var people = copy entered.family.people, rng = random.new(seed)
+  for edit one in people {
+    if edit one.death is some(death) { rng.shuffle(edit death.bequests) }
+  }
+
+  expect held_in(99, ranch_of(people, entered.transfers)) == held_in(99, entered)
 }

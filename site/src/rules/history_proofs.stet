@@ -2,8 +2,8 @@
 part of history
 
 spec fn is_as_left(death: Step, shares: Shares, deceased: Id) -> Bool {
-  if death.outcome is :no_heir {
-    is_same_share(death.before, shares, deceased) and shares.part(deceased) > 0
+  if death.leaves_unresolved() {
+    is_same_share(death.after, shares, deceased) and shares.part(deceased) > 0
   } else {
     shares.part(deceased) == 0
   }

@@ -58,7 +58,7 @@ pub proof fn just_what_had_no_heir_is_unresolved(
   require history.is_history(ranch, steps) and history.is_end_of_day(ranch, steps, day, shares)
   claim every id in 0..ranch.family.size() {
     unresolved(ranch.family, shares, day).has(id) == any step in steps {
-      step.event == :death(id) and step.date <= day and step.outcome is :no_heir
+      step.event == :death(id) and step.date <= day and step.leaves_unresolved()
     }
   }
 

@@ -87,10 +87,31 @@ fn live_through(entered: Ranch, edit held: List<Fraction>, year: Int) {
   // The real rules go the other way, so this also shows that the order doesn't matter.
   for id, person in reverse people {
     death = person.death else continue
-    head = death.left_to else id
-    if death.date.year != year or not survives(people, head, year) { continue }
-    estate = replace(edit held[id], Fraction(0, 1))
-    hand_down(people, edit held, [head], estate, death)
+    if death.date.year == year { carry_out_will(people, edit held, id, death) }
+  }
+}
+
+fn carry_out_will(people: [Person], edit held: List<Fraction>, id: Id, death: Death) {
+  year = death.date.year
+  var promised = Fraction(0, 1)
+  for bequest in death.bequests { promised = plus(promised, bequest.portion) }
+
+  estate = replace(edit held[id], Fraction(0, 1))
+  var rest = copy estate
+  for bequest in death.bequests {
+    if promised.compare(Fraction(1, 1)) > 0 or not survives(people, bequest.to, year) { continue }
+    if bequest.only_if_survives and is_dead(people[bequest.to], year) { continue }
+
+    amount = estate.times(bequest.portion)
+    hand_down(people, edit held, [bequest.to], amount, death)
+    rest = rest.distance(amount)
+  }
+
+  head = death.left_to else id
+  if survives(people, head, year) {
+    hand_down(people, edit held, [head], rest, death)
+  } else {
+    held[id] = rest
   }
 }
 
@@ -105,14 +126,14 @@ fn expect_agreement(entered: Ranch) {
 }
 
 test "every year's holdings match the plain version" (seed: u64) {
-  expect_agreement(random_ranch(seed))
+  expect_agreement(random_ranch(seed, has_wills: each(false, true)))
 }
 
-test "the dead hold nothing, unless their estate had no heir" (seed: u64) {
-  entered = random_ranch(seed)
+test "the dead hold nothing, unless the rest of their estate had no heir" (seed: u64) {
+  entered = random_ranch(seed, has_wills: each(false, true))
   steps = history.replay(entered)
   last = history.shares_on(entered, steps, day(9999))
   for step in steps {
-    if step.event is :death(id) { expect last.has_any(id) == (step.outcome == :no_heir) }
+    if step.event is :death(id) { expect last.has_any(id) == step.leaves_unresolved() }
   }
 }

@@ -77,11 +77,11 @@ fn about_step(ranch: Ranch, step: Step) -> List<Question> {
 }
 
 fn about_no_heir(family: Family, step: Step, deceased: Id, death: Death) -> Question? {
-  if step.outcome is not :no_heir { return none }
+  if not step.leaves_unresolved() { return none }
 
   Question {
     ask: "Who takes {family.name(deceased)}’s share?",
-    because: "{wording.no_heir(family, deceased, death)} So {wording.part_of_ranch(step.before.of(deceased))} has been unresolved since {step.date.year}.",
+    because: "{wording.no_heir(family, deceased, death)} So {wording.part_of_ranch(step.after.of(deceased))} has been unresolved since {step.date.year}.",
   }
 }
 

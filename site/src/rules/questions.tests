@@ -86,7 +86,7 @@ test "a close date is asked about just if that person would otherwise have inher
       if id == deceased { continue }
 
       living = with_life(people, id, death.date, none)
-      would_inherit = estates.heirs(living, deceased, death) is some(it) and it.has_any(id)
+      would_inherit = estates.settle(living, deceased, death).total.has_any(id)
       born_after = with_life(people, id, death.date.plus_days(1), none)
       died_too = with_life(people, id, none, death.date)
       expect mentions(about_unborn(born_after, deceased, death), other.name) == would_inherit
@@ -98,8 +98,8 @@ test "a close date is asked about just if that person would otherwise have inher
 test "an heir whose birth is moved to after the death is named in a question" (seed: u64) {
   entered = random_ranch(seed)
   for step in history.replay(entered) {
-    (:death(deceased), :divided(division)) = (step.event, step.outcome) else continue
-    for heir in division.holders() {
+    (:death(deceased), :divided(settled)) = (step.event, step.outcome) else continue
+    for heir in settled.total.holders().filter(id => id != deceased) {
       for days_late in [1, 300, 301, 22000] {
         people = with_life(entered.family, heir, step.date.plus_days(days_late), none)
         slipped = Ranch { ..entered, family: people }

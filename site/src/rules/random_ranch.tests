@@ -70,12 +70,15 @@ fn add_wills(edit people: List<Person>, edit rng: random.Rng) {
   count = people.size
   for edit one in people {
     if edit one.death is some(death) {
-      for _ in 0..rng.below(4) {
+      (size, are_equal) = (rng.below(4), rng.below(3) == 0)
+      for _ in 0..size {
         death.bequests.push(Bequest {
           to: rng.below(count),
-          portion: [
-            Fraction(1, 2), Fraction(1, 3), Fraction(1, 6), Fraction(2, 7), Fraction(1, 2),
-          ][rng.below(5)],
+          portion: if are_equal {
+            Fraction(1, size)
+          } else {
+            Fraction(1 + rng.below(2), 3 + rng.below(5))
+          },
           only_if_survives: rng.below(3) == 0,
         })
       }
@@ -93,4 +96,18 @@ test "the random ranches often have an estate where the method matters" {
   }
 
   expect with_forks >= 20
+}
+
+test "the random wills often have a lapse, no rest, or a rest that alone is unresolved" {
+  var lapses = 0, without_rest = 0, partly_unresolved = 0
+  for seed in 0..200 {
+    for step in history.replay(random_ranch(u64(seed), has_wills: true)) {
+      :divided(settled) = step.outcome else continue
+      if not settled.lapsed.is_empty() { lapses += 1 }
+      if settled.rest.portion.is_zero() { without_rest += 1 }
+      if step.leaves_unresolved() and not settled.bequeathed.is_empty() { partly_unresolved += 1 }
+    }
+  }
+
+  expect lapses >= 40 and without_rest >= 10 and partly_unresolved >= 20
 }

@@ -38,7 +38,7 @@ pub fn columns(ranch: Ranch, steps: [Step]) -> List<Column> {
     if step.outcome is :refused(_) | :nothing_held { continue }
 
     giver = source(ranch, step)
-    if step.outcome is :no_heir { unresolved.add(giver) }
+    if step.leaves_unresolved() { unresolved.add(giver) }
 
     earlier = copy laid_out[laid_out.size - 1].bands
     var bands = stack(step.after, order)

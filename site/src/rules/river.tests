@@ -17,7 +17,7 @@ test "there's a column for each event that moved a share or left one unresolved"
 }
 
 test "bands are to scale and apart, and ribbons fill each one at both ends" (seed: u64) {
-  entered = random_ranch(seed)
+  entered = random_ranch(seed, has_wills: each(false, true))
   laid_out = columns(entered, history.replay(entered))
   for i in 1..laid_out.size {
     column = laid_out[i]

@@ -1,7 +1,7 @@
 // One whole, such as the ranch or an estate, divided among the people in a family.
 import big { Nat }
 import ./counting { lists_once }
-import ./fraction { Fraction, nat }
+import ./fraction { Fraction, divide, nat }
 
 // The whole is cut into `whole` equal parts, and person i has `parts[i]` of them. Nothing is ever
 // rounded: to divide more finely, every part is cut again.
@@ -75,6 +75,72 @@ pub fn Shares.joined(self, other: Shares, size: Nat) -> Shares {
     parts: combine(@parts, other.whole, other.parts, size),
     whole: @whole.add(size).mul(other.whole),
   }
+}
+
+// A portion of one whole that's left to the head's line, and how they divide it.
+pub data Lot { head: Size, portion: Fraction, takers: Shares }
+
+// Gives each lot to its takers, and whatever that leaves to the others. It also returns how much
+// that is. The lots can't total more than one whole.
+pub fn Shares.apportioned(lots: [Lot], others: Shares) -> (Shares, Fraction) {
+  require every lot in lots { lot.takers.parts.size == others.parts.size }
+  claim is_apportioned(result.0, lots, result.1, others)
+
+  unit = common_multiple(lots.map(lot => lot.pieces()))
+  var parts = List.filled(others.parts.size, nat(0)), left = copy unit
+  for lot in lots {
+    times = divide(unit, lot.pieces()).mul(lot.portion.numerator)
+    parts = combine(parts, nat(1), lot.takers.parts, times.mul(others.whole))
+    left = left.checked_sub(times.mul(lot.takers.whole)) else panic("the lots are too much")
+  }
+
+  whole = unit.mul(others.whole)
+  (
+    Shares { parts: combine(parts, nat(1), others.parts, left), whole },
+    Fraction.reduced(left, unit),
+  )
+}
+
+// Each person has exactly their share of each lot's portion, and their share of the rest.
+pub spec fn is_apportioned(total: Shares, lots: [Lot], rest: Fraction, others: Shares) -> Bool {
+  whole = total.whole.value()
+  total.parts.size == others.parts.size
+    and (every lot in lots { whole % lot.pieces().value() == 0 })
+    and rest.is_lowest_form_of(whole - lots.sum(lot => lot.size_in(whole)), whole)
+    and every person in 0..total.parts.size {
+      (total.part(person) - lots.sum(lot => lot.part_in(whole, person))) * others.whole.value()
+        == (whole - lots.sum(lot => lot.size_in(whole))) * others.part(person)
+    }
+}
+
+// A whole has to be cut into a multiple of this, for each taker to have a whole number of parts.
+pub fn Lot.pieces(self) -> Nat {
+  claim result.value() == @portion.denominator.value() * @takers.whole.value()
+
+  @portion.denominator.mul(@takers.whole)
+}
+
+// These count the parts that one person has from the lot, and that it has in all.
+pub spec fn Lot.part_in(self, whole: Int, person: Int) -> Int {
+  whole / @pieces().value() * @portion.numerator.value() * @takers.part(person)
+}
+
+pub spec fn Lot.size_in(self, whole: Int) -> Int {
+  whole / @pieces().value() * @portion.numerator.value() * @takers.whole.value()
+}
+
+// This needn't be the least one, but equal portions don't make it any larger.
+fn common_multiple(numbers: [Nat]) -> Nat {
+  require every number in numbers { not number.is_zero() }
+  claim result.value() > 0 and every number in numbers { result.value() % number.value() == 0 }
+
+  var multiple = nat(1)
+  for number in numbers {
+    division = multiple.div_rem(number) else panic("it isn't zero")
+    if not division.remainder.is_zero() { multiple = multiple.mul(number) }
+  }
+
+  multiple
 }
 
 // Takes `amount` parts from the giver, and divides them as `takers` says. This is the only way that
