@@ -1,22 +1,25 @@
 // Tells what each event did, for the history and for a form's preview.
 import time { Date }
-import ./family { Family, Id }
+import ./estates { Settlement }
+import ./family { Bequest, Death, Family, Id }
 import ./fraction { Fraction }
 import ./history { Event, Step }
 import ./outline
 import ./ranch { Ranch, Transfer }
 import ./wording
 
-pub type Status = settled | unresolved | not_counted
+pub type Status = settled | unresolved | partly_unresolved | not_counted
 
 // This is a fraction of the whole ranch.
 pub data Gain { person: Id, share: Fraction }
 
+// If a death has bequests, `will` has a line for each of them and one for the rest.
 pub data Report {
   date: Date,
   event: Event,
   headline: Text,
   detail: Text,
+  will: List<Text>,
   status: Status,
   gains: List<Gain>,
 }
@@ -29,7 +32,11 @@ pub fn report(ranch: Ranch, step: Step) -> Report {
 
   status: Status = match step.outcome {
     :refused(_) => :not_counted
-    :divided(_) if step.leaves_unresolved() => :unresolved
+    :divided(settled) if step.leaves_unresolved() => if settled.bequeathed.is_empty() {
+      :unresolved
+    } else {
+      :partly_unresolved
+    }
     else => :settled
   }
 
@@ -38,6 +45,7 @@ pub fn report(ranch: Ranch, step: Step) -> Report {
     event: step.event,
     headline,
     detail,
+    will: will(ranch.family, step),
     status,
     gains: gains(ranch.family, step),
   }
@@ -59,13 +67,62 @@ fn describe_death(family: Family, step: Step, deceased: Id) -> (Text, Text) {
 
   held = step.before.of(deceased)
   headline = "{name} died, holding {if held.is_one() { "the whole ranch" } else { held.text() }}"
-  if step.leaves_unresolved() { return (headline, wording.no_heir(family, deceased, death)) }
+  (
+    headline,
+    if death.bequests.is_empty() { fate_of_rest(family, step, deceased, death) } else { "" },
+  )
+}
+
+fn fate_of_rest(family: Family, step: Step, deceased: Id, death: Death) -> Text {
+  if step.leaves_unresolved() { return wording.no_heir(family, deceased, death) }
 
   method = death.method.label.lower_ascii()
-  heir = death.left_to else return (headline, "To {name}’s descendants, {method}.")
-  if family.is_living(heir, death.date) { return (headline, "Left to {family.name(heir)}.") }
+  heir = death.left_to else return "To {family.name(deceased)}’s descendants, {method}."
+  if family.is_living(heir, death.date) { return "Left to {family.name(heir)}." }
 
-  (headline, "To the descendants of {family.name(heir)}, who had already died, {method}.")
+  "To the descendants of {family.name(heir)}, who had already died, {method}."
+}
+
+pub fn will(family: Family, step: Step) -> List<Text> {
+  :death(deceased) = step.event else return []
+  death = family.people[deceased].death else panic("only a death has a step")
+  if death.bequests.is_empty() { return [] }
+
+  :divided(settled) = step.outcome
+    else return death.bequests.map(it => "{terms(family, it)} There was nothing to take.")
+  lines = death.bequests.map(
+    it => "{terms(family, it)} {fate_of_bequest(family, deceased, death, settled, it)}"
+  )
+  if settled.rest.portion.is_zero() { return lines + ["The rest: nothing."] }
+
+  unresolved = if step.leaves_unresolved() { ", unresolved" } else { "" }
+  size = "{wording.part_of_estate(settled.rest.portion)}{unresolved}"
+  lines + ["The rest: {size}. {fate_of_rest(family, step, deceased, death)}"]
+}
+
+fn terms(family: Family, bequest: Bequest) -> Text {
+  condition = if bequest.only_if_survives { ", only if they survive" } else { "" }
+  "Bequest to {family.name(bequest.to)}{condition}: {wording.part_of_estate(bequest.portion)}."
+}
+
+fn fate_of_bequest(
+  family: Family,
+  deceased: Id,
+  death: Death,
+  settled: Settlement,
+  bequest: Bequest,
+) -> Text {
+  if settled.lapsed.has(bequest) {
+    return "It lapsed. {wording.lapse(family, deceased, death, bequest)}"
+  }
+
+  name = family.name(bequest.to)
+  if family.is_living(bequest.to, death.date) { return "{name} took it." }
+
+  lot = settled.bequeathed.first_where(it => it.head == bequest.to) else panic("it didn't lapse")
+  takers = outline.in_order(family).filter(id => lot.takers.has_any(id))
+  "{name} had already died, so it went to {wording.names(family, takers)}, "
+    + "{death.method.label.lower_ascii()}."
 }
 
 fn gains(family: Family, step: Step) -> List<Gain> {

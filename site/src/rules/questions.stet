@@ -101,7 +101,7 @@ fn about_spouse(family: Family, step: Step, deceased: Id) -> Question? {
 }
 
 fn about_same_day(family: Family, deceased: Id, death: Death) -> Question? {
-  others = estates.within_reach(family, deceased, death)
+  others = estates.within_reach(family, deceased, estates.line_head(deceased, death), death.date)
     .filter(id => family.people[id].death?.date == death.date)
   if others.is_empty() { return none }
 
@@ -121,10 +121,11 @@ fn about_unborn(family: Family, deceased: Id, death: Death) -> Question? {
     }
   }
 
-  children = estates.within_reach(family, deceased, death).filter(
-    id => family.people[id].born is some(born)
-      and 0 < born.day_number() - death.date.day_number() <= longest_pregnancy_days
-  )
+  children = estates.within_reach(family, deceased, estates.line_head(deceased, death), death.date)
+    .filter(
+      id => family.people[id].born is some(born)
+        and 0 < born.day_number() - death.date.day_number() <= longest_pregnancy_days
+    )
   if children.is_empty() { return none }
 
   Question {

@@ -1,8 +1,9 @@
 // Puts people and events into words.
 import time { Date }
 import zone
+import ./bequests
 import ./estates
-import ./family { Death, Family, Id }
+import ./family { Bequest, Death, Family, Id }
 import ./fraction { Fraction }
 import ./ranch { Transfer }
 import ./shares { Shares }
@@ -19,6 +20,10 @@ pub fn date(day: Date) -> Text { zone.format("%B %-d, %Y", day.start_of_day()) }
 
 pub fn part_of_ranch(share: Fraction) -> Text {
   if share.is_one() { "the whole ranch" } else { "{share.text()} of the ranch" }
+}
+
+pub fn part_of_estate(portion: Fraction) -> Text {
+  if portion.is_one() { "the whole estate" } else { "{portion.text()} of the estate" }
 }
 
 // Says why a gift or a sale can't have happened, given the shares just before it.
@@ -45,9 +50,33 @@ pub fn no_heir(family: Family, deceased: Id, death: Death) -> Text {
     none => "{family.name(deceased)} left no living descendants."
   }
 
-  unborn = estates.within_reach(family, deceased, death)
-    .filter(id => not family.is_born_by(id, death.date))
-  with_ancestors(reason, family, unborn)
+  with_ancestors(
+    reason,
+    family,
+    unborn_in(family, deceased, estates.line_head(deceased, death), death.date),
+  )
+}
+
+// Says why nobody takes a bequest.
+pub fn lapse(family: Family, deceased: Id, death: Death, bequest: Bequest) -> Text {
+  if bequests.are_too_much(death.bequests) {
+    return "The bequests total more than the whole estate."
+  }
+
+  name = family.name(bequest.to)
+  if not family.people[bequest.to].has_died_by(death.date) {
+    return with_ancestors("{name} wasn’t born yet.", family, [bequest.to])
+  }
+
+  reason = "{name} didn’t survive {family.name(deceased)}"
+  if bequest.only_if_survives { return "{reason}." }
+
+  unborn = unborn_in(family, deceased, bequest.to, death.date)
+  with_ancestors("{reason}, and had no descendant who did.", family, unborn)
+}
+
+fn unborn_in(family: Family, deceased: Id, head: Id, day: Date) -> List<Id> {
+  estates.within_reach(family, deceased, head, day).filter(id => not family.is_born_by(id, day))
 }
 
 // Someone who has no date of birth has none to check, so this adds the one that makes them unborn.

@@ -10,10 +10,12 @@ pub view EventReport(report: Report) {
       match report.status {
         :settled => {}
         :unresolved => <span class="badge warning">"unresolved"</span>
+        :partly_unresolved => <span class="badge warning">"partly unresolved"</span>
         :not_counted => <span class="badge danger">"not counted"</span>
       }
     </p>
     if not report.detail.is_empty() { <p class="muted">{report.detail}</p> }
+    for i, line in report.will key i { <p class="muted will">{line}</p> }
     if not report.gains.is_empty() {
       <ul class="gains">
         for gain in report.gains key gain.person {
