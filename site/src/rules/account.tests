@@ -1,4 +1,6 @@
 import ./example
+import ./family { Person }
+import ./helpers { bequest, person }
 import ./random_ranch { random_ranch }
 
 fn account_of(name: Str) -> List<Entry> {
@@ -37,12 +39,62 @@ test "a sale is a loss to the seller, and a gain to the buyer" {
   expect bought.title == "Purchase from Frank" and bought.is_gain()
 }
 
+fn account_in(people: List<Person>, id: Id) -> List<Entry> {
+  entered = Ranch { name: "Test", family: Family { people } }
+  entries(entered, history.replay(entered), id)
+}
+
+test "each bequest that reaches someone has its own line, apart from the rest" {
+  people = [
+    person("Ida", died: 2000, bequests: [bequest(2, "1/10"), bequest(1, "2/5")]),
+    person("Bo", parent: 0, died: 1990),
+    person("Cy", parent: 1),
+    person("Dee", parent: 1),
+    person("Al", parent: 0),
+  ]
+
+  found = account_in(people, 2)
+  expect found.map(it => "{it.title}: {it.change().text()} makes {it.after.text()}") == [
+    "Bequest from Ida: 1/10 makes 1/10",
+    "Bequest from Ida, through Bo: 1/5 makes 3/10",
+    "From the rest of Ida’s estate: 1/8 makes 17/40",
+  ]
+  expect working(found[1]) == [
+    "1 Ida held this much.",
+    "2/5 Ida left this much of it to Bo.",
+    "1/2 It was left to Bo’s line. Cy’s was one of 2 surviving lines among Bo’s children.",
+  ]
+  expect working(found[2])[1] == "1/2 This much of it remained after the bequests."
+  expect account_in(people, 1).map(it => "{it.title}: {it.detail}") == [
+    "Bequest passed through, from Ida: Bo had already died, so 2/5 of the ranch went straight to Cy and Dee.",
+    "Passed through, from Ida: Bo had already died, so 1/4 of the ranch went straight to Cy and Dee.",
+  ]
+}
+
+test "with no rest there's no line for it, and an unresolved one passes through nobody" {
+  all_to_jo = [
+    person("Ida", died: 2000, bequests: [bequest(2, "all")]),
+    person("Al", parent: 0),
+    person("Jo"),
+  ]
+  expect account_in(all_to_jo, 1).is_empty()
+
+  half_to_jo = [
+    person("Ida", died: 1980),
+    person("Al", parent: 0, died: 2000, left_to: 0, bequests: [bequest(2, "1/2")]),
+    person("Jo"),
+  ]
+  expect account_in(half_to_jo, 0).map(it => it.title) == ["Estate passed to Al"]
+  own = account_in(half_to_jo, 1)[1]
+  expect own.title == "Part of the estate passed to Jo" and own.after.text() == "1/2"
+}
+
 test "every account adds up to the holding, and each working multiplies to its change" (seed: u64) {
-  entered = random_ranch(seed)
+  entered = random_ranch(seed, has_wills: each(false, true))
   steps = history.replay(entered)
-  for person in entered.family.everyone() {
-    var balance = Fraction(if person == 0 { 1 } else { 0 }, 1)
-    for it in entries(entered, steps, person) {
+  for id in entered.family.everyone() {
+    var balance = Fraction(if id == 0 { 1 } else { 0 }, 1)
+    for it in entries(entered, steps, id) {
       expect it.before == balance
       balance = copy it.after
 
@@ -51,6 +103,6 @@ test "every account adds up to the holding, and each working multiplies to its c
       expect it.factors.is_empty() or product == it.change()
     }
 
-    expect balance == steps[steps.size - 1].after.of(person)
+    expect balance == steps[steps.size - 1].after.of(id)
   }
 }

@@ -1,16 +1,14 @@
-// Explains an heir's part of an estate as a chain of fractions, one for each generation.
+// Explains an heir's part of a lot as a chain of fractions, one for each generation.
 import time { Date }
 import ./by_generation
-import ./estates
 import ./family { Death, Family, Id }
 import ./fraction { Fraction }
 import ./wording
 
 pub data Factor { fraction: Fraction, reason: Text }
 
-// Multiplied together, these make the heir's fraction of the estate.
-pub fn factors(family: Family, deceased: Id, death: Death, heir: Id) -> List<Factor> {
-  head = estates.line_head(deceased, death)
+// Multiplied together, these make the heir's fraction of what was left to the head's line.
+pub fn factors(family: Family, deceased: Id, death: Death, head: Id, heir: Id) -> List<Factor> {
   path = descent(family, head, heir) else panic("an heir is in the head's line")
   if path.size == 1 {
     return [
