@@ -59,12 +59,6 @@ pub fn line_head(deceased: Id, death: Death) -> Id {
   death.left_to else deceased
 }
 
-// Returns those in the head's line who would be heirs if they were living, since everyone above
-// them has died.
-pub fn within_reach(family: Family, deceased: Id, head: Id, day: Date) -> List<Id> {
-  family.everyone().filter(id => id != deceased and family.reaches(head, id, day))
-}
-
 pub spec fn is_settlement(family: Family, deceased: Id, death: Death, settled: Settlement) -> Bool {
   taken = death.bequests.filter(bequest => bequests.is_taken(family, death, bequest))
   (rest, total) = (settled.rest, settled.total)

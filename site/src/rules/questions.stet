@@ -1,9 +1,10 @@
 // The places where the page's arithmetic may not settle things, as questions to ask a lawyer.
 import time { Date }
+import ./bequests
 import ./chronicle
 import ./compare { Fork }
-import ./estates
-import ./family { Death, Family, Id }
+import ./estates { Settlement }
+import ./family { Bequest, Death, Family, Id }
 import ./history { Step }
 import ./late_births { longest_pregnancy_days }
 import ./ranch { Ranch }
@@ -31,10 +32,27 @@ spec fn is_left_out_by_birth(family: Family, step: Step, id: Int) -> Bool {
   death = family.people.get(deceased)?.death else return false
   person = family.people.get(id) else return false
   step.before.part(deceased) > 0
-    and family.is_reached(id, estates.line_head(deceased, death), death.date)
+    and step.outcome is :divided(settled)
+    and would_take_if_living(family, deceased, death, settled, id)
     and not person.has_died_by(death.date)
     and person.born is some(born)
     and death.date < born
+}
+
+// The rest gets as far as them, if there is one, or a bequest does.
+spec fn would_take_if_living(
+  family: Family,
+  deceased: Id,
+  death: Death,
+  settled: Settlement,
+  id: Int,
+) -> Bool {
+  (settled.rest.portion.numerator.value() > 0
+      and family.is_reached(id, estates.line_head(deceased, death), death.date))
+    or (not bequests.are_too_much(death.bequests) and any bequest in death.bequests {
+      id == bequest.to
+        or (not bequest.only_if_survives and family.is_reached(id, bequest.to, death.date))
+    })
 }
 
 // A mistyped year is a mistake on every day, so these don't depend on the one that's shown.
@@ -64,24 +82,44 @@ fn about_step(ranch: Ranch, step: Step) -> List<Question> {
     ]
   }
 
-  :death(deceased) = step.event else return []
-  if step.outcome is :nothing_held { return [] }
-
+  (:death(deceased), :divided(settled)) = (step.event, step.outcome) else return []
   death = ranch.family.people[deceased].death else panic("only a death has a step")
-  [
-    about_no_heir(ranch.family, step, deceased, death),
-    about_spouse(ranch.family, step, deceased),
-    about_same_day(ranch.family, deceased, death),
-    about_unborn(ranch.family, deceased, death),
-  ].filter_map(question => question)
+  settled.lapsed.map(bequest => about_lapse(ranch.family, deceased, death, bequest))
+    + [
+      about_no_heir(ranch.family, step, deceased, death, settled),
+      about_spouse(ranch.family, step, deceased),
+      about_same_day(ranch.family, deceased, death, settled),
+      about_unborn(ranch.family, deceased, death, settled),
+    ].filter_map(question => question)
 }
 
-fn about_no_heir(family: Family, step: Step, deceased: Id, death: Death) -> Question? {
+fn about_lapse(family: Family, deceased: Id, death: Death, bequest: Bequest) -> Question {
+  condition = if bequest.only_if_survives { ", only if they survived" } else { "" }
+  Question {
+    ask: "What becomes of {family.name(deceased)}’s bequest to {family.name(bequest.to)}?",
+    because: "It was {wording.part_of_estate(bequest.portion)}{condition}. "
+      + "{wording.lapse(family, deceased, death, bequest)} So here it lapses, and joins the rest.",
+  }
+}
+
+fn about_no_heir(
+  family: Family,
+  step: Step,
+  deceased: Id,
+  death: Death,
+  settled: Settlement,
+) -> Question? {
   if not step.leaves_unresolved() { return none }
+
+  rest = if settled.bequeathed.is_empty() {
+    ""
+  } else {
+    "The bequests leave {wording.part_of_estate(settled.rest.portion)}. "
+  }
 
   Question {
     ask: "Who takes {family.name(deceased)}’s share?",
-    because: "{wording.no_heir(family, deceased, death)} So {wording.part_of_ranch(step.after.of(deceased))} has been unresolved since {step.date.year}.",
+    because: "{rest}{wording.no_heir(family, deceased, death)} So {wording.part_of_ranch(step.after.of(deceased))} has been unresolved since {step.date.year}.",
   }
 }
 
@@ -100,8 +138,30 @@ fn about_spouse(family: Family, step: Step, deceased: Id) -> Question? {
   }
 }
 
-fn about_same_day(family: Family, deceased: Id, death: Death) -> Question? {
-  others = estates.within_reach(family, deceased, estates.line_head(deceased, death), death.date)
+// Returns those who would take from a bequest or from the rest, if they were living.
+fn possible_heirs(family: Family, deceased: Id, death: Death, settled: Settlement) -> List<Id> {
+  claim every id in 0..family.size() {
+    result.has(id)
+      == (id != deceased and would_take_if_living(family, deceased, death, settled, id))
+  }
+
+  (head, day) = (estates.line_head(deceased, death), death.date)
+  (has_rest, will_counts) =
+    (not settled.rest.portion.is_zero(), not bequests.are_too_much(death.bequests))
+  family.everyone().filter(id => {
+    is_in_will = death.bequests.any(it => if it.only_if_survives {
+      id == it.to
+    } else {
+      family.reaches(it.to, id, day)
+    })
+
+    id != deceased
+      and ((has_rest and family.reaches(head, id, day)) or (will_counts and is_in_will))
+  })
+}
+
+fn about_same_day(family: Family, deceased: Id, death: Death, settled: Settlement) -> Question? {
+  others = possible_heirs(family, deceased, death, settled)
     .filter(id => family.people[id].death?.date == death.date)
   if others.is_empty() { return none }
 
@@ -111,21 +171,20 @@ fn about_same_day(family: Family, deceased: Id, death: Death) -> Question? {
   }
 }
 
-fn about_unborn(family: Family, deceased: Id, death: Death) -> Question? {
+fn about_unborn(family: Family, deceased: Id, death: Death, settled: Settlement) -> Question? {
   claim every id, person in family.people {
     if id != deceased
-        and family.is_reached(id, estates.line_head(deceased, death), death.date)
+        and would_take_if_living(family, deceased, death, settled, id)
         and person.born is some(born)
         and 0 < born.day_number() - death.date.day_number() <= 300 {
       result is not none
     }
   }
 
-  children = estates.within_reach(family, deceased, estates.line_head(deceased, death), death.date)
-    .filter(
-      id => family.people[id].born is some(born)
-        and 0 < born.day_number() - death.date.day_number() <= longest_pregnancy_days
-    )
+  children = possible_heirs(family, deceased, death, settled).filter(
+    id => family.people[id].born is some(born)
+      and 0 < born.day_number() - death.date.day_number() <= longest_pregnancy_days
+  )
   if children.is_empty() { return none }
 
   Question {

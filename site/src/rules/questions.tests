@@ -1,5 +1,5 @@
 import ./family { Person }
-import ./helpers { day, gift, person }
+import ./helpers { bequest, day, gift, person }
 import ./random_ranch { random_ranch }
 import ./ranch { Transfer }
 
@@ -67,6 +67,46 @@ test "each child who's born long after their parent died is asked about once, an
   }
 }
 
+test "a lapsed bequest is asked about, unless the deceased held nothing" {
+  people = [
+    person("Ana", died: 2000, bequests: [bequest(2, "1/4"), bequest(3, "1/4")]),
+    person("Ben", parent: 0),
+    person("Cy", died: 1990, bequests: [bequest(3, "1/2")]),
+    person("Di", died: 1980),
+  ]
+
+  expect asked(people)
+    == ["What becomes of Ana’s bequest to Cy?", "What becomes of Ana’s bequest to Di?"]
+}
+
+test "a spouse is asked about unless they took a bequest" {
+  spouse = Person { name: "Cy", tie: :spouse_of(0) }
+  leaving_to = each(1, 2)
+  people = [
+    person("Ana", died: 2000, bequests: [bequest(leaving_to, "1/9")]),
+    person("Ben", parent: 0),
+    spouse,
+  ]
+  expect asked(people).has("Did Cy have a claim on Ana’s estate?") == (leaving_to == 1)
+}
+
+test "a close date is asked about down a bequest's line, but not where there's nothing to take" {
+  (portion, only_if_survives, expected) = each(
+    ("all", false, "Did Ed survive Ana?"),
+    ("1/2", false, "Did Ben and Ed survive Ana?"),
+    ("all", true, "Did Ben survive Ana?"),
+  )
+  people = [
+    person("Ana", died: 2000, bequests: [bequest(2, portion, only_if_survives: only_if_survives)]),
+    person("Ben", parent: 0, died: 2000),
+    person("Cy", died: 1990),
+    person("Di", parent: 2),
+    person("Ed", parent: 2, died: 2000),
+  ]
+
+  expect asked(people).last() == expected
+}
+
 fn with_life(people: Family, id: Id, born: Date?, died: Date?) -> Family {
   var changed = copy people.people
   changed[id].born = born
@@ -79,24 +119,29 @@ fn mentions(question: Question?, name: Str) -> Bool {
 }
 
 test "a close date is asked about just if that person would otherwise have inherited" (seed: u64) {
-  people = random_ranch(seed).family
+  people = random_ranch(seed, has_wills: each(false, true)).family
   for deceased, dead in people.people {
     death = dead.death else continue
     for id, other in people.people {
       if id == deceased { continue }
 
-      living = with_life(people, id, death.date, none)
-      would_inherit = estates.settle(living, deceased, death).total.has_any(id)
+      born_in_time = with_life(people, id, death.date, none)
       born_after = with_life(people, id, death.date.plus_days(1), none)
-      died_too = with_life(people, id, none, death.date)
-      expect mentions(about_unborn(born_after, deceased, death), other.name) == would_inherit
-      expect mentions(about_same_day(died_too, deceased, death), other.name) == would_inherit
+      settled = estates.settle(born_after, deceased, death)
+      expect mentions(about_unborn(born_after, deceased, death, settled), other.name)
+        == estates.settle(born_in_time, deceased, death).total.has_any(id)
+
+      survived = with_life(people, id, day(0), none)
+      died_too = with_life(people, id, day(0), death.date)
+      without = estates.settle(died_too, deceased, death)
+      expect mentions(about_same_day(died_too, deceased, death, without), other.name)
+        == estates.settle(survived, deceased, death).total.has_any(id)
     }
   }
 }
 
 test "an heir whose birth is moved to after the death is named in a question" (seed: u64) {
-  entered = random_ranch(seed)
+  entered = random_ranch(seed, has_wills: each(false, true))
   for step in history.replay(entered) {
     (:death(deceased), :divided(settled)) = (step.event, step.outcome) else continue
     for heir in settled.total.holders().filter(id => id != deceased) {

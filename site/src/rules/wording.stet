@@ -75,8 +75,11 @@ pub fn lapse(family: Family, deceased: Id, death: Death, bequest: Bequest) -> Te
   with_ancestors("{reason}, and had no descendant who did.", family, unborn)
 }
 
+// Returns those in the head's line who would be heirs if they had been born.
 fn unborn_in(family: Family, deceased: Id, head: Id, day: Date) -> List<Id> {
-  estates.within_reach(family, deceased, head, day).filter(id => not family.is_born_by(id, day))
+  family.everyone().filter(
+    id => id != deceased and family.reaches(head, id, day) and not family.is_born_by(id, day)
+  )
 }
 
 // Someone who has no date of birth has none to check, so this adds the one that makes them unborn.
