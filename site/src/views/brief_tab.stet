@@ -110,10 +110,13 @@ view Assumptions() {
     <li>"Equally within a generation is per capita at each generation."</li>
     <li>"An heir has to be born by the day of the death, and to outlive that day."</li>
     <li>
-      "An estate goes to the person’s descendants unless someone else is named. Spouses, parents and siblings take nothing otherwise."
+      "Each bequest is a portion of what the person held after that day’s gifts and sales. One to someone who had died passes to their descendants, unless it’s only if they survive. One that nobody takes lapses, and joins the rest."
     </li>
     <li>
-      "An earlier gift isn’t charged against an inheritance. Debts, taxes, trusts and community property are left out."
+      "The rest of an estate, or all of it if there are no bequests, goes to the person’s descendants unless someone else is named. Spouses, parents and siblings take nothing unless the will names them or their line."
+    </li>
+    <li>
+      "An earlier gift isn’t charged against an inheritance, nor a bequest against a part of the rest. Debts, taxes, trusts and community property are left out."
     </li>
     <li>
       "A majority is more than half of the whole ranch, and an unresolved share sides with nobody."

@@ -14,7 +14,7 @@ pub view CompareTab() {
     <hgroup>
       <h2>"The same family, divided three ways"</h2>
       <p>
-        "Each bar is the whole ranch, and the ticks mark a half. The gifts and sales are the same in each."
+        "Each bar is the whole ranch, and the ticks mark a half. The gifts, sales and bequests are the same in each."
       </p>
     </hgroup>
     for scenario in state.scenarios key scenario.reading { <ScenarioBar scenario={scenario}/> }

@@ -1,11 +1,13 @@
-// The form that records a death, and how the estate is divided.
+// The form that records a death, its bequests, and how the estate is divided.
 import time { Date }
+import ../rules/bequest_draft { BequestDraft }
 import ../rules/checks
 import ../rules/chronicle
 import ../rules/edits
 import ../rules/family { Death, Id, Method, Person }
 import ../rules/late_births
 import ../state
+import ./bequest_fields { BequestFields }
 import ./form_dialog { DateField, FormDialog, PersonField }
 import ./late_birth_warning { LateBirthWarnings }
 import ./report_view { EventReport }
@@ -14,13 +16,20 @@ pub view DeathForm(id: Id, person: Person) {
   var date: Date? = person.death?.date
   var method = person.death?.method else Method.by_branch
   var left_to = if person.death is some(death) { death.left_to } else { usual_heir(person) }
+  var drafts = (person.death?.bequests else []).map(saved => BequestDraft.of(saved))
 
-  live death = @date.map(day => Death { date: day, method: @method, left_to: @left_to })
-  live deceased = Person { ..person, death: @death }
-  live problem: Text? = if @death is none {
-    "Give the date of death."
+  live will = bequest_draft.reading(@drafts)
+  live death: Death? = if @date is some(date) and @will is :complete(bequests) {
+    Death { date, method: @method, left_to: @left_to, bequests }
   } else {
-    checks.person_problem(state.family, id, @deceased)
+    none
+  }
+
+  live deceased = Person { ..person, death: @death }
+  live problem: Text? = match (@date, @will) {
+    (none, _) => "Give the date of death."
+    (_, :incomplete(why)) => why
+    else => checks.person_problem(state.family, id, @deceased)
   }
 
   live next = edits.set_death(state.ranch, id, @death)
@@ -34,7 +43,7 @@ pub view DeathForm(id: Id, person: Person) {
     <div class="field-pair">
       <DateField label="Date of death" date={edit @date}/>
       <PersonField
-        label="The estate goes to"
+        label={if @drafts.is_empty() { "The estate goes to" } else { "The rest goes to" }}
         chosen={edit @left_to}
         nobody="Their descendants"
         except={[id]}
@@ -46,10 +55,14 @@ pub view DeathForm(id: Id, person: Person) {
     <small class="muted">
       "If you name someone who had already died, it passes through them to their descendants. So to "
       "reach brothers and sisters, name a parent who had died. To leave just a part to someone, "
-      "record a gift on the same day."
+      "add a bequest."
     </small>
+    <BequestFields deceased={id} drafts={edit @drafts}/>
     <fieldset class="methods">
-      <legend>"Among descendants, it divides"</legend>
+      <legend>
+        "Among descendants, "
+        if @drafts.is_empty() { "it divides" } else { "each bequest and the rest divide" }
+      </legend>
       for choice in Method.all {
         <label>
           <input

@@ -50,6 +50,23 @@ pub fn begin_gift(tab: BrowserTab, from: Str, to: Str, date: Str, amount: Str) {
   tab.type("Amount", amount)
 }
 
+pub fn begin_death(tab: BrowserTab, name: Str, date: Str) {
+  choose(tab, name)
+  tab.click("Record a death")
+  tab.type("Date of death", date)
+}
+
+pub fn portion_field(row: Int) -> Text {
+  css("[aria-label='Bequest {row}'] input:not([type=checkbox])")
+}
+
+pub fn add_bequest(tab: BrowserTab, to: Str, amount: Str) {
+  tab.click("Add a bequest")
+  row = tab.count(css(".bequest"))
+  tab.type("Bequest {row} to", to)
+  tab.type(portion_field(row), amount)
+}
+
 // Returns true if the first element is that many times as wide as the second.
 pub fn is_wider_by(tab: BrowserTab, first: Str, times: F64, second: Str) -> Bool {
   (tab.bounding_box(css(first)).width - times * tab.bounding_box(css(second)).width).abs() < 0.5

@@ -15,6 +15,12 @@ test "a sale is of the ranch, or of the seller's share" {
   expect tab.texts(css(".account strong")) == ["Inheritance from Amélia", "Sale to Carol"]
 }
 
+test "an amount can be a mixed percentage" {
+  tab = open_page()
+  begin_gift(tab, "Elena", "Carol", "2020-05-01", "16 2/3%")
+  expect tab.texts(css(".preview li")) == ["Carol +1/6"]
+}
+
 test "a gift of more than was held on its date isn't saved" {
   tab = open_page()
   begin_gift(tab, "Elena", "Carol", "2020-05-01", "1/4")
