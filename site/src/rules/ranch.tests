@@ -6,7 +6,7 @@ import ./history
 import ./questions
 import ./river
 
-// A download with every part of the format. Families keep these, so it has to go on opening.
+// A download with every part of the first format. Families keep these, so it has to go on opening.
 const download = """
   \{"name": "Dry Creek", "family": \{"people": [
     \{"name": "Ida", "tie": "unrelated", "born": "1900-01-31",
@@ -32,12 +32,30 @@ test "a download opens, with the shares that were worked out by hand" {
     == ["0", "0", "3/5", "0", "1/10", "3/10"]
 }
 
+const download_with_will = download.replace(
+  `"left_to": 0}`,
+  """
+    "left_to": 0, "bequests": [
+      \{"to": 5, "portion": \{"numerator": "1", "denominator": "4"}, "only_if_survives": false},
+      \{"to": 3, "portion": \{"numerator": "1", "denominator": "8"}, "only_if_survives": true}
+    ]}
+    """,
+)
+
+test "a download with a will opens too" {
+  // José holds 4/5. The buyer takes 1/5, Bo's bequest lapses, and Al and Cy share the other 3/5.
+  opened = json.try_decode<Ranch>(download_with_will) else panic("it can't be read")
+  expect checks.ranch_problem(opened) is none
+  expect listed(history.shares_on(opened, history.replay(opened), day(1985)))
+    == ["0", "0", "1/2", "0", "3/10", "1/5"]
+}
+
 type Digit = u8 where it <= 9
 
 test "a download with wrong digits is refused, or can be checked and explained" (
   slips: [(u16, Digit); 3],
 ) {
-  var bytes = download.bytes.list()
+  var bytes = each(download, download_with_will).bytes.list()
   digits = List.filled_by(bytes.size, at => at).filter(at => bytes[at].is_digit())
   for (pick, digit) in slips { bytes[digits[pick % digits.size]] = '0' + digit }
 

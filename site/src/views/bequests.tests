@@ -1,9 +1,10 @@
 // Wills with several bequests, from the form through to every tab.
 import test_tabs { BrowserTab, css }
 import ../rules/family { Person }
-import ../rules/helpers { gift, person }
+import ../rules/helpers { dated, gift, person }
 import ./reading {
-  add_bequest, begin_death, choose, open_copy, open_family, outline_shares, portion_field,
+  add_bequest, begin_death, begin_gift, choose, open_copy, open_family, outline_shares,
+  portion_field,
 }
 
 with test_tabs
@@ -120,4 +121,156 @@ test "a new bequest starts blank, isn't offered to the deceased, and has to be f
   expect tab.is_visible("Choose who bequest 1 is to, or take it out.")
   tab.type("Bequest 1 to", "Al")
   expect tab.is_visible("Write bequest 1 as a portion of one whole, such as 1/8, 33 1/3% or all.")
+}
+
+// Bo died before Ida, and so did two of his three children.
+fn begin_half_to_late_son() -> BrowserTab {
+  tab = open_family(
+    household[..3].list() + [
+      person("Bo", parent: 0, died: 1990),
+      person("Cy", parent: 3),
+      person("Dee", parent: 3, died: 1995),
+      person("Eve", parent: 5),
+      person("Fay", parent: 5),
+      person("Gus", parent: 3, died: 1996),
+      person("Hal", parent: 8),
+    ]
+  )
+  begin_death(tab, "Ida", "2000-06-01")
+  add_bequest(tab, "Bo", "1/2")
+  tab.type("The rest goes to", "Walt")
+  tab
+}
+
+fn by_generation(tab: BrowserTab) -> Text {
+  tab.texts(css(".holdings tbody tr > :nth-child(4) .share")).join(" ")
+}
+
+test "a bequest passes down by the estate's method, and Compare picks that out" {
+  tab = begin_half_to_late_son()
+  tab.click("Save")
+  expect outline_shares(tab) == "Walt 1/2, Cy 1/6, Eve 1/12, Fay 1/12, Hal 1/6"
+  expect asks(tab) == ["Does Ida’s estate divide by branch, or equally within a generation?"]
+  tab.click("Compare")
+  expect by_generation(tab) == "1/2 1/6 1/9 1/9 1/9"
+  expect tab.texts(css(".option[aria-pressed=true] .share")) == ["1/12", "1/12", "1/6"]
+  tab.click(css("[aria-label='Ida’s estate'] [aria-pressed=false]"))
+  tab.click("Family")
+  expect outline_shares(tab) == "Walt 1/2, Cy 1/6, Eve 1/9, Fay 1/9, Hal 1/9"
+}
+
+test "a bequest that's only if they survive lapses, by either method" {
+  tab = begin_half_to_late_son()
+  tab.click("Only if they survive")
+  tab.click("Save")
+  expect outline_shares(tab) == "Walt 1"
+  expect reading.read_questions(tab) == [
+    "What becomes of Ida’s bequest to Bo?",
+    "It was 1/2 of the estate, only if they survived. Bo didn’t survive Ida. So here it lapses, and joins the rest.",
+  ]
+  tab.click("Compare")
+  expect by_generation(tab) == "1" and tab.count(css(".fork")) == 0
+  tab.click("Family")
+  change_will(tab)
+  expect tab.is_checked("Only if they survive")
+}
+
+test "only the rest is unresolved, and nothing is if there's no rest" {
+  tab = open_family([person("Ida"), person("Jo"), person("Kit")])
+  begin_death(tab, "Ida", "2000-06-01")
+  add_bequest(tab, "Jo", "1/2")
+  add_bequest(tab, "Kit", "1/4")
+  expect tab.texts(css(".preview .badge")) == ["partly unresolved"]
+  tab.click("Save")
+  expect tab.texts(css(".summary"))
+    == ["Today, 2 owners hold 3/4 of the ranch, and 1/4 is unresolved."]
+  expect tab.texts(css(".shown .band > *")).join(" ") == "Unresolved 1/4 Jo 1/2 Kit 1/4"
+  expect reading.read_questions(tab) == [
+    "Who takes Ida’s share?",
+    "The bequests leave 1/4 of the estate. Ida left no living descendants. So 1/4 of the ranch has been unresolved since 2000.",
+  ]
+  tab.click("Majority")
+  tab.click("Jo")
+  expect tab.texts(css(".readings .badge"))[0] == "As entered: 1/2, exactly half"
+  expect tab.texts(css("[aria-label='The fewest people'] .tag")) == ["Jo", "Kit"]
+  tab.click("Family")
+
+  change_will(tab)
+  tab.type(portion_field(2), "1/2")
+  tab.click("Save")
+  expect tab.texts(css(".summary")) == ["Today, 2 owners hold the whole ranch."]
+  expect asks(tab).is_empty()
+
+  begin_death(tab, "Kit", "2000-06-01")
+  tab.click("Save")
+  expect outline_shares(tab) == "Ida 1/2, Jo 1/2"
+  expect asks(tab)
+    == ["What becomes of Ida’s bequest to Kit?", "Who takes Ida’s share?", "Did Kit survive Ida?"]
+  tab.click("Compare")
+  expect tab.texts(css(".holdings .holder")) == ["Unresolved, from Ida", "Jo"]
+}
+
+test "a bequest to someone who's born soon afterward lapses, and both are asked about" {
+  tab = open_family(household + [dated("Liv", "2000-09-01", parent: 2)])
+  begin_death(tab, "Ida", "2000-06-01")
+  add_bequest(tab, "Walt", "1/2")
+  add_bequest(tab, "Liv", "1/4")
+  tab.click("Save")
+  expect outline_shares(tab) == "Walt 1/2, Al 1/4, Bo 1/4"
+  expect asks(tab) == ["What becomes of Ida’s bequest to Liv?", "Should Liv share in Ida’s estate?"]
+}
+
+test "a smaller bequest leaves a later sale of it kept, but not counted" {
+  tab = open_thirds()
+  begin_gift(tab, "Walt", "Al", "2005-01-01", "1/3")
+  tab.type("Kind", "Sale")
+  tab.click("Save")
+  expect outline_shares(tab) == "Al 1/2, Bo 1/2"
+  change_will(tab)
+  tab.type(portion_field(1), "1/4")
+  tab.click("Save")
+  expect outline_shares(tab) == "Walt 1/4, Al 5/24, Bo 13/24"
+  tab.click("History")
+  expect tab.texts(css(".events > li:last-child .report > p > *"))
+    == ["Walt sold 1/3 of the ranch to Al", "not counted"]
+}
+
+fn file_with_will(will: [(Int, Int, Int)]) -> Text {
+  bequests = will.map(((to, top, bottom)) => """
+    \{"to": {to}, "portion": \{"numerator": "{top}", "denominator": "{bottom}"}}
+    """)
+  """
+    \{"name": "X", "family": \{"people": [
+      \{"name": "Ida",
+       "death": \{"date": "2000-06-01", "method": "by_branch", "bequests": [{bequests.join(",")}]}},
+      \{"name": "Al", "tie": \{"child_of": 0}}, \{"name": "Jo"}
+    ]}}
+    """
+}
+
+test "Open refuses a will that the form would, and one that names someone who isn't there" {
+  mistake = "That file has a mistake in it."
+  tab = reading.open_page()
+  for (file, why) in [
+    (file_with_will([(0, 1, 2)]), "{mistake} Ida can’t leave a bequest to Ida."),
+    (file_with_will([(2, 1, 2), (2, 1, 9)]), "{mistake} Ida can’t leave two bequests to Jo."),
+    (
+      file_with_will([(1, 1, 2), (2, 2, 3)]),
+      "{mistake} Ida’s bequests total 7/6, which is more than the whole estate.",
+    ),
+    (file_with_will([(3, 1, 2)]), "That isn’t a ranch from this page, or it’s damaged."),
+  ] {
+    open_copy(tab, file)
+    expect tab.is_visible("{why} Nothing was changed.") and tab.is_disabled("Undo")
+  }
+}
+
+test "a saved will that leaves too much loads, and counts once it's mended" {
+  tab = reading.open_page()
+  tab.store(:local, "ranch", file_with_will([(1, 1, 2), (2, 2, 3)]))
+  expect tab.has_text(css(".mistake"), "total 7/6") and outline_shares(tab) == "Al 1"
+  change_will(tab)
+  tab.click("Take out bequest 1")
+  tab.click("Save")
+  expect tab.count(css(".mistake")) == 0 and outline_shares(tab) == "Al 1/3, Jo 2/3"
 }
