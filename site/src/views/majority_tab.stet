@@ -39,7 +39,13 @@ pub view MajorityTab() {
       faded={if @picked.is_empty() { [] } else { @others }}
     />
     <div class="row readings">
-      for scenario in state.scenarios key scenario.reading { <ReadingVerdict scenario={scenario}/> }
+      if not @picked.is_empty() {
+        for scenario in state.scenarios key scenario.reading {
+          <ReadingVerdict scenario={scenario}/>
+        }
+      } else if not @voters.is_empty() {
+        <span class="badge">"Tick people or branches below, to weigh them by each method."</span>
+      }
     </div>
   </section>
   <LeftOut/>
