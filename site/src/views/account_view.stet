@@ -45,8 +45,10 @@ view EntryRow(entry: Entry) {
           <span class="sign">
             if i > 0 { "×" }
           </span>
-          <Share of={factor.fraction}/>
-          <span>{factor.reason}</span>
+          <span class="factor">
+            <Share of={factor.fraction}/>
+            <span class="reason">{factor.reason}</span>
+          </span>
         }
       </div>
     }

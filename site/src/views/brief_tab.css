@@ -12,7 +12,12 @@ li, .event, .owner { break-inside: avoid }
 .event { display: grid; grid-template-columns: 6.5rem minmax(0, 1fr); gap: 0.75rem; padding-block: 0.5rem; border-top: 1px solid var(--rule) }
 .accounts { columns: 19rem; column-gap: 2rem; font-size: 0.85rem }
 .owner { padding-bottom: 0.75rem }
-h4 { display: flex; justify-content: space-between; margin: 0 0 0.3rem; font-size: 1rem }
+h4 { display: flex; flex-wrap: wrap; justify-content: end; align-items: baseline; gap: 0 0.75rem; margin: 0 0 0.3rem; font-size: 1rem }
+h4 > :first-child { flex: 1 1 8rem }
+
+@media (width < 36rem) {
+  .event { grid-template-columns: minmax(0, 1fr); gap: 0 }
+}
 
 @media print {
   .brief { max-width: none; padding: 1.5rem 0 0; border: 0; background: none }

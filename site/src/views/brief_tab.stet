@@ -113,7 +113,7 @@ view Assumptions() {
       "Each bequest is a portion of what the person held after that day’s gifts and sales. One to someone who had died passes to their descendants, unless it’s only if they survive. One that nobody takes lapses, and joins the rest."
     </li>
     <li>
-      "The rest of an estate, or all of it if there are no bequests, goes to the person’s descendants unless someone else is named. Spouses, parents and siblings take nothing unless the will names them or their line."
+      "The rest of an estate, or all of it if there are no bequests, goes to the person’s descendants unless someone else is named. Spouses, parents and siblings take nothing unless they’re named, or take through someone who is."
     </li>
     <li>
       "An earlier gift isn’t charged against an inheritance, nor a bequest against a part of the rest. Debts, taxes, trusts and community property are left out."

@@ -6,6 +6,7 @@
 .fork h3 small { color: var(--muted-foreground); font: 0.85rem var(--font-sans) }
 
 .option {
+  container-type: inline-size;
   display: grid;
   grid-template-columns: auto minmax(2rem, 1fr) auto;
   gap: 0.3rem 0.6rem;
@@ -22,7 +23,8 @@
 .option[aria-pressed=true] { border-color: var(--primary); background: var(--paper); box-shadow: 0 0 0 1px var(--primary) }
 .option > strong, .option > small { grid-column: 1 / -1 }
 .option > small { color: var(--primary-text) }
-.stake { display: contents }
+.stake { display: contents; overflow-wrap: anywhere }
+.stake :global(.share) { width: max-content; max-width: 70cqi }
 .stake .fill { align-self: center; height: 0.6rem; border-radius: 3px }
 
 @media (width < 36rem) {

@@ -5,6 +5,11 @@
 .more { color: var(--primary-text) }
 .less { color: var(--loss) }
 
+/* On a screen the table can scroll, so it doesn't squeeze a fraction onto two lines. */
+@media screen {
+  .figure :global(.share) { width: max-content; max-width: min(80vw, 24rem) }
+}
+
 @media (width < 36rem) {
   .figure small { display: none }
 }

@@ -44,7 +44,7 @@ pub view MajorityTab() {
           <ReadingVerdict scenario={scenario}/>
         }
       } else if not @voters.is_empty() {
-        <span class="badge">"Tick people or branches below, to weigh them by each method."</span>
+        <p class="muted">"Tick people or branches below, to weigh them by each method."</p>
       }
     </div>
   </section>
@@ -140,7 +140,7 @@ view Tick(label: Str, people: [Id]) {
       checked={people.all(id => @picked.has(id))}
       on.change={set_picked(people, checked)}
     />
-    <span>{label}</span>
+    <span class="label">{label}</span>
     <Share of={state.shares.together(people)}/>
   </label>
 }

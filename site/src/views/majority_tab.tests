@@ -48,11 +48,11 @@ test "a group that's ticked is weighed in every reading" {
 test "with nobody ticked, there's an invitation in place of the verdicts" {
   invitation = "Tick people or branches below, to weigh them by each method."
   tab = open_majority()
-  expect tab.texts(css(".readings .badge")) == [invitation]
+  expect tab.texts(css(".readings > *")) == [invitation]
   tab.click("Elena")
   expect tab.texts(css(".readings .badge"))[0] == "As entered: 1/5, no majority"
   tab.click("Clear")
-  expect tab.texts(css(".readings .badge")) == [invitation]
+  expect tab.texts(css(".readings > *")) == [invitation]
 }
 
 test "Try ticks just that group, and Clear unticks it" {

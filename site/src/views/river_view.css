@@ -36,4 +36,4 @@ path.unresolved { fill: #ecdab4 }
 .stop { display: grid; gap: 0; width: calc(100% + 1.5rem); margin: 0.6rem -0.75rem 0; padding: 0.25rem; border-radius: 6px; text-align: center; justify-content: stretch }
 .stop:hover, .shown .stop { background: var(--paper) }
 .stop strong { font-family: var(--font-heading); font-size: 1.05rem }
-.stop small { overflow: hidden; color: var(--muted-foreground); font-size: 0.75rem; text-overflow: ellipsis; white-space: nowrap }
+.stop small { color: var(--muted-foreground); font-size: 0.75rem; line-height: 1.3; overflow-wrap: anywhere; white-space: normal }
