@@ -4,7 +4,10 @@ import ./bequests
 import ./by_branch
 import ./by_generation
 import ./family { Bequest, Death, Family, Id }
+import ./fraction { Fraction }
 import ./shares { Lot, Shares, is_apportioned, is_handover }
+
+part estates_proofs
 
 // There's a lot for each bequest that's taken, and `total` is all that each person takes of the
 // estate. If the rest has no heir, its taker is the deceased, and the page shows it as unresolved.
@@ -26,6 +29,17 @@ pub fn settle(family: Family, deceased: Id, death: Death) -> Settlement {
   head = line_head(deceased, death)
   takers = heirs(family, head, death) else Shares.sole(family.size(), deceased)
   (total, portion) = Shares.apportioned(bequeathed, takers)
+  prove every id in 0..family.size() {
+    if not family.is_living(id, death.date) {
+      (if takers.part(id) == 0 { total.part(id) == 0 })
+        and if takers.part(id) == takers.whole.value() {
+          portion.is_lowest_form_of(total.part(id), total.whole.value())
+        }
+    }
+  } by {
+    only_the_rest_reaches(total, bequeathed, portion, takers, id)
+  }
+
   Settlement { bequeathed, lapsed, rest: Lot { head, portion, takers }, total }
 }
 
@@ -70,12 +84,35 @@ pub spec fn is_settlement(family: Family, deceased: Id, death: Death, settled: S
         and is_division(family, lot.head, death, lot.takers)
     })
     and rest.head == line_head(deceased, death)
+    and rest.head < family.size()
     and (if family.has_surviving_line(rest.head, death.date) {
       is_division(family, rest.head, death, rest.takers)
     } else {
       rest.takers.part(deceased) == rest.takers.whole.value()
     })
     and is_apportioned(total, settled.bequeathed, rest.portion, rest.takers)
+    and leaves_only_an_heirless_rest(family, deceased, death, settled)
+}
+
+// Nobody but the living takes anything. The deceased keeps exactly the rest if that has no heir,
+// and otherwise nothing.
+spec fn leaves_only_an_heirless_rest(
+  family: Family,
+  deceased: Id,
+  death: Death,
+  settled: Settlement,
+) -> Bool {
+  (rest, total) = (settled.rest, settled.total)
+  rest.head < family.size()
+    and total.parts.size == family.size()
+    and (every id in 0..family.size() {
+      if id != deceased and total.part(id) > 0 { family.is_living(id, death.date) }
+    })
+    and if family.has_surviving_line(rest.head, death.date) {
+      total.part(deceased) == 0
+    } else {
+      rest.portion.is_lowest_form_of(total.part(deceased), total.whole.value())
+    }
 }
 
 pub spec fn is_division(family: Family, head: Id, death: Death, division: Shares) -> Bool {
@@ -98,10 +135,78 @@ pub fn distribute(before: Shares, deceased: Id, division: Shares) -> Shares {
     else panic("it's just what they held")
 }
 
-proof fn living_head_takes_all(family: Family, division: Shares, head: Id, day: Date) {
-  require head < family.size() and division.parts.size == family.size()
-  require family.goes_to_heirs(division, head, day)
-  claim if family.is_living(head, day) { division.part(head) == division.whole.value() }
+// What the heirs gain and what's left unresolved come to exactly what the deceased held. Each side
+// is counted in parts of the later whole.
+pub proof fn all_that_was_held_is_accounted_for(
+  before: Shares,
+  after: Shares,
+  deceased: Id,
+  division: Shares,
+) {
+  require deceased < before.parts.size and division.parts.size == before.parts.size
+  require is_handover(before, after, deceased, before.part(deceased), division)
 
-  if family.is_living(head, day) { family.living_head_is_only_heir(head, day) }
+  spec finer = division.whole.value()
+  claim range_list(0, before.parts.size).sum(id => if id == deceased {
+    after.part(id)
+  } else {
+    after.part(id) - before.part(id) * finer
+  }) == before.part(deceased) * finer
+
+  prove range_list(0, before.parts.size).sum(id => division.part(id)) == finer
+  sum_scaled(
+    range_list(0, before.parts.size),
+    before.part(deceased),
+    id => division.part(id),
+    id => if id == deceased { after.part(id) } else { after.part(id) - before.part(id) * finer },
+  )
+}
+
+// A bequest that doesn't lapse gives its line exactly its portion, whatever the others are. So the
+// line never ends up with less than that.
+pub proof fn a_bequest_gives_its_line_its_portion(
+  family: Family,
+  deceased: Id,
+  death: Death,
+  settled: Settlement,
+  bequest: Bequest,
+) {
+  require is_settlement(family, deceased, death, settled)
+  require death.bequests.has(bequest) and bequests.is_taken(family, death, bequest)
+
+  spec whole = settled.total.whole.value()
+  spec due = bequest.portion.numerator.value() * whole
+  claim any lot in settled.bequeathed {
+    lot.head == bequest.to
+      and line_takes(family, lot, whole) * bequest.portion.denominator.value() == due
+  }
+
+  claim by_branch.line_total(family, settled.total, bequest.to)
+      * bequest.portion.denominator.value()
+    >= due
+
+  spec taken = death.bequests.filter(it => bequests.is_taken(family, death, it))
+  prove taken.has(bequest)
+  if taken.find(bequest) is some(at) {
+    spec lot = settled.bequeathed[at]
+    lot_is_its_portion(family, lot, whole, death.date)
+    prove every id in 0..family.size() { lot.part_in(whole, id) <= settled.total.part(id) } by {
+      total_includes_lot(
+        settled.total, settled.bequeathed, settled.rest.portion, settled.rest.takers, at, id,
+      )
+    }
+
+    sum_le(
+      range_list(0, family.size()),
+      id => if family.is_in_line(id, lot.head) { lot.part_in(whole, id) } else { 0 },
+      id => if family.is_in_line(id, lot.head) { settled.total.part(id) } else { 0 },
+    )
+    prove line_takes(family, lot, whole) <= by_branch.line_total(family, settled.total, bequest.to)
+  }
+}
+
+// This is what the head and all their descendants have from the lot, in parts of the whole estate.
+spec fn line_takes(family: Family, lot: Lot, whole: Int) -> Int {
+  range_list(0, family.size())
+    .sum(id => if family.is_in_line(id, lot.head) { lot.part_in(whole, id) } else { 0 })
 }

@@ -89,8 +89,8 @@ pub spec fn is_end_of_day(ranch: Ranch, steps: [Step], day: Date, shares: Shares
   }
 }
 
-// On any day, someone who has died holds a share only if their estate had no heir. Then they hold
-// just what they did when they died.
+// On any day, someone who has died holds a share only if the rest of their estate had no heir. Then
+// they hold just what their death left them, which `estates.is_settlement` says is that rest.
 pub proof fn the_dead_hold_what_had_no_heir(
   ranch: Ranch,
   steps: [Step],
@@ -199,7 +199,9 @@ fn take_step(ranch: Ranch, dated: Dated, before: Shares) -> Step {
     :death(deceased) => settle_estate(ranch, deceased, before)
   }
 
-  Step { date: dated.date, event: dated.event, outcome, before, after }
+  step = Step { date: dated.date, event: dated.event, outcome, before, after }
+  proof death_does_no_harm(ranch, step)
+  step
 }
 
 fn settle_transfer(ranch: Ranch, index: Size, before: Shares) -> (Outcome, Shares) {

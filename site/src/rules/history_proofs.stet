@@ -1,5 +1,40 @@
-// The lemmas which show that nothing changes a person's share after their death.
+// The lemmas which show that a death harms nobody, and that nothing changes a person's share after
+// their own.
 part of history
+
+proof fn death_does_no_harm(ranch: Ranch, step: Step) {
+  require step.before.parts.size == ranch.family.size() and is_entered(ranch, step.date, step.event)
+  claim if step.event is :death(_) and keeps_rules(ranch, step) { does_no_harm(ranch, step) }
+
+  if step.event is :death(deceased)
+      and keeps_rules(ranch, step)
+      and step.outcome is :divided(settled) {
+    prove every id in 0..ranch.family.size() {
+      was = step.before.part(id) * step.after.whole.value()
+      now = step.after.part(id) * step.before.whole.value()
+      (if now > was { ranch.family.is_living(id, step.date) }) and if now < was { id == deceased }
+    } by {
+      only_takers_gain(step.before, step.after, deceased, settled.total, id)
+    }
+  }
+}
+
+proof fn only_takers_gain(before: Shares, after: Shares, giver: Int, takers: Shares, id: Int) {
+  require is_handover(before, after, giver, before.part(giver), takers)
+  require 0 <= id < before.parts.size and takers.parts.size == before.parts.size
+
+  spec gain = after.part(id) * before.whole.value() - before.part(id) * after.whole.value()
+  claim if id == giver {
+    gain <= 0
+  } else {
+    gain >= 0 and if gain > 0 { takers.part(id) > 0 }
+  }
+
+  prove takers.part(id) <= takers.whole.value()
+  prove gain
+    == before.whole.value() * before.part(giver)
+      * (takers.part(id) - if id == giver { takers.whole.value() } else { 0 })
+}
 
 spec fn is_as_left(death: Step, shares: Shares, deceased: Id) -> Bool {
   if death.leaves_unresolved() {

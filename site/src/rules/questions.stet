@@ -21,8 +21,19 @@ pub fn questions(ranch: Ranch, steps: [Step], day: Date) -> List<Question> {
     }
   }
 
-  about_late_births(ranch.family)
-    + steps.filter(step => step.date <= day).flat_map(step => about_step(ranch, step))
+  late = about_late_births(ranch.family)
+  shown = steps.filter(step => step.date <= day)
+  asked = shown.flat_map(step => about_step(ranch, step))
+  prove if history.is_history(ranch, steps) {
+    every step in shown {
+      every id in 0..ranch.family.size() {
+        if is_left_out_by_birth(ranch.family, step, id) { asked.size > 0 or late.size > 0 }
+      }
+    }
+  }
+
+  late
+    + asked
     + compare.forks(ranch.family, steps, day).map(fork => about_method(ranch.family, fork))
 }
 

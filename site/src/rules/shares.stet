@@ -87,25 +87,32 @@ pub fn Shares.apportioned(lots: [Lot], others: Shares) -> (Shares, Fraction) {
   claim is_apportioned(result.0, lots, result.1, others)
 
   unit = common_multiple(lots.map(lot => lot.pieces()))
+  whole = unit.mul(others.whole)
   var parts = List.filled(others.parts.size, nat(0)), left = copy unit
-  for lot in lots {
+  for i, lot in lots {
+    invariant parts.size == others.parts.size
+    invariant total(parts) + left.value() * others.whole.value() == whole.value()
+    invariant total(parts) == lots[..i].sum(done => done.size_in(whole.value()))
+    invariant every done in lots[..i] { whole.value() % done.piece_count() == 0 }
+    invariant every person in 0..parts.size {
+      parts[person].value() == lots[..i].sum(done => done.part_in(whole.value(), person))
+    }
+
+    proof quotient_scales(unit.value(), lot.piece_count(), others.whole.value())
     times = divide(unit, lot.pieces()).mul(lot.portion.numerator)
     parts = combine(parts, nat(1), lot.takers.parts, times.mul(others.whole))
     left = left.checked_sub(times.mul(lot.takers.whole)) else panic("the lots are too much")
   }
 
-  whole = unit.mul(others.whole)
-  (
-    Shares { parts: combine(parts, nat(1), others.parts, left), whole },
-    Fraction.reduced(left, unit),
-  )
+  rest = Fraction.reduced(left.mul(others.whole), whole)
+  (Shares { parts: combine(parts, nat(1), others.parts, left), whole }, rest)
 }
 
 // Each person has exactly their share of each lot's portion, and their share of the rest.
 pub spec fn is_apportioned(total: Shares, lots: [Lot], rest: Fraction, others: Shares) -> Bool {
   whole = total.whole.value()
   total.parts.size == others.parts.size
-    and (every lot in lots { whole % lot.pieces().value() == 0 })
+    and (every lot in lots { whole % lot.piece_count() == 0 })
     and rest.is_lowest_form_of(whole - lots.sum(lot => lot.size_in(whole)), whole)
     and every person in 0..total.parts.size {
       (total.part(person) - lots.sum(lot => lot.part_in(whole, person))) * others.whole.value()
@@ -114,19 +121,25 @@ pub spec fn is_apportioned(total: Shares, lots: [Lot], rest: Fraction, others: S
 }
 
 // A whole has to be cut into a multiple of this, for each taker to have a whole number of parts.
-pub fn Lot.pieces(self) -> Nat {
-  claim result.value() == @portion.denominator.value() * @takers.whole.value()
+fn Lot.pieces(self) -> Nat {
+  claim result.value() == @piece_count()
 
   @portion.denominator.mul(@takers.whole)
 }
 
+pub spec fn Lot.piece_count(self) -> Int {
+  claim result > 0
+
+  @portion.denominator.value() * @takers.whole.value()
+}
+
 // These count the parts that one person has from the lot, and that it has in all.
 pub spec fn Lot.part_in(self, whole: Int, person: Int) -> Int {
-  whole / @pieces().value() * @portion.numerator.value() * @takers.part(person)
+  whole / @piece_count() * @portion.numerator.value() * @takers.part(person)
 }
 
 pub spec fn Lot.size_in(self, whole: Int) -> Int {
-  whole / @pieces().value() * @portion.numerator.value() * @takers.whole.value()
+  whole / @piece_count() * @portion.numerator.value() * @takers.whole.value()
 }
 
 // This needn't be the least one, but equal portions don't make it any larger.
@@ -141,6 +154,13 @@ fn common_multiple(numbers: [Nat]) -> Nat {
   }
 
   multiple
+}
+
+proof fn quotient_scales(number: Int, divisor: Int, times: Int) {
+  require number >= 0 and divisor > 0 and times >= 0 and number % divisor == 0
+  claim (number * times) % divisor == 0 and (number * times) / divisor == (number / divisor) * times
+
+  prove number * times == divisor * ((number / divisor) * times)
 }
 
 // Takes `amount` parts from the giver, and divides them as `takers` says. This is the only way that
