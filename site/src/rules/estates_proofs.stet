@@ -23,19 +23,12 @@ proof fn only_the_rest_reaches(
     rest.is_lowest_form_of(total.part(id), total.whole.value())
   }
 
-  sum_same(lots, lot => lot.part_in(total.whole.value(), id), _ => 0)
   prove lots.sum(lot => lot.part_in(total.whole.value(), id)) == 0
 }
 
 proof fn line_has_all(family: Family, division: Shares, head: Int, day: Date) {
   require division.parts.size == family.size() and family.goes_to_living_line(division, head, day)
   claim by_branch.line_total(family, division, head) == division.whole.value()
-
-  sum_same(
-    range_list(0, family.size()),
-    id => if family.is_in_line(id, head) { division.part(id) } else { 0 },
-    id => division.part(id),
-  )
 }
 
 proof fn lot_is_its_portion(family: Family, lot: Lot, whole: Int, day: Date) {
@@ -52,7 +45,6 @@ proof fn lot_is_its_portion(family: Family, lot: Lot, whole: Int, day: Date) {
     id => if family.is_in_line(id, lot.head) { lot.takers.part(id) } else { 0 },
     id => if family.is_in_line(id, lot.head) { lot.part_in(whole, id) } else { 0 },
   )
-  prove line_takes(family, lot, whole) == times * lot.takers.whole.value()
 }
 
 proof fn total_includes_lot(
@@ -72,5 +64,4 @@ proof fn total_includes_lot(
   sum_without(lots, at, lot => lot.part_in(whole, id))
   sum_le(lots.without(at), _ => 0, lot => lot.part_in(whole, id))
   prove whole - lots.sum(lot => lot.size_in(whole)) >= 0
-  prove total.part(id) >= lots.sum(lot => lot.part_in(whole, id))
 }

@@ -30,7 +30,6 @@ proof fn only_takers_gain(before: Shares, after: Shares, giver: Int, takers: Sha
     gain >= 0 and if gain > 0 { takers.part(id) > 0 }
   }
 
-  prove takers.part(id) <= takers.whole.value()
   prove gain
     == before.whole.value() * before.part(giver)
       * (takers.part(id) - if id == giver { takers.whole.value() } else { 0 })

@@ -159,8 +159,6 @@ fn common_multiple(numbers: [Nat]) -> Nat {
 proof fn quotient_scales(number: Int, divisor: Int, times: Int) {
   require number >= 0 and divisor > 0 and times >= 0 and number % divisor == 0
   claim (number * times) % divisor == 0 and (number * times) / divisor == (number / divisor) * times
-
-  prove number * times == divisor * ((number / divisor) * times)
 }
 
 // Takes `amount` parts from the giver, and divides them as `takers` says. This is the only way that
