@@ -1,6 +1,6 @@
 # Shares in the Family Ranch
 
-A page that works out who owns what fraction of a family ranch, as preparation for meeting a lawyer. Outline the family, and enter dated gifts, sales and deaths. The page follows the shares down in exact fractions. It's arithmetic on what you enter, and not legal advice.
+A page that works out who owns what fraction of a family ranch, as preparation for meeting a lawyer. Outline the family, and enter dated gifts, sales and deaths, with any bequests. The page follows the shares down in exact fractions. It's arithmetic on what you enter, and not legal advice.
 
 It opens with an invented family. Change that, or press **Start your own**.
 
@@ -39,41 +39,44 @@ The law differs from place to place. These are the page's rules.
 These are proved, for every family, every history and every day:
 
 - **The shares always total exactly one ranch.** So do the living owners' and the unresolved ones together, with each holder listed once.
-- **A share is unresolved just when its holder has died and their estate had no heir.** It stays exactly what they held when they died. Everyone else who has died holds nothing.
+- **A share is unresolved just when its holder has died, leaving a rest that had no heir.** It stays exactly that rest of what they held when they died. Everyone else who has died holds nothing.
+- **What the heirs take and what's left unresolved come to exactly what the deceased held.**
+- **A bequest that doesn't lapse gives its line exactly its portion of the estate,** whatever the other bequests are, and in whatever order. The rest is all that those bequests leave. Each person takes just their part of each bequest, and their part of the rest.
+- **A bequest is taken just when its person is living, or has died leaving an heir and didn't have to survive.** The exception is a saved will that totals more than the estate, where none is.
 - **Nobody gives away more than they held at the time.** A gift or a sale is carried out just when both people were alive and the giver held enough. It moves exactly that amount, and changes nobody else's share.
 - **Nobody inherits after dying,** on the day that they die, or before their date of birth, if they have one. Nobody's share shrinks except by their own gift, sale or death.
 - **Nobody without a date of birth gives, receives or inherits a share on or before the day that one of their ancestors was born.**
-- **The notes for the lawyer have a question whenever someone is left out of an estate just because of their own date of birth,** in the history as entered and up to the day that's shown. That a question names them is only tested.
+- **The notes for the lawyer have a question whenever someone is left out of a bequest or of the rest just because of their own date of birth,** in the history as entered and up to the day that's shown. That a question names them is only tested.
 - **A birth is doubtful just when it's more than 300 days after the parent's death.**
-- **An estate stops at the first living person on each way down its line,** by either method. Each of them gets something, and nobody else does. So an estate that's left to someone living is all theirs.
-- **By branch, siblings' surviving lines receive equal portions** of an estate, in every generation of the line that it goes to.
-- **Within a generation, each heir takes one equal portion** of what the earlier generations left. There's a portion for each heir of that generation, and for each of its dead whose line survives.
+- **Each bequest, and the rest, stops at the first living person on each way down its line,** by either method. Each of them gets some of it, and nobody else does. So what's left to someone living is all theirs.
+- **By branch, siblings' surviving lines receive equal portions** of each bequest and of the rest, in every generation of the line that it goes to.
+- **Within a generation, each heir takes one equal portion** of what the earlier generations left of that bequest, or of the rest. There's a portion for each heir of that generation, and for each of its dead whose line survives.
 - **Every event counts once, in order of date,** starting from the first owner's whole ranch. Within a day, gifts and sales count in the order that they were entered, and then deaths. A day's shares count every event up to its end, and no later one.
-- **A share's fraction is exact, and in its lowest terms.** So is a group's total, and the product or difference of two fractions. A fraction is written as its own two numbers.
+- **A share's fraction is exact, and in its lowest terms.** So is a group's total, and the sum, product or difference of two fractions. A fraction is written as its own two numbers.
 - **Compare's two other readings change only the method of each estate,** and keep all of these rules about shares.
 - **A group is called a majority just when its shares come to more than half.** Each listed way to a majority needs every one of its parts, and counts nobody twice and nobody who has died. The search finds at least one whenever all the parts together hold more than half.
-- **Open never takes a file with a mistake that the forms would refuse.** Those are a missing or repeated name, a death before the birth, someone who's born or dies before their parent or any other ancestor was born, or on that day, an estate left to the person who died, and a year before 1000. The check refuses nothing else.
+- **Open never takes a file with a mistake that the forms would refuse.** Those are a missing or repeated name, a death before the birth, someone who's born or dies before their parent or any other ancestor was born, or on that day, an estate or a bequest left to the person who died, two bequests to one person, bequests that total more than the estate, and a year before 1000. The check refuses nothing else.
 - **Someone can be removed just when nothing refers to them,** unless they're the first owner.
 
 The proofs are about calls that return, and rely on the claims of Stet's big integers. They stop at the functions in site/src/rules/, apart from the one about Open. These are only tested:
 
 - That the page gives those functions the right ranch, day and group, and all that it draws, its forms and its saving. The page tests read the figures back, and compare them with answers that were worked out by hand. No test can crash the browser, so that was tried by hand.
 - Percentages, the picture of the shares over time, and reading a typed amount. It's proved only that an amount is more than nothing and no more than the whole.
-- The explanations, the reason that's given for a refusal, which doubtful births a form warns of, and the rest of what the notes ask the lawyer.
+- The explanations, the reason that's given for a refusal or a lapse, which doubtful births a form warns of, and the rest of what the notes ask the lawyer.
 - Which estates Compare picks out, and its amounts for each heir.
 - That moving or removing someone changes nothing else, and that whatever the forms allow can be downloaded and opened again.
 - Where the branches begin, and that no further way to a majority is missed. The page lists the first twelve ways by branch and five by person, and says if there are more.
 
-The whole calculation is also compared with a separate, plain version on random families.
+The whole calculation is also compared with a separate, plain version on random families and wills.
 
-These are checked at run time, whenever a ranch is read from a file or the browser: everyone comes after the person that they're listed under, everyone who's referred to is there, and each gift or sale is between two people, for a portion of one whole.
+These are checked at run time, whenever a ranch is read from a file or the browser: everyone comes after the person that they're listed under, everyone who's referred to is there, each bequest is more than nothing, and each gift or sale is between two people, for a portion of one whole.
 
 ## Other things that you'd notice
 
 - A gift or a sale that can't have happened isn't saved. If a later edit makes a saved one impossible, it's kept and marked as not counted. It isn't partly carried out. The same goes for one that only one of the methods allows, wherever the other method's figures are shown.
 - There's one first owner, and each child is listed under one parent. A couple's children go under the family member, and a spouse's estate is offered to that line. A child listed under a spouse is a stepchild.
 - An amount can be typed as 1/8, 0.125, 12.5%, half or all, or as a mixed percentage such as 33 1/3%, which is exactly 1/3.
-- The notes ask about each lapsed bequest, unless the deceased held nothing. They ask about a death on the same day, or a birth within 300 days, for anyone who would otherwise have taken from a bequest or from the rest. If there's no rest, that leaves just the bequests.
+- The notes ask about each lapsed bequest, unless the deceased held nothing. They ask about a death on the same day, or a birth within 300 days, for anyone who would otherwise have taken from a bequest or from the rest. Nobody would have taken from the rest if there isn't one.
 - If a ranch that's saved in the browser has a will whose bequests total more than the estate, none of them counts until that's mended. They all lapse, and aren't scaled down. No form can save such a will.
 - Deaths, gifts and sales need a full date. An estate can't reach anyone through a parent who isn't born yet.
 - A change in another tab closes any form that's open. A tab that missed such a change shows it in place of making its own, and says so.
@@ -84,10 +87,10 @@ These are checked at run time, whenever a ranch is read from a file or the brows
 
 ## The code
 
-site/src/rules/ has the rules, with no page in them. Start with history.stet, which states what every step has to keep. A file whose name ends in _proofs has only lemmas. site/src/state.stet has what's saved and what follows from it, and site/src/views/ draws that.
+site/src/rules/ has the rules, with no page in them. Start with history.stet, which states what every step has to keep, and estates.stet, which does so for a will. A file whose name ends in _proofs has only lemmas. site/src/state.stet has what's saved and what follows from it, and site/src/views/ draws that.
 
 The page uses Stet's look, tree view, data table, tabs, dialogs, menus, toasts, tooltips, shortcuts, file button, icons and undo. It leaves these parts:
 
 - **The combobox and MultiSelect.** A family is short enough for a plain select, and a group is easier to weigh with every share in sight beside its checkbox.
-- **The movable tree, and sortable.** Siblings are in order of birth and events in order of date. A change of parent moves shares, so it's made in a form and not by a drag.
+- **The movable tree, and sortable.** Siblings are in order of birth and events in order of date, and the order of bequests doesn't matter. A change of parent moves shares, so it's made in a form and not by a drag.
 - **Zoomable and panes.** The picture only grows sideways, so it scrolls and its labels keep their size. The outline and its explanation stack on a phone, and need no divider.

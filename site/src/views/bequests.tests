@@ -115,12 +115,14 @@ test "a new bequest starts blank, isn't offered to the deceased, and has to be f
   tab = open_family(household)
   begin_death(tab, "Ida", "2000-06-01")
   tab.click("Add a bequest")
-  expect not tab.is_checked("Only if they survive")
+  expect tab.is_focused(css(".bequest")) and not tab.is_checked("Only if they survive")
   expect tab.texts(css(".bequest option")) == ["Choose someone", "Walt", "Al", "Bo"]
   tab.click("Save")
   expect tab.is_visible("Choose who bequest 1 is to, or take it out.")
   tab.type("Bequest 1 to", "Al")
   expect tab.is_visible("Write bequest 1 as a portion of one whole, such as 1/8, 33 1/3% or all.")
+  tab.click("Take out bequest 1")
+  expect tab.is_focused("Add a bequest") and tab.is_visible("The estate goes to")
 }
 
 // Bo died before Ida, and so did two of his three children.
