@@ -22,7 +22,8 @@ It's written in Stet, whose pages are experimental. It has only been tried in Ch
 
 The law differs from place to place. These are the page's rules.
 
-- **A will may have any number of bequests, each a portion of the same estate.** That's what the deceased held after that day's gifts and sales, so their order doesn't matter. There can't be one to the deceased, or two to one person, and they can't total more than the whole estate.
+- **A will may have any number of bequests, each a portion of the estate or of the whole ranch.** The estate is all that the deceased held after that day's gifts and sales, and not what other bequests leave, so their order doesn't matter. There can't be one to the deceased, or two to one person.
+- **The bequests can't come to more than the estate,** counting both kinds, and any that would lapse. The form refuses such a will. If a later edit leaves the deceased too little for it, the will is kept and marked as not counted. All of its bequests then lapse, and none is scaled down or paid first.
 - **Someone who's living at the end of that day takes their bequest.** If they had died, it passes through them to their descendants by the estate's method, unless it's "only if they survive". A bequest that nobody takes lapses and joins the rest, and so does one to someone who isn't born yet.
 - **The rest goes to the descendants, unless someone is named.** With no bequests, that's the whole estate. If the named person had already died, it passes through them to their descendants. A bequest isn't charged against anyone's part of the rest.
 - **If the rest has no heir, only the rest is unresolved.** A childless person's share doesn't go to their siblings by itself. It stays unresolved until you name someone, such as their late parent.
@@ -76,7 +77,9 @@ These are checked at run time, whenever a ranch is read from a file or the brows
 - A gift or a sale that can't have happened isn't saved. If a later edit makes a saved one impossible, it's kept and marked as not counted. It isn't partly carried out. The same goes for one that only one of the methods allows, wherever the other method's figures are shown.
 - There's one first owner, and each child is listed under one parent. A couple's children go under the family member, and a spouse's estate is offered to that line. A child listed under a spouse is a stepchild.
 - An amount can be typed as 1/8, 0.125, 12.5%, half or all, or as a mixed percentage such as 33 1/3%, which is exactly 1/3.
-- The notes ask about each lapsed bequest, unless the deceased held nothing. They ask about a death on the same day, or a birth within 300 days, for anyone who would otherwise have taken from a bequest or from the rest. Nobody would have taken from the rest if there isn't one.
+- A bequest is shown as it was written. One of the estate that's taken also says how much of the ranch it came to, unless the deceased held the whole ranch.
+- A will with a bequest of the ranch that comes to more than the deceased held, even if they held nothing, is named above every tab. If only one method leaves them too little, it's named wherever that method's figures are shown. Open takes it, unless it would be too much for someone who held the whole ranch.
+- The notes ask about each lapsed bequest. If the deceased held nothing, they only ask about those of the ranch. They ask about a death on the same day, or a birth within 300 days, for anyone who would otherwise have taken from a bequest or from the rest. Nobody would have taken from the rest if there isn't one.
 - If a ranch that's saved in the browser has a will whose bequests total more than the estate, none of them counts until that's mended. They all lapse, and aren't scaled down. No form can save such a will.
 - Deaths, gifts and sales need a full date. An estate can't reach anyone through a parent who isn't born yet.
 - A change in another tab closes any form that's open. A tab that missed such a change shows it in place of making its own, and says so.
