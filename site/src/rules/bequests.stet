@@ -1,15 +1,16 @@
-// What a will's bequests come to, and which of them lapse.
-import ./family { Bequest, Death, Family }
+// What a will's bequests come to, and which of them lapse. `held` is always the share of the ranch
+// that the deceased held, which is their estate.
+import ./family { Bequest, BequestBasis, Death, Family }
 import ./fraction { Fraction, nat }
 
 // Returns those that are taken, and then those that lapse.
-pub fn sort_out(family: Family, death: Death) -> (List<Bequest>, List<Bequest>) {
+pub fn sort_out(family: Family, death: Death, held: Fraction) -> (List<Bequest>, List<Bequest>) {
   require every bequest in death.bequests { bequest.to < family.size() }
-  claim result.0 == death.bequests.filter(bequest => is_taken(family, death, bequest))
-  claim result.1 == death.bequests.filter(bequest => not is_taken(family, death, bequest))
+  claim result.0 == death.bequests.filter(bequest => is_taken(family, death, held, bequest))
+  claim result.1 == death.bequests.filter(bequest => not is_taken(family, death, held, bequest))
 
-  // No form allows this, but a saved ranch loads even with a mistake.
-  if are_too_much(death.bequests) { return ([], death.bequests) }
+  // No form allows this, but a later edit can leave the deceased with less.
+  if are_too_much(death.bequests, held) { return ([], death.bequests) }
 
   var taken = List<Bequest>(), lapsed = List<Bequest>()
   for bequest in death.bequests {
@@ -26,15 +27,59 @@ pub fn sort_out(family: Family, death: Death) -> (List<Bequest>, List<Bequest>) 
 }
 
 // The person is living, or it may pass through them and has a descendant to go to.
-pub spec fn is_taken(family: Family, death: Death, bequest: Bequest) -> Bool {
-  total_numerator(death.bequests) <= total_denominator(death.bequests)
+pub spec fn is_taken(family: Family, death: Death, held: Fraction, bequest: Bequest) -> Bool {
+  fit_in(death.bequests, held)
     and bequest.to < family.size()
     and (family.is_living(bequest.to, death.date)
       or (not bequest.only_if_survives and family.has_surviving_line(bequest.to, death.date)))
 }
 
-// Returns how much of the estate they come to, which may be more than all of it.
-pub fn total(bequests: [Bequest]) -> Fraction {
+pub fn portion_of_estate(bequest: Bequest, held: Fraction) -> Fraction {
+  require not held.is_zero()
+  claim is_portion_of_estate(result, bequest, held)
+
+  match bequest.basis {
+    :estate => bequest.portion
+    :ranch => bequest.portion.divided_by(held)
+  }
+}
+
+// That portion of what they held is just what the bequest says.
+pub spec fn is_portion_of_estate(portion: Fraction, bequest: Bequest, held: Fraction) -> Bool {
+  match bequest.basis {
+    :estate => portion == bequest.portion
+    :ranch => portion.is_lowest_form_of(
+      bequest.portion.numerator.value() * held.denominator.value(),
+      bequest.portion.denominator.value() * held.numerator.value(),
+    )
+  }
+}
+
+pub fn are_too_much(bequests: [Bequest], held: Fraction) -> Bool {
+  claim result == not fit_in(bequests, held)
+
+  share_of_ranch(bequests, held).compare(held) > 0
+}
+
+// Returns how much of the ranch they come to, which may be more than was held.
+pub fn share_of_ranch(bequests: [Bequest], held: Fraction) -> Fraction {
+  total_of(bequests, :ranch).plus(total_of(bequests, :estate).times(held))
+}
+
+// Those of the ranch come to no more than what those of the estate leave.
+pub spec fn fit_in(bequests: [Bequest], held: Fraction) -> Bool {
+  of_ranch = bequests.filter(it => it.basis == :ranch)
+  of_estate = bequests.filter(it => it.basis == :estate)
+  left = total_denominator(of_estate) - total_numerator(of_estate)
+  total_numerator(of_ranch) * total_denominator(of_estate) * held.denominator.value()
+    <= left * held.numerator.value() * total_denominator(of_ranch)
+}
+
+pub fn total_of(bequests: [Bequest], basis: BequestBasis) -> Fraction {
+  total(bequests.filter(it => it.basis == basis))
+}
+
+fn total(bequests: [Bequest]) -> Fraction {
   claim result.is_lowest_form_of(total_numerator(bequests), total_denominator(bequests))
 
   var top = nat(0), bottom = nat(1)
@@ -46,21 +91,15 @@ pub fn total(bequests: [Bequest]) -> Fraction {
   Fraction.reduced(top, bottom)
 }
 
-pub fn are_too_much(bequests: [Bequest]) -> Bool {
-  claim result == (total_numerator(bequests) > total_denominator(bequests))
-
-  total(bequests).compare(Fraction(1, 1)) > 0
-}
-
 // These two add up the portions as a/b + c/d = (ad + cb)/bd.
-pub spec fn total_numerator(bequests: [Bequest]) -> Int {
+spec fn total_numerator(bequests: [Bequest]) -> Int {
   last = bequests.last() else return 0
   earlier = bequests[..bequests.size - 1]
   total_numerator(earlier) * last.portion.denominator.value()
     + last.portion.numerator.value() * total_denominator(earlier)
 }
 
-pub spec fn total_denominator(bequests: [Bequest]) -> Int {
+spec fn total_denominator(bequests: [Bequest]) -> Int {
   claim result > 0
 
   last = bequests.last() else return 1

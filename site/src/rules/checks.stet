@@ -5,6 +5,7 @@ import ./bequests
 import ./chronicle
 import ./edits
 import ./family { Bequest, Family, Id, Person, Tie }
+import ./fraction { Fraction }
 import ./history
 import ./ranch { Ranch, Transfer }
 import ./wording
@@ -112,13 +113,14 @@ fn will_problem(family: Family, id: Id?, name: Str, will: [Bequest]) -> Text? {
     }
   }
 
-  if not bequests.are_too_much(will) { return none }
-  "{name}’s bequests total {bequests.total(will).text()}, which is more than the whole estate."
+  if not bequests.are_too_much(will, Fraction(1, 1)) { return none }
+  "{name}’s bequests total {wording.will_total(will)}, which is more than the whole estate."
 }
 
-// None is to the deceased, no two are to one person, and they total no more than the whole estate.
+// None is to the deceased, no two are to one person, and they would fit in the estate of someone
+// who held the whole ranch.
 spec fn is_sensible_will(id: Id?, will: [Bequest]) -> Bool {
-  bequests.total_numerator(will) <= bequests.total_denominator(will) and every i, bequest in will {
+  bequests.fit_in(will, Fraction(1, 1)) and every i, bequest in will {
     id != bequest.to and every earlier in 0..i { will[earlier].to != bequest.to }
   }
 }

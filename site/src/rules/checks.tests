@@ -1,7 +1,7 @@
 import json
 import ./example
 import ./family { Death }
-import ./helpers { bequest, day, gift, person }
+import ./helpers { bequest, bequest_of_ranch, day, gift, person }
 import ./outline
 
 const silveira = example.silveira_ranch()
@@ -79,6 +79,14 @@ test "a will is refused for a bequest to the deceased, two to one person, or too
     == "Ida can’t leave two bequests to Jo."
   expect problem_with_will([bequest(1, "1/2"), bequest(2, "2/3", only_if_survives: true)])
     == "Ida’s bequests total 7/6, which is more than the whole estate."
+}
+
+test "a file's bequests of the ranch are refused if no estate could be large enough" {
+  expect problem_with_will([bequest_of_ranch(1, "1/3"), bequest(2, "2/3")]) is none
+  expect problem_with_will([bequest_of_ranch(1, "1/2"), bequest_of_ranch(2, "2/3")])
+    == "Ida’s bequests total 7/6 of the ranch, which is more than the whole estate."
+  expect problem_with_will([bequest(1, "2/3"), bequest_of_ranch(2, "1/2")])
+    == "Ida’s bequests total 1/2 of the ranch and 2/3 of the estate, which is more than the whole estate."
 }
 
 type Few = Int where 0 <= it <= 5

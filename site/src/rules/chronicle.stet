@@ -113,7 +113,7 @@ fn fate_of_bequest(
   bequest: Bequest,
 ) -> Text {
   if settled.lapsed.has(bequest) {
-    return "It lapsed. {wording.lapse(family, deceased, death, bequest)}"
+    return "It lapsed. {wording.lapse(family, deceased, death, settled.held, bequest)}"
   }
 
   name = family.name(bequest.to)

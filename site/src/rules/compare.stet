@@ -91,8 +91,9 @@ fn fork_at(family: Family, step: Step) -> Fork? {
 
   death = family.people[deceased].death else panic("only a death has a step")
   held = step.before.of(deceased)
-  branches = estates.settle(family, deceased, Death { ..death, method: :by_branch }).total
-  generations = estates.settle(family, deceased, Death { ..death, method: :by_generation }).total
+  branches = estates.settle(family, deceased, Death { ..death, method: :by_branch }, held).total
+  generations =
+    estates.settle(family, deceased, Death { ..death, method: :by_generation }, held).total
   stakes = stakes_in(family, held, branches, generations)
   if stakes.is_empty() { none } else { Fork { deceased, death, held, stakes } }
 }

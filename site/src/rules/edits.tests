@@ -13,7 +13,7 @@ fn facts(of: Ranch) -> List<Text> {
     born = person.born.map(date => "{date}") else ""
     died = person.death.map(it => "{it.date} {it.method.name}") else ""
     will = (person.death?.bequests else []).map(
-      it => "{it.portion.text()} to {people.name(it.to)} {it.only_if_survives}"
+      it => "{it.portion.text()} of the {it.basis.name} to {people.name(it.to)} {it.only_if_survives}"
     )
     "{person.name} under {above}, {tie} born {born}, died {died}, left {will.join(", ")} and the rest to {heir}."
   })

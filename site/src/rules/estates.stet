@@ -11,18 +11,26 @@ part estates_proofs
 
 // There's a lot for each bequest that's taken, and `total` is all that each person takes of the
 // estate. If the rest has no heir, its taker is the deceased, and the page shows it as unresolved.
-pub data Settlement { bequeathed: List<Lot>, lapsed: List<Bequest>, rest: Lot, total: Shares }
+// `held` is the estate as a share of the ranch, and every other fraction here is of the estate.
+pub data Settlement {
+  held: Fraction,
+  bequeathed: List<Lot>,
+  lapsed: List<Bequest>,
+  rest: Lot,
+  total: Shares,
+}
 
-pub fn settle(family: Family, deceased: Id, death: Death) -> Settlement {
+pub fn settle(family: Family, deceased: Id, death: Death, held: Fraction) -> Settlement {
+  require not held.is_zero()
   require deceased < family.size() and family.people[deceased].has_died_by(death.date)
   require line_head(deceased, death) < family.size()
   require every bequest in death.bequests { bequest.to < family.size() }
-  claim is_settlement(family, deceased, death, result)
+  claim result.held == held and is_settlement(family, deceased, death, result)
 
-  (taken, lapsed) = bequests.sort_out(family, death)
+  (taken, lapsed) = bequests.sort_out(family, death, held)
   bequeathed = taken.map(bequest => Lot {
     head: bequest.to,
-    portion: bequest.portion,
+    portion: bequests.portion_of_estate(bequest, held),
     takers: heirs(family, bequest.to, death) else panic("it would have lapsed"),
   })
 
@@ -40,7 +48,7 @@ pub fn settle(family: Family, deceased: Id, death: Death) -> Settlement {
     only_the_rest_reaches(total, bequeathed, portion, takers, id)
   }
 
-  Settlement { bequeathed, lapsed, rest: Lot { head, portion, takers }, total }
+  Settlement { held, bequeathed, lapsed, rest: Lot { head, portion, takers }, total }
 }
 
 // Returns how a lot that's left to the head's line is divided, or none if there's nobody to take
@@ -74,13 +82,15 @@ pub fn line_head(deceased: Id, death: Death) -> Id {
 }
 
 pub spec fn is_settlement(family: Family, deceased: Id, death: Death, settled: Settlement) -> Bool {
-  taken = death.bequests.filter(bequest => bequests.is_taken(family, death, bequest))
+  taken = death.bequests.filter(bequest => bequests.is_taken(family, death, settled.held, bequest))
   (rest, total) = (settled.rest, settled.total)
-  settled.lapsed == death.bequests.filter(bequest => not bequests.is_taken(family, death, bequest))
+  settled.lapsed == death.bequests.filter(
+    bequest => not bequests.is_taken(family, death, settled.held, bequest)
+  )
     and settled.bequeathed.size == taken.size
     and (every i, lot in settled.bequeathed {
       lot.head == taken[i].to
-        and lot.portion == taken[i].portion
+        and bequests.is_portion_of_estate(lot.portion, taken[i], settled.held)
         and is_division(family, lot.head, death, lot.takers)
     })
     and rest.head == line_head(deceased, death)
@@ -172,7 +182,7 @@ pub proof fn a_bequest_gives_its_line_its_portion(
   bequest: Bequest,
 ) {
   require is_settlement(family, deceased, death, settled)
-  require death.bequests.has(bequest) and bequests.is_taken(family, death, bequest)
+  require death.bequests.has(bequest) and bequests.is_taken(family, death, settled.held, bequest)
 
   spec whole = settled.total.whole.value()
   spec due = bequest.portion.numerator.value() * whole
@@ -185,7 +195,7 @@ pub proof fn a_bequest_gives_its_line_its_portion(
       * bequest.portion.denominator.value()
     >= due
 
-  spec taken = death.bequests.filter(it => bequests.is_taken(family, death, it))
+  spec taken = death.bequests.filter(it => bequests.is_taken(family, death, settled.held, it))
   prove taken.has(bequest)
   if taken.find(bequest) is some(at) {
     spec lot = settled.bequeathed[at]

@@ -12,9 +12,16 @@ pub table Method | label: Str                    | meaning: Str {
   by_generation  | "Equally within a generation" | "The portions of those who have died are pooled, so cousins who inherit take the same."
 }
 
-// `portion` is of the whole estate, whatever the other bequests are.
-pub data Bequest { to: Id, portion: Fraction, only_if_survives: Bool = false }
-  where not portion.is_zero()
+// What a bequest's portion is a portion of. The estate is all that the deceased held, whatever the
+// other bequests are.
+pub type BequestBasis = estate | ranch
+
+pub data Bequest {
+  to: Id,
+  portion: Fraction,
+  basis: BequestBasis = :estate,
+  only_if_survives: Bool = false,
+} where not portion.is_zero()
 
 // What the bequests leave is the rest. `left_to` names someone who takes that in place of the
 // person's own descendants.

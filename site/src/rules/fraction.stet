@@ -84,6 +84,16 @@ pub fn Fraction.times(self, other: Fraction) -> Fraction {
   Fraction.reduced(@numerator.mul(other.numerator), @denominator.mul(other.denominator))
 }
 
+pub fn Fraction.divided_by(self, other: Fraction) -> Fraction {
+  require not other.is_zero()
+  claim result.is_lowest_form_of(
+    @numerator.value() * other.denominator.value(),
+    @denominator.value() * other.numerator.value(),
+  )
+
+  Fraction.reduced(@numerator.mul(other.denominator), @denominator.mul(other.numerator))
+}
+
 pub fn Fraction.plus(self, other: Fraction) -> Fraction {
   claim result.is_lowest_form_of(
     @numerator.value() * other.denominator.value() + other.numerator.value() * @denominator.value(),

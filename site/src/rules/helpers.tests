@@ -78,3 +78,7 @@ pub fn bequest(to: Id, portion: Str, only_if_survives: Bool = false) -> Bequest 
     only_if_survives,
   }
 }
+
+pub fn bequest_of_ranch(to: Id, portion: Str, only_if_survives: Bool = false) -> Bequest {
+  Bequest { ..bequest(to, portion, only_if_survives: only_if_survives), basis: :ranch }
+}

@@ -216,7 +216,7 @@ fn settle_estate(ranch: Ranch, deceased: Id, before: Shares) -> (Outcome, Shares
   if not before.has_any(deceased) { return (:nothing_held, before) }
 
   death = ranch.family.people[deceased].death else panic("only a death is scheduled")
-  settled = estates.settle(ranch.family, deceased, death)
+  settled = estates.settle(ranch.family, deceased, death, before.of(deceased))
   (:divided(settled), estates.distribute(before, deceased, settled.total))
 }
 
@@ -245,6 +245,7 @@ pub spec fn keeps_rules(ranch: Ranch, step: Step) -> Bool {
       if before.part(id) == 0 { return step.outcome is :nothing_held and after == before }
 
       step.outcome is :divided(settled)
+        and settled.held.is_lowest_form_of(before.part(id), before.whole.value())
         and estates.is_settlement(people, id, death, settled)
         and is_handover(before, after, id, before.part(id), settled.total)
     }

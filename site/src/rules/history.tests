@@ -1,6 +1,6 @@
 import random
-import ./family { Family, Method, Person }
-import ./helpers { bequest, day, gift, listed, person }
+import ./family { Bequest, Family, Method, Person }
+import ./helpers { bequest, bequest_of_ranch, day, gift, listed, person }
 import ./random_ranch
 import ./ranch { Transfer }
 
@@ -135,4 +135,47 @@ test "the order of a will's bequests changes nobody's share" (seed: u64) {
   }
 
   expect held_in(99, ranch_of(people, entered.transfers)) == held_in(99, entered)
+}
+
+// Ida has given 1/4 to Al. The shares are hers, Walt's, Al's and Bo's.
+fn held_after(will: [Bequest]) -> Text {
+  people = [
+    person("Ida", died: 2000, bequests: will),
+    person("Walt"),
+    person("Al", parent: 0),
+    person("Bo", parent: 0),
+  ]
+
+  held_in(2000, ranch_of(people, [gift(1990, 0, 2, "1/4")])).join(" ")
+}
+
+test "a bequest of the estate is of all that was held, and not of what one of the ranch leaves" {
+  expect held_after([bequest_of_ranch(1, "1/10")]) == "0 1/10 23/40 13/40"
+  expect held_after([bequest_of_ranch(1, "1/8"), bequest(3, "1/3")]) == "0 1/8 7/16 7/16"
+}
+
+test "both kinds may come to just what was held, but if they come to more then none counts" {
+  expect held_after([bequest_of_ranch(1, "3/4")]) == "0 3/4 1/4 0"
+  expect held_after([bequest_of_ranch(1, "1/2"), bequest(3, "1/3")]) == "0 1/2 1/4 1/4"
+  expect held_after([bequest_of_ranch(1, "0.7501")]) == "0 0 5/8 3/8"
+  expect held_after([bequest_of_ranch(1, "0.5001"), bequest(3, "1/3")]) == "0 0 5/8 3/8"
+}
+
+test "a bequest of the ranch gives the same figures as one of the estate for that share" (
+  seed: u64,
+) {
+  entered = random_ranch.random_ranch(seed, has_wills: true)
+  var people = copy entered.family.people
+  for step in replay(entered) {
+    :death(id) = step.event else continue
+    if step.before.has_any(id) and edit people[id].death is some(death) {
+      for edit it in death.bequests {
+        if it.basis == :estate { continue }
+        it = Bequest { ..it, portion: it.portion.divided_by(step.before.of(id)), basis: :estate }
+      }
+    }
+  }
+
+  expect replay(ranch_of(people, entered.transfers)).map(step => listed(step.after))
+    == replay(entered).map(step => listed(step.after))
 }

@@ -1,6 +1,6 @@
 // A slow, plain version of the rules, which hands fractions down from person to person. It shares
 // no code with the real ones but the fractions, so keep it that way.
-import ./family { Death, Id, Person }
+import ./family { Bequest, Death, Id, Person }
 import ./fraction { Fraction }
 import ./helpers { day, listed }
 import ./history
@@ -91,18 +91,22 @@ fn live_through(entered: Ranch, edit held: List<Fraction>, year: Int) {
   }
 }
 
+fn amount_of(bequest: Bequest, estate: Fraction) -> Fraction {
+  if bequest.basis == :ranch { bequest.portion } else { estate.times(bequest.portion) }
+}
+
 fn carry_out_will(people: [Person], edit held: List<Fraction>, id: Id, death: Death) {
   year = death.date.year
-  var promised = Fraction(0, 1)
-  for bequest in death.bequests { promised = plus(promised, bequest.portion) }
-
   estate = replace(edit held[id], Fraction(0, 1))
+  var promised = Fraction(0, 1)
+  for bequest in death.bequests { promised = plus(promised, amount_of(bequest, estate)) }
+
   var rest = copy estate
   for bequest in death.bequests {
-    if promised.compare(Fraction(1, 1)) > 0 or not survives(people, bequest.to, year) { continue }
+    if promised.compare(estate) > 0 or not survives(people, bequest.to, year) { continue }
     if bequest.only_if_survives and is_dead(people[bequest.to], year) { continue }
 
-    amount = estate.times(bequest.portion)
+    amount = amount_of(bequest, estate)
     hand_down(people, edit held, [bequest.to], amount, death)
     rest = rest.distance(amount)
   }

@@ -5,6 +5,7 @@ import ./chronicle
 import ./compare { Fork }
 import ./estates { Settlement }
 import ./family { Bequest, Death, Family, Id }
+import ./fraction { Fraction }
 import ./history { Step }
 import ./late_births { longest_pregnancy_days }
 import ./ranch { Ranch }
@@ -60,7 +61,7 @@ spec fn would_take_if_living(
 ) -> Bool {
   (settled.rest.portion.numerator.value() > 0
       and family.is_reached(id, estates.line_head(deceased, death), death.date))
-    or (not bequests.are_too_much(death.bequests) and any bequest in death.bequests {
+    or (not bequests.are_too_much(death.bequests, settled.held) and any bequest in death.bequests {
       id == bequest.to
         or (not bequest.only_if_survives and family.is_reached(id, bequest.to, death.date))
     })
@@ -95,7 +96,7 @@ fn about_step(ranch: Ranch, step: Step) -> List<Question> {
 
   (:death(deceased), :divided(settled)) = (step.event, step.outcome) else return []
   death = ranch.family.people[deceased].death else panic("only a death has a step")
-  settled.lapsed.map(bequest => about_lapse(ranch.family, deceased, death, bequest))
+  settled.lapsed.map(bequest => about_lapse(ranch.family, deceased, death, settled.held, bequest))
     + [
       about_no_heir(ranch.family, step, deceased, death, settled),
       about_spouse(ranch.family, step, deceased),
@@ -104,12 +105,18 @@ fn about_step(ranch: Ranch, step: Step) -> List<Question> {
     ].filter_map(question => question)
 }
 
-fn about_lapse(family: Family, deceased: Id, death: Death, bequest: Bequest) -> Question {
+fn about_lapse(
+  family: Family,
+  deceased: Id,
+  death: Death,
+  held: Fraction,
+  bequest: Bequest,
+) -> Question {
   condition = if bequest.only_if_survives { ", only if they survived" } else { "" }
   Question {
     ask: "What becomes of {family.name(deceased)}’s bequest to {family.name(bequest.to)}?",
     because: "It was {wording.part_of_estate(bequest.portion)}{condition}. "
-      + "{wording.lapse(family, deceased, death, bequest)} So here it lapses, and joins the rest.",
+      + "{wording.lapse(family, deceased, death, held, bequest)} So here it lapses, and joins the rest.",
   }
 }
 
@@ -158,7 +165,7 @@ fn possible_heirs(family: Family, deceased: Id, death: Death, settled: Settlemen
 
   (head, day) = (estates.line_head(deceased, death), death.date)
   (has_rest, will_counts) =
-    (not settled.rest.portion.is_zero(), not bequests.are_too_much(death.bequests))
+    (not settled.rest.portion.is_zero(), not bequests.are_too_much(death.bequests, settled.held))
   family.everyone().filter(id => {
     is_in_will = death.bequests.any(it => if it.only_if_survives {
       id == it.to

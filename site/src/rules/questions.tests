@@ -120,6 +120,7 @@ fn mentions(question: Question?, name: Str) -> Bool {
 
 test "a close date is asked about just if that person would otherwise have inherited" (seed: u64) {
   people = random_ranch(seed, has_wills: each(false, true)).family
+  held = Fraction(1, 1 + Int(seed % 3))
   for deceased, dead in people.people {
     death = dead.death else continue
     for id, other in people.people {
@@ -127,15 +128,15 @@ test "a close date is asked about just if that person would otherwise have inher
 
       born_in_time = with_life(people, id, death.date, none)
       born_after = with_life(people, id, death.date.plus_days(1), none)
-      settled = estates.settle(born_after, deceased, death)
+      settled = estates.settle(born_after, deceased, death, held)
       expect mentions(about_unborn(born_after, deceased, death, settled), other.name)
-        == estates.settle(born_in_time, deceased, death).total.has_any(id)
+        == estates.settle(born_in_time, deceased, death, held).total.has_any(id)
 
       survived = with_life(people, id, day(0), none)
       died_too = with_life(people, id, day(0), death.date)
-      without = estates.settle(died_too, deceased, death)
+      without = estates.settle(died_too, deceased, death, held)
       expect mentions(about_same_day(died_too, deceased, death, without), other.name)
-        == estates.settle(survived, deceased, death).total.has_any(id)
+        == estates.settle(survived, deceased, death, held).total.has_any(id)
     }
   }
 }

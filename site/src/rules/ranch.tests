@@ -50,12 +50,25 @@ test "a download with a will opens too" {
     == ["0", "0", "1/2", "0", "3/10", "1/5"]
 }
 
+const download_with_both_kinds = download_with_will.replace(
+  `"only_if_survives": false`,
+  `"basis": "ranch", "only_if_survives": false`,
+)
+
+test "a download with a bequest of the ranch opens too" {
+  // Of José's 4/5, the buyer now takes 1/4 of the ranch, and Al and Cy share the other 11/20.
+  opened = json.try_decode<Ranch>(download_with_both_kinds) else panic("it can't be read")
+  expect checks.ranch_problem(opened) is none
+  expect listed(history.shares_on(opened, history.replay(opened), day(1985)))
+    == ["0", "0", "19/40", "0", "11/40", "1/4"]
+}
+
 type Digit = u8 where it <= 9
 
 test "a download with wrong digits is refused, or can be checked and explained" (
   slips: [(u16, Digit); 3],
 ) {
-  var bytes = each(download, download_with_will).bytes.list()
+  var bytes = each(download, download_with_will, download_with_both_kinds).bytes.list()
   digits = List.filled_by(bytes.size, at => at).filter(at => bytes[at].is_digit())
   for (pick, digit) in slips { bytes[digits[pick % digits.size]] = '0' + digit }
 

@@ -1,5 +1,6 @@
 // Builds a ranch from generated values. The years are few, so that events often fall on one day.
 import random
+import ./bequests
 import ./compare
 import ./family { Bequest, Family, Id, Method, Person }
 import ./fraction { Fraction }
@@ -43,7 +44,10 @@ pub fn random_ranch(seed: u64, has_wills: Bool = false) -> Ranch {
     })
   }
 
-  if has_wills { add_wills(edit people, edit rng) }
+  if has_wills {
+    add_wills(edit people, edit rng)
+    if rng.below(3) > 0 { vary_bases(edit people, edit rng) }
+  }
 
   Ranch { name: "Random", family: Family { people }, transfers }
 }
@@ -86,6 +90,19 @@ fn add_wills(edit people: List<Person>, edit rng: random.Rng) {
   }
 }
 
+// Some become portions of the ranch, which are often more than the deceased held.
+fn vary_bases(edit people: List<Person>, edit rng: random.Rng) {
+  for edit one in people {
+    if edit one.death is some(death) {
+      for edit bequest in death.bequests {
+        if rng.below(3) > 0 { continue }
+        bequest.basis = :ranch
+        bequest.portion = bequest.portion.times(Fraction(1, 1 + rng.below(6)))
+      }
+    }
+  }
+}
+
 test "the random ranches often have an estate where the method matters" {
   var with_forks = 0
   for seed in 0..100 {
@@ -110,4 +127,19 @@ test "the random wills often have a lapse, no rest, or a rest that alone is unre
   }
 
   expect lapses >= 40 and without_rest >= 10 and partly_unresolved >= 20
+}
+
+test "the random wills often leave part of the ranch out of a smaller estate, or too much of it" {
+  var fitting = 0, too_much = 0
+  for seed in 0..200 {
+    entered = random_ranch(u64(seed), has_wills: true)
+    for step in history.replay(entered) {
+      (:death(id), :divided(settled)) = (step.event, step.outcome) else continue
+      will = entered.family.people[id].death?.bequests else []
+      if settled.held.is_one() or not will.any(it => it.basis == :ranch) { continue }
+      if bequests.are_too_much(will, settled.held) { too_much += 1 } else { fitting += 1 }
+    }
+  }
+
+  expect fitting >= 20 and too_much >= 20
 }

@@ -26,6 +26,14 @@ pub fn part_of_estate(portion: Fraction) -> Text {
   if portion.is_one() { "the whole estate" } else { "{portion.text()} of the estate" }
 }
 
+// The two kinds of bequest can't be added together without knowing what was held.
+pub fn will_total(will: [Bequest]) -> Text {
+  (of_ranch, of_estate) = (bequests.total_of(will, :ranch), bequests.total_of(will, :estate))
+  if of_ranch.is_zero() { return of_estate.text() }
+  if of_estate.is_zero() { return part_of_ranch(of_ranch) }
+  "{part_of_ranch(of_ranch)} and {part_of_estate(of_estate)}"
+}
+
 // Says why a gift or a sale can't have happened, given the shares just before it.
 pub fn refusal(family: Family, before: Shares, transfer: Transfer, why: Refusal) -> Text {
   giver = family.name(transfer.from)
@@ -58,8 +66,8 @@ pub fn no_heir(family: Family, deceased: Id, death: Death) -> Text {
 }
 
 // Says why nobody takes a bequest.
-pub fn lapse(family: Family, deceased: Id, death: Death, bequest: Bequest) -> Text {
-  if bequests.are_too_much(death.bequests) {
+pub fn lapse(family: Family, deceased: Id, death: Death, held: Fraction, bequest: Bequest) -> Text {
+  if bequests.are_too_much(death.bequests, held) {
     return "The bequests total more than the whole estate."
   }
 
