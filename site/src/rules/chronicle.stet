@@ -89,9 +89,9 @@ pub fn will(family: Family, step: Step) -> List<Text> {
   if death.bequests.is_empty() { return [] }
 
   :divided(settled) = step.outcome
-    else return death.bequests.map(it => "{terms(family, it)} There was nothing to take.")
+    else return death.bequests.map(it => "{terms(family, it)}. There was nothing to take.")
   lines = death.bequests.map(
-    it => "{terms(family, it)} {fate_of_bequest(family, deceased, death, settled, it)}"
+    it => "{terms(family, it)}{came_to(settled, it)}. {fate_of_bequest(family, deceased, death, settled, it)}"
   )
   if settled.rest.portion.is_zero() { return lines + ["The rest: nothing."] }
 
@@ -102,7 +102,13 @@ pub fn will(family: Family, step: Step) -> List<Text> {
 
 fn terms(family: Family, bequest: Bequest) -> Text {
   condition = if bequest.only_if_survives { ", only if they survive" } else { "" }
-  "Bequest to {family.name(bequest.to)}{condition}: {wording.part_of_estate(bequest.portion)}."
+  "Bequest to {family.name(bequest.to)}{condition}: {wording.part_bequeathed(bequest)}"
+}
+
+// The gains below these lines are fractions of the ranch, so this ties the two together.
+fn came_to(settled: Settlement, bequest: Bequest) -> Text {
+  if bequest.basis == :ranch or settled.held.is_one() or settled.lapsed.has(bequest) { return "" }
+  ", which came to {wording.part_of_ranch(bequest.portion.times(settled.held))}"
 }
 
 fn fate_of_bequest(

@@ -1,8 +1,8 @@
 import ./family { Person }
-import ./helpers { bequest, person }
+import ./helpers { bequest, bequest_of_ranch, gift, person }
 
-fn report_on(people: List<Person>, deceased: Id = 0) -> Report {
-  entered = Ranch { name: "Test", family: Family { people } }
+fn report_on(people: List<Person>, deceased: Id = 0, transfers: List<Transfer> = []) -> Report {
+  entered = Ranch { name: "Test", family: Family { people }, transfers }
   report(entered, step_of(entered, :death(deceased)))
 }
 
@@ -73,4 +73,33 @@ test "a saved will that leaves too much says why its bequests lapsed" {
   found = report_on([person("Ida", died: 2000, bequests: made), person("Jo"), person("Kit")])
   expect found.will[0]
     == "Bequest to Jo: 1/2 of the estate. It lapsed. The bequests total more than the whole estate."
+}
+
+test "each bequest is as it was written, and one of the estate that's taken says what it came to" {
+  made = [
+    bequest_of_ranch(1, "1/10"),
+    bequest(2, "1/3"),
+    bequest(4, "1/5"),
+    bequest_of_ranch(5, "1/8"),
+  ]
+  people = [
+    person("Ida", died: 2000, bequests: made),
+    person("Walt"),
+    person("Bo", parent: 0, died: 1990),
+    person("Cy", parent: 2),
+    person("Jo", died: 1990),
+    person("Liv", born: 2001),
+  ]
+
+  expect report_on(people, transfers: [gift(1995, 0, 3, "1/4")]).will == [
+    "Bequest to Walt: 1/10 of the ranch. Walt took it.",
+    "Bequest to Bo: 1/3 of the estate, which came to 1/4 of the ranch. Bo had already died, so it went to Cy, by branch.",
+    "Bequest to Jo: 1/5 of the estate. It lapsed. Jo didn’t survive Ida, and had no descendant who did.",
+    "Bequest to Liv: 1/8 of the ranch. It lapsed. Liv wasn’t born yet.",
+    "The rest: 8/15 of the estate. To Ida’s descendants, by branch.",
+  ]
+  expect report_on(people).will[..2] == [
+    "Bequest to Walt: 1/10 of the ranch. Walt took it.",
+    "Bequest to Bo: 1/3 of the estate. Bo had already died, so it went to Cy, by branch.",
+  ]
 }

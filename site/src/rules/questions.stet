@@ -115,7 +115,7 @@ fn about_lapse(
   condition = if bequest.only_if_survives { ", only if they survived" } else { "" }
   Question {
     ask: "What becomes of {family.name(deceased)}’s bequest to {family.name(bequest.to)}?",
-    because: "It was {wording.part_of_estate(bequest.portion)}{condition}. "
+    because: "It was {wording.part_bequeathed(bequest)}{condition}. "
       + "{wording.lapse(family, deceased, death, held, bequest)} So here it lapses, and joins the rest.",
   }
 }

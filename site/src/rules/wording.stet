@@ -26,6 +26,14 @@ pub fn part_of_estate(portion: Fraction) -> Text {
   if portion.is_one() { "the whole estate" } else { "{portion.text()} of the estate" }
 }
 
+// This is as the will has it.
+pub fn part_bequeathed(bequest: Bequest) -> Text {
+  match bequest.basis {
+    :estate => part_of_estate(bequest.portion)
+    :ranch => part_of_ranch(bequest.portion)
+  }
+}
+
 // The two kinds of bequest can't be added together without knowing what was held.
 pub fn will_total(will: [Bequest]) -> Text {
   (of_ranch, of_estate) = (bequests.total_of(will, :ranch), bequests.total_of(will, :estate))
