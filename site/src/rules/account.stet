@@ -2,7 +2,7 @@
 import time { Date }
 import ./chronicle
 import ./estates { Settlement }
-import ./family { Death, Family, Id }
+import ./family { Bequest, Death, Family, Id }
 import ./fraction { Fraction }
 import ./history { Step }
 import ./ranch { Ranch, Transfer }
@@ -82,8 +82,13 @@ fn estate_entries(family: Family, step: Step, deceased: Id, person: Id) -> List<
     return [own_death_entry(family, step, death, settled, person)]
   }
 
-  var found =
-    settled.bequeathed.filter_map(lot => bequest_entry(family, step, deceased, death, lot, person))
+  var found = List<Entry>()
+  for i, lot in settled.bequeathed {
+    if bequest_entry(family, step, deceased, death, settled.taken[i], lot, person) is some(it) {
+      found.push(it)
+    }
+  }
+
   if rest_entry(family, step, deceased, death, settled.rest, person) is some(rest) {
     found.push(rest)
   }
@@ -103,6 +108,7 @@ fn bequest_entry(
   step: Step,
   deceased: Id,
   death: Death,
+  bequest: Bequest,
   lot: Lot,
   person: Id,
 ) -> Entry? {
@@ -112,10 +118,19 @@ fn bequest_entry(
     return passed_through_entry(family, step, deceased, lot, person, title)
   }
 
-  var factors: List<Factor> = [
-    holding(family, step, deceased),
-    Factor { fraction: lot.portion, reason: "{giver} left this much of it to {named}." },
-  ]
+  var factors: List<Factor> = match bequest.basis {
+    :estate => [
+      holding(family, step, deceased),
+      Factor { fraction: bequest.portion, reason: "{giver} left this much of it to {named}." },
+    ]
+    :ranch => [
+      Factor {
+        fraction: bequest.portion,
+        reason: "{giver} left this much of the ranch to {named}.",
+      },
+    ]
+  }
+
   var title = "Bequest from {giver}"
   if person != lot.head {
     title += ", through {named}"

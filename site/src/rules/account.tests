@@ -1,6 +1,6 @@
 import ./example
 import ./family { Person }
-import ./helpers { bequest, person }
+import ./helpers { bequest, bequest_of_ranch, gift, person }
 import ./random_ranch { random_ranch }
 
 fn account_of(name: Str) -> List<Entry> {
@@ -39,8 +39,8 @@ test "a sale is a loss to the seller, and a gain to the buyer" {
   expect bought.title == "Purchase from Frank" and bought.is_gain()
 }
 
-fn account_in(people: List<Person>, id: Id) -> List<Entry> {
-  entered = Ranch { name: "Test", family: Family { people } }
+fn account_in(people: List<Person>, id: Id, transfers: List<Transfer> = []) -> List<Entry> {
+  entered = Ranch { name: "Test", family: Family { people }, transfers }
   entries(entered, history.replay(entered), id)
 }
 
@@ -69,6 +69,25 @@ test "each bequest that reaches someone has its own line, apart from the rest" {
     "Bequest passed through, from Ida: Bo had already died, so 2/5 of the ranch went straight to Cy and Dee.",
     "Passed through, from Ida: Bo had already died, so 1/4 of the ranch went straight to Cy and Dee.",
   ]
+}
+
+test "the working for a bequest of the ranch starts from that portion, and not from what was held" {
+  made = [bequest(4, "1/9"), bequest_of_ranch(1, "1/2"), bequest(2, "1/5")]
+  people = [
+    person("Ida", died: 2000, bequests: made),
+    person("Bo", parent: 0, died: 1990),
+    person("Cy", parent: 1),
+    person("Dee", parent: 1),
+    person("Jo", died: 1990),
+  ]
+
+  found = account_in(people, 2, transfers: [gift(1995, 0, 3, "1/4")])
+  expect found.map(it => it.change().text()) == ["1/4", "3/20", "1/20"]
+  expect working(found[0]) == [
+    "1/2 Ida left this much of the ranch to Bo.",
+    "1/2 It was left to Bo’s line. Cy’s was one of 2 surviving lines among Bo’s children.",
+  ]
+  expect working(found[1]) == ["3/4 Ida held this much.", "1/5 Ida left this much of it to Cy."]
 }
 
 test "with no rest there's no line for it, and an unresolved one passes through nobody" {

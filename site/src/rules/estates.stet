@@ -14,6 +14,7 @@ part estates_proofs
 // `held` is the estate as a share of the ranch, and every other fraction here is of the estate.
 pub data Settlement {
   held: Fraction,
+  taken: List<Bequest>,
   bequeathed: List<Lot>,
   lapsed: List<Bequest>,
   rest: Lot,
@@ -48,7 +49,7 @@ pub fn settle(family: Family, deceased: Id, death: Death, held: Fraction) -> Set
     only_the_rest_reaches(total, bequeathed, portion, takers, id)
   }
 
-  Settlement { held, bequeathed, lapsed, rest: Lot { head, portion, takers }, total }
+  Settlement { held, taken, bequeathed, lapsed, rest: Lot { head, portion, takers }, total }
 }
 
 // Returns how a lot that's left to the head's line is divided, or none if there's nobody to take
@@ -87,6 +88,7 @@ pub spec fn is_settlement(family: Family, deceased: Id, death: Death, settled: S
   settled.lapsed == death.bequests.filter(
     bequest => not bequests.is_taken(family, death, settled.held, bequest)
   )
+    and settled.taken == taken
     and settled.bequeathed.size == taken.size
     and (every i, lot in settled.bequeathed {
       lot.head == taken[i].to
