@@ -61,6 +61,14 @@ pub fn are_too_much(bequests: [Bequest], held: Fraction) -> Bool {
   share_of_ranch(bequests, held).compare(held) > 0
 }
 
+// They're only too much because the deceased held so little, which takes a bequest of the ranch.
+// Unlike a will that nobody could afford, a later edit can leave one of these in any ranch.
+pub fn are_overdrawn(bequests: [Bequest], held: Fraction) -> Bool {
+  bequests.any(it => it.basis == :ranch)
+    and are_too_much(bequests, held)
+    and not are_too_much(bequests, Fraction(1, 1))
+}
+
 // Returns how much of the ranch they come to, which may be more than was held.
 pub fn share_of_ranch(bequests: [Bequest], held: Fraction) -> Fraction {
   total_of(bequests, :ranch).plus(total_of(bequests, :estate).times(held))

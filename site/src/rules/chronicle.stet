@@ -21,6 +21,7 @@ pub data Report {
   detail: Text,
   will: List<Text>,
   status: Status,
+  is_overdrawn: Bool,
   gains: List<Gain>,
 }
 
@@ -47,7 +48,22 @@ pub fn report(ranch: Ranch, step: Step) -> Report {
     detail,
     will: will(ranch.family, step),
     status,
+    is_overdrawn: step.is_overdrawn(ranch.family),
     gains: gains(ranch.family, step),
+  }
+}
+
+// Says what isn't counted of a refused gift or sale, or of an overdrawn will, and why.
+pub fn omission(ranch: Ranch, step: Step) -> Text {
+  match step.event {
+    :transfer(index) => {
+      (headline, why) = describe_transfer(ranch.family, step, ranch.transfers[index])
+      "{headline}. {why}"
+    }
+    :death(deceased) => {
+      death = ranch.family.people[deceased].death else panic("only a death has a step")
+      wording.overdraft(ranch.family.name(deceased), death.bequests, step.before.of(deceased))
+    }
   }
 }
 

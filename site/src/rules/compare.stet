@@ -14,8 +14,8 @@ pub table Reading   | label: Str {
   all_by_generation | "All by generation"
 }
 
-// A gift that's possible in one reading may be more than its giver held in another. `uncounted` has
-// the steps of those that were refused.
+// A gift or a will that's possible in one reading may be more than its giver held in another.
+// `uncounted` has the steps of those that were refused or overdrawn.
 pub data Scenario { reading: Reading, shares: Shares, uncounted: List<Step> }
 
 pub fn scenario(ranch: Ranch, reading: Reading, day: Date) -> Scenario {
@@ -23,14 +23,18 @@ pub fn scenario(ranch: Ranch, reading: Reading, day: Date) -> Scenario {
   spec all = history.replay(read_as(ranch, reading))
   claim result.reading == reading
   claim result.shares == history.shares_on(read_as(ranch, reading), all, day)
-  claim result.uncounted == all.filter(step => step.date <= day and step.outcome is :refused(_))
+  claim result.uncounted == all.filter(
+    step => step.date <= day and (step.outcome is :refused(_) or step.is_overdrawn(ranch.family))
+  )
 
   reread = read_as(ranch, reading)
   steps = history.replay(reread)
   Scenario {
     reading,
     shares: history.shares_on(reread, steps, day),
-    uncounted: steps.filter(step => step.date <= day and step.outcome is :refused(_)),
+    uncounted: steps.filter(
+      step => step.date <= day and (step.outcome is :refused(_) or step.is_overdrawn(ranch.family))
+    ),
   }
 }
 

@@ -1,7 +1,8 @@
 // Follows the shares from the first owner through every gift, sale and death, in order.
 import time { Date }
+import ./bequests
 import ./estates { Settlement }
-import ./family { Id, first_owner }
+import ./family { Family, Id, first_owner }
 import ./ranch { Ranch }
 import ./shares { Shares, is_handover }
 import ./transfers { Refusal }
@@ -20,6 +21,14 @@ pub data Step { date: Date, event: Event, outcome: Outcome, before: Shares, afte
 // A rest that has no heir stays under the dead person's name.
 pub fn Step.leaves_unresolved(self) -> Bool {
   @event is :death(deceased) and @outcome is :divided(settled) and settled.total.has_any(deceased)
+}
+
+// The deceased held too little for their bequests, so none of them counts.
+pub fn Step.is_overdrawn(self, family: Family) -> Bool {
+  @event is :death(deceased)
+    and family.people[deceased].death is some(death)
+    and not death.bequests.is_empty()
+    and bequests.are_overdrawn(death.bequests, @before.of(deceased))
 }
 
 pub fn opening_shares(ranch: Ranch) -> Shares { Shares.sole(ranch.family.size(), first_owner) }

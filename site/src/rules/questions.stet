@@ -94,8 +94,9 @@ fn about_step(ranch: Ranch, step: Step) -> List<Question> {
     ]
   }
 
-  (:death(deceased), :divided(settled)) = (step.event, step.outcome) else return []
+  :death(deceased) = step.event else return []
   death = ranch.family.people[deceased].death else panic("only a death has a step")
+  :divided(settled) = step.outcome else return about_nothing_held(ranch.family, deceased, death)
   settled.lapsed.map(bequest => about_lapse(ranch.family, deceased, death, settled.held, bequest))
     + [
       about_no_heir(ranch.family, step, deceased, death, settled),
@@ -103,6 +104,15 @@ fn about_step(ranch: Ranch, step: Step) -> List<Question> {
       about_same_day(ranch.family, deceased, death, settled),
       about_unborn(ranch.family, deceased, death, settled),
     ].filter_map(question => question)
+}
+
+// A portion of the ranch says that they meant to leave something, which one of the estate doesn't.
+fn about_nothing_held(family: Family, deceased: Id, death: Death) -> List<Question> {
+  name = family.name(deceased)
+  death.bequests.filter(bequest => bequest.basis == :ranch).map(bequest => Question {
+    ask: "What becomes of {name}’s bequest to {family.name(bequest.to)}?",
+    because: "It was {wording.part_bequeathed(bequest)}, but {name} held nothing on that date.",
+  })
 }
 
 fn about_lapse(

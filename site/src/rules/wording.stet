@@ -73,8 +73,17 @@ pub fn no_heir(family: Family, deceased: Id, death: Death) -> Text {
   )
 }
 
+pub fn overdraft(name: Str, will: [Bequest], held: Fraction) -> Text {
+  "{name}’s bequests come to {part_of_ranch(bequests.share_of_ranch(will, held))}, but {name} held "
+    + "{if held.is_zero() { "nothing" } else { "only {held.text()}" }} on that date."
+}
+
 // Says why nobody takes a bequest.
 pub fn lapse(family: Family, deceased: Id, death: Death, held: Fraction, bequest: Bequest) -> Text {
+  if bequests.are_overdrawn(death.bequests, held) {
+    return overdraft(family.name(deceased), death.bequests, held)
+  }
+
   if bequests.are_too_much(death.bequests, held) {
     return "The bequests total more than the whole estate."
   }

@@ -47,8 +47,7 @@ view ScenarioBar(scenario: Scenario) {
     <strong>{scenario.reading.label}</strong>
     <Strip shares={scenario.shares} order={outline.in_order(state.family)}/>
     for i, step in scenario.uncounted key i {
-      report = chronicle.report(state.ranch, step)
-      <small class="danger">"Not counted: {report.headline}. {report.detail}"</small>
+      <small class="danger">"Not counted: {chronicle.omission(state.ranch, step)}"</small>
     }
   </div>
 }

@@ -2,6 +2,7 @@
 import icons { Icon }
 import locale
 import ../rules/chronicle { Report }
+import ../rules/wording
 import ../state
 import ./report_view { EventReport }
 
@@ -49,15 +50,24 @@ view EventRow(report: Report) {
   </li>
 }
 
-// A change to an earlier event can leave a later gift or sale impossible.
+// A change to an earlier event can leave a later gift, sale or will impossible.
 pub view UncountedWarning() {
   live count = state.steps.count(step => step.outcome is :refused(_))
+  live overdrawn = state.steps.filter_map(
+    step => if step.event is :death(id) and step.is_overdrawn(state.family) { id } else { none }
+  )
 
-  if @count > 0 {
+  if @count > 0 or not @overdrawn.is_empty() {
     <p class="alert warning uncounted screen-only" role="status">
       <span>
-        "{@count.with_noun("gift or sale", "gifts or sales")} can’t have happened as entered, so "
-        "{if @count == 1 { "it isn’t" } else { "they aren’t" }} counted. "
+        if @count > 0 {
+          "{@count.with_noun("gift or sale", "gifts or sales")} can’t have happened as entered, so "
+          "{if @count == 1 { "it isn’t" } else { "they aren’t" }} counted. "
+        }
+        if not @overdrawn.is_empty() {
+          "{wording.names(state.family, @overdrawn)} held too little for their bequests, so those "
+          "aren’t counted. "
+        }
         <button class="link" on.click={state.show_section(:history)}>"See the history"</button>
       </span>
     </p>

@@ -1,14 +1,13 @@
-// Names the gifts and sales that each reading can't count. It goes beside any of their figures.
+// Names the gifts, sales and wills that each reading can't count. It goes beside any of their
+// figures.
 import ../rules/chronicle
 import ../state
 
 pub view LeftOut() {
   for scenario in state.scenarios key scenario.reading {
     for i, step in scenario.uncounted key i {
-      report = chronicle.report(state.ranch, step)
-
       <p class="left-out">
-        "{scenario.reading.label} doesn’t count this: {report.headline}. {report.detail}"
+        "{scenario.reading.label} doesn’t count this: {chronicle.omission(state.ranch, step)}"
       </p>
     }
   }
