@@ -13,8 +13,8 @@ import ./wording
 // This catches a year that's typed with only two digits.
 pub const earliest_year = 1000
 
-// A file is held to what the forms ask. It may have a gift or a sale that can't have happened,
-// since a later edit can leave one of those in any ranch.
+// A file is held to what the forms ask. It may have a gift or a sale that can't have happened, or
+// an overdrawn will, since a later edit can leave one of those in any ranch.
 pub fn ranch_problem(ranch: Ranch) -> Text? {
   claim (result is none) == is_sensible(ranch)
   claim if result is none { has_generations_in_order(ranch.family) }
@@ -202,4 +202,16 @@ pub fn transfer_problem(ranch: Ranch, position: Size?, transfer: Transfer) -> Te
   step = chronicle.step_of(edits.put_transfer(ranch, position, transfer), event)
   :refused(why) = step.outcome else return none
   wording.refusal(ranch.family, step.before, transfer, why)
+}
+
+// Tries the death in its place in the history too, if its will depends on how much was held.
+pub fn death_problem(ranch: Ranch, id: Id, person: Person) -> Text? {
+  if person_problem(ranch.family, id, person) is some(problem) { return problem }
+
+  death = try person.death
+  if death.bequests.all(bequest => bequest.basis == :estate) { return none }
+
+  held = chronicle.step_of(edits.set_death(ranch, id, person.death), :death(id)).before.of(id)
+  if not bequests.are_too_much(death.bequests, held) { return none }
+  wording.overdraft(person.name, death.bequests, held)
 }

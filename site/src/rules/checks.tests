@@ -1,6 +1,6 @@
 import json
 import ./example
-import ./family { Death }
+import ./family { BequestBasis, Death }
 import ./helpers { bequest, bequest_of_ranch, day, gift, person }
 import ./outline
 
@@ -89,13 +89,36 @@ test "a file's bequests of the ranch are refused if no estate could be large eno
     == "Ida’s bequests total 1/2 of the ranch and 2/3 of the estate, which is more than the whole estate."
 }
 
+test "the form judges a will by what was held on the day of the death" {
+  entered = Ranch {
+    name: "X",
+    family: Family { people: [person("Ida"), person("Jo"), person("Kit")] },
+    transfers: [gift(1990, 0, 1, "1/4")],
+  }
+
+  (id, year, portion, problem) = each(
+    (0, 1989, "2/3", ""),
+    (0, 1990, "1/2", ""),
+    (
+      0,
+      1990,
+      "2/3",
+      "Ida’s bequests come to 11/12 of the ranch, but Ida held only 3/4 on that date.",
+    ),
+    (1, 1989, "1/9", "Jo’s bequests come to 1/9 of the ranch, but Jo held nothing on that date."),
+  )
+  will = [bequest_of_ranch(2, portion), bequest(1 - id, "1/3", only_if_survives: true)]
+  deceased = person(entered.family.name(id), died: year, bequests: will)
+  expect (death_problem(entered, id, deceased) else "") == problem
+}
+
 type Few = Int where 0 <= it <= 5
 
 type Edit =
   | add(name: Few, parent: Few, born: Few?)
   | change(id: Few, name: Few, parent: Few, born: Few?)
   | die(id: Few, year: Few, left_to: Few?)
-  | bequeath(id: Few, to: Few, size: Few)
+  | bequeath(id: Few, to: Few, size: Few, basis: BequestBasis)
   | remove(id: Few)
 
 // Returns the ranch after an edit, or none if its form wouldn't allow it.
@@ -126,17 +149,17 @@ fn through_form(entered: Ranch, edit_made: Edit) -> Ranch? {
         left_to: left_to.map(it => Size(it % count)),
       }
 
-      if person_problem(people, id, Person { ..people.people[id], death }) is not none {
+      if death_problem(entered, id, Person { ..people.people[id], death }) is not none {
         return none
       }
 
       edits.set_death(entered, id, death)
     }
-    :bequeath(pick, to, size) => {
+    :bequeath(pick, to, size, basis) => {
       id = pick % count
       var death = people.people[id].death else Death { date: day(1910), method: :by_branch }
-      death.bequests.push(bequest(to % count, "1/{size + 1}"))
-      if person_problem(people, id, Person { ..people.people[id], death }) is not none {
+      death.bequests.push(Bequest { ..bequest(to % count, "1/{size + 1}"), basis })
+      if death_problem(entered, id, Person { ..people.people[id], death }) is not none {
         return none
       }
 

@@ -19,8 +19,10 @@ pub view BequestFields(deceased: Id, edit drafts: List<BequestDraft>) {
   <fieldset class="bequests">
     <legend>"Bequests"</legend>
     <small class="muted">
-      "Each is a portion of what they held after that day’s gifts and sales. One that nobody takes "
-      "lapses, and joins the rest. If someone isn’t listed, add them first."
+      "The estate is all that they held after that day’s gifts and sales. Each bequest is a "
+      "portion of that, or of the whole ranch, and together they can’t come to more than the "
+      "estate. One that nobody takes lapses, and joins the rest. If someone isn’t listed, add them "
+      "first."
     </small>
     for i, _ in @drafts key i {
       <Row position={i} deceased={deceased} draft={edit @drafts[i]} on.remove={take_out(i)}/>
@@ -41,10 +43,19 @@ view Row(position: Size, deceased: Id, edit draft: BequestDraft, on.remove) {
     aria-label="Bequest {number}"
     tabindex="-1"
   >
-    <PersonField label="Bequest {number} to" chosen={edit @draft.to} except={[deceased]}/>
+    <div class="person">
+      <PersonField label="Bequest {number} to" chosen={edit @draft.to} except={[deceased]}/>
+    </div>
     <label>
-      "Portion of the estate"
+      "Portion"
       <input value={edit @draft.amount} placeholder="1/8, 33 1/3% or all" autocomplete="off"/>
+    </label>
+    <label>
+      "Of"
+      <select aria-label="Bequest {number} is a portion of" value={edit @draft.basis}>
+        <option value="estate">"the estate"</option>
+        <option value="ranch">"the whole ranch"</option>
+      </select>
     </label>
     <div class="options">
       <label>

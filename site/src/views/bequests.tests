@@ -116,7 +116,8 @@ test "a new bequest starts blank, isn't offered to the deceased, and has to be f
   begin_death(tab, "Ida", "2000-06-01")
   tab.click("Add a bequest")
   expect tab.is_focused(css(".bequest")) and not tab.is_checked("Only if they survive")
-  expect tab.texts(css(".bequest option")) == ["Choose someone", "Walt", "Al", "Bo"]
+  expect tab.texts(css("[aria-label='Bequest 1 to'] option"))
+    == ["Choose someone", "Walt", "Al", "Bo"]
   tab.click("Save")
   expect tab.is_visible("Choose who bequest 1 is to, or take it out.")
   tab.type("Bequest 1 to", "Al")

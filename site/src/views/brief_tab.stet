@@ -110,7 +110,10 @@ view Assumptions() {
     <li>"Equally within a generation is per capita at each generation."</li>
     <li>"An heir has to be born by the day of the death, and to outlive that day."</li>
     <li>
-      "Each bequest is a portion of what the person held after that day’s gifts and sales. One to someone who had died passes to their descendants, unless it’s only if they survive. One that nobody takes lapses, and joins the rest."
+      "Each bequest is a portion of the whole ranch, or of the estate, which is all that the person held after that day’s gifts and sales. One to someone who had died passes to their descendants, unless it’s only if they survive. One that nobody takes lapses, and joins the rest."
+    </li>
+    <li>
+      "If a will’s bequests come to more than the person held, they all lapse. None is scaled down, or paid first."
     </li>
     <li>
       "The rest of an estate, or all of it if there are no bequests, goes to the person’s descendants unless someone else is named. Spouses, parents and siblings take nothing unless they’re named, or take through someone who is."

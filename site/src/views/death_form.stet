@@ -29,7 +29,7 @@ pub view DeathForm(id: Id, person: Person) {
   live problem: Text? = match (@date, @will) {
     (none, _) => "Give the date of death."
     (_, :incomplete(why)) => why
-    else => checks.person_problem(state.family, id, @deceased)
+    else => checks.death_problem(state.ranch, id, @deceased)
   }
 
   live next = edits.set_death(state.ranch, id, @death)

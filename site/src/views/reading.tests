@@ -60,11 +60,14 @@ pub fn portion_field(row: Int) -> Text {
   css("[aria-label='Bequest {row}'] input:not([type=checkbox])")
 }
 
-pub fn add_bequest(tab: BrowserTab, to: Str, amount: Str) {
+pub fn basis_field(row: Int) -> Text { "Bequest {row} is a portion of" }
+
+pub fn add_bequest(tab: BrowserTab, to: Str, amount: Str, of: Str? = none) {
   tab.click("Add a bequest")
   row = tab.count(css(".bequest"))
   tab.type("Bequest {row} to", to)
   tab.type(portion_field(row), amount)
+  if of is some(basis) { tab.type(basis_field(row), basis) }
 }
 
 // Returns true if the first element is that many times as wide as the second.
