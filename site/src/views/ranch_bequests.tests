@@ -3,7 +3,7 @@ import test_tabs { BrowserTab, css }
 import ../rules/family { Person }
 import ../rules/helpers { gift, person }
 import ./reading {
-  add_bequest, basis_field, begin_death, choose, open_copy, open_family, outline_shares,
+  add_bequest, basis_field, begin_death, begin_gift, choose, open_copy, open_family, outline_shares,
   portion_field,
 }
 
@@ -95,4 +95,121 @@ test "taking out a bequest leaves the next one's choice with it" {
   tab.click("Take out bequest 1")
   expect tab.value(basis_field(1)) == "ranch"
   expect tab.texts(css(".preview li")) == ["Walt +1/10", "Al +13/40", "Bo +13/40"]
+}
+
+test "an older gift doesn't shrink a bequest of the ranch" {
+  tab = begin_will()
+  add_bequest(tab, "Walt", "1/10", of: whole_ranch)
+  tab.click("Save")
+  begin_gift(tab, "Ida", "Bo", "1995-01-01", "1/8")
+  tab.click("Save")
+  expect outline_shares(tab) == "Walt 1/10, Al 41/80, Bo 31/80"
+}
+
+test "one will has both kinds, in either order, but only one bequest to each person" {
+  both = [
+    ("Walt", "12 1/2%", whole_ranch, "Bequest to Walt: 1/8 of the ranch. Walt took it."),
+    (
+      "Bo",
+      "1/3",
+      "the estate",
+      "Bequest to Bo: 1/3 of the estate, which came to 1/4 of the ranch. Bo took it.",
+    ),
+  ]
+  first = each(0, 1)
+  tab = begin_will()
+  var lines = List<Text>()
+  for (to, amount, basis, line) in [both[first], both[1 - first]] {
+    add_bequest(tab, to, amount, of: basis)
+    lines.push(line)
+  }
+
+  expect_saved_as(tab, lines + ["The rest: 1/2 of the estate. To Ida’s descendants, by branch."])
+  expect outline_shares(tab) == "Walt 1/8, Al 7/16, Bo 7/16"
+
+  change_will(tab)
+  add_bequest(tab, "Walt", "1/10")
+  tab.click("Save")
+  expect tab.is_visible("Ida can’t leave two bequests to Walt.")
+}
+
+// Bo died before Ida, and so did two of his three children.
+fn begin_half_to_late_son() -> BrowserTab {
+  tab = begin_will(
+    people: household[..3].list() + [
+      person("Bo", parent: 0, died: 1990),
+      person("Cy", parent: 3),
+      person("Dee", parent: 3, died: 1995),
+      person("Eve", parent: 5),
+      person("Fay", parent: 5),
+      person("Gus", parent: 3, died: 1996),
+      person("Hal", parent: 8),
+    ]
+  )
+  add_bequest(tab, "Bo", "1/2", of: whole_ranch)
+  tab.type("The rest goes to", "Walt")
+  tab
+}
+
+test "a bequest of the ranch passes down by the estate's method, and Compare picks that out" {
+  tab = begin_half_to_late_son()
+  tab.click("Save")
+  expect outline_shares(tab) == "Walt 1/4, Al 1/4, Cy 1/6, Eve 1/12, Fay 1/12, Hal 1/6"
+  choose(tab, "Eve")
+  expect tab.texts(css(".working .share")) == ["1/2", "1/3", "1/2"]
+  tab.click("Compare")
+  expect tab.texts(css(".holdings tbody tr > :nth-child(4) .share")).join(" ")
+    == "1/4 1/4 1/6 1/9 1/9 1/9"
+  expect tab.texts(css("[aria-label='Ida’s estate'] .share")).join(" ")
+    == "1/12 1/12 1/6 1/9 1/9 1/9"
+}
+
+test "a bequest of the ranch that lapses is asked about as it was written" {
+  tab = begin_half_to_late_son()
+  tab.click("Only if they survive")
+  tab.click("Save")
+  expect outline_shares(tab) == "Walt 3/4, Al 1/4"
+  expect reading.read_questions(tab) == [
+    "What becomes of Ida’s bequest to Bo?",
+    "It was 1/2 of the ranch, only if they survived. Bo didn’t survive Ida. So here it lapses, and joins the rest.",
+  ]
+}
+
+test "what a bequest of the ranch leaves is unresolved if it has no heir" {
+  tab = begin_will(people: [person("Ida"), person("Kit"), person("Jo")])
+  add_bequest(tab, "Kit", "1/2", of: whole_ranch)
+  tab.click("Save")
+  expect tab.texts(css(".shown .band > *")).join(" ") == "Unresolved 1/4 Kit 1/2 Jo 1/4"
+  tab.click("Majority")
+  tab.click("Kit")
+  expect tab.texts(css(".readings .badge"))[0] == "As entered: 1/2, exactly half"
+}
+
+// This is from before a bequest said what it's a portion of.
+const older_copy = """
+  \{"name": "Dry Creek", "family": \{"people": [
+    \{"name": "Ida", "tie": "unrelated",
+     "death": \{"date": "2000-06-01", "method": "by_branch", "bequests": [
+       \{"to": 1, "portion": \{"numerator": "1", "denominator": "2"}, "only_if_survives": false}
+     ]}},
+    \{"name": "Walt", "tie": \{"spouse_of": 0}},
+    \{"name": "Al", "tie": \{"child_of": 0}},
+    \{"name": "Bo", "tie": \{"child_of": 0}}
+  ]}, "transfers": [
+    \{"date": "1990-01-01", "kind": "gift", "from": 0, "to": 2,
+     "portion": \{"numerator": "1", "denominator": "4"}, "basis": "ranch", "note": ""}
+  ]}
+  """
+
+test "an older copy's bequest is of the estate, whether it's opened or was saved" {
+  tab = reading.open_page()
+  if each(false, true) {
+    tab.store(:local, "ranch", older_copy)
+  } else {
+    open_copy(tab, older_copy)
+  }
+
+  expect outline_shares(tab) == "Walt 3/8, Al 7/16, Bo 3/16"
+  change_will(tab)
+  expect tab.value(basis_field(1)) == "estate"
 }
