@@ -3,6 +3,8 @@
 import ./family { Bequest, BequestBasis, Death, Family }
 import ./fraction { Fraction, nat }
 
+part bequests_proofs
+
 // Returns those that are taken, and then those that lapse.
 pub fn sort_out(family: Family, death: Death, held: Fraction) -> (List<Bequest>, List<Bequest>) {
   require every bequest in death.bequests { bequest.to < family.size() }
@@ -48,17 +50,33 @@ pub fn portion_of_estate(bequest: Bequest, held: Fraction) -> Fraction {
 pub spec fn is_portion_of_estate(portion: Fraction, bequest: Bequest, held: Fraction) -> Bool {
   match bequest.basis {
     :estate => portion == bequest.portion
-    :ranch => portion.is_lowest_form_of(
-      bequest.portion.numerator.value() * held.denominator.value(),
-      bequest.portion.denominator.value() * held.numerator.value(),
-    )
+    :ranch => portion.is_lowest_form_of(numerator(bequest, held), denominator(bequest, held))
   }
+}
+
+// These two give a bequest as a fraction of the estate. One of the ranch is divided by what was
+// held.
+pub spec fn numerator(bequest: Bequest, held: Fraction) -> Int {
+  bequest.portion.numerator.value()
+    * if bequest.basis == :ranch { held.denominator.value() } else { 1 }
+}
+
+pub spec fn denominator(bequest: Bequest, held: Fraction) -> Int {
+  bequest.portion.denominator.value()
+    * if bequest.basis == :ranch { held.numerator.value() } else { 1 }
 }
 
 pub fn are_too_much(bequests: [Bequest], held: Fraction) -> Bool {
   claim result == not fit_in(bequests, held)
 
-  share_of_ranch(bequests, held).compare(held) > 0
+  share = share_of_ranch(bequests, held)
+  proof compares_alike(
+    share,
+    ranch_numerator(bequests, held),
+    ranch_denominator(bequests, held),
+    held,
+  )
+  share.compare(held) > 0
 }
 
 // They're only too much because the deceased held so little, which takes a bequest of the ranch.
@@ -71,16 +89,45 @@ pub fn are_overdrawn(bequests: [Bequest], held: Fraction) -> Bool {
 
 // Returns how much of the ranch they come to, which may be more than was held.
 pub fn share_of_ranch(bequests: [Bequest], held: Fraction) -> Fraction {
-  total_of(bequests, :ranch).plus(total_of(bequests, :estate).times(held))
+  claim result.equals(ranch_numerator(bequests, held), ranch_denominator(bequests, held))
+
+  (of_ranch, of_estate) = (total_of(bequests, :ranch), total_of(bequests, :estate))
+  scaled = of_estate.times(held)
+  share = of_ranch.plus(scaled)
+  spec rs = bequests.filter(it => it.basis == :ranch)
+  spec es = bequests.filter(it => it.basis == :estate)
+  proof product_is_exact(of_estate, total_numerator(es), total_denominator(es), held, scaled)
+  proof sum_is_exact(
+    of_ranch,
+    total_numerator(rs),
+    total_denominator(rs),
+    scaled,
+    total_numerator(es) * held.numerator.value(),
+    total_denominator(es) * held.denominator.value(),
+    share,
+  )
+  share
 }
 
-// Those of the ranch come to no more than what those of the estate leave.
+// They come to no more of the ranch than was held.
 pub spec fn fit_in(bequests: [Bequest], held: Fraction) -> Bool {
+  ranch_numerator(bequests, held) * held.denominator.value()
+    <= held.numerator.value() * ranch_denominator(bequests, held)
+}
+
+// These two give the total of those of the ranch, plus what was held times the others' total.
+spec fn ranch_numerator(bequests: [Bequest], held: Fraction) -> Int {
   of_ranch = bequests.filter(it => it.basis == :ranch)
   of_estate = bequests.filter(it => it.basis == :estate)
-  left = total_denominator(of_estate) - total_numerator(of_estate)
-  total_numerator(of_ranch) * total_denominator(of_estate) * held.denominator.value()
-    <= left * held.numerator.value() * total_denominator(of_ranch)
+  total_numerator(of_ranch) * (total_denominator(of_estate) * held.denominator.value())
+    + (total_numerator(of_estate) * held.numerator.value()) * total_denominator(of_ranch)
+}
+
+spec fn ranch_denominator(bequests: [Bequest], held: Fraction) -> Int {
+  claim result > 0
+
+  total_denominator(bequests.filter(it => it.basis == :ranch))
+    * (total_denominator(bequests.filter(it => it.basis == :estate)) * held.denominator.value())
 }
 
 pub fn total_of(bequests: [Bequest], basis: BequestBasis) -> Fraction {

@@ -174,8 +174,8 @@ pub proof fn all_that_was_held_is_accounted_for(
   )
 }
 
-// A bequest that doesn't lapse gives its line exactly its portion, whatever the others are. So the
-// line never ends up with less than that.
+// A bequest that doesn't lapse gives its line exactly its portion, of the estate or of the ranch,
+// whatever the others are. So the line never ends up with less than that.
 pub proof fn a_bequest_gives_its_line_its_portion(
   family: Family,
   deceased: Id,
@@ -187,21 +187,21 @@ pub proof fn a_bequest_gives_its_line_its_portion(
   require death.bequests.has(bequest) and bequests.is_taken(family, death, settled.held, bequest)
 
   spec whole = settled.total.whole.value()
-  spec due = bequest.portion.numerator.value() * whole
+  spec due = bequests.numerator(bequest, settled.held) * whole
+  spec pieces = bequests.denominator(bequest, settled.held)
   claim any lot in settled.bequeathed {
-    lot.head == bequest.to
-      and line_takes(family, lot, whole) * bequest.portion.denominator.value() == due
+    lot.head == bequest.to and line_takes(family, lot, whole) * pieces == due
   }
 
-  claim by_branch.line_total(family, settled.total, bequest.to)
-      * bequest.portion.denominator.value()
-    >= due
+  claim by_branch.line_total(family, settled.total, bequest.to) * pieces >= due
 
   spec taken = death.bequests.filter(it => bequests.is_taken(family, death, settled.held, it))
   prove taken.has(bequest)
   if taken.find(bequest) is some(at) {
     spec lot = settled.bequeathed[at]
     lot_is_its_portion(family, lot, whole, death.date)
+    prove lot.portion.equals(bequests.numerator(bequest, settled.held), pieces)
+    prove line_takes(family, lot, whole) * pieces == due
     prove every id in 0..family.size() { lot.part_in(whole, id) <= settled.total.part(id) } by {
       total_includes_lot(
         settled.total, settled.bequeathed, settled.rest.portion, settled.rest.takers, at, id,

@@ -34,6 +34,10 @@ pub fn Fraction.reduced(numerator: Nat, denominator: Nat) -> Fraction {
   lowest
 }
 
+pub spec fn Fraction.equals(self, top: Int, bottom: Int) -> Bool {
+  @numerator.value() * bottom == top * @denominator.value()
+}
+
 // It's exactly top/bottom, and its own two numbers have no factor in common.
 pub spec fn Fraction.is_lowest_form_of(self, top: Int, bottom: Int) -> Bool {
   @numerator.value() * bottom == top * @denominator.value()

@@ -97,6 +97,17 @@ fn about_step(ranch: Ranch, step: Step) -> List<Question> {
   :death(deceased) = step.event else return []
   death = ranch.family.people[deceased].death else panic("only a death has a step")
   :divided(settled) = step.outcome else return about_nothing_held(ranch.family, deceased, death)
+  prove if history.keeps_rules(ranch, step) {
+    every bequest in death.bequests {
+      settled.lapsed.size > 0 or ranch.family.has_surviving_line(bequest.to, death.date)
+    }
+  }
+
+  prove if history.keeps_rules(ranch, step) and not settled.rest.portion.is_zero() {
+    step.leaves_unresolved()
+      or ranch.family.has_surviving_line(estates.line_head(deceased, death), death.date)
+  }
+
   settled.lapsed.map(bequest => about_lapse(ranch.family, deceased, death, settled.held, bequest))
     + [
       about_no_heir(ranch.family, step, deceased, death, settled),
