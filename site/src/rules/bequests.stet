@@ -1,5 +1,6 @@
 // What a will's bequests come to, and which of them lapse. `held` is always the share of the ranch
 // that the deceased held, which is their estate.
+import ./counting
 import ./family { Bequest, BequestBasis, Death, Family }
 import ./fraction { Fraction, nat }
 
@@ -64,6 +65,14 @@ pub spec fn numerator(bequest: Bequest, held: Fraction) -> Int {
 pub spec fn denominator(bequest: Bequest, held: Fraction) -> Int {
   bequest.portion.denominator.value()
     * if bequest.basis == :ranch { held.numerator.value() } else { 1 }
+}
+
+// They're to one person, on the same terms, and come to the same share, however each is written.
+pub spec fn are_alike(first: Bequest, second: Bequest, held: Fraction) -> Bool {
+  first.to == second.to
+    and first.only_if_survives == second.only_if_survives
+    and numerator(first, held) * denominator(second, held)
+      == numerator(second, held) * denominator(first, held)
 }
 
 pub fn are_too_much(bequests: [Bequest], held: Fraction) -> Bool {

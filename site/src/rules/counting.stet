@@ -38,3 +38,29 @@ pub proof fn size_is_member_count(people: [Size], count: Size) {
 
   sum_over_members(people, count, _ => 1)
 }
+
+pub proof fn sum_pairwise<T: Exact, U: Exact>(
+  xs: [T],
+  ys: [U],
+  times: Int,
+  f: fn(T) -> Int,
+  g: fn(U) -> Int,
+) {
+  require xs.size == ys.size and every i in 0..xs.size { f(xs[i]) * times == g(ys[i]) }
+  claim xs.sum(f) * times == ys.sum(g)
+  decreases xs.size
+
+  if xs.size > 0 {
+    sum_pairwise(xs[..xs.size - 1], ys[..ys.size - 1], times, f, g)
+  }
+}
+
+pub proof fn equal_ratios(a: Int, b: Int, c: Int, d: Int) {
+  require a >= 0 and b > 0 and c >= 0 and d > 0 and a * d == c * b
+  claim a / b == c / d and (a % b == 0) == (c % d == 0)
+
+  prove (c - a / b * d) * b == a % b * d
+  prove 0 <= c - a / b * d < d
+
+  division_is_unique(c, d, a / b, c - a / b * d)
+}

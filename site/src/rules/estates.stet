@@ -3,6 +3,7 @@ import time { Date }
 import ./bequests
 import ./by_branch
 import ./by_generation
+import ./counting
 import ./family { Bequest, Death, Family, Id }
 import ./fraction { Fraction }
 import ./shares { Lot, Shares, is_apportioned, is_handover }
@@ -27,6 +28,7 @@ pub fn settle(family: Family, deceased: Id, death: Death, held: Fraction) -> Set
   require line_head(deceased, death) < family.size()
   require every bequest in death.bequests { bequest.to < family.size() }
   claim result.held == held and is_settlement(family, deceased, death, result)
+  claim has_usual_takers(family, deceased, death, result)
 
   (taken, lapsed) = bequests.sort_out(family, death, held)
   bequeathed = taken.map(bequest => Lot {
@@ -215,6 +217,84 @@ pub proof fn a_bequest_gives_its_line_its_portion(
     )
     prove line_takes(family, lot, whole) <= by_branch.line_total(family, settled.total, bequest.to)
   }
+}
+
+// Two wills that differ only in the order of their bequests give everyone the same share.
+pub proof fn order_changes_no_figure(
+  family: Family,
+  deceased: Id,
+  first: Death,
+  second: Death,
+  one: Settlement,
+  other: Settlement,
+) {
+  require are_rival_wills(family, deceased, first, second, one, other)
+  require is_permutation(first.bequests, second.bequests)
+
+  spec held = one.held
+  spec whole = one.total.whole.value() * other.total.whole.value()
+  claim every id in 0..family.size() {
+    one.total.part(id) * other.total.whole.value() == other.total.part(id) * one.total.whole.value()
+  } by {
+    bequests.order_does_not_change_the_fit(first.bequests, second.bequests, held)
+    permutation_sum(first.bequests, second.bequests, it => given(family, first, held, whole, it))
+    permutation_sum(
+      first.bequests,
+      second.bequests,
+      it => received(family, first, held, whole, id, it),
+    )
+    totals_agree(family, deceased, first, second, one, other, id)
+  }
+}
+
+// So do two whose bequests come to the same shares, whichever are written as portions of the ranch.
+pub proof fn basis_changes_no_figure(
+  family: Family,
+  deceased: Id,
+  first: Death,
+  second: Death,
+  one: Settlement,
+  other: Settlement,
+) {
+  require are_rival_wills(family, deceased, first, second, one, other)
+  require first.bequests.size == second.bequests.size
+  require every i, it in first.bequests { bequests.are_alike(it, second.bequests[i], one.held) }
+
+  spec held = one.held
+  spec whole = one.total.whole.value() * other.total.whole.value()
+  claim every id in 0..family.size() {
+    one.total.part(id) * other.total.whole.value() == other.total.part(id) * one.total.whole.value()
+  } by {
+    bequests.wording_does_not_change_the_fit(first.bequests, second.bequests, held)
+    alike_wills_give_alike(family, first, second.bequests, held, whole, id)
+    prove first.bequests.sum(it => given(family, first, held, whole, it))
+      == second.bequests.sum(it => given(family, first, held, whole, it))
+    prove first.bequests.sum(it => received(family, first, held, whole, id, it))
+      == second.bequests.sum(it => received(family, first, held, whole, id, it))
+    totals_agree(family, deceased, first, second, one, other, id)
+  }
+}
+
+// This is what `settle` claims of two wills for one estate, that differ only in their bequests.
+spec fn are_rival_wills(
+  family: Family,
+  deceased: Id,
+  first: Death,
+  second: Death,
+  one: Settlement,
+  other: Settlement,
+) -> Bool {
+  differ_only_in_bequests(first, second)
+    and one.held == other.held
+    and one.held.numerator.value() > 0
+    and is_settlement(family, deceased, first, one)
+    and has_usual_takers(family, deceased, first, one)
+    and is_settlement(family, deceased, second, other)
+    and has_usual_takers(family, deceased, second, other)
+}
+
+spec fn differ_only_in_bequests(first: Death, second: Death) -> Bool {
+  first.date == second.date and first.method == second.method and first.left_to == second.left_to
 }
 
 // This is what the head and all their descendants have from the lot, in parts of the whole estate.

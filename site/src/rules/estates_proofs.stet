@@ -65,3 +65,229 @@ proof fn total_includes_lot(
   sum_le(lots.without(at), _ => 0, lot => lot.part_in(whole, id))
   prove whole - lots.sum(lot => lot.size_in(whole)) >= 0
 }
+
+// Who takes a lot depends only on its head, and not on the rest of the will.
+spec fn has_usual_takers(family: Family, deceased: Id, death: Death, settled: Settlement) -> Bool {
+  rest = settled.rest
+  (every lot in settled.bequeathed {
+    lot.head < family.size() and heirs(family, lot.head, death) == lot.takers
+  })
+    and rest.head < family.size()
+    and match heirs(family, rest.head, death) {
+      some(takers) => rest.takers == takers
+      none => rest.takers.whole.value() == 1 and every id in 0..family.size() {
+        rest.takers.part(id) == if id == deceased { 1 } else { 0 }
+      }
+    }
+}
+
+proof fn heirs_ignore_bequests(family: Family, first: Death, second: Death, head: Id) {
+  require head < family.size() and differ_only_in_bequests(first, second)
+  claim heirs(family, head, first) == heirs(family, head, second)
+}
+
+// These count the parts that a bequest hands out, and that one person has from it, if the estate is
+// cut into `whole`.
+spec fn given(family: Family, death: Death, held: Fraction, whole: Int, bequest: Bequest) -> Int {
+  if not bequests.is_taken(family, death, held, bequest) { return 0 }
+  bequests.size_in(bequest, held, whole)
+}
+
+spec fn received(
+  family: Family,
+  death: Death,
+  held: Fraction,
+  whole: Int,
+  id: Int,
+  bequest: Bequest,
+) -> Int {
+  if not bequests.is_taken(family, death, held, bequest) { return 0 }
+  takers = heirs(family, bequest.to, death) else return 0
+  bequests.size_in(bequest, held, whole) / takers.whole.value() * takers.part(id)
+}
+
+proof fn alike_wills_give_alike(
+  family: Family,
+  death: Death,
+  others: [Bequest],
+  held: Fraction,
+  whole: Int,
+  id: Int,
+) {
+  require held.numerator.value() > 0 and whole > 0
+  require death.bequests.size == others.size
+  require every i, it in death.bequests { bequests.are_alike(it, others[i], held) }
+  claim death.bequests.sum(it => given(family, death, held, whole, it))
+    == others.sum(it => given(family, death, held, whole, it))
+  claim death.bequests.sum(it => received(family, death, held, whole, id, it))
+    == others.sum(it => received(family, death, held, whole, id, it))
+
+  prove every i, it in death.bequests {
+    bequests.size_in(it, held, whole) == bequests.size_in(others[i], held, whole)
+  } by {
+    bequests.alike_have_one_size(death.bequests[i], others[i], held, whole)
+  }
+
+  counting.sum_pairwise(
+    death.bequests,
+    others,
+    1,
+    it => given(family, death, held, whole, it),
+    it => given(family, death, held, whole, it),
+  )
+  counting.sum_pairwise(
+    death.bequests,
+    others,
+    1,
+    it => received(family, death, held, whole, id, it),
+    it => received(family, death, held, whole, id, it),
+  )
+}
+
+proof fn lot_is_its_bequest(
+  lot: Lot,
+  bequest: Bequest,
+  held: Fraction,
+  whole: Int,
+  times: Int,
+  id: Int,
+) {
+  require held.numerator.value() > 0 and whole > 0 and times > 0 and whole % lot.piece_count() == 0
+  require bequests.is_portion_of_estate(lot.portion, bequest, held)
+
+  spec size = bequests.size_in(bequest, held, whole * times)
+  claim lot.size_in(whole) * times == size
+  claim lot.part_in(whole, id) * times == size / lot.takers.whole.value() * lot.takers.part(id)
+
+  prove lot.portion.equals(bequests.numerator(bequest, held), bequests.denominator(bequest, held))
+  prove lot.size_in(whole) * times * bequests.denominator(bequest, held)
+    == whole * times * bequests.numerator(bequest, held)
+  index_splits(lot.size_in(whole) * times, 0, bequests.denominator(bequest, held))
+  index_splits(
+    whole / lot.piece_count() * lot.portion.numerator.value() * times,
+    0,
+    lot.takers.whole.value(),
+  )
+}
+
+// The lots can be added up from the will itself, in parts that are `times` as fine.
+proof fn lots_are_the_bequests(
+  family: Family,
+  deceased: Id,
+  death: Death,
+  settled: Settlement,
+  times: Int,
+  id: Int,
+) {
+  require is_settlement(family, deceased, death, settled)
+    and has_usual_takers(family, deceased, death, settled)
+  require settled.held.numerator.value() > 0 and times > 0
+
+  spec held = settled.held
+  spec whole = settled.total.whole.value()
+  claim settled.bequeathed.sum(lot => lot.size_in(whole)) * times
+    == death.bequests.sum(it => given(family, death, held, whole * times, it))
+  claim settled.bequeathed.sum(lot => lot.part_in(whole, id)) * times
+    == death.bequests.sum(it => received(family, death, held, whole * times, id, it))
+
+  prove every i, lot in settled.bequeathed {
+    lot.size_in(whole) * times == given(family, death, held, whole * times, settled.taken[i])
+      and lot.part_in(whole, id) * times
+        == received(family, death, held, whole * times, id, settled.taken[i])
+  } by {
+    lot_is_its_bequest(settled.bequeathed[i], settled.taken[i], held, whole, times, id)
+  }
+
+  counting.sum_pairwise(
+    settled.bequeathed,
+    settled.taken,
+    times,
+    lot => lot.size_in(whole),
+    it => given(family, death, held, whole * times, it),
+  )
+  counting.sum_pairwise(
+    settled.bequeathed,
+    settled.taken,
+    times,
+    lot => lot.part_in(whole, id),
+    it => received(family, death, held, whole * times, id, it),
+  )
+}
+
+proof fn totals_agree(
+  family: Family,
+  deceased: Id,
+  first: Death,
+  second: Death,
+  one: Settlement,
+  other: Settlement,
+  id: Int,
+) {
+  require are_rival_wills(family, deceased, first, second, one, other) and 0 <= id < family.size()
+  require bequests.fit_in(first.bequests, one.held) == bequests.fit_in(second.bequests, one.held)
+
+  spec held = one.held
+  spec whole = one.total.whole.value() * other.total.whole.value()
+
+  require first.bequests.sum(it => given(family, first, held, whole, it))
+    == second.bequests.sum(it => given(family, first, held, whole, it))
+  require first.bequests.sum(it => received(family, first, held, whole, id, it))
+    == second.bequests.sum(it => received(family, first, held, whole, id, it))
+
+  claim one.total.part(id) * other.total.whole.value()
+    == other.total.part(id) * one.total.whole.value()
+
+  prove every head in 0..family.size() {
+    heirs(family, head, first) == heirs(family, head, second)
+  } by {
+    heirs_ignore_bequests(family, first, second, head)
+  }
+
+  sum_same(
+    second.bequests,
+    it => given(family, first, held, whole, it),
+    it => given(family, second, held, whole, it),
+  )
+  sum_same(
+    second.bequests,
+    it => received(family, first, held, whole, id, it),
+    it => received(family, second, held, whole, id, it),
+  )
+  lots_are_the_bequests(family, deceased, first, one, other.total.whole.value(), id)
+  lots_are_the_bequests(family, deceased, second, other, one.total.whole.value(), id)
+  spec (a, b) = (one.total.whole.value(), other.total.whole.value())
+  prove b * a == whole
+  prove other.bequeathed.sum(lot => lot.part_in(b, id)) * a
+    == second.bequests.sum(it => received(family, second, held, whole, id, it))
+  prove one.bequeathed.sum(lot => lot.part_in(a, id)) * b
+    == first.bequests.sum(it => received(family, first, held, whole, id, it))
+  same_lots_give_the_same(one, other, id)
+}
+
+proof fn same_lots_give_the_same(one: Settlement, other: Settlement, id: Int) {
+  require is_apportioned(one.total, one.bequeathed, one.rest.portion, one.rest.takers)
+  require is_apportioned(other.total, other.bequeathed, other.rest.portion, other.rest.takers)
+  require one.rest.takers.part(id) == other.rest.takers.part(id)
+  require one.rest.takers.whole.value() == other.rest.takers.whole.value()
+  require 0 <= id < one.total.parts.size and id < other.total.parts.size
+
+  spec a = one.total.whole.value()
+  spec b = other.total.whole.value()
+
+  require one.bequeathed.sum(lot => lot.size_in(a)) * b
+    == other.bequeathed.sum(lot => lot.size_in(b)) * a
+  require one.bequeathed.sum(lot => lot.part_in(a, id)) * b
+    == other.bequeathed.sum(lot => lot.part_in(b, id)) * a
+
+  claim one.total.part(id) * b == other.total.part(id) * a
+
+  spec pieces = one.rest.takers.whole.value()
+  spec part = one.rest.takers.part(id)
+  spec (size_a, size_b) =
+    (one.bequeathed.sum(lot => lot.size_in(a)), other.bequeathed.sum(lot => lot.size_in(b)))
+  spec (had_a, had_b) =
+    (one.bequeathed.sum(lot => lot.part_in(a, id)), other.bequeathed.sum(lot => lot.part_in(b, id)))
+  prove (one.total.part(id) - had_a) * pieces == (a - size_a) * part
+  prove (other.total.part(id) - had_b) * pieces == (b - size_b) * part
+  prove (one.total.part(id) * b - other.total.part(id) * a) * pieces == 0
+}
