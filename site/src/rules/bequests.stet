@@ -78,14 +78,7 @@ pub spec fn are_alike(first: Bequest, second: Bequest, held: Fraction) -> Bool {
 pub fn are_too_much(bequests: [Bequest], held: Fraction) -> Bool {
   claim result == not fit_in(bequests, held)
 
-  share = share_of_ranch(bequests, held)
-  proof compares_alike(
-    share,
-    ranch_numerator(bequests, held),
-    ranch_denominator(bequests, held),
-    held,
-  )
-  share.compare(held) > 0
+  share_of_ranch(bequests, held).compare(held) > 0
 }
 
 // They're only too much because the deceased held so little, which takes a bequest of the ranch.

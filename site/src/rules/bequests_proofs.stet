@@ -34,16 +34,6 @@ proof fn sum_is_exact(
   claim sum.equals(a * d + c * b, b * d)
 }
 
-proof fn compares_alike(share: Fraction, top: Int, bottom: Int, held: Fraction) {
-  require share.equals(top, bottom) and bottom > 0
-  claim (share.excess(held) > 0)
-    == (top * held.denominator.value() > held.numerator.value() * bottom)
-
-  prove share.excess(held) * bottom
-    == (top * held.denominator.value() - held.numerator.value() * bottom)
-      * share.denominator.value()
-}
-
 // This counts a bequest's parts, if the estate is cut into `whole` of them.
 pub spec fn size_in(bequest: Bequest, held: Fraction, whole: Int) -> Int {
   claim if whole > 0 { result >= 0 }
@@ -62,7 +52,6 @@ pub proof fn order_does_not_change_the_fit(first: [Bequest], second: [Bequest], 
 
   spec whole = total_denominator(first) * held.numerator.value()
   prove every it in first { is_exact(it, held, whole) } by { is_cut_finely(first, it, held) }
-  permutation_all(second, first, it => is_exact(it, held, whole))
   fit_by_size(first, held, whole)
   fit_by_size(second, held, whole)
   permutation_sum(first, second, it => size_in(it, held, whole))
@@ -83,13 +72,6 @@ pub proof fn wording_does_not_change_the_fit(first: [Bequest], second: [Bequest]
 
   fit_by_size(first, held, whole)
   fit_by_size(second, held, whole)
-  counting.sum_pairwise(
-    first,
-    second,
-    1,
-    it => size_in(it, held, whole),
-    it => size_in(it, held, whole),
-  )
 }
 
 pub proof fn alike_have_one_size(first: Bequest, second: Bequest, held: Fraction, whole: Int) {
@@ -112,7 +94,6 @@ proof fn is_cut_finely(will: [Bequest], bequest: Bequest, held: Fraction) {
   denominator_divides(will, bequest)
   spec others = total_denominator(will) / bequest.portion.denominator.value()
   spec times = others * if bequest.basis == :ranch { 1 } else { held.numerator.value() }
-  prove total_denominator(will) * held.numerator.value() == times * denominator(bequest, held)
   index_splits(times * numerator(bequest, held), 0, denominator(bequest, held))
 }
 
@@ -122,14 +103,7 @@ proof fn denominator_divides(will: [Bequest], bequest: Bequest) {
   decreases will.size
 
   spec earlier = will[..will.size - 1]
-  spec last = will[will.size - 1].portion.denominator.value()
-  spec own = bequest.portion.denominator.value()
-  if earlier.has(bequest) {
-    denominator_divides(earlier, bequest)
-    index_splits(total_denominator(earlier) / own * last, 0, own)
-  } else {
-    index_splits(total_denominator(earlier), 0, own)
-  }
+  if earlier.has(bequest) { denominator_divides(earlier, bequest) }
 }
 
 // Counted in parts, the bequests simply add up.
@@ -147,8 +121,6 @@ proof fn fit_by_size(will: [Bequest], held: Fraction, whole: Int) {
   sizes_add_up(of_ranch, it => size_in(it, held, whole), top, whole * bottom)
   sizes_add_up(of_estate, it => size_in(it, held, whole), 1, whole)
   prove will.sum(it => size_in(it, held, whole)) == ranch_parts + estate_parts
-  prove (ranch_numerator(will, held) * bottom - top * ranch_denominator(will, held)) * whole
-    == (ranch_parts + estate_parts - whole) * (top * ranch_denominator(will, held))
   signs_agree(
     ranch_numerator(will, held) * bottom - top * ranch_denominator(will, held),
     whole,

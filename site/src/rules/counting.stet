@@ -1,4 +1,4 @@
-// Lemmas about lists of people, which proofs use to show that nobody is counted twice.
+// Lemmas about lists and sums. Proofs mostly use them to show that nobody is counted twice.
 
 // Each is one of `count` people, and none is listed twice.
 pub spec fn lists_once(people: [Size], count: Size) -> Bool {
@@ -60,7 +60,4 @@ pub proof fn equal_ratios(a: Int, b: Int, c: Int, d: Int) {
   claim a / b == c / d and (a % b == 0) == (c % d == 0)
 
   prove (c - a / b * d) * b == a % b * d
-  prove 0 <= c - a / b * d < d
-
-  division_is_unique(c, d, a / b, c - a / b * d)
 }

@@ -236,6 +236,7 @@ pub proof fn order_changes_no_figure(
   claim every id in 0..family.size() {
     one.total.part(id) * other.total.whole.value() == other.total.part(id) * one.total.whole.value()
   } by {
+    // The same bequests are taken, so as much is handed out, and each person has as much of that.
     bequests.order_does_not_change_the_fit(first.bequests, second.bequests, held)
     permutation_sum(first.bequests, second.bequests, it => given(family, first, held, whole, it))
     permutation_sum(
