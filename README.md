@@ -42,8 +42,9 @@ These are proved, for every family, every history and every day:
 - **The shares always total exactly one ranch.** So do the living owners' and the unresolved ones together, with each holder listed once.
 - **A share is unresolved just when its holder has died, leaving a rest that had no heir.** It stays exactly that rest of what they held when they died. Everyone else who has died holds nothing.
 - **What the heirs take and what's left unresolved come to exactly what the deceased held.**
-- **A bequest that doesn't lapse gives its line exactly its portion of the estate,** whatever the other bequests are, and in whatever order. The rest is all that those bequests leave. Each person takes just their part of each bequest, and their part of the rest.
-- **A bequest is taken just when its person is living, or has died leaving an heir and didn't have to survive.** The exception is a saved will that totals more than the estate, where none is.
+- **A bequest that doesn't lapse gives its line exactly its portion of the estate, or of the ranch,** whatever the other bequests are. The rest is all that those bequests leave. Each person takes just their part of each bequest, and their part of the rest.
+- **A bequest is taken just when its person is living, or has died leaving an heir and didn't have to survive.** The exception is a will whose bequests come to more than the deceased held, where none is.
+- **A bequest of the ranch gives everyone the same part of an estate as a bequest of the estate that comes to the same share.** Nor does the order of a will's bequests change anyone's part. That the figures then stay the same through the rest of the history is only tested.
 - **Nobody gives away more than they held at the time.** A gift or a sale is carried out just when both people were alive and the giver held enough. It moves exactly that amount, and changes nobody else's share.
 - **Nobody inherits after dying,** on the day that they die, or before their date of birth, if they have one. Nobody's share shrinks except by their own gift, sale or death.
 - **Nobody without a date of birth gives, receives or inherits a share on or before the day that one of their ancestors was born.**
@@ -53,10 +54,10 @@ These are proved, for every family, every history and every day:
 - **By branch, siblings' surviving lines receive equal portions** of each bequest and of the rest, in every generation of the line that it goes to.
 - **Within a generation, each heir takes one equal portion** of what the earlier generations left of that bequest, or of the rest. There's a portion for each heir of that generation, and for each of its dead whose line survives.
 - **Every event counts once, in order of date,** starting from the first owner's whole ranch. Within a day, gifts and sales count in the order that they were entered, and then deaths. A day's shares count every event up to its end, and no later one.
-- **A share's fraction is exact, and in its lowest terms.** So is a group's total, and the sum, product or difference of two fractions. A fraction is written as its own two numbers.
+- **A share's fraction is exact, and in its lowest terms.** So is a group's total, and the sum, product, quotient or difference of two fractions. A fraction is written as its own two numbers.
 - **Compare's two other readings change only the method of each estate,** and keep all of these rules about shares.
 - **A group is called a majority just when its shares come to more than half.** Each listed way to a majority needs every one of its parts, and counts nobody twice and nobody who has died. The search finds at least one whenever all the parts together hold more than half.
-- **Open never takes a file with a mistake that the forms would refuse.** Those are a missing or repeated name, a death before the birth, someone who's born or dies before their parent or any other ancestor was born, or on that day, an estate or a bequest left to the person who died, two bequests to one person, bequests that total more than the estate, and a year before 1000. The check refuses nothing else.
+- **Open never takes a file with a mistake that the forms would refuse.** Those are a missing or repeated name, a death before the birth, someone who's born or dies before their parent or any other ancestor was born, or on that day, an estate or a bequest left to the person who died, two bequests to one person, bequests that would be more than the estate even if that were the whole ranch, and a year before 1000. The check refuses nothing else.
 - **Someone can be removed just when nothing refers to them,** unless they're the first owner.
 
 The proofs are about calls that return, and rely on the claims of Stet's big integers. They stop at the functions in site/src/rules/, apart from the one about Open. These are only tested:
@@ -64,6 +65,8 @@ The proofs are about calls that return, and rely on the claims of Stet's big int
 - That the page gives those functions the right ranch, day and group, and all that it draws, its forms and its saving. The page tests read the figures back, and compare them with answers that were worked out by hand. No test can crash the browser, so that was tried by hand.
 - Percentages, the picture of the shares over time, and reading a typed amount. It's proved only that an amount is more than nothing and no more than the whole.
 - The explanations, the reason that's given for a refusal or a lapse, which doubtful births a form warns of, and the rest of what the notes ask the lawyer.
+- That the form refuses a will that comes to more than was held, and that the page marks one that a later edit has left so.
+- That ranches which earlier versions saved or downloaded still give the same figures. Their bequests are of the estate.
 - Which estates Compare picks out, and its amounts for each heir.
 - That moving or removing someone changes nothing else, and that whatever the forms allow can be downloaded and opened again.
 - Where the branches begin, and that no further way to a majority is missed. The page lists the first twelve ways by branch and five by person, and says if there are more.
@@ -80,11 +83,11 @@ These are checked at run time, whenever a ranch is read from a file or the brows
 - A bequest is shown as it was written. One of the estate that's taken also says how much of the ranch it came to, unless the deceased held the whole ranch.
 - A will with a bequest of the ranch that comes to more than the deceased held, even if they held nothing, is named above every tab. If only one method leaves them too little, it's named wherever that method's figures are shown. Open takes it, unless it would be too much for someone who held the whole ranch.
 - The notes ask about each lapsed bequest. If the deceased held nothing, they only ask about those of the ranch. They ask about a death on the same day, or a birth within 300 days, for anyone who would otherwise have taken from a bequest or from the rest. Nobody would have taken from the rest if there isn't one.
-- If a ranch that's saved in the browser has a will whose bequests total more than the estate, none of them counts until that's mended. They all lapse, and aren't scaled down. No form can save such a will.
+- If a ranch that's saved in the browser has a will that would be too much for any estate, its bequests all lapse too, until that mistake is mended. No form can save such a will.
 - Deaths, gifts and sales need a full date. An estate can't reach anyone through a parent who isn't born yet.
 - A change in another tab closes any form that's open. A tab that missed such a change shows it in place of making its own, and says so.
 - No two people can have the same name, and nobody can be removed while anything refers to them.
-- Open says what's wrong with a file that it refuses. A gift or a sale that's no longer possible doesn't stop it. A ranch that's already saved in the browser loads even with such a mistake, so that it can be mended there. Until then the page names the mistake, and warns that a download won't open.
+- Open says what's wrong with a file that it refuses. A gift, a sale or a will that's no longer possible doesn't stop it. A ranch that's already saved in the browser loads even with such a mistake, so that it can be mended there. Until then the page names the mistake, and warns that a download won't open.
 - If the saved ranch can't be read at all, the page says so and shows the example. It has no way to hand over the unreadable text.
 - The branches are the first owner's children's. Below an only child, they begin where the family forks.
 
