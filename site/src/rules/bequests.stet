@@ -96,16 +96,22 @@ pub fn share_of_ranch(bequests: [Bequest], held: Fraction) -> Fraction {
   (of_ranch, of_estate) = (total_of(bequests, :ranch), total_of(bequests, :estate))
   scaled = of_estate.times(held)
   share = of_ranch.plus(scaled)
-  spec rs = bequests.filter(it => it.basis == :ranch)
-  spec es = bequests.filter(it => it.basis == :estate)
-  proof product_is_exact(of_estate, total_numerator(es), total_denominator(es), held, scaled)
+  spec ranch_bequests = bequests.filter(it => it.basis == :ranch)
+  spec estate_bequests = bequests.filter(it => it.basis == :estate)
+  proof product_is_exact(
+    of_estate,
+    total_numerator(estate_bequests),
+    total_denominator(estate_bequests),
+    held,
+    scaled,
+  )
   proof sum_is_exact(
     of_ranch,
-    total_numerator(rs),
-    total_denominator(rs),
+    total_numerator(ranch_bequests),
+    total_denominator(ranch_bequests),
     scaled,
-    total_numerator(es) * held.numerator.value(),
-    total_denominator(es) * held.denominator.value(),
+    total_numerator(estate_bequests) * held.numerator.value(),
+    total_denominator(estate_bequests) * held.denominator.value(),
     share,
   )
   share
