@@ -33,31 +33,38 @@ The law differs from place to place. These are the page's rules.
 - **A majority is more than half of the whole ranch.** An unresolved share sides with nobody.
 - **Someone with no date of birth counts as born from the day after the latest date of birth among their ancestors.** If no ancestor has one, they're born in time for everything. A partner isn't an ancestor, and nor is a step-parent. When this stops a gift or a sale, or leaves an estate unresolved, the reason names that ancestor.
 - **A birth more than 300 days after the parent's death is doubtful.** That's the parent whom the child is listed under. It can be saved and opened, and the figures follow the dates as entered. The forms for a person and for a death warn of it, for that person and for their children. The child's explanation and the notes for the lawyer ask whether the dates are right, whatever day is shown. If someone misses an estate by 300 days or less, the notes ask whether they should share in it.
-- **Open refuses a file with a mistake that the forms would refuse.** So a copy that was downloaded before a check was added may have to be mended in a text editor.
+- **Open refuses a file with one of the mistakes that are listed below.** So a copy that was downloaded before a check was added may have to be mended in a text editor.
 
 ## The rules that it keeps
 
-These are proved, for every family, every history and every day:
+A person's *line* is that person, the children who are listed under them, their children, and so on. **A spouse's line leaves out the couple's children,** since those are listed under the family member. So what's left to a spouse who had already died doesn't reach them, and the page may not warn of it. REVIEWS.md has examples.
+
+These are proved, for every family as it's listed, every history and every day:
 
 - **The shares always total exactly one ranch.** So do the living owners' and the unresolved ones together, with each holder listed once.
 - **A share is unresolved just when its holder has died, leaving a rest that had no heir.** It stays exactly that rest of what they held when they died. Everyone else who has died holds nothing.
 - **What the heirs take and what's left unresolved come to exactly what the deceased held.**
 - **A bequest that doesn't lapse gives its line exactly its portion of the estate, or of the ranch,** whatever the other bequests are. The rest is all that those bequests leave. Each person takes just their part of each bequest, and their part of the rest.
-- **A bequest is taken just when its person is living, or has died leaving an heir and didn't have to survive.** The exception is a will whose bequests come to more than the deceased held, where none is.
+- **A bequest is taken just when the person that it names is living, or has died leaving an heir in their line.** One that's "only if they survive" needs them living. If a will's bequests come to more than the deceased held, none is taken.
 - **A bequest of the ranch gives everyone the same part of an estate as a bequest of the estate that comes to the same share.** Nor does the order of a will's bequests change anyone's part. That the figures then stay the same through the rest of the history is only tested.
 - **Nobody gives away more than they held at the time.** A gift or a sale is carried out just when both people were alive and the giver held enough. It moves exactly that amount, and changes nobody else's share.
 - **Nobody inherits after dying,** on the day that they die, or before their date of birth, if they have one. Nobody's share shrinks except by their own gift, sale or death.
 - **Nobody without a date of birth gives, receives or inherits a share on or before the day that one of their ancestors was born.**
-- **The notes for the lawyer have a question whenever someone is left out of a bequest or of the rest just because of their own date of birth,** in the history as entered and up to the day that's shown. That a question names them is only tested.
+- **If someone misses a bequest or the rest just because of their own date of birth, the notes for the lawyer ask about it.** That's for the history as entered, up to the day that's shown. It's proved only that the notes then have at least one question. That one of them is about that person is only tested.
 - **A birth is doubtful just when it's more than 300 days after the parent's death.**
 - **Each bequest, and the rest, stops at the first living person on each way down its line,** by either method. Each of them gets some of it, and nobody else does. So what's left to someone living is all theirs.
 - **By branch, siblings' surviving lines receive equal portions** of each bequest and of the rest, in every generation of the line that it goes to.
-- **Within a generation, each heir takes one equal portion** of what the earlier generations left of that bequest, or of the rest. There's a portion for each heir of that generation, and for each of its dead whose line survives.
+- **Within a generation, each heir takes one equal portion** of what the earlier generations didn't take. There's a portion for each heir of that generation, and one for each member who has died leaving heirs. Each bequest, and the rest, is divided separately.
 - **Every event counts once, in order of date,** starting from the first owner's whole ranch. Within a day, gifts and sales count in the order that they were entered, and then deaths. A day's shares count every event up to its end, and no later one.
 - **A share's fraction is exact, and in its lowest terms.** So is a group's total, and the sum, product, quotient or difference of two fractions. A fraction is written as its own two numbers.
 - **Compare's two other readings change only the method of each estate,** and keep all of these rules about shares.
-- **A group is called a majority just when its shares come to more than half.** Each listed way to a majority needs every one of its parts, and counts nobody twice and nobody who has died. The search finds at least one whenever all the parts together hold more than half.
-- **Open never takes a file with a mistake that the forms would refuse.** Those are a missing or repeated name, a death before the birth, someone who's born or dies before their parent or any other ancestor was born, or on that day, an estate or a bequest left to the person who died, two bequests to one person, bequests that would be more than the estate even if that were the whole ranch, and a year before 1000. The check refuses nothing else.
+- **A group is called a majority just when its shares come to more than half.** Each listed way to a majority needs every branch or person in it, and counts nobody twice and nobody who has died. At least one way is found whenever the living owners together hold more than half.
+- **Open never takes a file with one of these mistakes,** and its check refuses nothing else. So unlike the forms, it takes an impossible gift or sale, or a will that's more than the deceased held. Those aren't counted.
+  - A missing or repeated name, or a year before 1000.
+  - A death before that person's birth.
+  - A birth or a death on or before the day that one of that person's ancestors was born.
+  - An estate or a bequest that's left to the deceased, or two bequests to one person.
+  - Bequests that would be too much even for someone who held the whole ranch.
 - **Someone can be removed just when nothing refers to them,** unless they're the first owner.
 
 The proofs are about calls that return, and rely on the claims of Stet's big integers. They stop at the functions in site/src/rules/, apart from the one about Open. These are only tested:
@@ -69,7 +76,7 @@ The proofs are about calls that return, and rely on the claims of Stet's big int
 - That ranches which earlier versions saved or downloaded still give the same figures. Their bequests are of the estate.
 - Which estates Compare picks out, and its amounts for each heir.
 - That moving or removing someone changes nothing else, and that whatever the forms allow can be downloaded and opened again.
-- Where the branches begin, and that no further way to a majority is missed. The page lists the first twelve ways by branch and five by person, and says if there are more.
+- Where the branches begin, that no further way to a majority is missed, and that those with the fewest branches or people come first. The page lists the first twelve ways by branch and five by person, and says if there are more.
 
 The whole calculation is also compared with a separate, plain version on random families and wills.
 
