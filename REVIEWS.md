@@ -34,3 +34,43 @@ It also shows without a stepchild, and then the notes tell the lawyer something 
 - Opening one file twice, replacing a ranch and undoing that, and files that were empty, cut short, doubled or saved with a byte order mark.
 - Names such as `__proto__`, markup, quotes and Arabic, 25 ways of typing an amount, and the years 1000 and 9999 in three far time zones.
 - 430 people with 310 owners took under 2 seconds to open or to show a tab. Nothing overflowed at 390 pixels, or was clipped under the print styles. The slowest ranch had 300 gifts, each of "their share", and took about 6 seconds for an edit.
+
+## 2027-01-09, a second review, at 051edc3
+
+One new bug, which hides a name and changes no figure. The bug above is still open, and shows in one more way. There are four more gaps for the owner to decide. All were seen on the built site, in Chromium.
+
+### More of the bug above: a spouse who dies first can't leave their estate to the couple's children
+
+This is the worse of the two. The cases above are about what's left *to* a spouse who had died. This one is about the spouse's own estate, while their partner is living.
+
+**Input.** Start a ranch with Ida as its first owner. Add her husband Walt, and the couple's sons Al and Bo under Ida. As the form for a new ranch advises for a couple, record her gift of half the ranch to Walt, on 1960-01-01. Walt dies on 1995-01-01, and his estate goes to "Their descendants", by branch.
+
+**The right answer** is Ida 1/2, and Al and Bo 1/4 each, since they're Walt's sons. SPEC.md leaves a share unresolved only when it lacks an heir.
+
+**What it did.** Walt's 1/2 is unresolved, and the form and the notes for the lawyer say "Walt left no living descendants." The choice that the form starts with, Ida, gives her the whole ranch. No choice of who the estate goes to divides it between the sons, so each would need a bequest that's worked out by hand.
+
+### The new bug: the outline loses the name beside an unresolved share
+
+**Input.** Open the example, unchanged, in a window that's 960 pixels wide, which is half of a common screen. Look at the row above Valley Hullers in "Who holds what".
+
+**The right answer** is a row that names Frank. The outline is there to say who holds what, and his is the share that the family has to ask about.
+
+**What it did.** The row reads "1933–200", "unresolved" and "7/60". There's no name, and the badge covers the end of the year. The name is gone at 900 and 1,000 pixels too, and is 9 pixels wide at 1,024. It's whole at 880 and at 1,100.
+
+It also happens on a phone. In the example, record that Sam and Nina both died on 2024-05-01. At 375 pixels neither row has a name, and at 390 each name is 15 pixels wide. Choosing such a row does show whose it is.
+
+### For the owner to decide
+
+5. **Should the notes ask about an owner who's too old to be living?** Ida dies in 1930, leaving Al, born in 1882, and Bo. Al's death was never entered, though his son's in 1990 was. Al holds 1/2 today, at 145, and his granddaughter nothing. There's no warning, and the notes say "Nothing that's been entered raises a particular question."
+6. **Should Majority warn when changing one estate's method would cost a group its majority?** It only weighs changing them all, though Compare and the notes raise each estate by itself. Al and Bo each die with 1/2, by branch, after both of their two children. Al's grandchildren are Eve by one child, and Fay, Gus and Hal by the other. Bo's are Kit by one, and Lee, Max and Ned by the other. Tick Eve, Fay, Lee, Max and Ned, and all three readings say "a majority". Change only Al's estate, and they hold exactly half.
+7. **Should Open be stricter, and clearer, about a file that's been mended in a text editor?** README.md sends people there. In the ticket's case 1, a file with `"Basis"` for the bequest's `"basis"` opens without a word, and Walt has 3/40 in place of 1/10. With `"bequest"` for `"bequests"`, he has nothing. And a name that's repeated exactly, or a date such as 1920-1-1, gets only "That isn't a ranch from this page, or it's damaged", though README.md says that Open says what's wrong.
+8. **Should As of say when it can't take a date?** Type 06/01/90 and click away, and it shows June 1, 2027. For 06/31/1990 it shows June 3, 2027. The field changes to match, but nothing says why. The forms refuse both dates.
+
+### What else was tried, and held
+
+- 230 random ranches of up to 28 people, each on two days, against a new model. It checked the estates that Compare picks out and their amounts, the table's percentages and arrows, and the picture's shares for that day. It also checked 490 ways to a majority by branch, with their order and warnings, and the notes' questions about methods and unresolved shares.
+- About 2,100 random actions on the page, with Undo and Redo from every tab, removals and new ranches. Nothing panicked. The open tab matched a freshly loaded one in all 857 comparisons, and all 190 previews matched History once they were saved.
+- Impossible days, two-digit years and deleted parts, typed over a saved date in each form. None was saved.
+- Storage that was blocked or full. The page warned, and kept the changes on the screen.
+- A half-filled form, while a second tab opened and closed, the first was frozen, and a minute passed. The typing and Undo were kept.
+- The example's notes printed to a PDF from dark mode, five other browser languages, and downloads of ranches with dots, slashes, quotes or Cyrillic in their names.
