@@ -140,6 +140,47 @@ pub spec fn is_division(family: Family, head: Id, death: Death, division: Shares
     }
 }
 
+// This is worded from the outline alone. What goes to the line of someone's only spouse, who has
+// died, gives the same by branch to each of that spouse's living children, whichever of the two
+// they're listed under. By either method it passes over none of them.
+pub proof fn no_child_of_a_couple_is_passed_over(
+  family: Family,
+  partner: Id,
+  spouse: Id,
+  death: Death,
+  child: Id,
+  sibling: Id,
+) {
+  require spouse < family.size() and family.people[spouse].has_died_by(death.date)
+  require every id, person in family.people { (person.tie == :spouse_of(partner)) == (id == spouse) }
+  require is_living_child_of_either(family, partner, spouse, child, death.date)
+  require is_living_child_of_either(family, partner, spouse, sibling, death.date)
+  claim heirs(family, spouse, death) is some(division)
+    and division.part(child) > 0
+    and if death.method == :by_branch {
+      by_branch.line_total(family, division, child) == by_branch.line_total(family, division, sibling)
+    }
+}
+
+// One who's listed under the partner has to have been born after the spouse was, and within 300 days
+// of the spouse's death, as far as the dates are given.
+spec fn is_living_child_of_either(
+  family: Family,
+  partner: Id,
+  spouse: Id,
+  child: Id,
+  day: Date,
+) -> Bool {
+  person = family.people.get(child) else return false
+  parent = family.people.get(spouse) else return false
+  family.is_living(child, day)
+    and (person.tie == :child_of(spouse)
+      or (person.tie == :child_of(partner) and if person.born is some(born) {
+        (if parent.born is some(own) { own < born })
+          and if parent.death is some(death) { born.day_number() <= death.date.day_number() + 300 }
+      }))
+}
+
 // All that the deceased held is divided.
 pub fn distribute(before: Shares, deceased: Id, division: Shares) -> Shares {
   require deceased < before.parts.size and division.parts.size == before.parts.size

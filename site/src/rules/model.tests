@@ -35,10 +35,23 @@ fn survives(people: [Person], id: Id, year: Int) -> Bool {
   }
 }
 
+// The dates here are whole years apart, so any later year is more than 300 days later.
+fn parents(people: [Person], id: Id) -> List<Id> {
+  :child_of(listed) = people[id].tie else return []
+  [spouse] =
+    everyone(people).filter(it => people[it].tie == :spouse_of(listed)) else return [listed]
+  if people[id].born is some(born) {
+    if people[spouse].born is some(own) and born.year <= own.year { return [listed] }
+    if is_dead(people[spouse], born.year - 1) { return [listed] }
+  }
+
+  [listed, spouse]
+}
+
+fn everyone(people: [Person]) -> List<Id> { List.filled_by(people.size, id => id) }
+
 fn lines(people: [Person], parent: Id, year: Int) -> List<Id> {
-  List
-    .filled_by(people.size, id => Size(id))
-    .filter(id => people[id].tie == :child_of(parent) and survives(people, id, year))
+  everyone(people).filter(id => parents(people, id).has(parent) and survives(people, id, year))
 }
 
 fn hand_down(

@@ -49,7 +49,31 @@ pub fn random_ranch(seed: u64, has_wills: Bool = false) -> Ranch {
     if rng.below(3) > 0 { vary_bases(edit people, edit rng) }
   }
 
+  if rng.below(2) == 0 { add_spouses(edit people, edit rng) }
+
   Ranch { name: "Random", family: Family { people }, transfers }
+}
+
+// Marries some of the parents, sometimes twice, and leaves estates to those spouses. They come
+// after the children in the list, and some have a child of their own.
+fn add_spouses(edit people: List<Person>, edit rng: random.Rng) {
+  parents = people.filter_map(one => if one.tie is :child_of(parent) { parent } else { none })
+  if parents.is_empty() { return }
+
+  for _ in 0..1 + rng.below(3) {
+    (id, partner) = (people.size, parents[rng.below(parents.size)])
+    spouse = person(
+      "P{id}",
+      born: if rng.below(3) == 0 { some(rng.below(3)) } else { none },
+      died: rng.below(8),
+      method: Method.all[rng.below(2)],
+    )
+    people.push(Person { ..spouse, tie: :spouse_of(partner) })
+    if rng.below(2) == 0 { people.push(person("P{id + 1}", parent: id)) }
+    if edit people[if rng.below(2) == 0 { 0 } else { partner }].death is some(death) {
+      if death.bequests.is_empty() { death.left_to = id } else { death.bequests[0].to = id }
+    }
+  }
 }
 
 // Gives the first owner more descendants, over several generations, whose parents often died early.
@@ -142,4 +166,21 @@ test "the random wills often leave part of the ranch out of a smaller estate, or
   }
 
   expect fitting >= 20 and too_much >= 20
+}
+
+test "the random ranches often have an estate that reaches a couple's children through a spouse" {
+  var reached = 0
+  for seed in 0..200 {
+    entered = random_ranch(u64(seed), has_wills: true)
+    people = entered.family.people
+    for step in history.replay(entered) {
+      :divided(settled) = step.outcome else continue
+      for lot in settled.bequeathed + [settled.rest] {
+        :spouse_of(partner) = people[lot.head].tie else continue
+        if lot.takers.holders().any(id => people[id].tie == :child_of(partner)) { reached += 1 }
+      }
+    }
+  }
+
+  expect reached >= 20
 }
