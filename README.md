@@ -26,6 +26,8 @@ The law differs from place to place. These are the page's rules.
 - **The bequests can't come to more than the estate,** counting both kinds, and any that would lapse. The form refuses such a will. If a later edit leaves the deceased too little for it, the will is kept and marked as not counted. All of its bequests then lapse, and none is scaled down or paid first.
 - **Someone who's living at the end of that day takes their bequest.** If they had died, it passes through them to their descendants by the estate's method, unless it's "only if they survive". A bequest that nobody takes lapses and joins the rest, and so does one to someone who isn't born yet.
 - **The rest goes to the descendants, unless someone is named.** With no bequests, that's the whole estate. If the named person had already died, it passes through them to their descendants. A bequest isn't charged against anyone's part of the rest.
+- **A couple's children are both parents'.** When just one spouse is listed under someone, the children who are listed under that person are the spouse's too. That's for the spouse's estate, and for anything that passes through them, by either method. A child is left out if their own date of birth is on or before the spouse's, or more than 300 days after the spouse's death, and then the notes ask about it. The outline, the branches and the other rules about dates go just by whom a child is listed under.
+- **With several spouses, the page can't tell whose the children are.** Each spouse then has only the children who are listed under them. When something is to go to such a spouse's descendants, the form for that death and the notes ask whether the partner's children are theirs.
 - **If the rest has no heir, only the rest is unresolved.** A childless person's share doesn't go to their siblings by itself. It stays unresolved until you name someone, such as their late parent.
 - **The methods are strict per stirpes, and per capita at each generation.** By branch is the first, so an estate is cut first among the children even if none is living. Equally within a generation is the second. An estate's method applies to each bequest and to the rest, one at a time. Compare picks out an estate when the method changes anyone's total from it.
 - **A day's gifts and sales come before its deaths,** in the order that they were entered. An heir has to be born by that day, and to outlive it.
@@ -37,7 +39,7 @@ The law differs from place to place. These are the page's rules.
 
 ## The rules that it keeps
 
-A person's *line* is that person, the children who are listed under them, their children, and so on. **A spouse's line leaves out the couple's children,** since those are listed under the family member. So what's left to a spouse who had already died doesn't reach them, and the page may not warn of it. REVIEWS.md has examples.
+A person's *line* is that person, their children, those children's children, and so on. An only spouse's children include the couple's, as above. A person's *ancestors* are the parent whom they're listed under, that parent's, and so on.
 
 These are proved, for every family as it's listed, every history and every day:
 
@@ -53,7 +55,9 @@ These are proved, for every family as it's listed, every history and every day:
 - **If someone misses a bequest or the rest just because of their own date of birth, the notes for the lawyer ask about it.** That's for the history as entered, up to the day that's shown. It's proved only that the notes then have at least one question. That one of them is about that person is only tested.
 - **A birth is doubtful just when it's more than 300 days after the parent's death.**
 - **Each bequest, and the rest, stops at the first living person on each way down its line,** by either method. Each of them gets some of it, and nobody else does. So what's left to someone living is all theirs.
-- **By branch, siblings' surviving lines receive equal portions** of each bequest and of the rest, in every generation of the line that it goes to.
+- **By branch, siblings' surviving lines receive equal portions** of each bequest and of the rest, in every generation of the line that it goes to. That's so whichever of a couple the line starts from.
+- **What goes to the descendants of an only spouse passes over none of their living children,** whichever of the couple each is listed under.
+- **If something is to go to a spouse's descendants, and a child of their partner's isn't counted as one, the notes have a question.** Just those children are picked out for it. Its words, and that the form asks it too, are only tested.
 - **Within a generation, each heir takes one equal portion** of what the earlier generations didn't take. There's a portion for each heir of that generation, and one for each member who has died leaving heirs. Each bequest, and the rest, is divided separately.
 - **Every event counts once, in order of date,** starting from the first owner's whole ranch. Within a day, gifts and sales count in the order that they were entered, and then deaths. A day's shares count every event up to its end, and no later one.
 - **A share's fraction is exact, and in its lowest terms.** So is a group's total, and the sum, product, quotient or difference of two fractions. A fraction is written as its own two numbers.
@@ -85,7 +89,7 @@ These are checked at run time, whenever a ranch is read from a file or the brows
 ## Other things that you'd notice
 
 - A gift or a sale that can't have happened isn't saved. If a later edit makes a saved one impossible, it's kept and marked as not counted. It isn't partly carried out. The same goes for one that only one of the methods allows, wherever the other method's figures are shown.
-- There's one first owner, and each child is listed under one parent. A couple's children go under the family member, and a spouse's estate is offered to that line. A child listed under a spouse is a stepchild.
+- There's one first owner, and each child is listed under one parent. A couple's children go under the family member, and a child listed under a spouse is a stepchild. The form for an only spouse's death starts with "Their descendants". For one of several spouses, it starts with their partner.
 - An amount can be typed as 1/8, 0.125, 12.5%, half or all, or as a mixed percentage such as 33 1/3%, which is exactly 1/3.
 - A bequest is shown as it was written. One of the estate that's taken also says how much of the ranch it came to, unless the deceased held the whole ranch.
 - A will with a bequest of the ranch that comes to more than the deceased held, even if they held nothing, is named above every tab. If only one method leaves them too little, it's named wherever that method's figures are shown. Open takes it, unless it would be too much for someone who held the whole ranch.

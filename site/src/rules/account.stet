@@ -208,7 +208,9 @@ fn own_death_entry(
   }
 
   if heirs.is_empty() {
-    return entry(step, person, "Died with no heir", detail: detail)
+    is_certain = wording.uncertain_line(family, settled.rest.head, death.date) is none
+    title = if is_certain { "Died with no heir" } else { "Died with no known heir" }
+    return entry(step, person, title, detail: detail)
   }
 
   what = if step.leaves_unresolved() { "Part of the estate" } else { "Estate" }

@@ -60,8 +60,10 @@ proof fn totals_of_one_line(family: Family, shares: Shares, head: Int, child: In
   }
 
   prove line_total(family, shares, child) == shares.whole.value()
-  prove every other in head + 1..family.size() {
-    if not family.is_in_line(other, child) { line_total(family, shares, other) == 0 }
+  prove every other in 0..family.size() {
+    if other != head and family.is_in_line(other, head) and not family.is_in_line(other, child) {
+      line_total(family, shares, other) == 0
+    }
   } by {
     other_line_has_nothing(family, shares, head, child, other, day)
   }
@@ -75,7 +77,8 @@ proof fn other_line_has_nothing(
   other: Int,
   day: Date,
 ) {
-  require family.is_child(child, head) and other > head and not family.is_in_line(other, child)
+  require family.is_child(child, head) and other != head and family.is_in_line(other, head)
+  require not family.is_in_line(other, child)
   require family.goes_to_living_line(shares, child, day)
   claim line_total(family, shares, other) == 0
 
@@ -86,7 +89,9 @@ proof fn other_line_has_nothing(
   }
 }
 
+// That isn't so of a spouse's line, which shares the couple's children with their partner's.
 proof fn lines_that_meet_are_nested(family: Family, person: Int, a: Int, b: Int) {
+  require family.rank(a) >= 0 and family.rank(b) >= 0
   claim if family.is_in_line(person, a) and family.is_in_line(person, b) {
     family.is_in_line(a, b) or family.is_in_line(b, a)
   }

@@ -78,6 +78,7 @@ fn divide_among(family: Family, generation: [Id], head: Id, day: Date) -> Shares
     return last
   }
 
+  proof generation_has_no_couple(family, dead, level, head, day)
   next = next_generation(family, dead, day)
   proof children_are_next_generation(family, generation, dead, next, level, head, day)
   pooled = divide_among(family, next, head, day)
@@ -91,9 +92,21 @@ fn divide_among(family: Family, generation: [Id], head: Id, day: Date) -> Shares
 // Returns these people's children whose lines survive.
 pub fn next_generation(family: Family, parents: [Id], day: Date) -> List<Id> {
   claim are_surviving_children(family, result, parents, day)
-  claim if lists_once(parents, family.size()) { lists_once(result, family.size()) }
+  claim if lists_once(parents, family.size()) and share_no_child(family, parents) {
+    lists_once(result, family.size())
+  }
 
   parents.flat_map(parent => family.surviving_lines(parent, day))
+}
+
+spec fn share_no_child(family: Family, parents: [Id]) -> Bool {
+  every a in parents {
+    every b in parents {
+      every child in 0..family.size() {
+        if family.is_child(child, a) and family.is_child(child, b) { a == b }
+      }
+    }
+  }
 }
 
 spec fn are_surviving_children(family: Family, children: [Id], parents: [Id], day: Date) -> Bool {
@@ -111,12 +124,14 @@ pub spec fn has_portion(family: Family, person: Int, head: Int, day: Date) -> Bo
     and family.has_surviving_line(person, day)
 }
 
+// A spouse is of their partner's generation.
 pub spec fn depth(family: Family, person: Int) -> Int {
   decreases max(person, 0)
 
-  if 0 <= person < family.size() and family.people[person].tie is :child_of(parent) {
-    depth(family, parent) + 1
-  } else {
-    0
+  if not (0 <= person < family.size()) { return 0 }
+  match family.people[person].tie {
+    :child_of(parent) => depth(family, parent) + 1
+    :spouse_of(partner) => depth(family, partner)
+    :unrelated => 0
   }
 }

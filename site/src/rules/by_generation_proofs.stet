@@ -40,6 +40,17 @@ proof fn descendant_is_deeper(family: Family, person: Int, head: Id) {
   }
 }
 
+// A spouse is only reached as the head, who's alone in their generation.
+proof fn generation_has_no_couple(family: Family, people: [Id], level: Int, head: Id, day: Date) {
+  require head < family.size() and every person in people {
+    has_portion(family, person, head, day) and depth(family, person) == level
+  }
+
+  claim share_no_child(family, people)
+
+  head_is_first_generation(family, head, day)
+}
+
 proof fn children_are_next_generation(
   family: Family,
   generation: [Id],

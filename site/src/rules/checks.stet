@@ -45,7 +45,9 @@ pub spec fn is_sensible(ranch: Ranch) -> Bool {
 spec fn has_generations_in_order(family: Family) -> Bool {
   every elder_id, elder in family.people {
     every id, person in family.people {
-      if id != elder_id and family.is_in_line(id, elder_id) and elder.born is some(elder_born) {
+      if id != elder_id
+          and family.is_in_listed_line(id, elder_id)
+          and elder.born is some(elder_born) {
         (if person.born is some(born) { elder_born < born })
           and if person.death is some(death) { elder_born < death.date }
       }
@@ -136,7 +138,7 @@ fn line_problem(family: Family, id: Id?, person: Person) -> Text? {
 
   head = try id
   for below, descendant in family.people {
-    if below == head or not family.line_has(head, below) { continue }
+    if below == head or not family.listed_line_has(head, below) { continue }
 
     is_parent = descendant.tie == :child_of(head)
     if order_problem(person, descendant, is_parent) is some(problem) { return problem }
@@ -148,7 +150,7 @@ fn line_problem(family: Family, id: Id?, person: Person) -> Text? {
 
 spec fn fits_in_line(family: Family, id: Id?, person: Person) -> Bool {
   follows_ancestors(family, person.tie, person) and every below, descendant in family.people {
-    if id is some(head) and below != head and family.is_in_line(below, head) {
+    if id is some(head) and below != head and family.is_in_listed_line(below, head) {
       follows(descendant, person) and follows_ancestors(family, person.tie, descendant)
     }
   }
@@ -160,7 +162,7 @@ fn ancestor_problem(family: Family, tie: Tie, person: Person) -> Text? {
 
   :child_of(parent) = tie else return none
   for above, ancestor in reverse family.people {
-    if not family.line_has(above, parent) { continue }
+    if not family.listed_line_has(above, parent) { continue }
 
     is_parent = person.tie == :child_of(above)
     if order_problem(ancestor, person, is_parent) is some(problem) { return problem }
@@ -171,7 +173,9 @@ fn ancestor_problem(family: Family, tie: Tie, person: Person) -> Text? {
 
 spec fn follows_ancestors(family: Family, tie: Tie, person: Person) -> Bool {
   every above, ancestor in family.people {
-    if tie is :child_of(parent) and family.is_in_line(parent, above) { follows(person, ancestor) }
+    if tie is :child_of(parent) and family.is_in_listed_line(parent, above) {
+      follows(person, ancestor)
+    }
   }
 }
 

@@ -152,18 +152,30 @@ pub proof fn no_child_of_a_couple_is_passed_over(
   sibling: Id,
 ) {
   require spouse < family.size() and family.people[spouse].has_died_by(death.date)
-  require every id, person in family.people { (person.tie == :spouse_of(partner)) == (id == spouse) }
+  require every id, person in family.people {
+    (person.tie == :spouse_of(partner)) == (id == spouse)
+  }
+
   require is_living_child_of_either(family, partner, spouse, child, death.date)
   require is_living_child_of_either(family, partner, spouse, sibling, death.date)
-  claim heirs(family, spouse, death) is some(division)
-    and division.part(child) > 0
-    and if death.method == :by_branch {
-      by_branch.line_total(family, division, child) == by_branch.line_total(family, division, sibling)
-    }
+  claim if heirs(family, spouse, death) returns takers {
+    takers is some(division)
+      and division.part(child) > 0
+      and if death.method == :by_branch {
+        by_branch.line_total(family, division, child)
+          == by_branch.line_total(family, division, sibling)
+      }
+  }
+
+  prove family.is_child(child, spouse) and family.is_child(sibling, spouse)
+  prove family.has_surviving_line(child, death.date)
+    and family.has_surviving_line(sibling, death.date)
+  prove family.has_surviving_line(spouse, death.date)
+  prove family.is_heir(child, spouse, death.date)
 }
 
-// One who's listed under the partner has to have been born after the spouse was, and within 300 days
-// of the spouse's death, as far as the dates are given.
+// One who's listed under the partner has to have been born after the spouse was, and within 300
+// days of the spouse's death, as far as the dates are given.
 spec fn is_living_child_of_either(
   family: Family,
   partner: Id,
@@ -175,10 +187,13 @@ spec fn is_living_child_of_either(
   parent = family.people.get(spouse) else return false
   family.is_living(child, day)
     and (person.tie == :child_of(spouse)
-      or (person.tie == :child_of(partner) and if person.born is some(born) {
-        (if parent.born is some(own) { own < born })
-          and if parent.death is some(death) { born.day_number() <= death.date.day_number() + 300 }
-      }))
+      or (person.tie == :child_of(partner)
+        and if person.born is some(born) {
+          (if parent.born is some(own) { own < born })
+            and if parent.death is some(death) {
+              born.day_number() <= death.date.day_number() + 300
+            }
+        }))
 }
 
 // All that the deceased held is divided.

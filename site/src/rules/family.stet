@@ -34,6 +34,9 @@ pub data Person { name: Text, tie: Tie = :unrelated, born: Date? = none, death: 
 // The first person is the ranch's first owner.
 pub const first_owner: Id = 0
 
+// A child who's born this soon after a death may have been conceived before it.
+pub const longest_pregnancy_days = 300
+
 pub data Family { people: List<Person> }
   where is_well_formed(people) and has_distinct_names(people) and has_everyone_in_wills(people),
     "isn't a family outline"
@@ -76,21 +79,60 @@ pub fn Person.has_bequest_to(self, id: Id) -> Bool {
   @death is some(death) and death.bequests.any(bequest => bequest.to == id)
 }
 
+// That's as far as their own dates are given.
+fn Person.could_be_parent_of(self, child: Person) -> Bool {
+  born = child.born else return true
+  (@born is not some(own) or own < born)
+    and (@death is not some(death)
+      or born.day_number() - death.date.day_number() <= longest_pregnancy_days)
+}
+
 pub fn Family.size(self) -> Size { @people.size }
 pub fn Family.name(self, person: Id) -> Text { @people[person].name }
 pub fn Family.find(self, name: Str) -> Id? { @people.find_where(person => person.name == name) }
 pub fn Family.everyone(self) -> List<Id> { List.filled_by(@people.size, id => id) }
 
+// Returns just those who are listed under them.
 pub fn Family.children(self, parent: Id) -> List<Id> {
   @everyone().filter(id => @people[id].tie == :child_of(parent))
 }
 
-pub fn Family.line_has(self, head: Id, person: Id) -> Bool {
+pub fn Family.listed_line_has(self, head: Id, person: Id) -> Bool {
   require person < @people.size
-  claim result == @is_in_line(person, head)
+  claim result == @is_in_listed_line(person, head)
 
   if person <= head { return person == head }
-  @people[person].tie is :child_of(parent) and @line_has(head, parent)
+  @people[person].tie is :child_of(parent) and @listed_line_has(head, parent)
+}
+
+pub fn Family.is_only_spouse(self, person: Id) -> Bool {
+  require person < @people.size
+  claim result
+    == (@people[person].tie is :spouse_of(_) and every id, other in @people {
+      if other.tie == @people[person].tie { id == person }
+    })
+
+  tie = @people[person].tie
+  tie is :spouse_of(_) and @everyone().all(id => id == person or @people[id].tie != tie)
+}
+
+// The children who are listed under someone are their only spouse's too, if the dates allow it.
+pub fn Family.has_child(self, parent: Id, child: Id) -> Bool {
+  require child < @people.size
+  claim result == @is_child(child, parent)
+
+  :child_of(listed) = @people[child].tie else return false
+  listed == parent
+    or (@people.get(parent)?.tie == :spouse_of(listed)
+      and @is_only_spouse(parent)
+      and @people[parent].could_be_parent_of(@people[child]))
+}
+
+// If they're one of several spouses, any of their partner's children may be theirs. None is
+// counted.
+pub fn Family.possible_children(self, spouse: Id) -> List<Id> {
+  :spouse_of(partner) = @people[spouse].tie else return []
+  if @is_only_spouse(spouse) { [] } else { @children(partner) }
 }
 
 pub fn Family.reaches(self, head: Id, person: Id, day: Date) -> Bool {
@@ -98,7 +140,8 @@ pub fn Family.reaches(self, head: Id, person: Id, day: Date) -> Bool {
   claim result == @is_reached(person, head, day)
   decreases person
 
-  if person <= head { return person == head }
+  if person == head { return true }
+  if @has_child(head, person) { return @people[head].has_died_by(day) }
   @people[person].tie is :child_of(parent)
     and @people[parent].has_died_by(day)
     and @reaches(head, parent, day)
@@ -152,7 +195,7 @@ pub fn Family.is_living(self, person: Id, day: Date) -> Bool {
 // Returns the children who were living on that day, or had died leaving a descendant who was.
 pub fn Family.surviving_lines(self, parent: Id, day: Date) -> List<Id> {
   claim every child in result {
-    parent < child < @people.size and @is_child(child, parent) and @has_surviving_line(child, day)
+    child < @people.size and @is_child(child, parent) and @has_surviving_line(child, day)
   }
 
   claim every child in 0..@people.size {
@@ -164,8 +207,8 @@ pub fn Family.surviving_lines(self, parent: Id, day: Date) -> List<Id> {
   }
 
   var lines = List<Id>()
-  for id, person in @people {
-    if person.tie == :child_of(parent) and @line_survives(id, day) { lines.push(id) }
+  for id in 0..@people.size {
+    if @has_child(parent, id) and @line_survives(id, day) { lines.push(id) }
   }
 
   lines
@@ -180,22 +223,66 @@ pub fn Family.line_survives(self, head: Id, day: Date) -> Bool {
 }
 
 pub spec fn Family.is_child(self, child: Int, parent: Int) -> Bool {
-  0 <= child < @people.size and @people[child].tie is :child_of(named) and named == parent
+  claim if result {
+    0 <= parent < @people.size and @rank(parent) < @rank(child) and @rank(child) == child
+  }
+
+  0 <= child < @people.size
+    and @people[child].tie is :child_of(listed)
+    and (listed == parent or @is_other_parent(parent, child, listed))
 }
 
-// A person's line is themselves and all their descendants.
+// They're the one spouse of the listed parent. The child wasn't born on or before their date of
+// birth, or more than 300 days after their death.
+spec fn Family.is_other_parent(self, spouse: Int, child: Int, listed: Id) -> Bool {
+  require 0 <= child < @people.size
+
+  0 <= spouse < @people.size
+    and @people[spouse].tie == :spouse_of(listed)
+    and @is_only_spouse(spouse)
+    and if @people[child].born is some(born) {
+      (if @people[spouse].born is some(own) { own < born })
+        and if @people[spouse].death is some(death) {
+          born.day_number() <= death.date.day_number() + 300
+        }
+    }
+}
+
+// Every parent ranks before their children. A spouse may come after them in the list, but is
+// nobody's child, so can rank first.
+pub spec fn Family.rank(self, person: Int) -> Int {
+  if 0 <= person < @people.size and @people[person].tie is :spouse_of(_) { -1 } else { person }
+}
+
+// A person's line is themselves and all their descendants. A spouse is nobody's child, so only the
+// head's own children can be listed under someone who's outside it.
 pub spec fn Family.is_in_line(self, person: Int, head: Int) -> Bool {
+  claim if result and person != head { @rank(head) < @rank(person) and @rank(person) == person }
+  claim if result and 0 <= head < @people.size and @people[head].tie is :spouse_of(partner) {
+    partner < person
+  }
+
+  decreases max(person, 0)
+
+  if person == head or @is_child(person, head) { return true }
+  0 <= person < @people.size
+    and @people[person].tie is :child_of(parent)
+    and @is_in_line(parent, head)
+}
+
+// The rules about dates go just by whom each child is listed under.
+pub spec fn Family.is_in_listed_line(self, person: Int, head: Int) -> Bool {
   claim if result { head <= person }
   decreases max(person, 0)
 
   if person == head { return true }
   0 <= person < @people.size
     and @people[person].tie is :child_of(parent)
-    and @is_in_line(parent, head)
+    and @is_in_listed_line(parent, head)
 }
 
 pub spec fn Family.is_ancestor(self, elder: Int, person: Int) -> Bool {
-  elder != person and @is_in_line(person, elder)
+  elder != person and @is_in_listed_line(person, elder)
 }
 
 // That's as far as their dates are given.
@@ -207,10 +294,10 @@ pub spec fn Family.has_ancestors_born_before(self, person: Int, day: Date) -> Bo
 
 pub spec fn Family.has_surviving_line(self, head: Int, day: Date) -> Bool {
   require 0 <= head < @people.size
-  decreases @people.size - head
+  decreases @people.size - @rank(head)
 
   @is_living(head, day)
-    or (@people[head].has_died_by(day) and any child in head + 1..@people.size {
+    or (@people[head].has_died_by(day) and any child in 0..@people.size {
       @is_child(child, head) and @has_surviving_line(child, day)
     })
 }
@@ -229,6 +316,7 @@ pub spec fn Family.is_reached(self, person: Int, head: Int, day: Date) -> Bool {
   decreases max(person, 0)
 
   if person == head { return true }
+  if @is_child(person, head) { return @people[head].has_died_by(day) }
   0 <= person < @people.size
     and @people[person].tie is :child_of(parent)
     and @people[parent].has_died_by(day)
@@ -250,7 +338,7 @@ pub proof fn Family.line_survives_by_an_heir(self, head: Int, day: Date) {
   require 0 <= head < @people.size
   claim @has_surviving_line(head, day)
     == any person in 0..@people.size { @is_heir(person, head, day) }
-  decreases @people.size - head
+  decreases @people.size - @rank(head)
 
   prove every person in 0..@people.size {
     if @is_heir(person, head, day) { @has_surviving_line(head, day) }
@@ -258,7 +346,7 @@ pub proof fn Family.line_survives_by_an_heir(self, head: Int, day: Date) {
     @line_survives_above(person, head, day)
   }
 
-  prove every child in head + 1..@people.size {
+  prove every child in 0..@people.size {
     if @people[head].has_died_by(day)
         and @is_child(child, head)
         and @has_surviving_line(child, day) {

@@ -1,11 +1,8 @@
 // Finds a child who was born so long after their parent died that one of the dates is probably
 // mistyped. It's rare but possible, so it's only pointed out, and changes no share.
 import time { Date }
-import ./family { Family, Id, Person }
+import ./family { Family, Id, Person, longest_pregnancy_days }
 import ./wording
-
-// A child who's born this soon after a death may have been conceived before it.
-pub const longest_pregnancy_days = 300
 
 pub data LateBirth { child: Text, born: Date, parent: Text, died: Date }
 

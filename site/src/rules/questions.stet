@@ -3,11 +3,12 @@ import time { Date }
 import ./bequests
 import ./chronicle
 import ./compare { Fork }
+import ./couples
 import ./estates { Settlement }
-import ./family { Bequest, Death, Family, Id }
+import ./family { Bequest, Death, Family, Id, longest_pregnancy_days }
 import ./fraction { Fraction }
 import ./history { Step }
-import ./late_births { longest_pregnancy_days }
+import ./late_births
 import ./ranch { Ranch }
 import ./wording
 
@@ -18,6 +19,19 @@ pub fn questions(ranch: Ranch, steps: [Step], day: Date) -> List<Question> {
     every step in steps {
       every id in 0..ranch.family.size() {
         if step.date <= day and is_left_out_by_birth(ranch.family, step, id) { result.size > 0 }
+      }
+    }
+  }
+
+  claim every spouse in 0..ranch.family.size() {
+    every child in 0..ranch.family.size() {
+      if couples.is_passed_over(
+        ranch.family,
+        steps.filter(step => step.date <= day),
+        spouse,
+        child,
+      ) {
+        result.size > 0
       }
     }
   }
@@ -34,6 +48,7 @@ pub fn questions(ranch: Ranch, steps: [Step], day: Date) -> List<Question> {
   }
 
   late
+    + about_couples(ranch.family, shown)
     + asked
     + compare.forks(ranch.family, steps, day).map(fork => about_method(ranch.family, fork))
 }
@@ -74,6 +89,11 @@ fn about_late_births(family: Family) -> List<Question> {
   family.people
     .filter_map(person => late_births.of(family, person))
     .map(late => Question { ask: late.ask(), because: late.because() })
+}
+
+fn about_couples(family: Family, steps: [Step]) -> List<Question> {
+  couples.doubts(family, steps)
+    .map(it => Question { ask: it.ask(family), because: it.because(family) })
 }
 
 fn about_step(ranch: Ranch, step: Step) -> List<Question> {

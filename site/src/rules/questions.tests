@@ -107,10 +107,42 @@ test "a close date is asked about down a bequest's line, but not where there's n
   expect asked(people).last() == expected
 }
 
+test "a couple's child who's born after the spouse's death is asked about, however long after" {
+  (days, ask) = each(
+    (1, "Should Bo share in Walt’s estate?"),
+    (300, "Should Bo share in Walt’s estate?"),
+    (301, "Is Bo Walt’s child?"),
+  )
+  people = [
+    person("Ida"),
+    Person { ..person("Walt", died: 1995), tie: :spouse_of(0) },
+    person("Al", parent: 0),
+    Person { name: "Bo", tie: :child_of(0), born: day(1995).plus_days(days) },
+  ]
+
+  given = [gift(1960, 0, 1, "1/2")]
+  expect asked(people, given).sorted() == ["Did Ida have a claim on Walt’s estate?", ask]
+  expect asked(people, given, year: 1994).is_empty()
+  expect asked(people).is_empty()
+}
+
 fn with_life(people: Family, id: Id, born: Date?, died: Date?) -> Family {
   var changed = copy people.people
   changed[id].born = born
   changed[id].death = died.map(date => Death { date, method: :by_branch })
+  Family { people: changed }
+}
+
+// A spouse who's born on that day moves back a day too, so as to stay their parent.
+fn with_birth_moved_to(people: Family, id: Id, born: Date) -> Family {
+  var changed = copy people.people
+  changed[id].born = born
+  for parent, person in people.people {
+    if person.tie is :spouse_of(_) and person.born == born and people.has_child(parent, id) {
+      changed[parent].born = born.plus_days(-1)
+    }
+  }
+
   Family { people: changed }
 }
 
@@ -126,8 +158,8 @@ test "a close date is asked about just if that person would otherwise have inher
     for id, other in people.people {
       if id == deceased { continue }
 
-      born_in_time = with_life(people, id, death.date, none)
       born_after = with_life(people, id, death.date.plus_days(1), none)
+      born_in_time = with_birth_moved_to(born_after, id, death.date)
       settled = estates.settle(born_after, deceased, death, held)
       expect mentions(about_unborn(born_after, deceased, death, settled), other.name)
         == estates.settle(born_in_time, deceased, death, held).total.has_any(id)

@@ -32,9 +32,9 @@ pub fn factors(family: Family, deceased: Id, death: Death, head: Id, heir: Id) -
 pub fn descent(family: Family, ancestor: Id, descendant: Id) -> List<Id>? {
   var path: List<Id> = [descendant], at = descendant
   while at != ancestor {
-    :child_of(parent) = family.people[at].tie else return none
-    path.push(parent)
-    at = parent
+    :child_of(listed) = family.people[at].tie else return none
+    at = if family.has_child(ancestor, at) { ancestor } else { listed }
+    path.push(at)
   }
 
   path.reversed()

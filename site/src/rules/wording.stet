@@ -61,16 +61,25 @@ fn absence(family: Family, id: Id, transfer: Transfer) -> Text {
 }
 
 pub fn no_heir(family: Family, deceased: Id, death: Death) -> Text {
-  reason = match death.left_to {
-    some(heir) => "It was left to {family.name(heir)}, but nobody in that line was living."
-    none => "{family.name(deceased)} left no living descendants."
+  head = estates.line_head(deceased, death)
+  name = family.name(head)
+  reason = match (death.left_to, uncertain_line(family, head, death.date)) {
+    (some(_), some(doubt)) => "It was left to {name}, who had already died. {doubt}"
+    (some(_), none) => "It was left to {name}, but nobody in that line was living."
+    (none, some(doubt)) => doubt
+    (none, none) => "{name} left no living descendants."
   }
 
-  with_ancestors(
-    reason,
-    family,
-    unborn_in(family, deceased, estates.line_head(deceased, death), death.date),
-  )
+  with_ancestors(reason, family, unborn_in(family, deceased, head, death.date))
+}
+
+// This takes the place of saying that someone left no descendants, if the page can't tell.
+pub fn uncertain_line(family: Family, head: Id, day: Date) -> Text? {
+  children = family.possible_children(head)
+  if children.is_empty() or not family.people[head].has_died_by(day) { return none }
+
+  name = family.name(head)
+  "No descendant who’s listed under {name} was living, but {names(family, children)} may be {name}’s too."
 }
 
 pub fn overdraft(name: Str, will: [Bequest], held: Fraction) -> Text {
@@ -96,8 +105,12 @@ pub fn lapse(family: Family, deceased: Id, death: Death, held: Fraction, bequest
   reason = "{name} didn’t survive {family.name(deceased)}"
   if bequest.only_if_survives { return "{reason}." }
 
-  unborn = unborn_in(family, deceased, bequest.to, death.date)
-  with_ancestors("{reason}, and had no descendant who did.", family, unborn)
+  nobody_below = match uncertain_line(family, bequest.to, death.date) {
+    some(doubt) => "{reason}. {doubt}"
+    none => "{reason}, and had no descendant who did."
+  }
+
+  with_ancestors(nobody_below, family, unborn_in(family, deceased, bequest.to, death.date))
 }
 
 // Returns those in the head's line who would be heirs if they had been born.

@@ -108,6 +108,9 @@ view Assumptions() {
       "By branch is per stirpes: an estate is cut first among the children’s surviving lines, even if no child is living."
     </li>
     <li>"Equally within a generation is per capita at each generation."</li>
+    <li>
+      "When just one spouse is listed under someone, the children listed under that person are the spouse’s too, so long as each was born after the spouse, and no later than 300 days after the spouse’s death. With several spouses the page can’t tell, so each has only the children who are listed under them."
+    </li>
     <li>"An heir has to be born by the day of the death, and to outlive that day."</li>
     <li>
       "Each bequest is a portion of the whole ranch, or of the estate, which is all that the person held after that day’s gifts and sales. One to someone who had died passes to their descendants, unless it’s only if they survive. One that nobody takes lapses, and joins the rest."

@@ -3,9 +3,11 @@ import time { Date }
 import ../rules/bequest_draft { BequestDraft }
 import ../rules/checks
 import ../rules/chronicle
+import ../rules/couples
 import ../rules/edits
 import ../rules/family { Death, Id, Method, Person }
 import ../rules/late_births
+import ../rules/ranch { Ranch }
 import ../state
 import ./bequest_fields { BequestFields }
 import ./form_dialog { DateField, FormDialog, PersonField }
@@ -15,7 +17,7 @@ import ./report_view { EventReport }
 pub view DeathForm(id: Id, person: Person) {
   var date: Date? = person.death?.date
   var method = person.death?.method else Method.by_branch
-  var left_to = if person.death is some(death) { death.left_to } else { usual_heir(person) }
+  var left_to = if person.death is some(death) { death.left_to } else { usual_heir(id) }
   var drafts = (person.death?.bequests else []).map(saved => BequestDraft.of(saved))
 
   live will = bequest_draft.reading(@drafts)
@@ -76,11 +78,7 @@ pub view DeathForm(id: Id, person: Person) {
         </label>
       }
     </fieldset>
-    if @problem is none {
-      <div class="preview" role="status">
-        <EventReport report={chronicle.report(@next, chronicle.step_of(@next, :death(id)))}/>
-      </div>
-    }
+    if @problem is none { <Preview next={@next} deceased={id}/> }
     view extra_buttons() {
       if person.death is not none {
         <button
@@ -95,7 +93,23 @@ pub view DeathForm(id: Id, person: Person) {
   </FormDialog>
 }
 
-// The family's children are listed under the partner, so a spouse's estate is offered to that line.
-fn usual_heir(person: Person) -> Id? {
-  if person.tie is :spouse_of(partner) { partner } else { none }
+view Preview(next: Ranch, deceased: Id) {
+  step = chronicle.step_of(next, :death(deceased))
+
+  for doubt in couples.doubts(next.family, [step]) key doubt.spouse {
+    // The dates settle it for an only spouse, so just the notes ask about that.
+    if next.family.is_only_spouse(doubt.spouse) { continue }
+
+    <p class="alert warning whose-children" role="status">
+      "{doubt.ask(next.family)} {doubt.because(next.family)}"
+    </p>
+  }
+  <div class="preview" role="status"><EventReport report={chronicle.report(next, step)}/></div>
+}
+
+// One of several spouses can't reach the couple's children as their own, so their estate is offered
+// to their partner's line.
+fn usual_heir(id: Id) -> Id? {
+  :spouse_of(partner) = state.family.people[id].tie else return none
+  if state.family.is_only_spouse(id) { none } else { partner }
 }

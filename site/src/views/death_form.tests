@@ -51,12 +51,15 @@ test "deleting a death gives the share back" {
   expect outline_shares(tab).contains("Maya 1/30, Paul 1/15, Frank 7/60")
 }
 
-test "a spouse's estate is offered to their partner's line" {
+test "the estate of one of several spouses is offered to their partner's line" {
   tab = open_page()
-  choose(tab, "Elena")
-  tab.click("Add a spouse")
-  tab.type("Name", "Hal")
-  tab.click("Save")
+  for spouse in ["Hal", "Ian"] {
+    choose(tab, "Elena")
+    tab.click("Add a spouse")
+    tab.type("Name", spouse)
+    tab.click("Save")
+  }
+
   begin_gift(tab, "Elena", "Hal", "2000-01-01", "1/20")
   tab.click("Save")
   choose(tab, "Hal")
