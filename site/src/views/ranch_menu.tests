@@ -1,6 +1,9 @@
 import json
 import test_tabs { BrowserTab, css }
-import ./reading { choose, open_copy, open_page, outline_shares }
+import ../rules/family { Person }
+import ../rules/helpers { bequest_of_ranch, gift, on, person }
+import ../rules/ranch { Transfer }
+import ./reading { choose, open_copy, open_family, open_page, outline_shares }
 
 with test_tabs
 
@@ -81,6 +84,57 @@ test "a file that the forms would refuse changes nothing, and the page says why"
     expect tab.is_visible("That file has a mistake in it. {why} Nothing was changed.")
     expect tab.is_disabled("Undo") and tab.texts(css("h1")) == ["Silveira Almond Ranch"]
   }
+}
+
+// Ida has given 1/4 to Al, and leaves 1/10 of the ranch to Walt.
+fn open_with_will() -> BrowserTab {
+  people = [
+    person("Ida", died: 2000, bequests: [bequest_of_ranch(1, "1/10")]),
+    Person { name: "Walt", tie: :spouse_of(0) },
+    person("Al", parent: 0),
+    person("Bo", parent: 0),
+  ]
+
+  open_family(people, [Transfer { ..gift(1990, 0, 2, "1/4"), date: on("1990-01-01") }])
+}
+
+test "a copy that's mended with a slip changes nothing, and the page names the slip" {
+  set_time_limit(2m)
+  tab = open_with_will()
+  tab.click("Download")
+  downloaded = tab.downloads()[0].body.utf8_lossy()
+  for (right, wrong, why) in [
+    (`"basis"`, `"Basis"`, "“Basis” isn’t a field of a bequest."),
+    (`"bequests"`, `"bequest"`, "“bequest” isn’t a field of a death."),
+    (`"death"`, `"Death"`, "“Death” isn’t a field of a person."),
+    (
+      `"Bo"`,
+      `"Al"`,
+      "There’s already someone called Al. Add an initial, or “Jr.”, to tell them apart.",
+    ),
+    (
+      "1990-01-01",
+      "1990-1-1",
+      "“1990-1-1” isn’t a date. Write a day that’s in the calendar, such as 1975-04-09.",
+    ),
+  ] {
+    open_copy(tab, downloaded.replace(right, wrong))
+    expect tab.is_visible("That file has a mistake in it. {why} Nothing was changed.")
+    expect outline_shares(tab) == "Walt 1/10, Al 23/40, Bo 13/40" and tab.count(css("dialog")) == 0
+  }
+
+  open_copy(tab, downloaded)
+  tab.click("Replace")
+  expect outline_shares(tab) == "Walt 1/10, Al 23/40, Bo 13/40"
+}
+
+test "a copy from before bequests had a basis still opens, and they're of the estate" {
+  tab = open_with_will()
+  tab.click("Download")
+  older = json.parse(tab.downloads()[0].body).json().replace(`"basis":"ranch","only`, `"only`)
+  open_copy(tab, older)
+  tab.click("Replace")
+  expect outline_shares(tab) == "Walt 3/40, Al 47/80, Bo 27/80"
 }
 
 test "the ranch can be renamed, and the example loaded again" {
