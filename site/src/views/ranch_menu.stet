@@ -7,6 +7,7 @@ import widgets/dialog
 import widgets/menus
 import widgets/toasts
 import ../rules/checks
+import ../rules/files
 import ../rules/ranch { Ranch }
 import ../state
 import ./ranch_forms { replacement_warning }
@@ -39,10 +40,11 @@ action open_file(file: File) {
   queue if running
 
   text = await Files.read_text(file) else ""
-  opened = json.try_decode<Ranch>(text)
-    else return refuse("That isn’t a ranch from this page, or it’s damaged.")
-  if checks.ranch_problem(opened) is some(problem) {
-    return refuse("That file has a mistake in it. {problem}")
+  opened = files.read(text) catch refusal {
+    return refuse(match refusal {
+      :damaged => "That isn’t a ranch from this page, or it’s damaged."
+      :mistake(problem) => "That file has a mistake in it. {problem}"
+    })
   }
 
   await offer(opened)
