@@ -36,6 +36,7 @@ The law differs from place to place. These are the page's rules.
 - **Someone with no date of birth counts as born from the day after the latest date of birth among their ancestors.** If no ancestor has one, they're born in time for everything. A partner isn't an ancestor, and nor is a step-parent. When this stops a gift or a sale, or leaves an estate unresolved, the reason names that ancestor.
 - **A birth more than 300 days after the parent's death is doubtful.** That's the parent whom the child is listed under. It can be saved and opened, and the figures follow the dates as entered. The forms for a person and for a death warn of it, for that person and for their children. The child's explanation and the notes for the lawyer ask whether the dates are right, whatever day is shown. If someone misses an estate by 300 days or less, the notes ask whether they should share in it.
 - **Open refuses a file with one of the mistakes that are listed below.** So a copy that was downloaded before a check was added may have to be mended in a text editor.
+- **Open never drops a field.** It refuses a file with one that no version of the page has written in that place, or with one twice over, and names it. It also says which name is repeated, or which date can't be read.
 
 ## The rules that it keeps
 
@@ -63,7 +64,7 @@ These are proved, for every family as it's listed, every history and every day:
 - **A share's fraction is exact, and in its lowest terms.** So is a group's total, and the sum, product, quotient or difference of two fractions. A fraction is written as its own two numbers.
 - **Compare's two other readings change only the method of each estate,** and keep all of these rules about shares.
 - **A group is called a majority just when its shares come to more than half.** Each listed way to a majority needs every branch or person in it, and counts nobody twice and nobody who has died. At least one way is found whenever the living owners together hold more than half.
-- **Open never takes a file with one of these mistakes,** and its check refuses nothing else. So unlike the forms, it takes an impossible gift or sale, or a will that's more than the deceased held. Those aren't counted.
+- **Open never takes a file with one of these mistakes,** and its check of the ranch that it has read refuses nothing else. So unlike the forms, it takes an impossible gift or sale, or a will that's more than the deceased held. Those aren't counted.
   - A missing or repeated name, or a year before 1000.
   - A death before that person's birth.
   - A birth or a death on or before the day that one of that person's ancestors was born.
@@ -77,6 +78,7 @@ The proofs are about calls that return, and rely on the claims of Stet's big int
 - Percentages, the picture of the shares over time, and reading a typed amount. It's proved only that an amount is more than nothing and no more than the whole.
 - The explanations, the reason that's given for a refusal or a lapse, which doubtful births a form warns of, and the rest of what the notes ask the lawyer.
 - That the form refuses a will that comes to more than was held, and that the page marks one that a later edit has left so.
+- That Open refuses and names a field that doesn't belong, a repeated name or a miswritten date, wherever it is in the file.
 - That ranches which earlier versions saved or downloaded still give the same figures. Their bequests are of the estate.
 - Which estates Compare picks out, and its amounts for each heir.
 - That moving or removing someone changes nothing else, and that whatever the forms allow can be downloaded and opened again.

@@ -73,7 +73,7 @@ pub fn person_problem(family: Family, id: Id?, person: Person) -> Text? {
   name_key = unicode.name_key(person.name)
   for other_id, other in family.people {
     if other_id != id and unicode.name_key(other.name) == name_key {
-      return "There’s already someone called {other.name}. Add an initial, or “Jr.”, to tell them apart."
+      return name_is_taken(other.name)
     }
   }
 
@@ -90,6 +90,10 @@ pub fn person_problem(family: Family, id: Id?, person: Person) -> Text? {
   }
 
   line_problem(family, id, person)
+}
+
+pub fn name_is_taken(name: Str) -> Text {
+  "There’s already someone called {name}. Add an initial, or “Jr.”, to tell them apart."
 }
 
 // They have a name of their own, didn't die before being born or leave their estate to themselves,

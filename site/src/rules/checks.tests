@@ -1,6 +1,7 @@
 import json
 import ./example
 import ./family { BequestBasis, Death }
+import ./files
 import ./helpers { bequest, bequest_of_ranch, day, gift, person }
 import ./outline
 
@@ -178,6 +179,7 @@ test "whatever the forms allow can be downloaded and opened again" (made: List<E
     entered = through_form(entered, edit_made) else continue
     expect json.try_decode<Ranch>(json.encode(entered)) == entered
     expect ranch_problem(entered) is none
+    expect files.read(json.encode(entered)) == entered
   }
 }
 

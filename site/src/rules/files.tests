@@ -81,3 +81,20 @@ test "whoever is given another's name, the file is refused and the name is given
     }
   }
 }
+
+test "a field that's there twice is named, and what an editor may harmlessly write still opens" {
+  expect reason(download.replace(`"born":"1901`, `"born":null,"born":"1901`))
+    == "“born” is given twice for one person."
+  (right, written) = each(
+    (`"note":"A wedding present"`, `"note":null`),
+    (`"note":"A wedding present"`, `"note":"\ud800"`),
+    (`"born":"1901-06-01"`, `"born":null`),
+    (`"bequests":[]`, `"bequests":null`),
+    (`"to":1,`, `"to":1.0,`),
+  )
+  expect download.contains(right) and reason(download.replace(right, written)) == "opened"
+}
+
+test "a file that's empty, cut short or of another kind is damaged" {
+  expect reason(each("", download[..100], "[]", "7")) == "damaged"
+}

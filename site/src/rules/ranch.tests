@@ -1,6 +1,7 @@
 import ./account
 import ./checks
 import ./chronicle
+import ./files
 import ./helpers { day, listed }
 import ./history
 import ./questions
@@ -26,8 +27,7 @@ const download = """
   """
 
 test "a download opens, with the shares that were worked out by hand" {
-  opened = json.try_decode<Ranch>(download) else panic("it can't be read")
-  expect checks.ranch_problem(opened) is none
+  opened = files.read(download)
   expect listed(history.shares_on(opened, history.replay(opened), day(2000)))
     == ["0", "0", "3/5", "0", "1/10", "3/10"]
 }
@@ -44,8 +44,7 @@ const download_with_will = download.replace(
 
 test "a download with a will opens too" {
   // José holds 4/5. The buyer takes 1/5, Bo's bequest lapses, and Al and Cy share the other 3/5.
-  opened = json.try_decode<Ranch>(download_with_will) else panic("it can't be read")
-  expect checks.ranch_problem(opened) is none
+  opened = files.read(download_with_will)
   expect listed(history.shares_on(opened, history.replay(opened), day(1985)))
     == ["0", "0", "1/2", "0", "3/10", "1/5"]
 }
@@ -57,8 +56,7 @@ const download_with_both_kinds = download_with_will.replace(
 
 test "a download with a bequest of the ranch opens too" {
   // Of José's 4/5, the buyer now takes 1/4 of the ranch, and Al and Cy share the other 11/20.
-  opened = json.try_decode<Ranch>(download_with_both_kinds) else panic("it can't be read")
-  expect checks.ranch_problem(opened) is none
+  opened = files.read(download_with_both_kinds)
   expect listed(history.shares_on(opened, history.replay(opened), day(1985)))
     == ["0", "0", "19/40", "0", "11/40", "1/4"]
 }
