@@ -1,6 +1,9 @@
 // The outline has to say who holds what at any width.
 import test_tabs { BoundingBox, BrowserTab, css }
-import ./reading { begin_death, open_page }
+import ../rules/family { Person }
+import ../rules/helpers { gift, person }
+import ../rules/ranch { Transfer }
+import ./reading { begin_death, open_family, open_page }
 
 with test_tabs
 
@@ -34,5 +37,29 @@ test "every name in the example is whole, even beside an unresolved share" {
     expect_readable(tab, width, 20)
     expect tab.texts(css(".member:has(.badge) :is(.name, .badge, .share)")).join(" ")
       == "Sam unresolved 4/45 Nina unresolved 4/45 Frank unresolved 7/60"
+  }
+}
+
+test "every kind of row is readable at every width, seven generations down" {
+  set_time_limit(2m)
+
+  // Each generation has a living owner, a spouse, and someone whose share is unresolved.
+  var people: List<Person> = [person("Ida", born: 1900)], gifts = List<Transfer>()
+  var parent = 0
+  for i, name in ["Al", "Margaret", "Christopher", "Ana Maria", "Bartholomew", "Alexandria"] {
+    id = people.size
+    people.push(person("{name} Bertolucci Jr.", parent: parent, born: 1910 + 10 * i))
+    people.push(Person { ..person("{name} Silveira", born: 1910), tie: :spouse_of(id) })
+    people.push(person(name, parent: parent, born: 1911 + 10 * i, died: 2000))
+    gifts += [gift(1990, 0, id, "1/12"), gift(1990, 0, id + 2, "1234/100003")]
+    parent = id
+  }
+
+  tab = open_family(people, gifts)
+  for width in [320, 340, 360, 400, 480, 575, 576, 700, 895, 896, 930, 1000, 1100, 1280, 1920] {
+    expect_readable(tab, width, people.size)
+
+    // A name may go on to a second line between its words, but not within one.
+    expect tab.bounding_boxes(css(".member:has(.badge) .name")).all(box => box.height < 30.0)
   }
 }
