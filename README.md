@@ -98,6 +98,7 @@ These are checked at run time, whenever a ranch is read from a file or the brows
 - The notes ask about each lapsed bequest. If the deceased held nothing, they only ask about those of the ranch. They ask about a death on the same day, or a birth within 300 days, for anyone who would otherwise have taken from a bequest or from the rest. Nobody would have taken from the rest if there isn't one.
 - If a ranch that's saved in the browser has a will that would be too much for any estate, its bequests all lapse too, until that mistake is mended. No form can save such a will.
 - Deaths, gifts and sales need a full date. An estate can't reach anyone through a parent who isn't born yet.
+- In the outline, whatever doesn't fit beside a name goes on to the next line.
 - A change in another tab closes any form that's open. A tab that missed such a change shows it in place of making its own, and says so.
 - No two people can have the same name, and nobody can be removed while anything refers to them.
 - Open says what's wrong with a file that it refuses. A gift, a sale or a will that's no longer possible doesn't stop it. A ranch that's already saved in the browser loads even with such a mistake, so that it can be mended there. Until then the page names the mistake, and warns that a download won't open.

@@ -61,6 +61,13 @@ h3 { font-size: 1.1rem }
 
 .outline { max-height: max(38rem, 80dvh) }
 
+/* The tree view's rows have a fixed height, and ours may need more. */
+.outline [role=treeitem] { height: auto; min-height: 1.75rem }
+
+@media (pointer: coarse) {
+  .outline [role=treeitem] { min-height: 2.5rem }
+}
+
 /* The page explains someone before anyone has been chosen, and their row shows it. */
 .outline [role=treeitem]:has(.explained) { background: color-mix(in oklab, var(--primary-text) 16%, transparent) }
 

@@ -51,19 +51,23 @@ view Member(id: Id, largest: F64) {
       } else {
         <span class="dot"></span>
       }
-      <span class="name">{person.name}</span>
-      <small>{parts.years(person)}</small>
+      <span class="words">
+        <span class="name">{person.name}</span>
+        <small>{parts.years(person)}</small>
+      </span>
     </span>
     if not share.is_zero() {
-      if has_died { <span class="badge warning">"unresolved"</span> }
-      <span class="bar">
-        <span
-          class="fill"
-          class.unresolved={has_died}
-          style.width="{100.0 * share.to_float() / largest}%"
-        ></span>
+      <span class="held">
+        if has_died { <span class="badge warning">"unresolved"</span> }
+        <span class="bar">
+          <span
+            class="fill"
+            class.unresolved={has_died}
+            style.width="{100.0 * share.to_float() / largest}%"
+          ></span>
+        </span>
+        <Share of={share}/>
       </span>
-      <Share of={share}/>
     }
   </span>
 }

@@ -1,5 +1,5 @@
 // The outline has to say who holds what at any width.
-import test_tabs { BoundingBox, BrowserTab, css }
+import test_tabs { BoundingBox, BrowserTab, css, open_blank_tab }
 import ../rules/family { Person }
 import ../rules/helpers { gift, person }
 import ../rules/ranch { Transfer }
@@ -62,4 +62,26 @@ test "every kind of row is readable at every width, seven generations down" {
     // A name may go on to a second line between its words, but not within one.
     expect tab.bounding_boxes(css(".member:has(.badge) .name")).all(box => box.height < 30.0)
   }
+}
+
+test "the keys reach both ends of a long outline whose rows take several lines" {
+  names = List.filled_by(80, i => "Christopher Bertolucci {i}")
+  tab = open_family(
+    [person("Ida", died: 1990)].list()
+      + names.map(name => person(name, parent: 0, born: 1950, died: 2000))
+  )
+  tab.resize(320, 700)
+  for (key, name) in [("end", names[79]), ("home", "Ida")] {
+    tab.press_in("The family", key)
+    (frame, row) = (tab.bounding_box(css(".outline")), tab.bounding_box(css(".name", text: name)))
+    expect frame.y <= row.y and row.y + row.height <= frame.y + frame.height
+  }
+}
+
+test "on a touch screen, every row is tall enough for a finger" {
+  tab = open_blank_tab()
+  tab.add_touch_screen()
+  tab.visit("/")
+  expect_readable(tab, 320, 20)
+  expect tab.bounding_boxes(css("[role=treeitem]")).all(row => row.height >= 40.0)
 }
