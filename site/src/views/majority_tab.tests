@@ -1,5 +1,7 @@
 import test_tabs { BrowserTab, css }
-import ./reading { open_page }
+import ../rules/family { Person }
+import ../rules/helpers { person }
+import ./reading { open_family, open_page }
 
 with test_tabs
 
@@ -74,4 +76,61 @@ test "someone who was ticked stops counting once they've died" {
   tab.type("Day to show", "2010-01-01")
   tab.press("enter")
   expect tab.texts(css(".summary")) == ["Joe holds 2/5. That’s 1/10 short of half."]
+}
+
+// Al's and Bo's grandchildren each come one from one late child, and three from another.
+fn open_cousins() -> BrowserTab {
+  var people: List<Person> = [
+    person("Ida", died: 1950),
+    person("Al", parent: 0, died: 2000),
+    person("Bo", parent: 0, died: 2001),
+  ]
+  for (parent, names) in [(1, "Eve"), (1, "Fay Gus Hal"), (2, "Kit"), (2, "Lee Max Ned")] {
+    id = people.size
+    people.push(person("Child {id}", parent: parent, died: 1990))
+    for name in names.split(' ') { people.push(person(name, parent: id)) }
+  }
+
+  tab = open_family(people)
+  tab.click("Majority")
+  tab
+}
+
+fn undoing(estates: Str) -> Text {
+  "Changing the method of {estates} estate alone would lose the majority."
+}
+
+test "a ticked majority is told of each estate whose method alone could undo it" {
+  tab = open_cousins()
+  for name in ["Eve", "Fay", "Lee", "Max"] { tab.click(name) }
+  expect tab.count(css(".tally .undoing")) == 0
+  tab.click("Ned")
+  expect tab.texts(css(".readings .badge")) == [
+    "As entered: 7/12, a majority",
+    "All by branch: 7/12, a majority",
+    "All by generation: 5/8, a majority",
+  ]
+  expect tab.texts(css(".tally .undoing")) == [undoing("Al’s")]
+  tab.click("Gus")
+  expect tab.count(css(".tally .undoing")) == 0
+}
+
+test "so is each way to a majority, in the notes too" {
+  // Eve and Kit hold 1/4 each, and either would hold 1/8 by generation. Fay would go from 1/12 to
+  // 1/8.
+  tab = open_cousins()
+  expect way(tab, "The fewest people", 1).starts_with("Eve, Kit, Fay, ")
+  expect tab.texts(css("[aria-label='The fewest people'] li:nth-child(1) .undoing"))
+    == [undoing("Al’s or Bo’s")]
+  expect tab.count(css("[aria-label='Whole branches'] .undoing")) == 0
+
+  // By generation, Amélia's estate would leave Rosa's branch 1/10 in place of 1/5.
+  tab.click("More")
+  tab.click("Load the example")
+  tab.click("Replace")
+  for section in ["Majority", "For the lawyer"] {
+    tab.click(section)
+    expect tab.texts(css("[aria-label*='ranches'] li:has(.undoing) :is(.tag, .undoing)"))
+      == ["Joe’s branch", "Rosa’s branch", undoing("Amélia’s")]
+  }
 }
