@@ -44,3 +44,16 @@ test "a fork's stakes are what choosing each method would hand down" (seed: u64)
     }
   }
 }
+
+// Tries every death in turn, whether or not its method seems to matter, and returns those whose
+// other method leaves these people half or less.
+pub fn undoing_by_trial(entered: Ranch, people: [Id], date: Date) -> List<Id> {
+  history.replay(entered).filter_map(step => {
+    :death(id) = step.event else return none
+    death = entered.family.people[id].death else return none
+    method = if death.method == :by_branch { Method.by_generation } else { Method.by_branch }
+    changed = edits.set_death(entered, id, Death { ..death, method })
+    held = history.shares_on(changed, history.replay(changed), date).together(people)
+    if held.compare(Fraction(1, 2)) <= 0 { id } else { none }
+  })
+}

@@ -1,6 +1,10 @@
+import json
 import test_tabs { BrowserTab, css }
+import ../rules/compare { undoing_by_trial }
 import ../rules/family { Person }
-import ../rules/helpers { person }
+import ../rules/helpers { day, person }
+import ../rules/history
+import ../rules/random_ranch { random_ranch }
 import ./reading { open_family, open_page }
 
 with test_tabs
@@ -133,4 +137,30 @@ test "so is each way to a majority, in the notes too" {
     expect tab.texts(css("[aria-label*='ranches'] li:has(.undoing) :is(.tag, .undoing)"))
       == ["Joe’s branch", "Rosa’s branch", undoing("Amélia’s")]
   }
+}
+
+test "on random ranches, each way names just the estates that trying every one finds" {
+  set_time_limit(2m)
+  tab = open_majority()
+  ranches = List
+    .filled_by(60, seed => random_ranch(u64(seed), has_wills: seed % 2 == 0))
+    .filter(it => not compare.forks(it.family, history.replay(it), day(99)).is_empty())
+
+  var warned = 0
+  for entered in ranches {
+    tab.store(:unsent, "ranch", json.encode(entered))
+    for number in 1..=tab.count(css("[aria-label='The fewest people'] li")) {
+      row = "[aria-label='The fewest people'] li:nth-child({number})"
+      people = tab.texts(css("{row} .tag")).filter_map(name => entered.family.find(name))
+      named = tab.texts(css("{row} .undoing"))
+        .join("")
+        .words()
+        .list()
+        .filter_map(word => entered.family.find(word.cut_text("’").0))
+      expect named == undoing_by_trial(entered, people, day(99))
+      warned += named.size
+    }
+  }
+
+  expect warned >= 10
 }
