@@ -7,7 +7,7 @@ It opens with an invented family. Change that, or press **Start your own**.
 - **Family** draws the shares over time. Choose anyone in the outline to see how they came by theirs, or to record a child, a spouse, a gift, a sale or a death.
 - **History** lists every event, and lets you change it.
 - **Compare** sets division by branch beside division equally within a generation.
-- **Majority** shows which branches or people together hold more than half, and weighs any group that you tick.
+- **Majority** shows which branches or people together hold more than half, and weighs any group that you tick. It names each estate whose method, changed alone, would lose them that majority.
 - **For the lawyer** gathers it all to print, with questions to ask.
 
 **As of** takes every tab to another day, which may be in the future. The ranch is kept only in your browser, where it outlasts a crash. **Download** makes a copy that a relative can **Open**, and Undo lasts until the page is reloaded or another tab changes the ranch.
@@ -81,6 +81,7 @@ The proofs are about calls that return, and rely on the claims of Stet's big int
 - That Open refuses and names a field that doesn't belong, a repeated name or a miswritten date, wherever it is in the file.
 - That ranches which earlier versions saved or downloaded still give the same figures. Their bequests are of the estate.
 - Which estates Compare picks out, and its amounts for each heir.
+- That the estates named beside a majority are just those that would lose it if changed alone. That's compared with changing every death in turn and working out the whole history again. It's proved only that each later event then keeps the rules, and that an estate is named just when the shares found for it leave the group half or less.
 - That moving or removing someone changes nothing else, and that whatever the forms allow can be downloaded and opened again.
 - Where the branches begin, that no further way to a majority is missed, and that those with the fewest branches or people come first. The page lists the first twelve ways by branch and five by person, and says if there are more.
 
@@ -103,6 +104,7 @@ These are checked at run time, whenever a ranch is read from a file or the brows
 - No two people can have the same name, and nobody can be removed while anything refers to them.
 - Open says what's wrong with a file that it refuses. A gift, a sale or a will that's no longer possible doesn't stop it. A ranch that's already saved in the browser loads even with such a mistake, so that it can be mended there. Until then the page names the mistake, and warns that a download won't open.
 - If the saved ranch can't be read at all, the page says so and shows the example. It has no way to hand over the unreadable text.
+- Majority lets you tick anyone living who holds a share in any of the three readings, or who would if one estate's method changed.
 - The branches are the first owner's children's. Below an only child, they begin where the family forks.
 
 ## The code

@@ -58,6 +58,7 @@ pub live shares = history.shares_on(@ranch, @steps, @day)
 pub live groups = outline.groups(@family)
 pub live scenarios = Reading.all.map(reading => compare.scenario(@ranch, reading, @day))
 pub live forks = compare.forks(@family, @steps, @day)
+pub live variations = @forks.map(fork => compare.variation(@ranch, @steps, fork, @day))
 pub live can_undo = @versions.can_undo()
 pub live can_redo = @versions.can_redo()
 

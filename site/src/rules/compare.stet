@@ -4,6 +4,7 @@ import ./estates
 import ./family { Death, Family, Id, Method, Person }
 import ./fraction { Fraction }
 import ./history { Step }
+import ./majority
 import ./outline
 import ./ranch { Ranch }
 import ./shares { Shares }
@@ -122,4 +123,32 @@ fn stakes_in(family: Family, held: Fraction, branches: Shares, generations: Shar
   }
 
   stakes
+}
+
+// The shares as they'd be if just this person's estate divided by the other method.
+pub data Variation { deceased: Id, shares: Shares }
+
+// Only a fork's method can change a share. It may change more than its own stakes, since they're
+// handed on, and a later gift or will can depend on them. So the later events are worked out again.
+pub fn variation(ranch: Ranch, steps: [Step], fork: Fork, day: Date) -> Variation {
+  at = steps.find_where(step => step.event == :death(fork.deceased)) else panic("a fork has a step")
+  method: Method = if fork.death.method == :by_branch { :by_generation } else { :by_branch }
+  settled = estates.settle(ranch.family, fork.deceased, Death { ..fork.death, method }, fork.held)
+
+  var shares = estates.distribute(steps[at].before, fork.deceased, settled.total)
+  for step in steps[at + 1..] {
+    if step.date <= day { shares = history.retake(ranch, step, shares).1 }
+  }
+
+  Variation { deceased: fork.deceased, shares }
+}
+
+// Returns whose estates would each leave these people without a majority.
+pub fn undoing(variations: [Variation], people: [Id]) -> List<Id> {
+  claim result
+    == variations
+      .filter(it => 2 * people.sum(id => it.shares.part(id)) <= it.shares.whole.value())
+      .map(it => it.deceased)
+
+  variations.filter(it => majority.verdict(it.shares, people) != :majority).map(it => it.deceased)
 }

@@ -1,3 +1,4 @@
+import random
 import ./chronicle
 import ./edits
 import ./example
@@ -50,10 +51,35 @@ test "a fork's stakes are what choosing each method would hand down" (seed: u64)
 pub fn undoing_by_trial(entered: Ranch, people: [Id], date: Date) -> List<Id> {
   history.replay(entered).filter_map(step => {
     :death(id) = step.event else return none
-    death = entered.family.people[id].death else return none
-    method = if death.method == :by_branch { Method.by_generation } else { Method.by_branch }
-    changed = edits.set_death(entered, id, Death { ..death, method })
-    held = history.shares_on(changed, history.replay(changed), date).together(people)
+    held = with_other_method(entered, id, date).together(people)
     if held.compare(Fraction(1, 2)) <= 0 { id } else { none }
   })
+}
+
+fn with_other_method(entered: Ranch, id: Id, date: Date) -> Shares {
+  death = entered.family.people[id].death else panic("they have no estate")
+  method = if death.method == :by_branch { Method.by_generation } else { Method.by_branch }
+  changed = edits.set_death(entered, id, Death { ..death, method })
+  history.shares_on(changed, history.replay(changed), date)
+}
+
+test "the forks have every estate whose method alone could undo a majority" (seed: u64) {
+  entered = random_ranch(seed, has_wills: each(false, true))
+  (steps, date) = (history.replay(entered), day(each(4, 99)))
+  varied = forks(entered.family, steps, date).map(fork => variation(entered, steps, fork, date))
+  for it in varied {
+    expect helpers.listed(it.shares)
+      == helpers.listed(with_other_method(entered, it.deceased, date))
+  }
+
+  // People join the group at random, until it's just a majority.
+  var order = entered.family.everyone(), rng = random.new(seed)
+  rng.shuffle(edit order)
+  held = history.shares_on(entered, steps, date)
+  var group = List<Id>()
+  for id in order {
+    if majority.verdict(held, group) != :majority { group.push(id) }
+  }
+
+  expect undoing(varied, group) == undoing_by_trial(entered, group, date)
 }

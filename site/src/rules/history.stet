@@ -213,16 +213,32 @@ fn take_step(ranch: Ranch, dated: Dated, before: Shares) -> Step {
   step
 }
 
+// Returns what a step's event would have done to other shares. An estate of the same size divides
+// as it did, which saves most of the work.
+pub fn retake(ranch: Ranch, step: Step, before: Shares) -> (Outcome, Shares) {
+  require before.parts.size == ranch.family.size()
+  claim if keeps_rules(ranch, step) {
+    keeps_rules(ranch, Step { ..step, before, outcome: result.0, after: result.1 })
+  }
+
+  match (step.event, step.outcome) {
+    (:transfer(index), _) => settle_transfer(ranch, index, before)
+    (:death(deceased), :divided(settled)) if settled.held == before.of(deceased) =>
+      (step.outcome, estates.distribute(before, deceased, settled.total))
+    (:death(deceased), _) => settle_estate(ranch, deceased, before)
+  }
+}
+
 fn settle_transfer(ranch: Ranch, index: Size, before: Shares) -> (Outcome, Shares) {
   after = transfers.carry_out(ranch.family, before, ranch.transfers[index]) catch refusal {
-    return (:refused(refusal), before)
+    return (:refused(refusal), copy before)
   }
 
   (:carried_out, after)
 }
 
 fn settle_estate(ranch: Ranch, deceased: Id, before: Shares) -> (Outcome, Shares) {
-  if not before.has_any(deceased) { return (:nothing_held, before) }
+  if not before.has_any(deceased) { return (:nothing_held, copy before) }
 
   death = ranch.family.people[deceased].death else panic("only a death is scheduled")
   settled = estates.settle(ranch.family, deceased, death, before.of(deceased))

@@ -9,9 +9,9 @@ import ./ranch { Transfer }
 import ./shares { Shares }
 import ./transfers { Refusal }
 
-pub fn series(items: [Text]) -> Text {
+pub fn series(items: [Text], joined_by: Str = "and") -> Text {
   if items.size <= 1 { return items.join("") }
-  "{items[..items.size - 1].join(", ")} and {items[items.size - 1]}"
+  "{items[..items.size - 1].join(", ")} {joined_by} {items[items.size - 1]}"
 }
 
 pub fn names(family: Family, people: [Id]) -> Text { series(people.map(id => family.name(id))) }

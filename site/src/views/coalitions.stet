@@ -1,6 +1,8 @@
 // Lists the ways that branches, or individual owners, can make a majority.
+import ../rules/compare
 import ../rules/family { Id }
 import ../rules/majority { Bloc }
+import ../rules/wording
 import ../state
 import ./parts { Share }
 
@@ -26,6 +28,7 @@ pub view Coalitions(label: Str, blocs: [Bloc], limit: Size, buttons: view(List<I
               <span class="tag {parts.tone_of(bloc.people[0])}">{bloc.label}</span>
             }
             if caveat(people) is some(text) { <small class="caveat">{text}</small> }
+            <UndoingEstates people={people}/>
           </div>
           <Share of={state.shares.together(people)}/>
           buttons(people)
@@ -43,4 +46,15 @@ fn caveat(people: [Id]) -> Text? {
   if lost.is_empty() { return none }
 
   "No majority if divided {lost.map(it => it.reading.label.lower_ascii()).join(" or ")}"
+}
+
+// The readings change every estate at once, where one's loss can hide in another's gain.
+pub view UndoingEstates(people: [Id]) {
+  live whose = compare.undoing(state.variations, people).map(id => "{state.family.name(id)}’s")
+
+  if not @whose.is_empty() {
+    <small class="undoing">
+      "Changing the method of {wording.series(@whose, joined_by: "or")} estate alone would lose the majority."
+    </small>
+  }
 }

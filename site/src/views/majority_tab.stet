@@ -6,17 +6,19 @@ import ../rules/holdings
 import ../rules/majority { Verdict }
 import ../rules/outline { Group }
 import ../state
-import ./coalitions { Coalitions }
+import ./coalitions { Coalitions, UndoingEstates }
 import ./left_out { LeftOut }
 import ./parts { Share }
 import ./strip { Strip }
 
 var picked_names = Set<Text>()
 
-// These are the living people who hold a share in any reading.
+// These are the living people who hold a share in any reading, or would if one estate's method
+// changed.
 live voters = outline.in_order(state.family).filter(
   id => not state.family.people[id].has_died_by(state.day)
-    and state.scenarios.any(it => it.shares.has_any(id))
+    and (state.scenarios.any(it => it.shares.has_any(id))
+      or state.variations.any(it => it.shares.has_any(id)))
 )
 
 live picked = @voters.filter(id => @picked_names.has(state.family.name(id)))
@@ -42,6 +44,9 @@ pub view MajorityTab() {
       if not @picked.is_empty() {
         for scenario in state.scenarios key scenario.reading {
           <ReadingVerdict scenario={scenario}/>
+        }
+        if majority.verdict(state.shares, @picked) == :majority {
+          <UndoingEstates people={@picked}/>
         }
       } else if not @voters.is_empty() {
         <p class="muted">"Tick people or branches below, to weigh them by each method."</p>

@@ -2,9 +2,10 @@ import json
 import test_tabs { BrowserTab, css }
 import ../rules/compare { undoing_by_trial }
 import ../rules/family { Person }
-import ../rules/helpers { day, person }
+import ../rules/helpers { day, gift, person }
 import ../rules/history
 import ../rules/random_ranch { random_ranch }
+import ../rules/ranch { Transfer }
 import ./reading { open_family, open_page }
 
 with test_tabs
@@ -83,7 +84,7 @@ test "someone who was ticked stops counting once they've died" {
 }
 
 // Al's and Bo's grandchildren each come one from one late child, and three from another.
-fn open_cousins() -> BrowserTab {
+fn open_cousins(more: [Person] = [], gifts: List<Transfer> = []) -> BrowserTab {
   var people: List<Person> = [
     person("Ida", died: 1950),
     person("Al", parent: 0, died: 2000),
@@ -95,7 +96,7 @@ fn open_cousins() -> BrowserTab {
     for name in names.split(' ') { people.push(person(name, parent: id)) }
   }
 
-  tab = open_family(people)
+  tab = open_family(people + more, gifts)
   tab.click("Majority")
   tab
 }
@@ -137,6 +138,17 @@ test "so is each way to a majority, in the notes too" {
     expect tab.texts(css("[aria-label*='ranches'] li:has(.undoing) :is(.tag, .undoing)"))
       == ["Joe’s branch", "Rosa’s branch", undoing("Amélia’s")]
   }
+}
+
+test "a ticked branch includes someone who'd only hold a share if one estate changed" {
+  // Kit gives Fay his share. She only has 3/8 for her son if Al's estate changes and Bo's doesn't.
+  (fay, kit, son) = (6, 10, 15)
+  gifts = [gift(2010, kit, fay, "all", basis: :holding), gift(2011, fay, son, "3/8")]
+  tab = open_cousins(more: [person("Zed", parent: fay)], gifts: gifts)
+  tab.click("Al’s branch")
+  expect tab.is_checked("Zed") and tab.count(css(".tally .undoing")) == 0
+  tab.click("Zed")
+  expect tab.texts(css(".tally .undoing")) == [undoing("Al’s")]
 }
 
 test "on random ranches, each way names just the estates that trying every one finds" {
