@@ -123,7 +123,9 @@ pub fn Family.has_child(self, parent: Id, child: Id) -> Bool {
 
   :child_of(listed) = @people[child].tie else return false
   listed == parent
-    or (@people.get(parent)?.tie == :spouse_of(listed)
+    or (parent < @people.size
+      and @people[parent].tie is :spouse_of(partner)
+      and partner == listed
       and @is_only_spouse(parent)
       and @people[parent].could_be_parent_of(@people[child]))
 }
