@@ -1,5 +1,6 @@
 import test_tabs { css }
-import ./reading { begin_gift, open_page }
+import ../rules/helpers { dated, person }
+import ./reading { begin_death, begin_gift, open_family, open_page, outline_shares, read_questions }
 
 with test_tabs
 
@@ -44,4 +45,27 @@ test "the notes say when a column of shares leaves out a gift" {
   expect tab.texts(css(".left-out")) == [
     "All by generation doesn’t count this: Elena gave 3/20 of the ranch to Carol. Elena held only 1/10 of the ranch on that date.",
   ]
+}
+
+test "the notes ask whether a death is missing from an owner's 110th birthday, until it's recorded" {
+  tab = open_family([
+    person("Ida", died: 1930),
+    dated("Al", "1882-01-01", parent: 0),
+    person("Bo", parent: 0),
+  ])
+  expect outline_shares(tab) == "Al 1/2, Bo 1/2"
+  expect read_questions(tab) == [
+    "Is Al’s death missing?",
+    "Al was born on January 1, 1882, and is counted as a living owner at 145.",
+  ]
+
+  tab.type("Day to show", "1992-01-01")
+  expect read_questions(tab) is [_, why] and why.ends_with(" at 110.")
+  tab.type("Day to show", "1991-12-31")
+  expect read_questions(tab).is_empty()
+
+  tab.click("Today")
+  begin_death(tab, "Al", "1960-01-01")
+  tab.click("Save")
+  expect read_questions(tab) is ["Who takes Al’s share?", _]
 }
