@@ -36,6 +36,16 @@ pub fn questions(ranch: Ranch, steps: [Step], day: Date) -> List<Question> {
     }
   }
 
+  spec held = history.shares_on(ranch, steps, day)
+  claim every id, person in ranch.family.people {
+    if held.part(id) > 0
+        and not person.has_died_by(day)
+        and person.born is some(born)
+        and has_turned_110(born, day) {
+      result.size > 0
+    }
+  }
+
   late = about_late_births(ranch.family)
   shown = steps.filter(step => step.date <= day)
   asked = shown.flat_map(step => about_step(ranch, step))
@@ -51,6 +61,11 @@ pub fn questions(ranch: Ranch, steps: [Step], day: Date) -> List<Question> {
     + about_couples(ranch.family, shown)
     + asked
     + compare.forks(ranch.family, steps, day).map(fork => about_method(ranch.family, fork))
+}
+
+spec fn has_turned_110(born: Date, day: Date) -> Bool {
+  birthday = (born.year + 110) * 10000 + born.month * 100 + born.day
+  birthday <= day.year * 10000 + day.month * 100 + day.day
 }
 
 // There's a share to inherit, and only their own date of birth keeps them from being an heir.

@@ -195,3 +195,24 @@ test "an heir whose birth is moved to after the death is named in a question" (s
     }
   }
 }
+
+test "a missing death is asked about for just the living owners who are 110 or older" (seed: u64) {
+  entered = random_ranch(seed, has_wills: each(false, true))
+  steps = history.replay(entered)
+
+  // Everyone was born on the first of June, in one of the first few years.
+  for year in 109..116 {
+    for (date, has_had_birthday) in [
+      (day(year), true),
+      (day(year).plus_days(-1) else day(0), false),
+    ] {
+      held = history.shares_on(entered, steps, date)
+      asks = questions(entered, steps, date).map(it => it.ask)
+      for id, one in entered.family.people {
+        age = year - (one.born?.year else year) - if has_had_birthday { 0 } else { 1 }
+        expect asks.has("Is {one.name}’s death missing?")
+          == (held.has_any(id) and one.death is none and age >= 110)
+      }
+    }
+  }
+}
