@@ -35,6 +35,7 @@ The law differs from place to place. These are the page's rules.
 - **A majority is more than half of the whole ranch.** An unresolved share sides with nobody.
 - **Someone with no date of birth counts as born from the day after the latest date of birth among their ancestors.** If no ancestor has one, they're born in time for everything. A partner isn't an ancestor, and nor is a step-parent. When this stops a gift or a sale, or leaves an estate unresolved, the reason names that ancestor.
 - **A birth more than 300 days after the parent's death is doubtful.** That's the parent whom the child is listed under. It can be saved and opened, and the figures follow the dates as entered. The forms for a person and for a death warn of it, for that person and for their children. The child's explanation and the notes for the lawyer ask whether the dates are right, whatever day is shown. If someone misses an estate by 300 days or less, the notes ask whether they should share in it.
+- **A living owner who's 110 or older is doubtful too.** That's on the day that's shown, and by their own date of birth. The notes ask whether their death is missing, or its date wrong if a later one is entered. No figure changes.
 - **Open refuses a file with one of the mistakes that are listed below.** So a copy that was downloaded before a check was added may have to be mended in a text editor.
 - **Open never drops a field.** It refuses a file with one that no version of the page has written in that place, or with one twice over, and names it. It also says which name is repeated, or which date can't be read.
 
@@ -54,6 +55,7 @@ These are proved, for every family as it's listed, every history and every day:
 - **Nobody inherits after dying,** on the day that they die, or before their date of birth, if they have one. Nobody's share shrinks except by their own gift, sale or death.
 - **Nobody without a date of birth gives, receives or inherits a share on or before the day that one of their ancestors was born.**
 - **If someone misses a bequest or the rest just because of their own date of birth, the notes for the lawyer ask about it.** That's for the history as entered, up to the day that's shown. It's proved only that the notes then have at least one question. That one of them is about that person is only tested.
+- **If a living owner is 110 or older on the day that's shown, the notes have a question.** There's one for each such owner. That it names them is only tested.
 - **A birth is doubtful just when it's more than 300 days after the parent's death.**
 - **Each bequest, and the rest, stops at the first living person on each way down its line,** by either method. Each of them gets some of it, and nobody else does. So what's left to someone living is all theirs.
 - **By branch, siblings' surviving lines receive equal portions** of each bequest and of the rest, in every generation of the line that it goes to. That's so whichever of a couple the line starts from.

@@ -5,12 +5,17 @@ import ./chronicle
 import ./compare { Fork }
 import ./couples
 import ./estates { Settlement }
-import ./family { Bequest, Death, Family, Id, longest_pregnancy_days }
+import ./family { Bequest, Death, Family, Id, Person, longest_pregnancy_days }
 import ./fraction { Fraction }
 import ./history { Step }
+import ./holdings
 import ./late_births
 import ./ranch { Ranch }
+import ./shares { Shares }
 import ./wording
+
+// Hardly anyone lives this long, so their death has probably been left out.
+const doubtful_age = 110
 
 pub data Question { ask: Text, because: Text }
 
@@ -58,6 +63,7 @@ pub fn questions(ranch: Ranch, steps: [Step], day: Date) -> List<Question> {
   }
 
   late
+    + about_missing_deaths(ranch.family, history.shares_on(ranch, steps, day), day)
     + about_couples(ranch.family, shown)
     + asked
     + compare.forks(ranch.family, steps, day).map(fork => about_method(ranch.family, fork))
@@ -104,6 +110,30 @@ fn about_late_births(family: Family) -> List<Question> {
   family.people
     .filter_map(person => late_births.of(family, person))
     .map(late => Question { ask: late.ask(), because: late.because() })
+}
+
+fn about_missing_deaths(family: Family, held: Shares, day: Date) -> List<Question> {
+  require held.parts.size == family.size()
+  claim result.size == holdings.owners(family, held, day)
+    .count(id => family.people[id].born is some(born) and has_turned_110(born, day))
+
+  holdings.owners(family, held, day).filter_map(id => about_age(family.people[id], day))
+}
+
+fn about_age(owner: Person, day: Date) -> Question? {
+  claim (result is not none) == (owner.born is some(born) and has_turned_110(born, day))
+
+  born = try owner.born
+  age = Int(day.year)
+    - born.year
+    - if (day.month, day.day) < (born.month, born.day) { 1 } else { 0 }
+  if age < doubtful_age { return none }
+
+  later = owner.death.map(it => " The death that’s entered is later, on {wording.date(it.date)}.")
+  Question {
+    ask: "Is {owner.name}’s death missing{if later is none { "" } else { ", or its date wrong" }}?",
+    because: "{owner.name} was born on {wording.date(born)}, and is counted as a living owner at {age}.{later else ""}",
+  }
 }
 
 fn about_couples(family: Family, steps: [Step]) -> List<Question> {

@@ -1,5 +1,5 @@
 import ./family { Person }
-import ./helpers { bequest, day, gift, person }
+import ./helpers { bequest, dated, day, gift, on, person }
 import ./random_ranch { random_ranch }
 import ./ranch { Transfer }
 
@@ -215,4 +215,19 @@ test "a missing death is asked about for just the living owners who are 110 or o
       }
     }
   }
+}
+
+test "a leap day's 110th birthday is on March 1, and a later death doesn't stop the question" {
+  (died, ask) = each(
+    (none, "Is Ana’s death missing?"),
+    (some("2090-01-01"), "Is Ana’s death missing, or its date wrong?"),
+  )
+  entered = Ranch {
+    name: "Test",
+    family: Family { people: [dated("Ana", "1880-02-29", died: died)] },
+  }
+
+  steps = history.replay(entered)
+  expect questions(entered, steps, on("1990-02-28")).is_empty()
+  expect questions(entered, steps, on("1990-03-01")).map(it => it.ask) == [ask]
 }
