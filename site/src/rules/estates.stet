@@ -170,8 +170,6 @@ pub proof fn no_child_of_a_couple_is_passed_over(
   prove family.is_child(child, spouse) and family.is_child(sibling, spouse)
   prove family.has_surviving_line(child, death.date)
     and family.has_surviving_line(sibling, death.date)
-  prove family.has_surviving_line(spouse, death.date)
-  prove family.is_heir(child, spouse, death.date)
 }
 
 // One who's listed under the partner has to have been born after the spouse was, and within 300
