@@ -55,12 +55,12 @@ These are proved, for every family as it's listed, every history and every day:
 - **Nobody inherits after dying,** on the day that they die, or before their date of birth, if they have one. Nobody's share shrinks except by their own gift, sale or death.
 - **Nobody without a date of birth gives, receives or inherits a share on or before the day that one of their ancestors was born.**
 - **If someone misses a bequest or the rest just because of their own date of birth, the notes for the lawyer ask about it.** That's for the history as entered, up to the day that's shown. It's proved only that the notes then have at least one question. That one of them is about that person is only tested.
-- **If a living owner is 110 or older on the day that's shown, the notes have a question.** There's one for each such owner. That it names them is only tested.
+- **If a living owner is 110 or older on the day that's shown, the notes have a question.** That each such owner is asked about, and nobody else, is only tested.
 - **A birth is doubtful just when it's more than 300 days after the parent's death.**
 - **Each bequest, and the rest, stops at the first living person on each way down its line,** by either method. Each of them gets some of it, and nobody else does. So what's left to someone living is all theirs.
 - **By branch, siblings' surviving lines receive equal portions** of each bequest and of the rest, in every generation of the line that it goes to. That's so whichever of a couple the line starts from.
-- **What goes to the descendants of an only spouse passes over none of their living children,** whichever of the couple each is listed under.
-- **If something is to go to a spouse's descendants, and a child of their partner's isn't counted as one, the notes have a question.** Just those children are picked out for it. Its words, and that the form asks it too, are only tested.
+- **What goes to the descendants of an only spouse passes over none of their living children,** whichever of the couple each is listed under. That's apart from any whom the dates leave out.
+- **If something is to go to a spouse's descendants, and a child of their partner's isn't counted as one, the notes have a question.** Finding when something is to go to them is only tested. So are the question's words, and that the form asks it too.
 - **Within a generation, each heir takes one equal portion** of what the earlier generations didn't take. There's a portion for each heir of that generation, and one for each member who has died leaving heirs. Each bequest, and the rest, is divided separately.
 - **Every event counts once, in order of date,** starting from the first owner's whole ranch. Within a day, gifts and sales count in the order that they were entered, and then deaths. A day's shares count every event up to its end, and no later one.
 - **A share's fraction is exact, and in its lowest terms.** So is a group's total, and the sum, product, quotient or difference of two fractions. A fraction is written as its own two numbers.

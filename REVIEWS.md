@@ -1,5 +1,7 @@
 # Reviews
 
+Both bugs below have since been fixed, and so have gaps 5 to 7, and gap 1 where there's just one spouse. Gaps 2 to 4 and 8 are still for the owner to decide.
+
 ## 2027-01-09, at eb3a8e4
 
 One bug, and four gaps for the owner to decide. All were seen on the built site, in Chromium.
