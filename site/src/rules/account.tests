@@ -1,6 +1,6 @@
 import ./example
 import ./family { Person }
-import ./helpers { bequest, bequest_of_ranch, gift, person }
+import ./helpers { bequest, bequest_of_ranch, gift, person, ranch_of }
 import ./random_ranch { random_ranch }
 
 fn account_of(name: Str) -> List<Entry> {
@@ -40,7 +40,7 @@ test "a sale is a loss to the seller, and a gain to the buyer" {
 }
 
 fn account_in(people: List<Person>, id: Id, transfers: List<Transfer> = []) -> List<Entry> {
-  entered = Ranch { name: "Test", family: Family { people }, transfers }
+  entered = ranch_of(people, transfers)
   entries(entered, history.replay(entered), id)
 }
 

@@ -2,7 +2,7 @@ import json
 import ./example
 import ./family { BequestBasis, Death }
 import ./files
-import ./helpers { bequest, bequest_of_ranch, day, gift, person }
+import ./helpers { bequest, bequest_of_ranch, day, gift, person, ranch_of }
 import ./outline
 
 const silveira = example.silveira_ranch()
@@ -43,7 +43,7 @@ test "a transfer that's being changed doesn't count against itself" {
 }
 
 fn problem_with(people: List<Person>, transfers: List<Transfer> = [], name: Str = "X") -> Text? {
-  ranch_problem(Ranch { name, family: Family { people }, transfers })
+  ranch_problem(ranch_of(people, transfers, name: name))
 }
 
 test "a file is refused for whatever a form would refuse" {
@@ -91,12 +91,7 @@ test "a file's bequests of the ranch are refused if no estate could be large eno
 }
 
 test "the form judges a will by what was held on the day of the death" {
-  entered = Ranch {
-    name: "X",
-    family: Family { people: [person("Ida"), person("Jo"), person("Kit")] },
-    transfers: [gift(1990, 0, 1, "1/4")],
-  }
-
+  entered = ranch_of([person("Ida"), person("Jo"), person("Kit")], [gift(1990, 0, 1, "1/4")])
   (id, year, portion, problem) = each(
     (0, 1989, "2/3", ""),
     (0, 1990, "1/2", ""),
@@ -208,19 +203,14 @@ test "nobody dies before their parent is born, even with no date of birth" {
 
 test "someone with no date of birth waits for the last born of their ancestors, who is named" {
   // Only a ranch that's already saved can have Al born before his mother.
-  line = Ranch {
-    name: "X",
-    family: Family {
-      people: [
-        person("Owner"),
-        person("Ida", born: 1970),
-        person("Al", parent: 1, born: 1960),
-        person("Cy", parent: 2),
-        Person { name: "Eve", tie: :spouse_of(2) },
-        person("Stepchild", parent: 4),
-      ],
-    },
-  }
+  line = ranch_of([
+    person("Owner"),
+    person("Ida", born: 1970),
+    person("Al", parent: 1, born: 1960),
+    person("Cy", parent: 2),
+    person("Eve", spouse_of: 2),
+    person("Stepchild", parent: 4),
+  ])
 
   unborn = "Cy wasn’t born yet on that date. "
     + "Cy has no date of birth, and their ancestor, Ida, was born on June 1, 1970."

@@ -1,8 +1,8 @@
 import ./family { Person }
-import ./helpers { bequest, bequest_of_ranch, gift, person }
+import ./helpers { bequest, bequest_of_ranch, gift, person, ranch_of }
 
 fn report_on(people: List<Person>, deceased: Id = 0, transfers: List<Transfer> = []) -> Report {
-  entered = Ranch { name: "Test", family: Family { people }, transfers }
+  entered = ranch_of(people, transfers)
   report(entered, step_of(entered, :death(deceased)))
 }
 

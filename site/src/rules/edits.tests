@@ -87,7 +87,7 @@ test "someone who's named in a bequest can't be removed, even if it lapsed" {
     helpers.person("Kit", died: 1990),
   ]
 
-  entered = Ranch { name: "Test", family: Family { people } }
+  entered = helpers.ranch_of(people)
   expect why_needed(entered, 1) is none
   expect why_needed(entered, 2)
     == "To remove Kit, first take Ida’s bequest to them out of the will."

@@ -11,7 +11,7 @@ test "a line survives if someone in it is living, by way of those who have died"
       person("Grandchild", parent: 3, died: 2005),
       person("Unborn", parent: 0, born: 2001),
       person("Undated child of Unborn", parent: 5),
-      Person { name: "Spouse", tie: :spouse_of(0) },
+      person("Spouse", spouse_of: 0),
     ],
   }
 

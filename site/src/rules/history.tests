@@ -1,12 +1,8 @@
 import random
 import ./family { Bequest, Family, Method, Person }
-import ./helpers { bequest, bequest_of_ranch, day, gift, listed, person }
+import ./helpers { bequest, bequest_of_ranch, day, gift, listed, person, ranch_of }
 import ./random_ranch
 import ./ranch { Transfer }
-
-fn ranch_of(people: List<Person>, entered: List<Transfer> = []) -> Ranch {
-  Ranch { name: "Test", family: Family { people }, transfers: entered }
-}
 
 fn held_in(year: Int, ranch: Ranch) -> List<Text> {
   listed(shares_on(ranch, replay(ranch), day(year)))

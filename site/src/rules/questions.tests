@@ -1,10 +1,10 @@
 import ./family { Person }
-import ./helpers { bequest, dated, day, gift, on, person }
+import ./helpers { bequest, dated, day, gift, on, person, ranch_of }
 import ./random_ranch { random_ranch }
 import ./ranch { Transfer }
 
 fn asked(people: List<Person>, transfers: List<Transfer> = [], year: Int = 2030) -> List<Text> {
-  entered = Ranch { name: "Test", family: Family { people }, transfers }
+  entered = ranch_of(people, transfers)
   questions(entered, history.replay(entered), day(year)).map(question => question.ask)
 }
 
@@ -15,7 +15,7 @@ test "a plain estate raises no questions, and nor does one that's still to come"
 }
 
 test "a surviving spouse is asked about only if they took nothing" {
-  spouse = Person { name: "Cy", tie: :spouse_of(0) }
+  spouse = person("Cy", spouse_of: 0)
   expect asked([person("Ana", died: 2000), person("Ben", parent: 0), spouse])
     == ["Did Cy have a claim on Ana’s estate?"]
   expect asked([person("Ana", died: 2000, left_to: 1), spouse]).is_empty()
@@ -58,7 +58,7 @@ test "each child who's born long after their parent died is asked about once, an
     person("Di", parent: 1, born: 2011),
     person("Ed", parent: 1),
     person("Flo", parent: 4, born: 2020),
-    Person { name: "Gus", tie: :spouse_of(1), born: day(2020) },
+    person("Gus", spouse_of: 1, born: 2020),
   ]
 
   for year in [1990, 2030] {
@@ -80,7 +80,7 @@ test "a lapsed bequest is asked about, unless the deceased held nothing" {
 }
 
 test "a spouse is asked about unless they took a bequest" {
-  spouse = Person { name: "Cy", tie: :spouse_of(0) }
+  spouse = person("Cy", spouse_of: 0)
   leaving_to = each(1, 2)
   people = [
     person("Ana", died: 2000, bequests: [bequest(leaving_to, "1/9")]),
@@ -115,7 +115,7 @@ test "a couple's child who's born after the spouse's death is asked about, howev
   )
   people = [
     person("Ida"),
-    Person { ..person("Walt", died: 1995), tie: :spouse_of(0) },
+    person("Walt", spouse_of: 0, died: 1995),
     person("Al", parent: 0),
     Person { name: "Bo", tie: :child_of(0), born: day(1995).plus_days(days) },
   ]
@@ -222,11 +222,7 @@ test "a leap day's 110th birthday is on March 1, and a later death doesn't stop 
     (none, "Is Ana’s death missing?"),
     (some("2090-01-01"), "Is Ana’s death missing, or its date wrong?"),
   )
-  entered = Ranch {
-    name: "Test",
-    family: Family { people: [dated("Ana", "1880-02-29", died: died)] },
-  }
-
+  entered = ranch_of([dated("Ana", "1880-02-29", died: died)])
   steps = history.replay(entered)
   expect questions(entered, steps, on("1990-02-28")).is_empty()
   expect questions(entered, steps, on("1990-03-01")).map(it => it.ask) == [ask]

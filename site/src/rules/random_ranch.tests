@@ -64,11 +64,12 @@ fn add_spouses(edit people: List<Person>, edit rng: random.Rng) {
     (id, partner) = (people.size, parents[rng.below(parents.size)])
     spouse = person(
       "P{id}",
+      spouse_of: partner,
       born: if rng.below(3) == 0 { some(rng.below(3)) } else { none },
       died: rng.below(8),
       method: Method.all[rng.below(2)],
     )
-    people.push(Person { ..spouse, tie: :spouse_of(partner) })
+    people.push(spouse)
     if rng.below(2) == 0 { people.push(person("P{id + 1}", parent: id)) }
     if edit people[if rng.below(2) == 0 { 0 } else { partner }].death is some(death) {
       if death.bequests.is_empty() { death.left_to = id } else { death.bequests[0].to = id }

@@ -1,4 +1,4 @@
-import ./helpers { day, gift, listed, person }
+import ./helpers { gift, listed, person }
 
 const trio = Family {
   people: [person("Ana", died: 2000), person("Ben", born: 1960, died: 1990), person("Cy")],

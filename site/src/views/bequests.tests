@@ -11,7 +11,7 @@ with test_tabs
 
 const household: List<Person> = [
   person("Ida"),
-  Person { name: "Walt", tie: :spouse_of(0) },
+  person("Walt", spouse_of: 0),
   person("Al", parent: 0),
   person("Bo", parent: 0),
 ]

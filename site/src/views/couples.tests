@@ -1,7 +1,7 @@
 // A couple's children are listed under one of them, and are the other's too.
 import test_tabs { BrowserTab, css }
 import ../rules/family { Death, Person }
-import ../rules/helpers { bequest, gift, on, person }
+import ../rules/helpers { bequest, dated, gift, on, person }
 import ./reading {
   add_bequest, begin_death, choose, open_family, open_page, outline_shares, read_questions,
 }
@@ -9,14 +9,8 @@ import ./reading {
 with test_tabs
 
 const ida = person("Ida", died: 2000, left_to: 1)
-
-const walt = Person {
-  name: "Walt",
-  tie: :spouse_of(0),
-  death: Death { date: on("1995-01-01"), method: :by_branch },
-}
-
-const vic = Person { name: "Vic", tie: :spouse_of(0) }
+const walt = dated("Walt", spouse_of: 0, died: "1995-01-01")
+const vic = person("Vic", spouse_of: 0)
 const al = person("Al", parent: 0)
 const bo = person("Bo", parent: 0)
 const sue = person("Sue", parent: 1)

@@ -49,7 +49,7 @@ test "every kind of row is readable at every width, seven generations down" {
   for i, name in ["Al", "Margaret", "Christopher", "Ana Maria", "Bartholomew", "Alexandria"] {
     id = people.size
     people.push(person("{name} Bertolucci Jr.", parent: parent, born: 1910 + 10 * i))
-    people.push(Person { ..person("{name} Silveira", born: 1910), tie: :spouse_of(id) })
+    people.push(person("{name} Silveira", spouse_of: id, born: 1910))
     people.push(person(name, parent: parent, born: 1911 + 10 * i, died: 2000))
     gifts += [gift(1990, 0, id, "1/12"), gift(1990, 0, id + 2, "1234/100003")]
     parent = id

@@ -1,7 +1,7 @@
 // Wills that come to more of the ranch than the deceased held.
 import test_tabs { BrowserTab, css }
 import ../rules/family { Person }
-import ../rules/helpers { bequest, bequest_of_ranch, gift, person }
+import ../rules/helpers { bequest, bequest_of_ranch, person }
 import ./reading { begin_gift, choose, open_copy, open_family, outline_shares, read_questions }
 
 with test_tabs
@@ -10,7 +10,7 @@ with test_tabs
 fn open_after_gift(amount: Str) -> BrowserTab {
   tab = open_family([
     person("Ida", died: 2000, bequests: [bequest_of_ranch(1, "1/2"), bequest(3, "1/5")]),
-    Person { name: "Walt", tie: :spouse_of(0) },
+    person("Walt", spouse_of: 0),
     person("Al", parent: 0),
     person("Bo", parent: 0),
   ])

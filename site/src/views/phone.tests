@@ -9,7 +9,7 @@ with test_tabs
 fn open_on_phone(given: Str = "1/4") -> BrowserTab {
   people: List<Person> = [
     person("Margaret Bertolucci Silveira", died: 2000, bequests: [bequest(1, "1/2")]),
-    Person { name: "Walt", tie: :spouse_of(0) },
+    person("Walt", spouse_of: 0),
     person("Al", parent: 0),
     person("Bartholomew Featherstonehaugh Silveira", parent: 0),
   ]

@@ -13,7 +13,7 @@ const whole_ranch = "the whole ranch"
 
 const household: List<Person> = [
   person("Ida"),
-  Person { name: "Walt", tie: :spouse_of(0) },
+  person("Walt", spouse_of: 0),
   person("Al", parent: 0),
   person("Bo", parent: 0),
 ]

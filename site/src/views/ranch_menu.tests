@@ -1,8 +1,6 @@
 import json
 import test_tabs { BrowserTab, css }
-import ../rules/family { Person }
-import ../rules/helpers { bequest_of_ranch, gift, on, person }
-import ../rules/ranch { Transfer }
+import ../rules/helpers { bequest_of_ranch, dated_gift, person }
 import ./reading { choose, open_copy, open_family, open_page, outline_shares }
 
 with test_tabs
@@ -90,12 +88,12 @@ test "a file that the forms would refuse changes nothing, and the page says why"
 fn open_with_will() -> BrowserTab {
   people = [
     person("Ida", died: 2000, bequests: [bequest_of_ranch(1, "1/10")]),
-    Person { name: "Walt", tie: :spouse_of(0) },
+    person("Walt", spouse_of: 0),
     person("Al", parent: 0),
     person("Bo", parent: 0),
   ]
 
-  open_family(people, [Transfer { ..gift(1990, 0, 2, "1/4"), date: on("1990-01-01") }])
+  open_family(people, [dated_gift("1990-01-01", 0, 2, "1/4")])
 }
 
 test "a copy that's mended with a slip changes nothing, and the page names the slip" {

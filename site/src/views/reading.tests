@@ -2,6 +2,7 @@
 import json
 import test_tabs { BrowserTab, css, open_blank_tab }
 import ../rules/family { Family, Person }
+import ../rules/helpers { ranch_of }
 import ../rules/ranch { Ranch, Transfer }
 
 // Returns each share in the outline, after its holder's name.
@@ -27,7 +28,7 @@ pub fn open_copy(tab: BrowserTab, contents: [u8]) {
 // Opens the page, and then a file that has this family.
 pub fn open_family(people: List<Person>, transfers: List<Transfer> = []) -> BrowserTab {
   tab = open_page()
-  open_copy(tab, json.encode(Ranch { name: "Dry Creek", family: Family { people }, transfers }))
+  open_copy(tab, json.encode(ranch_of(people, transfers, name: "Dry Creek")))
   expect tab.texts(css("h1")) == ["Dry Creek"]
   tab
 }

@@ -1,7 +1,7 @@
 // How the page treats someone with no date of birth, before their ancestors were born.
 import test_tabs { css }
 import ../rules/family { Person }
-import ../rules/helpers { dated, gift, on, person }
+import ../rules/helpers { dated, dated_gift, person }
 import ../rules/ranch { Transfer }
 import ./reading { begin_gift, choose, open_family, outline_shares, read_questions }
 
@@ -11,7 +11,7 @@ const people: List<Person> = [
   dated("Ida", "1920-01-01"),
   dated("Al", "1960-01-01", parent: 0),
   person("Cy", parent: 1),
-  Person { name: "Eve", tie: :spouse_of(1) },
+  person("Eve", spouse_of: 1),
 ]
 
 const cy_is_unborn = "Cy wasn’t born yet on that date. "
@@ -32,7 +32,7 @@ test "a gift is refused until the day after the receiver's parent was born" {
 }
 
 test "a file with such a gift opens, and the gift is kept but isn't counted" {
-  tab = open_family(people, [Transfer { ..gift(1950, 0, 2, "1/4"), date: on("1950-01-01") }])
+  tab = open_family(people, [dated_gift("1950-01-01", 0, 2, "1/4")])
   expect outline_shares(tab) == "Ida 1"
   tab.click("History")
   expect tab.texts(css(".report > p > *")) == ["Ida gave 1/4 of the ranch to Cy", "not counted"]
@@ -40,7 +40,7 @@ test "a file with such a gift opens, and the gift is kept but isn't counted" {
 }
 
 test "a spouse doesn't wait for their partner to be born" {
-  tab = open_family(people, [Transfer { ..gift(1950, 0, 3, "1/4"), date: on("1950-01-01") }])
+  tab = open_family(people, [dated_gift("1950-01-01", 0, 3, "1/4")])
   expect outline_shares(tab) == "Ida 3/4, Eve 1/4"
 }
 
