@@ -1,5 +1,5 @@
 import test_tabs { css }
-import ../rules/helpers { dated, person }
+import ../rules/helpers { bequest, dated, dated_gift, person }
 import ./reading { begin_death, begin_gift, open_family, open_page, outline_shares, read_questions }
 
 with test_tabs
@@ -68,4 +68,31 @@ test "the notes ask whether a death is missing from an owner's 110th birthday, u
   begin_death(tab, "Al", "1960-01-01")
   tab.click("Save")
   expect read_questions(tab) is ["Who takes Al’s share?", _]
+}
+
+test "the notes ask about the people first, and then about each event in turn" {
+  tab = open_family(
+    [
+      person("Ida", died: 2000, bequests: [bequest(1, "1/4")]),
+      dated("Walt", spouse_of: 0, died: "1995-01-01"),
+      person("Vic", spouse_of: 0),
+      dated("Al", "1900-01-01", parent: 0),
+      person("Bo", parent: 0, died: 2000),
+      dated("Cy", "2000-09-01", parent: 0),
+      dated("Dee", "2005-01-01", parent: 0),
+    ],
+    [dated_gift("1990-01-01", 3, 4, "1/8")],
+  )
+  expect outline_shares(tab) == "Al 1"
+  tab.click("For the lawyer")
+  expect tab.texts(css(".questions strong")) == [
+    "Are the dates right for Dee and Ida?",
+    "Is Al’s death missing?",
+    "Are Al, Bo, Cy and Dee Walt’s children?",
+    "What really changed hands in 1990?",
+    "What becomes of Ida’s bequest to Walt?",
+    "Did Vic have a claim on Ida’s estate?",
+    "Did Bo survive Ida?",
+    "Should Cy share in Ida’s estate?",
+  ]
 }

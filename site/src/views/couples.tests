@@ -1,9 +1,10 @@
 // A couple's children are listed under one of them, and are the other's too.
 import test_tabs { BrowserTab, css }
 import ../rules/family { Death, Person }
-import ../rules/helpers { bequest, dated, gift, on, person }
+import ../rules/helpers { bequest, bequest_of_ranch, dated, dated_gift, gift, on, person }
 import ./reading {
-  add_bequest, begin_death, choose, open_family, open_page, outline_shares, read_questions,
+  add_bequest, begin_death, choose, open_family, open_page, outline_shares, portion_field,
+  read_questions,
 }
 
 with test_tabs
@@ -155,4 +156,41 @@ test "with several spouses, nothing says flatly that one of them had no descenda
       expect not tab.screen().contains(denial)
     }
   }
+}
+
+const late_vic = dated("Vic", spouse_of: 0, died: "1998-01-01")
+
+test "nothing asks whose the children are if the will that names a late spouse isn't counted" {
+  giver = person("Ida", died: 2000, bequests: [bequest_of_ranch(1, "1/2")])
+  tab = open_family([giver, walt, al, bo, late_vic], [dated_gift("1990-01-01", 0, 2, "3/4")])
+  expect outline_shares(tab) == "Al 7/8, Bo 1/8"
+  expect read_questions(tab) is ["What becomes of Ida’s bequest to Walt?", _]
+}
+
+test "nor does it if the rest is left to a late spouse, and the bequests leave no rest" {
+  giver = person("Ida", died: 2000, left_to: 1, bequests: [bequest(5, "all")])
+  tab = open_family([giver, walt, al, bo, late_vic, person("Kit")])
+  expect outline_shares(tab) == "Kit 1" and read_questions(tab).is_empty()
+  choose(tab, "Ida")
+  tab.click("Change the estate")
+  expect tab.value(portion_field(1)) == "all" and form_questions(tab).is_empty()
+}
+
+test "a bequest that passes through a late spouse, and then their late child, is explained to each" {
+  tab = open_family([
+    person("Ida", died: 2000, left_to: 5, bequests: [bequest(1, "1/2")]),
+    walt,
+    dated("Al", parent: 0, died: "1990-01-01"),
+    bo,
+    person("Cy", parent: 2),
+    person("Kit"),
+  ])
+  expect outline_shares(tab) == "Cy 1/4, Bo 1/4, Kit 1/2"
+  choose(tab, "Cy")
+  expect tab.texts(css(".account strong")) == ["Bequest from Ida, through Walt"]
+  expect tab.texts(css(".working .share")) == ["1", "1/2", "1/2", "1"]
+  choose(tab, "Walt")
+  expect tab.is_visible("Walt had already died, so 1/2 of the ranch went straight to Bo and Cy.")
+  choose(tab, "Al")
+  expect tab.is_visible("Al had already died, so 1/4 of the ranch went straight to Cy.")
 }

@@ -1,5 +1,6 @@
 import test_tabs { css }
-import ./reading { begin_gift, open_page, outline_shares }
+import ../rules/helpers { person }
+import ./reading { begin_gift, open_family, open_page, outline_shares }
 
 with test_tabs
 
@@ -37,6 +38,17 @@ test "a sale can be changed, and deleted" {
   tab.click("Delete")
   tab.click("Family")
   expect outline_shares(tab).ends_with("Maya 1/30, Ava 1/30, Leo 1/30, Frank 1/5")
+}
+
+test "a gift of a whole share is written as all, in the history and in its form" {
+  tab = open_family([person("Ida"), person("Al", parent: 0)])
+  begin_gift(tab, "Ida", "Al", "1990-01-01", "100%")
+  tab.type("Of", "their share on that date")
+  tab.click("Save")
+  tab.click("History")
+  expect tab.texts(css(".events strong")) == ["Ida gave all of their share to Al"]
+  tab.click("Edit: Ida gave all of their share to Al")
+  expect tab.value("Amount") == "all"
 }
 
 test "an earlier gift that leaves too little for a later sale is pointed out" {

@@ -2,7 +2,7 @@ import json
 import test_tabs { BrowserTab, css }
 import ../rules/compare { undoing_by_trial }
 import ../rules/family { Person }
-import ../rules/helpers { day, gift, person }
+import ../rules/helpers { dated, day, gift, person }
 import ../rules/history
 import ../rules/random_ranch { random_ranch }
 import ../rules/ranch { Transfer }
@@ -81,6 +81,15 @@ test "someone who was ticked stops counting once they've died" {
   tab.type("Day to show", "2010-01-01")
   tab.press("enter")
   expect tab.texts(css(".summary")) == ["Joe holds 2/5. That’s 1/10 short of half."]
+}
+
+test "with the whole ranch unresolved, there's nobody to tick and no way to a majority" {
+  tab = open_family([person("Ida", died: 2000), dated("Al", parent: 0, died: "1999-01-01")])
+  expect tab.texts(css(".summary")) == ["Today, the whole ranch is unresolved."]
+  tab.click("Majority")
+  expect tab.is_visible("Nobody living holds a share on this date.")
+  no_way = "Nobody can make a majority while half or more of the ranch is unresolved."
+  expect tab.texts(css(".coalitions p")) == [no_way, no_way]
 }
 
 // Al's and Bo's grandchildren each come one from one late child, and three from another.

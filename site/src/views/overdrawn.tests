@@ -1,7 +1,7 @@
 // Wills that come to more of the ranch than the deceased held.
 import test_tabs { BrowserTab, css }
 import ../rules/family { Person }
-import ../rules/helpers { bequest, bequest_of_ranch, person }
+import ../rules/helpers { bequest, bequest_of_ranch, gift, person }
 import ./reading { begin_gift, choose, open_copy, open_family, outline_shares, read_questions }
 
 with test_tabs
@@ -95,4 +95,21 @@ test "a will that only one method allows is named wherever the other's figures a
 
   tab.type("Day to show", "2010-05-31")
   expect tab.count(css(".left-out")) == 0
+}
+
+test "one warning has both the gifts and the will that aren't counted, whatever day is shown" {
+  tab = open_family(
+    [
+      person("Ida", died: 2000, bequests: [bequest_of_ranch(3, "3/4")]),
+      person("Al", parent: 0),
+      person("Bo", parent: 0),
+      person("Kit"),
+    ],
+    [gift(1990, 0, 1, "1/2"), gift(1991, 0, 2, "3/4"), gift(1992, 2, 3, "1/4")],
+  )
+  both = "2 gifts or sales can’t have happened as entered, so they aren’t counted. {warning}"
+  expect outline_shares(tab) == "Al 3/4, Bo 1/4" and tab.texts(css(".uncounted")) == [both]
+  tab.type("Day to show", "1980-01-01")
+  tab.press("enter")
+  expect outline_shares(tab) == "Ida 1" and tab.texts(css(".uncounted")) == [both]
 }

@@ -126,6 +126,14 @@ test "a copy that's mended with a slip changes nothing, and the page names the s
   expect outline_shares(tab) == "Walt 1/10, Al 23/40, Bo 13/40"
 }
 
+test "a copy with a wrong value is only said to be damaged" {
+  tab = open_with_will()
+  tab.click("Download")
+  open_copy(tab, tab.downloads()[0].text().replace(`"by_branch"`, `"By branch"`))
+  expect tab.is_visible("That isn’t a ranch from this page, or it’s damaged. Nothing was changed.")
+  expect outline_shares(tab) == "Walt 1/10, Al 23/40, Bo 13/40" and tab.count(css("dialog")) == 0
+}
+
 test "a copy from before bequests had a basis still opens, and they're of the estate" {
   tab = open_with_will()
   tab.click("Download")
@@ -146,6 +154,15 @@ test "the ranch can be renamed, and the example loaded again" {
   tab.click("Load the example")
   tab.click("Replace")
   expect tab.texts(css("h1")) == ["Silveira Almond Ranch"]
+}
+
+test "a ranch can't be started or renamed with a blank name" {
+  tab = open_page()
+  tab.click("More")
+  tab.click(each("Rename the ranch", "Start a new ranch"))
+  tab.type("Name of the ranch", " ")
+  tab.click("Save")
+  expect tab.texts(css("dialog [role=alert]")) == ["Give the ranch a name."]
 }
 
 test "a saved ranch that can't be read is reported" {
