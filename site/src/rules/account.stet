@@ -226,9 +226,10 @@ fn passed_through_entry(
   person: Id,
   title: Str,
 ) -> Entry? {
-  if routes.descent(family, lot.head, person) is none { return none }
+  if routes.descent(family, person, ancestor: lot.head) is none { return none }
 
-  heirs = lot.takers.holders().filter(heir => routes.descent(family, person, heir) is not none)
+  heirs =
+    lot.takers.holders().filter(heir => routes.descent(family, heir, ancestor: person) is not none)
   if heirs.is_empty() { return none }
 
   amount = step.before.of(deceased).times(lot.portion).times(lot.takers.together(heirs))

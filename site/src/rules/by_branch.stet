@@ -32,7 +32,7 @@ pub fn divide(family: Family, head: Id, day: Date) -> Shares {
     invariant goes_to_heirs_of(family, shares, lines[..i], day)
     invariant has_equal_branches_below(family, shares, head, day)
     invariant every child in 0..family.size() {
-      if family.is_child(child, head) {
+      if family.is_counted_child(child, head) {
         line_total(family, shares, child)
           == if lines[..i].has(child) { parts_per_line.value() } else { 0 }
       }
@@ -62,9 +62,9 @@ pub spec fn has_equal_branches(family: Family, shares: Shares, head: Int, day: D
 pub spec fn treats_children_alike(family: Family, shares: Shares, parent: Int, day: Date) -> Bool {
   every a in 0..family.size() {
     every b in 0..family.size() {
-      if family.is_child(a, parent)
+      if family.is_counted_child(a, parent)
           and family.has_surviving_line(a, day)
-          and family.is_child(b, parent)
+          and family.is_counted_child(b, parent)
           and family.has_surviving_line(b, day) {
         line_total(family, shares, a) == line_total(family, shares, b)
       }

@@ -42,13 +42,13 @@ proof fn nothing_passes_the_living(family: Family, shares: Shares, head: Int, da
 
 // What goes to one child's line counts in full for that child, and not at all for their siblings.
 proof fn totals_of_one_line(family: Family, shares: Shares, head: Int, child: Int, day: Date) {
-  require family.is_child(child, head) and shares.parts.size == family.size()
+  require family.is_counted_child(child, head) and shares.parts.size == family.size()
   require family.goes_to_living_line(shares, child, day)
   require has_equal_branches(family, shares, child, day)
   claim family.goes_to_living_line(shares, head, day)
   claim has_equal_branches_below(family, shares, head, day)
   claim every other in 0..family.size() {
-    if family.is_child(other, head) {
+    if family.is_counted_child(other, head) {
       line_total(family, shares, other) == if other == child { shares.whole.value() } else { 0 }
     }
   }
@@ -77,7 +77,7 @@ proof fn other_line_has_nothing(
   other: Int,
   day: Date,
 ) {
-  require family.is_child(child, head) and other != head and family.is_in_line(other, head)
+  require family.is_counted_child(child, head) and other != head and family.is_in_line(other, head)
   require not family.is_in_line(other, child)
   require family.goes_to_living_line(shares, child, day)
   claim line_total(family, shares, other) == 0

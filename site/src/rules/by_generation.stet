@@ -103,7 +103,7 @@ spec fn share_no_child(family: Family, parents: [Id]) -> Bool {
   every a in parents {
     every b in parents {
       every child in 0..family.size() {
-        if family.is_child(child, a) and family.is_child(child, b) { a == b }
+        if family.is_counted_child(child, a) and family.is_counted_child(child, b) { a == b }
       }
     }
   }
@@ -113,7 +113,7 @@ spec fn are_surviving_children(family: Family, children: [Id], parents: [Id], da
   (every child in children { child < family.size() }) and every child in 0..family.size() {
     children.has(child)
       == (family.has_surviving_line(child, day)
-        and any parent in parents { family.is_child(child, parent) })
+        and any parent in parents { family.is_counted_child(child, parent) })
   }
 }
 

@@ -142,7 +142,7 @@ fn line_problem(family: Family, id: Id?, person: Person) -> Text? {
 
   head = try id
   for below, descendant in family.people {
-    if below == head or not family.listed_line_has(head, below) { continue }
+    if below == head or not family.belongs_to_listed_line(below, head) { continue }
 
     is_parent = descendant.tie == :child_of(head)
     if order_problem(person, descendant, is_parent) is some(problem) { return problem }
@@ -166,7 +166,7 @@ fn ancestor_problem(family: Family, tie: Tie, person: Person) -> Text? {
 
   :child_of(parent) = tie else return none
   for above, ancestor in reverse family.people {
-    if not family.listed_line_has(above, parent) { continue }
+    if not family.belongs_to_listed_line(parent, head: above) { continue }
 
     is_parent = person.tie == :child_of(above)
     if order_problem(ancestor, person, is_parent) is some(problem) { return problem }

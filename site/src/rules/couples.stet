@@ -55,7 +55,8 @@ pub fn doubts(family: Family, steps: [Step]) -> List<WhoseChildren> {
     :spouse_of(partner) = person.tie else continue
     if not steps.any(step => goes_to_descendants(family, step, spouse)) { continue }
 
-    children = family.children(partner).filter(child => not family.has_child(spouse, child))
+    children = family.listed_children(partner)
+      .filter(child => not family.counts_as_child(child, parent: spouse))
     if not children.is_empty() { found.push(WhoseChildren { spouse, partner, children }) }
   }
 
@@ -68,7 +69,7 @@ pub spec fn is_passed_over(family: Family, steps: [Step], spouse: Id, child: Id)
 
   family.people[spouse].tie is :spouse_of(partner)
     and family.people[child].tie == :child_of(partner)
-    and not family.is_child(child, spouse)
+    and not family.is_counted_child(child, spouse)
     and any step in steps { goes_to_descendants(family, step, spouse) }
 }
 

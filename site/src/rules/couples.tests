@@ -13,7 +13,10 @@ test "an estate raises a doubt about a spouse just if a child of theirs would ta
     death = people.people[deceased].death else continue
     for spouse, person in people.people {
       :spouse_of(partner) = person.tie else continue
-      if people.children(partner).all(child => people.has_child(spouse, child)) { continue }
+      if people.listed_children(partner)
+          .all(child => people.counts_as_child(child, parent: spouse)) {
+        continue
+      }
 
       // A new child could take through the spouse's own spouse instead, which would show nothing.
       if outline.spouses(people, spouse).size == 1 { continue }

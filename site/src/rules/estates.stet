@@ -167,7 +167,7 @@ pub proof fn no_child_of_a_couple_is_passed_over(
       }
   }
 
-  prove family.is_child(child, spouse) and family.is_child(sibling, spouse)
+  prove family.is_counted_child(child, spouse) and family.is_counted_child(sibling, spouse)
   prove family.has_surviving_line(child, death.date)
     and family.has_surviving_line(sibling, death.date)
 }

@@ -1,8 +1,14 @@
 // Who is in the family, how they're related, and who was alive when.
+//
+// Each child is *listed* under one parent, and the outline and the rules about dates go by that. An
+// estate goes by who is *counted* as a child, which for an only spouse includes the couple's. A
+// function that relates two people takes the younger first.
 import json { Json }
 import time { Date }
 import ./fraction { Fraction }
 import ./shares { Shares }
+
+part family_proofs
 
 // A person's position in the family's list.
 pub type Id = Size
@@ -92,17 +98,16 @@ pub fn Family.name(self, person: Id) -> Text { @people[person].name }
 pub fn Family.find(self, name: Str) -> Id? { @people.find_where(person => person.name == name) }
 pub fn Family.everyone(self) -> List<Id> { List.filled_by(@people.size, id => id) }
 
-// Returns just those who are listed under them.
-pub fn Family.children(self, parent: Id) -> List<Id> {
+pub fn Family.listed_children(self, parent: Id) -> List<Id> {
   @everyone().filter(id => @people[id].tie == :child_of(parent))
 }
 
-pub fn Family.listed_line_has(self, head: Id, person: Id) -> Bool {
+pub fn Family.belongs_to_listed_line(self, person: Id, head: Id) -> Bool {
   require person < @people.size
   claim result == @is_in_listed_line(person, head)
 
   if person <= head { return person == head }
-  @people[person].tie is :child_of(parent) and @listed_line_has(head, parent)
+  @people[person].tie is :child_of(parent) and @belongs_to_listed_line(parent, head)
 }
 
 pub fn Family.is_only_spouse(self, person: Id) -> Bool {
@@ -117,9 +122,9 @@ pub fn Family.is_only_spouse(self, person: Id) -> Bool {
 }
 
 // The children who are listed under someone are their only spouse's too, if the dates allow it.
-pub fn Family.has_child(self, parent: Id, child: Id) -> Bool {
+pub fn Family.counts_as_child(self, child: Id, parent: Id) -> Bool {
   require child < @people.size
-  claim result == @is_child(child, parent)
+  claim result == @is_counted_child(child, parent)
 
   :child_of(listed) = @people[child].tie else return false
   listed == parent
@@ -134,19 +139,19 @@ pub fn Family.has_child(self, parent: Id, child: Id) -> Bool {
 // counted.
 pub fn Family.possible_children(self, spouse: Id) -> List<Id> {
   :spouse_of(partner) = @people[spouse].tie else return []
-  if @is_only_spouse(spouse) { [] } else { @children(partner) }
+  if @is_only_spouse(spouse) { [] } else { @listed_children(partner) }
 }
 
-pub fn Family.reaches(self, head: Id, person: Id, day: Date) -> Bool {
+pub fn Family.estate_reaches(self, person: Id, head: Id, day: Date) -> Bool {
   require person < @people.size
   claim result == @is_reached(person, head, day)
   decreases person
 
   if person == head { return true }
-  if @has_child(head, person) { return @people[head].has_died_by(day) }
+  if @counts_as_child(person, parent: head) { return @people[head].has_died_by(day) }
   @people[person].tie is :child_of(parent)
     and @people[parent].has_died_by(day)
-    and @reaches(head, parent, day)
+    and @estate_reaches(parent, head, day)
 }
 
 pub data Birth { person: Id, date: Date }
@@ -156,11 +161,11 @@ pub data Birth { person: Id, date: Date }
 pub fn Family.latest_birth_above(self, person: Id) -> Birth? {
   require person < @people.size
   claim if result is some(latest) {
-    @is_ancestor(latest.person, person) and @people[latest.person].born == latest.date
+    @has_ancestor(person, elder: latest.person) and @people[latest.person].born == latest.date
   }
 
   claim every id, elder in @people {
-    if @is_ancestor(id, person) and elder.born is some(born) {
+    if @has_ancestor(person, elder: id) and elder.born is some(born) {
       result is some(latest) and born <= latest.date
     }
   }
@@ -194,14 +199,15 @@ pub fn Family.is_living(self, person: Id, day: Date) -> Bool {
   @is_born_by(person, day) and not @people[person].has_died_by(day)
 }
 
-// Returns the children who were living on that day, or had died leaving a descendant who was.
+// Returns their counted children who were living on that day, or had died leaving a descendant who
+// was.
 pub fn Family.surviving_lines(self, parent: Id, day: Date) -> List<Id> {
   claim every child in result {
-    child < @people.size and @is_child(child, parent) and @has_surviving_line(child, day)
+    child < @people.size and @is_counted_child(child, parent) and @has_surviving_line(child, day)
   }
 
   claim every child in 0..@people.size {
-    if @is_child(child, parent) and @has_surviving_line(child, day) { result.has(child) }
+    if @is_counted_child(child, parent) and @has_surviving_line(child, day) { result.has(child) }
   }
 
   claim every later in 0..result.size {
@@ -210,7 +216,7 @@ pub fn Family.surviving_lines(self, parent: Id, day: Date) -> List<Id> {
 
   var lines = List<Id>()
   for id in 0..@people.size {
-    if @has_child(parent, id) and @line_survives(id, day) { lines.push(id) }
+    if @counts_as_child(id, parent) and @line_survives(id, day) { lines.push(id) }
   }
 
   lines
@@ -224,7 +230,7 @@ pub fn Family.line_survives(self, head: Id, day: Date) -> Bool {
     or (@people[head].has_died_by(day) and not @surviving_lines(head, day).is_empty())
 }
 
-pub spec fn Family.is_child(self, child: Int, parent: Int) -> Bool {
+pub spec fn Family.is_counted_child(self, child: Int, parent: Int) -> Bool {
   claim if result {
     0 <= parent < @people.size and @rank(parent) < @rank(child) and @rank(child) == child
   }
@@ -266,13 +272,13 @@ pub spec fn Family.is_in_line(self, person: Int, head: Int) -> Bool {
 
   decreases max(person, 0)
 
-  if person == head or @is_child(person, head) { return true }
+  if person == head or @is_counted_child(person, head) { return true }
   0 <= person < @people.size
     and @people[person].tie is :child_of(parent)
     and @is_in_line(parent, head)
 }
 
-// The rules about dates go just by whom each child is listed under.
+// Unlike the line that an estate goes down, this leaves out a couple's children for the spouse.
 pub spec fn Family.is_in_listed_line(self, person: Int, head: Int) -> Bool {
   claim if result { head <= person }
   decreases max(person, 0)
@@ -283,14 +289,14 @@ pub spec fn Family.is_in_listed_line(self, person: Int, head: Int) -> Bool {
     and @is_in_listed_line(parent, head)
 }
 
-pub spec fn Family.is_ancestor(self, elder: Int, person: Int) -> Bool {
+pub spec fn Family.has_ancestor(self, person: Int, elder: Int) -> Bool {
   elder != person and @is_in_listed_line(person, elder)
 }
 
 // That's as far as their dates are given.
 pub spec fn Family.has_ancestors_born_before(self, person: Int, day: Date) -> Bool {
   every id, elder in @people {
-    if @is_ancestor(id, person) and elder.born is some(born) { born < day }
+    if @has_ancestor(person, elder: id) and elder.born is some(born) { born < day }
   }
 }
 
@@ -300,7 +306,7 @@ pub spec fn Family.has_surviving_line(self, head: Int, day: Date) -> Bool {
 
   @is_living(head, day)
     or (@people[head].has_died_by(day) and any child in 0..@people.size {
-      @is_child(child, head) and @has_surviving_line(child, day)
+      @is_counted_child(child, head) and @has_surviving_line(child, day)
     })
 }
 
@@ -318,7 +324,7 @@ pub spec fn Family.is_reached(self, person: Int, head: Int, day: Date) -> Bool {
   decreases max(person, 0)
 
   if person == head { return true }
-  if @is_child(person, head) { return @people[head].has_died_by(day) }
+  if @is_counted_child(person, head) { return @people[head].has_died_by(day) }
   0 <= person < @people.size
     and @people[person].tie is :child_of(parent)
     and @people[parent].has_died_by(day)
@@ -333,78 +339,4 @@ pub spec fn Family.is_heir(self, person: Int, head: Int, day: Date) -> Bool {
 // Every heir has some of these shares, and nobody else has any.
 pub spec fn Family.goes_to_heirs(self, shares: Shares, head: Int, day: Date) -> Bool {
   every person in 0..@people.size { (shares.part(person) > 0) == @is_heir(person, head, day) }
-}
-
-// So "no surviving line" means just that there's no heir.
-pub proof fn Family.line_survives_by_an_heir(self, head: Int, day: Date) {
-  require 0 <= head < @people.size
-  claim @has_surviving_line(head, day)
-    == any person in 0..@people.size { @is_heir(person, head, day) }
-  decreases @people.size - @rank(head)
-
-  prove every person in 0..@people.size {
-    if @is_heir(person, head, day) { @has_surviving_line(head, day) }
-  } by {
-    @line_survives_above(person, head, day)
-  }
-
-  prove every child in 0..@people.size {
-    if @people[head].has_died_by(day)
-        and @is_child(child, head)
-        and @has_surviving_line(child, day) {
-      any person in 0..@people.size { @is_heir(person, head, day) }
-    }
-  } by {
-    @line_survives_by_an_heir(child, day)
-    @heirs_are_childrens_heirs(head, day)
-  }
-}
-
-pub proof fn Family.heirs_are_childrens_heirs(self, head: Int, day: Date) {
-  require 0 <= head < @people.size and @people[head].has_died_by(day)
-  claim every person in 0..@people.size {
-    @is_heir(person, head, day) == any child in 0..@people.size {
-      @is_child(child, head) and @has_surviving_line(child, day) and @is_heir(person, child, day)
-    }
-  } by {
-    @reached_through_a_child(person, head, day)
-    prove every child in 0..@people.size {
-      if @is_heir(person, child, day) { @has_surviving_line(child, day) }
-    } by {
-      @line_survives_above(person, child, day)
-    }
-  }
-}
-
-pub proof fn Family.reached_through_a_child(self, person: Int, head: Int, day: Date) {
-  require 0 <= head < @people.size and person != head
-  claim @is_reached(person, head, day)
-    == (@people[head].has_died_by(day) and any child in 0..@people.size {
-      @is_child(child, head) and @is_reached(person, child, day)
-    })
-
-  decreases max(person, 0)
-
-  if 0 <= person < @people.size and @people[person].tie is :child_of(parent) and parent != head {
-    @reached_through_a_child(parent, head, day)
-  }
-}
-
-proof fn Family.line_survives_above(self, person: Int, head: Int, day: Date) {
-  require 0 <= person < @people.size and 0 <= head < @people.size
-  claim if @is_reached(person, head, day) and @has_surviving_line(person, day) {
-    @has_surviving_line(head, day)
-  }
-}
-
-pub proof fn Family.living_head_is_only_heir(self, head: Int, day: Date) {
-  require 0 <= head < @people.size and @is_living(head, day)
-  claim every person in 0..@people.size { @is_heir(person, head, day) == (person == head) } by {
-    if person != head { @reached_through_a_child(person, head, day) }
-  }
-}
-
-pub proof fn Family.line_is_within_parents(self, person: Int, child: Int, parent: Int) {
-  require @is_child(child, parent)
-  claim if @is_in_line(person, child) { @is_in_line(person, parent) }
 }

@@ -15,7 +15,7 @@ test "a line survives if someone in it is living, by way of those who have died"
     ],
   }
 
-  expect family.children(0) == [1, 2, 3, 5]
+  expect family.listed_children(0) == [1, 2, 3, 5]
   expect family.surviving_lines(0, day(1989)) == [1, 2, 3]
   expect family.surviving_lines(0, day(1990)) == [1, 3]
   expect family.surviving_lines(0, day(2001)) == [1, 3, 5]

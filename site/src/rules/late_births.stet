@@ -28,7 +28,7 @@ pub fn around(family: Family, id: Id?, person: Person) -> List<LateBirth> {
   if of(family, person) is some(late) { found.push(late) }
 
   parent = id else return found
-  found + family.children(parent).filter_map(child => between(family.people[child], person))
+  found + family.listed_children(parent).filter_map(child => between(family.people[child], person))
 }
 
 fn between(child: Person, parent: Person) -> LateBirth? {

@@ -23,7 +23,7 @@ pub fn top_level(family: Family) -> List<Id> {
 pub fn directly_under(family: Family, head: Id) -> List<Id> {
   claim lists_those_under(family, result, head)
 
-  spouses(family, head) + by_age(family, family.children(head))
+  spouses(family, head) + by_age(family, family.listed_children(head))
 }
 
 pub fn spouses(family: Family, head: Id) -> List<Id> {
@@ -135,14 +135,14 @@ spec fn are_apart(family: Family, all: [Group]) -> Bool {
 fn branch_heads(family: Family) -> List<Id> {
   claim are_branch_heads(family, result)
 
-  var children = family.children(first_owner)
+  var children = family.listed_children(first_owner)
   spec var parent = first_owner
-  while children.size == 1 and not family.children(children[0]).is_empty() {
+  while children.size == 1 and not family.listed_children(children[0]).is_empty() {
     invariant lists_once(children, family.size()) and is_in_household(family, parent, first_owner)
     invariant every child in children { family.people[child].listed_under() == parent }
 
     spec parent = children[0]
-    children = family.children(children[0])
+    children = family.listed_children(children[0])
   }
 
   proof households_are_separate(family, parent)

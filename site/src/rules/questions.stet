@@ -256,11 +256,11 @@ fn possible_heirs(family: Family, deceased: Id, death: Death, settled: Settlemen
     is_in_will = death.bequests.any(it => if it.only_if_survives {
       id == it.to
     } else {
-      family.reaches(it.to, id, day)
+      family.estate_reaches(id, head: it.to, day)
     })
 
     id != deceased
-      and ((has_rest and family.reaches(head, id, day)) or (will_counts and is_in_will))
+      and ((has_rest and family.estate_reaches(id, head, day)) or (will_counts and is_in_will))
   })
 }
 

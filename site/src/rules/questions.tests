@@ -138,7 +138,7 @@ fn with_birth_moved_to(people: Family, id: Id, born: Date) -> Family {
   var changed = copy people.people
   changed[id].born = born
   for parent, person in people.people {
-    if person.tie is :spouse_of(_) and person.born == born and people.has_child(parent, id) {
+    if person.tie is :spouse_of(_) and person.born == born and people.counts_as_child(id, parent) {
       changed[parent].born = born.plus_days(-1)
     }
   }

@@ -9,7 +9,7 @@ pub data Factor { fraction: Fraction, reason: Text }
 
 // Multiplied together, these make the heir's fraction of what was left to the head's line.
 pub fn factors(family: Family, deceased: Id, death: Death, head: Id, heir: Id) -> List<Factor> {
-  path = descent(family, head, heir) else panic("an heir is in the head's line")
+  path = descent(family, heir, ancestor: head) else panic("an heir is in the head's line")
   if path.size == 1 {
     return [
       Factor { fraction: Fraction(1, 1), reason: "All of it was left to {family.name(heir)}." },
@@ -29,11 +29,11 @@ pub fn factors(family: Family, deceased: Id, death: Death, head: Id, heir: Id) -
 }
 
 // Returns the people from the ancestor down to the descendant, or none if they aren't so related.
-pub fn descent(family: Family, ancestor: Id, descendant: Id) -> List<Id>? {
+pub fn descent(family: Family, descendant: Id, ancestor: Id) -> List<Id>? {
   var path: List<Id> = [descendant], at = descendant
   while at != ancestor {
     :child_of(listed) = family.people[at].tie else return none
-    at = if family.has_child(ancestor, at) { ancestor } else { listed }
+    at = if family.counts_as_child(at, parent: ancestor) { ancestor } else { listed }
     path.push(at)
   }
 

@@ -116,7 +116,7 @@ pub fn lapse(family: Family, deceased: Id, death: Death, held: Fraction, bequest
 // Returns those in the head's line who would be heirs if they had been born.
 fn unborn_in(family: Family, deceased: Id, head: Id, day: Date) -> List<Id> {
   family.everyone().filter(
-    id => id != deceased and family.reaches(head, id, day) and not family.is_born_by(id, day)
+    id => id != deceased and family.estate_reaches(id, head, day) and not family.is_born_by(id, day)
   )
 }
 
