@@ -1,24 +1,22 @@
 // Finds the children who may be a spouse's, but aren't counted as theirs. That's for a lawyer to
 // settle, so it's only pointed out, and changes no share.
 import ./bequests
-import ./family { Family, Id, longest_pregnancy_days }
+import ./family { Family, Id, PossibleChildren, longest_pregnancy_days }
 import ./history { Step }
 import ./wording
 
-pub data WhoseChildren { spouse: Id, partner: Id, children: List<Id> }
-
-pub fn WhoseChildren.ask(self, family: Family) -> Text {
-  (names, spouse) = (wording.names(family, @children), family.name(@spouse))
-  if @children.size == 1 {
+pub fn ask(family: Family, doubt: PossibleChildren) -> Text {
+  (names, spouse) = (wording.names(family, doubt.children), family.name(doubt.spouse))
+  if doubt.children.size == 1 {
     "Is {names} {spouse}’s child?"
   } else {
     "Are {names} {spouse}’s children?"
   }
 }
 
-pub fn WhoseChildren.because(self, family: Family) -> Text {
-  (spouse, partner) = (family.name(@spouse), family.name(@partner))
-  if family.is_only_spouse(@spouse) {
+pub fn because(family: Family, doubt: PossibleChildren) -> Text {
+  (spouse, partner) = (family.name(doubt.spouse), family.name(doubt.partner))
+  if doubt.obstacle == :dates {
     "A child of {partner}’s isn’t counted as {spouse}’s here if they were born on or before "
       + "{spouse}’s date of birth, or more than {longest_pregnancy_days} days after {spouse}’s death."
   } else {
@@ -28,7 +26,7 @@ pub fn WhoseChildren.because(self, family: Family) -> Text {
 }
 
 // There's one for each such spouse whose descendants are to take something in any of these steps.
-pub fn doubts(family: Family, steps: [Step]) -> List<WhoseChildren> {
+pub fn doubts(family: Family, steps: [Step]) -> List<PossibleChildren> {
   claim every spouse in 0..family.size() {
     every child in 0..family.size() {
       (any doubt in result { doubt.spouse == spouse and doubt.children.has(child) })
@@ -36,7 +34,7 @@ pub fn doubts(family: Family, steps: [Step]) -> List<WhoseChildren> {
     }
   }
 
-  var found = List<WhoseChildren>()
+  var found = List<PossibleChildren>()
   for spouse, person in family.people {
     invariant every doubt in found {
       doubt.spouse < spouse and every child in 0..family.size() {
@@ -52,24 +50,26 @@ pub fn doubts(family: Family, steps: [Step]) -> List<WhoseChildren> {
       }
     }
 
-    :spouse_of(partner) = person.tie else continue
-    if not steps.any(step => goes_to_descendants(family, step, spouse)) { continue }
-
-    children = family.listed_children(partner)
-      .filter(child => not family.counts_as_child(child, parent: spouse))
-    if not children.is_empty() { found.push(WhoseChildren { spouse, partner, children }) }
+    if person.tie is :spouse_of(_)
+        and steps.any(step => goes_to_descendants(family, step, spouse))
+        and family.possible_children(spouse) is some(doubt) {
+      found.push(doubt)
+    }
   }
 
   found
+}
+
+// The dates settle it for an only spouse, so just the notes ask about that.
+pub fn doubts_for_form(family: Family, step: Step) -> List<PossibleChildren> {
+  doubts(family, [step]).filter(doubt => doubt.obstacle == :several_spouses)
 }
 
 // Something is to go to the spouse's descendants, and their partner's child isn't counted as one.
 pub spec fn is_passed_over(family: Family, steps: [Step], spouse: Id, child: Id) -> Bool {
   require spouse < family.size() and child < family.size()
 
-  family.people[spouse].tie is :spouse_of(partner)
-    and family.people[child].tie == :child_of(partner)
-    and not family.is_counted_child(child, spouse)
+  family.is_possible_child(child, spouse)
     and any step in steps { goes_to_descendants(family, step, spouse) }
 }
 

@@ -135,11 +135,27 @@ pub fn Family.counts_as_child(self, child: Id, parent: Id) -> Bool {
       and @people[parent].could_be_parent_of(@people[child]))
 }
 
-// If they're one of several spouses, any of their partner's children may be theirs. None is
-// counted.
-pub fn Family.possible_children(self, spouse: Id) -> List<Id> {
-  :spouse_of(partner) = @people[spouse].tie else return []
-  if @is_only_spouse(spouse) { [] } else { @listed_children(partner) }
+// The children who are listed under a spouse's partner, but aren't counted as the spouse's. With
+// several spouses that's all of them, since the page can't tell. An only spouse just loses those
+// whom the dates rule out.
+pub data PossibleChildren { spouse: Id, partner: Id, children: List<Id>, obstacle: Obstacle }
+
+pub type Obstacle = several_spouses | dates
+
+// Returns none if they have no such children, or aren't a spouse.
+pub fn Family.possible_children(self, spouse: Id) -> PossibleChildren? {
+  require spouse < @people.size
+  claim if result is some(found) { found.spouse == spouse }
+  claim every child in 0..@people.size {
+    (result is some(found) and found.children.has(child)) == @is_possible_child(child, spouse)
+  }
+
+  :spouse_of(partner) = @people[spouse].tie else return none
+  children = @listed_children(partner).filter(child => not @counts_as_child(child, parent: spouse))
+  if children.is_empty() { return none }
+
+  obstacle: Obstacle = if @is_only_spouse(spouse) { :dates } else { :several_spouses }
+  PossibleChildren { spouse, partner, children, obstacle }
 }
 
 pub fn Family.estate_reaches(self, person: Id, head: Id, day: Date) -> Bool {
@@ -254,6 +270,14 @@ spec fn Family.is_other_parent(self, spouse: Int, child: Int, listed: Id) -> Boo
           born.day_number() <= death.date.day_number() + 300
         }
     }
+}
+
+pub spec fn Family.is_possible_child(self, child: Id, spouse: Id) -> Bool {
+  require child < @people.size and spouse < @people.size
+
+  @people[spouse].tie is :spouse_of(partner)
+    and @people[child].tie == :child_of(partner)
+    and not @is_counted_child(child, spouse)
 }
 
 // Every parent ranks before their children. A spouse may come after them in the list, but is

@@ -138,7 +138,7 @@ fn about_age(owner: Person, day: Date) -> Question? {
 
 fn about_couples(family: Family, steps: [Step]) -> List<Question> {
   couples.doubts(family, steps)
-    .map(it => Question { ask: it.ask(family), because: it.because(family) })
+    .map(it => Question { ask: couples.ask(family, it), because: couples.because(family, it) })
 }
 
 fn about_step(ranch: Ranch, step: Step) -> List<Question> {

@@ -75,11 +75,13 @@ pub fn no_heir(family: Family, deceased: Id, death: Death) -> Text {
 
 // This takes the place of saying that someone left no descendants, if the page can't tell.
 pub fn uncertain_line(family: Family, head: Id, day: Date) -> Text? {
-  children = family.possible_children(head)
-  if children.is_empty() or not family.people[head].has_died_by(day) { return none }
+  if not family.people[head].has_died_by(day) { return none }
 
-  name = family.name(head)
-  "No descendant who’s listed under {name} was living, but {names(family, children)} may be {name}’s too."
+  possible = try family.possible_children(head)
+  if possible.obstacle != :several_spouses { return none }
+
+  (name, children) = (family.name(head), names(family, possible.children))
+  "No descendant who’s listed under {name} was living, but {children} may be {name}’s too."
 }
 
 pub fn overdraft(name: Str, will: [Bequest], held: Fraction) -> Text {

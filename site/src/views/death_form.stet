@@ -96,12 +96,9 @@ pub view DeathForm(id: Id, person: Person) {
 view Preview(next: Ranch, deceased: Id) {
   step = chronicle.step_of(next, :death(deceased))
 
-  for doubt in couples.doubts(next.family, [step]) key doubt.spouse {
-    // The dates settle it for an only spouse, so just the notes ask about that.
-    if next.family.is_only_spouse(doubt.spouse) { continue }
-
+  for doubt in couples.doubts_for_form(next.family, step) key doubt.spouse {
     <p class="alert warning whose-children" role="status">
-      "{doubt.ask(next.family)} {doubt.because(next.family)}"
+      "{couples.ask(next.family, doubt)} {couples.because(next.family, doubt)}"
     </p>
   }
   <div class="preview" role="status"><EventReport report={chronicle.report(next, step)}/></div>
