@@ -1,11 +1,11 @@
 // One person's account: every event that touched their share, and what they held after it.
 import time { Date }
 import ./chronicle
-import ./estates { Settlement }
+import ./estates { Estate, Settlement }
 import ./family { Bequest, Death, Family, Id }
 import ./fraction { Fraction }
 import ./history { Step }
-import ./ranch { Ranch, Transfer }
+import ./ranch { Transfer }
 import ./routes { Factor }
 import ./shares { Lot, Shares }
 import ./wording
@@ -23,11 +23,12 @@ pub data Entry {
 pub fn Entry.change(self) -> Fraction { @after.distance(@before) }
 pub fn Entry.is_gain(self) -> Bool { @after.compare(@before) > 0 }
 
-pub fn entries(ranch: Ranch, steps: [Step], person: Id) -> List<Entry> {
-  steps.flat_map(step => match step.event {
-    :transfer(index) =>
-      [transfer_entry(ranch.family, step, ranch.transfers[index], person)].filter_map(it => it)
-    :death(deceased) => estate_entries(ranch.family, step, deceased, person)
+pub fn entries(family: Family, steps: [Step], person: Id) -> List<Entry> {
+  steps.flat_map(step => match step.outcome {
+    :carried_out(transfer) | :refused(transfer, _) =>
+      [transfer_entry(family, step, transfer, person)].filter_map(it => it)
+    :divided(settled) => estate_entries(family, step, settled, person)
+    :nothing_held(_) => []
   })
 }
 
@@ -53,7 +54,7 @@ fn transfer_entry(family: Family, step: Step, transfer: Transfer, person: Id) ->
     (:sale, false) => "Purchase from {giver}"
   }
 
-  if step.outcome is :refused(why) {
+  if step.outcome is :refused(_, why) {
     return entry(
       step,
       person,
@@ -65,62 +66,53 @@ fn transfer_entry(family: Family, step: Step, transfer: Transfer, person: Id) ->
   if transfer.basis == :ranch { return entry(step, person, title, detail: transfer.note) }
 
   entry(step, person, title, detail: transfer.note, factors: [
-    holding(family, step, transfer.from),
+    holding(family, transfer.from, step.before.of(transfer.from)),
     Factor { fraction: transfer.portion, reason: "{giver} {transfer.kind.verb} this much of it." },
   ])
 }
 
-fn holding(family: Family, step: Step, holder: Id) -> Factor {
-  Factor { fraction: step.before.of(holder), reason: "{family.name(holder)} held this much." }
+fn holding(family: Family, holder: Id, held: Fraction) -> Factor {
+  Factor { fraction: held, reason: "{family.name(holder)} held this much." }
 }
 
+// What one lot of an estate did for a person. `gain` is a share of the ranch.
+data Receipt { title: Text, detail: Text, factors: List<Factor> = [], gain: Fraction }
+
 // There's one for each bequest that reached them, and one for the rest.
-fn estate_entries(family: Family, step: Step, deceased: Id, person: Id) -> List<Entry> {
-  :divided(settled) = step.outcome else return []
-  death = family.people[deceased].death else panic("only a death has a step")
-  if person == deceased {
-    return [own_death_entry(family, step, death, settled, person)]
-  }
+fn estate_entries(family: Family, step: Step, settled: Settlement, person: Id) -> List<Entry> {
+  if person == settled.estate.deceased { return [own_death_entry(family, step, settled)] }
 
-  var found = List<Entry>()
+  var receipts = List<Receipt?>()
   for i, lot in settled.bequeathed {
-    if bequest_entry(family, step, deceased, death, settled.taken[i], lot, person) is some(it) {
-      found.push(it)
-    }
+    receipts.push(from_bequest(family, settled.estate, settled.taken[i], lot, person))
   }
 
-  if rest_entry(family, step, deceased, death, settled.rest, person) is some(rest) {
-    found.push(rest)
-  }
-
-  // Each was worked out by itself, so it has to carry on from the one above.
-  for i in 1..found.size {
-    before = copy found[i - 1].after
-    found[i].after = before.plus(found[i].change())
-    found[i].before = before
+  receipts.push(from_rest(family, settled, person))
+  var found = List<Entry>()
+  for receipt in receipts.filter_map(it => it) {
+    Receipt { title, detail, factors, gain } = receipt
+    before = copy (found.last()?.after else step.before.of(person))
+    found.push(Entry { date: step.date, title, detail, factors, before, after: before.plus(gain) })
   }
 
   found
 }
 
-fn bequest_entry(
+fn from_bequest(
   family: Family,
-  step: Step,
-  deceased: Id,
-  death: Death,
+  estate: Estate,
   bequest: Bequest,
   lot: Lot,
   person: Id,
-) -> Entry? {
-  (giver, named) = (family.name(deceased), family.name(lot.head))
+) -> Receipt? {
+  (giver, named) = (family.name(estate.deceased), family.name(lot.head))
   if not lot.takers.has_any(person) {
-    title = "Bequest passed through, from {giver}"
-    return passed_through_entry(family, step, deceased, lot, person, title)
+    return passed_through(family, estate, lot, person, "Bequest passed through, from {giver}")
   }
 
   var factors: List<Factor> = match bequest.basis {
     :estate => [
-      holding(family, step, deceased),
+      holding(family, estate.deceased, estate.held),
       Factor { fraction: bequest.portion, reason: "{giver} left this much of it to {named}." },
     ]
     :ranch => [
@@ -134,30 +126,25 @@ fn bequest_entry(
   var title = "Bequest from {giver}"
   if person != lot.head {
     title += ", through {named}"
-    factors += routes.factors(family, deceased, death, lot.head, person)
+    factors += routes.factors(family, estate, person, head: lot.head)
   }
 
-  gain_entry(step, deceased, death, lot, person, title, factors)
+  gain = share_of(estate, lot, [person])
+  Receipt { title, detail: how(estate.death, lot.takers), factors, gain }
 }
 
-fn rest_entry(
-  family: Family,
-  step: Step,
-  deceased: Id,
-  death: Death,
-  rest: Lot,
-  person: Id,
-) -> Entry? {
-  if rest.portion.is_zero() or step.leaves_unresolved() { return none }
+fn from_rest(family: Family, settled: Settlement, person: Id) -> Receipt? {
+  Settlement { estate, rest, .. } = settled
+  if rest.portion.is_zero() or settled.leaves_unresolved() { return none }
 
-  giver = family.name(deceased)
+  giver = family.name(estate.deceased)
   if not rest.takers.has_any(person) {
-    title = "Passed through, from {giver}"
-    return passed_through_entry(family, step, deceased, rest, person, title)
+    return passed_through(family, estate, rest, person, "Passed through, from {giver}")
   }
 
-  var title = "Inheritance from {giver}", factors: List<Factor> = [holding(family, step, deceased)]
-  if not death.bequests.is_empty() {
+  var title = "Inheritance from {giver}"
+  var factors: List<Factor> = [holding(family, estate.deceased, estate.held)]
+  if not estate.death.bequests.is_empty() {
     title = "From the rest of {giver}’s estate"
     factors.push(Factor {
       fraction: rest.portion,
@@ -165,44 +152,37 @@ fn rest_entry(
     })
   }
 
-  factors += routes.factors(family, deceased, death, rest.head, person)
-  gain_entry(step, deceased, death, rest, person, title, factors)
+  factors += routes.factors(family, estate, person, head: rest.head)
+  gain = share_of(estate, rest, [person])
+  Receipt { title, detail: how(estate.death, rest.takers), factors, gain }
 }
 
-// This counts just what they took of that lot.
-fn gain_entry(
-  step: Step,
-  deceased: Id,
-  death: Death,
-  lot: Lot,
-  person: Id,
-  title: Str,
-  factors: [Factor],
-) -> Entry {
-  before = step.before.of(person)
-  gain = step.before.of(deceased).times(lot.portion).times(lot.takers.of(person))
-  Entry {
-    date: step.date,
-    title,
-    detail: how(death, lot.takers),
-    factors,
-    before,
-    after: before.plus(gain),
-  }
+// Someone who died earlier inherits nothing, but their descendants may take through them.
+fn passed_through(family: Family, estate: Estate, lot: Lot, person: Id, title: Str) -> Receipt? {
+  if routes.descent(family, person, ancestor: lot.head) is none { return none }
+
+  heirs =
+    lot.takers.holders().filter(heir => routes.descent(family, heir, ancestor: person) is not none)
+  if heirs.is_empty() { return none }
+
+  amount = wording.part_of_ranch(share_of(estate, lot, heirs))
+  detail = "{family.name(person)} had already died, so {amount} went straight to "
+    + "{wording.names(family, heirs)}."
+  Receipt { title, detail, gain: Fraction(0, 1) }
 }
 
-fn own_death_entry(
-  family: Family,
-  step: Step,
-  death: Death,
-  settled: Settlement,
-  person: Id,
-) -> Entry {
-  heirs = settled.total.holders().filter(id => id != person)
+// Returns how much of the ranch these people took from that lot.
+fn share_of(estate: Estate, lot: Lot, people: [Id]) -> Fraction {
+  estate.held.times(lot.portion).times(lot.takers.together(people))
+}
+
+fn own_death_entry(family: Family, step: Step, settled: Settlement) -> Entry {
+  Estate { deceased, death, .. } = settled.estate
+  heirs = settled.total.holders().filter(id => id != deceased)
   detail = if not death.bequests.is_empty() {
-    chronicle.will(family, step).join(" ")
+    chronicle.will_lines(family, settled).join(" ")
   } else if heirs.is_empty() {
-    wording.no_heir(family, person, death)
+    wording.no_heir(family, settled.estate)
   } else {
     how(death, settled.total)
   }
@@ -210,33 +190,11 @@ fn own_death_entry(
   if heirs.is_empty() {
     is_certain = wording.uncertain_line(family, settled.rest.head, death.date) is none
     title = if is_certain { "Died with no heir" } else { "Died with no known heir" }
-    return entry(step, person, title, detail: detail)
+    return entry(step, deceased, title, detail: detail)
   }
 
-  what = if step.leaves_unresolved() { "Part of the estate" } else { "Estate" }
-  entry(step, person, "{what} passed to {wording.names(family, heirs)}", detail: detail)
-}
-
-// Someone who died earlier inherits nothing, but their descendants may take through them.
-fn passed_through_entry(
-  family: Family,
-  step: Step,
-  deceased: Id,
-  lot: Lot,
-  person: Id,
-  title: Str,
-) -> Entry? {
-  if routes.descent(family, person, ancestor: lot.head) is none { return none }
-
-  heirs =
-    lot.takers.holders().filter(heir => routes.descent(family, heir, ancestor: person) is not none)
-  if heirs.is_empty() { return none }
-
-  amount = step.before.of(deceased).times(lot.portion).times(lot.takers.together(heirs))
-  detail =
-    "{family.name(person)} had already died, so {wording.part_of_ranch(amount)} went straight to "
-      + "{wording.names(family, heirs)}."
-  entry(step, person, title, detail: detail)
+  what = if settled.leaves_unresolved() { "Part of the estate" } else { "Estate" }
+  entry(step, deceased, "{what} passed to {wording.names(family, heirs)}", detail: detail)
 }
 
 // The method isn't worth a mention if there's only one heir.

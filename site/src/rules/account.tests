@@ -5,7 +5,8 @@ import ./random_ranch { random_ranch }
 
 fn account_of(name: Str) -> List<Entry> {
   silveira = example.silveira_ranch()
-  entries(silveira, history.replay(silveira), silveira.family.find(name) else panic("no such name"))
+  id = silveira.family.find(name) else panic("no such name")
+  entries(silveira.family, history.replay(silveira), id)
 }
 
 fn working(of: Entry) -> List<Text> {
@@ -41,7 +42,7 @@ test "a sale is a loss to the seller, and a gain to the buyer" {
 
 fn account_in(people: List<Person>, id: Id, transfers: List<Transfer> = []) -> List<Entry> {
   entered = ranch_of(people, transfers)
-  entries(entered, history.replay(entered), id)
+  entries(entered.family, history.replay(entered), id)
 }
 
 test "each bequest that reaches someone has its own line, apart from the rest" {
@@ -113,7 +114,7 @@ test "every account adds up to the holding, and each working multiplies to its c
   steps = history.replay(entered)
   for id in entered.family.everyone() {
     var balance = Fraction(if id == 0 { 1 } else { 0 }, 1)
-    for it in entries(entered, steps, id) {
+    for it in entries(entered.family, steps, id) {
       expect it.before == balance
       balance = copy it.after
 

@@ -4,6 +4,7 @@ import unicode
 import ./bequests
 import ./chronicle
 import ./edits
+import ./estates { Estate }
 import ./family { Bequest, Family, Id, Person, Tie }
 import ./fraction { Fraction }
 import ./history
@@ -208,7 +209,7 @@ fn order_problem(elder: Person, person: Person, is_parent: Bool) -> Text? {
 pub fn transfer_problem(ranch: Ranch, position: Size?, transfer: Transfer) -> Text? {
   event = history.Event.transfer(position else ranch.transfers.size)
   step = chronicle.step_of(edits.put_transfer(ranch, position, transfer), event)
-  :refused(why) = step.outcome else return none
+  :refused(_, why) = step.outcome else return none
   wording.refusal(ranch.family, step.before, transfer, why)
 }
 
@@ -221,5 +222,5 @@ pub fn death_problem(ranch: Ranch, id: Id, person: Person) -> Text? {
 
   held = chronicle.step_of(edits.set_death(ranch, id, person.death), :death(id)).before.of(id)
   if not bequests.are_too_much(death.bequests, held) { return none }
-  wording.overdraft(person.name, death.bequests, held)
+  wording.overdraft(ranch.family, Estate { deceased: id, death, held })
 }

@@ -1,7 +1,7 @@
 // Tells what each event did, for the history and for a form's preview.
 import time { Date }
-import ./estates { Settlement }
-import ./family { Bequest, Death, Family, Id }
+import ./estates { Estate, Settlement }
+import ./family { Bequest, Family, Id }
 import ./fraction { Fraction }
 import ./history { Event, Step }
 import ./outline
@@ -25,15 +25,29 @@ pub data Report {
   gains: List<Gain>,
 }
 
-pub fn report(ranch: Ranch, step: Step) -> Report {
-  (headline, detail) = match step.event {
-    :transfer(index) => describe_transfer(ranch.family, step, ranch.transfers[index])
-    :death(deceased) => describe_death(ranch.family, step, deceased)
+pub fn report(family: Family, step: Step) -> Report {
+  headline = match step.outcome {
+    :carried_out(transfer) | :refused(transfer, _) => transfer_headline(family, transfer)
+    :divided(Settlement { estate, .. }) | :nothing_held(estate) => death_headline(family, estate)
+  }
+
+  detail: Text = match step.outcome {
+    :carried_out(transfer) => transfer.note
+    :refused(transfer, why) => wording.refusal(family, step.before, transfer, why)
+    :divided(settled) if settled.estate.death.bequests.is_empty() => fate_of_rest(family, settled)
+    :divided(_) | :nothing_held(_) => ""
+  }
+
+  will: List<Text> = match step.outcome {
+    :divided(settled) => will_lines(family, settled)
+    :nothing_held(estate) =>
+      estate.death.bequests.map(it => "{terms(family, it)}. There was nothing to take.")
+    :carried_out(_) | :refused(_, _) => []
   }
 
   status: Status = match step.outcome {
-    :refused(_) => :not_counted
-    :divided(settled) if step.leaves_unresolved() => if settled.bequeathed.is_empty() {
+    :refused(_, _) => :not_counted
+    :divided(settled) if settled.leaves_unresolved() => if settled.bequeathed.is_empty() {
       :unresolved
     } else {
       :partly_unresolved
@@ -46,52 +60,41 @@ pub fn report(ranch: Ranch, step: Step) -> Report {
     event: step.event,
     headline,
     detail,
-    will: will(ranch.family, step),
+    will,
     status,
-    is_overdrawn: step.is_overdrawn(ranch.family),
-    gains: gains(ranch.family, step),
+    is_overdrawn: step.is_overdrawn(),
+    gains: gains(family, step),
   }
 }
 
 // Says what isn't counted of a refused gift or sale, or of an overdrawn will, and why.
-pub fn omission(ranch: Ranch, step: Step) -> Text {
-  match step.event {
-    :transfer(index) => {
-      (headline, why) = describe_transfer(ranch.family, step, ranch.transfers[index])
-      "{headline}. {why}"
-    }
-    :death(deceased) => {
-      death = ranch.family.people[deceased].death else panic("only a death has a step")
-      wording.overdraft(ranch.family.name(deceased), death.bequests, step.before.of(deceased))
-    }
+pub fn omission(family: Family, step: Step) -> Text {
+  match step.outcome {
+    :refused(transfer, why) =>
+      "{transfer_headline(family, transfer)}. {wording.refusal(family, step.before, transfer, why)}"
+    :divided(Settlement { estate, .. }) | :nothing_held(estate) => wording.overdraft(family, estate)
+    :carried_out(_) => panic("it's counted")
   }
 }
 
-fn describe_transfer(family: Family, step: Step, transfer: Transfer) -> (Text, Text) {
+fn transfer_headline(family: Family, transfer: Transfer) -> Text {
   (giver, receiver) = (family.name(transfer.from), family.name(transfer.to))
   portion = if transfer.portion.is_one() { "all" } else { transfer.portion.text() }
   of = if transfer.basis == :ranch { "the ranch" } else { "their share" }
-  headline = "{giver} {transfer.kind.verb} {portion} of {of} to {receiver}"
-  :refused(why) = step.outcome else return (headline, transfer.note)
-  (headline, wording.refusal(family, step.before, transfer, why))
+  "{giver} {transfer.kind.verb} {portion} of {of} to {receiver}"
 }
 
-fn describe_death(family: Family, step: Step, deceased: Id) -> (Text, Text) {
-  name = family.name(deceased)
-  death = family.people[deceased].death else panic("only a death has a step")
-  if step.outcome is :nothing_held { return ("{name} died, holding no share", "") }
+fn death_headline(family: Family, estate: Estate) -> Text {
+  (name, held) = (family.name(estate.deceased), estate.held)
+  if held.is_zero() { return "{name} died, holding no share" }
 
-  held = step.before.of(deceased)
-  headline = "{name} died, holding {if held.is_one() { "the whole ranch" } else { held.text() }}"
-  (
-    headline,
-    if death.bequests.is_empty() { fate_of_rest(family, step, deceased, death) } else { "" },
-  )
+  "{name} died, holding {if held.is_one() { "the whole ranch" } else { held.text() }}"
 }
 
-fn fate_of_rest(family: Family, step: Step, deceased: Id, death: Death) -> Text {
-  if step.leaves_unresolved() { return wording.no_heir(family, deceased, death) }
+fn fate_of_rest(family: Family, settled: Settlement) -> Text {
+  if settled.leaves_unresolved() { return wording.no_heir(family, settled.estate) }
 
+  Estate { deceased, death, .. } = settled.estate
   method = death.method.label.lower_ascii()
   heir = death.left_to else return "To {family.name(deceased)}’s descendants, {method}."
   if family.is_living(heir, death.date) { return "Left to {family.name(heir)}." }
@@ -99,21 +102,18 @@ fn fate_of_rest(family: Family, step: Step, deceased: Id, death: Death) -> Text 
   "To the descendants of {family.name(heir)}, who had already died, {method}."
 }
 
-pub fn will(family: Family, step: Step) -> List<Text> {
-  :death(deceased) = step.event else return []
-  death = family.people[deceased].death else panic("only a death has a step")
-  if death.bequests.is_empty() { return [] }
+// Returns a line for each bequest and one for the rest, or nothing if there are no bequests.
+pub fn will_lines(family: Family, settled: Settlement) -> List<Text> {
+  if settled.estate.death.bequests.is_empty() { return [] }
 
-  :divided(settled) = step.outcome
-    else return death.bequests.map(it => "{terms(family, it)}. There was nothing to take.")
-  lines = death.bequests.map(
-    it => "{terms(family, it)}{came_to(settled, it)}. {fate_of_bequest(family, deceased, death, settled, it)}"
+  lines = settled.estate.death.bequests.map(
+    it => "{terms(family, it)}{came_to(settled, it)}. {fate_of_bequest(family, settled, it)}"
   )
   if settled.rest.portion.is_zero() { return lines + ["The rest: nothing."] }
 
-  unresolved = if step.leaves_unresolved() { ", unresolved" } else { "" }
+  unresolved = if settled.leaves_unresolved() { ", unresolved" } else { "" }
   size = "{wording.part_of_estate(settled.rest.portion)}{unresolved}"
-  lines + ["The rest: {size}. {fate_of_rest(family, step, deceased, death)}"]
+  lines + ["The rest: {size}. {fate_of_rest(family, settled)}"]
 }
 
 fn terms(family: Family, bequest: Bequest) -> Text {
@@ -123,22 +123,19 @@ fn terms(family: Family, bequest: Bequest) -> Text {
 
 // The gains below these lines are fractions of the ranch, so this ties the two together.
 fn came_to(settled: Settlement, bequest: Bequest) -> Text {
-  if bequest.basis == :ranch or settled.held.is_one() or settled.lapsed.has(bequest) { return "" }
-  ", which came to {wording.part_of_ranch(bequest.portion.times(settled.held))}"
-}
-
-fn fate_of_bequest(
-  family: Family,
-  deceased: Id,
-  death: Death,
-  settled: Settlement,
-  bequest: Bequest,
-) -> Text {
-  if settled.lapsed.has(bequest) {
-    return "It lapsed. {wording.lapse(family, deceased, death, settled.held, bequest)}"
+  if bequest.basis == :ranch or settled.estate.held.is_one() or settled.lapsed.has(bequest) {
+    return ""
   }
 
-  name = family.name(bequest.to)
+  ", which came to {wording.part_of_ranch(bequest.portion.times(settled.estate.held))}"
+}
+
+fn fate_of_bequest(family: Family, settled: Settlement, bequest: Bequest) -> Text {
+  if settled.lapsed.has(bequest) {
+    return "It lapsed. {wording.lapse(family, settled.estate, bequest)}"
+  }
+
+  (name, death) = (family.name(bequest.to), settled.estate.death)
   if family.is_living(bequest.to, death.date) { return "{name} took it." }
 
   lot = settled.bequeathed.first_where(it => it.head == bequest.to) else panic("it didn't lapse")

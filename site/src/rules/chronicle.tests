@@ -3,7 +3,7 @@ import ./helpers { bequest, bequest_of_ranch, gift, person, ranch_of }
 
 fn report_on(people: List<Person>, deceased: Id = 0, transfers: List<Transfer> = []) -> Report {
   entered = ranch_of(people, transfers)
-  report(entered, step_of(entered, :death(deceased)))
+  report(entered.family, step_of(entered, :death(deceased)))
 }
 
 test "a will's report says who took each bequest or why it lapsed, and then gives the rest" {

@@ -1,6 +1,6 @@
 // What the shares would be if the estates divided another way.
 import time { Date }
-import ./estates
+import ./estates { Estate, Settlement }
 import ./family { Death, Family, Id, Method, Person }
 import ./fraction { Fraction }
 import ./history { Step }
@@ -25,7 +25,7 @@ pub fn scenario(ranch: Ranch, reading: Reading, day: Date) -> Scenario {
   claim result.reading == reading
   claim result.shares == history.shares_on(read_as(ranch, reading), all, day)
   claim result.uncounted == all.filter(
-    step => step.date <= day and (step.outcome is :refused(_) or step.is_overdrawn(ranch.family))
+    step => step.date <= day and (step.outcome is :refused(_, _) or step.is_overdrawn())
   )
 
   reread = read_as(ranch, reading)
@@ -34,7 +34,7 @@ pub fn scenario(ranch: Ranch, reading: Reading, day: Date) -> Scenario {
     reading,
     shares: history.shares_on(reread, steps, day),
     uncounted: steps.filter(
-      step => step.date <= day and (step.outcome is :refused(_) or step.is_overdrawn(ranch.family))
+      step => step.date <= day and (step.outcome is :refused(_, _) or step.is_overdrawn())
     ),
   }
 }
@@ -84,23 +84,18 @@ pub fn Stake.under(self, method: Method) -> Fraction {
 }
 
 // An estate that the two methods divide differently. `stakes` has the heirs that it matters to.
-pub data Fork { deceased: Id, death: Death, held: Fraction, stakes: List<Stake> }
+pub data Fork { estate: Estate, stakes: List<Stake> }
 
 pub fn forks(family: Family, steps: [Step], day: Date) -> List<Fork> {
   steps.filter_map(step => if step.date <= day { fork_at(family, step) } else { none })
 }
 
 fn fork_at(family: Family, step: Step) -> Fork? {
-  :death(deceased) = step.event else return none
-  if step.outcome is not :divided(_) { return none }
-
-  death = family.people[deceased].death else panic("only a death has a step")
-  held = step.before.of(deceased)
-  branches = estates.settle(family, deceased, Death { ..death, method: :by_branch }, held).total
-  generations =
-    estates.settle(family, deceased, Death { ..death, method: :by_generation }, held).total
-  stakes = stakes_in(family, held, branches, generations)
-  if stakes.is_empty() { none } else { Fork { deceased, death, held, stakes } }
+  :divided(Settlement { estate, .. }) = step.outcome else return none
+  branches = estates.settle(family, estate.with_method(:by_branch)).total
+  generations = estates.settle(family, estate.with_method(:by_generation)).total
+  stakes = stakes_in(family, estate.held, branches, generations)
+  if stakes.is_empty() { none } else { Fork { estate, stakes } }
 }
 
 fn stakes_in(family: Family, held: Fraction, branches: Shares, generations: Shares) -> List<Stake> {
@@ -131,16 +126,17 @@ pub data Variation { deceased: Id, shares: Shares }
 // Only a fork's method can change a share. It may change more than its own stakes, since they're
 // handed on, and a later gift or will can depend on them. So the later events are worked out again.
 pub fn variation(ranch: Ranch, steps: [Step], fork: Fork, day: Date) -> Variation {
-  at = steps.find_where(step => step.event == :death(fork.deceased)) else panic("a fork has a step")
-  method: Method = if fork.death.method == :by_branch { :by_generation } else { :by_branch }
-  settled = estates.settle(ranch.family, fork.deceased, Death { ..fork.death, method }, fork.held)
+  Estate { deceased, death, .. } = fork.estate
+  at = steps.find_where(step => step.event == :death(deceased)) else panic("a fork has a step")
+  method: Method = if death.method == :by_branch { :by_generation } else { :by_branch }
+  settled = estates.settle(ranch.family, fork.estate.with_method(method))
 
-  var shares = estates.distribute(steps[at].before, fork.deceased, settled.total)
+  var shares = estates.distribute(steps[at].before, deceased, settled.total)
   for step in steps[at + 1..] {
     if step.date <= day { shares = history.retake(ranch, step, shares).1 }
   }
 
-  Variation { deceased: fork.deceased, shares }
+  Variation { deceased, shares }
 }
 
 // Returns whose estates would each leave these people without a majority.

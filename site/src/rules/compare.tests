@@ -11,7 +11,7 @@ const elena = 9
 test "the example's forks are Amélia's estate and Joe's, once they've happened" {
   steps = history.replay(silveira)
   found = forks(silveira.family, steps, day(2030))
-  expect found.map(fork => silveira.family.name(fork.deceased)) == ["Amélia", "Joe"]
+  expect found.map(fork => silveira.family.name(fork.estate.deceased)) == ["Amélia", "Joe"]
   expect found[0].stakes.map(it => "{it.by_branch.text()} {it.by_generation.text()}")
     == ["1/5 1/10", "1/15 1/10", "1/15 1/10", "1/15 1/10"]
   expect forks(silveira.family, steps, day(2014)).size == 1
@@ -35,10 +35,11 @@ test "with no forks, every reading gives the same shares" (seed: u64) {
 test "a fork's stakes are what choosing each method would hand down" (seed: u64) {
   entered = random_ranch(seed, has_wills: each(false, true))
   for fork in forks(entered.family, history.replay(entered), day(99)) {
+    Estate { deceased, death, held } = fork.estate
     for method in Method.all {
-      chosen = edits.set_death(entered, fork.deceased, Death { ..fork.death, method })
-      step = chronicle.step_of(chosen, :death(fork.deceased))
-      expect step.before.of(fork.deceased) == fork.held
+      chosen = edits.set_death(entered, deceased, Death { ..death, method })
+      step = chronicle.step_of(chosen, :death(deceased))
+      expect step.before.of(deceased) == held
       for stake in fork.stakes {
         expect step.after.of(stake.heir).distance(step.before.of(stake.heir)) == stake.under(method)
       }

@@ -76,10 +76,10 @@ pub spec fn is_passed_over(family: Family, steps: [Step], spouse: Id, child: Id)
 // They had died, and the rest or a bequest is for their line, whether or not anyone is there to
 // take it.
 fn goes_to_descendants(family: Family, step: Step, head: Id) -> Bool {
-  (:death(deceased), :divided(settled)) = (step.event, step.outcome) else return false
-  death = family.people[deceased].death else panic("only a death has a step")
+  :divided(settled) = step.outcome else return false
+  death = settled.estate.death
   family.people[head].has_died_by(step.date)
     and ((settled.rest.head == head and not settled.rest.portion.is_zero())
       or (death.bequests.any(it => it.to == head and not it.only_if_survives)
-        and not bequests.are_too_much(death.bequests, settled.held)))
+        and not bequests.are_too_much(death.bequests, settled.estate.held)))
 }

@@ -9,8 +9,7 @@ test "an estate raises a doubt about a spouse just if a child of theirs would ta
   entered = random_ranch(seed, has_wills: each(false, true))
   people = entered.family
   for step in history.replay(entered) {
-    (:death(deceased), :divided(settled)) = (step.event, step.outcome) else continue
-    death = people.people[deceased].death else continue
+    :divided(settled) = step.outcome else continue
     for spouse, person in people.people {
       :spouse_of(partner) = person.tie else continue
       if people.listed_children(partner)
@@ -21,10 +20,10 @@ test "an estate raises a doubt about a spouse just if a child of theirs would ta
       // A new child could take through the spouse's own spouse instead, which would show nothing.
       if outline.spouses(people, spouse).size == 1 { continue }
 
-      newborn = Person { name: "Newborn", tie: :child_of(spouse), born: death.date }
+      newborn = Person { name: "Newborn", tie: :child_of(spouse), born: step.date }
       larger = Family { people: people.people + [newborn] }
       expect doubts(people, [step]).any(doubt => doubt.spouse == spouse)
-        == estates.settle(larger, deceased, death, settled.held).total.has_any(people.size())
+        == estates.settle(larger, settled.estate).total.has_any(people.size())
     }
   }
 }

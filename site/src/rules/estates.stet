@@ -4,17 +4,24 @@ import ./bequests
 import ./by_branch
 import ./by_generation
 import ./counting
-import ./family { Bequest, Death, Family, Id }
+import ./family { Bequest, Death, Family, Id, Method }
 import ./fraction { Fraction }
 import ./shares { Lot, Shares, is_apportioned, is_handover }
 
 part estates_proofs
 
+// `held` is the share of the ranch that the deceased held when they died.
+pub data Estate { deceased: Id, death: Death, held: Fraction }
+
+pub fn Estate.with_method(self, method: Method) -> Estate {
+  Estate { ..self, death: Death { ..@death, method } }
+}
+
 // There's a lot for each bequest that's taken, and `total` is all that each person takes of the
 // estate. If the rest has no heir, its taker is the deceased, and the page shows it as unresolved.
-// `held` is the estate as a share of the ranch, and every other fraction here is of the estate.
+// The lots' portions are of the estate, and not of the ranch.
 pub data Settlement {
-  held: Fraction,
+  estate: Estate,
   taken: List<Bequest>,
   bequeathed: List<Lot>,
   lapsed: List<Bequest>,
@@ -22,14 +29,18 @@ pub data Settlement {
   total: Shares,
 }
 
-pub fn settle(family: Family, deceased: Id, death: Death, held: Fraction) -> Settlement {
-  require not held.is_zero()
-  require deceased < family.size() and family.people[deceased].has_died_by(death.date)
-  require line_head(deceased, death) < family.size()
-  require every bequest in death.bequests { bequest.to < family.size() }
-  claim result.held == held and is_settlement(family, deceased, death, result)
-  claim has_usual_takers(family, deceased, death, result)
+// A rest that has no heir stays under the dead person's name.
+pub fn Settlement.leaves_unresolved(self) -> Bool { @total.has_any(@estate.deceased) }
 
+pub fn settle(family: Family, estate: Estate) -> Settlement {
+  require not estate.held.is_zero() and estate.deceased < family.size()
+  require family.people[estate.deceased].has_died_by(estate.death.date)
+  require line_head(estate.deceased, estate.death) < family.size()
+  require every bequest in estate.death.bequests { bequest.to < family.size() }
+  claim result.estate == estate and is_settlement(family, result)
+  claim has_usual_takers(family, result)
+
+  Estate { deceased, death, held } = estate
   (taken, lapsed) = bequests.sort_out(family, death, held)
   bequeathed = taken.map(bequest => Lot {
     head: bequest.to,
@@ -51,7 +62,7 @@ pub fn settle(family: Family, deceased: Id, death: Death, held: Fraction) -> Set
     only_the_rest_reaches(total, bequeathed, portion, takers, id)
   }
 
-  Settlement { held, taken, bequeathed, lapsed, rest: Lot { head, portion, takers }, total }
+  Settlement { estate, taken, bequeathed, lapsed, rest: Lot { head, portion, takers }, total }
 }
 
 // Returns how a lot that's left to the head's line is divided, or none if there's nobody to take
@@ -84,17 +95,17 @@ pub fn line_head(deceased: Id, death: Death) -> Id {
   death.left_to else deceased
 }
 
-pub spec fn is_settlement(family: Family, deceased: Id, death: Death, settled: Settlement) -> Bool {
-  taken = death.bequests.filter(bequest => bequests.is_taken(family, death, settled.held, bequest))
+pub spec fn is_settlement(family: Family, settled: Settlement) -> Bool {
+  Estate { deceased, death, held } = settled.estate
+  taken = death.bequests.filter(bequest => bequests.is_taken(family, death, held, bequest))
   (rest, total) = (settled.rest, settled.total)
-  settled.lapsed == death.bequests.filter(
-    bequest => not bequests.is_taken(family, death, settled.held, bequest)
-  )
+  settled.lapsed
+      == death.bequests.filter(bequest => not bequests.is_taken(family, death, held, bequest))
     and settled.taken == taken
     and settled.bequeathed.size == taken.size
     and (every i, lot in settled.bequeathed {
       lot.head == taken[i].to
-        and bequests.is_portion_of_estate(lot.portion, taken[i], settled.held)
+        and bequests.is_portion_of_estate(lot.portion, taken[i], held)
         and is_division(family, lot.head, death, lot.takers)
     })
     and rest.head == line_head(deceased, death)
@@ -105,17 +116,13 @@ pub spec fn is_settlement(family: Family, deceased: Id, death: Death, settled: S
       rest.takers.part(deceased) == rest.takers.whole.value()
     })
     and is_apportioned(total, settled.bequeathed, rest.portion, rest.takers)
-    and leaves_only_an_heirless_rest(family, deceased, death, settled)
+    and leaves_only_an_heirless_rest(family, settled)
 }
 
 // Nobody but the living takes anything. The deceased keeps exactly the rest if that has no heir,
 // and otherwise nothing.
-spec fn leaves_only_an_heirless_rest(
-  family: Family,
-  deceased: Id,
-  death: Death,
-  settled: Settlement,
-) -> Bool {
+spec fn leaves_only_an_heirless_rest(family: Family, settled: Settlement) -> Bool {
+  Estate { deceased, death, .. } = settled.estate
   (rest, total) = (settled.rest, settled.total)
   rest.head < family.size()
     and total.parts.size == family.size()
@@ -234,29 +241,30 @@ pub proof fn all_that_was_held_is_accounted_for(
 // whatever the others are. So the line never ends up with less than that.
 pub proof fn a_bequest_gives_its_line_its_portion(
   family: Family,
-  deceased: Id,
-  death: Death,
   settled: Settlement,
   bequest: Bequest,
 ) {
-  require is_settlement(family, deceased, death, settled)
-  require death.bequests.has(bequest) and bequests.is_taken(family, death, settled.held, bequest)
+  spec death = settled.estate.death
+  spec held = settled.estate.held
+
+  require is_settlement(family, settled)
+  require death.bequests.has(bequest) and bequests.is_taken(family, death, held, bequest)
 
   spec whole = settled.total.whole.value()
-  spec due = bequests.numerator(bequest, settled.held) * whole
-  spec pieces = bequests.denominator(bequest, settled.held)
+  spec due = bequests.numerator(bequest, held) * whole
+  spec pieces = bequests.denominator(bequest, held)
   claim any lot in settled.bequeathed {
     lot.head == bequest.to and line_takes(family, lot, whole) * pieces == due
   }
 
   claim by_branch.line_total(family, settled.total, bequest.to) * pieces >= due
 
-  spec taken = death.bequests.filter(it => bequests.is_taken(family, death, settled.held, it))
+  spec taken = death.bequests.filter(it => bequests.is_taken(family, death, held, it))
   prove taken.has(bequest)
   if taken.find(bequest) is some(at) {
     spec lot = settled.bequeathed[at]
     lot_is_its_portion(family, lot, whole, death.date)
-    prove lot.portion.equals(bequests.numerator(bequest, settled.held), pieces)
+    prove lot.portion.equals(bequests.numerator(bequest, held), pieces)
     prove line_takes(family, lot, whole) * pieces == due
     prove every id in 0..family.size() { lot.part_in(whole, id) <= settled.total.part(id) } by {
       total_includes_lot(
@@ -274,18 +282,13 @@ pub proof fn a_bequest_gives_its_line_its_portion(
 }
 
 // Two wills that differ only in the order of their bequests give everyone the same share.
-pub proof fn order_changes_no_figure(
-  family: Family,
-  deceased: Id,
-  first: Death,
-  second: Death,
-  one: Settlement,
-  other: Settlement,
-) {
-  require are_rival_wills(family, deceased, first, second, one, other)
+pub proof fn order_changes_no_figure(family: Family, one: Settlement, other: Settlement) {
+  spec (first, second) = (one.estate.death, other.estate.death)
+
+  require are_rival_wills(family, one, other)
   require is_permutation(first.bequests, second.bequests)
 
-  spec held = one.held
+  spec held = one.estate.held
   spec whole = one.total.whole.value() * other.total.whole.value()
   claim every id in 0..family.size() {
     one.total.part(id) * other.total.whole.value() == other.total.part(id) * one.total.whole.value()
@@ -298,24 +301,21 @@ pub proof fn order_changes_no_figure(
       second.bequests,
       it => received(family, first, held, whole, id, it),
     )
-    totals_agree(family, deceased, first, second, one, other, id)
+    totals_agree(family, one, other, id)
   }
 }
 
 // So do two whose bequests come to the same shares, whichever are written as portions of the ranch.
-pub proof fn basis_changes_no_figure(
-  family: Family,
-  deceased: Id,
-  first: Death,
-  second: Death,
-  one: Settlement,
-  other: Settlement,
-) {
-  require are_rival_wills(family, deceased, first, second, one, other)
-  require first.bequests.size == second.bequests.size
-  require every i, it in first.bequests { bequests.are_alike(it, second.bequests[i], one.held) }
+pub proof fn basis_changes_no_figure(family: Family, one: Settlement, other: Settlement) {
+  spec (first, second) = (one.estate.death, other.estate.death)
 
-  spec held = one.held
+  require are_rival_wills(family, one, other)
+  require first.bequests.size == second.bequests.size
+  require every i, it in first.bequests {
+    bequests.are_alike(it, second.bequests[i], one.estate.held)
+  }
+
+  spec held = one.estate.held
   spec whole = one.total.whole.value() * other.total.whole.value()
   claim every id in 0..family.size() {
     one.total.part(id) * other.total.whole.value() == other.total.part(id) * one.total.whole.value()
@@ -326,26 +326,20 @@ pub proof fn basis_changes_no_figure(
       == second.bequests.sum(it => given(family, first, held, whole, it))
     prove first.bequests.sum(it => received(family, first, held, whole, id, it))
       == second.bequests.sum(it => received(family, first, held, whole, id, it))
-    totals_agree(family, deceased, first, second, one, other, id)
+    totals_agree(family, one, other, id)
   }
 }
 
 // This is what `settle` claims of two wills for one estate, that differ only in their bequests.
-spec fn are_rival_wills(
-  family: Family,
-  deceased: Id,
-  first: Death,
-  second: Death,
-  one: Settlement,
-  other: Settlement,
-) -> Bool {
-  differ_only_in_bequests(first, second)
-    and one.held == other.held
-    and one.held.numerator.value() > 0
-    and is_settlement(family, deceased, first, one)
-    and has_usual_takers(family, deceased, first, one)
-    and is_settlement(family, deceased, second, other)
-    and has_usual_takers(family, deceased, second, other)
+spec fn are_rival_wills(family: Family, one: Settlement, other: Settlement) -> Bool {
+  differ_only_in_bequests(one.estate.death, other.estate.death)
+    and one.estate.deceased == other.estate.deceased
+    and one.estate.held == other.estate.held
+    and one.estate.held.numerator.value() > 0
+    and is_settlement(family, one)
+    and has_usual_takers(family, one)
+    and is_settlement(family, other)
+    and has_usual_takers(family, other)
 }
 
 spec fn differ_only_in_bequests(first: Death, second: Death) -> Bool {

@@ -67,7 +67,8 @@ proof fn total_includes_lot(
 }
 
 // Who takes a lot depends only on its head, and not on the rest of the will.
-spec fn has_usual_takers(family: Family, deceased: Id, death: Death, settled: Settlement) -> Bool {
+spec fn has_usual_takers(family: Family, settled: Settlement) -> Bool {
+  Estate { deceased, death, .. } = settled.estate
   rest = settled.rest
   (every lot in settled.bequeathed {
     lot.head < family.size() and heirs(family, lot.head, death) == lot.takers
@@ -171,19 +172,12 @@ proof fn lot_is_its_bequest(
 }
 
 // The lots can be added up from the will itself, in parts that are `times` as fine.
-proof fn lots_are_the_bequests(
-  family: Family,
-  deceased: Id,
-  death: Death,
-  settled: Settlement,
-  times: Int,
-  id: Int,
-) {
-  require is_settlement(family, deceased, death, settled)
-    and has_usual_takers(family, deceased, death, settled)
-  require settled.held.numerator.value() > 0 and times > 0
+proof fn lots_are_the_bequests(family: Family, settled: Settlement, times: Int, id: Int) {
+  require is_settlement(family, settled) and has_usual_takers(family, settled)
+  require settled.estate.held.numerator.value() > 0 and times > 0
 
-  spec held = settled.held
+  spec death = settled.estate.death
+  spec held = settled.estate.held
   spec whole = settled.total.whole.value()
   claim settled.bequeathed.sum(lot => lot.size_in(whole)) * times
     == death.bequests.sum(it => given(family, death, held, whole * times, it))
@@ -214,19 +208,14 @@ proof fn lots_are_the_bequests(
   )
 }
 
-proof fn totals_agree(
-  family: Family,
-  deceased: Id,
-  first: Death,
-  second: Death,
-  one: Settlement,
-  other: Settlement,
-  id: Int,
-) {
-  require are_rival_wills(family, deceased, first, second, one, other) and 0 <= id < family.size()
-  require bequests.fit_in(first.bequests, one.held) == bequests.fit_in(second.bequests, one.held)
+proof fn totals_agree(family: Family, one: Settlement, other: Settlement, id: Int) {
+  spec (first, second) = (one.estate.death, other.estate.death)
 
-  spec held = one.held
+  require are_rival_wills(family, one, other) and 0 <= id < family.size()
+  require bequests.fit_in(first.bequests, one.estate.held)
+    == bequests.fit_in(second.bequests, one.estate.held)
+
+  spec held = one.estate.held
   spec whole = one.total.whole.value() * other.total.whole.value()
 
   require first.bequests.sum(it => given(family, first, held, whole, it))
@@ -253,8 +242,8 @@ proof fn totals_agree(
     it => received(family, first, held, whole, id, it),
     it => received(family, second, held, whole, id, it),
   )
-  lots_are_the_bequests(family, deceased, first, one, other.total.whole.value(), id)
-  lots_are_the_bequests(family, deceased, second, other, one.total.whole.value(), id)
+  lots_are_the_bequests(family, one, other.total.whole.value(), id)
+  lots_are_the_bequests(family, other, one.total.whole.value(), id)
   spec (a, b) = (one.total.whole.value(), other.total.whole.value())
   prove b * a == whole
   prove other.bequeathed.sum(lot => lot.part_in(b, id)) * a

@@ -1,9 +1,9 @@
 // Follows the shares from the first owner through every gift, sale and death, in order.
 import time { Date }
 import ./bequests
-import ./estates { Settlement }
-import ./family { Family, Id, first_owner }
-import ./ranch { Ranch }
+import ./estates { Estate, Settlement }
+import ./family { Death, Family, Id, first_owner }
+import ./ranch { Ranch, Transfer }
 import ./shares { Shares, is_handover }
 import ./transfers { Refusal }
 
@@ -14,21 +14,25 @@ pub type Event = transfer(Size) | death(Id)
 
 pub data Dated { date: Date, event: Event }
 
-pub type Outcome = carried_out | refused(Refusal) | divided(Settlement) | nothing_held
+pub type Outcome =
+  | carried_out(Transfer)
+  | refused(Transfer, Refusal)
+  | divided(Settlement)
+  | nothing_held(Estate)
 
 pub data Step { date: Date, event: Event, outcome: Outcome, before: Shares, after: Shares }
 
-// A rest that has no heir stays under the dead person's name.
 pub fn Step.leaves_unresolved(self) -> Bool {
-  @event is :death(deceased) and @outcome is :divided(settled) and settled.total.has_any(deceased)
+  @outcome is :divided(settled) and settled.leaves_unresolved()
 }
 
 // The deceased held too little for their bequests, so none of them counts.
-pub fn Step.is_overdrawn(self, family: Family) -> Bool {
-  @event is :death(deceased)
-    and family.people[deceased].death is some(death)
-    and not death.bequests.is_empty()
-    and bequests.are_overdrawn(death.bequests, @before.of(deceased))
+pub fn Step.is_overdrawn(self) -> Bool {
+  match @outcome {
+    :divided(Settlement { estate, .. }) | :nothing_held(estate) =>
+      bequests.are_overdrawn(estate.death.bequests, estate.held)
+    :carried_out(_) | :refused(_, _) => false
+  }
 }
 
 pub fn opening_shares(ranch: Ranch) -> Shares { Shares.sole(ranch.family.size(), first_owner) }
@@ -223,25 +227,27 @@ pub fn retake(ranch: Ranch, step: Step, before: Shares) -> (Outcome, Shares) {
 
   match (step.event, step.outcome) {
     (:transfer(index), _) => settle_transfer(ranch, index, before)
-    (:death(deceased), :divided(settled)) if settled.held == before.of(deceased) =>
+    (:death(deceased), :divided(settled)) if settled.estate.held == before.of(deceased) =>
       (step.outcome, estates.distribute(before, deceased, settled.total))
     (:death(deceased), _) => settle_estate(ranch, deceased, before)
   }
 }
 
 fn settle_transfer(ranch: Ranch, index: Size, before: Shares) -> (Outcome, Shares) {
-  after = transfers.carry_out(ranch.family, before, ranch.transfers[index]) catch refusal {
-    return (:refused(refusal), copy before)
+  transfer = ranch.transfers[index]
+  after = transfers.carry_out(ranch.family, before, transfer) catch refusal {
+    return (:refused(transfer, refusal), copy before)
   }
 
-  (:carried_out, after)
+  (:carried_out(transfer), after)
 }
 
 fn settle_estate(ranch: Ranch, deceased: Id, before: Shares) -> (Outcome, Shares) {
-  if not before.has_any(deceased) { return (:nothing_held, copy before) }
-
   death = ranch.family.people[deceased].death else panic("only a death is scheduled")
-  settled = estates.settle(ranch.family, deceased, death, before.of(deceased))
+  estate = Estate { deceased, death, held: before.of(deceased) }
+  if not before.has_any(deceased) { return (:nothing_held(estate), copy before) }
+
+  settled = estates.settle(ranch.family, estate)
   (:divided(settled), estates.distribute(before, deceased, settled.total))
 }
 
@@ -260,21 +266,31 @@ pub spec fn keeps_rules(ranch: Ranch, step: Step) -> Bool {
     :transfer(index) => {
       transfer = ranch.transfers.get(index) else return false
       if transfers.is_allowed(people, before, transfer) {
-        step.outcome is :carried_out and transfers.is_carried_out(before, after, transfer)
+        step.outcome == :carried_out(transfer) and transfers.is_carried_out(before, after, transfer)
       } else {
-        step.outcome is :refused(_) and after == before
+        step.outcome is :refused(refused, _) and refused == transfer and after == before
       }
     }
     :death(id) => {
       death = people.people.get(id)?.death else return false
-      if before.part(id) == 0 { return step.outcome is :nothing_held and after == before }
+      if before.part(id) == 0 {
+        return step.outcome is :nothing_held(estate)
+          and is_estate_of(estate, id, death, before)
+          and after == before
+      }
 
       step.outcome is :divided(settled)
-        and settled.held.is_lowest_form_of(before.part(id), before.whole.value())
-        and estates.is_settlement(people, id, death, settled)
+        and is_estate_of(settled.estate, id, death, before)
+        and estates.is_settlement(people, settled)
         and is_handover(before, after, id, before.part(id), settled.total)
     }
   }
+}
+
+spec fn is_estate_of(estate: Estate, deceased: Id, death: Death, before: Shares) -> Bool {
+  estate.deceased == deceased
+    and estate.death == death
+    and estate.held.is_lowest_form_of(before.part(deceased), before.whole.value())
 }
 
 // This is worded from each person's side. Nobody's share grows before they were born or after the

@@ -4,9 +4,8 @@ import ./bequests
 import ./chronicle
 import ./compare { Fork }
 import ./couples
-import ./estates { Settlement }
-import ./family { Bequest, Death, Family, Id, Person, longest_pregnancy_days }
-import ./fraction { Fraction }
+import ./estates { Estate, Settlement }
+import ./family { Bequest, Family, Id, Person, longest_pregnancy_days }
 import ./history { Step }
 import ./holdings
 import ./late_births
@@ -76,28 +75,20 @@ spec fn has_turned_110(born: Date, day: Date) -> Bool {
 
 // There's a share to inherit, and only their own date of birth keeps them from being an heir.
 spec fn is_left_out_by_birth(family: Family, step: Step, id: Int) -> Bool {
-  :death(deceased) = step.event else return false
-  death = family.people.get(deceased)?.death else return false
+  :divided(settled) = step.outcome else return false
   person = family.people.get(id) else return false
-  step.before.part(deceased) > 0
-    and step.outcome is :divided(settled)
-    and would_take_if_living(family, deceased, death, settled, id)
-    and not person.has_died_by(death.date)
+  would_take_if_living(family, settled, id)
+    and not person.has_died_by(step.date)
     and person.born is some(born)
-    and death.date < born
+    and step.date < born
 }
 
 // The rest gets as far as them, if there is one, or a bequest does.
-spec fn would_take_if_living(
-  family: Family,
-  deceased: Id,
-  death: Death,
-  settled: Settlement,
-  id: Int,
-) -> Bool {
+spec fn would_take_if_living(family: Family, settled: Settlement, id: Int) -> Bool {
+  Estate { deceased, death, held } = settled.estate
   (settled.rest.portion.numerator.value() > 0
       and family.is_reached(id, estates.line_head(deceased, death), death.date))
-    or (not bequests.are_too_much(death.bequests, settled.held) and any bequest in death.bequests {
+    or (not bequests.are_too_much(death.bequests, held) and any bequest in death.bequests {
       id == bequest.to
         or (not bequest.only_if_survives and family.is_reached(id, bequest.to, death.date))
     })
@@ -148,8 +139,8 @@ fn about_step(ranch: Ranch, step: Step) -> List<Question> {
     }
   }
 
-  if step.outcome is :refused(_) {
-    report = chronicle.report(ranch, step)
+  if step.outcome is :refused(_, _) {
+    report = chronicle.report(ranch.family, step)
     ask = "What really changed hands in {step.date.year}?"
     return [
       Question {
@@ -159,9 +150,10 @@ fn about_step(ranch: Ranch, step: Step) -> List<Question> {
     ]
   }
 
-  :death(deceased) = step.event else return []
-  death = ranch.family.people[deceased].death else panic("only a death has a step")
-  :divided(settled) = step.outcome else return about_nothing_held(ranch.family, deceased, death)
+  if step.outcome is :nothing_held(estate) { return about_nothing_held(ranch.family, estate) }
+
+  :divided(settled) = step.outcome else return []
+  Estate { deceased, death, .. } = settled.estate
   prove if history.keeps_rules(ranch, step) {
     every bequest in death.bequests {
       settled.lapsed.size > 0 or ranch.family.has_surviving_line(bequest.to, death.date)
@@ -173,48 +165,37 @@ fn about_step(ranch: Ranch, step: Step) -> List<Question> {
       or ranch.family.has_surviving_line(estates.line_head(deceased, death), death.date)
   }
 
-  settled.lapsed.map(bequest => about_lapse(ranch.family, deceased, death, settled.held, bequest))
+  settled.lapsed.map(bequest => about_lapse(ranch.family, settled.estate, bequest))
     + [
-      about_no_heir(ranch.family, step, deceased, death, settled),
-      about_spouse(ranch.family, step, deceased),
-      about_same_day(ranch.family, deceased, death, settled),
-      about_unborn(ranch.family, deceased, death, settled),
+      about_no_heir(ranch.family, settled),
+      about_spouse(ranch.family, settled),
+      about_same_day(ranch.family, settled),
+      about_unborn(ranch.family, settled),
     ].filter_map(question => question)
 }
 
 // A portion of the ranch says that they meant to leave something, which one of the estate doesn't.
-fn about_nothing_held(family: Family, deceased: Id, death: Death) -> List<Question> {
-  name = family.name(deceased)
-  death.bequests.filter(bequest => bequest.basis == :ranch).map(bequest => Question {
+fn about_nothing_held(family: Family, estate: Estate) -> List<Question> {
+  name = family.name(estate.deceased)
+  estate.death.bequests.filter(bequest => bequest.basis == :ranch).map(bequest => Question {
     ask: "What becomes of {name}’s bequest to {family.name(bequest.to)}?",
     because: "It was {wording.part_bequeathed(bequest)}, but {name} held nothing on that date.",
   })
 }
 
-fn about_lapse(
-  family: Family,
-  deceased: Id,
-  death: Death,
-  held: Fraction,
-  bequest: Bequest,
-) -> Question {
+fn about_lapse(family: Family, estate: Estate, bequest: Bequest) -> Question {
   condition = if bequest.only_if_survives { ", only if they survived" } else { "" }
   Question {
-    ask: "What becomes of {family.name(deceased)}’s bequest to {family.name(bequest.to)}?",
+    ask: "What becomes of {family.name(estate.deceased)}’s bequest to {family.name(bequest.to)}?",
     because: "It was {wording.part_bequeathed(bequest)}{condition}. "
-      + "{wording.lapse(family, deceased, death, held, bequest)} So here it lapses, and joins the rest.",
+      + "{wording.lapse(family, estate, bequest)} So here it lapses, and joins the rest.",
   }
 }
 
-fn about_no_heir(
-  family: Family,
-  step: Step,
-  deceased: Id,
-  death: Death,
-  settled: Settlement,
-) -> Question? {
-  if not step.leaves_unresolved() { return none }
+fn about_no_heir(family: Family, settled: Settlement) -> Question? {
+  if not settled.leaves_unresolved() { return none }
 
+  Estate { deceased, death, held } = settled.estate
   rest = if settled.bequeathed.is_empty() {
     ""
   } else {
@@ -223,16 +204,17 @@ fn about_no_heir(
 
   Question {
     ask: "Who takes {family.name(deceased)}’s share?",
-    because: "{rest}{wording.no_heir(family, deceased, death)} So {wording.part_of_ranch(step.after.of(deceased))} has been unresolved since {step.date.year}.",
+    because: "{rest}{wording.no_heir(family, settled.estate)} So {wording.part_of_ranch(held.times(settled.rest.portion))} has been unresolved since {death.date.year}.",
   }
 }
 
-fn about_spouse(family: Family, step: Step, deceased: Id) -> Question? {
+fn about_spouse(family: Family, settled: Settlement) -> Question? {
+  Estate { deceased, death, .. } = settled.estate
   passed_over = family.everyone().filter(
     id => (family.people[id].tie == :spouse_of(deceased)
         or family.people[deceased].tie == :spouse_of(id))
-      and family.is_living(id, step.date)
-      and step.after.of(id) == step.before.of(id)
+      and family.is_living(id, death.date)
+      and not settled.total.has_any(id)
   )
   if passed_over.is_empty() { return none }
 
@@ -243,15 +225,15 @@ fn about_spouse(family: Family, step: Step, deceased: Id) -> Question? {
 }
 
 // Returns those who would take from a bequest or from the rest, if they were living.
-fn possible_heirs(family: Family, deceased: Id, death: Death, settled: Settlement) -> List<Id> {
+fn possible_heirs(family: Family, settled: Settlement) -> List<Id> {
   claim every id in 0..family.size() {
-    result.has(id)
-      == (id != deceased and would_take_if_living(family, deceased, death, settled, id))
+    result.has(id) == (id != settled.estate.deceased and would_take_if_living(family, settled, id))
   }
 
+  Estate { deceased, death, held } = settled.estate
   (head, day) = (estates.line_head(deceased, death), death.date)
   (has_rest, will_counts) =
-    (not settled.rest.portion.is_zero(), not bequests.are_too_much(death.bequests, settled.held))
+    (not settled.rest.portion.is_zero(), not bequests.are_too_much(death.bequests, held))
   family.everyone().filter(id => {
     is_in_will = death.bequests.any(it => if it.only_if_survives {
       id == it.to
@@ -264,9 +246,9 @@ fn possible_heirs(family: Family, deceased: Id, death: Death, settled: Settlemen
   })
 }
 
-fn about_same_day(family: Family, deceased: Id, death: Death, settled: Settlement) -> Question? {
-  others = possible_heirs(family, deceased, death, settled)
-    .filter(id => family.people[id].death?.date == death.date)
+fn about_same_day(family: Family, settled: Settlement) -> Question? {
+  Estate { deceased, death, .. } = settled.estate
+  others = possible_heirs(family, settled).filter(id => family.people[id].death?.date == death.date)
   if others.is_empty() { return none }
 
   Question {
@@ -275,17 +257,18 @@ fn about_same_day(family: Family, deceased: Id, death: Death, settled: Settlemen
   }
 }
 
-fn about_unborn(family: Family, deceased: Id, death: Death, settled: Settlement) -> Question? {
+fn about_unborn(family: Family, settled: Settlement) -> Question? {
   claim every id, person in family.people {
-    if id != deceased
-        and would_take_if_living(family, deceased, death, settled, id)
+    if id != settled.estate.deceased
+        and would_take_if_living(family, settled, id)
         and person.born is some(born)
-        and 0 < born.day_number() - death.date.day_number() <= 300 {
+        and 0 < born.day_number() - settled.estate.death.date.day_number() <= 300 {
       result is not none
     }
   }
 
-  children = possible_heirs(family, deceased, death, settled).filter(
+  Estate { deceased, death, .. } = settled.estate
+  children = possible_heirs(family, settled).filter(
     id => family.people[id].born is some(born)
       and 0 < born.day_number() - death.date.day_number() <= longest_pregnancy_days
   )
@@ -299,8 +282,8 @@ fn about_unborn(family: Family, deceased: Id, death: Death, settled: Settlement)
 
 fn about_method(family: Family, fork: Fork) -> Question {
   Question {
-    ask: "Does {family.name(fork.deceased)}’s estate divide by branch, or equally within a generation?",
-    because: "It’s entered as {fork.death.method.label.lower_ascii()}. The answer changes what went to "
+    ask: "Does {family.name(fork.estate.deceased)}’s estate divide by branch, or equally within a generation?",
+    because: "It’s entered as {fork.estate.death.method.label.lower_ascii()}. The answer changes what went to "
       + "{wording.names(family, fork.stakes.map(stake => stake.heir))}.",
   }
 }

@@ -1,7 +1,8 @@
-import ./family { Person }
+import ./family { Death, Person }
 import ./helpers { bequest, dated, day, gift, on, person, ranch_of }
 import ./random_ranch { random_ranch }
 import ./ranch { Transfer }
+import ./fraction { Fraction }
 
 fn asked(people: List<Person>, transfers: List<Transfer> = [], year: Int = 2030) -> List<Text> {
   entered = ranch_of(people, transfers)
@@ -155,20 +156,21 @@ test "a close date is asked about just if that person would otherwise have inher
   held = Fraction(1, 1 + Int(seed % 3))
   for deceased, dead in people.people {
     death = dead.death else continue
+    estate = Estate { deceased, death, held }
     for id, other in people.people {
       if id == deceased { continue }
 
       born_after = with_life(people, id, death.date.plus_days(1), none)
       born_in_time = with_birth_moved_to(born_after, id, death.date)
-      settled = estates.settle(born_after, deceased, death, held)
-      expect mentions(about_unborn(born_after, deceased, death, settled), other.name)
-        == estates.settle(born_in_time, deceased, death, held).total.has_any(id)
+      settled = estates.settle(born_after, estate)
+      expect mentions(about_unborn(born_after, settled), other.name)
+        == estates.settle(born_in_time, estate).total.has_any(id)
 
       survived = with_life(people, id, day(0), none)
       died_too = with_life(people, id, day(0), death.date)
-      without = estates.settle(died_too, deceased, death, held)
-      expect mentions(about_same_day(died_too, deceased, death, without), other.name)
-        == estates.settle(survived, deceased, death, held).total.has_any(id)
+      without = estates.settle(died_too, estate)
+      expect mentions(about_same_day(died_too, without), other.name)
+        == estates.settle(survived, estate).total.has_any(id)
     }
   }
 }
@@ -184,7 +186,7 @@ test "an heir whose birth is moved to after the death is named in a question" (s
         steps = history.replay(slipped)
 
         // The deceased may have had their share from the heir, and then there's no estate now.
-        if steps.any(it => it.event == :death(deceased) and it.outcome is :nothing_held) {
+        if steps.any(it => it.event == :death(deceased) and it.outcome is :nothing_held(_)) {
           continue
         }
 

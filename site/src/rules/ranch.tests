@@ -75,6 +75,6 @@ test "a download with wrong digits is refused, or can be checked and explained" 
   steps = history.replay(opened)
   _ = questions.questions(opened, steps, day(9999))
   _ = river.columns(opened, steps)
-  for step in steps { _ = chronicle.report(opened, step) }
-  for id in opened.family.everyone() { _ = account.entries(opened, steps, id) }
+  for step in steps { _ = chronicle.report(opened.family, step) }
+  for id in opened.family.everyone() { _ = account.entries(opened.family, steps, id) }
 }

@@ -159,10 +159,10 @@ test "the random wills often leave part of the ranch out of a smaller estate, or
   for seed in 0..200 {
     entered = random_ranch(u64(seed), has_wills: true)
     for step in history.replay(entered) {
-      (:death(id), :divided(settled)) = (step.event, step.outcome) else continue
-      will = entered.family.people[id].death?.bequests else []
-      if settled.held.is_one() or not will.any(it => it.basis == :ranch) { continue }
-      if bequests.are_too_much(will, settled.held) { too_much += 1 } else { fitting += 1 }
+      :divided(settled) = step.outcome else continue
+      (will, held) = (settled.estate.death.bequests, settled.estate.held)
+      if held.is_one() or not will.any(it => it.basis == :ranch) { continue }
+      if bequests.are_too_much(will, held) { too_much += 1 } else { fitting += 1 }
     }
   }
 

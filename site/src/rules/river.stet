@@ -35,7 +35,7 @@ pub fn columns(ranch: Ranch, steps: [Step]) -> List<Column> {
   ]
   var unresolved = Set<Id>()
   for step in steps {
-    if step.outcome is :refused(_) | :nothing_held { continue }
+    if step.outcome is :refused(_, _) | :nothing_held(_) { continue }
 
     giver = source(ranch, step)
     if step.leaves_unresolved() { unresolved.add(giver) }

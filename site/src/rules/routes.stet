@@ -1,14 +1,16 @@
 // Explains an heir's part of a lot as a chain of fractions, one for each generation.
 import time { Date }
 import ./by_generation
-import ./family { Death, Family, Id }
+import ./estates { Estate }
+import ./family { Family, Id }
 import ./fraction { Fraction }
 import ./wording
 
 pub data Factor { fraction: Fraction, reason: Text }
 
 // Multiplied together, these make the heir's fraction of what was left to the head's line.
-pub fn factors(family: Family, deceased: Id, death: Death, head: Id, heir: Id) -> List<Factor> {
+pub fn factors(family: Family, estate: Estate, heir: Id, head: Id) -> List<Factor> {
+  Estate { deceased, death, .. } = estate
   path = descent(family, heir, ancestor: head) else panic("an heir is in the head's line")
   if path.size == 1 {
     return [

@@ -2,8 +2,8 @@
 import time { Date }
 import zone
 import ./bequests
-import ./estates
-import ./family { Bequest, Death, Family, Id }
+import ./estates { Estate }
+import ./family { Bequest, Family, Id }
 import ./fraction { Fraction }
 import ./ranch { Transfer }
 import ./shares { Shares }
@@ -60,7 +60,8 @@ fn absence(family: Family, id: Id, transfer: Transfer) -> Text {
   with_ancestors("{name} wasn’t born yet on that date.", family, [id])
 }
 
-pub fn no_heir(family: Family, deceased: Id, death: Death) -> Text {
+pub fn no_heir(family: Family, estate: Estate) -> Text {
+  Estate { deceased, death, .. } = estate
   head = estates.line_head(deceased, death)
   name = family.name(head)
   reason = match (death.left_to, uncertain_line(family, head, death.date)) {
@@ -84,16 +85,16 @@ pub fn uncertain_line(family: Family, head: Id, day: Date) -> Text? {
   "No descendant who’s listed under {name} was living, but {children} may be {name}’s too."
 }
 
-pub fn overdraft(name: Str, will: [Bequest], held: Fraction) -> Text {
+pub fn overdraft(family: Family, estate: Estate) -> Text {
+  (name, will, held) = (family.name(estate.deceased), estate.death.bequests, estate.held)
   "{name}’s bequests come to {part_of_ranch(bequests.share_of_ranch(will, held))}, but {name} held "
     + "{if held.is_zero() { "nothing" } else { "only {held.text()}" }} on that date."
 }
 
 // Says why nobody takes a bequest.
-pub fn lapse(family: Family, deceased: Id, death: Death, held: Fraction, bequest: Bequest) -> Text {
-  if bequests.are_overdrawn(death.bequests, held) {
-    return overdraft(family.name(deceased), death.bequests, held)
-  }
+pub fn lapse(family: Family, estate: Estate, bequest: Bequest) -> Text {
+  Estate { deceased, death, held } = estate
+  if bequests.are_overdrawn(death.bequests, held) { return overdraft(family, estate) }
 
   if bequests.are_too_much(death.bequests, held) {
     return "The bequests total more than the whole estate."

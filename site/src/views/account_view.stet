@@ -7,7 +7,7 @@ import ./parts { Share }
 
 pub view Account(person: Id) {
   live entries =
-    account.entries(state.ranch, state.steps, person).filter(it => it.date <= state.day)
+    account.entries(state.family, state.steps, person).filter(it => it.date <= state.day)
 
   <ol class="account">
     if person == first_owner {

@@ -86,7 +86,7 @@ view Events() {
   for i, step in @steps key i {
     <div class="event">
       <span class="muted">{locale.date(step.date)}</span>
-      <EventReport report={chronicle.report(state.ranch, step)}/>
+      <EventReport report={chronicle.report(state.family, step)}/>
     </div>
   }
 }

@@ -2,6 +2,7 @@
 import ../rules/chronicle
 import ../rules/compare { Fork, Scenario }
 import ../rules/edits
+import ../rules/estates { Estate }
 import ../rules/family { Death, Method }
 import ../rules/outline
 import ../state
@@ -37,7 +38,7 @@ pub view CompareTab() {
       if state.forks.is_empty() {
         <p class="empty">"Up to this date, both methods divide every estate in the same way."</p>
       }
-      for fork in state.forks key fork.deceased { <ForkChoice fork={fork}/> }
+      for fork in state.forks key fork.estate.deceased { <ForkChoice fork={fork}/> }
     </section>
   </div>
 }
@@ -47,26 +48,24 @@ view ScenarioBar(scenario: Scenario) {
     <strong>{scenario.reading.label}</strong>
     <Strip shares={scenario.shares} order={outline.in_order(state.family)}/>
     for i, step in scenario.uncounted key i {
-      <small class="danger">"Not counted: {chronicle.omission(state.ranch, step)}"</small>
+      <small class="danger">"Not counted: {chronicle.omission(state.family, step)}"</small>
     }
   </div>
 }
 
 view ForkChoice(fork: Fork) {
-  name = state.family.name(fork.deceased)
+  Estate { deceased, death, held } = fork.estate
+  name = state.family.name(deceased)
 
   <div class="fork" role="group" aria-label="{name}’s estate">
     <h3>
-      "{name}’s estate " <small>"{fork.death.date.year}, {fork.held.text()} of the ranch"</small>
+      "{name}’s estate " <small>"{death.date.year}, {held.text()} of the ranch"</small>
     </h3>
     for method in Method.all {
       <button
         class="plain option"
-        aria-pressed={fork.death.method == method}
-        on.click={state.commit(edits.set_death(state.ranch, fork.deceased, Death {
-          ..fork.death,
-          method,
-        }))}
+        aria-pressed={death.method == method}
+        on.click={state.commit(edits.set_death(state.ranch, deceased, Death { ..death, method }))}
       >
         <strong>{method.label}</strong>
         for stake in fork.stakes key stake.heir {
@@ -80,7 +79,7 @@ view ForkChoice(fork: Fork) {
           </span>
         }
         <small>
-          if fork.death.method == method { "✓ Chosen" } else { "Choose this instead" }
+          if death.method == method { "✓ Chosen" } else { "Choose this instead" }
         </small>
       </button>
     }

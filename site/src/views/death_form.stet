@@ -101,7 +101,9 @@ view Preview(next: Ranch, deceased: Id) {
       "{couples.ask(next.family, doubt)} {couples.because(next.family, doubt)}"
     </p>
   }
-  <div class="preview" role="status"><EventReport report={chronicle.report(next, step)}/></div>
+  <div class="preview" role="status">
+    <EventReport report={chronicle.report(next.family, step)}/>
+  </div>
 }
 
 // One of several spouses can't reach the couple's children as their own, so their estate is offered

@@ -7,7 +7,7 @@ import ../state
 import ./report_view { EventReport }
 
 pub view HistoryTab() {
-  live reports = state.steps.map(step => chronicle.report(state.ranch, step))
+  live reports = state.steps.map(step => chronicle.report(state.family, step))
 
   <section class="card stack history">
     <header class="heading">
@@ -52,9 +52,9 @@ view EventRow(report: Report) {
 
 // A change to an earlier event can leave a later gift, sale or will impossible.
 pub view UncountedWarning() {
-  live count = state.steps.count(step => step.outcome is :refused(_))
+  live count = state.steps.count(step => step.outcome is :refused(_, _))
   live overdrawn = state.steps.filter_map(
-    step => if step.event is :death(id) and step.is_overdrawn(state.family) { id } else { none }
+    step => if step.event is :death(id) and step.is_overdrawn() { id } else { none }
   )
 
   if @count > 0 or not @overdrawn.is_empty() {

@@ -7,7 +7,7 @@ pub view LeftOut() {
   for scenario in state.scenarios key scenario.reading {
     for i, step in scenario.uncounted key i {
       <p class="left-out">
-        "{scenario.reading.label} doesn’t count this: {chronicle.omission(state.ranch, step)}"
+        "{scenario.reading.label} doesn’t count this: {chronicle.omission(state.family, step)}"
       </p>
     }
   }

@@ -84,5 +84,7 @@ view Preview(position: Size?, transfer: Transfer) {
   next = edits.put_transfer(state.ranch, position, transfer)
   step = chronicle.step_of(next, :transfer(position else state.ranch.transfers.size))
 
-  <div class="preview" role="status"><EventReport report={chronicle.report(next, step)}/></div>
+  <div class="preview" role="status">
+    <EventReport report={chronicle.report(next.family, step)}/>
+  </div>
 }
