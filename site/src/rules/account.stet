@@ -1,8 +1,8 @@
 // One person's account: every event that touched their share, and what they held after it.
 import time { Date }
 import ./chronicle
-import ./estates { Estate, Settlement }
-import ./family { Bequest, Death, Family, Id }
+import ./estates { Clause, Estate, Settlement }
+import ./family { Death, Family, Id }
 import ./fraction { Fraction }
 import ./history { Step }
 import ./ranch { Transfer }
@@ -82,12 +82,8 @@ data Receipt { title: Text, detail: Text, factors: List<Factor> = [], gain: Frac
 fn estate_entries(family: Family, step: Step, settled: Settlement, person: Id) -> List<Entry> {
   if person == settled.estate.deceased { return [own_death_entry(family, step, settled)] }
 
-  var receipts = List<Receipt?>()
-  for i, lot in settled.bequeathed {
-    receipts.push(from_bequest(family, settled.estate, settled.taken[i], lot, person))
-  }
-
-  receipts.push(from_rest(family, settled, person))
+  receipts = settled.clauses.map(clause => from_bequest(family, settled.estate, clause, person))
+    + [from_rest(family, settled, person)]
   var found = List<Entry>()
   for receipt in receipts.filter_map(it => it) {
     Receipt { title, detail, factors, gain } = receipt
@@ -98,13 +94,8 @@ fn estate_entries(family: Family, step: Step, settled: Settlement, person: Id) -
   found
 }
 
-fn from_bequest(
-  family: Family,
-  estate: Estate,
-  bequest: Bequest,
-  lot: Lot,
-  person: Id,
-) -> Receipt? {
+fn from_bequest(family: Family, estate: Estate, clause: Clause, person: Id) -> Receipt? {
+  (bequest, lot) = (clause.bequest, try clause.lot)
   (giver, named) = (family.name(estate.deceased), family.name(lot.head))
   if not lot.takers.has_any(person) {
     return passed_through(family, estate, lot, person, "Bequest passed through, from {giver}")

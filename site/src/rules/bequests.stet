@@ -1,32 +1,24 @@
-// What a will's bequests come to, and which of them lapse. `held` is always the share of the ranch
-// that the deceased held, which is their estate.
+// What a will's bequests come to, and whether they fit in the estate. `held` is always the share of
+// the ranch that the deceased held, which is their estate.
 import ./counting
 import ./family { Bequest, BequestBasis, Death, Family }
 import ./fraction { Fraction, nat }
 
 part bequests_proofs
 
-// Returns those that are taken, and then those that lapse.
-pub fn sort_out(family: Family, death: Death, held: Fraction) -> (List<Bequest>, List<Bequest>) {
-  require every bequest in death.bequests { bequest.to < family.size() }
-  claim result.0 == death.bequests.filter(bequest => is_taken(family, death, held, bequest))
-  claim result.1 == death.bequests.filter(bequest => not is_taken(family, death, held, bequest))
+// Unless the bequests fit, they all lapse. No form saves a will that doesn't, but a later edit can
+// leave one `more_than_held` in any ranch. One that's `more_than_any_estate` would be too much even
+// for someone who held the whole ranch, so it's a mistake, and Open refuses it.
+pub type Fit = fits | more_than_held | more_than_any_estate
 
-  // No form allows this, but a later edit can leave the deceased with less.
-  if are_too_much(death.bequests, held) { return ([], death.bequests) }
-
-  var taken = List<Bequest>(), lapsed = List<Bequest>()
-  for bequest in death.bequests {
-    has_taker = if bequest.only_if_survives {
-      family.is_living(bequest.to, death.date)
-    } else {
-      family.line_survives(bequest.to, death.date)
-    }
-
-    if has_taker { taken.push(bequest) } else { lapsed.push(bequest) }
+pub fn fit_of(bequests: [Bequest], held: Fraction) -> Fit {
+  claim (result == :fits) == fit_in(bequests, held)
+  claim if result != :fits {
+    (result == :more_than_held) == fit_in(bequests, Fraction(1, 1))
   }
 
-  (taken, lapsed)
+  if bequests.is_empty() or not come_to_more_than(bequests, held) { return :fits }
+  if come_to_more_than(bequests, Fraction(1, 1)) { :more_than_any_estate } else { :more_than_held }
 }
 
 // The person is living, or it may pass through them and has a descendant to go to.
@@ -75,18 +67,10 @@ pub spec fn are_alike(first: Bequest, second: Bequest, held: Fraction) -> Bool {
       == numerator(second, held) * denominator(first, held)
 }
 
-pub fn are_too_much(bequests: [Bequest], held: Fraction) -> Bool {
+fn come_to_more_than(bequests: [Bequest], held: Fraction) -> Bool {
   claim result == not fit_in(bequests, held)
 
   share_of_ranch(bequests, held).compare(held) > 0
-}
-
-// They're only too much because the deceased held so little, which takes a bequest of the ranch.
-// Unlike a will that nobody could afford, a later edit can leave one of these in any ranch.
-pub fn are_overdrawn(bequests: [Bequest], held: Fraction) -> Bool {
-  bequests.any(it => it.basis == :ranch)
-    and are_too_much(bequests, held)
-    and not are_too_much(bequests, Fraction(1, 1))
 }
 
 // Returns how much of the ranch they come to, which may be more than was held.

@@ -120,7 +120,7 @@ fn will_problem(family: Family, id: Id?, name: Str, will: [Bequest]) -> Text? {
     }
   }
 
-  if not bequests.are_too_much(will, Fraction(1, 1)) { return none }
+  if bequests.fit_of(will, Fraction(1, 1)) == :fits { return none }
   "{name}’s bequests total {wording.will_total(will)}, which is more than the whole estate."
 }
 
@@ -220,7 +220,7 @@ pub fn death_problem(ranch: Ranch, id: Id, person: Person) -> Text? {
   death = try person.death
   if death.bequests.all(bequest => bequest.basis == :estate) { return none }
 
-  held = chronicle.step_of(edits.set_death(ranch, id, person.death), :death(id)).before.of(id)
-  if not bequests.are_too_much(death.bequests, held) { return none }
-  wording.overdraft(ranch.family, Estate { deceased: id, death, held })
+  step = chronicle.step_of(edits.set_death(ranch, id, person.death), :death(id))
+  estate = Estate(id, death, step.before.of(id))
+  if estate.fit == :fits { none } else { wording.overdraft(ranch.family, estate) }
 }

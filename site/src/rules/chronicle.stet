@@ -1,11 +1,12 @@
 // Tells what each event did, for the history and for a form's preview.
 import time { Date }
-import ./estates { Estate, Settlement }
-import ./family { Bequest, Family, Id }
+import ./estates { Clause, Estate, Settlement }
+import ./family { Bequest, Death, Family, Id }
 import ./fraction { Fraction }
 import ./history { Event, Step }
 import ./outline
 import ./ranch { Ranch, Transfer }
+import ./shares { Lot }
 import ./wording
 
 pub type Status = settled | unresolved | partly_unresolved | not_counted
@@ -34,7 +35,7 @@ pub fn report(family: Family, step: Step) -> Report {
   detail: Text = match step.outcome {
     :carried_out(transfer) => transfer.note
     :refused(transfer, why) => wording.refusal(family, step.before, transfer, why)
-    :divided(settled) if settled.estate.death.bequests.is_empty() => fate_of_rest(family, settled)
+    :divided(settled) if settled.clauses.is_empty() => fate_of_rest(family, settled)
     :divided(_) | :nothing_held(_) => ""
   }
 
@@ -47,10 +48,10 @@ pub fn report(family: Family, step: Step) -> Report {
 
   status: Status = match step.outcome {
     :refused(_, _) => :not_counted
-    :divided(settled) if settled.leaves_unresolved() => if settled.bequeathed.is_empty() {
-      :unresolved
-    } else {
+    :divided(settled) if settled.leaves_unresolved() => if settled.has_taken_bequest() {
       :partly_unresolved
+    } else {
+      :unresolved
     }
     else => :settled
   }
@@ -104,11 +105,9 @@ fn fate_of_rest(family: Family, settled: Settlement) -> Text {
 
 // Returns a line for each bequest and one for the rest, or nothing if there are no bequests.
 pub fn will_lines(family: Family, settled: Settlement) -> List<Text> {
-  if settled.estate.death.bequests.is_empty() { return [] }
+  if settled.clauses.is_empty() { return [] }
 
-  lines = settled.estate.death.bequests.map(
-    it => "{terms(family, it)}{came_to(settled, it)}. {fate_of_bequest(family, settled, it)}"
-  )
+  lines = settled.clauses.map(clause => clause_line(family, settled.estate, clause))
   if settled.rest.portion.is_zero() { return lines + ["The rest: nothing."] }
 
   unresolved = if settled.leaves_unresolved() { ", unresolved" } else { "" }
@@ -121,24 +120,22 @@ fn terms(family: Family, bequest: Bequest) -> Text {
   "Bequest to {family.name(bequest.to)}{condition}: {wording.part_bequeathed(bequest)}"
 }
 
-// The gains below these lines are fractions of the ranch, so this ties the two together.
-fn came_to(settled: Settlement, bequest: Bequest) -> Text {
-  if bequest.basis == :ranch or settled.estate.held.is_one() or settled.lapsed.has(bequest) {
-    return ""
-  }
-
-  ", which came to {wording.part_of_ranch(bequest.portion.times(settled.estate.held))}"
+fn clause_line(family: Family, estate: Estate, clause: Clause) -> Text {
+  (bequest, written) = (clause.bequest, terms(family, clause.bequest))
+  lot = clause.lot else return "{written}. It lapsed. {wording.lapse(family, estate, bequest)}"
+  "{written}{came_to(estate, bequest)}. {who_took(family, estate.death, lot)}"
 }
 
-fn fate_of_bequest(family: Family, settled: Settlement, bequest: Bequest) -> Text {
-  if settled.lapsed.has(bequest) {
-    return "It lapsed. {wording.lapse(family, settled.estate, bequest)}"
-  }
+// The gains below these lines are fractions of the ranch, so this ties the two together.
+fn came_to(estate: Estate, bequest: Bequest) -> Text {
+  if bequest.basis == :ranch or estate.held.is_one() { return "" }
+  ", which came to {wording.part_of_ranch(bequest.portion.times(estate.held))}"
+}
 
-  (name, death) = (family.name(bequest.to), settled.estate.death)
-  if family.is_living(bequest.to, death.date) { return "{name} took it." }
+fn who_took(family: Family, death: Death, lot: Lot) -> Text {
+  name = family.name(lot.head)
+  if family.is_living(lot.head, death.date) { return "{name} took it." }
 
-  lot = settled.bequeathed.first_where(it => it.head == bequest.to) else panic("it didn't lapse")
   takers = outline.in_order(family).filter(id => lot.takers.has_any(id))
   "{name} had already died, so it went to {wording.names(family, takers)}, "
     + "{death.method.label.lower_ascii()}."

@@ -35,7 +35,7 @@ test "with no forks, every reading gives the same shares" (seed: u64) {
 test "a fork's stakes are what choosing each method would hand down" (seed: u64) {
   entered = random_ranch(seed, has_wills: each(false, true))
   for fork in forks(entered.family, history.replay(entered), day(99)) {
-    Estate { deceased, death, held } = fork.estate
+    Estate { deceased, death, held, .. } = fork.estate
     for method in Method.all {
       chosen = edits.set_death(entered, deceased, Death { ..death, method })
       step = chronicle.step_of(chosen, :death(deceased))

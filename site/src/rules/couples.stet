@@ -1,6 +1,5 @@
 // Finds the children who may be a spouse's, but aren't counted as theirs. That's for a lawyer to
 // settle, so it's only pointed out, and changes no share.
-import ./bequests
 import ./family { Family, Id, PossibleChildren, longest_pregnancy_days }
 import ./history { Step }
 import ./wording
@@ -81,5 +80,5 @@ fn goes_to_descendants(family: Family, step: Step, head: Id) -> Bool {
   family.people[head].has_died_by(step.date)
     and ((settled.rest.head == head and not settled.rest.portion.is_zero())
       or (death.bequests.any(it => it.to == head and not it.only_if_survives)
-        and not bequests.are_too_much(death.bequests, settled.estate.held)))
+        and settled.estate.fit == :fits))
 }

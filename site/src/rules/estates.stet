@@ -1,6 +1,6 @@
 // What a death does to the shares.
 import time { Date }
-import ./bequests
+import ./bequests { Fit }
 import ./by_branch
 import ./by_generation
 import ./counting
@@ -10,24 +10,35 @@ import ./shares { Lot, Shares, is_apportioned, is_handover }
 
 part estates_proofs
 
-// `held` is the share of the ranch that the deceased held when they died.
-pub data Estate { deceased: Id, death: Death, held: Fraction }
+// `held` is the share of the ranch that the deceased held when they died. Whether their bequests
+// fit in it is decided once, here.
+pub type Estate {
+  pub readonly deceased: Id,
+  pub readonly death: Death,
+  pub readonly held: Fraction,
+  pub readonly fit: Fit,
+}
+  claim (@fit == :fits) == bequests.fit_in(@death.bequests, @held)
+
+pub fn Estate.new(deceased: Id, death: Death, held: Fraction) -> Estate {
+  claim result.deceased == deceased and result.death == death and result.held == held
+
+  Estate { deceased, death, held, fit: bequests.fit_of(death.bequests, held) }
+}
 
 pub fn Estate.with_method(self, method: Method) -> Estate {
   Estate { ..self, death: Death { ..@death, method } }
 }
 
-// There's a lot for each bequest that's taken, and `total` is all that each person takes of the
-// estate. If the rest has no heir, its taker is the deceased, and the page shows it as unresolved.
-// The lots' portions are of the estate, and not of the ranch.
-pub data Settlement {
-  estate: Estate,
-  taken: List<Bequest>,
-  bequeathed: List<Lot>,
-  lapsed: List<Bequest>,
-  rest: Lot,
-  total: Shares,
-}
+// A bequest, and who takes it. It has no lot if it lapsed.
+pub data Clause { bequest: Bequest, lot: Lot? }
+
+// There's a clause for each bequest, in the will's order, and `total` is all that each person takes
+// of the estate. If the rest has no heir, its taker is the deceased, and the page shows it as
+// unresolved. A lot's portion is of the estate, and not of the ranch.
+pub data Settlement { estate: Estate, clauses: List<Clause>, rest: Lot, total: Shares }
+
+pub fn Settlement.has_taken_bequest(self) -> Bool { @clauses.any(it => it.lot is not none) }
 
 // A rest that has no heir stays under the dead person's name.
 pub fn Settlement.leaves_unresolved(self) -> Bool { @total.has_any(@estate.deceased) }
@@ -40,14 +51,9 @@ pub fn settle(family: Family, estate: Estate) -> Settlement {
   claim result.estate == estate and is_settlement(family, result)
   claim has_usual_takers(family, result)
 
-  Estate { deceased, death, held } = estate
-  (taken, lapsed) = bequests.sort_out(family, death, held)
-  bequeathed = taken.map(bequest => Lot {
-    head: bequest.to,
-    portion: bequests.portion_of_estate(bequest, held),
-    takers: heirs(family, bequest.to, death) else panic("it would have lapsed"),
-  })
-
+  Estate { deceased, death, .. } = estate
+  clauses = death.bequests.map(bequest => Clause { bequest, lot: lot_for(family, estate, bequest) })
+  bequeathed = lots_in(clauses)
   head = line_head(deceased, death)
   takers = heirs(family, head, death) else Shares.sole(family.size(), deceased)
   (total, portion) = Shares.apportioned(bequeathed, takers)
@@ -62,8 +68,25 @@ pub fn settle(family: Family, estate: Estate) -> Settlement {
     only_the_rest_reaches(total, bequeathed, portion, takers, id)
   }
 
-  Settlement { estate, taken, bequeathed, lapsed, rest: Lot { head, portion, takers }, total }
+  Settlement { estate, clauses, rest: Lot { head, portion, takers }, total }
 }
+
+// Returns none if the bequest lapses.
+fn lot_for(family: Family, estate: Estate, bequest: Bequest) -> Lot? {
+  require not estate.held.is_zero() and bequest.to < family.size()
+  claim is_clause(family, estate, Clause { bequest, lot: result })
+  claim if result is some(lot) { heirs(family, lot.head, estate.death) == lot.takers }
+
+  if estate.fit != :fits { return none }
+  if bequest.only_if_survives and not family.is_living(bequest.to, estate.death.date) {
+    return none
+  }
+
+  takers = try heirs(family, bequest.to, estate.death)
+  Lot { head: bequest.to, portion: bequests.portion_of_estate(bequest, estate.held), takers }
+}
+
+pub fn lots_in(clauses: [Clause]) -> List<Lot> { clauses.filter_map(clause => clause.lot) }
 
 // Returns how a lot that's left to the head's line is divided, or none if there's nobody to take
 // it.
@@ -96,17 +119,11 @@ pub fn line_head(deceased: Id, death: Death) -> Id {
 }
 
 pub spec fn is_settlement(family: Family, settled: Settlement) -> Bool {
-  Estate { deceased, death, held } = settled.estate
-  taken = death.bequests.filter(bequest => bequests.is_taken(family, death, held, bequest))
+  Estate { deceased, death, .. } = settled.estate
   (rest, total) = (settled.rest, settled.total)
-  settled.lapsed
-      == death.bequests.filter(bequest => not bequests.is_taken(family, death, held, bequest))
-    and settled.taken == taken
-    and settled.bequeathed.size == taken.size
-    and (every i, lot in settled.bequeathed {
-      lot.head == taken[i].to
-        and bequests.is_portion_of_estate(lot.portion, taken[i], held)
-        and is_division(family, lot.head, death, lot.takers)
+  settled.clauses.size == death.bequests.size
+    and (every i, clause in settled.clauses {
+      clause.bequest == death.bequests[i] and is_clause(family, settled.estate, clause)
     })
     and rest.head == line_head(deceased, death)
     and rest.head < family.size()
@@ -115,8 +132,19 @@ pub spec fn is_settlement(family: Family, settled: Settlement) -> Bool {
     } else {
       rest.takers.part(deceased) == rest.takers.whole.value()
     })
-    and is_apportioned(total, settled.bequeathed, rest.portion, rest.takers)
+    and is_apportioned(total, lots_in(settled.clauses), rest.portion, rest.takers)
     and leaves_only_an_heirless_rest(family, settled)
+}
+
+// It has a lot just when its bequest is taken, and that's the bequest's portion for its line.
+spec fn is_clause(family: Family, estate: Estate, clause: Clause) -> Bool {
+  (bequest, death) = (clause.bequest, estate.death)
+  (clause.lot is not none) == bequests.is_taken(family, death, estate.held, bequest)
+    and if clause.lot is some(lot) {
+      lot.head == bequest.to
+        and bequests.is_portion_of_estate(lot.portion, bequest, estate.held)
+        and is_division(family, lot.head, death, lot.takers)
+    }
 }
 
 // Nobody but the living takes anything. The deceased keeps exactly the rest if that has no heir,
@@ -253,23 +281,21 @@ pub proof fn a_bequest_gives_its_line_its_portion(
   spec whole = settled.total.whole.value()
   spec due = bequests.numerator(bequest, held) * whole
   spec pieces = bequests.denominator(bequest, held)
-  claim any lot in settled.bequeathed {
+  spec lots = lots_in(settled.clauses)
+  claim any lot in lots {
     lot.head == bequest.to and line_takes(family, lot, whole) * pieces == due
   }
 
   claim by_branch.line_total(family, settled.total, bequest.to) * pieces >= due
 
-  spec taken = death.bequests.filter(it => bequests.is_taken(family, death, held, it))
-  prove taken.has(bequest)
-  if taken.find(bequest) is some(at) {
-    spec lot = settled.bequeathed[at]
+  if death.bequests.find(bequest) is some(place)
+      and settled.clauses[place].lot is some(lot)
+      and lots.find(lot) is some(at) {
     lot_is_its_portion(family, lot, whole, death.date)
     prove lot.portion.equals(bequests.numerator(bequest, held), pieces)
     prove line_takes(family, lot, whole) * pieces == due
     prove every id in 0..family.size() { lot.part_in(whole, id) <= settled.total.part(id) } by {
-      total_includes_lot(
-        settled.total, settled.bequeathed, settled.rest.portion, settled.rest.takers, at, id,
-      )
+      total_includes_lot(settled.total, lots, settled.rest.portion, settled.rest.takers, at, id)
     }
 
     sum_le(

@@ -70,7 +70,7 @@ proof fn total_includes_lot(
 spec fn has_usual_takers(family: Family, settled: Settlement) -> Bool {
   Estate { deceased, death, .. } = settled.estate
   rest = settled.rest
-  (every lot in settled.bequeathed {
+  (every lot in lots_in(settled.clauses) {
     lot.head < family.size() and heirs(family, lot.head, death) == lot.takers
   })
     and rest.head < family.size()
@@ -179,33 +179,58 @@ proof fn lots_are_the_bequests(family: Family, settled: Settlement, times: Int, 
   spec death = settled.estate.death
   spec held = settled.estate.held
   spec whole = settled.total.whole.value()
-  claim settled.bequeathed.sum(lot => lot.size_in(whole)) * times
+  claim lots_in(settled.clauses).sum(lot => lot.size_in(whole)) * times
     == death.bequests.sum(it => given(family, death, held, whole * times, it))
-  claim settled.bequeathed.sum(lot => lot.part_in(whole, id)) * times
+  claim lots_in(settled.clauses).sum(lot => lot.part_in(whole, id)) * times
     == death.bequests.sum(it => received(family, death, held, whole * times, id, it))
 
-  prove every i, lot in settled.bequeathed {
-    lot.size_in(whole) * times == given(family, death, held, whole * times, settled.taken[i])
-      and lot.part_in(whole, id) * times
-        == received(family, death, held, whole * times, id, settled.taken[i])
+  spec fine = whole * times
+  prove every clause in settled.clauses {
+    if clause.lot is some(lot) {
+      lot.size_in(whole) * times == given(family, death, held, fine, clause.bequest)
+        and lot.part_in(whole, id) * times
+          == received(family, death, held, fine, id, clause.bequest)
+    }
   } by {
-    lot_is_its_bequest(settled.bequeathed[i], settled.taken[i], held, whole, times, id)
+    if clause.lot is some(lot) {
+      lot_is_its_bequest(lot, clause.bequest, held, whole, times, id)
+    }
   }
 
-  counting.sum_pairwise(
-    settled.bequeathed,
-    settled.taken,
+  sum_over_lots(
+    settled.clauses,
+    death.bequests,
     times,
     lot => lot.size_in(whole),
-    it => given(family, death, held, whole * times, it),
+    it => given(family, death, held, fine, it),
   )
-  counting.sum_pairwise(
-    settled.bequeathed,
-    settled.taken,
+  sum_over_lots(
+    settled.clauses,
+    death.bequests,
     times,
     lot => lot.part_in(whole, id),
-    it => received(family, death, held, whole * times, id, it),
+    it => received(family, death, held, fine, id, it),
   )
+}
+
+// A bequest that lapses has no lot, and counts for nothing.
+proof fn sum_over_lots(
+  clauses: [Clause],
+  will: [Bequest],
+  times: Int,
+  of_lot: fn(Lot) -> Int,
+  of_bequest: fn(Bequest) -> Int,
+) {
+  require clauses.size == will.size and every i, clause in clauses {
+    of_bequest(will[i]) == if clause.lot is some(lot) { of_lot(lot) * times } else { 0 }
+  }
+
+  claim lots_in(clauses).sum(of_lot) * times == will.sum(of_bequest)
+  decreases will.size
+
+  if will.size > 0 {
+    sum_over_lots(clauses[..will.size - 1], will[..will.size - 1], times, of_lot, of_bequest)
+  }
 }
 
 proof fn totals_agree(family: Family, one: Settlement, other: Settlement, id: Int) {
@@ -246,16 +271,16 @@ proof fn totals_agree(family: Family, one: Settlement, other: Settlement, id: In
   lots_are_the_bequests(family, other, one.total.whole.value(), id)
   spec (a, b) = (one.total.whole.value(), other.total.whole.value())
   prove b * a == whole
-  prove other.bequeathed.sum(lot => lot.part_in(b, id)) * a
+  prove lots_in(other.clauses).sum(lot => lot.part_in(b, id)) * a
     == second.bequests.sum(it => received(family, second, held, whole, id, it))
-  prove one.bequeathed.sum(lot => lot.part_in(a, id)) * b
+  prove lots_in(one.clauses).sum(lot => lot.part_in(a, id)) * b
     == first.bequests.sum(it => received(family, first, held, whole, id, it))
   same_lots_give_the_same(one, other, id)
 }
 
 proof fn same_lots_give_the_same(one: Settlement, other: Settlement, id: Int) {
-  require is_apportioned(one.total, one.bequeathed, one.rest.portion, one.rest.takers)
-  require is_apportioned(other.total, other.bequeathed, other.rest.portion, other.rest.takers)
+  require is_apportioned(one.total, lots_in(one.clauses), one.rest.portion, one.rest.takers)
+  require is_apportioned(other.total, lots_in(other.clauses), other.rest.portion, other.rest.takers)
   require one.rest.takers.part(id) == other.rest.takers.part(id)
   require one.rest.takers.whole.value() == other.rest.takers.whole.value()
   require 0 <= id < one.total.parts.size and id < other.total.parts.size
@@ -263,19 +288,23 @@ proof fn same_lots_give_the_same(one: Settlement, other: Settlement, id: Int) {
   spec a = one.total.whole.value()
   spec b = other.total.whole.value()
 
-  require one.bequeathed.sum(lot => lot.size_in(a)) * b
-    == other.bequeathed.sum(lot => lot.size_in(b)) * a
-  require one.bequeathed.sum(lot => lot.part_in(a, id)) * b
-    == other.bequeathed.sum(lot => lot.part_in(b, id)) * a
+  require lots_in(one.clauses).sum(lot => lot.size_in(a)) * b
+    == lots_in(other.clauses).sum(lot => lot.size_in(b)) * a
+  require lots_in(one.clauses).sum(lot => lot.part_in(a, id)) * b
+    == lots_in(other.clauses).sum(lot => lot.part_in(b, id)) * a
 
   claim one.total.part(id) * b == other.total.part(id) * a
 
   spec pieces = one.rest.takers.whole.value()
   spec part = one.rest.takers.part(id)
-  spec (size_a, size_b) =
-    (one.bequeathed.sum(lot => lot.size_in(a)), other.bequeathed.sum(lot => lot.size_in(b)))
-  spec (had_a, had_b) =
-    (one.bequeathed.sum(lot => lot.part_in(a, id)), other.bequeathed.sum(lot => lot.part_in(b, id)))
+  spec (size_a, size_b) = (
+    lots_in(one.clauses).sum(lot => lot.size_in(a)),
+    lots_in(other.clauses).sum(lot => lot.size_in(b)),
+  )
+  spec (had_a, had_b) = (
+    lots_in(one.clauses).sum(lot => lot.part_in(a, id)),
+    lots_in(other.clauses).sum(lot => lot.part_in(b, id)),
+  )
   prove (one.total.part(id) - had_a) * pieces == (a - size_a) * part
   prove (other.total.part(id) - had_b) * pieces == (b - size_b) * part
   prove (one.total.part(id) * b - other.total.part(id) * a) * pieces == 0

@@ -1,6 +1,5 @@
 // Follows the shares from the first owner through every gift, sale and death, in order.
 import time { Date }
-import ./bequests
 import ./estates { Estate, Settlement }
 import ./family { Death, Family, Id, first_owner }
 import ./ranch { Ranch, Transfer }
@@ -29,8 +28,7 @@ pub fn Step.leaves_unresolved(self) -> Bool {
 // The deceased held too little for their bequests, so none of them counts.
 pub fn Step.is_overdrawn(self) -> Bool {
   match @outcome {
-    :divided(Settlement { estate, .. }) | :nothing_held(estate) =>
-      bequests.are_overdrawn(estate.death.bequests, estate.held)
+    :divided(Settlement { estate, .. }) | :nothing_held(estate) => estate.fit == :more_than_held
     :carried_out(_) | :refused(_, _) => false
   }
 }
@@ -244,7 +242,7 @@ fn settle_transfer(ranch: Ranch, index: Size, before: Shares) -> (Outcome, Share
 
 fn settle_estate(ranch: Ranch, deceased: Id, before: Shares) -> (Outcome, Shares) {
   death = ranch.family.people[deceased].death else panic("only a death is scheduled")
-  estate = Estate { deceased, death, held: before.of(deceased) }
+  estate = Estate(deceased, death, before.of(deceased))
   if not before.has_any(deceased) { return (:nothing_held(estate), copy before) }
 
   settled = estates.settle(ranch.family, estate)

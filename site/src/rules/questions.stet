@@ -85,10 +85,10 @@ spec fn is_left_out_by_birth(family: Family, step: Step, id: Int) -> Bool {
 
 // The rest gets as far as them, if there is one, or a bequest does.
 spec fn would_take_if_living(family: Family, settled: Settlement, id: Int) -> Bool {
-  Estate { deceased, death, held } = settled.estate
+  Estate { deceased, death, held, .. } = settled.estate
   (settled.rest.portion.numerator.value() > 0
       and family.is_reached(id, estates.line_head(deceased, death), death.date))
-    or (not bequests.are_too_much(death.bequests, held) and any bequest in death.bequests {
+    or (bequests.fit_in(death.bequests, held) and any bequest in death.bequests {
       id == bequest.to
         or (not bequest.only_if_survives and family.is_reached(id, bequest.to, death.date))
     })
@@ -154,9 +154,10 @@ fn about_step(ranch: Ranch, step: Step) -> List<Question> {
 
   :divided(settled) = step.outcome else return []
   Estate { deceased, death, .. } = settled.estate
+  lapsed = settled.clauses.filter(clause => clause.lot is none)
   prove if history.keeps_rules(ranch, step) {
     every bequest in death.bequests {
-      settled.lapsed.size > 0 or ranch.family.has_surviving_line(bequest.to, death.date)
+      lapsed.size > 0 or ranch.family.has_surviving_line(bequest.to, death.date)
     }
   }
 
@@ -165,7 +166,7 @@ fn about_step(ranch: Ranch, step: Step) -> List<Question> {
       or ranch.family.has_surviving_line(estates.line_head(deceased, death), death.date)
   }
 
-  settled.lapsed.map(bequest => about_lapse(ranch.family, settled.estate, bequest))
+  lapsed.map(clause => about_lapse(ranch.family, settled.estate, clause.bequest))
     + [
       about_no_heir(ranch.family, settled),
       about_spouse(ranch.family, settled),
@@ -195,8 +196,8 @@ fn about_lapse(family: Family, estate: Estate, bequest: Bequest) -> Question {
 fn about_no_heir(family: Family, settled: Settlement) -> Question? {
   if not settled.leaves_unresolved() { return none }
 
-  Estate { deceased, death, held } = settled.estate
-  rest = if settled.bequeathed.is_empty() {
+  Estate { deceased, death, held, .. } = settled.estate
+  rest = if not settled.has_taken_bequest() {
     ""
   } else {
     "The bequests leave {wording.part_of_estate(settled.rest.portion)}. "
@@ -230,10 +231,9 @@ fn possible_heirs(family: Family, settled: Settlement) -> List<Id> {
     result.has(id) == (id != settled.estate.deceased and would_take_if_living(family, settled, id))
   }
 
-  Estate { deceased, death, held } = settled.estate
+  Estate { deceased, death, fit, .. } = settled.estate
   (head, day) = (estates.line_head(deceased, death), death.date)
-  (has_rest, will_counts) =
-    (not settled.rest.portion.is_zero(), not bequests.are_too_much(death.bequests, held))
+  (has_rest, will_counts) = (not settled.rest.portion.is_zero(), fit == :fits)
   family.everyone().filter(id => {
     is_in_will = death.bequests.any(it => if it.only_if_survives {
       id == it.to

@@ -156,7 +156,7 @@ test "a close date is asked about just if that person would otherwise have inher
   held = Fraction(1, 1 + Int(seed % 3))
   for deceased, dead in people.people {
     death = dead.death else continue
-    estate = Estate { deceased, death, held }
+    estate = Estate(deceased, death, held)
     for id, other in people.people {
       if id == deceased { continue }
 

@@ -1,7 +1,7 @@
 // Builds a ranch from generated values. The years are few, so that events often fall on one day.
 import random
-import ./bequests
 import ./compare
+import ./estates
 import ./family { Bequest, Family, Id, Method, Person }
 import ./fraction { Fraction }
 import ./helpers { day, person }
@@ -145,9 +145,9 @@ test "the random wills often have a lapse, no rest, or a rest that alone is unre
   for seed in 0..200 {
     for step in history.replay(random_ranch(u64(seed), has_wills: true)) {
       :divided(settled) = step.outcome else continue
-      if not settled.lapsed.is_empty() { lapses += 1 }
+      if settled.clauses.any(it => it.lot is none) { lapses += 1 }
       if settled.rest.portion.is_zero() { without_rest += 1 }
-      if step.leaves_unresolved() and not settled.bequeathed.is_empty() { partly_unresolved += 1 }
+      if step.leaves_unresolved() and settled.has_taken_bequest() { partly_unresolved += 1 }
     }
   }
 
@@ -162,7 +162,7 @@ test "the random wills often leave part of the ranch out of a smaller estate, or
       :divided(settled) = step.outcome else continue
       (will, held) = (settled.estate.death.bequests, settled.estate.held)
       if held.is_one() or not will.any(it => it.basis == :ranch) { continue }
-      if bequests.are_too_much(will, held) { too_much += 1 } else { fitting += 1 }
+      if settled.estate.fit != :fits { too_much += 1 } else { fitting += 1 }
     }
   }
 
@@ -176,7 +176,7 @@ test "the random ranches often have an estate that reaches a couple's children t
     people = entered.family.people
     for step in history.replay(entered) {
       :divided(settled) = step.outcome else continue
-      for lot in settled.bequeathed + [settled.rest] {
+      for lot in estates.lots_in(settled.clauses) + [settled.rest] {
         :spouse_of(partner) = people[lot.head].tie else continue
         if lot.takers.holders().any(id => people[id].tie == :child_of(partner)) { reached += 1 }
       }

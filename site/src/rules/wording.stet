@@ -93,13 +93,15 @@ pub fn overdraft(family: Family, estate: Estate) -> Text {
 
 // Says why nobody takes a bequest.
 pub fn lapse(family: Family, estate: Estate, bequest: Bequest) -> Text {
-  Estate { deceased, death, held } = estate
-  if bequests.are_overdrawn(death.bequests, held) { return overdraft(family, estate) }
-
-  if bequests.are_too_much(death.bequests, held) {
-    return "The bequests total more than the whole estate."
+  match estate.fit {
+    :more_than_held => overdraft(family, estate)
+    :more_than_any_estate => "The bequests total more than the whole estate."
+    :fits => no_taker(family, estate, bequest)
   }
+}
 
+fn no_taker(family: Family, estate: Estate, bequest: Bequest) -> Text {
+  Estate { deceased, death, .. } = estate
   name = family.name(bequest.to)
   if not family.people[bequest.to].has_died_by(death.date) {
     return with_ancestors("{name} wasn’t born yet.", family, [bequest.to])

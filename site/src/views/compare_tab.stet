@@ -54,7 +54,7 @@ view ScenarioBar(scenario: Scenario) {
 }
 
 view ForkChoice(fork: Fork) {
-  Estate { deceased, death, held } = fork.estate
+  Estate { deceased, death, held, .. } = fork.estate
   name = state.family.name(deceased)
 
   <div class="fork" role="group" aria-label="{name}’s estate">
