@@ -54,13 +54,8 @@ fn transfer_entry(family: Family, step: Step, transfer: Transfer, person: Id) ->
     (:sale, false) => "Purchase from {giver}"
   }
 
-  if step.outcome is :refused(_, why) {
-    return entry(
-      step,
-      person,
-      "{title}, not counted",
-      detail: wording.refusal(family, step.before, transfer, why),
-    )
+  if step.uncounted() is some(:transfer(refused)) {
+    return entry(step, person, "{title}, not counted", detail: wording.refusal(family, refused))
   }
 
   if transfer.basis == :ranch { return entry(step, person, title, detail: transfer.note) }

@@ -209,8 +209,8 @@ fn order_problem(elder: Person, person: Person, is_parent: Bool) -> Text? {
 pub fn transfer_problem(ranch: Ranch, position: Size?, transfer: Transfer) -> Text? {
   event = history.Event.transfer(position else ranch.transfers.size)
   step = chronicle.step_of(edits.put_transfer(ranch, position, transfer), event)
-  :refused(_, why) = step.outcome else return none
-  wording.refusal(ranch.family, step.before, transfer, why)
+  some(:transfer(refused)) = step.uncounted() else return none
+  wording.refusal(ranch.family, refused)
 }
 
 // Tries the death in its place in the history too, if its will depends on how much was held.

@@ -3,13 +3,13 @@ import time { Date }
 import ./estates { Clause, Estate, Settlement }
 import ./family { Bequest, Death, Family, Id }
 import ./fraction { Fraction }
-import ./history { Event, Step }
+import ./history { Event, Outcome, Step, Uncounted }
 import ./outline
 import ./ranch { Ranch, Transfer }
 import ./shares { Lot }
 import ./wording
 
-pub type Status = settled | unresolved | partly_unresolved | not_counted
+pub type Status = settled | unresolved | partly_unresolved
 
 // This is a fraction of the whole ranch.
 pub data Gain { person: Id, share: Fraction }
@@ -22,59 +22,64 @@ pub data Report {
   detail: Text,
   will: List<Text>,
   status: Status,
-  is_overdrawn: Bool,
+  uncounted: Uncounted?,
   gains: List<Gain>,
 }
 
 pub fn report(family: Family, step: Step) -> Report {
-  headline = match step.outcome {
-    :carried_out(transfer) | :refused(transfer, _) => transfer_headline(family, transfer)
-    :divided(Settlement { estate, .. }) | :nothing_held(estate) => death_headline(family, estate)
-  }
-
-  detail: Text = match step.outcome {
-    :carried_out(transfer) => transfer.note
-    :refused(transfer, why) => wording.refusal(family, step.before, transfer, why)
-    :divided(settled) if settled.clauses.is_empty() => fate_of_rest(family, settled)
-    :divided(_) | :nothing_held(_) => ""
-  }
-
-  will: List<Text> = match step.outcome {
-    :divided(settled) => will_lines(family, settled)
-    :nothing_held(estate) =>
-      estate.death.bequests.map(it => "{terms(family, it)}. There was nothing to take.")
-    :carried_out(_) | :refused(_, _) => []
-  }
-
-  status: Status = match step.outcome {
-    :refused(_, _) => :not_counted
-    :divided(settled) if settled.leaves_unresolved() => if settled.has_taken_bequest() {
-      :partly_unresolved
-    } else {
-      :unresolved
-    }
-    else => :settled
-  }
-
+  uncounted = step.uncounted()
   Report {
     date: step.date,
     event: step.event,
-    headline,
-    detail,
-    will,
-    status,
-    is_overdrawn: step.is_overdrawn(),
+    headline: headline(family, step.outcome),
+    detail: if uncounted is some(:transfer(refused)) {
+      wording.refusal(family, refused)
+    } else {
+      detail(family, step.outcome)
+    },
+    will: will(family, step.outcome),
+    status: status(step.outcome),
+    uncounted,
     gains: gains(family, step),
   }
 }
 
-// Says what isn't counted of a refused gift or sale, or of an overdrawn will, and why.
-pub fn omission(family: Family, step: Step) -> Text {
-  match step.outcome {
-    :refused(transfer, why) =>
-      "{transfer_headline(family, transfer)}. {wording.refusal(family, step.before, transfer, why)}"
-    :divided(Settlement { estate, .. }) | :nothing_held(estate) => wording.overdraft(family, estate)
-    :carried_out(_) => panic("it's counted")
+fn headline(family: Family, outcome: Outcome) -> Text {
+  match outcome {
+    :carried_out(transfer) | :refused(transfer, _) => transfer_headline(family, transfer)
+    :divided(Settlement { estate, .. }) | :nothing_held(estate) => death_headline(family, estate)
+  }
+}
+
+fn detail(family: Family, outcome: Outcome) -> Text {
+  match outcome {
+    :carried_out(transfer) => transfer.note
+    :divided(settled) if settled.clauses.is_empty() => fate_of_rest(family, settled)
+    else => ""
+  }
+}
+
+fn will(family: Family, outcome: Outcome) -> List<Text> {
+  match outcome {
+    :divided(settled) => will_lines(family, settled)
+    :nothing_held(estate) =>
+      estate.death.bequests.map(it => "{terms(family, it)}. There was nothing to take.")
+    else => []
+  }
+}
+
+fn status(outcome: Outcome) -> Status {
+  :divided(settled) = outcome else return :settled
+  if not settled.leaves_unresolved() { return :settled }
+  if settled.has_taken_bequest() { :partly_unresolved } else { :unresolved }
+}
+
+// Says what isn't counted, and why.
+pub fn omission(family: Family, uncounted: Uncounted) -> Text {
+  match uncounted {
+    :transfer(refused) =>
+      "{transfer_headline(family, refused.transfer)}. {wording.refusal(family, refused)}"
+    :will(estate) => wording.overdraft(family, estate)
   }
 }
 

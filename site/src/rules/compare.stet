@@ -3,7 +3,7 @@ import time { Date }
 import ./estates { Estate, Settlement }
 import ./family { Death, Family, Id, Method, Person }
 import ./fraction { Fraction }
-import ./history { Step }
+import ./history { Step, Uncounted }
 import ./majority
 import ./outline
 import ./ranch { Ranch }
@@ -16,26 +16,22 @@ pub table Reading   | label: Str {
 }
 
 // A gift or a will that's possible in one reading may be more than its giver held in another.
-// `uncounted` has the steps of those that were refused or overdrawn.
-pub data Scenario { reading: Reading, shares: Shares, uncounted: List<Step> }
+pub data Scenario { reading: Reading, shares: Shares, uncounted: List<Uncounted> }
 
 pub fn scenario(ranch: Ranch, reading: Reading, day: Date) -> Scenario {
   // Each reading is a whole history of its own, so it keeps every rule that the entered one does.
   spec all = history.replay(read_as(ranch, reading))
   claim result.reading == reading
   claim result.shares == history.shares_on(read_as(ranch, reading), all, day)
-  claim result.uncounted == all.filter(
-    step => step.date <= day and (step.outcome is :refused(_, _) or step.is_overdrawn())
-  )
+  claim result.uncounted
+    == all.filter_map(step => if step.date <= day { step.uncounted() } else { none })
 
   reread = read_as(ranch, reading)
   steps = history.replay(reread)
   Scenario {
     reading,
     shares: history.shares_on(reread, steps, day),
-    uncounted: steps.filter(
-      step => step.date <= day and (step.outcome is :refused(_, _) or step.is_overdrawn())
-    ),
+    uncounted: steps.filter_map(step => if step.date <= day { step.uncounted() } else { none }),
   }
 }
 

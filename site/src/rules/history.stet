@@ -4,7 +4,7 @@ import ./estates { Estate, Settlement }
 import ./family { Death, Family, Id, first_owner }
 import ./ranch { Ranch, Transfer }
 import ./shares { Shares, is_handover }
-import ./transfers { Refusal }
+import ./transfers { Refusal, Refused }
 
 part history_proofs
 
@@ -25,11 +25,25 @@ pub fn Step.leaves_unresolved(self) -> Bool {
   @outcome is :divided(settled) and settled.leaves_unresolved()
 }
 
-// The deceased held too little for their bequests, so none of them counts.
-pub fn Step.is_overdrawn(self) -> Bool {
+// What was entered but can't have happened, so is kept and not counted. That's a gift or a sale,
+// or the bequests of someone who held too little for them.
+pub type Uncounted = transfer(Refused) | will(Estate)
+
+pub fn Step.uncounted(self) -> Uncounted? {
+  claim (result is some(:transfer(_))) == (@outcome is :refused(_, _))
+  claim (result is some(:will(_)))
+    == (@outcome is :divided(Settlement { estate, .. }) | :nothing_held(estate)
+      and estate.fit == :more_than_held)
+
   match @outcome {
-    :divided(Settlement { estate, .. }) | :nothing_held(estate) => estate.fit == :more_than_held
-    :carried_out(_) | :refused(_, _) => false
+    :carried_out(_) => none
+    :refused(transfer, why) => :transfer(Refused { transfer, why, held: @before.of(transfer.from) })
+    :divided(Settlement { estate, .. }) | :nothing_held(estate) => if estate.fit
+        == :more_than_held {
+      :will(estate)
+    } else {
+      none
+    }
   }
 }
 

@@ -1,10 +1,14 @@
 // What a gift or a sale does to the shares.
 import time { Date }
 import ./family { Family, Id }
+import ./fraction { Fraction }
 import ./ranch { Transfer }
 import ./shares { Shares }
 
 pub type Refusal = giver_not_alive | receiver_not_alive | not_held
+
+// `held` is what the giver held at the time.
+pub data Refused { transfer: Transfer, why: Refusal, held: Fraction }
 
 pub fn carry_out(family: Family, before: Shares, transfer: Transfer) -> Shares fails Refusal {
   require before.parts.size == family.size()

@@ -6,8 +6,7 @@ import ./estates { Estate }
 import ./family { Bequest, Family, Id }
 import ./fraction { Fraction }
 import ./ranch { Transfer }
-import ./shares { Shares }
-import ./transfers { Refusal }
+import ./transfers { Refused }
 
 pub fn series(items: [Text], joined_by: Str = "and") -> Text {
   if items.size <= 1 { return items.join("") }
@@ -42,14 +41,15 @@ pub fn will_total(will: [Bequest]) -> Text {
   "{part_of_ranch(of_ranch)} and {part_of_estate(of_estate)}"
 }
 
-// Says why a gift or a sale can't have happened, given the shares just before it.
-pub fn refusal(family: Family, before: Shares, transfer: Transfer, why: Refusal) -> Text {
+// Says why a gift or a sale can't have happened.
+pub fn refusal(family: Family, refused: Refused) -> Text {
+  Refused { transfer, why, held } = refused
   giver = family.name(transfer.from)
   match why {
     :giver_not_alive => absence(family, transfer.from, transfer)
     :receiver_not_alive => absence(family, transfer.to, transfer)
-    :not_held if not before.has_any(transfer.from) => "{giver} held nothing on that date."
-    :not_held => "{giver} held only {before.of(transfer.from).text()} of the ranch on that date."
+    :not_held if held.is_zero() => "{giver} held nothing on that date."
+    :not_held => "{giver} held only {held.text()} of the ranch on that date."
   }
 }
 

@@ -47,8 +47,8 @@ view ScenarioBar(scenario: Scenario) {
   <div class="scenario">
     <strong>{scenario.reading.label}</strong>
     <Strip shares={scenario.shares} order={outline.in_order(state.family)}/>
-    for i, step in scenario.uncounted key i {
-      <small class="danger">"Not counted: {chronicle.omission(state.family, step)}"</small>
+    for i, uncounted in scenario.uncounted key i {
+      <small class="danger">"Not counted: {chronicle.omission(state.family, uncounted)}"</small>
     }
   </div>
 }

@@ -52,12 +52,12 @@ view EventRow(report: Report) {
 
 // A change to an earlier event can leave a later gift, sale or will impossible.
 pub view UncountedWarning() {
-  live count = state.steps.count(step => step.outcome is :refused(_, _))
-  live overdrawn = state.steps.filter_map(
-    step => if step.event is :death(id) and step.is_overdrawn() { id } else { none }
-  )
+  live uncounted = state.steps.filter_map(step => step.uncounted())
+  live count = @uncounted.count(it => it is :transfer(_))
+  live overdrawn =
+    @uncounted.filter_map(it => if it is :will(estate) { estate.deceased } else { none })
 
-  if @count > 0 or not @overdrawn.is_empty() {
+  if not @uncounted.is_empty() {
     <p class="alert warning uncounted screen-only" role="status">
       <span>
         if @count > 0 {

@@ -5,9 +5,9 @@ import ../state
 
 pub view LeftOut() {
   for scenario in state.scenarios key scenario.reading {
-    for i, step in scenario.uncounted key i {
+    for i, uncounted in scenario.uncounted key i {
       <p class="left-out">
-        "{scenario.reading.label} doesn’t count this: {chronicle.omission(state.family, step)}"
+        "{scenario.reading.label} doesn’t count this: {chronicle.omission(state.family, uncounted)}"
       </p>
     }
   }

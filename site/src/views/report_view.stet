@@ -11,9 +11,12 @@ pub view EventReport(report: Report) {
         :settled => {}
         :unresolved => <span class="badge warning">"unresolved"</span>
         :partly_unresolved => <span class="badge warning">"partly unresolved"</span>
-        :not_counted => <span class="badge danger">"not counted"</span>
       }
-      if report.is_overdrawn { <span class="badge danger">"bequests not counted"</span> }
+      match report.uncounted {
+        none => {}
+        some(:transfer(_)) => <span class="badge danger">"not counted"</span>
+        some(:will(_)) => <span class="badge danger">"bequests not counted"</span>
+      }
     </p>
     if not report.detail.is_empty() { <p class="muted">{report.detail}</p> }
     for i, line in report.will key i { <p class="muted will">{line}</p> }
