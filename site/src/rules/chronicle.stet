@@ -5,7 +5,7 @@ import ./family { Bequest, Death, Family, Id }
 import ./fraction { Fraction }
 import ./history { Event, Outcome, Step, Uncounted }
 import ./outline
-import ./ranch { Ranch, Transfer }
+import ./ranch { Ranch }
 import ./shares { Lot }
 import ./wording
 
@@ -46,7 +46,7 @@ pub fn report(family: Family, step: Step) -> Report {
 
 fn headline(family: Family, outcome: Outcome) -> Text {
   match outcome {
-    :carried_out(transfer) | :refused(transfer, _) => transfer_headline(family, transfer)
+    :carried_out(transfer) | :refused(transfer, _) => wording.deed(family, transfer)
     :divided(Settlement { estate, .. }) | :nothing_held(estate) => death_headline(family, estate)
   }
 }
@@ -78,16 +78,9 @@ fn status(outcome: Outcome) -> Status {
 pub fn omission(family: Family, uncounted: Uncounted) -> Text {
   match uncounted {
     :transfer(refused) =>
-      "{transfer_headline(family, refused.transfer)}. {wording.refusal(family, refused)}"
+      "{wording.deed(family, refused.transfer)}. {wording.refusal(family, refused)}"
     :will(estate) => wording.overdraft(family, estate)
   }
-}
-
-fn transfer_headline(family: Family, transfer: Transfer) -> Text {
-  (giver, receiver) = (family.name(transfer.from), family.name(transfer.to))
-  portion = if transfer.portion.is_one() { "all" } else { transfer.portion.text() }
-  of = if transfer.basis == :ranch { "the ranch" } else { "their share" }
-  "{giver} {transfer.kind.verb} {portion} of {of} to {receiver}"
 }
 
 fn death_headline(family: Family, estate: Estate) -> Text {

@@ -1,5 +1,6 @@
 import ./family { Person }
 import ./helpers { bequest, bequest_of_ranch, gift, person, ranch_of }
+import ./ranch { Transfer }
 
 fn report_on(people: List<Person>, deceased: Id = 0, transfers: List<Transfer> = []) -> Report {
   entered = ranch_of(people, transfers)

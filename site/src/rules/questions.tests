@@ -6,7 +6,7 @@ import ./fraction { Fraction }
 
 fn asked(people: List<Person>, transfers: List<Transfer> = [], year: Int = 2030) -> List<Text> {
   entered = ranch_of(people, transfers)
-  questions(entered, history.replay(entered), day(year)).map(question => question.ask)
+  for_notes(entered, history.replay(entered), day(year)).map(question => question.ask)
 }
 
 test "a plain estate raises no questions, and nor does one that's still to come" {
@@ -147,8 +147,11 @@ fn with_birth_moved_to(people: Family, id: Id, born: Date) -> Family {
   Family { people: changed }
 }
 
-fn mentions(question: Question?, name: Str) -> Bool {
-  question is some(it) and it.ask.replace(",", "").contains(" {name} ")
+// Returns true if the estate raises a question of that kind which names them.
+fn mentions(people: Family, estate: Estate, name: Str, is_of_kind: fn(Doubt) -> Bool) -> Bool {
+  doubts.in_settlement(people, estates.settle(people, estate)).any(
+    doubt => is_of_kind(doubt) and about(people, doubt).ask.replace(",", "").contains(" {name} ")
+  )
 }
 
 test "a close date is asked about just if that person would otherwise have inherited" (seed: u64) {
@@ -162,14 +165,12 @@ test "a close date is asked about just if that person would otherwise have inher
 
       born_after = with_life(people, id, death.date.plus_days(1), none)
       born_in_time = with_birth_moved_to(born_after, id, death.date)
-      settled = estates.settle(born_after, estate)
-      expect mentions(about_unborn(born_after, settled), other.name)
+      expect mentions(born_after, estate, other.name, it => it is :born_soon_after(_, _))
         == estates.settle(born_in_time, estate).total.has_any(id)
 
       survived = with_life(people, id, day(0), none)
       died_too = with_life(people, id, day(0), death.date)
-      without = estates.settle(died_too, estate)
-      expect mentions(about_same_day(died_too, without), other.name)
+      expect mentions(died_too, estate, other.name, it => it is :died_same_day(_, _))
         == estates.settle(survived, estate).total.has_any(id)
     }
   }
@@ -191,7 +192,7 @@ test "an heir whose birth is moved to after the death is named in a question" (s
         }
 
         name = " {people.name(heir)} "
-        expect questions(slipped, steps, step.date)
+        expect for_notes(slipped, steps, step.date)
           .any(it => "{it.ask} {it.because}".replace(",", "").contains(name))
       }
     }
@@ -209,7 +210,7 @@ test "a missing death is asked about for just the living owners who are 110 or o
       (day(year).plus_days(-1) else day(0), false),
     ] {
       held = history.shares_on(entered, steps, date)
-      asks = questions(entered, steps, date).map(it => it.ask)
+      asks = for_notes(entered, steps, date).map(it => it.ask)
       for id, one in entered.family.people {
         age = year - (one.born?.year else year) - if has_had_birthday { 0 } else { 1 }
         expect asks.has("Is {one.name}’s death missing?")
@@ -226,6 +227,6 @@ test "a leap day's 110th birthday is on March 1, and a later death doesn't stop 
   )
   entered = ranch_of([dated("Ana", "1880-02-29", died: died)])
   steps = history.replay(entered)
-  expect questions(entered, steps, on("1990-02-28")).is_empty()
-  expect questions(entered, steps, on("1990-03-01")).map(it => it.ask) == [ask]
+  expect for_notes(entered, steps, on("1990-02-28")).is_empty()
+  expect for_notes(entered, steps, on("1990-03-01")).map(it => it.ask) == [ask]
 }

@@ -73,7 +73,7 @@ test "a download with wrong digits is refused, or can be checked and explained" 
   opened = json.try_decode<Ranch>(bytes.utf8_lossy()) else return
   _ = checks.ranch_problem(opened)
   steps = history.replay(opened)
-  _ = questions.questions(opened, steps, day(9999))
+  _ = questions.for_notes(opened, steps, day(9999))
   _ = river.columns(opened, steps)
   for step in steps { _ = chronicle.report(opened.family, step) }
   for id in opened.family.everyone() { _ = account.entries(opened.family, steps, id) }

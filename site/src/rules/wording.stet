@@ -41,6 +41,14 @@ pub fn will_total(will: [Bequest]) -> Text {
   "{part_of_ranch(of_ranch)} and {part_of_estate(of_estate)}"
 }
 
+// Says who gave or sold how much to whom.
+pub fn deed(family: Family, transfer: Transfer) -> Text {
+  (giver, receiver) = (family.name(transfer.from), family.name(transfer.to))
+  portion = if transfer.portion.is_one() { "all" } else { transfer.portion.text() }
+  of = if transfer.basis == :ranch { "the ranch" } else { "their share" }
+  "{giver} {transfer.kind.verb} {portion} of {of} to {receiver}"
+}
+
 // Says why a gift or a sale can't have happened.
 pub fn refusal(family: Family, refused: Refused) -> Text {
   Refused { transfer, why, held } = refused

@@ -46,7 +46,7 @@ pub view BriefTab() {
 }
 
 view Questions() {
-  live asked = questions.questions(state.ranch, state.steps, state.day)
+  live asked = questions.for_notes(state.ranch, state.steps, state.day)
 
   if @asked.is_empty() {
     <p class="muted">"Nothing that’s been entered raises a particular question."</p>

@@ -17,7 +17,7 @@ const bo = person("Bo", parent: 0)
 const sue = person("Sue", parent: 1)
 
 fn living(someone: Person) -> Person { Person { ..someone, death: none } }
-fn form_questions(tab: BrowserTab) -> List<Text> { tab.texts(css("dialog .whose-children")) }
+fn form_questions(tab: BrowserTab) -> List<Text> { tab.texts(css("dialog .doubt")) }
 
 test "what's left to a spouse who had died goes to all of their children" {
   tab = open_family([ida, walt, al, bo, sue])

@@ -3,4 +3,3 @@
 .methods input { flex: none; margin-top: 0.15rem }
 .methods span { display: grid }
 .methods small { color: var(--muted-foreground) }
-.whose-children { margin: 0; overflow-wrap: anywhere }

@@ -3,15 +3,14 @@ import time { Date }
 import ../rules/bequest_draft { BequestDraft }
 import ../rules/checks
 import ../rules/chronicle
-import ../rules/couples
+import ../rules/doubts
 import ../rules/edits
 import ../rules/family { Death, Id, Method, Person }
-import ../rules/late_births
 import ../rules/ranch { Ranch }
 import ../state
 import ./bequest_fields { BequestFields }
+import ./doubt_warning { DoubtWarnings }
 import ./form_dialog { DateField, FormDialog, PersonField }
-import ./late_birth_warning { LateBirthWarnings }
 import ./report_view { EventReport }
 
 pub view DeathForm(id: Id, person: Person) {
@@ -52,7 +51,7 @@ pub view DeathForm(id: Id, person: Person) {
       />
     </div>
     if @problem is none {
-      <LateBirthWarnings births={late_births.around(state.family, id, @deceased)}/>
+      <DoubtWarnings found={doubts.late_births_around(state.family, id, @deceased)}/>
     }
     <small class="muted">
       "If you name someone who had already died, it passes through them to their descendants. So to "
@@ -96,11 +95,7 @@ pub view DeathForm(id: Id, person: Person) {
 view Preview(next: Ranch, deceased: Id) {
   step = chronicle.step_of(next, :death(deceased))
 
-  for doubt in couples.doubts_for_form(next.family, step) key doubt.spouse {
-    <p class="alert warning whose-children" role="status">
-      "{couples.ask(next.family, doubt)} {couples.because(next.family, doubt)}"
-    </p>
-  }
+  <DoubtWarnings found={doubts.for_preview(next.family, step)}/>
   <div class="preview" role="status">
     <EventReport report={chronicle.report(next.family, step)}/>
   </div>

@@ -17,8 +17,8 @@ fn begin_bo(born: Str) -> BrowserTab {
   tab
 }
 
-fn form_warnings(tab: BrowserTab) -> List<Text> { tab.texts(css("dialog .late-birth")) }
-fn panel_warnings(tab: BrowserTab) -> List<Text> { tab.texts(css(".person .late-birth")) }
+fn form_warnings(tab: BrowserTab) -> List<Text> { tab.texts(css("dialog .doubt")) }
+fn panel_warnings(tab: BrowserTab) -> List<Text> { tab.texts(css(".person .doubt")) }
 
 test "a mistyped year is warned of, saved, and asked about on every day until it's mended" {
   doubt: List<Text> = [

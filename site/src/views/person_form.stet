@@ -1,13 +1,13 @@
 // The form that adds someone to the outline, or changes or removes them.
 import unicode
 import ../rules/checks
+import ../rules/doubts
 import ../rules/edits
 import ../rules/family { Id, Person, Tie, first_owner }
-import ../rules/late_births
 import ../rules/outline
 import ../state
+import ./doubt_warning { DoubtWarnings }
 import ./form_dialog { DateField, FormDialog, PersonField }
-import ./late_birth_warning { LateBirthWarnings }
 
 table Relation | label: Str {
   child        | "A child"
@@ -84,7 +84,7 @@ pub view PersonForm(id: Id?, initial: Person) {
       hint="If you leave this blank, they count as born from the day after the latest date of birth among their ancestors. If none has one, they’re in time for everything."
     />
     if @problem is none {
-      <LateBirthWarnings births={late_births.around(state.family, id, @person)}/>
+      <DoubtWarnings found={doubts.late_births_around(state.family, id, @person)}/>
     }
     if @refusal is some(why) { <p class="alert warning" role="alert">{why}</p> }
     view extra_buttons() {

@@ -1,10 +1,10 @@
 // The selected person: what they hold, and why.
 import icons { Icon }
+import ../rules/doubts
 import ../rules/family { Family, Id }
-import ../rules/late_births
 import ../state
 import ./account_view { Account }
-import ./late_birth_warning { LateBirthWarning }
+import ./doubt_warning { DoubtWarning }
 import ./parts { Share }
 
 pub view PersonPanel(id: Id) {
@@ -41,7 +41,7 @@ pub view PersonPanel(id: Id) {
         }
       </p>
     </header>
-    if late_births.of(state.family, person) is some(late) { <LateBirthWarning late={late}/> }
+    if doubts.late_birth_of(state.family, person) is some(late) { <DoubtWarning doubt={late}/> }
     <Account person={id}/>
     <Actions id={id} has_death={person.death is not none}/>
   </article>

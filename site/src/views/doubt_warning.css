@@ -1,0 +1,1 @@
+.doubt { margin: 0; overflow-wrap: anywhere }

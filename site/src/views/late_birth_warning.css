@@ -1,1 +1,0 @@
-.late-birth { margin: 0; overflow-wrap: anywhere }
