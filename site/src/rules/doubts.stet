@@ -64,6 +64,14 @@ pub fn for_notes(ranch: Ranch, steps: [Step], day: Date) -> List<Doubt> {
   late = late_births(ranch.family)
   shown = steps.filter(step => step.date <= day)
   in_events = shown.flat_map(step => in_step(ranch, step))
+  prove if late.size == 0 {
+    every person in ranch.family.people { not is_late_birth(ranch.family, person) }
+  }
+
+  prove if history.is_history(ranch, steps) {
+    every step in shown { history.keeps_rules(ranch, step) }
+  }
+
   prove if history.is_history(ranch, steps) {
     every step in shown {
       every id in 0..ranch.family.size() {

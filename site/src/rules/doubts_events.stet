@@ -23,6 +23,17 @@ fn in_empty_estate(estate: Estate) -> List<Doubt> {
 }
 
 pub fn in_settlement(family: Family, settled: Settlement) -> List<Doubt> {
+  // If a bequest's line or the rest's has nobody living, that's a doubt in itself.
+  claim if estates.is_settlement(family, settled) and result.is_empty() {
+    (every bequest in settled.estate.death.bequests {
+      family.has_surviving_line(bequest.to, settled.estate.death.date)
+    })
+      and (settled.rest.portion.is_zero()
+        or family.has_surviving_line(settled.rest.head, settled.estate.death.date))
+  }
+
+  claim if result.is_empty() { who_was_born_soon_after(family, settled).is_empty() }
+
   deceased = settled.estate.deceased
   var found = settled.clauses
     .filter(clause => clause.lot is none)
@@ -109,8 +120,9 @@ spec fn would_take_if_living(family: Family, settled: Settlement, id: Int) -> Bo
 spec fn is_left_out_by_birth(family: Family, step: Step, id: Int) -> Bool {
   :divided(settled) = step.outcome else return false
   person = family.people.get(id) else return false
+  died = settled.estate.death.date
   would_take_if_living(family, settled, id)
-    and not person.has_died_by(step.date)
+    and not person.has_died_by(died)
     and person.born is some(born)
-    and step.date < born
+    and died < born
 }
