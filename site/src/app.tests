@@ -1,6 +1,7 @@
 import test_tabs { css }
 import ./state { Section }
-import ./views/reading { begin_gift, choose, open_page, outline_shares }
+import ./views/driving { begin_gift, choose, open_page }
+import ./views/reading { is_wider_by, outline_shares }
 
 with test_tabs
 
@@ -68,5 +69,5 @@ test "no run of clicks and typing makes the page panic" {
 
 test "the outline's bars are in proportion to the shares" {
   tab = open_page()
-  expect reading.is_wider_by(tab, ".member.tone-1 .fill", 12.0 / 7.0, ".member .unresolved")
+  expect is_wider_by(tab, ".member.tone-1 .fill", 12.0 / 7.0, ".member .unresolved")
 }

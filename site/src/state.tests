@@ -1,5 +1,5 @@
 import test_tabs { BrowserTab, css, open_blank_tab, wait }
-import ./views/reading { begin_gift, open_page }
+import ./views/driving { begin_gift, open_page }
 
 with test_tabs
 

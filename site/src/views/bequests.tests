@@ -2,35 +2,16 @@
 import test_tabs { BrowserTab, css }
 import ../rules/family { Person }
 import ../rules/helpers { dated, gift, person }
-import ./reading {
-  add_bequest, begin_death, begin_gift, choose, open_copy, open_family, outline_shares,
-  portion_field,
+import ./driving {
+  add_bequest, begin_death, begin_gift, change_estate, choose, open_copy, open_page, portion_field,
 }
+import ./reading { outline_shares, read_asks, read_questions }
+import ./wills { begin_half_to_late_son, begin_will, household }
 
 with test_tabs
 
-const household: List<Person> = [
-  person("Ida"),
-  person("Walt", spouse_of: 0),
-  person("Al", parent: 0),
-  person("Bo", parent: 0),
-]
-
-fn asks(tab: BrowserTab) -> List<Text> {
-  tab.click("For the lawyer")
-  asked = tab.texts(css(".questions strong"))
-  tab.click("Family")
-  asked
-}
-
-fn change_will(tab: BrowserTab) {
-  choose(tab, "Ida")
-  tab.click("Change the estate")
-}
-
 fn open_thirds(first: Int = 0) -> BrowserTab {
-  tab = open_family(household)
-  begin_death(tab, "Ida", "2000-06-01")
+  tab = begin_will()
   thirds = [("Walt", "1/3"), ("Bo", "33 1/3%")]
   for (to, amount) in [thirds[first], thirds[1 - first]] { add_bequest(tab, to, amount) }
   tab.click("Save")
@@ -45,7 +26,7 @@ test "two thirds go by bequest, in either order, and the sons share the rest" {
   expect tab.texts(css(".account .change")) == ["+1/3", "+1/6"]
   expect tab.texts(css(".working .share")) == ["1", "1/3", "1", "1/3", "1/2"]
   expect tab.texts(css(".balance")) == ["That made 1/2."]
-  expect asks(tab).is_empty()
+  expect read_asks(tab).is_empty()
 }
 
 test "a will is shown in every tab, from the day of the death" {
@@ -56,7 +37,7 @@ test "a will is shown in every tab, from the day of the death" {
   ]
   tab = open_thirds()
   expect tab.texts(css(".shown .band b")) == ["1/3", "1/6", "1/2"]
-  change_will(tab)
+  change_estate(tab, "Ida")
   expect tab.texts(css(".preview .will")) == will
   expect tab.texts(css(".preview li")) == ["Walt +1/3", "Al +1/6", "Bo +1/2"]
   tab.click("Cancel")
@@ -79,7 +60,7 @@ test "someone who has a bequest can't be removed, and a downloaded copy has the 
   tab.click("Cancel")
   tab.click("Download")
 
-  change_will(tab)
+  change_estate(tab, "Ida")
   tab.click("Take out bequest 1")
   expect tab.texts(css(".preview li")) == ["Al +1/3", "Bo +2/3"]
   tab.click("Save")
@@ -88,18 +69,17 @@ test "someone who has a bequest can't be removed, and a downloaded copy has the 
   open_copy(tab, tab.downloads()[0].body)
   tab.click("Replace")
   expect outline_shares(tab) == "Walt 1/3, Al 1/6, Bo 1/2"
-  change_will(tab)
+  change_estate(tab, "Ida")
   expect [1, 2].map(row => tab.value(portion_field(row))) == ["1/3", "1/3"]
 }
 
 test "the estate is what the last day's gift left, and the form refuses too much or a second bequest" {
-  tab = open_family(household, [gift(2000, 0, 2, "1/4")])
-  begin_death(tab, "Ida", "2000-06-01")
+  tab = begin_will(household, [gift(2000, 0, 2, "1/4")])
   add_bequest(tab, "Walt", "1/2")
   tab.click("Save")
   expect outline_shares(tab) == "Walt 3/8, Al 7/16, Bo 3/16"
 
-  change_will(tab)
+  change_estate(tab, "Ida")
   add_bequest(tab, "Bo", "2/3")
   tab.click("Save")
   expect tab.is_visible("Ida’s bequests total 7/6, which is more than the whole estate.")
@@ -112,8 +92,7 @@ test "the estate is what the last day's gift left, and the form refuses too much
 }
 
 test "a new bequest starts blank, isn't offered to the deceased, and has to be filled in" {
-  tab = open_family(household)
-  begin_death(tab, "Ida", "2000-06-01")
+  tab = begin_will()
   tab.click("Add a bequest")
   expect tab.is_focused(css(".bequest")) and not tab.is_checked("Only if they survive")
   expect tab.texts(css("[aria-label='Bequest 1 to'] option"))
@@ -126,25 +105,6 @@ test "a new bequest starts blank, isn't offered to the deceased, and has to be f
   expect tab.is_focused("Add a bequest") and tab.is_visible("The estate goes to")
 }
 
-// Bo died before Ida, and so did two of his three children.
-fn begin_half_to_late_son() -> BrowserTab {
-  tab = open_family(
-    household[..3].list() + [
-      person("Bo", parent: 0, died: 1990),
-      person("Cy", parent: 3),
-      person("Dee", parent: 3, died: 1995),
-      person("Eve", parent: 5),
-      person("Fay", parent: 5),
-      person("Gus", parent: 3, died: 1996),
-      person("Hal", parent: 8),
-    ]
-  )
-  begin_death(tab, "Ida", "2000-06-01")
-  add_bequest(tab, "Bo", "1/2")
-  tab.type("The rest goes to", "Walt")
-  tab
-}
-
 fn by_generation(tab: BrowserTab) -> Text {
   tab.texts(css(".holdings tbody tr > :nth-child(4) .share")).join(" ")
 }
@@ -153,7 +113,7 @@ test "a bequest passes down by the estate's method, and Compare picks that out" 
   tab = begin_half_to_late_son()
   tab.click("Save")
   expect outline_shares(tab) == "Walt 1/2, Cy 1/6, Eve 1/12, Fay 1/12, Hal 1/6"
-  expect asks(tab) == ["Does Ida’s estate divide by branch, or equally within a generation?"]
+  expect read_asks(tab) == ["Does Ida’s estate divide by branch, or equally within a generation?"]
   tab.click("Compare")
   expect by_generation(tab) == "1/2 1/6 1/9 1/9 1/9"
   expect tab.texts(css(".option[aria-pressed=true] .share")) == ["1/12", "1/12", "1/6"]
@@ -167,20 +127,18 @@ test "a bequest that's only if they survive lapses, by either method" {
   tab.click("Only if they survive")
   tab.click("Save")
   expect outline_shares(tab) == "Walt 1"
-  expect reading.read_questions(tab) == [
+  expect read_questions(tab) == [
     "What becomes of Ida’s bequest to Bo?",
     "It was 1/2 of the estate, only if they survived. Bo didn’t survive Ida. So here it lapses, and joins the rest.",
   ]
   tab.click("Compare")
   expect by_generation(tab) == "1" and tab.count(css(".fork")) == 0
-  tab.click("Family")
-  change_will(tab)
+  change_estate(tab, "Ida")
   expect tab.is_checked("Only if they survive")
 }
 
 test "only the rest is unresolved, and nothing is if there's no rest" {
-  tab = open_family([person("Ida"), person("Jo"), person("Kit")])
-  begin_death(tab, "Ida", "2000-06-01")
+  tab = begin_will([person("Ida"), person("Jo"), person("Kit")])
   add_bequest(tab, "Jo", "1/2")
   add_bequest(tab, "Kit", "1/4")
   expect tab.texts(css(".preview .badge")) == ["partly unresolved"]
@@ -188,7 +146,7 @@ test "only the rest is unresolved, and nothing is if there's no rest" {
   expect tab.texts(css(".summary"))
     == ["Today, 2 owners hold 3/4 of the ranch, and 1/4 is unresolved."]
   expect tab.texts(css(".shown .band > *")).join(" ") == "Unresolved 1/4 Jo 1/2 Kit 1/4"
-  expect reading.read_questions(tab) == [
+  expect read_questions(tab) == [
     "Who takes Ida’s share?",
     "The bequests leave 1/4 of the estate. Ida left no living descendants. So 1/4 of the ranch has been unresolved since 2000.",
   ]
@@ -196,31 +154,30 @@ test "only the rest is unresolved, and nothing is if there's no rest" {
   tab.click("Jo")
   expect tab.texts(css(".readings .badge"))[0] == "As entered: 1/2, exactly half"
   expect tab.texts(css("[aria-label='The fewest people'] .tag")) == ["Jo", "Kit"]
-  tab.click("Family")
 
-  change_will(tab)
+  change_estate(tab, "Ida")
   tab.type(portion_field(2), "1/2")
   tab.click("Save")
   expect tab.texts(css(".summary")) == ["Today, 2 owners hold the whole ranch."]
-  expect asks(tab).is_empty()
+  expect read_asks(tab).is_empty()
 
   begin_death(tab, "Kit", "2000-06-01")
   tab.click("Save")
   expect outline_shares(tab) == "Ida 1/2, Jo 1/2"
-  expect asks(tab)
+  expect read_asks(tab)
     == ["What becomes of Ida’s bequest to Kit?", "Who takes Ida’s share?", "Did Kit survive Ida?"]
   tab.click("Compare")
   expect tab.texts(css(".holdings .holder")) == ["Unresolved, from Ida", "Jo"]
 }
 
 test "a bequest to someone who's born soon afterward lapses, and both are asked about" {
-  tab = open_family(household + [dated("Liv", "2000-09-01", parent: 2)])
-  begin_death(tab, "Ida", "2000-06-01")
+  tab = begin_will(household + [dated("Liv", "2000-09-01", parent: 2)])
   add_bequest(tab, "Walt", "1/2")
   add_bequest(tab, "Liv", "1/4")
   tab.click("Save")
   expect outline_shares(tab) == "Walt 1/2, Al 1/4, Bo 1/4"
-  expect asks(tab) == ["What becomes of Ida’s bequest to Liv?", "Should Liv share in Ida’s estate?"]
+  expect read_asks(tab)
+    == ["What becomes of Ida’s bequest to Liv?", "Should Liv share in Ida’s estate?"]
 }
 
 test "a smaller bequest leaves a later sale of it kept, but not counted" {
@@ -229,7 +186,7 @@ test "a smaller bequest leaves a later sale of it kept, but not counted" {
   tab.type("Kind", "Sale")
   tab.click("Save")
   expect outline_shares(tab) == "Al 1/2, Bo 1/2"
-  change_will(tab)
+  change_estate(tab, "Ida")
   tab.type(portion_field(1), "1/4")
   tab.click("Save")
   expect outline_shares(tab) == "Walt 1/4, Al 5/24, Bo 13/24"
@@ -253,7 +210,7 @@ fn file_with_will(will: [(Int, Int, Int)]) -> Text {
 
 test "Open refuses a will that the form would, and one that names someone who isn't there" {
   mistake = "That file has a mistake in it."
-  tab = reading.open_page()
+  tab = open_page()
   for (file, why) in [
     (file_with_will([(0, 1, 2)]), "{mistake} Ida can’t leave a bequest to Ida."),
     (file_with_will([(2, 1, 2), (2, 1, 9)]), "{mistake} Ida can’t leave two bequests to Jo."),
@@ -269,10 +226,10 @@ test "Open refuses a will that the form would, and one that names someone who is
 }
 
 test "a saved will that leaves too much loads, and counts once it's mended" {
-  tab = reading.open_page()
+  tab = open_page()
   tab.store(:local, "ranch", file_with_will([(1, 1, 2), (2, 2, 3)]))
   expect tab.has_text(css(".mistake"), "total 7/6") and outline_shares(tab) == "Al 1"
-  change_will(tab)
+  change_estate(tab, "Ida")
   tab.click("Take out bequest 1")
   tab.click("Save")
   expect tab.count(css(".mistake")) == 0 and outline_shares(tab) == "Al 1/3, Jo 2/3"

@@ -1,6 +1,7 @@
 import test_tabs { css }
 import ../rules/helpers { bequest, dated, dated_gift, person }
-import ./reading { begin_death, begin_gift, open_family, open_page, outline_shares, read_questions }
+import ./driving { begin_death, begin_gift, open_family, open_page }
+import ./reading { outline_shares, read_asks, read_questions }
 
 with test_tabs
 
@@ -84,8 +85,7 @@ test "the notes ask about the people first, and then about each event in turn" {
     [dated_gift("1990-01-01", 3, 4, "1/8")],
   )
   expect outline_shares(tab) == "Al 1"
-  tab.click("For the lawyer")
-  expect tab.texts(css(".questions strong")) == [
+  expect read_asks(tab) == [
     "Are the dates right for Dee and Ida?",
     "Is Al’s death missing?",
     "Are Al, Bo, Cy and Dee Walt’s children?",

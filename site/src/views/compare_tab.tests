@@ -1,5 +1,6 @@
 import test_tabs { BrowserTab, css }
-import ./reading { begin_gift, open_page, outline_shares }
+import ./driving { begin_gift, open_page }
+import ./reading { is_wider_by, outline_shares }
 
 with test_tabs
 
@@ -65,19 +66,9 @@ test "each bar is drawn to the shares of its own reading" {
   // Elena's branch has the second color. She has 1/5 by branch, and 1/10 by generation.
   tab = open_page()
   tab.click("Compare")
-  expect reading.is_wider_by(
-    tab,
-    ".scenario:last-child .strip",
-    10.0,
-    ".scenario:last-child .tone-1",
-  )
-  expect reading.is_wider_by(
-    tab,
-    ".scenario:nth-child(3) .strip",
-    5.0,
-    ".scenario:nth-child(3) .tone-1",
-  )
-  expect reading.is_wider_by(
+  expect is_wider_by(tab, ".scenario:last-child .strip", 10.0, ".scenario:last-child .tone-1")
+  expect is_wider_by(tab, ".scenario:nth-child(3) .strip", 5.0, ".scenario:nth-child(3) .tone-1")
+  expect is_wider_by(
     tab,
     "[aria-pressed=true] .tone-1 .fill",
     2.0,

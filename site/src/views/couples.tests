@@ -2,10 +2,10 @@
 import test_tabs { BrowserTab, css }
 import ../rules/family { Death, Person }
 import ../rules/helpers { bequest, bequest_of_ranch, dated, dated_gift, gift, on, person }
-import ./reading {
-  add_bequest, begin_death, choose, open_family, open_page, outline_shares, portion_field,
-  read_questions,
+import ./driving {
+  add_bequest, begin_death, change_estate, choose, open_family, open_page, portion_field,
 }
+import ./reading { outline_shares, read_asks, read_questions }
 
 with test_tabs
 
@@ -32,8 +32,7 @@ test "what's left to a spouse who had died goes to all of their children" {
   )
 
   // Sue is still only Ida's stepchild.
-  choose(tab, "Ida")
-  tab.click("Change the estate")
+  change_estate(tab, "Ida")
   expect form_questions(tab).is_empty()
   tab.type("The estate goes to", "Their descendants")
   tab.click("Save")
@@ -62,8 +61,7 @@ test "a spouse's own estate, and a bequest to them, reach the couple's children"
 test "the example keeps Amélia's saved choice, and its figures if she dies before Manuel" {
   tab = open_page()
   at_first = outline_shares(tab)
-  choose(tab, "Amélia")
-  tab.click("Change the estate")
+  change_estate(tab, "Amélia")
   expect tab.texts(css("dialog option:checked")) == ["Manuel"]
   tab.type("Date of death", "1970-11-06")
   tab.click("Save")
@@ -118,8 +116,7 @@ test "with several spouses, the form and the notes ask whose the children are" {
   tab = open_family([ida, walt, al, bo, sue, vic])
   expect outline_shares(tab) == "Sue 1"
   expect read_questions(tab)[..2] == whose
-  choose(tab, "Ida")
-  tab.click("Change the estate")
+  change_estate(tab, "Ida")
   expect form_questions(tab) == [whose.join(" ")]
 
   // Nothing is to go to his descendants now.
@@ -164,15 +161,14 @@ test "nothing asks whose the children are if the will that names a late spouse i
   giver = person("Ida", died: 2000, bequests: [bequest_of_ranch(1, "1/2")])
   tab = open_family([giver, walt, al, bo, late_vic], [dated_gift("1990-01-01", 0, 2, "3/4")])
   expect outline_shares(tab) == "Al 7/8, Bo 1/8"
-  expect read_questions(tab) is ["What becomes of Ida’s bequest to Walt?", _]
+  expect read_asks(tab) == ["What becomes of Ida’s bequest to Walt?"]
 }
 
 test "nor does it if the rest is left to a late spouse, and the bequests leave no rest" {
   giver = person("Ida", died: 2000, left_to: 1, bequests: [bequest(5, "all")])
   tab = open_family([giver, walt, al, bo, late_vic, person("Kit")])
   expect outline_shares(tab) == "Kit 1" and read_questions(tab).is_empty()
-  choose(tab, "Ida")
-  tab.click("Change the estate")
+  change_estate(tab, "Ida")
   expect tab.value(portion_field(1)) == "all" and form_questions(tab).is_empty()
 }
 

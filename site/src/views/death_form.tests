@@ -1,12 +1,12 @@
 import test_tabs { css }
-import ./reading { begin_gift, choose, open_page, outline_shares }
+import ./driving { begin_gift, change_estate, choose, open_page }
+import ./reading { outline_shares }
 
 with test_tabs
 
 test "the form previews each method, and saves the one that's chosen" {
   tab = open_page()
-  choose(tab, "Joe")
-  tab.click("Change the estate")
+  change_estate(tab, "Joe")
   expect tab.texts(css(".preview li")) == ["Carol +2/15", "Sam +4/45", "Nina +4/45", "Owen +4/45"]
   tab.click("By branch")
   expect tab.texts(css(".preview li")) == ["Carol +2/15", "Sam +1/15", "Nina +1/15", "Owen +2/15"]
@@ -16,8 +16,7 @@ test "the form previews each method, and saves the one that's chosen" {
 
 test "naming a parent settles an unresolved share on the siblings' lines" {
   tab = open_page()
-  choose(tab, "Frank")
-  tab.click("Change the estate")
+  change_estate(tab, "Frank")
   expect tab.texts(css(".preview .badge")) == ["unresolved"]
   tab.type("The estate goes to", "Manuel")
   expect tab.texts(css(".preview li"))
@@ -45,8 +44,7 @@ test "a death needs a date that's after the birth, and one in the future moves t
 
 test "deleting a death gives the share back" {
   tab = open_page()
-  choose(tab, "Paul")
-  tab.click("Change the estate")
+  change_estate(tab, "Paul")
   tab.click("Delete")
   expect outline_shares(tab).contains("Maya 1/30, Paul 1/15, Frank 7/60")
 }

@@ -3,7 +3,7 @@ import test_tabs { BoundingBox, BrowserTab, css, open_blank_tab }
 import ../rules/family { Person }
 import ../rules/helpers { gift, person }
 import ../rules/ranch { Transfer }
-import ./reading { begin_death, open_family, open_page }
+import ./driving { begin_death, open_family, open_page }
 
 with test_tabs
 

@@ -1,6 +1,7 @@
 import test_tabs { css }
 import ../rules/helpers { person }
-import ./reading { begin_gift, open_family, open_page, outline_shares }
+import ./driving { begin_gift, open_family, open_page }
+import ./reading { outline_shares }
 
 with test_tabs
 

@@ -1,7 +1,8 @@
 // How the page points out a child who was born long after their parent died.
 import test_tabs { BrowserTab, css }
 import ../rules/helpers { dated }
-import ./reading { choose, open_family, outline_shares, read_questions }
+import ./driving { change_estate, choose, open_family }
+import ./reading { outline_shares, read_questions }
 
 with test_tabs
 
@@ -94,8 +95,7 @@ test "both forms warn about the person and their children, and a move is judged 
     dated("Dee", "2020-02-01", parent: 1),
     al,
   ])
-  choose(tab, "Bo")
-  tab.click("Change the estate")
+  change_estate(tab, "Bo")
   both = form_warnings(tab)
   expect both is [own, child] and own.ends_with("Bo and Ida?") and child.ends_with("Dee and Bo?")
   tab.type("Date of death", "2020-01-01")

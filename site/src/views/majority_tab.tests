@@ -6,7 +6,7 @@ import ../rules/helpers { dated, day, gift, person }
 import ../rules/history
 import ../rules/random_ranch { random_ranch }
 import ../rules/ranch { Transfer }
-import ./reading { open_family, open_page }
+import ./driving { open_family, open_page }
 
 with test_tabs
 

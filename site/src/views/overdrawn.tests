@@ -2,18 +2,16 @@
 import test_tabs { BrowserTab, css }
 import ../rules/family { Person }
 import ../rules/helpers { bequest, bequest_of_ranch, gift, person }
-import ./reading { begin_gift, choose, open_copy, open_family, outline_shares, read_questions }
+import ./driving { begin_gift, choose, open_copy, open_family }
+import ./reading { outline_shares, read_questions }
+import ./wills { household_of }
 
 with test_tabs
 
 // Ida's will is sound until she's found to have given that much to Al.
 fn open_after_gift(amount: Str) -> BrowserTab {
-  tab = open_family([
-    person("Ida", died: 2000, bequests: [bequest_of_ranch(1, "1/2"), bequest(3, "1/5")]),
-    person("Walt", spouse_of: 0),
-    person("Al", parent: 0),
-    person("Bo", parent: 0),
-  ])
+  will = [bequest_of_ranch(1, "1/2"), bequest(3, "1/5")]
+  tab = open_family(household_of(person("Ida", died: 2000, bequests: will)))
   begin_gift(tab, "Ida", "Al", "1990-01-01", amount)
   tab.click("Save")
   tab

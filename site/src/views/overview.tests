@@ -1,5 +1,6 @@
 import test_tabs { css }
-import ./reading { open_page, outline_shares }
+import ./driving { open_page }
+import ./reading { outline_shares }
 
 with test_tabs
 

@@ -1,5 +1,6 @@
 import test_tabs { css, open_tab, role }
-import ./reading { choose, open_page, outline_shares }
+import ./driving { choose, open_page }
+import ./reading { outline_shares }
 
 with test_tabs
 

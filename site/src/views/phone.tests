@@ -2,7 +2,7 @@
 import test_tabs { BrowserTab, css }
 import ../rules/family { Person }
 import ../rules/helpers { bequest, gift, person }
-import ./reading { choose, open_family }
+import ./driving { choose, open_family }
 
 with test_tabs
 

@@ -2,34 +2,19 @@
 import test_tabs { BrowserTab, css }
 import ../rules/family { Person }
 import ../rules/helpers { gift, person }
-import ./reading {
-  add_bequest, basis_field, begin_death, begin_gift, choose, open_copy, open_family, outline_shares,
-  portion_field,
+import ../rules/ranch { Transfer }
+import ./driving {
+  add_bequest, basis_field, begin_gift, change_estate, choose, open_copy, open_page, portion_field,
 }
+import ./reading { outline_shares, read_questions }
+import ./wills { begin_half_to_late_son, begin_will }
 
 with test_tabs
 
 const whole_ranch = "the whole ranch"
 
-const household: List<Person> = [
-  person("Ida"),
-  person("Walt", spouse_of: 0),
-  person("Al", parent: 0),
-  person("Bo", parent: 0),
-]
-
 // Ida has given 1/4 of the ranch to the third person.
-fn begin_will(people: List<Person> = household) -> BrowserTab {
-  tab = open_family(people, [gift(1990, 0, 2, "1/4")])
-  begin_death(tab, "Ida", "2000-06-01")
-  tab
-}
-
-fn change_will(tab: BrowserTab) {
-  tab.click("Family")
-  choose(tab, "Ida")
-  tab.click("Change the estate")
-}
+const quarter_given: List<Transfer> = [gift(1990, 0, 2, "1/4")]
 
 // Saves the will, and reads its lines in the preview, History and the notes.
 fn expect_saved_as(tab: BrowserTab, lines: [Text]) {
@@ -44,7 +29,7 @@ fn expect_saved_as(tab: BrowserTab, lines: [Text]) {
 }
 
 test "a tenth of the ranch is saved, downloaded and opened, and can be changed to the estate" {
-  tab = begin_will()
+  tab = begin_will(gifts: quarter_given)
   add_bequest(tab, "Walt", "10%")
   expect tab.value(basis_field(1)) == "estate"
   tab.type(basis_field(1), whole_ranch)
@@ -61,7 +46,7 @@ test "a tenth of the ranch is saved, downloaded and opened, and can be changed t
     == ["1/10", "Ida left this much of the ranch to Walt."]
   tab.click("Download")
 
-  change_will(tab)
+  change_estate(tab, "Ida")
   tab.type(basis_field(1), "the estate")
   expect tab.value(portion_field(1)) == "1/10"
   tab.click("Save")
@@ -70,12 +55,12 @@ test "a tenth of the ranch is saved, downloaded and opened, and can be changed t
   open_copy(tab, tab.downloads()[0].body)
   tab.click("Replace")
   expect outline_shares(tab) == "Walt 1/10, Al 23/40, Bo 13/40"
-  change_will(tab)
+  change_estate(tab, "Ida")
   expect tab.value(basis_field(1)) == "ranch" and tab.value(portion_field(1)) == "1/10"
 }
 
 test "the form refuses a will that comes to more than was held, and takes one that just fits" {
-  tab = begin_will()
+  tab = begin_will(gifts: quarter_given)
   add_bequest(tab, "Walt", "3/5", of: whole_ranch)
   add_bequest(tab, "Bo", "1/3")
   tab.click("Save")
@@ -89,7 +74,7 @@ test "the form refuses a will that comes to more than was held, and takes one th
 }
 
 test "taking out a bequest leaves the next one's choice with it" {
-  tab = begin_will()
+  tab = begin_will(gifts: quarter_given)
   add_bequest(tab, "Bo", "1/3")
   add_bequest(tab, "Walt", "1/10", of: whole_ranch)
   tab.click("Take out bequest 1")
@@ -98,7 +83,7 @@ test "taking out a bequest leaves the next one's choice with it" {
 }
 
 test "an older gift doesn't shrink a bequest of the ranch" {
-  tab = begin_will()
+  tab = begin_will(gifts: quarter_given)
   add_bequest(tab, "Walt", "1/10", of: whole_ranch)
   tab.click("Save")
   begin_gift(tab, "Ida", "Bo", "1995-01-01", "1/8")
@@ -117,7 +102,7 @@ test "one will has both kinds, in either order, but only one bequest to each per
     ),
   ]
   first = each(0, 1)
-  tab = begin_will()
+  tab = begin_will(gifts: quarter_given)
   var lines = List<Text>()
   for (to, amount, basis, line) in [both[first], both[1 - first]] {
     add_bequest(tab, to, amount, of: basis)
@@ -127,32 +112,14 @@ test "one will has both kinds, in either order, but only one bequest to each per
   expect_saved_as(tab, lines + ["The rest: 1/2 of the estate. To Ida’s descendants, by branch."])
   expect outline_shares(tab) == "Walt 1/8, Al 7/16, Bo 7/16"
 
-  change_will(tab)
+  change_estate(tab, "Ida")
   add_bequest(tab, "Walt", "1/10")
   tab.click("Save")
   expect tab.is_visible("Ida can’t leave two bequests to Walt.")
 }
 
-// Bo died before Ida, and so did two of his three children.
-fn begin_half_to_late_son() -> BrowserTab {
-  tab = begin_will(
-    people: household[..3].list() + [
-      person("Bo", parent: 0, died: 1990),
-      person("Cy", parent: 3),
-      person("Dee", parent: 3, died: 1995),
-      person("Eve", parent: 5),
-      person("Fay", parent: 5),
-      person("Gus", parent: 3, died: 1996),
-      person("Hal", parent: 8),
-    ]
-  )
-  add_bequest(tab, "Bo", "1/2", of: whole_ranch)
-  tab.type("The rest goes to", "Walt")
-  tab
-}
-
 test "a bequest of the ranch passes down by the estate's method, and Compare picks that out" {
-  tab = begin_half_to_late_son()
+  tab = begin_half_to_late_son(gifts: quarter_given, of: whole_ranch)
   tab.click("Save")
   expect outline_shares(tab) == "Walt 1/4, Al 1/4, Cy 1/6, Eve 1/12, Fay 1/12, Hal 1/6"
   choose(tab, "Eve")
@@ -165,18 +132,18 @@ test "a bequest of the ranch passes down by the estate's method, and Compare pic
 }
 
 test "a bequest of the ranch that lapses is asked about as it was written" {
-  tab = begin_half_to_late_son()
+  tab = begin_half_to_late_son(gifts: quarter_given, of: whole_ranch)
   tab.click("Only if they survive")
   tab.click("Save")
   expect outline_shares(tab) == "Walt 3/4, Al 1/4"
-  expect reading.read_questions(tab) == [
+  expect read_questions(tab) == [
     "What becomes of Ida’s bequest to Bo?",
     "It was 1/2 of the ranch, only if they survived. Bo didn’t survive Ida. So here it lapses, and joins the rest.",
   ]
 }
 
 test "what a bequest of the ranch leaves is unresolved if it has no heir" {
-  tab = begin_will(people: [person("Ida"), person("Kit"), person("Jo")])
+  tab = begin_will([person("Ida"), person("Kit"), person("Jo")], quarter_given)
   add_bequest(tab, "Kit", "1/2", of: whole_ranch)
   tab.click("Save")
   expect tab.texts(css(".shown .band > *")).join(" ") == "Unresolved 1/4 Kit 1/2 Jo 1/4"
@@ -202,7 +169,7 @@ const older_copy = """
   """
 
 test "an older copy's bequest is of the estate, whether it's opened or was saved" {
-  tab = reading.open_page()
+  tab = open_page()
   if each(false, true) {
     tab.store(:local, "ranch", older_copy)
   } else {
@@ -210,6 +177,6 @@ test "an older copy's bequest is of the estate, whether it's opened or was saved
   }
 
   expect outline_shares(tab) == "Walt 3/8, Al 7/16, Bo 3/16"
-  change_will(tab)
+  change_estate(tab, "Ida")
   expect tab.value(basis_field(1)) == "estate"
 }

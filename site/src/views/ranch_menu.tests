@@ -1,7 +1,9 @@
 import json
 import test_tabs { BrowserTab, css }
 import ../rules/helpers { bequest_of_ranch, dated_gift, person }
-import ./reading { choose, open_copy, open_family, open_page, outline_shares }
+import ./driving { choose, open_copy, open_family, open_page }
+import ./reading { outline_shares }
+import ./wills { household_of }
 
 with test_tabs
 
@@ -86,13 +88,7 @@ test "a file that the forms would refuse changes nothing, and the page says why"
 
 // Ida has given 1/4 to Al, and leaves 1/10 of the ranch to Walt.
 fn open_with_will() -> BrowserTab {
-  people = [
-    person("Ida", died: 2000, bequests: [bequest_of_ranch(1, "1/10")]),
-    person("Walt", spouse_of: 0),
-    person("Al", parent: 0),
-    person("Bo", parent: 0),
-  ]
-
+  people = household_of(person("Ida", died: 2000, bequests: [bequest_of_ranch(1, "1/10")]))
   open_family(people, [dated_gift("1990-01-01", 0, 2, "1/4")])
 }
 

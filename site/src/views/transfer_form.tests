@@ -1,5 +1,6 @@
 import test_tabs { css }
-import ./reading { begin_gift, open_page, outline_shares }
+import ./driving { begin_gift, open_page }
+import ./reading { outline_shares }
 
 with test_tabs
 

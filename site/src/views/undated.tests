@@ -3,7 +3,8 @@ import test_tabs { css }
 import ../rules/family { Person }
 import ../rules/helpers { dated, dated_gift, person }
 import ../rules/ranch { Transfer }
-import ./reading { begin_gift, choose, open_family, outline_shares, read_questions }
+import ./driving { begin_gift, choose, open_family }
+import ./reading { outline_shares, read_questions }
 
 with test_tabs
 
