@@ -32,7 +32,8 @@ test "a download opens, with the shares that were worked out by hand" {
     == ["0", "0", "3/5", "0", "1/10", "3/10"]
 }
 
-const download_with_will = download.replace(
+// This is from before a bequest said what it's a portion of. ranch_bequests.tests opens it.
+pub const download_with_will = download.replace(
   `"left_to": 0}`,
   """
     "left_to": 0, "bequests": [
@@ -42,20 +43,13 @@ const download_with_will = download.replace(
     """,
 )
 
-test "a download with a will opens too" {
-  // José holds 4/5. The buyer takes 1/5, Bo's bequest lapses, and Al and Cy share the other 3/5.
-  opened = files.read(download_with_will)
-  expect listed(history.shares_on(opened, history.replay(opened), day(1985)))
-    == ["0", "0", "1/2", "0", "3/10", "1/5"]
-}
-
 const download_with_both_kinds = download_with_will.replace(
   `"only_if_survives": false`,
   `"basis": "ranch", "only_if_survives": false`,
 )
 
 test "a download with a bequest of the ranch opens too" {
-  // Of José's 4/5, the buyer now takes 1/4 of the ranch, and Al and Cy share the other 11/20.
+  // Of José's 4/5, the buyer takes 1/4 of the ranch. Bo's bequest lapses, so Al and Cy share 11/20.
   opened = files.read(download_with_both_kinds)
   expect listed(history.shares_on(opened, history.replay(opened), day(1985)))
     == ["0", "0", "19/40", "0", "11/40", "1/4"]

@@ -2,7 +2,7 @@
 import test_tabs { BrowserTab, css }
 import ../rules/family { Person }
 import ../rules/helpers { gift, person }
-import ../rules/ranch { Transfer }
+import ../rules/ranch { Transfer, download_with_will }
 import ./driving {
   add_bequest, basis_field, begin_gift, change_estate, choose, open_copy, open_page, portion_field,
 }
@@ -152,31 +152,18 @@ test "what a bequest of the ranch leaves is unresolved if it has no heir" {
   expect tab.texts(css(".readings .badge"))[0] == "As entered: 1/2, exactly half"
 }
 
-// This is from before a bequest said what it's a portion of.
-const older_copy = """
-  \{"name": "Dry Creek", "family": \{"people": [
-    \{"name": "Ida", "tie": "unrelated",
-     "death": \{"date": "2000-06-01", "method": "by_branch", "bequests": [
-       \{"to": 1, "portion": \{"numerator": "1", "denominator": "2"}, "only_if_survives": false}
-     ]}},
-    \{"name": "Walt", "tie": \{"spouse_of": 0}},
-    \{"name": "Al", "tie": \{"child_of": 0}},
-    \{"name": "Bo", "tie": \{"child_of": 0}}
-  ]}, "transfers": [
-    \{"date": "1990-01-01", "kind": "gift", "from": 0, "to": 2,
-     "portion": \{"numerator": "1", "denominator": "4"}, "basis": "ranch", "note": ""}
-  ]}
-  """
-
 test "an older copy's bequest is of the estate, whether it's opened or was saved" {
   tab = open_page()
   if each(false, true) {
-    tab.store(:local, "ranch", older_copy)
+    tab.store(:local, "ranch", download_with_will)
   } else {
-    open_copy(tab, older_copy)
+    open_copy(tab, download_with_will)
   }
 
-  expect outline_shares(tab) == "Walt 3/8, Al 7/16, Bo 3/16"
-  change_estate(tab, "Ida")
-  expect tab.value(basis_field(1)) == "estate"
+  // José holds 4/5. The buyer takes 1/5, Bo's bequest lapses, and Al and Cy share the other 3/5.
+  tab.type("Day to show", "1985-06-01")
+  tab.press("enter")
+  expect outline_shares(tab) == "Al 1/2, Cy 3/10, Buyer 1/5"
+  change_estate(tab, "José")
+  expect [1, 2].map(row => tab.value(basis_field(row))) == ["estate", "estate"]
 }

@@ -130,15 +130,6 @@ test "a copy with a wrong value is only said to be damaged" {
   expect outline_shares(tab) == "Walt 1/10, Al 23/40, Bo 13/40" and tab.count(css("dialog")) == 0
 }
 
-test "a copy from before bequests had a basis still opens, and they're of the estate" {
-  tab = open_with_will()
-  tab.click("Download")
-  older = json.parse(tab.downloads()[0].body).json().replace(`"basis":"ranch","only`, `"only`)
-  open_copy(tab, older)
-  tab.click("Replace")
-  expect outline_shares(tab) == "Walt 3/40, Al 47/80, Bo 27/80"
-}
-
 test "the ranch can be renamed, and the example loaded again" {
   tab = open_page()
   tab.click("More")
