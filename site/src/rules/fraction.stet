@@ -156,6 +156,11 @@ pub fn Fraction.percent(self) -> Text {
   }
 }
 
+// Writes a portion as people would, and as `parse_portion` reads it.
+pub fn portion_text(portion: Fraction) -> Text {
+  if portion.is_one() { "all" } else { portion.text() }
+}
+
 // Reads a portion as people write it, such as 1/8, 12.5%, 33 1/3%, 0.125, "half" or "all". It has
 // to be more than nothing, and no more than the whole.
 pub fn parse_portion(text: Str) -> Fraction? {

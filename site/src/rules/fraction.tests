@@ -33,6 +33,7 @@ test "a mixed percentage is read exactly" {
 test "a portion reads back as it's written" (top: u16, extra: u16) {
   portion = Fraction(Int(top) + 1, Int(top) + 1 + extra)
   expect parse_portion(portion.text()) == portion
+  expect parse_portion(portion_text(portion)) == portion
 }
 
 test "an amount is refused if it's too long to read back once it's saved" {

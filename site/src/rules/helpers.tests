@@ -1,7 +1,7 @@
 import time { Date }
 import ./family { Bequest, Death, Family, Id, Method, Person, Tie }
 import ./fraction { parse_portion }
-import ./ranch { Basis, Ranch, Transfer }
+import ./ranch { TransferBasis, Ranch, Transfer }
 import ./shares { Shares }
 
 pub fn day(year: Int) -> Date { Date.of(year, 6, 1) else panic("that year is out of range") }
@@ -74,7 +74,7 @@ pub const uneven = Family {
   ],
 }
 
-pub fn gift(year: Int, from: Id, to: Id, portion: Str, basis: Basis = :ranch) -> Transfer {
+pub fn gift(year: Int, from: Id, to: Id, portion: Str, basis: TransferBasis = :ranch) -> Transfer {
   Transfer {
     date: day(year),
     from,

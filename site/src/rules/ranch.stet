@@ -10,7 +10,7 @@ pub table Kind | label: Str | verb: Str {
 }
 
 // What a transfer's portion is a portion of.
-pub type Basis = ranch | holding
+pub type TransferBasis = ranch | holding
 
 pub data Transfer {
   date: Date,
@@ -18,7 +18,7 @@ pub data Transfer {
   from: Id,
   to: Id,
   portion: Fraction,
-  basis: Basis = :ranch,
+  basis: TransferBasis = :ranch,
   note: Text = "",
 } where from != to and not portion.is_zero() and portion.numerator.compare(portion.denominator) <= 0
 

@@ -6,7 +6,7 @@ import ./family { Bequest, Family, Id, Method, Person }
 import ./fraction { Fraction }
 import ./helpers { day, person }
 import ./history
-import ./ranch { Basis, Ranch, Transfer }
+import ./ranch { TransferBasis, Ranch, Transfer }
 
 pub fn random_ranch(seed: u64, has_wills: Bool = false) -> Ranch {
   var rng = random.new(seed)
@@ -40,7 +40,7 @@ pub fn random_ranch(seed: u64, has_wills: Bool = false) -> Ranch {
       from,
       to: (from + 1 + rng.below(count - 1)) % count,
       portion: Fraction(1, 1 + rng.below(7)),
-      basis: Basis.all[rng.below(2)],
+      basis: TransferBasis.all[rng.below(2)],
     })
   }
 

@@ -4,7 +4,7 @@ import zone
 import ./bequests
 import ./estates { Estate }
 import ./family { Bequest, Family, Id }
-import ./fraction { Fraction }
+import ./fraction { Fraction, portion_text }
 import ./ranch { Transfer }
 import ./transfers { Refused }
 
@@ -44,7 +44,7 @@ pub fn will_total(will: [Bequest]) -> Text {
 // Says who gave or sold how much to whom.
 pub fn deed(family: Family, transfer: Transfer) -> Text {
   (giver, receiver) = (family.name(transfer.from), family.name(transfer.to))
-  portion = if transfer.portion.is_one() { "all" } else { transfer.portion.text() }
+  portion = portion_text(transfer.portion)
   of = if transfer.basis == :ranch { "the ranch" } else { "their share" }
   "{giver} {transfer.kind.verb} {portion} of {of} to {receiver}"
 }

@@ -1,6 +1,6 @@
 // The part of the form for a death that takes the will's bequests.
 import icons { Icon }
-import ../rules/bequest_draft { BequestDraft }
+import ../rules/drafts { BequestDraft }
 import ../rules/family { Id }
 import ./form_dialog { PersonField }
 

@@ -1,9 +1,9 @@
 // The form that records a death, its bequests, and how the estate is divided.
 import time { Date }
-import ../rules/bequest_draft { BequestDraft }
 import ../rules/checks
 import ../rules/chronicle
 import ../rules/doubts
+import ../rules/drafts { BequestDraft, parse_will }
 import ../rules/edits
 import ../rules/family { Death, Id, Method, Person }
 import ../rules/ranch { Ranch }
@@ -19,7 +19,7 @@ pub view DeathForm(id: Id, person: Person) {
   var left_to = if person.death is some(death) { death.left_to } else { usual_heir(id) }
   var drafts = (person.death?.bequests else []).map(saved => BequestDraft.of(saved))
 
-  live will = bequest_draft.reading(@drafts)
+  live will = parse_will(@drafts)
   live death: Death? = if @date is some(date) and @will is :complete(bequests) {
     Death { date, method: @method, left_to: @left_to, bequests }
   } else {

@@ -1,6 +1,6 @@
 // Draws whichever form is open.
+import ../rules/drafts { TransferDraft }
 import ../rules/family { Person }
-import ../rules/transfer_draft { TransferDraft }
 import ../state
 import ./death_form { DeathForm }
 import ./person_form { PersonForm }

@@ -1,9 +1,9 @@
 // The form that records a gift or a sale.
 import ../rules/checks
 import ../rules/chronicle
+import ../rules/drafts { TransferDraft }
 import ../rules/edits
 import ../rules/ranch { Kind, Transfer }
-import ../rules/transfer_draft { TransferDraft }
 import ../state
 import ./form_dialog { DateField, FormDialog, PersonField }
 import ./report_view { EventReport }
@@ -12,21 +12,21 @@ import ./report_view { EventReport }
 pub view TransferForm(position: Size?, initial: TransferDraft) {
   var draft = initial
 
-  live reading = @draft.reading()
-  live problem: Text? = match @reading {
+  live parsed = @draft.parsed()
+  live problem: Text? = match @parsed {
     :incomplete(why) => why
     :complete(transfer) => checks.transfer_problem(state.ranch, position, transfer)
   }
 
   fn save() {
-    :complete(transfer) = copy @reading else return
+    :complete(transfer) = copy @parsed else return
     state.reach(transfer.date)
     state.commit(edits.put_transfer(state.ranch, position, transfer))
   }
 
   <FormDialog title="A gift or a sale" problem={@problem} on.save={save()}>
     <Fields draft={edit @draft}/>
-    if @problem is none and @reading is :complete(transfer) {
+    if @problem is none and @parsed is :complete(transfer) {
       <Preview position={position} transfer={transfer}/>
     } else if @draft.to is none {
       <small class="muted">
