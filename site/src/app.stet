@@ -3,8 +3,8 @@ import widgets/shortcuts
 import widgets/toasts
 import widgets/tooltips
 import ./state
+import ./views/banners { RanchBanner }
 import ./views/forms { OpenForm }
-import ./views/ranch_menu { Welcome }
 import ./views/sections { Sections }
 import ./views/top_bar { TopBar }
 
@@ -23,7 +23,7 @@ view Page() {
     on.keydown={if @listener.press(event, commands) is some(command) { run(command) }}
   >
     <TopBar/>
-    <Welcome/>
+    <RanchBanner/>
     <Sections/>
     <OpenForm/>
     <dialog.ConfirmDialog/>

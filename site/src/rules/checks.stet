@@ -20,7 +20,7 @@ pub fn ranch_problem(ranch: Ranch) -> Text? {
   claim (result is none) == is_sensible(ranch)
   claim if result is none { has_generations_in_order(ranch.family) }
 
-  if is_unnamed(ranch.name) { return "Give the ranch a name." }
+  if ranch_name_problem(ranch.name) is some(problem) { return problem }
   for id, person in ranch.family.people {
     invariant every done in 0..id { fits_in(ranch.family, done, ranch.family.people[done]) }
 
@@ -29,6 +29,10 @@ pub fn ranch_problem(ranch: Ranch) -> Text? {
 
   early = try first_early_date(ranch)
   "{early} is too early, since a year has to have four digits."
+}
+
+pub fn ranch_name_problem(name: Str) -> Text? {
+  if is_unnamed(name) { "Give the ranch a name." } else { none }
 }
 
 pub spec fn is_sensible(ranch: Ranch) -> Bool {

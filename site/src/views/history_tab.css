@@ -16,7 +16,6 @@
 .later :global(.report), .later .date { opacity: 0.6 }
 .date { color: var(--muted-foreground); text-align: end }
 .marker { display: grid; place-items: center; height: 2rem; border: 1px solid var(--rule); border-radius: 50%; background: var(--paper) }
-.uncounted { margin: 0 }
 
 @media (width < 36rem) {
   .events > li { grid-template-columns: minmax(0, 1fr) auto; gap: 0 0.5rem; background: none }

@@ -2,7 +2,6 @@
 import icons { Icon }
 import locale
 import ../rules/chronicle { Report }
-import ../rules/wording
 import ../state
 import ./report_view { EventReport }
 
@@ -48,28 +47,4 @@ view EventRow(report: Report) {
       "Edit"
     </button>
   </li>
-}
-
-// A change to an earlier event can leave a later gift, sale or will impossible.
-pub view UncountedWarning() {
-  live uncounted = state.steps.filter_map(step => step.uncounted())
-  live count = @uncounted.count(it => it is :transfer(_))
-  live overdrawn =
-    @uncounted.filter_map(it => if it is :will(estate) { estate.deceased } else { none })
-
-  if not @uncounted.is_empty() {
-    <p class="alert warning uncounted screen-only" role="status">
-      <span>
-        if @count > 0 {
-          "{@count.with_noun("gift or sale", "gifts or sales")} can’t have happened as entered, so "
-          "{if @count == 1 { "it isn’t" } else { "they aren’t" }} counted. "
-        }
-        if not @overdrawn.is_empty() {
-          "{wording.names(state.family, @overdrawn)} held too little for their bequests, so those "
-          "aren’t counted. "
-        }
-        <button class="link" on.click={state.show_section(:history)}>"See the history"</button>
-      </span>
-    </p>
-  }
 }

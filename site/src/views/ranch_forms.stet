@@ -1,5 +1,6 @@
 // The forms that start a new ranch, and rename one.
 import unicode
+import ../rules/checks
 import ../rules/edits
 import ../rules/ranch { Ranch }
 import ../state
@@ -10,8 +11,8 @@ pub view NewRanchForm() {
   var owner = ""
 
   live ranch = edits.start(unicode.trim(@name), unicode.trim(@owner))
-  live problem: Text? = if @ranch.name.is_empty() {
-    "Give the ranch a name."
+  live problem: Text? = if checks.ranch_name_problem(@name) is some(why) {
+    why
   } else if @ranch.family.name(0).is_empty() {
     "Say who owned it first."
   } else {
@@ -44,13 +45,10 @@ pub fn replacement_warning() -> Text {
 pub view RenameForm() {
   var name = state.ranch.name
 
-  live trimmed = unicode.trim(@name)
-  live problem: Text? = if @trimmed.is_empty() { "Give the ranch a name." } else { none }
-
   <FormDialog
     title="Rename the ranch"
-    problem={@problem}
-    on.save={state.commit(Ranch { ..state.ranch, name: @trimmed })}
+    problem={checks.ranch_name_problem(@name)}
+    on.save={state.commit(Ranch { ..state.ranch, name: unicode.trim(@name) })}
   >
     <label>"Name of the ranch" <input value={edit @name} autocomplete="off" autofocus/></label>
   </FormDialog>

@@ -71,23 +71,3 @@ fn offer(next: Ranch) {
     state.replace_ranch(next)
   }
 }
-
-pub view Welcome() {
-  if state.is_unreadable {
-    <p class="alert danger" role="alert">
-      "The ranch that was saved in this browser can’t be read, so this is the example. If you downloaded a copy, open that."
-    </p>
-  } else if state.mistake is some(problem) {
-    <p class="alert warning mistake" role="status">
-      "This ranch has a mistake in it. {problem} Until that’s mended, a downloaded copy won’t open."
-    </p>
-  } else if state.is_example {
-    <div class="welcome screen-only">
-      <p>
-        <strong>"Who owns what, three generations on? "</strong>
-        "This family is invented. Explore it and change it, or enter your own. Nothing leaves this browser."
-      </p>
-      <button class="primary" on.click={state.open_form(:new_ranch)}>"Start your own"</button>
-    </div>
-  }
-}

@@ -1,10 +1,11 @@
 // The tabs, and the day that all of them show.
 import widgets/tabs
 import ../state { Section }
+import ./banners { UncountedWarning }
 import ./brief_tab { BriefTab }
 import ./compare_tab { CompareTab }
 import ./family_tab { FamilyTab }
-import ./history_tab { HistoryTab, UncountedWarning }
+import ./history_tab { HistoryTab }
 import ./majority_tab { MajorityTab }
 import ./overview { Overview }
 
