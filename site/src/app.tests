@@ -1,7 +1,7 @@
 import test_tabs { css }
 import ./state { Section }
-import ./views/driving { begin_gift, choose, open_page }
-import ./views/reading { is_wider_by, outline_shares }
+import ./views/driving { begin_death, begin_gift, choose, open_page }
+import ./views/reading { is_wider_by, outline_shares, read_asks }
 
 with test_tabs
 
@@ -11,6 +11,38 @@ test "the outline shows the example's shares, as they were worked out by hand" {
     == "Carol 2/15, Sam 4/45, Nina 4/45, Owen 4/45, Elena 1/5, Mark 1/15, Diane 1/30, Maya 1/30, "
       + "Ava 1/30, Leo 1/30, Frank 7/60, Valley Hullers 1/12"
   expect tab.texts(css(".member:has(.unresolved) .name")) == ["Frank"]
+}
+
+test "the example in README.md runs as it's shown" {
+  tab = open_page()
+  tab.click("Start your own")
+  tab.type("Name of the ranch", "Dry Creek")
+  tab.type("First owner", "Ida")
+  tab.click("Save")
+  for (relative, button, name) in [
+    ("Ida", "Add a spouse", "Walt"),
+    ("Ida", "Add a child", "Al"),
+    ("Ida", "Add a child", "Bo"),
+    ("Bo", "Add a child", "Cy"),
+  ] {
+    choose(tab, relative)
+    tab.click(button)
+    tab.type("Name", name)
+    tab.click("Save")
+  }
+
+  begin_gift(tab, "Ida", "Al", "1990-01-01", "1/4")
+  tab.click("Save")
+  for (name, date) in [("Bo", "1995-01-01"), ("Ida", "2000-06-01")] {
+    begin_death(tab, name, date)
+    tab.click("Save")
+  }
+
+  expect outline_shares(tab) == "Al 5/8, Cy 3/8"
+  expect read_asks(tab) == ["Did Walt have a claim on Ida’s estate?"]
+  tab.click("For the lawyer")
+  expect tab.texts(css(".owner h4 > *")) == ["Al", "5/8", "Cy", "3/8"]
+  expect tab.texts(css(".working .share")) == ["3/4", "1/2", "3/4", "1/2", "1"]
 }
 
 test "choosing someone explains their holding" {
