@@ -90,7 +90,7 @@ fn estate_entries(family: Family, step: Step, settled: Settlement, person: Id) -
 }
 
 fn from_bequest(family: Family, estate: Estate, clause: Clause, person: Id) -> Receipt? {
-  (bequest, lot) = (clause.bequest, try clause.lot)
+  Clause { bequest, lot: some(lot) } = clause else return none
   (giver, named) = (family.name(estate.deceased), family.name(lot.head))
   if not lot.takers.has_any(person) {
     return passed_through(family, estate, lot, person, "Bequest passed through, from {giver}")

@@ -86,10 +86,10 @@ pub fn Person.has_bequest_to(self, id: Id) -> Bool {
 }
 
 // That's as far as their own dates are given.
-fn Person.could_be_parent_of(self, child: Person) -> Bool {
-  born = child.born else return true
-  (@born is not some(own) or own < born)
-    and (@death is not some(death)
+fn Person.could_be_child_of(self, parent: Person) -> Bool {
+  born = @born else return true
+  (parent.born is not some(parent_born) or parent_born < born)
+    and (parent.death is not some(death)
       or born.day_number() - death.date.day_number() <= longest_pregnancy_days)
 }
 
@@ -132,7 +132,7 @@ pub fn Family.counts_as_child(self, child: Id, parent: Id) -> Bool {
       and @people[parent].tie is :spouse_of(partner)
       and partner == listed
       and @is_only_spouse(parent)
-      and @people[parent].could_be_parent_of(@people[child]))
+      and @people[child].could_be_child_of(@people[parent]))
 }
 
 // The children who are listed under a spouse's partner, but aren't counted as the spouse's. With
@@ -253,12 +253,12 @@ pub spec fn Family.is_counted_child(self, child: Int, parent: Int) -> Bool {
 
   0 <= child < @people.size
     and @people[child].tie is :child_of(listed)
-    and (listed == parent or @is_other_parent(parent, child, listed))
+    and (listed == parent or @has_other_parent(child, parent, listed))
 }
 
-// They're the one spouse of the listed parent. The child wasn't born on or before their date of
+// The spouse is the listed parent's only one. The child wasn't born on or before their date of
 // birth, or more than 300 days after their death.
-spec fn Family.is_other_parent(self, spouse: Int, child: Int, listed: Id) -> Bool {
+spec fn Family.has_other_parent(self, child: Int, spouse: Int, listed: Id) -> Bool {
   require 0 <= child < @people.size
 
   0 <= spouse < @people.size

@@ -36,14 +36,10 @@ pub fn Step.uncounted(self) -> Uncounted? {
       and estate.fit == :more_than_held)
 
   match @outcome {
-    :carried_out(_) => none
     :refused(transfer, why) => :transfer(Refused { transfer, why, held: @before.of(transfer.from) })
-    :divided(Settlement { estate, .. }) | :nothing_held(estate) => if estate.fit
-        == :more_than_held {
-      :will(estate)
-    } else {
-      none
-    }
+    :divided(settled) if settled.estate.fit == :more_than_held => :will(settled.estate)
+    :nothing_held(estate) if estate.fit == :more_than_held => :will(estate)
+    else => none
   }
 }
 
